@@ -1,0 +1,22 @@
+# Notes
+
+## Open questions
+- **Is the threshold on the number that gets added up?** Not here. A total of percentages would
+  prefer "New York" and "Times" to "New York Times". So the threshold is on a similarity, and the
+  total is of scores that also grow with the number of words matched.
+- **What is a distinctive word?** Here, one that few entries have, and that the caller hasn't listed
+  as common. A misspelling of it counts. A name without one could never be found, so it's refused
+  unless the caller asks to carry on.
+- **What counts as context?** Here, only an unambiguous mention of one of the tied entries itself.
+  The dictionary doesn't say which entries are related, so "Illinois" doesn't settle "Springfield".
+  If two of the tied entries are mentioned, both stay, however often or near each one is.
+- **What if equally good entries have different spans that overlap?** Returning both would break
+  rule 1, so only the span that ends first is returned. Ties are between entries on one span.
+
+## Rules that must always hold
+1. No token is in two mentions.
+2. No mention crosses a boundary that I marked.
+3. Every reading of a mention meets my threshold, and matches a distinctive word inside the span.
+4. No other choice of spans has a higher total score, so the index never hides a match.
+5. If entries are equally good and the text doesn't separate them, I get all of them.
+6. An entry only loses a tie to one that the text mentions unambiguously elsewhere.
