@@ -1,0 +1,35 @@
+// Splits text into the words that are compared. Names and tokens both go through here, so it
+// doesn't matter whether the caller's tokenizer cuts "Coca-Cola" in two.
+
+import text_search
+import unicode
+
+// Returns the words of `text`, in lower case and without accents or punctuation.
+pub fn split(text: Str) -> List<Text> {
+  chars = text_search.fold(text).char_list().filter(c => not unicode.is_default_ignorable(c))
+  var words = List<Text>(), word = ""
+  for at, c in chars {
+    if is_word_char(c)
+        or (not word.is_empty() and continues_word(chars[at - 1], c, chars.get(at + 1))) {
+      word.push_char(c)
+    } else if not word.is_empty() {
+      words.push(replace(edit word, ""))
+    }
+  }
+
+  if not word.is_empty() { words.push(word) }
+  words
+}
+
+fn is_word_char(c: Char) -> Bool {
+  not (c.is_space() or unicode.is_punctuation_or_symbol(c) or c < ' ')
+}
+
+// Some punctuation is what tells two names apart, as in "3/4" and "4/3", or "S9" and "S9+".
+fn continues_word(before: Char, mark: Char, after: Char?) -> Bool {
+  match mark {
+    '.' | ',' | '/' => before.is_digit() and after is some(next) and next.is_digit()
+    '+' | '#' => not (after is some(next) and is_word_char(next))
+    else => false
+  }
+}
