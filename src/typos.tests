@@ -1,0 +1,53 @@
+import random
+import ../tests/plain_typos
+
+fn typos(typed: Str, word: Str) -> Int? { Int((try Speller([word]).suggest(typed).first()).typos) }
+
+test "adding, dropping, changing or swapping letters is one typo" {
+  expect typos("washer", "washer") == 0
+  expect typos(each("wassher", "wsher", "wasper", "wahser", "awsher", "washre"), "washer") == 1
+  expect typos("масква", "москва") == 1
+}
+
+test "longer words allow more typos" {
+  expect typos("nit", "nut") is none
+  expect typos("blt", "bolt") == 1
+  expect typos("brakct", "bracket") is none
+  expect typos("fatsenr", "fastener") == 2
+  expect typos("fatsnr", "fastener") is none
+}
+
+test "a word with a digit has to be exact" {
+  expect typos("xk2000", "xk2000") == 0
+  expect typos("xk2001", "xk2000") is none
+}
+
+test "a very long word is no trouble" {
+  word = "ab".repeat(20_000)
+  expect typos("{word}xy", "{word}z") == 2
+}
+
+test "the index finds what comparing every word finds" (seed: u32) {
+  // With three letters, many words are near each other.
+  var rng = random.new(seed), words = List<Text>()
+  for _ in 0..20 {
+    var word = ""
+    for _ in 0..1 + rng.below(11) { word.push("abc"[rng.below(3)]) }
+    words.push(word)
+  }
+
+  speller = Speller(words)
+  for word in words {
+    var typed = copy word
+    for _ in 0..rng.below(4) { typed = plain_typos.misspell(edit rng, typed) }
+
+    var expected = List<Suggestion>()
+    for at, other in words {
+      if plain_typos.typos_in(typed, other) is some(count) {
+        expected.push(Suggestion { word: at, typos: count })
+      }
+    }
+
+    expect speller.suggest(typed) == expected
+  }
+}
