@@ -1,0 +1,39 @@
+import ./index { Entry, Options }
+
+// Describes each span that has a match, as "start..end name".
+fn spans(names: [Str], text: Str, threshold: Threshold) -> List<Text> {
+  dictionary = Index(names.map(name => Entry { id: name, name }), Options {})
+  var look_ups = LookUps(), found = List<Text>()
+  passage = Passage(dictionary, text.words().map(token => "{token}"), edit look_ups)
+  for (start, end), tie in passage.best_matches(dictionary, threshold) {
+    for each in tie.matches { found.push("{start}..{end} {names[each.name]}") }
+  }
+
+  found.sorted()
+}
+
+test "each trimming that meets the threshold is found once" {
+  expect spans(["red hex bolt"], "a red hex bolt here", 100) == ["1..4 red hex bolt"]
+  expect spans(["red hex bolt"], "a red hex bolt here", 60)
+    == ["1..3 red hex bolt", "1..4 red hex bolt", "2..4 red hex bolt"]
+}
+
+test "a window has room for as many extra words as the threshold allows" {
+  expect spans(["hex bolt"], "bolt a b c hex", 65) == ["0..5 hex bolt"]
+  expect spans(["hex bolt"], "hex a b c bolt", 70) == ["0..5 hex bolt"]
+  expect spans(["hex bolt"], "hex a b c d bolt", 65).is_empty()
+}
+
+test "a misspelled rare word still opens a window" {
+  expect spans(["spring washer"], "sprnig washr", 65) == ["0..2 spring washer"]
+}
+
+test "only a span's best matches are kept" {
+  expect spans(["bolt hex", "hex bolt", "hex-bolt"], "hex bolt", 90)
+    == ["0..2 hex bolt", "0..2 hex-bolt"]
+}
+
+test "spans count tokens, which may hold several words or none" {
+  expect spans(["coca cola"], "( Coca-Cola )", 100) == ["1..2 coca cola"]
+  expect spans(["coca cola"], "( Coca - Cola )", 100) == ["1..4 coca cola"]
+}
