@@ -34,10 +34,17 @@ pub type Passage {
   occurrences: Map<Size, List<Occurrence>>,
 }
 
-pub fn Passage.new(index: Index, tokens: [Text], edit look_ups: LookUps) -> Passage {
+// Reads the tokens from `start` up to `end`.
+pub fn Passage.new(
+  index: Index,
+  tokens: [Str],
+  start: Size,
+  end: Size,
+  edit look_ups: LookUps,
+) -> Passage {
   var passage = Passage { words: [], occurrences: Map() }
-  for token, text in tokens {
-    for typed in words.split(text) {
+  for token in start..end {
+    for typed in words.split(tokens[token]) {
       suggestions = look_ups.get_or_insert_by(typed, () => index.look_up(typed))
       for suggestion in suggestions {
         occurrence = Occurrence { position: passage.words.size, typos: suggestion.typos }

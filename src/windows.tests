@@ -4,7 +4,8 @@ import ./index { Entry, Options }
 fn spans(names: [Str], text: Str, threshold: Threshold) -> List<Text> {
   dictionary = Index(names.map(name => Entry { id: name, name }), Options {})
   var look_ups = LookUps(), found = List<Text>()
-  passage = Passage(dictionary, text.words().map(token => "{token}"), edit look_ups)
+  tokens = text.words().list()
+  passage = Passage(dictionary, tokens, 0, tokens.size, edit look_ups)
   for (start, end), tie in passage.best_matches(dictionary, threshold) {
     for each in tie.matches { found.push("{start}..{end} {names[each.name]}") }
   }

@@ -1,0 +1,116 @@
+// Each line is an entry: its id, its name and then any aliases, with a | between them.
+fn entries(lines: [Str]) -> List<Entry> {
+  lines.map(line => {
+    fields = line.split('|').map(field => "{field}")
+    Entry { id: fields[0], name: fields[1], aliases: fields[2..] }
+  })
+}
+
+// Returns the text with each mention written as [its tokens = its entries].
+fn Dictionary.mark(
+  self,
+  text: Str,
+  boundaries: [Int] = [],
+  threshold: Threshold = default_threshold,
+) -> Text {
+  tokens = text.words().list()
+  var marked = tokens.map(token => "{token}")
+  for mention in @find(tokens, boundaries, threshold) {
+    marked[mention.start].insert(0, "[")
+    marked[mention.end - 1].add(" = {mention.readings.map(reading => reading.id).join("|")}]")
+  }
+
+  marked.join(" ")
+}
+
+fn places() -> Dictionary {
+  Dictionary(entries([
+    "nyc|New York|New York City|Big Apple",
+    "nyt|New York Times",
+    "square|Times Square Station",
+    "il|Springfield, Illinois|Springfield",
+    "ma|Springfield, Massachusetts|Springfield",
+    "mo|Springfield, Missouri|Springfield",
+  ]))
+}
+
+test "names and aliases are found, whatever their case and punctuation" {
+  expect places().mark("From the BIG apple, to (New-York).")
+    == "From the [BIG apple, = nyc] to [(New-York). = nyc]"
+}
+
+test "words may be missing, swapped, misspelled or added" {
+  phrase = each(
+    "Square Station",
+    "Station Times Square",
+    "Tiems Sqare Station",
+    "Times Square bus station",
+  )
+  expect places().mark("at {phrase} now") == "at [{phrase} = square] now"
+}
+
+test "a mention says what matched and what didn't" {
+  [mention] = places().find(["at", "Statoin", "of", "Square"], threshold: 40) else panic("one")
+  expect (mention.start, mention.end, mention.score) == (1, 4, 141)
+  expect mention.readings == [
+    Reading {
+      id: "square",
+      name: "Times Square Station",
+      similarity: 47,  // This is (4 * 71 + 4 * 100) / 11, less 10 and 5.
+      matched_words: [
+        MatchedWord { word: "station", token: 1, typos: 1, is_distinctive: true },
+        MatchedWord { word: "square", token: 3, typos: 0, is_distinctive: true },
+      ],
+      missing_words: ["times"],
+      extra_words: 1,
+      swaps: 1,
+    },
+  ]
+}
+
+test "the threshold decides how inexact a mention may be" {
+  expect places().mark("Square Station", threshold: 72) == "[Square Station = square]"
+  expect places().mark("Square Station", threshold: 73) == "Square Station"
+}
+
+test "a longer name wins, unless giving up a word makes a better total" {
+  expect places().mark("New York Times") == "[New York Times = nyt]"
+  expect places().mark("Big Apple New York New York")
+    == "[Big Apple = nyc] [New York = nyc] [New York = nyc]"
+  expect places().mark("New York Times Square Station")
+    == "[New York = nyc] [Times Square Station = square]"
+}
+
+test "no mention crosses a boundary" {
+  expect places().mark("New York Times", [2]) == "[New York = nyc] Times"
+  expect places().mark("Big Apple Big Apple", [3, 0, 4, 3, 2]) == "[Big Apple = nyc] Big Apple"
+}
+
+test "a boundary outside the text is refused" {
+  boundary = each(-1, 3, Int.max_value())
+  expect places().find(["Big", "Apple"], [1, boundary]) fails BoundaryOutsideText {
+    token_count: 2,
+    ..,
+  }
+}
+
+test "words that aren't distinctive make no mention, however low the threshold" {
+  options = Options { common_words: ["the"], max_entries_per_word: 1 }
+  parts = Dictionary(entries(["bolt|The Acme Bolt", "nut|The Acme Nut"]), options)
+  expect parts.mark("the acme", threshold: 1) == "the acme"
+  expect parts.mark("the acme blot", threshold: 1) == "[the acme blot = bolt]"
+}
+
+test "equally good entries are all returned" {
+  expect places().mark("in Springfeild") == "in [Springfeild = il|ma|mo]"
+}
+
+test "an entry whose names tie is read once, by the first of them" {
+  [mention] = Dictionary(entries(["a|Cap nut|cap-nut"])).find(["cap", "nut"]) else panic("one")
+  expect mention.readings.map(reading => reading.name) == ["Cap nut"]
+}
+
+test "an empty text or dictionary has no mentions" {
+  expect places().find([]).is_empty() and places().find(["", "..."], [0, 2]).is_empty()
+  expect Dictionary([]).find(["New", "York"]).is_empty()
+}

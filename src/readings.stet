@@ -1,0 +1,90 @@
+// Turns a passage's best spans into the annotated mentions that the caller gets.
+
+import ./index { Index }
+import ./overlaps { Span }
+import ./scoring { Threshold }
+import ./windows { LookUps, Match, Passage }
+
+// Covers the tokens from `start` up to, but not including, `end`.
+pub data Mention {
+  start: Size,
+  end: Size,
+
+  // A reading's similarity, times 1 for its first matched word plus 2 for each other. It's the same
+  // for all the readings.
+  score: Int,
+
+  // There's one for each entry that's equally good, in the dictionary's order, and at least one.
+  readings: List<Reading>,
+}
+
+// Says how a span matches one entry.
+pub data Reading {
+  id: Text,
+  name: Text,  // This is the name or alias that matched, as the dictionary has it.
+  similarity: Int,  // This is 100 for an exact match.
+  matched_words: List<MatchedWord>,  // These are in the order of the text.
+  missing_words: List<Text>,
+  extra_words: Int,
+  swaps: Int,
+}
+
+// A word of the name, in lower case and without accents, and the token that it was found in.
+pub data MatchedWord { word: Text, token: Size, typos: Int, is_distinctive: Bool }
+
+// Returns the mentions in the tokens from `start` up to `end`, in order.
+pub fn find_between(
+  index: Index,
+  tokens: [Str],
+  start: Size,
+  end: Size,
+  threshold: Threshold,
+  edit look_ups: LookUps,
+) -> List<Mention> {
+  passage = Passage(index, tokens, start, end, edit look_ups)
+  ties = passage.best_matches(index, threshold)
+  candidates = ties.map(((from, to), tie) => Span { start: from, end: to, score: tie.score })
+  overlaps.choose(candidates).map(span => {
+    tie = ties.get((span.start, span.end)) else panic("a chosen span is one of the candidates")
+    readings = one_for_each_entry(index, tie.matches).map(found => describe(index, passage, found))
+    Mention { start: span.start, end: span.end, score: span.score, readings }
+  })
+}
+
+// An entry doesn't tie with itself. Its most similar name speaks for it, or the first of those.
+fn one_for_each_entry(index: Index, matches: [Match]) -> List<Match> {
+  var best = matches.sorted_by(found => {
+    (index.names[found.name].entry, -found.alignment.similarity, found.name)
+  })
+
+  best.dedup_by(found => index.names[found.name].entry)
+  best
+}
+
+fn describe(index: Index, passage: Passage, found: Match) -> Reading {
+  name = index.names[found.name]
+  alignment = found.alignment
+  matched_words = alignment.pairs.map(pair => MatchedWord {
+    word: index.vocabulary[name.terms[pair.term].word],
+    token: passage.words[pair.position].token,
+    typos: pair.typos,
+    is_distinctive: name.terms[pair.term].is_distinctive,
+  })
+
+  var missing_words = List<Text>()
+  for at, term in name.terms {
+    if alignment.pairs.all(pair => pair.term != at) {
+      missing_words.push(index.vocabulary[term.word])
+    }
+  }
+
+  Reading {
+    id: index.ids[name.entry],
+    name: name.text,
+    similarity: alignment.similarity,
+    matched_words,
+    missing_words,
+    extra_words: alignment.extra_words,
+    swaps: alignment.swaps,
+  }
+}
