@@ -3,6 +3,7 @@
 
 pub module
 
+import ./src/context
 import ./src/index { Index }
 import ./src/readings
 import ./src/scoring
@@ -53,5 +54,5 @@ pub fn Dictionary.find(
     start = end
   }
 
-  mentions
+  context.break_ties(mentions)
 }

@@ -105,6 +105,29 @@ test "equally good entries are all returned" {
   expect places().mark("in Springfeild") == "in [Springfeild = il|ma|mo]"
 }
 
+test "an unambiguous mention breaks ties before and after it, across boundaries" {
+  expect places().mark("Springfield . Springfield Missouri . Springfield", [2, 5])
+    == "[Springfield = mo] . [Springfield Missouri = mo] . [Springfield = mo]"
+}
+
+test "entries that the text mentions all stay, and the others are still visible" {
+  tokens =
+    "Springfield Missouri Springfield Illinois Springfield Illinois Springfield".words().list()
+  last = places().find(tokens, [2, 4, 6])[3]
+  expect last.readings.map(reading => reading.id) == ["il", "mo"]
+  expect last.ruled_out.map(reading => reading.id) == ["ma"]
+}
+
+test "an unrelated or ambiguous mention breaks no tie" {
+  parts = Dictionary(entries(["a|Anchor|pin", "b|Bracket|pin|clip", "c|Clamp|clip", "d|Dowel"]))
+  expect parts.mark("pin clip dowel") == "[pin = a|b] [clip = b|c] [dowel = d]"
+}
+
+test "context never prefers a worse match" {
+  parts = Dictionary(entries(["a|Anchor|hex bolt", "b|Bracket|bolt hex"]))
+  expect parts.mark("anchor bolt hex") == "[anchor = a] [bolt hex = b]"
+}
+
 test "an entry whose names tie is read once, by the first of them" {
   [mention] = Dictionary(entries(["a|Cap nut|cap-nut"])).find(["cap", "nut"]) else panic("one")
   expect mention.readings.map(reading => reading.name) == ["Cap nut"]

@@ -16,6 +16,9 @@ pub data Mention {
 
   // There's one for each entry that's equally good, in the dictionary's order, and at least one.
   readings: List<Reading>,
+
+  // These scored as well, but lost to entries that the text mentions unambiguously elsewhere.
+  ruled_out: List<Reading> = [],
 }
 
 // Says how a span matches one entry.
