@@ -27,10 +27,49 @@ BoundaryOutsideText is Shown {
   }
 }
 
+// A name or an alias that has no distinctive word, and so can never be mentioned.
+pub data UnfindableName { id: Text, name: Text }
+
+UnfindableName is Shown {
+  fn text(self) -> Text {
+    "entry {@id} has no distinctive word in \"{@name}\": change common_words or "
+      + "max_entries_per_word, or use Dictionary.new_lossy to go without that name"
+  }
+}
+
+pub data RepeatedId { id: Text }
+
+RepeatedId is Shown {
+  fn text(self) -> Text { "two entries have the id {@id}" }
+}
+
 pub type Dictionary { index: Index }
 
-pub fn Dictionary.new(entries: [Entry], options: Options = Options {}) -> Dictionary {
+// Indexes the entries. It refuses a name that could never be found, rather than lose it silently.
+pub fn Dictionary.new(entries: [Entry], options: Options = Options {}) -> Dictionary
+    fails RepeatedId | UnfindableName {
+  dictionary = Dictionary.new_lossy(entries, options)
+  if dictionary.unfindable_names().first() is some(name) { fail name }
+  dictionary
+}
+
+// Is like `new`, but accepts names that have no distinctive word. They're never found, and
+// `unfindable_names` lists them.
+pub fn Dictionary.new_lossy(entries: [Entry], options: Options = Options {}) -> Dictionary
+    fails RepeatedId {
+  // Context tells entries apart by their ids.
+  var ids = Set<Text>()
+  for entry in entries {
+    if not ids.add(entry.id) { fail RepeatedId { id: entry.id } }
+  }
+
   Dictionary { index: Index(entries, options) }
+}
+
+pub fn Dictionary.unfindable_names(self) -> List<UnfindableName> {
+  @index.names
+    .filter(name => not name.terms.any(term => term.is_distinctive))
+    .map(name => UnfindableName { id: @index.ids[name.entry], name: name.text })
 }
 
 // Returns the mentions that don't overlap and have the highest total score, in the order of the

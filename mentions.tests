@@ -137,3 +137,21 @@ test "an empty text or dictionary has no mentions" {
   expect places().find([]).is_empty() and places().find(["", "..."], [0, 2]).is_empty()
   expect Dictionary([]).find(["New", "York"]).is_empty()
 }
+
+test "two entries can't share an id" {
+  twins = entries(["a|Anchor", "b|Bracket", "a|Axle"])
+  expect Dictionary(twins) fails RepeatedId { id: "a" }
+  expect Dictionary.new_lossy(twins) fails RepeatedId { id: "a" }
+}
+
+test "a name that could never be found is refused, or listed if the caller carries on" {
+  name = each("The The", "Acme", "!!!", "")
+  bands = entries(["a|Acme Brass|{name}", "b|Acme Strings"])
+  options = Options { common_words: ["the"], max_entries_per_word: 1 }
+  expect Dictionary(bands, options) fails UnfindableName { id: "a", .. }
+
+  lossy = Dictionary.new_lossy(bands, options)
+  expect lossy.unfindable_names() == [UnfindableName { id: "a", name }]
+  expect lossy.find([name], threshold: 1).is_empty()
+  expect lossy.mark("Acme Brass") == "[Acme Brass = a]"
+}
