@@ -4,13 +4,35 @@
 // Covers the tokens from `start` up to, but not including, `end`.
 pub data Span { start: Size, end: Size, score: Int } where start < end
 
+// The spans are all candidates, and each ends before the next one starts.
+spec fn is_choice(spans: [Span], candidates: [Span]) -> Bool {
+  (every span in spans { candidates.has(span) })
+    and every at in 1..spans.size { spans[at - 1].end <= spans[at].start }
+}
+
+spec fn total(spans: [Span]) -> Int { spans.sum(span => span.score) }
+
 // Returns the chosen spans in the order of the text. If two choices have the same total, it takes
 // the one whose last span ends first, and then the one whose last span is longer.
 pub fn choose(candidates: [Span]) -> List<Span> {
+  claim is_choice(result, candidates)
+  claim every other: List<Span> {
+    if is_choice(other, candidates) { total(other) <= total(result) }
+  }
+
   spans = candidates.sorted_by(span => (span.end, span.start))
   totals = best_totals(spans)
   var chosen = List<Span>(), left = spans.size
   while left > 0 {
+    invariant 0 <= left <= spans.size and total(chosen) + totals[left] == totals[spans.size]
+    invariant every span in chosen { spans.has(span) }
+    invariant every at in 1..chosen.size { chosen[at].end <= chosen[at - 1].start }
+    invariant if chosen.size > 0 and left > 0 {
+      spans[left - 1].end <= chosen[chosen.size - 1].start
+    }
+
+    decreases left
+
     if totals[left] == totals[left - 1] {
       left -= 1
     } else {
@@ -19,13 +41,24 @@ pub fn choose(candidates: [Span]) -> List<Span> {
     }
   }
 
+  prove every other: List<Span> {
+    if is_choice(other, spans) { total(other) <= totals[spans.size] }
+  } by {
+    no_choice_is_better(spans, totals, other, spans.size)
+  }
+
   chosen.reversed()
 }
 
 // Item n of the result is the highest total that the first n spans can make.
 fn best_totals(spans: [Span]) -> List<Int> {
+  proved require is_sorted_by_end(spans)
+  claim result.size == spans.size + 1 and are_best_totals(spans, result)
+
   var totals: List<Int> = [0]
   for at, span in spans {
+    invariant totals.size == at + 1 and are_best_totals(spans, totals)
+
     totals.push(max(totals[at], totals[count_ended(spans, span.start)] + span.score))
   }
 
@@ -34,5 +67,49 @@ fn best_totals(spans: [Span]) -> List<Int> {
 
 // Counts the spans that end at or before `position`. They're sorted by their ends.
 fn count_ended(spans: [Span], position: Int) -> Size {
+  proved require is_sorted_by_end(spans)
+  claim result == ended_by(spans, position)
+
   spans.partition_point(span => span.end <= position)
+}
+
+spec fn is_sorted_by_end(spans: [Span]) -> Bool {
+  every later in 0..spans.size {
+    every earlier in 0..later { spans[earlier].end <= spans[later].end }
+  }
+}
+
+spec fn ended_by(spans: [Span], position: Int) -> Int {
+  claim 0 <= result <= spans.size
+  claim if is_sorted_by_end(spans) {
+    every at in 0..spans.size { (at < result) == (spans[at].end <= position) }
+  }
+
+  spans.find_where(span => span.end > position) else spans.size
+}
+
+// Each total is the better of leaving a span out and taking it.
+spec fn are_best_totals(spans: [Span], totals: [Int]) -> Bool {
+  1 <= totals.size <= spans.size + 1 and totals[0] == 0 and every at in 0..totals.size - 1 {
+    before = ended_by(spans, spans[at].start)
+    before <= at and totals[at + 1] == max(totals[at], totals[before] + spans[at].score)
+  }
+}
+
+// A choice among the first `count` spans either ends with the last of them or does without it.
+proof fn no_choice_is_better(spans: [Span], totals: [Int], other: [Span], count: Int) {
+  require is_sorted_by_end(spans), totals.size == spans.size + 1, are_best_totals(spans, totals)
+  require 0 <= count <= spans.size, is_choice(other, spans)
+  require other.size == 0 or any at in 0..count { spans[at] == other[other.size - 1] }
+  claim total(other) <= totals[count]
+  decreases count
+
+  if count > 0 {
+    span = spans[count - 1]
+    if other.size > 0 and other[other.size - 1] == span {
+      no_choice_is_better(spans, totals, other[..other.size - 1], ended_by(spans, span.start))
+    } else {
+      no_choice_is_better(spans, totals, other, count - 1)
+    }
+  }
 }
