@@ -81,6 +81,16 @@ pub fn Dictionary.find(
   boundaries: [Int] = [],
   threshold: Threshold = default_threshold,
 ) -> List<Mention> fails BoundaryOutsideText {
+  claim fails == boundaries.any(at => at < 0 or at > tokens.size)
+  claim if succeeds { readings.are_apart(result) }
+  claim if succeeds {
+    every mention in result {
+      mention.start < mention.end <= tokens.size
+        and not boundaries.any(at => mention.start < at < mention.end)
+        and mention.qualifies(threshold)
+    }
+  }
+
   if boundaries.first_where(at => not 0 <= at <= tokens.size) is some(boundary) {
     fail BoundaryOutsideText { boundary, token_count: tokens.size }
   }
@@ -88,7 +98,15 @@ pub fn Dictionary.find(
   var ends = boundaries.sorted()
   ends.push(tokens.size)
   var mentions = List<Mention>(), look_ups = LookUps(), start = 0
-  for end in ends {
+  for at, end in ends {
+    invariant start == if at == 0 { 0 } else { ends[at - 1] }
+    invariant readings.are_apart(mentions)
+    invariant every mention in mentions {
+      mention.start < mention.end <= start
+        and mention.qualifies(threshold)
+        and not ends.any(cut => mention.start < cut < mention.end)
+    }
+
     mentions.append(readings.find_between(@index, tokens, start, end, threshold, edit look_ups))
     start = end
   }

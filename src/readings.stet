@@ -35,6 +35,24 @@ pub data Reading {
 // A word of the name, in lower case and without accents, and the token that it was found in.
 pub data MatchedWord { word: Text, token: Size, typos: Int, is_distinctive: Bool }
 
+// There's a reading, and each meets the threshold and has a distinctive word inside the span.
+pub spec fn Mention.qualifies(self, threshold: Int) -> Bool {
+  @readings.size > 0
+    and (every reading in @readings { reading.qualifies(@start, @end, threshold) })
+    and (every reading in @ruled_out { reading.qualifies(@start, @end, threshold) })
+}
+
+pub spec fn Reading.qualifies(self, start: Int, end: Int, threshold: Int) -> Bool {
+  @similarity >= threshold
+    and any word in @matched_words { word.is_distinctive and start <= word.token < end }
+}
+
+pub spec fn are_apart(mentions: [Mention]) -> Bool {
+  every later in 0..mentions.size {
+    every earlier in 0..later { mentions[earlier].end <= mentions[later].start }
+  }
+}
+
 // Returns the mentions in the tokens from `start` up to `end`, in order.
 pub fn find_between(
   index: Index,
@@ -44,18 +62,39 @@ pub fn find_between(
   threshold: Threshold,
   edit look_ups: LookUps,
 ) -> List<Mention> {
+  claim are_apart(result)
+  claim every mention in result {
+    start <= mention.start < mention.end <= end and mention.qualifies(threshold)
+  }
+
   passage = Passage(index, tokens, start, end, edit look_ups)
   ties = passage.best_matches(index, threshold)
   candidates = ties.map(((from, to), tie) => Span { start: from, end: to, score: tie.score })
   overlaps.choose(candidates).map(span => {
     tie = ties.get((span.start, span.end)) else panic("a chosen span is one of the candidates")
-    readings = one_for_each_entry(index, tie.matches).map(found => describe(index, passage, found))
-    Mention { start: span.start, end: span.end, score: span.score, readings }
+    annotate(index, passage, span, tie.matches)
   })
+}
+
+fn annotate(index: Index, passage: Passage, span: Span, matches: [Match]) -> Mention {
+  claim result.start == span.start and result.end == span.end and result.ruled_out.is_empty()
+  claim result.readings.is_empty() == matches.is_empty()
+  claim every threshold: Int {
+    if windows.are_in_order(passage.words) and every found in matches {
+      passage.backs(index, found, span.start, span.end, threshold)
+    } {
+      every reading in result.readings { reading.qualifies(span.start, span.end, threshold) }
+    }
+  }
+
+  readings = one_for_each_entry(index, matches).map(found => describe(index, passage, found))
+  Mention { start: span.start, end: span.end, score: span.score, readings }
 }
 
 // An entry doesn't tie with itself. Its most similar name speaks for it, or the first of those.
 fn one_for_each_entry(index: Index, matches: [Match]) -> List<Match> {
+  claim result.is_empty() == matches.is_empty() and every found in result { matches.has(found) }
+
   var best = matches.sorted_by(found => {
     (index.names[found.name].entry, -found.alignment.similarity, found.name)
   })
@@ -65,6 +104,14 @@ fn one_for_each_entry(index: Index, matches: [Match]) -> List<Match> {
 }
 
 fn describe(index: Index, passage: Passage, found: Match) -> Reading {
+  claim result.similarity == found.alignment.similarity
+  claim every pair in found.alignment.pairs {
+    any word in result.matched_words {
+      word.token == passage.words[pair.position].token
+        and word.is_distinctive == index.names[found.name].terms[pair.term].is_distinctive
+    }
+  }
+
   name = index.names[found.name]
   alignment = found.alignment
   matched_words = alignment.pairs.map(pair => MatchedWord {

@@ -22,9 +22,27 @@ pub data Hit { position: Size, term: Size, typos: Typos }
 // The pairs are the hits that were used, in the order of the text.
 pub data Alignment { pairs: List<Hit>, extra_words: Int, swaps: Int, similarity: Int, score: Int }
 
-// Scores the span that runs from the first hit to the last. The hits are in order of position, and
-// then of term. Returns none unless the span is a mention of the name.
+// It meets the threshold, and has a distinctive word between its first pair and its last.
+pub spec fn Alignment.qualifies(self, terms: [Term], threshold: Int) -> Bool {
+  @similarity >= threshold and @pairs.size > 0 and any pair in @pairs {
+    pair.term < terms.size
+      and terms[pair.term].is_distinctive
+      and @pairs[0].position <= pair.position <= @pairs[@pairs.size - 1].position
+  }
+}
+
+pub spec fn are_in_order(hits: [Hit]) -> Bool {
+  every later in 0..hits.size {
+    every earlier in 0..later { hits[earlier].position <= hits[later].position }
+  }
+}
+
+// Scores the span that runs from the first hit to the last. Hits at one position are in order of
+// term. Returns none unless the span is a mention of the name.
 pub fn align(terms: [Term], hits: [Hit], threshold: Threshold) -> Alignment? {
+  proved require are_in_order(hits)
+  claim if result is some(alignment) { alignment.qualifies(terms, threshold) }
+
   pairs = pair_up(terms.size, hits)
   (first, last) = ((try pairs.first()).position, (try pairs.last()).position)
   is_trimmed = first == hits[0].position and last == hits[hits.size - 1].position
@@ -50,11 +68,21 @@ pub fn total_weight(terms: [Term]) -> Int { terms.sum(term => Int(term.weight)) 
 // spellings go first. Given a choice, a word takes the next term after its left neighbor's, so that
 // a name with a repeated word doesn't look swapped.
 fn pair_up(term_count: Size, hits: [Hit]) -> List<Hit> {
+  claim every pair in result { hits.has(pair) }
+
   hits_by_word = hits.chunks_by(hit => hit.position)
   var pairs = List<Hit?>.filled(hits_by_word.size, none), is_taken = List.filled(term_count, false)
   for typos in 0..=max_typos {
+    invariant every slot in pairs {
+      if slot is some(used) { hits.has(used) }
+    }
+
     var previous = -1
     for at, choices in hits_by_word {
+      invariant every slot in pairs {
+        if slot is some(used) { hits.has(used) }
+      }
+
       if pairs[at] is none {
         free = choices.filter(hit => hit.typos == typos and not is_taken[hit.term])
         pairs[at] = free.first_where(hit => hit.term > previous) else free.first()

@@ -34,6 +34,40 @@ pub type Passage {
   occurrences: Map<Size, List<Occurrence>>,
 }
 
+// The match qualifies, and the span is the tokens from its first word to its last.
+pub spec fn Passage.backs(
+  self,
+  index: Index,
+  found: Match,
+  start: Int,
+  end: Int,
+  threshold: Int,
+) -> Bool {
+  pairs = found.alignment.pairs
+  found.name < index.names.size
+    and found.alignment.qualifies(index.names[found.name].terms, threshold)
+    and pairs[pairs.size - 1].position < @words.size
+    and start == @words[pairs[0].position].token
+    and end == @words[pairs[pairs.size - 1].position].token + 1
+}
+
+pub spec fn Passage.backs_all(self, index: Index, ties: TiesBySpan, threshold: Int) -> Bool {
+  every span, tie in ties {
+    tie.matches.size > 0
+      and every found in tie.matches { @backs(index, found, span.0, span.1, threshold) }
+  }
+}
+
+pub spec fn are_in_order(found: [Word]) -> Bool {
+  every later in 0..found.size {
+    every earlier in 0..later { found[earlier].token <= found[later].token }
+  }
+}
+
+spec fn are_between(found: [Word], start: Int, end: Int) -> Bool {
+  are_in_order(found) and every word in found { start <= word.token < end }
+}
+
 // Reads the tokens from `start` up to `end`.
 pub fn Passage.new(
   index: Index,
@@ -42,9 +76,15 @@ pub fn Passage.new(
   end: Size,
   edit look_ups: LookUps,
 ) -> Passage {
+  claim are_between(result.words, start, end)
+
   var passage = Passage { words: [], occurrences: Map() }
   for token in start..end {
+    invariant are_between(passage.words, start, token)
+
     for typed in words.split(tokens[token]) {
+      invariant are_between(passage.words, start, token + 1)
+
       suggestions = look_ups.get_or_insert_by(typed, () => index.look_up(typed))
       for suggestion in suggestions {
         occurrence = Occurrence { position: passage.words.size, typos: suggestion.typos }
@@ -60,6 +100,8 @@ pub fn Passage.new(
 
 // Returns the best matches for every span that has any.
 pub fn Passage.best_matches(self, index: Index, threshold: Threshold) -> TiesBySpan {
+  claim @backs_all(index, result, threshold)
+
   // A span may have several of a name's rare words. It's only scored for the first.
   var next_start_by_name = Map<Size, Size>()
   var ties = TiesBySpan()
@@ -102,6 +144,8 @@ fn Passage.has_enough_of(self, terms: [Term], from: Int, to: Int, threshold: Thr
 
 // Returns the window's hits in order of position, and then of term.
 fn Passage.hits(self, terms: [Term], from: Int, to: Int) -> List<Hit> {
+  claim scoring.are_in_order(result)
+
   var hits = List<Hit>()
   for at, term in terms {
     for found in @occurrences_of(term, from, to) {
@@ -122,6 +166,9 @@ fn Passage.occurrences_of(self, term: Term, from: Int, to: Int) -> [Occurrence] 
 // Scores each way to trim the window that keeps the anchor. The best of them isn't enough, since a
 // shorter one may leave room for a neighbor.
 fn align_around(terms: [Term], hits: [Hit], anchor: Size, threshold: Threshold) -> List<Alignment> {
+  proved require scoring.are_in_order(hits)
+  claim every alignment in result { alignment.qualifies(terms, threshold) }
+
   reach = scoring.longest_span(terms, threshold)
   var alignments = List<Alignment>()
   for first, opening in hits {
