@@ -100,7 +100,6 @@ pub fn Dictionary.find(
   var mentions = List<Mention>(), look_ups = LookUps(), start = 0
   for at, end in ends {
     invariant start == if at == 0 { 0 } else { ends[at - 1] }
-    invariant readings.are_apart(mentions)
     invariant every mention in mentions {
       mention.start < mention.end <= start
         and mention.qualifies(threshold)

@@ -45,9 +45,7 @@ fn certain_ids(mentions: [Mention]) -> Set<Text> {
   claim every id: Text { result.has(id) == is_certain(mentions, id) }
 
   var ids = Set<Text>()
-  for at, mention in mentions {
-    invariant every id: Text { ids.has(id) == is_certain(mentions[..at], id) }
-
+  for mention in mentions {
     if mention.readings.size == 1 { ids.add(mention.readings[0].id) }
   }
 

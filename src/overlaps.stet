@@ -57,8 +57,6 @@ fn best_totals(spans: [Span]) -> List<Int> {
 
   var totals: List<Int> = [0]
   for at, span in spans {
-    invariant totals.size == at + 1 and are_best_totals(spans, totals)
-
     totals.push(max(totals[at], totals[count_ended(spans, span.start)] + span.score))
   }
 

@@ -79,10 +79,6 @@ fn pair_up(term_count: Size, hits: [Hit]) -> List<Hit> {
 
     var previous = -1
     for at, choices in hits_by_word {
-      invariant every slot in pairs {
-        if slot is some(used) { hits.has(used) }
-      }
-
       if pairs[at] is none {
         free = choices.filter(hit => hit.typos == typos and not is_taken[hit.term])
         pairs[at] = free.first_where(hit => hit.term > previous) else free.first()

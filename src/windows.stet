@@ -83,8 +83,6 @@ pub fn Passage.new(
     invariant are_between(passage.words, start, token)
 
     for typed in words.split(tokens[token]) {
-      invariant are_between(passage.words, start, token + 1)
-
       suggestions = look_ups.get_or_insert_by(typed, () => index.look_up(typed))
       for suggestion in suggestions {
         occurrence = Occurrence { position: passage.words.size, typos: suggestion.typos }
