@@ -62,6 +62,11 @@ pub fn longest_span(terms: [Term], threshold: Threshold) -> Int {
   terms.size + (100 - threshold) / extra_word_cost
 }
 
+// Returns the least of this name's weight that a mention can have.
+pub fn least_weight(terms: [Term], threshold: Threshold) -> Int {
+  (threshold * total_weight(terms)).ceil_div(100)
+}
+
 pub fn total_weight(terms: [Term]) -> Int { terms.sum(term => Int(term.weight)) }
 
 // Pairs each word of the span with at most one of the name's, and uses none twice. Better

@@ -130,11 +130,11 @@ pub fn Passage.best_matches(self, index: Index, threshold: Threshold) -> TiesByS
 // Says whether the window has enough of the name's weight to meet the threshold, if it all paired
 // up perfectly.
 fn Passage.has_enough_of(self, terms: [Term], from: Int, to: Int, threshold: Threshold) -> Bool {
-  total = scoring.total_weight(terms)
-  var possible = total
+  needed = scoring.least_weight(terms, threshold)
+  var possible = scoring.total_weight(terms)
   for term in terms {
     if @occurrences_of(term, from, to).is_empty() { possible -= term.weight }
-    if 100 * possible < threshold * total { return false }
+    if possible < needed { return false }
   }
 
   true
@@ -168,21 +168,37 @@ fn align_around(terms: [Term], hits: [Hit], anchor: Size, threshold: Threshold) 
   claim every alignment in result { alignment.qualifies(terms, threshold) }
 
   reach = scoring.longest_span(terms, threshold)
+  needed = scoring.least_weight(terms, threshold)
+  places = places_of(terms, hits)
   var alignments = List<Alignment>()
-  for first, opening in hits {
-    if opening.position > anchor { break }
-    if first > 0 and hits[first - 1].position == opening.position { continue }
-    for last in first..hits.size {
-      position = hits[last].position
-      if position - opening.position >= reach { break }
-      if position < anchor or hits.get(last + 1)?.position == position { continue }
-      if scoring.align(terms, hits[first..last + 1], threshold) is some(alignment) {
+  for at, first in places {
+    if first.position > anchor { break }
+    var weight = 0
+    for last in places[at..] {
+      if last.position - first.position >= reach { break }
+      weight += last.weight
+      if last.position < anchor or weight < needed { continue }
+      if scoring.align(terms, hits[first.from..last.to], threshold) is some(alignment) {
         alignments.push(alignment)
       }
     }
   }
 
   alignments
+}
+
+// One word of the text. It has `hits[from..to]`, and the heaviest of their terms has `weight`.
+data Place { position: Size, from: Size, to: Size, weight: Int }
+
+fn places_of(terms: [Term], hits: [Hit]) -> List<Place> {
+  var places = List<Place>(), from = 0
+  for choices in hits.chunks_by(hit => hit.position) {
+    weight = choices.map(hit => terms[hit.term].weight).max() else panic("a chunk isn't empty")
+    places.push(Place { position: choices[0].position, from, to: from + choices.size, weight })
+    from += choices.size
+  }
+
+  places
 }
 
 fn Passage.keep_if_best(self, edit ties: TiesBySpan, take found: Match) {

@@ -1,0 +1,45 @@
+// Inputs that are larger or stranger than the model's.
+
+import mentions { Dictionary, Entry, Options, Threshold }
+
+// A name of n words has about n * n / 2 trimmings at a low threshold, so these are kept short
+// enough to try thousands. Longer ones have tests of their own.
+type Name = Text where it.size <= 100
+
+test "any name is found in itself, and any text can be searched" (
+  name: Name,
+  tokens: List<Text>,
+  threshold: Threshold,
+) {
+  dictionary = Dictionary.new_lossy([Entry { id: "only", name }])
+  found = dictionary.find(name.words().list(), threshold: threshold)
+  expect found.size == 1 - dictionary.unfindable_names().size
+  expect found.all(mention => mention.readings[0].similarity == 100)
+  expect dictionary.find(tokens, threshold: threshold).size <= tokens.size
+}
+
+test "a name may be a hundred words long" {
+  words = List.filled_by(100, n => "w{n}")
+  dictionary = Dictionary([Entry { id: "long", name: words.join(" ") }])
+  [mention] = dictionary.find(words[..40] + words[50..]) else panic("one mention")
+  expect (mention.start, mention.end, mention.readings[0].similarity) == (0, 90, 90)
+}
+
+test "a name of 800 words that repeats itself is found in good time" {
+  name = "a chosen span is one of the candidates ".repeat(100)
+  found = Dictionary([Entry { id: "long", name }]).find(name.words().list(), threshold: 99)
+  expect found.map(mention => (mention.start, mention.end)) == [(0, 800)]
+}
+
+test "a text that repeats one word is cut into whole names" {
+  dictionary = Dictionary([Entry { id: "chant", name: "hey ".repeat(5) }])
+  found = dictionary.find("hey ".repeat(1_000).words().list())
+  expect found.size == 200 and found.all(mention => mention.end - mention.start == 5)
+}
+
+test "a tie between a thousand entries is returned whole" {
+  entries = List.filled_by(1_000, n => Entry { id: "{n}", name: "Main Street" })
+  dictionary = Dictionary(entries, Options { max_entries_per_word: 1_000 })
+  [mention] = dictionary.find(["Mian", "Street"]) else panic("one mention")
+  expect mention.readings.map(reading => reading.id) == entries.map(entry => entry.id)
+}
