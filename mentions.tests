@@ -81,6 +81,12 @@ test "a longer name wins, unless giving up a word makes a better total" {
     == "[New York = nyc] [Times Square Station = square]"
 }
 
+test "a common word doesn't outweigh a misspelled one" {
+  options = Options { common_words: ["the"] }
+  parts = Dictionary(entries(["fuel|Fuel pump|the pump", "water|Water pump"]), options)
+  expect parts.mark("the watter pump") == "the [watter pump = water]"
+}
+
 test "no mention crosses a boundary" {
   expect places().mark("New York Times", [2]) == "[New York = nyc] Times"
   expect places().mark("Big Apple Big Apple", [3, 0, 4, 3, 2]) == "[Big Apple = nyc] Big Apple"

@@ -10,8 +10,7 @@ pub data Mention {
   start: Size,
   end: Size,
 
-  // A reading's similarity, times 1 for its first matched word plus 2 for each other. It's the same
-  // for all the readings.
+  // This grows with a reading's similarity and its matched words, and is the same for all of them.
   score: Int,
 
   // There's one for each entry that's equally good, in the dictionary's order, and at least one.

@@ -14,7 +14,7 @@ pub type Threshold = Int where 1 <= it <= 100
 pub type Weight = u8 where it >= 1
 
 // One word of a name. `word` is its position in the dictionary's vocabulary.
-pub data Term { word: u32, letters: u32, weight: Weight, is_distinctive: Bool }
+pub data Term { word: u32, letters: u32, weight: Weight, is_common: Bool, is_distinctive: Bool }
 
 // Says that the text's word at `position` could be the name's word at index `term`.
 pub data Hit { position: Size, term: Size, typos: Typos }
@@ -53,8 +53,9 @@ pub fn align(terms: [Term], hits: [Hit], threshold: Threshold) -> Alignment? {
   similarity = coverage(terms, pairs) - extra_words * extra_word_cost - swaps * swap_cost
   if similarity < threshold { return none }
 
-  // The first word counts once and each other word twice, so a whole name beats its parts.
-  Alignment { pairs, extra_words, swaps, similarity, score: similarity * (2 * pairs.size - 1) }
+  // Each mention gives up a point, so a whole name beats its parts.
+  points = pairs.sum(pair => if terms[pair.term].is_common { 1 } else { 2 }) - 1
+  Alignment { pairs, extra_words, swaps, similarity, score: similarity * points }
 }
 
 // Returns the most words that a mention of this name can span.

@@ -1,8 +1,14 @@
-// In these tests a word is one character, which stands for eight letters. An "o" is light and isn't
-// distinctive, and in the text a capital is its letter with one typo.
+// In these tests a word is one character, which stands for eight letters. An "o" is a common word,
+// and in the text a capital is its letter with one typo.
 fn aligned(name: Str, text: Str, threshold: Threshold = 1) -> Alignment? {
   terms = name.bytes.map(c => {
-    Term { word: c, letters: 8, weight: if c == 'o' { 1 } else { 4 }, is_distinctive: c != 'o' }
+    Term {
+      word: c,
+      letters: 8,
+      weight: if c == 'o' { 1 } else { 4 },
+      is_common: c == 'o',
+      is_distinctive: c != 'o',
+    }
   })
 
   var hits = List<Hit>()
@@ -50,4 +56,8 @@ test "a span has to meet the threshold, and have a distinctive word" {
 test "a whole name scores more than its parts" {
   expect score("abc") == 500
   expect score("ab") + score("c") == 400
+}
+
+test "a common word adds half as much as another" {
+  expect (score("a"), score("ao"), score("ab")) == (100, 200, 300)
 }

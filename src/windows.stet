@@ -112,12 +112,8 @@ pub fn Passage.best_matches(self, index: Index, threshold: Threshold) -> TiesByS
 
         from = max(anchor - reach + 1, next_start_by_name.get(posting.name) else 0)
         next_start_by_name[posting.name] = anchor + 1
-        for alignment in align_around(
-          terms,
-          @hits(terms, from, anchor + reach),
-          anchor,
-          threshold,
-        ) {
+        hits = @hits(terms, from, anchor + reach)
+        for alignment in align_around(terms, hits, anchor, threshold) {
           @keep_if_best(edit ties, Match { name: posting.name, alignment })
         }
       }

@@ -34,6 +34,10 @@ fn Problem.weight(self, word: Str) -> Int {
   weight
 }
 
+fn Problem.points(self, matched: [Str]) -> Int {
+  2 * matched.size - matched.count(word => @common_words.has(word)) - 1
+}
+
 fn Problem.typos(self, typed: Str, word: Str) -> Int? {
   if typed == word { return 0 }
   if @common_words.has(typed) { none } else { plain_typos.typos_in(typed, word) }
@@ -72,7 +76,7 @@ fn Problem.score(self, name: [Str], typos: [List<Int?>]) -> Int? {
     if used[k] < used[k - 1] { similarity -= 5 }
   }
 
-  if similarity >= @threshold { similarity * (2 * used.size - 1) } else { none }
+  if similarity >= @threshold { similarity * @points(used.map(j => name[j])) } else { none }
 }
 
 fn Problem.best_by_span(self) -> Map<(Int, Int), Best> {
@@ -180,7 +184,7 @@ fn check(problem: Problem) {
     expect mention.ruled_out.map(reading => reading.id) == ids.filter(id => not kept.has(id))
     for reading in mention.readings + mention.ruled_out {
       matched = reading.matched_words
-      expect reading.similarity * (2 * matched.size - 1) == score
+      expect reading.similarity * problem.points(matched.map(each => each.word)) == score
       expect matched.all(each => problem.typos(tokens[each.token], each.word) == each.typos)
       expect matched.all(each => each.is_distinctive == problem.is_distinctive(each.word))
       expect matched.size + reading.extra_words == mention.end - mention.start
