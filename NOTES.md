@@ -20,3 +20,17 @@
 4. No other choice of spans has a higher total score, so the index never hides a match.
 5. If entries are equally good and the text doesn't separate them, I get all of them.
 6. An entry only loses a tie to one that the text mentions unambiguously elsewhere.
+
+## Other rules
+- A mention starts and ends with a matched word, and each word of a name is matched at most once.
+  Exact spellings are paired first.
+- A span covers whole tokens. Words of its first or last token that are outside the match cost
+  nothing, so "Berlin's" is an exact mention of Berlin. "Paris/London", as one token, is a tie.
+- A number keeps the `.`, `,` or `/` between its digits, and a word keeps a final `+` or `#`.
+- Words that are run together or split apart aren't rejoined: "fuelpump" isn't "fuel pump".
+- A common word in the text is never taken for a misspelling. Any other word may be, even one that's
+  in the dictionary.
+- Equally good means exactly the same score. An entry never ties with itself: its most similar name
+  is reported, or the first of those.
+- Context reaches across boundaries, but not from one call to the next.
+- Boundaries may repeat, be in any order, or be at either end of the text.
