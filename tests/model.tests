@@ -1,46 +1,83 @@
-// Compares the package with a plain model, which scores every name against every span and has no
-// index or windows. Its tokens are single words in lower case.
+// Compares the package with a plain model, which scores every name against every run of words and
+// has no index or windows. Names and tokens are written from known words, so the model doesn't
+// depend on how the package splits them.
 
-import mentions { Dictionary, Entry, Options }
+import mentions { Dictionary, Entry, MatchedWord, Options, Reading }
 import random
 import ./plain_typos
 
+// A name or a token, and the words that it was written from.
+data Phrase { text: Text, words: List<Text> }
+
+data ModelEntry { id: Text, names: List<Phrase> }
+
 data Problem {
-  entries: List<Entry>,
-  common_words: List<Text>,
-  max_entries: Size,
-  tokens: List<Text>,
+  entries: List<ModelEntry>,
+  common: List<Phrase>,
+  max_entries: Size?,
+  tokens: List<Phrase>,
   boundaries: List<Int>,
   threshold: Int,
 }
 
-// The best score for a span, and the entries that get it.
-data Best { score: Int = 0, ids: List<Text> = [] }
+data TextWord { typed: Text, token: Size }
 
-fn names_of(entry: Entry) -> List<Text> { [entry.name] + entry.aliases }
+// The best score for a span, and every reading that gets it, in the dictionary's order.
+data Best { score: Int = 0, readings: List<Reading> = [] }
 
-fn Problem.entries_with(self, word: Str) -> Int {
-  @entries.count(entry => names_of(entry).any(name => name.words().has(word)))
+fn Best.ids(self) -> List<Text> {
+  var ids = @readings.map(reading => reading.id)
+  ids.dedup()
+  ids
 }
 
+fn Problem.entries_with(self, word: Str) -> Int {
+  @entries.count(entry => entry.names.any(name => name.words.has(word)))
+}
+
+fn Problem.is_common(self, word: Str) -> Bool { @common.any(phrase => phrase.words.has(word)) }
+
 fn Problem.is_distinctive(self, word: Str) -> Bool {
-  not @common_words.has(word) and @entries_with(word) <= @max_entries
+  sharing = @entries_with(word)
+  is_rare = match @max_entries {
+    some(limit) => sharing <= limit
+    none => sharing <= 20 or 100 * sharing <= @entries.size
+  }
+
+  is_rare and not @is_common(word)
 }
 
 fn Problem.weight(self, word: Str) -> Int {
-  if @common_words.has(word) { return 1 }
+  if @is_common(word) { return 1 }
   var weight = 2, sharing = @entries_with(word)
   while 2 * sharing <= @entries.size { (weight, sharing) = (weight + 1, 2 * sharing) }
   weight
 }
 
-fn Problem.points(self, matched: [Str]) -> Int {
-  2 * matched.size - matched.count(word => @common_words.has(word)) - 1
+fn Problem.points(self, matched: [MatchedWord]) -> Int {
+  2 * matched.size - matched.count(each => @is_common(each.word)) - 1
 }
 
 fn Problem.typos(self, typed: Str, word: Str) -> Int? {
   if typed == word { return 0 }
-  if @common_words.has(typed) { none } else { plain_typos.typos_in(typed, word) }
+  if @is_common(typed) { none } else { plain_typos.typos_in(typed, word) }
+}
+
+fn Problem.text_words(self) -> List<TextWord> {
+  var words = List<TextWord>()
+  for token, phrase in @tokens {
+    for typed in phrase.words { words.push(TextWord { typed, token }) }
+  }
+
+  words
+}
+
+// What the dictionary says of one word of a name, and its typos in each word of the text.
+data NameWord { word: Text, weight: Int, is_distinctive: Bool, typos: List<Int?> }
+
+fn Problem.name_word(self, word: Str) -> NameWord {
+  typos = @text_words().map(each => @typos(each.typed, word))
+  NameWord { word, weight: @weight(word), is_distinctive: @is_distinctive(word), typos }
 }
 
 // `typos[i][j]` compares word i of the span with word j of the name. Returns the j for each i.
@@ -58,40 +95,61 @@ fn pairing(typos: [List<Int?>]) -> List<Int?> {
   partners
 }
 
-fn Problem.score(self, name: [Str], typos: [List<Int?>]) -> Int? {
+// Reads the words from `from` up to `to` as a name, whatever the similarity comes to.
+fn read_as(
+  id: Str,
+  text: Str,
+  name: [NameWord],
+  words: [TextWord],
+  from: Int,
+  to: Int,
+) -> Reading? {
+  typos = List.filled_by(to - from, i => name.map(each => each.typos[from + i]))
   partners = pairing(typos)
   if partners[0] is none or partners[partners.size - 1] is none { return none }
-  used = partners.filter_map(j => j)
-  if not used.any(j => @is_distinctive(name[j])) { return none }
 
-  var found = 0
+  var found = 0, matched_words = List<MatchedWord>(), missing_words = List<Text>()
   for i, partner in partners {
     j = partner else continue
-    spoiled = 2 * (try typos[i][j])
-    found += @weight(name[j]) * (100 * (name[j].size - spoiled) / name[j].size)
+    NameWord { word, weight, is_distinctive, .. } = name[j]
+    count = try typos[i][j]
+    found += weight * (100 * (word.char_count() - 2 * count) / word.char_count())
+    token = words[from + i].token
+    matched_words.push(MatchedWord { word, token, typos: count, is_distinctive })
   }
 
-  var similarity = found / name.sum(word => @weight(word)) - 10 * (partners.size - used.size)
-  for k in 1..used.size {
-    if used[k] < used[k - 1] { similarity -= 5 }
+  for j, each in name {
+    if not partners.has(j) { missing_words.push(each.word) }
   }
 
-  if similarity >= @threshold { similarity * @points(used.map(j => name[j])) } else { none }
+  used = partners.filter_map(j => j)
+  var swaps = 0
+  for k in 1..used.size { swaps += Int(used[k] < used[k - 1]) }
+  extra_words = partners.size - used.size
+  similarity = found / name.sum(each => each.weight) - 10 * extra_words - 5 * swaps
+  Reading { id, name: text, similarity, matched_words, missing_words, extra_words, swaps }
 }
 
 fn Problem.best_by_span(self) -> Map<(Int, Int), Best> {
-  var by_span = Map<(Int, Int), Best>()
+  words = @text_words()
+  var by_span = Map<(Int, Int), Best>(), known = Map<Text, NameWord>()
   for entry in @entries {
-    for text in names_of(entry) {
-      name = text.words().list()
-      typos = @tokens.map(token => name.map(word => @typos(token, word)))
-      for end in 1..=@tokens.size {
-        for start in 0..end {
-          if @boundaries.any(at => start < at < end) { continue }
-          score = @score(name, typos[start..end]) else continue
+    for phrase in entry.names {
+      name = phrase.words.map(word => copy known.get_or_insert_by(word, () => @name_word(word)))
+      is_in_name = List.filled_by(words.size, i => name.any(each => each.typos[i] is not none))
+      for last in 0..words.size {
+        if not is_in_name[last] { continue }
+        for first in 0..=last {
+          (start, end) = (words[first].token, words[last].token + 1)
+          if not is_in_name[first] or @boundaries.any(at => start < at < end) { continue }
+          reading = read_as(entry.id, phrase.text, name, words, first, last + 1) else continue
+          if reading.similarity < @threshold { continue }
+          if not reading.matched_words.any(each => each.is_distinctive) { continue }
+
+          score = reading.similarity * @points(reading.matched_words)
           edit best = by_span.get_or_insert((start, end), Best {})
           if score > best.score { best = Best { score } }
-          if score == best.score { best.ids.push_unique(entry.id) }
+          if score == best.score { best.readings.push(reading) }
         }
       }
     }
@@ -100,15 +158,22 @@ fn Problem.best_by_span(self) -> Map<(Int, Int), Best> {
   by_span
 }
 
-fn highest_total(by_span: Map<(Int, Int), Best>, size: Size) -> Int {
-  var totals = List.filled(size + 1, 0)
+// Of the choices with the highest total, the last span ends as early as it can, and is then as long
+// as it can be.
+fn best_spans(by_span: Map<(Int, Int), Best>, size: Size) -> List<(Int, Int)> {
+  var totals = List.filled(size + 1, 0), choices = List.filled(size + 1, List<(Int, Int)>())
   for end in 1..=size {
+    (totals[end], choices[end]) = (totals[end - 1], copy choices[end - 1])
     for start in 0..end {
-      totals[end] = max(totals[end], totals[start] + (by_span.get((start, end))?.score else 0))
+      total = totals[start] + (by_span.get((start, end))?.score else continue)
+      if total > totals[end] {
+        totals[end] = total
+        choices[end] = choices[start] + [(start, end)]
+      }
     }
   }
 
-  totals[size]
+  choices[size]
 }
 
 // There are few words, and some are a typo or two apart, so names overlap and tie.
@@ -116,85 +181,161 @@ const vocabulary: List<Text> = [
   "of", "that", "thai", "nut", "m8", "bolt", "boat", "belt", "washer", "fastener", "fastened",
 ]
 
-fn random_name(edit rng: random.Rng) -> Text {
-  var name = List<Text>()
-  for _ in 0..1 + rng.below(1 + rng.below(5)) { name.push(vocabulary[rng.below(vocabulary.size)]) }
-  name.join(" ")
+// Writes the words with any case, accents and punctuation, none of which should matter.
+fn written(edit rng: random.Rng, words: [Text]) -> Phrase {
+  separators = [" ", "-", "/", ", ", "’", " & "]
+  var text = words.join(separators[rng.below(separators.size)])
+  text = text.replace("8/8", "8 / 8")  // A slash between two digits is part of a number.
+  if rng.chance(0.2) { text = text.upper_ascii() }
+  if rng.chance(0.2) { text = text.replace("e", "é") }
+  if rng.chance(0.2) { text = "({text})." }
+  Phrase { text, words }
 }
 
-fn garbled(edit rng: random.Rng, name: Str) -> List<Text> {
-  var tokens = List<Text>()
-  for word in name.words() {
+fn random_words(edit rng: random.Rng) -> List<Text> {
+  var words = List<Text>()
+  for _ in 0..1 + rng.below(1 + rng.below(5)) { words.push(vocabulary[rng.below(vocabulary.size)]) }
+
+  words
+}
+
+fn garbled(edit rng: random.Rng, name: [Text]) -> List<Text> {
+  var words = List<Text>()
+  for word in name {
     match rng.below(10) {
       0 => {}
-      1 => tokens.push(plain_typos.misspell(edit rng, word))
-      2 => tokens.insert(rng.below(tokens.size + 1), word)
-      3 => tokens.append(List<Text>.filled(1 + rng.below(4), "x") + [word])
-      else => tokens.push(word)
+      1 => words.push(plain_typos.misspell(edit rng, word))
+      2 => words.insert(rng.below(words.size + 1), word)
+      3 => words.append(List<Text>.filled(1 + rng.below(4), "x") + [word])
+      else => words.push(word)
     }
+  }
+
+  words
+}
+
+// In half of the texts, a token may have several words or none.
+fn random_tokens(edit rng: random.Rng, words: [Text]) -> List<Phrase> {
+  is_uneven = rng.chance(0.5)
+  var tokens = List<Phrase>(), rest = words
+  while not rest.is_empty() {
+    next = rest.first_items(if is_uneven and rng.chance(0.5) { rng.below(5) } else { 1 })
+    tokens.push(written(edit rng, next))
+    rest = rest[next.size..]
   }
 
   tokens
 }
 
 fn random_problem(edit rng: random.Rng) -> Problem {
-  var entries = List<Entry>(), names = List<Text>()
+  var entries = List<ModelEntry>(), names = List<List<Text>>()
   for id in 0..1 + rng.below(8) {
-    var entry = Entry { id: "{id}", name: random_name(edit rng) }
-    if rng.chance(0.5) {
-      entry.aliases.push(rng.choice(names) else random_name(edit rng))
+    var own: List<List<Text>> = [random_words(edit rng)]
+    while own.size < 3 and rng.chance(0.5) {
+      own.push(
+        if rng.chance(0.7) and rng.choice(names) is some(other) {
+          other
+        } else {
+          random_words(edit rng)
+        }
+      )
     }
 
-    names.append(names_of(entry))
-    entries.push(entry)
+    entries.push(ModelEntry { id: "{id}", names: own.map(name => written(edit rng, name)) })
+    names.append(own)
   }
 
-  var tokens = List<Text>(), boundaries = List<Int>()
-  while tokens.size < 12 {
+  var words = List<Text>()
+  while words.size < 12 {
     name = names[rng.below(names.size)]
-    tokens.append(garbled(edit rng, name))
+    words.append(garbled(edit rng, name))
   }
 
+  tokens = random_tokens(edit rng, words)
+  var boundaries = List<Int>(), common = List<Phrase>()
   for _ in 0..rng.below(4) { boundaries.push(rng.below(tokens.size + 1)) }
+  if rng.chance(0.5) { common = random_tokens(edit rng, ["of", "that"]) }
   Problem {
     entries,
-    common_words: if rng.chance(0.5) { ["of", "that"] } else { [] },
-    max_entries: 1 + rng.below(6),
+    common,
+    max_entries: if rng.chance(0.2) { none } else { rng.below(7) },
     tokens,
     boundaries,
     threshold: if rng.chance(0.2) { 100 } else { 1 + rng.below(100) },
   }
 }
 
-fn check(problem: Problem) {
-  Problem { entries, common_words, max_entries, tokens, boundaries, threshold } = problem
-  options = Options { common_words, max_entries_per_word: max_entries }
-  found = Dictionary.new_lossy(entries, options).find(tokens, boundaries, threshold)
-  by_span = problem.best_by_span()
-  expect found.sum(mention => mention.score) == highest_total(by_span, tokens.size)
-  for at in 1..found.size { expect found[at - 1].end <= found[at].start }
+// Grows the dictionary to `size` entries, with many of its words at the default limit or just over.
+fn crowded_problem(edit rng: random.Rng, size: Int, limit: Int) -> Problem {
+  var problem = Problem { ..random_problem(edit rng), max_entries: none }
+  var extra = List.filled_by(size - problem.entries.size, n => {
+    var words = List<Text>()
+    words.push("n{n % 7}")
+    words
+  })
 
-  bests = found.map(mention => by_span.get((mention.start, mention.end)) else Best {})
+  for word in vocabulary {
+    if rng.chance(0.3) { continue }
+    first = rng.below(extra.size)
+    for step in 0..limit + rng.below(2) - problem.entries_with(word) {
+      extra[(first + step) % extra.size].push(word)
+    }
+  }
+
+  for n, name in extra {
+    problem.entries.push(ModelEntry { id: "extra {n}", names: [written(edit rng, name)] })
+  }
+
+  rng.shuffle(edit problem.entries)
+  problem
+}
+
+fn Problem.dictionary(self) -> Dictionary {
+  entries = @entries.map(entry => {
+    texts = entry.names.map(name => name.text)
+    Entry { id: entry.id, name: texts[0], aliases: texts[1..] }
+  })
+
+  common_words = @common.map(phrase => phrase.text)
+  Dictionary.new_lossy(entries, Options { common_words, max_entries_per_word: @max_entries })
+}
+
+fn check(problem: Problem) {
+  tokens = problem.tokens.map(token => token.text)
+  found = problem.dictionary().find(tokens, problem.boundaries, problem.threshold)
+  by_span = problem.best_by_span()
+  spans = best_spans(by_span, tokens.size)
+  expect found.map(mention => (Int(mention.start), Int(mention.end))) == spans
+
+  bests = spans.map(span => by_span.get(span) else Best {})
   for at, mention in found {
-    Best { score, ids } = bests[at]
-    supported = ids.filter(id => bests.any(other => other.ids == [id]))
+    ids = bests[at].ids()
+    supported = ids.filter(id => bests.any(other => other.ids() == [id]))
     kept = if supported.is_empty() { ids } else { supported }
-    expect score > 0 and mention.score == score
+    expect mention.score > 0 and mention.score == bests[at].score
     expect mention.readings.map(reading => reading.id) == kept
     expect mention.ruled_out.map(reading => reading.id) == ids.filter(id => not kept.has(id))
     for reading in mention.readings + mention.ruled_out {
-      matched = reading.matched_words
-      expect reading.similarity * problem.points(matched.map(each => each.word)) == score
-      expect matched.all(each => problem.typos(tokens[each.token], each.word) == each.typos)
-      expect matched.all(each => each.is_distinctive == problem.is_distinctive(each.word))
-      expect matched.size + reading.extra_words == mention.end - mention.start
-      expect (matched.map(each => each.word) + reading.missing_words).sorted()
-        == reading.name.words().map(word => "{word}").sorted()
+      // One name may match a span's words in two ways that are equally good, and either will do.
+      own = bests[at].readings.filter(each => each.id == reading.id)
+      expect own.has(reading) and own.all(each => each.similarity <= reading.similarity)
+      expect own.first_where(each => each.similarity == reading.similarity)?.name == reading.name
     }
   }
 }
 
 test "the mentions are the ones that the plain model finds" (seed: u64) {
   var rng = random.new(seed)
-  check(random_problem(edit rng))
+  for _ in 0..5 { check(random_problem(edit rng)) }
+}
+
+test "so are they when words are at the default limit of 20 entries" (seed: u64) {
+  var rng = random.new(seed)
+  check(crowded_problem(edit rng, 40 + rng.below(200), 20))
+}
+
+test "so are they when words are at the default limit of 1% of the entries" {
+  var rng = random.new(each(0..10))
+  (size, limit) = each((2_099, 20), (2_100, 21), (3_050, 30))
+  check(crowded_problem(edit rng, size, limit))
 }
