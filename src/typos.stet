@@ -4,6 +4,8 @@
 // deleted from each, and so do their first few letters. So the index holds a hash of each such
 // deletion, and only the words that share one with the typed word have to be compared with it.
 
+part proofs/typos
+
 pub const max_typos = 2
 
 // A longer prefix makes the index larger, and a shorter one leaves more words to compare.
@@ -16,16 +18,24 @@ pub data Suggestion { word: Size, typos: Typos }
 
 data Deletion { hash: u32, word: u32 }
 
-// The deletions are sorted by hash.
-pub type Speller { words: List<List<Char>>, deletions: List<Deletion> }
+pub type Speller { pub readonly words: List<List<Char>>, deletions: List<Deletion> }
+  claim every deletion in @deletions { deletion.word < @words.size }
+  claim are_sorted(@deletions)
+  claim every word, letters in @words { is_filed(@deletions, word, letters) }
 
 pub fn Speller.new(words: [Text]) -> Speller {
+  proved require words.size <= 1 << 32
+  claim result.words.size == words.size
+  claim every at, word in words { result.words[at] == word.chars.remaining() }
+
   spellings = words.map(word => word.char_list())
   var deletions = List<Deletion>()
   for word, letters in spellings {
-    for hash in deletion_hashes(letters, allowed_typos(letters)) {
-      deletions.push(Deletion { hash, word: u32(word) })
-    }
+    invariant every deletion in deletions { deletion.word < spellings.size }
+    invariant every done in 0..word { is_filed(deletions, done, spellings[done]) }
+
+    hashes = deletion_hashes(letters, allowed_typos(letters))
+    deletions.append(hashes.map(hash => Deletion { hash, word: u32(word) }))
   }
 
   deletions.sort_by_int(deletion => deletion.hash)
@@ -34,43 +44,140 @@ pub fn Speller.new(words: [Text]) -> Speller {
 
 // Returns every word that `typed` is, or could be a misspelling of, in the order of the list.
 pub fn Speller.suggest(self, typed: Str) -> List<Suggestion> {
-  letters = typed.char_list()
-  var candidates = List<u32>()
-  for hash in deletion_hashes(letters, max_typos) {
-    first = @deletions.partition_point(deletion => deletion.hash < hash)
-    for deletion in @deletions[first..] {
-      if deletion.hash != hash { break }
-      candidates.push(deletion.word)
+  spec spelled = typed.chars.remaining()
+
+  claim are_in_order(result)
+  claim every each in result {
+    each.word < @words.size and is_spelling(spelled, @words[each.word], each.typos)
+  }
+
+  claim every at, word in @words {
+    if distance(spelled, word) <= tolerance(word) {
+      any each in result { each.word == at }
     }
   }
 
-  candidates.sort()
-  candidates.dedup()
-  candidates.filter_map(word => {
-    limit = allowed_typos(@words[word])
-    Suggestion { word, typos: try count_typos(letters, @words[word], limit) }
-  })
+  letters = typed.char_list()
+  hashes = deletion_hashes(letters, max_typos)
+  candidates = @words_under(hashes)
+  prove every at, word in @words {
+    if distance(letters, word) <= tolerance(word) {
+      any each in candidates { each == at }
+    }
+  } by {
+    spec kept = shared_prefix(letters, word)
+    prove hashes.has(hash_of(kept))
+    prove has_deletion(@deletions, at, hash_of(kept))
+  }
+
+  var suggestions = List<Suggestion>()
+  for word in candidates {
+    typos = count_typos(letters, @words[word], allowed_typos(@words[word])) else continue
+    suggestions.push(Suggestion { word, typos })
+  }
+
+  suggestions
+}
+
+// Returns the words that have any of these hashes, once each and in order.
+fn Speller.words_under(self, hashes: [u32]) -> List<u32> {
+  claim every word in result { word < @words.size }
+  claim every later in 0..result.size {
+    every earlier in 0..later { result[earlier] < result[later] }
+  }
+
+  claim every deletion in @deletions {
+    if hashes.has(deletion.hash) { result.has(deletion.word) }
+  }
+
+  var words = List<u32>()
+  for at, hash in hashes {
+    invariant every deletion in @deletions {
+      if hashes[..at].has(deletion.hash) { words.has(deletion.word) }
+    }
+
+    spec before = words
+    first = @deletions.partition_point(deletion => deletion.hash < hash)
+    for next in first..@deletions.size {
+      invariant every word in before { words.has(word) }
+      invariant every done in first..next { words.has(@deletions[done].word) }
+
+      if @deletions[next].hash != hash { break }
+      words.push(@deletions[next].word)
+    }
+
+    prove every deletion in @deletions {
+      if deletion.hash == hash { words.has(deletion.word) }
+    }
+  }
+
+  words.sort()
+  words.dedup()
+  words
+}
+
+pub spec fn are_in_order(suggestions: [Suggestion]) -> Bool {
+  every later in 0..suggestions.size {
+    every earlier in 0..later { suggestions[earlier].word < suggestions[later].word }
+  }
+}
+
+// `typed` is `word` with this many typos, and the word allows them.
+pub spec fn is_spelling(typed: [Char], word: [Char], typos: Int) -> Bool {
+  typos == distance(typed, word) and typos <= tolerance(word)
+}
+
+// A word allows one typo from four letters, two from eight, and none if it has a digit.
+pub spec fn tolerance(word: [Char]) -> Int {
+  if any c in word { '0' <= c <= '9' } { 0 } else { min(word.size / 4, 2) }
 }
 
 // A short word is one letter away from too many others, and "M8" is a different part from "M6".
 fn allowed_typos(word: [Char]) -> Typos {
+  claim result == tolerance(word)
+
   if word.size < 4 or word.any(c => c.is_digit()) { 0 } else if word.size < 8 { 1 } else { 2 }
 }
 
-// Returns the fewest typos that turn one word into the other, or none if it's more than `limit`.
-// A typo adds, drops or changes a letter, or swaps two that are side by side.
+// The fewest typos that turn one word into the other. A typo adds, drops or changes a letter, or
+// swaps two that are side by side.
+pub spec fn distance(a: [Char], b: [Char]) -> Int {
+  decreases a.size + b.size
+  claim result >= a.size - b.size and result >= b.size - a.size
+  claim (result == 0) == (a == b)
+
+  if a.size == 0 or b.size == 0 { return a.size + b.size }
+  if a[0] == b[0] { return distance(a[1..], b[1..]) }
+  rest = min(distance(a[1..], b[1..]), min(distance(a[1..], b), distance(a, b[1..])))
+  if a.size >= 2 and b.size >= 2 and a[0] == b[1] and a[1] == b[0] {
+    1 + min(rest, distance(a[2..], b[2..]))
+  } else {
+    1 + rest
+  }
+}
+
+// Returns the distance between the words, or none if it's more than `limit`.
 fn count_typos(typed: [Char], word: [Char], limit: Typos) -> Typos? {
+  claim (result is none) == (distance(typed, word) > limit)
+  claim if result is some(typos) { typos == distance(typed, word) }
   decreases limit
 
   if (typed.size - word.size).abs() > limit { return none }
   var same = 0
-  while same < typed.size and same < word.size and typed[same] == word[same] { same += 1 }
+  while same < typed.size and same < word.size and typed[same] == word[same] {
+    invariant distance(typed[same..], word[same..]) == distance(typed, word)
+
+    same += 1
+  }
+
   (a, b) = (typed[same..], word[same..])
   if a.is_empty() or b.is_empty() { return a.size + b.size }
   if limit == 0 { return none }
 
   is_swap = a.size >= 2 and b.size >= 2 and a[0] == b[1] and a[1] == b[0]
   for rest in 0..limit {
+    invariant distance(a, b) > rest
+
     is_enough = count_typos(a[1..], b, rest) is not none
       or count_typos(a, b[1..], rest) is not none
       or count_typos(a[1..], b[1..], rest) is not none
@@ -83,24 +190,56 @@ fn count_typos(typed: [Char], word: [Char], limit: Typos) -> Typos? {
 
 // Hashes the word's prefix once for each way to delete up to `limit` letters from it.
 fn deletion_hashes(word: [Char], limit: Typos) -> List<u32> {
+  claim every kept: List<Char> {
+    if is_shortened(prefix_of(word), kept, limit) { result.has(hash_of(kept)) }
+  }
+
   prefix = word.first_items(prefix_size)
-  var hashes: List<u32> = [hash_without(prefix, [])]
-  if limit == 0 { return hashes }
-  for first in 0..prefix.size {
-    hashes.push(hash_without(prefix, [first]))
-    if limit == 1 { continue }
-    for second in 0..first { hashes.push(hash_without(prefix, [first, second])) }
+  var hashes: List<u32> = [hash_without(prefix, -1, -1)]
+  if limit > 0 {
+    for first in 0..prefix.size {
+      invariant hashes.has(hash_of(prefix))
+      invariant every i in 0..first { hashes.has(hash_of(prefix.without(i))) }
+      invariant if limit == 2 {
+        every i in 0..first {
+          every j in 0..i { hashes.has(hash_of(prefix.without(i).without(j))) }
+        }
+      }
+
+      hashes.push(hash_without(prefix, first, -1))
+      if limit == 1 { continue }
+      for second in 0..first { hashes.push(hash_without(prefix, first, second)) }
+    }
+  }
+
+  prove every kept: List<Char> {
+    if is_shortened(prefix, kept, limit) { hashes.has(hash_of(kept)) }
+  } by {
+    has_few_deletions(prefix, kept, limit)
   }
 
   hashes
 }
 
-// This is FNV-1a. A collision only costs one more comparison.
-fn hash_without(letters: [Char], deleted: [Int]) -> u32 {
-  var hash: u32 = 0x811c_9dc5
+// Hashes all the letters but two. A position of -1 deletes nothing.
+fn hash_without(letters: [Char], first: Int, second: Int) -> u32 {
+  proved require -1 <= first < letters.size and (second == -1 or 0 <= second < first)
+  claim result == hash_of(deleted(deleted(letters, first), second))
+
+  var hash = empty_hash
   for at, letter in letters {
-    if not deleted.has(at) { hash = (hash ^ u32(Int(letter))) *% 0x0100_0193 }
+    invariant hash == hash_of(deleted(deleted(letters[..at], first), second))
+
+    if at != first and at != second { hash = mix(hash, letter) }
+    prove deleted(deleted(letters[..at + 1], first), second)
+      == deleted(deleted(letters[..at], first), second)
+        + if at != first and at != second { [letter] } else { [] }
   }
 
   hash
 }
+
+// This is FNV-1a. A collision only costs one more comparison.
+const empty_hash: u32 = 0x811c_9dc5
+
+fn mix(hash: u32, letter: Char) -> u32 { (hash ^ u32(Int(letter))) *% 0x0100_0193 }
