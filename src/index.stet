@@ -50,7 +50,7 @@ pub fn Index.new(entries: [Entry], options: Options) -> Index {
     is_common = common_words.has(text)
     terms.push(Term {
       word: usage.word,
-      letters: u32(text.char_count()),
+      letters: text.char_count(),
       weight: if is_common { 1 } else { u8(1 + (entries.size / usage.entries).bit_width()) },
       is_common,
       is_distinctive: not is_common and usage.entries <= max_entries,

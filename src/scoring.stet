@@ -1,6 +1,8 @@
 // Says how well one span of the text matches one name. All the arithmetic is in integers, so
 // equally good entries tie exactly.
 
+part proofs/scoring
+
 import ./typos { Typos, max_typos }
 
 // These are in points of similarity.
@@ -14,7 +16,8 @@ pub type Threshold = Int where 1 <= it <= 100
 pub type Weight = u8 where it >= 1
 
 // One word of a name. `word` is its position in the dictionary's vocabulary.
-pub data Term { word: u32, letters: u32, weight: Weight, is_common: Bool, is_distinctive: Bool }
+pub data Term { word: u32, letters: Size, weight: Weight, is_common: Bool, is_distinctive: Bool }
+  where letters > 0
 
 // Says that the text's word at `position` could be the name's word at index `term`.
 pub data Hit { position: Size, term: Size, typos: Typos }
@@ -22,34 +25,101 @@ pub data Hit { position: Size, term: Size, typos: Typos }
 // The pairs are the hits that were used, in the order of the text.
 pub data Alignment { pairs: List<Hit>, extra_words: Int, swaps: Int, similarity: Int, score: Int }
 
-// It meets the threshold, and has a distinctive word between its first pair and its last.
-pub spec fn Alignment.qualifies(self, terms: [Term], threshold: Int) -> Bool {
-  @similarity >= threshold and @pairs.size > 0 and any pair in @pairs {
-    pair.term < terms.size
-      and terms[pair.term].is_distinctive
-      and @pairs[0].position <= pair.position <= @pairs[@pairs.size - 1].position
+pub spec fn first_of(hits: [Hit]) -> Int {
+  if hits.size > 0 { hits[0].position } else { 0 }
+}
+
+pub spec fn last_of(hits: [Hit]) -> Int {
+  if hits.size > 0 { hits[hits.size - 1].position } else { -1 }
+}
+
+// They're in order of position and then of term, and typos spoil no more than a whole word.
+pub spec fn are_hits_for(terms: [Term], hits: [Hit]) -> Bool {
+  (every hit in hits {
+    hit.term < terms.size and 2 * hit.typos <= terms[hit.term].letters
+  }) and hits.strictly_sorted(is_before)
+}
+
+pub spec fn is_before(a: Hit, b: Hit) -> Bool {
+  a.position < b.position or (a.position == b.position and a.term < b.term)
+}
+
+// The pairs are hits in the order of the text, and use no word of the text or the name twice.
+pub spec fn is_pairing(pairs: [Hit], hits: [Hit]) -> Bool {
+  (every pair in pairs { hits.has(pair) }) and every later in 0..pairs.size {
+    every earlier in 0..later {
+      pairs[earlier].position < pairs[later].position and pairs[earlier].term != pairs[later].term
+    }
   }
 }
 
-pub spec fn are_in_order(hits: [Hit]) -> Bool {
-  every later in 0..hits.size {
-    every earlier in 0..later { hits[earlier].position <= hits[later].position }
-  }
+pub spec fn weight_of(terms: [Term]) -> Int { terms.sum(term => term.weight) }
+
+// A pair's weight, times the percentage of its letters that no typo has spoiled.
+pub spec fn share_of(terms: [Term], pair: Hit) -> Int {
+  term = terms.get(pair.term) else return 0
+  term.weight * (100 * (term.letters - 2 * pair.typos) / term.letters)
 }
 
-// Scores the span that runs from the first hit to the last. Hits at one position are in order of
-// term. Returns none unless the span is a mention of the name.
+pub spec fn extra_words_in(pairs: [Hit]) -> Int {
+  last_of(pairs) - first_of(pairs) + 1 - pairs.size
+}
+
+pub spec fn swaps_in(pairs: [Hit]) -> Int {
+  claim 0 <= result <= pairs.size
+
+  if pairs.size < 2 { return 0 }
+  swaps_in(pairs[..pairs.size - 1]) + Int(pairs[pairs.size - 1].term < pairs[pairs.size - 2].term)
+}
+
+// This and the points are README.md's rules, with their numbers written out.
+pub spec fn similarity_of(terms: [Term], pairs: [Hit]) -> Int {
+  if weight_of(terms) <= 0 { return 0 }
+  pairs.sum(pair => share_of(terms, pair)) / weight_of(terms)
+    - 10 * extra_words_in(pairs)
+    - 5 * swaps_in(pairs)
+}
+
+pub spec fn points_of(terms: [Term], pairs: [Hit]) -> Int {
+  pairs.sum(pair => if pair.term < terms.size and terms[pair.term].is_common { 1 } else { 2 }) - 1
+}
+
+// The pairs run from the first hit to the last, have a distinctive word, and meet the threshold.
+pub spec fn is_mention(terms: [Term], hits: [Hit], pairs: [Hit], threshold: Int) -> Bool {
+  first_of(pairs) == first_of(hits)
+    and last_of(pairs) == last_of(hits)
+    and (any pair in pairs { pair.term < terms.size and terms[pair.term].is_distinctive })
+    and similarity_of(terms, pairs) >= threshold
+}
+
+// Its pairs are a mention, and its numbers are theirs.
+pub spec fn Alignment.qualifies(self, terms: [Term], hits: [Hit], threshold: Int) -> Bool {
+  is_pairing(@pairs, hits)
+    and is_mention(terms, hits, @pairs, threshold)
+    and @extra_words == extra_words_in(@pairs)
+    and @swaps == swaps_in(@pairs)
+    and @similarity == similarity_of(terms, @pairs)
+    and @score == @similarity * points_of(terms, @pairs)
+}
+
+// Scores the span that runs from the first hit to the last. Returns none unless the span is a
+// mention of the name.
 pub fn align(terms: [Term], hits: [Hit], threshold: Threshold) -> Alignment? {
-  proved require are_in_order(hits)
-  claim if result is some(alignment) { alignment.qualifies(terms, threshold) }
+  proved require are_hits_for(terms, hits)
+  claim (result is not none) == is_mention(terms, hits, pair_up(terms, hits), threshold)
+  claim if result is some(alignment) {
+    alignment.pairs == pair_up(terms, hits) and alignment.qualifies(terms, hits, threshold)
+  }
 
-  pairs = pair_up(terms.size, hits)
+  pairs = pair_up(terms, hits)
   (first, last) = ((try pairs.first()).position, (try pairs.last()).position)
   is_trimmed = first == hits[0].position and last == hits[hits.size - 1].position
   if not is_trimmed or not pairs.any(pair => terms[pair.term].is_distinctive) { return none }
 
+  proof fit_their_span(pairs, hits)
   extra_words = last - first + 1 - pairs.size
   swaps = count_swaps(pairs)
+  proof cover_at_most_all(terms, hits, pairs)
   similarity = coverage(terms, pairs) - extra_words * extra_word_cost - swaps * swap_cost
   if similarity < threshold { return none }
 
@@ -68,23 +138,38 @@ pub fn least_weight(terms: [Term], threshold: Threshold) -> Int {
   (threshold * total_weight(terms)).ceil_div(100)
 }
 
-pub fn total_weight(terms: [Term]) -> Int { terms.sum(term => Int(term.weight)) }
+pub fn total_weight(terms: [Term]) -> Int {
+  claim result == weight_of(terms) and terms.size <= result <= 255 * terms.size
+
+  terms.sum(term => Int(term.weight))
+}
 
 // Pairs each word of the span with at most one of the name's, and uses none twice. Better
 // spellings go first. Given a choice, a word takes the next term after its left neighbor's, so that
 // a name with a repeated word doesn't look swapped.
-fn pair_up(term_count: Size, hits: [Hit]) -> List<Hit> {
-  claim every pair in result { hits.has(pair) }
+fn pair_up(terms: [Term], hits: [Hit]) -> List<Hit> {
+  proved require are_hits_for(terms, hits)
+  claim is_pairing(result, hits)
+
+  // A hit is only left out for one that's spelled at least as well, and has one of its two words.
+  claim every hit in hits {
+    any pair in result { displaces(pair, hit) }
+  }
 
   hits_by_word = hits.chunks_by(hit => hit.position)
-  var pairs = List<Hit?>.filled(hits_by_word.size, none), is_taken = List.filled(term_count, false)
-  for typos in 0..=max_typos {
-    invariant every slot in pairs {
-      if slot is some(used) { hits.has(used) }
-    }
+  proof split_by_word(hits)
+  var pairs = List<Hit?>.filled(hits_by_word.size, none), is_taken = List.filled(terms.size, false)
+  for typos in 0..max_typos + 1 {
+    invariant is_taken.size == terms.size and are_slots(pairs, hits_by_word, is_taken, typos)
+    invariant every choices in hits_by_word { are_settled(choices, pairs, typos - 1) }
 
     var previous = -1
     for at, choices in hits_by_word {
+      invariant is_taken.size == terms.size and are_slots(pairs, hits_by_word, is_taken, typos)
+      invariant every word, each in hits_by_word {
+        are_settled(each, pairs, if word < at { typos } else { typos - 1 })
+      }
+
       if pairs[at] is none {
         free = choices.filter(hit => hit.typos == typos and not is_taken[hit.term])
         pairs[at] = free.first_where(hit => hit.term > previous) else free.first()
@@ -96,21 +181,41 @@ fn pair_up(term_count: Size, hits: [Hit]) -> List<Hit> {
     }
   }
 
+  proof keep_their_order(pairs)
   pairs.filter_map(pair => pair)
+}
+
+spec fn displaces(pair: Hit, hit: Hit) -> Bool {
+  (pair.position == hit.position or pair.term == hit.term) and pair.typos <= hit.typos
 }
 
 // Counts the places where the text goes back to an earlier word of the name.
 fn count_swaps(pairs: [Hit]) -> Int {
+  claim result == swaps_in(pairs)
+
   var swaps = 0
-  for at in 1..pairs.size { swaps += Int(pairs[at].term < pairs[at - 1].term) }
+  for at in 1..pairs.size {
+    invariant swaps == swaps_in(pairs[..min(at, pairs.size)])
+
+    swaps += Int(pairs[at].term < pairs[at - 1].term)
+  }
+
   swaps
 }
 
 // Returns the percentage of the name's weight that was found. Each typo spoils two letters' worth
 // of its word, so it matters less in a long one.
 fn coverage(terms: [Term], pairs: [Hit]) -> Int {
+  proved require terms.size > 0
+  proved require every pair in pairs {
+    pair.term < terms.size and 2 * pair.typos <= terms[pair.term].letters
+  }
+
+  claim result == pairs.sum(pair => share_of(terms, pair)) / weight_of(terms)
+  claim 0 <= result <= 25_500 * pairs.size
+
   found = pairs.sum(pair => {
-    letters = Int(terms[pair.term].letters)
+    letters = terms[pair.term].letters
     Int(terms[pair.term].weight) * (100 * (letters - 2 * pair.typos) / letters)
   })
 

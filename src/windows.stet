@@ -45,7 +45,7 @@ pub spec fn Passage.backs(
 ) -> Bool {
   pairs = found.alignment.pairs
   found.name < index.names.size
-    and found.alignment.qualifies(index.names[found.name].terms, threshold)
+    and found.alignment.qualifies(index.names[found.name].terms, pairs, threshold)
     and pairs[pairs.size - 1].position < @words.size
     and start == @words[pairs[0].position].token
     and end == @words[pairs[pairs.size - 1].position].token + 1
@@ -138,8 +138,6 @@ fn Passage.has_enough_of(self, terms: [Term], from: Int, to: Int, threshold: Thr
 
 // Returns the window's hits in order of position, and then of term.
 fn Passage.hits(self, terms: [Term], from: Int, to: Int) -> List<Hit> {
-  claim scoring.are_in_order(result)
-
   var hits = List<Hit>()
   for at, term in terms {
     for found in @occurrences_of(term, from, to) {
@@ -160,8 +158,8 @@ fn Passage.occurrences_of(self, term: Term, from: Int, to: Int) -> [Occurrence] 
 // Scores each way to trim the window that keeps the anchor. The best of them isn't enough, since a
 // shorter one may leave room for a neighbor.
 fn align_around(terms: [Term], hits: [Hit], anchor: Size, threshold: Threshold) -> List<Alignment> {
-  proved require scoring.are_in_order(hits)
-  claim every alignment in result { alignment.qualifies(terms, threshold) }
+  proved require scoring.are_hits_for(terms, hits)
+  claim every alignment in result { alignment.qualifies(terms, alignment.pairs, threshold) }
 
   reach = scoring.longest_span(terms, threshold)
   needed = scoring.least_weight(terms, threshold)
