@@ -1,8 +1,10 @@
 // Weighs the dictionary's words by how rare they are, and files each name under its rarest ones.
 
-import ./scoring { Term, total_weight }
+part proofs/index
+
+import ./scoring { Alignment, Hit, Term, total_weight, weight_of }
 import ./typos { Speller, Suggestion }
-import ./words
+import ./words { words_of }
 
 // Something that the text may mention, by its name or by any of its aliases.
 pub data Entry { id: Text, name: Text, aliases: List<Text> = [] }
@@ -23,7 +25,7 @@ pub data Name { entry: Size, text: Text, terms: List<Term> }
 
 // Files a name under one of its words. A span that has none of the name's rarer words can't have a
 // similarity above `ceiling`.
-pub data Posting { name: u32, ceiling: u8 }
+pub data Posting { name: Size, ceiling: u8 }
 
 pub type Index {
   pub readonly ids: List<Text>,
@@ -34,47 +36,196 @@ pub type Index {
   postings: List<List<Posting>>,
   speller: Speller,
   common_words: Set<Text>,
+  entries_by_word: ProofOnly<List<Size>>,
+}
+  claim every name in @names {
+    name.entry < @ids.size and every term in name.terms { is_term_in(@vocabulary, term) }
+  }
+
+  claim @speller.words.size == @vocabulary.size and @postings.size == @vocabulary.size
+  claim every at, word in @vocabulary { @speller.words[at] == word.chars.remaining() }
+  claim are_posted(@names, @postings, @entries_by_word)
+
+pub spec fn is_term_in(vocabulary: [Text], term: Term) -> Bool {
+  term.word < vocabulary.size
+    and term.letters == vocabulary[term.word].chars.remaining().size
+    and not (term.is_common and term.is_distinctive)
+}
+
+// It has every name and alias of these entries and no others, and rates their words by these
+// options.
+pub spec fn Index.is_made_from(self, entries: [Entry], options: Options) -> Bool {
+  @ids == entries.map(entry => entry.id)
+    and (every word: Text { @common_words.has(word) == options.lists(word) })
+    and (every at, entry in entries {
+      every text in entry.names() {
+        any name in @names { name.entry == at and name.text == text }
+      }
+    })
+    and every name in @names {
+      entries[name.entry].names().has(name.text)
+        and name.terms.size == words_of(name.text).size
+        and every at, term in name.terms {
+          word = words_of(name.text)[at]
+          @vocabulary[term.word] == word and is_rated(term, word, entries, options)
+        }
+    }
+}
+
+pub spec fn Entry.names(self) -> [Text] { [@name] + @aliases }
+
+pub spec fn Entry.has_word(self, word: Text) -> Bool {
+  any text in @names() { words_of(text).has(word) }
+}
+
+pub spec fn Options.lists(self, word: Text) -> Bool {
+  any text in @common_words { words_of(text).has(word) }
+}
+
+pub spec fn entries_with(entries: [Entry], word: Text) -> Int {
+  entries.count(entry => entry.has_word(word))
+}
+
+pub spec fn is_distinctive(word: Text, entries: [Entry], options: Options) -> Bool {
+  sharing = entries_with(entries, word)
+  not options.lists(word) and match options.max_entries_per_word {
+    some(limit) => sharing <= limit
+    none => sharing <= 20 or 100 * sharing <= entries.size
+  }
+}
+
+// A common word weighs 1. Another weighs 2, plus 1 for each time that its share of the entries
+// halves.
+pub spec fn is_rated(term: Term, word: Text, entries: [Entry], options: Options) -> Bool {
+  sharing = entries_with(entries, word)
+  term.is_common == options.lists(word)
+    and term.is_distinctive == is_distinctive(word, entries, options)
+    and sharing > 0
+    and if term.is_common {
+      term.weight == 1
+    } else {
+      term.weight >= 2
+        and (1 << (term.weight - 2)) <= entries.size / sharing < (1 << (term.weight - 1))
+    }
 }
 
 pub fn Index.new(entries: [Entry], options: Options) -> Index {
-  common_words = Set.of(options.common_words.flat_map(text => words.split(text)))
-  max_entries = options.max_entries_per_word else max(entries.size / 100, 20)
-  var tally = Tally {}
-  for at, entry in entries {
-    tally.add_name(at, entry.name)
-    for alias in entry.aliases { tally.add_name(at, alias) }
-  }
+  claim result.is_made_from(entries, options)
 
-  var terms = List<Term>()
-  for text, usage in tally.usages {
-    is_common = common_words.has(text)
-    terms.push(Term {
-      word: usage.word,
-      letters: text.char_count(),
-      weight: if is_common { 1 } else { u8(1 + (entries.size / usage.entries).bit_width()) },
-      is_common,
-      is_distinctive: not is_common and usage.entries <= max_entries,
-    })
-  }
-
+  common_words = common_words_of(options)
+  tally = Tally(entries)
+  vocabulary = tally.usages.keys()
+  entries_by_word = tally.usages.values().map(usage => usage.entries)
+  prove every at, word in vocabulary { entries_by_word[at] == count_of(tally.usages, word) }
+  terms = rate_words(vocabulary, entries_by_word, common_words, entries, options)
   names = tally.names.map(name => {
     Name { entry: name.entry, text: name.text, terms: name.words.map(word => terms[word]) }
   })
 
-  vocabulary = tally.usages.keys()
-  postings = post_names(names, tally.usages.values().map(usage => usage.entries))
-  ids = entries.map(entry => entry.id)
-  Index { ids, names, speller: Speller(vocabulary), vocabulary, postings, common_words }
+  Index {
+    ids: entries.map(entry => entry.id),
+    postings: post_names(names, entries_by_word),
+    names,
+    speller: Speller(vocabulary),
+    vocabulary,
+    common_words,
+    entries_by_word: proof_only(entries_by_word),
+  }
+}
+
+fn common_words_of(options: Options) -> Set<Text> {
+  claim every word: Text { result.has(word) == options.lists(word) }
+
+  var common_words = Set<Text>()
+  for at, text in options.common_words {
+    invariant every word: Text {
+      common_words.has(word) == any done in 0..at { words_of(options.common_words[done]).has(word) }
+    }
+
+    common_words.extend(words.split(text))
+  }
+
+  common_words
+}
+
+// Returns a term for each word of the vocabulary.
+fn rate_words(
+  vocabulary: [Text],
+  entries_by_word: [Size],
+  common_words: Set<Text>,
+  entries: [Entry],
+  options: Options,
+) -> List<Term> {
+  proved require entries_by_word.size == vocabulary.size <= 1 << 32
+  proved require every word: Text { common_words.has(word) == options.lists(word) }
+  proved require every at, word in vocabulary {
+    not word.is_empty() and 0 < entries_by_word[at] == entries_with(entries, word)
+  }
+
+  claim result.size == vocabulary.size
+  claim every at, term in result {
+    term.word == at
+      and is_term_in(vocabulary, term)
+      and is_rated(term, vocabulary[at], entries, options)
+  }
+
+  max_entries = options.max_entries_per_word else max(entries.size / 100, 20)
+  List.filled_by(vocabulary.size, word => {
+    is_common = common_words.has(vocabulary[word])
+    Term {
+      word: u32(word),
+      letters: vocabulary[word].char_count(),
+      weight: if is_common { 1 } else { rarity_weight(entries_by_word[word], entries.size) },
+      is_common,
+      is_distinctive: not is_common and entries_by_word[word] <= max_entries,
+    }
+  })
+}
+
+fn rarity_weight(sharing: Size, entries: Size) -> scoring.Weight {
+  proved require 0 < sharing <= entries
+  claim result >= 2 and (1 << (result - 2)) <= entries / sharing < (1 << (result - 1))
+
+  u8(1 + (entries / sharing).bit_width())
+}
+
+// A word of the text is the vocabulary's word with this many typos.
+pub spec fn Index.reads(self, typed: Text, word: Int, count: Int) -> Bool {
+  0 <= word < @vocabulary.size
+    and typos.is_spelling(typed.chars.remaining(), @vocabulary[word].chars.remaining(), count)
+    and (count == 0 or not @common_words.has(typed))
+}
+
+// These are all the words that `typed` could be, once each.
+pub spec fn Index.suggests(self, typed: Text, suggestions: [Suggestion]) -> Bool {
+  typos.are_in_order(suggestions) and every each: Suggestion {
+    suggestions.has(each) == @reads(typed, each.word, each.typos)
+  }
 }
 
 // Returns the words of the vocabulary that a word of the text could be.
-pub fn Index.look_up(self, typed: Str) -> List<Suggestion> {
+pub fn Index.look_up(self, typed: Text) -> List<Suggestion> {
+  claim @suggests(typed, result)
+
   is_common = @common_words.has(typed)
   @speller.suggest(typed).filter(suggestion => suggestion.typos == 0 or not is_common)
 }
 
+pub spec fn Index.leads_to(self, word: Int, name: Int, threshold: Int) -> Bool {
+  0 <= word < @postings.size
+    and any posting in @postings[word] { posting.name == name and posting.ceiling >= threshold }
+}
+
 // Returns the names for which `word` could be the rarest word of a span that meets the threshold.
 pub fn Index.names_under(self, word: Size, threshold: Int) -> [Posting] {
+  proved require word < @vocabulary.size
+  claim every posting in result { posting.name < @names.size }
+  claim every name in 0..@names.size {
+    if @leads_to(word, name, threshold) {
+      any posting in result { posting.name == name }
+    }
+  }
+
   @postings[word].first_items(@postings[word].partition_point(each => each.ceiling >= threshold))
 }
 
@@ -84,34 +235,122 @@ data SplitName { entry: Size, text: Text, words: List<u32> }
 // Numbers the words as they're first seen, and counts the entries that have each.
 type Tally { usages: Map<Text, Usage> = Map(), names: List<SplitName> = [] }
 
-// An entry's names have to be added together, so that it's counted once for each word.
-fn Tally.add_name(edit self, entry: Size, text: Str) {
+fn Tally.new(entries: [Entry]) -> Tally {
+  claim result.is_of(entries)
+
+  var tally = Tally {}
+  for at, entry in entries {
+    invariant tally.is_of(entries[..at])
+
+    tally.add_entry(at, entry)
+    prove every word: Text {
+      entries_with(entries[..at + 1], word)
+        == entries_with(entries[..at], word) + Int(entry.has_word(word))
+    }
+  }
+
+  tally
+}
+
+// An entry's names are added together, so that it's counted once for each word.
+fn Tally.add_entry(edit self, at: Size, entry: Entry) {
+  proved require at < 1 << 48 and @is_sound(at)
+  claim @is_sound(at + 1) and @has_added(old self, at, entry.names())
+
+  @add_name(at, entry.name)
+  for done, alias in entry.aliases {
+    invariant @is_sound(at + 1) and @has_added(old self, at, entry.names()[..done + 1])
+
+    @add_name(at, alias)
+    prove entry.names()[..done + 2] == entry.names()[..done + 1] + [alias]
+  }
+}
+
+fn Tally.add_name(edit self, entry: Size, text: Text) {
+  proved require entry < 1 << 48 and @is_sound(entry + 1)
+  claim @is_sound(entry + 1) and @has_added(old self, entry, [text])
+
   var name = SplitName { entry, text, words: [] }
-  for word in words.split(text) {
-    unused = Usage { word: u32(@usages.size) }
-    edit usage = @usages.get_or_insert(word, unused)
-    if usage.last_entry != entry { usage.entries += 1 }
-    usage.last_entry = entry
-    name.words.push(usage.word)
+  for at, word in words.split(text) {
+    invariant are_numbered(@usages, entry + 1) and (old @usages).keys().is_prefix_of(@usages.keys())
+    invariant are_spelled(name.words, words_of(text)[..at], @usages.keys())
+    invariant every each: Text {
+      is_counted(each, @usages, old @usages, entry, words_of(text)[..at].has(each))
+    }
+
+    name.words.push(count_word(edit @usages, word, entry))
   }
 
   @names.push(name)
 }
 
+// Returns the word's number.
+fn count_word(edit usages: Map<Text, Usage>, word: Text, entry: Size) -> u32 {
+  proved require entry < 1 << 48 and not word.is_empty() and are_numbered(usages, entry + 1)
+  claim are_numbered(usages, entry + 1) and (old usages).keys().is_prefix_of(usages.keys())
+  claim result < usages.size and usages.keys()[result] == word
+  claim every each: Text { is_counted(each, usages, old usages, entry, each == word) }
+
+  unused = Usage { word: u32(usages.size) }
+  edit usage = usages.get_or_insert(word, unused)
+  if usage.last_entry != entry { usage.entries += 1 }
+  usage.last_entry = entry
+  usage.word
+}
+
 fn post_names(names: [Name], entries_by_word: [Size]) -> List<List<Posting>> {
-  var postings = List.filled(entries_by_word.size, List<Posting>())
-  for at, name in names {
-    rarest_first = name.terms
-      .filter(term => term.is_distinctive)
-      .sorted_by(term => (entries_by_word[term.word], term.word))
-    total = total_weight(name.terms)
-    var left = total
-    for repeats in rarest_first.chunks_by(term => term.word) {
-      postings[repeats[0].word].push(Posting { name: u32(at), ceiling: u8(100 * left / total) })
-      left -= total_weight(repeats)
-    }
+  proved require every name in names {
+    every term in name.terms { term.word < entries_by_word.size }
   }
 
-  for edit list in postings { list.sort_by(posting => -Int(posting.ceiling)) }
+  claim result.size == entries_by_word.size and are_posted(names, result, entries_by_word)
+
+  var postings = List.filled(entries_by_word.size, List<Posting>())
+  for at, name in names {
+    invariant postings.size == entries_by_word.size and are_below(postings, at)
+    invariant every done in 0..at {
+      is_posted(done, names[done].terms, postings, entries_by_word)
+    }
+
+    post_name(edit postings, at, name.terms, entries_by_word)
+  }
+
+  spec unsorted = postings
+  for word in 0..postings.size {
+    invariant postings.size == unsorted.size
+    invariant every at, list in postings { is_permutation(list, unsorted[at]) }
+    invariant every done in 0..word { are_highest_first(postings[done]) }
+
+    postings[word].sort_by(posting => -Int(posting.ceiling))
+  }
+
   postings
+}
+
+fn post_name(edit postings: [List<Posting>], name: Size, terms: [Term], entries_by_word: [Size]) {
+  proved require postings.size == entries_by_word.size and are_below(postings, name)
+  proved require every term in terms { term.word < entries_by_word.size }
+  claim are_below(postings, name + 1) and has_all_of(postings, old postings)
+  claim is_posted(name, terms, postings, entries_by_word)
+
+  rarest_first = terms
+    .filter(term => term.is_distinctive)
+    .sorted_by(term => (entries_by_word[term.word], term.word))
+  total = total_weight(terms)
+  var left = total
+  for at, term in rarest_first {
+    invariant left == total - weight_of(rarest_first[..at])
+    invariant are_below(postings, name + 1) and has_all_of(postings, old postings)
+    invariant every done in rarest_first[..at] {
+      is_posted_under(done, name, terms, postings, entries_by_word)
+    }
+
+    prove weight_of(rarest_first[..at + 1]) <= weight_of(rarest_first) <= total
+    if at == 0 or rarest_first[at - 1].word != term.word {
+      proof weigh_the_rarer(terms, rarest_first, at, entries_by_word)
+      postings[term.word].push(Posting { name, ceiling: u8(100 * left / total) })
+    }
+
+    left -= term.weight
+  }
 }

@@ -6,6 +6,8 @@ import unicode
 
 // Returns the words of `text`, in lower case and without accents or punctuation.
 pub fn split(text: Str) -> List<Text> {
+  claim every word in result { not word.is_empty() }
+
   chars = text_search.fold(text).char_list().filter(c => not unicode.is_default_ignorable(c))
   var words = List<Text>(), word = ""
   for at, c in chars {
@@ -20,6 +22,11 @@ pub fn split(text: Str) -> List<Text> {
   if not word.is_empty() { words.push(word) }
   words
 }
+
+// This is `split`, for claims. They take its word for what a text's words are.
+pub spec fn words_of(text: Str) -> [Text] { split_if_returns(text) else [] }
+
+fn split_if_returns(text: Str) -> List<Text>? { split(text) }
 
 fn is_word_char(c: Char) -> Bool {
   not (c.is_space() or unicode.is_punctuation_or_symbol(c) or c < ' ')

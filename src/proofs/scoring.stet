@@ -137,3 +137,17 @@ proof fn cover_at_most_all(terms: [Term], hits: [Hit], pairs: [Hit]) {
   prove every pair in pairs { 0 <= share_of(terms, pair) <= 100 * terms[pair.term].weight }
   weigh_at_most(terms, hits, pairs, _ => true)
 }
+
+// A mention is no longer than its extra words allow, and has enough of its name's weight.
+pub proof fn fits(terms: [Term], hits: [Hit], alignment: Alignment, threshold: Int) {
+  spec pairs = alignment.pairs
+
+  require are_hits_for(terms, hits), alignment.qualifies(terms, hits, threshold)
+
+  claim last_of(pairs) - first_of(pairs) < terms.size + (100 - threshold) / 10
+  claim weight_of(terms) > 0 and threshold * weight_of(terms) <= 100 * paired_weight(terms, pairs)
+
+  cover_at_most_all(terms, hits, pairs)
+  fit_their_span(pairs, hits)
+  pigeonhole_in_range(pairs, pair => pair.term, 0, terms.size)
+}
