@@ -1,9 +1,10 @@
 // Turns a passage's best spans into the annotated mentions that the caller gets.
 
 import ./index { Index }
+import ./matches { Match }
 import ./overlaps { Span }
 import ./scoring { Threshold }
-import ./windows { LookUps, Match, Passage }
+import ./windows { LookUps, Passage }
 
 // Covers the tokens from `start` up to, but not including, `end`.
 pub data Mention {
@@ -61,7 +62,8 @@ pub fn find_between(
   threshold: Threshold,
   edit look_ups: LookUps,
 ) -> List<Mention> {
-  claim are_apart(result)
+  proved require start <= end <= tokens.size and windows.are_from(look_ups, index)
+  claim are_apart(result) and windows.are_from(look_ups, index)
   claim every mention in result {
     start <= mention.start < mention.end <= end and mention.qualifies(threshold)
   }
@@ -78,13 +80,6 @@ pub fn find_between(
 fn annotate(index: Index, passage: Passage, span: Span, matches: [Match]) -> Mention {
   claim result.start == span.start and result.end == span.end and result.ruled_out.is_empty()
   claim result.readings.is_empty() == matches.is_empty()
-  claim every threshold: Int {
-    if windows.are_in_order(passage.words) and every found in matches {
-      passage.backs(index, found, span.start, span.end, threshold)
-    } {
-      every reading in result.readings { reading.qualifies(span.start, span.end, threshold) }
-    }
-  }
 
   readings = one_for_each_entry(index, matches).map(found => describe(index, passage, found))
   Mention { start: span.start, end: span.end, score: span.score, readings }

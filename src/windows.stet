@@ -5,22 +5,26 @@
 // that could match. Most windows have too little of the name to be worth scoring. In the rest, each
 // span that starts and ends with one of the name's words is scored.
 
-import ./index { Index }
-import ./scoring { Alignment, Hit, Term, Threshold }
-import ./typos { Suggestion, Typos }
-import ./words
+part proofs/windows
 
-// `name` is a position in the index's names.
-pub data Match { name: Size, alignment: Alignment }
+import ./index { Index }
+import ./matches { Match, TextWord, are_all_hits, is_hit, text_words }
+import ./scoring { Alignment, Hit, Term, Threshold, Weight, are_hits_for, first_of, last_of }
+import ./typos { Suggestion, Typos }
+import ./words { words_of }
 
 // The matches that have the best score for one span.
 pub data Tie { score: Int, matches: List<Match> }
 
 // The key is the span's first token, and the one after its last.
-pub type TiesBySpan = Map<(Size, Size), Tie>
+pub type TiesBySpan = Map<(Int, Int), Tie>
 
 // Remembers what each word of a text could be, since a text repeats its words.
 pub type LookUps = Map<Text, List<Suggestion>>
+
+pub spec fn are_from(look_ups: LookUps, index: Index) -> Bool {
+  every typed, suggestions in look_ups { index.suggests(typed, suggestions) }
+}
 
 // A token may hold several words or none, so positions count words and not tokens.
 pub data Word { token: Size, suggestions: List<Suggestion> }
@@ -29,43 +33,42 @@ data Occurrence { position: Size, typos: Typos }
 
 pub type Passage {
   pub readonly words: List<Word>,
+  pub readonly text: ProofOnly<List<TextWord>>,
 
   // Says where each word of the vocabulary may be, in order of position.
   occurrences: Map<Size, List<Occurrence>>,
 }
 
-// The match qualifies, and the span is the tokens from its first word to its last.
-pub spec fn Passage.backs(
-  self,
+// Its words and occurrences are what the index makes of its text.
+pub spec fn Passage.is_read_by(self, index: Index) -> Bool {
+  @words.size == @text.size
+    and (every at, word in @words {
+      word.token == @text[at].token < 1 << 48 and index.suggests(@text[at].typed, word.suggestions)
+    })
+    and are_listed(@occurrences, @words)
+}
+
+// Each tie has only real matches, with its span and its score.
+pub spec fn are_real(
+  ties: TiesBySpan,
   index: Index,
-  found: Match,
-  start: Int,
-  end: Int,
-  threshold: Int,
+  text: [TextWord],
+  threshold: Threshold,
 ) -> Bool {
-  pairs = found.alignment.pairs
-  found.name < index.names.size
-    and found.alignment.qualifies(index.names[found.name].terms, pairs, threshold)
-    and pairs[pairs.size - 1].position < @words.size
-    and start == @words[pairs[0].position].token
-    and end == @words[pairs[pairs.size - 1].position].token + 1
-}
-
-pub spec fn Passage.backs_all(self, index: Index, ties: TiesBySpan, threshold: Int) -> Bool {
   every span, tie in ties {
-    tie.matches.size > 0
-      and every found in tie.matches { @backs(index, found, span.0, span.1, threshold) }
+    tie.matches.size > 0 and every found in tie.matches {
+      found.is_in(index, text, threshold)
+        and found.span(text) == span
+        and found.alignment.score == tie.score
+    }
   }
 }
 
-pub spec fn are_in_order(found: [Word]) -> Bool {
-  every later in 0..found.size {
-    every earlier in 0..later { found[earlier].token <= found[later].token }
-  }
-}
-
-spec fn are_between(found: [Word], start: Int, end: Int) -> Bool {
-  are_in_order(found) and every word in found { start <= word.token < end }
+// The match is in its span's tie, or that has a higher score.
+pub spec fn accounts_for(ties: TiesBySpan, text: [TextWord], found: Match) -> Bool {
+  ties.get(found.span(text)) is some(tie)
+    and (tie.score > found.alignment.score
+      or (tie.score == found.alignment.score and tie.matches.has(found)))
 }
 
 // Reads the tokens from `start` up to `end`.
@@ -76,60 +79,188 @@ pub fn Passage.new(
   end: Size,
   edit look_ups: LookUps,
 ) -> Passage {
-  claim are_between(result.words, start, end)
+  proved require start <= end <= tokens.size and are_from(look_ups, index)
+  claim result.text == text_words(tokens, start, end)
+  claim result.is_read_by(index) and are_from(look_ups, index)
 
-  var passage = Passage { words: [], occurrences: Map() }
+  var passage = Passage { words: [], text: proof_only([]), occurrences: Map() }
   for token in start..end {
-    invariant are_between(passage.words, start, token)
+    invariant passage.text == text_words(tokens, start, token)
+    invariant passage.is_read_by(index) and are_from(look_ups, index)
 
-    for typed in words.split(tokens[token]) {
+    for at, typed in words.split(tokens[token]) {
+      invariant passage.text
+        == text_words(tokens, start, token)
+          + words_of(tokens[token])[..at].map(each => TextWord { token, typed: each })
+      invariant passage.is_read_by(index) and are_from(look_ups, index)
+
       suggestions = look_ups.get_or_insert_by(typed, () => index.look_up(typed))
-      for suggestion in suggestions {
-        occurrence = Occurrence { position: passage.words.size, typos: suggestion.typos }
-        passage.occurrences.get_or_insert(suggestion.word, []).push(occurrence)
-      }
-
-      passage.words.push(Word { token, suggestions })
+      passage.push(Word { token, suggestions })
+      passage.text = proof_only(passage.text + [TextWord { token, typed }])
     }
   }
 
   passage
 }
 
+fn Passage.push(edit self, take word: Word) {
+  proved require typos.are_in_order(word.suggestions) and are_listed(@occurrences, @words)
+  claim @words == old @words + [word] and @text == old @text and are_listed(@occurrences, @words)
+
+  for at, suggestion in word.suggestions {
+    invariant are_listed(
+      @occurrences,
+      @words + [Word { token: word.token, suggestions: word.suggestions[..at] }],
+    )
+
+    occurrence = Occurrence { position: @words.size, typos: suggestion.typos }
+    @occurrences.get_or_insert(suggestion.word, []).push(occurrence)
+  }
+
+  @words.push(word)
+}
+
 // Returns the best matches for every span that has any.
 pub fn Passage.best_matches(self, index: Index, threshold: Threshold) -> TiesBySpan {
-  claim @backs_all(index, result, threshold)
+  proved require @is_read_by(index)
+  claim are_real(result, index, @text, threshold)
+  claim every found: Match {
+    if found.is_in(index, @text, threshold) { accounts_for(result, @text, found) }
+  }
 
-  // A span may have several of a name's rare words. It's only scored for the first.
-  var next_start_by_name = Map<Size, Size>()
-  var ties = TiesBySpan()
+  var search = Search {}
   for anchor, word in @words {
-    for suggestion in word.suggestions {
-      for posting in index.names_under(suggestion.word, threshold) {
-        terms = index.names[posting.name].terms
-        reach = scoring.longest_span(terms, threshold)
-        if not @has_enough_of(terms, anchor - reach + 1, anchor + reach, threshold) { continue }
+    invariant search.is_sound(index, @text, threshold, anchor)
+    invariant every done in 0..anchor {
+      every each in @words[done].suggestions {
+        search.has_followed(index, @text, threshold, done, each.word)
+      }
+    }
 
-        from = max(anchor - reach + 1, next_start_by_name.get(posting.name) else 0)
-        next_start_by_name[posting.name] = anchor + 1
-        hits = @hits(terms, from, anchor + reach)
-        for alignment in align_around(terms, hits, anchor, threshold) {
-          @keep_if_best(edit ties, Match { name: posting.name, alignment })
+    spec before_word = search
+    for at, suggestion in word.suggestions {
+      invariant search.is_sound(index, @text, threshold, anchor + 1)
+        and search.keeps(before_word, @text)
+      invariant every each in word.suggestions[..at] {
+        search.has_followed(index, @text, threshold, anchor, each.word)
+      }
+
+      spec before_names = search
+      postings = index.names_under(suggestion.word, threshold)
+      for next, posting in postings {
+        invariant search.is_sound(index, @text, threshold, anchor + 1)
+          and search.keeps(before_names, @text)
+        invariant every each in postings[..next] {
+          search.has_tried(index, @text, threshold, anchor, each.name)
         }
+
+        search.try_window(self, index, posting.name, anchor, threshold)
       }
     }
   }
 
-  ties
+  prove every found: Match {
+    if found.is_in(index, @text, threshold) { accounts_for(search.ties, @text, found) }
+  } by {
+    found.is_sound(index, @text, threshold)
+    index.hides_no_mention(found.name, found.alignment.pairs, found.alignment, threshold)
+    prove every pair in found.alignment.pairs {
+      @words[pair.position].suggestions.has(Suggestion {
+        word: index.names[found.name].terms[pair.term].word,
+        typos: pair.typos,
+      })
+    }
+  }
+
+  search.ties
+}
+
+type Search {
+  ties: TiesBySpan = Map(),
+
+  // A span may have several of a name's rare words. It's only scored for the first.
+  next_start_by_name: Map<Size, Size> = Map(),
+}
+
+// Scores the spans that have the anchor and could mention the name.
+fn Search.try_window(
+  edit self,
+  passage: Passage,
+  index: Index,
+  name: Size,
+  anchor: Size,
+  threshold: Threshold,
+) {
+  spec text = passage.text
+
+  proved require passage.is_read_by(index)
+    and name < index.names.size
+    and anchor < passage.words.size
+  proved require @is_sound(index, text, threshold, anchor + 1)
+  claim @is_sound(index, text, threshold, anchor + 1) and @keeps(old self, text)
+  claim @has_tried(index, text, threshold, anchor, name)
+
+  terms = index.names[name].terms
+  reach = scoring.longest_span(terms, threshold)
+  if not passage.has_enough_of(terms, anchor - reach + 1, anchor + reach, threshold) {
+    prove every found: Match {
+      if found.is_in(index, text, threshold) and found.name == name {
+        not found.first() <= anchor <= found.last()
+      }
+    } by {
+      passage.has_the_weight_of(index, found, anchor, threshold)
+    }
+
+    return
+  }
+
+  from = max(anchor - reach + 1, @next_start_by_name.get(name) else 0)
+  hits = passage.hits(index, name, from, anchor + reach)
+  alignments = align_around(terms, hits, anchor, threshold)
+  for at, alignment in alignments {
+    invariant are_real(@ties, index, text, threshold) and @keeps(old self, text)
+    invariant every each in alignments[..at] {
+      accounts_for(@ties, text, Match { name, alignment: each })
+    }
+
+    found = Match { name, alignment }
+    proof trimming_is_match(index, text, found, hits, from, anchor + reach, threshold)
+    passage.keep_if_best(edit @ties, index, found, threshold)
+  }
+
+  prove every found: Match {
+    if found.is_in(index, text, threshold)
+        and found.name == name
+        and found.first() <= anchor <= found.last() {
+      accounts_for(@ties, text, found)
+    }
+  } by {
+    found.is_sound(index, text, threshold)
+    scoring.fits(terms, found.alignment.pairs, found.alignment, threshold)
+    if found.first() >= from {
+      match_is_trimming(index, text, found, hits, from, anchor + reach, threshold)
+    }
+  }
+
+  @next_start_by_name[name] = anchor + 1
 }
 
 // Says whether the window has enough of the name's weight to meet the threshold, if it all paired
 // up perfectly.
 fn Passage.has_enough_of(self, terms: [Term], from: Int, to: Int, threshold: Threshold) -> Bool {
+  proved require are_listed(@occurrences, @words)
+  claim result or 100 * @weight_between(terms, from, to) < threshold * scoring.weight_of(terms)
+
   needed = scoring.least_weight(terms, threshold)
   var possible = scoring.total_weight(terms)
-  for term in terms {
+  for at, term in terms {
+    invariant possible == @weight_between(terms[..at], from, to) + scoring.weight_of(terms[at..])
+
     if @occurrences_of(term, from, to).is_empty() { possible -= term.weight }
+    prove @weight_between(terms, from, to) <= possible by {
+      prove @weight_between(terms[at + 1..], from, to) <= scoring.weight_of(terms[at + 1..])
+    }
+
     if possible < needed { return false }
   }
 
@@ -137,11 +268,37 @@ fn Passage.has_enough_of(self, terms: [Term], from: Int, to: Int, threshold: Thr
 }
 
 // Returns the window's hits in order of position, and then of term.
-fn Passage.hits(self, terms: [Term], from: Int, to: Int) -> List<Hit> {
+fn Passage.hits(self, index: Index, name: Size, from: Int, to: Int) -> List<Hit> {
+  proved require @is_read_by(index) and name < index.names.size
+  claim are_all_hits(index, @text, name, result, from, to)
+
   var hits = List<Hit>()
-  for at, term in terms {
-    for found in @occurrences_of(term, from, to) {
+  for at, term in index.names[name].terms {
+    invariant every hit: Hit {
+      hits.has(hit)
+        == (hit.term < at and from <= hit.position < to and is_hit(index, @text, name, hit))
+    }
+
+    invariant hits.strictly_sorted(is_before_by_term)
+
+    spec before = hits
+    occurrences = @occurrences_of(term, from, to)
+    for next, found in occurrences {
+      invariant hits
+        == before + occurrences[..next].map(each => Hit {
+          position: each.position,
+          term: at,
+          typos: each.typos,
+        })
+
       hits.push(Hit { position: found.position, term: at, typos: found.typos })
+    }
+
+    prove every hit: Hit {
+      if hit.term == at {
+        occurrences.has(Occurrence { position: hit.position, typos: hit.typos })
+          == (from <= hit.position < to and is_hit(index, @text, name, hit))
+      }
     }
   }
 
@@ -150,6 +307,12 @@ fn Passage.hits(self, terms: [Term], from: Int, to: Int) -> List<Hit> {
 }
 
 fn Passage.occurrences_of(self, term: Term, from: Int, to: Int) -> [Occurrence] {
+  proved require are_listed(@occurrences, @words)
+  claim are_rising(result)
+  claim every each: Occurrence {
+    result.has(each) == (from <= each.position < to and occurs(@words, term.word, each))
+  }
+
   all = @occurrences.get(term.word) else return []
   rest = all[all.partition_point(each => each.position < from)..]
   rest.first_items(rest.find_where(each => each.position >= to) else rest.size)
@@ -158,17 +321,57 @@ fn Passage.occurrences_of(self, term: Term, from: Int, to: Int) -> [Occurrence] 
 // Scores each way to trim the window that keeps the anchor. The best of them isn't enough, since a
 // shorter one may leave room for a neighbor.
 fn align_around(terms: [Term], hits: [Hit], anchor: Size, threshold: Threshold) -> List<Alignment> {
-  proved require scoring.are_hits_for(terms, hits)
-  claim every alignment in result { alignment.qualifies(terms, alignment.pairs, threshold) }
+  proved require are_hits_for(terms, hits)
+  claim every alignment in result { is_trimming(terms, hits, alignment, threshold) }
+  claim every alignment: Alignment {
+    if is_trimming(terms, hits, alignment, threshold)
+        and first_of(alignment.pairs) <= anchor <= last_of(alignment.pairs) {
+      result.has(alignment)
+    }
+  }
 
   reach = scoring.longest_span(terms, threshold)
   needed = scoring.least_weight(terms, threshold)
   places = places_of(terms, hits)
+  prove every alignment: Alignment {
+    if is_trimming(terms, hits, alignment, threshold) {
+      0 <= last_of(alignment.pairs) - first_of(alignment.pairs) < reach
+        and (any place in places { place.position == first_of(alignment.pairs) })
+        and (any place in places { place.position == last_of(alignment.pairs) })
+    }
+  } by {
+    trimming_has_places(terms, hits, places, alignment, threshold)
+  }
+
   var alignments = List<Alignment>()
   for at, first in places {
+    invariant every alignment in alignments { is_trimming(terms, hits, alignment, threshold) }
+    invariant every alignment: Alignment {
+      if is_trimming(terms, hits, alignment, threshold)
+          and first_of(alignment.pairs) <= anchor <= last_of(alignment.pairs)
+          and any done in 0..at { places[done].position == first_of(alignment.pairs) } {
+        alignments.has(alignment)
+      }
+    }
+
     if first.position > anchor { break }
+    spec before = alignments
     var weight = 0
-    for last in places[at..] {
+    for next in at..places.size {
+      invariant weight == places[at..next].sum(place => place.weight) and 0 <= weight <= 255 * next
+      invariant every alignment in alignments { is_trimming(terms, hits, alignment, threshold) }
+      invariant every alignment in before { alignments.has(alignment) }
+      invariant every alignment: Alignment {
+        if is_trimming(terms, hits, alignment, threshold)
+            and first_of(alignment.pairs) == first.position
+            and anchor <= last_of(alignment.pairs)
+            and any done in at..next { places[done].position == last_of(alignment.pairs) } {
+          alignments.has(alignment)
+        }
+      }
+
+      last = places[next]
+      proof trim_between(terms, hits, places, at, next, threshold)
       if last.position - first.position >= reach { break }
       weight += last.weight
       if last.position < anchor or weight < needed { continue }
@@ -182,22 +385,47 @@ fn align_around(terms: [Term], hits: [Hit], anchor: Size, threshold: Threshold) 
 }
 
 // One word of the text. It has `hits[from..to]`, and the heaviest of their terms has `weight`.
-data Place { position: Size, from: Size, to: Size, weight: Int }
+data Place { position: Size, from: Size, to: Size, weight: Weight }
 
 fn places_of(terms: [Term], hits: [Hit]) -> List<Place> {
-  var places = List<Place>(), from = 0
-  for choices in hits.chunks_by(hit => hit.position) {
-    weight = choices.map(hit => terms[hit.term].weight).max() else panic("a chunk isn't empty")
-    places.push(Place { position: choices[0].position, from, to: from + choices.size, weight })
-    from += choices.size
+  proved require are_hits_for(terms, hits)
+  claim are_places(result, terms, hits)
+
+  var places = List<Place>()
+  for at, hit in hits {
+    invariant are_places(places, terms, hits[..at])
+    invariant if at > 0 {
+      places.size > 0 and places[places.size - 1].position == hits[at - 1].position
+    }
+
+    weight = terms[hit.term].weight
+    if edit places.last() is some(place) and place.position == hit.position {
+      place = Place { ..place, to: at + 1, weight: max(place.weight, weight) }
+    } else {
+      places.push(Place { position: hit.position, from: at, to: at + 1, weight })
+    }
   }
 
   places
 }
 
-fn Passage.keep_if_best(self, edit ties: TiesBySpan, take found: Match) {
+fn Passage.keep_if_best(
+  self,
+  edit ties: TiesBySpan,
+  index: Index,
+  take found: Match,
+  threshold: Threshold,
+) {
+  proved require @is_read_by(index) and found.is_in(index, @text, threshold)
+  proved require are_real(ties, index, @text, threshold)
+  claim are_real(ties, index, @text, threshold) and accounts_for(ties, @text, found)
+  claim every other: Match {
+    if accounts_for(old ties, @text, other) { accounts_for(ties, @text, other) }
+  }
+
+  proof found.is_sound(index, @text, threshold)
   pairs = found.alignment.pairs
-  span = (@words[pairs[0].position].token, @words[pairs[pairs.size - 1].position].token + 1)
+  span = (Int(@words[pairs[0].position].token), @words[pairs[pairs.size - 1].position].token + 1)
   score = found.alignment.score
   edit tie = ties.get_or_insert(span, Tie { score, matches: [] })
   if score > tie.score { tie = Tie { score, matches: [] } }

@@ -1,0 +1,104 @@
+// Says what a match is, with no windows or postings. The claims on `find` are in these terms.
+
+import ./index { Index }
+import ./scoring { Alignment, Hit, Threshold, first_of, last_of }
+import ./words { words_of }
+
+// `name` is a position in the index's names.
+pub data Match { name: Size, alignment: Alignment }
+
+pub data TextWord { token: Size, typed: Text }
+
+// The words of the tokens from `start` up to `end`. A hit's position is an index into these.
+pub spec fn text_words(tokens: [Str], start: Size, end: Size) -> [TextWord] {
+  decreases end
+  claim are_in_order(result)
+  claim every word in result {
+    start <= word.token < end <= tokens.size and words_of(tokens[word.token]).has(word.typed)
+  }
+
+  if end <= start or end > tokens.size { return [] }
+  text_words(tokens, start, end - 1)
+    + words_of(tokens[end - 1]).map(typed => TextWord { token: end - 1, typed })
+}
+
+pub spec fn are_in_order(text: [TextWord]) -> Bool {
+  every later in 0..text.size {
+    every earlier in 0..later { text[earlier].token <= text[later].token }
+  }
+}
+
+pub spec fn is_hit(index: Index, text: [TextWord], name: Size, hit: Hit) -> Bool {
+  name < index.names.size
+    and hit.position < text.size
+    and hit.term < index.names[name].terms.size
+    and index.reads(text[hit.position].typed, index.names[name].terms[hit.term].word, hit.typos)
+}
+
+// These are all the ways that a word from `from` up to `to` could be a word of the name.
+pub spec fn are_all_hits(
+  index: Index,
+  text: [TextWord],
+  name: Size,
+  hits: [Hit],
+  from: Int,
+  to: Int,
+) -> Bool {
+  name < index.names.size
+    and scoring.are_hits_for(index.names[name].terms, hits)
+    and every hit: Hit {
+      hits.has(hit) == (from <= hit.position < to and is_hit(index, text, name, hit))
+    }
+}
+
+// Scoring the name against the words from the match's first to its last gives this alignment.
+pub spec fn Match.is_in(self, index: Index, text: [TextWord], threshold: Threshold) -> Bool {
+  opaque
+
+  any hits: List<Hit> { @is_in_by(index, text, threshold, hits) }
+}
+
+pub spec fn Match.is_in_by(
+  self,
+  index: Index,
+  text: [TextWord],
+  threshold: Threshold,
+  hits: List<Hit>,
+) -> Bool {
+  are_all_hits(index, text, @name, hits, @first(), @last() + 1)
+    and scoring.align(index.names[@name].terms, hits, threshold) == some(@alignment)
+}
+
+pub spec fn Match.first(self) -> Int { first_of(@alignment.pairs) }
+
+pub spec fn Match.last(self) -> Int { last_of(@alignment.pairs) }
+
+// The match's first token, and the one after its last.
+pub spec fn Match.span(self, text: [TextWord]) -> (Int, Int) {
+  if 0 <= @first() <= @last() < text.size {
+    (text[@first()].token, text[@last()].token + 1)
+  } else {
+    (0, 0)
+  }
+}
+
+// What follows from being a match.
+pub proof fn Match.is_sound(self, index: Index, text: [TextWord], threshold: Threshold) {
+  spec pairs = @alignment.pairs
+
+  require @is_in(index, text, threshold)
+
+  claim @name < index.names.size and 0 <= @first() <= @last() < text.size
+  claim every pair in pairs {
+    is_hit(index, text, @name, pair) and @first() <= pair.position <= @last()
+  }
+
+  claim scoring.are_hits_for(index.names[@name].terms, pairs)
+  claim @alignment.qualifies(index.names[@name].terms, pairs, threshold)
+
+  prove every hits: List<Hit> {
+    if @is_in_by(index, text, threshold, hits) {
+      @alignment.qualifies(index.names[@name].terms, hits, threshold)
+    }
+  }
+}
