@@ -5,9 +5,10 @@ pub module
 
 import ./src/context
 import ./src/index { Index }
+import ./src/overlaps { Span }
+import ./src/passages { text_around }
 import ./src/readings
 import ./src/scoring
-import ./src/windows { LookUps }
 
 pub type Entry = index.Entry
 pub type Options = index.Options
@@ -44,6 +45,7 @@ RepeatedId is Shown {
 }
 
 pub type Dictionary { index: Index }
+  claim @index.ids.all_distinct(id => id)
 
 // Indexes the entries. It refuses a name that could never be found, rather than lose it silently.
 pub fn Dictionary.new(entries: [Entry], options: Options = Options {}) -> Dictionary
@@ -59,7 +61,12 @@ pub fn Dictionary.new_lossy(entries: [Entry], options: Options = Options {}) -> 
     fails RepeatedId {
   // Context tells entries apart by their ids.
   var ids = Set<Text>()
-  for entry in entries {
+  for at, entry in entries {
+    invariant entries[..at].all_distinct(each => each.id)
+    invariant every id: Text {
+      ids.has(id) == any each in entries[..at] { each.id == id }
+    }
+
     if not ids.add(entry.id) { fail RepeatedId { id: entry.id } }
   }
 
@@ -82,12 +89,37 @@ pub fn Dictionary.find(
   threshold: Threshold = default_threshold,
 ) -> List<Mention> fails BoundaryOutsideText {
   claim fails == boundaries.any(at => at < 0 or at > tokens.size)
-  claim if succeeds { readings.are_apart(result) }
+
+  // Mentions share no token, and cross no boundary.
   claim if succeeds {
-    every mention in result {
+    readings.are_apart(result) and every mention in result {
       mention.start < mention.end <= tokens.size
         and not boundaries.any(at => mention.start < at < mention.end)
-        and mention.qualifies(threshold)
+    }
+  }
+
+  // Each reading is a real match of the text, with a distinctive word and enough similarity.
+  claim if succeeds {
+    every mention in result {
+      text = text_around(tokens, boundaries, mention.start)
+      mention.qualifies(threshold) and readings.is_real(mention, @index, text, threshold)
+    }
+  }
+
+  // No choice among all the matches of all the names has a higher total.
+  claim if succeeds {
+    every other: List<Span> {
+      if passages.is_choice(other, @index, tokens, boundaries, threshold) {
+        overlaps.total(other) <= readings.total(result)
+      }
+    }
+  }
+
+  // Every entry that's best for a mention's span is there, once.
+  claim if succeeds {
+    every mention in result {
+      text = text_around(tokens, boundaries, mention.start)
+      readings.has_every_tie(mention, @index, text, threshold) and mention.repeats_no_entry()
     }
   }
 
@@ -95,20 +127,5 @@ pub fn Dictionary.find(
     fail BoundaryOutsideText { boundary, token_count: tokens.size }
   }
 
-  var ends = boundaries.sorted()
-  ends.push(tokens.size)
-  var mentions = List<Mention>(), look_ups = LookUps(), start = 0
-  for at, end in ends {
-    invariant start == if at == 0 { 0 } else { ends[at - 1] }
-    invariant every mention in mentions {
-      mention.start < mention.end <= start
-        and mention.qualifies(threshold)
-        and not ends.any(cut => mention.start < cut < mention.end)
-    }
-
-    mentions.append(readings.find_between(@index, tokens, start, end, threshold, edit look_ups))
-    start = end
-  }
-
-  context.break_ties(mentions)
+  context.break_ties(passages.best_mentions(@index, tokens, boundaries, threshold))
 }

@@ -10,7 +10,11 @@ spec fn is_certain(mentions: [Mention], id: Str) -> Bool {
 // Where some of a mention's readings are of entries that are mentioned unambiguously elsewhere,
 // this rules out the others.
 pub fn break_ties(mentions: [Mention]) -> List<Mention> {
-  claim result.size == mentions.size
+  proved require every mention in mentions {
+    mention.ruled_out.is_empty() and mention.repeats_no_entry()
+  }
+
+  claim result.size == mentions.size and readings.total(result) == readings.total(mentions)
   claim every at, before in mentions { is_narrowed_from(result[at], before) }
 
   // A reading stays exactly when its entry is certain, or none of its rivals is.
@@ -32,13 +36,9 @@ pub spec fn is_narrowed_from(after: Mention, before: Mention) -> Bool {
     and after.end == before.end
     and after.score == before.score
     and (if before.readings.size > 0 { after.readings.size > 0 })
-    and (every reading in before.readings {
-      after.readings.has(reading) or after.ruled_out.has(reading)
-    })
-    and (every reading in after.readings { before.readings.has(reading) })
-    and (every reading in after.ruled_out {
-      before.readings.has(reading) or before.ruled_out.has(reading)
-    })
+    and (every reading in before.readings { after.tied().has(reading) })
+    and (every reading in after.tied() { before.readings.has(reading) })
+    and after.repeats_no_entry()
 }
 
 fn certain_ids(mentions: [Mention]) -> Set<Text> {
@@ -53,6 +53,7 @@ fn certain_ids(mentions: [Mention]) -> Set<Text> {
 }
 
 fn narrowed(mention: Mention, certain: Set<Text>) -> Mention {
+  proved require mention.ruled_out.is_empty() and mention.repeats_no_entry()
   claim is_narrowed_from(result, mention)
   claim every reading in mention.readings {
     result.readings.has(reading)

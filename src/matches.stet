@@ -82,6 +82,18 @@ pub spec fn Match.span(self, text: [TextWord]) -> (Int, Int) {
   }
 }
 
+// It's a match, and covers the tokens from `start` up to `end`.
+pub spec fn Match.is_on(
+  self,
+  index: Index,
+  text: [TextWord],
+  threshold: Threshold,
+  start: Int,
+  end: Int,
+) -> Bool {
+  @is_in(index, text, threshold) and @span(text) == (start, end)
+}
+
 // What follows from being a match.
 pub proof fn Match.is_sound(self, index: Index, text: [TextWord], threshold: Threshold) {
   spec pairs = @alignment.pairs

@@ -4,18 +4,24 @@
 // Covers the tokens from `start` up to, but not including, `end`.
 pub data Span { start: Size, end: Size, score: Int } where start < end
 
+pub spec fn are_apart(spans: [Span]) -> Bool {
+  every later in 0..spans.size {
+    every earlier in 0..later { spans[earlier].end <= spans[later].start }
+  }
+}
+
 // The spans are all candidates, and each ends before the next one starts.
-spec fn is_choice(spans: [Span], candidates: [Span]) -> Bool {
+pub spec fn is_choice(spans: [Span], candidates: [Span]) -> Bool {
   (every span in spans { candidates.has(span) })
     and every at in 1..spans.size { spans[at - 1].end <= spans[at].start }
 }
 
-spec fn total(spans: [Span]) -> Int { spans.sum(span => span.score) }
+pub spec fn total(spans: [Span]) -> Int { spans.sum(span => span.score) }
 
 // Returns the chosen spans in the order of the text. If two choices have the same total, it takes
 // the one whose last span ends first, and then the one whose last span is longer.
 pub fn choose(candidates: [Span]) -> List<Span> {
-  claim is_choice(result, candidates)
+  claim is_choice(result, candidates) and are_apart(result)
   claim every other: List<Span> {
     if is_choice(other, candidates) { total(other) <= total(result) }
   }

@@ -1,10 +1,10 @@
 // Turns a passage's best spans into the annotated mentions that the caller gets.
 
 import ./index { Index }
-import ./matches { Match }
+import ./matches { Match, TextWord, text_words }
 import ./overlaps { Span }
-import ./scoring { Threshold }
-import ./windows { LookUps, Passage }
+import ./scoring { Hit, Term, Threshold }
+import ./windows { LookUps, Passage, TiesBySpan }
 
 // Covers the tokens from `start` up to, but not including, `end`.
 pub data Mention {
@@ -53,6 +53,103 @@ pub spec fn are_apart(mentions: [Mention]) -> Bool {
   }
 }
 
+// The reading says just what the match does, in the dictionary's words and the text's tokens.
+pub spec fn describes(reading: Reading, index: Index, text: [TextWord], found: Match) -> Bool {
+  opaque
+
+  if found.name >= index.names.size { return false }
+  name = index.names[found.name]
+  pairs = found.alignment.pairs
+  reading.id == index.ids[name.entry]
+    and reading.name == name.text
+    and reading.similarity == found.alignment.similarity
+    and reading.extra_words == found.alignment.extra_words
+    and reading.swaps == found.alignment.swaps
+    and reading.missing_words == unpaired_words(index, name.terms, pairs)
+    and reading.matched_words.size == pairs.size
+    and every at, pair in pairs {
+      matched = reading.matched_words[at]
+      pair.term < name.terms.size
+        and pair.position < text.size
+        and matched.word == index.vocabulary[name.terms[pair.term].word]
+        and matched.is_distinctive == name.terms[pair.term].is_distinctive
+        and matched.token == text[pair.position].token
+        and matched.typos == pair.typos
+    }
+}
+
+spec fn unpaired_words(index: Index, terms: [Term], pairs: [Hit]) -> [Text] {
+  last = terms.last() else return []
+  rest = unpaired_words(index, terms[..terms.size - 1], pairs)
+  if any pair in pairs { pair.term == terms.size - 1 } { return rest }
+  if last.word < index.vocabulary.size { rest + [index.vocabulary[last.word]] } else { rest }
+}
+
+// The readings that were equally good, before the context was asked.
+pub spec fn Mention.tied(self) -> [Reading] { @readings + @ruled_out }
+
+// Each reading describes a real match that has the mention's span and score.
+pub spec fn is_real(
+  mention: Mention,
+  index: Index,
+  text: [TextWord],
+  threshold: Threshold,
+) -> Bool {
+  every reading in mention.tied() {
+    any found: Match {
+      found.is_on(index, text, threshold, mention.start, mention.end)
+        and found.alignment.score == mention.score
+        and describes(reading, index, text, found)
+    }
+  }
+}
+
+// No match on its span scores more, and each that scores as much has its entry among the readings.
+pub spec fn has_every_tie(
+  mention: Mention,
+  index: Index,
+  text: [TextWord],
+  threshold: Threshold,
+) -> Bool {
+  every found: Match {
+    if found.is_on(index, text, threshold, mention.start, mention.end) {
+      found.alignment.score < mention.score
+        or (found.alignment.score == mention.score
+          and any reading in mention.tied() { is_of(reading, index, found) })
+    }
+  }
+}
+
+spec fn is_of(reading: Reading, index: Index, found: Match) -> Bool {
+  found.name < index.names.size and reading.id == index.ids[index.names[found.name].entry]
+}
+
+pub spec fn Mention.repeats_no_entry(self) -> Bool { @tied().all_distinct(reading => reading.id) }
+
+// Some name matches this span with this score.
+pub spec fn is_candidate(span: Span, index: Index, text: [TextWord], threshold: Threshold) -> Bool {
+  any found: Match {
+    found.is_on(index, text, threshold, span.start, span.end)
+      and found.alignment.score == span.score
+  }
+}
+
+pub spec fn total(mentions: [Mention]) -> Int { mentions.sum(mention => mention.score) }
+
+// It's all that a mention should be before ties are broken.
+pub spec fn is_best(
+  mention: Mention,
+  index: Index,
+  text: [TextWord],
+  threshold: Threshold,
+) -> Bool {
+  mention.qualifies(threshold)
+    and mention.ruled_out.is_empty()
+    and mention.repeats_no_entry()
+    and is_real(mention, index, text, threshold)
+    and has_every_tie(mention, index, text, threshold)
+}
+
 // Returns the mentions in the tokens from `start` up to `end`, in order.
 pub fn find_between(
   index: Index,
@@ -62,34 +159,114 @@ pub fn find_between(
   threshold: Threshold,
   edit look_ups: LookUps,
 ) -> List<Mention> {
-  proved require start <= end <= tokens.size and windows.are_from(look_ups, index)
+  spec text = text_words(tokens, start, end)
+
+  proved require start <= end <= tokens.size and index.ids.all_distinct(id => id)
+  proved require windows.are_from(look_ups, index)
   claim are_apart(result) and windows.are_from(look_ups, index)
   claim every mention in result {
-    start <= mention.start < mention.end <= end and mention.qualifies(threshold)
+    start <= mention.start < mention.end <= end and is_best(mention, index, text, threshold)
+  }
+
+  claim every other: List<Span> {
+    if overlaps.are_apart(other)
+        and every span in other { is_candidate(span, index, text, threshold) } {
+      overlaps.total(other) <= total(result)
+    }
   }
 
   passage = Passage(index, tokens, start, end, edit look_ups)
   ties = passage.best_matches(index, threshold)
-  candidates = ties.map(((from, to), tie) => Span { start: from, end: to, score: tie.score })
-  overlaps.choose(candidates).map(span => {
-    tie = ties.get((span.start, span.end)) else panic("a chosen span is one of the candidates")
-    annotate(index, passage, span, tie.matches)
-  })
+  prove every span, tie in ties { start <= span.0 < span.1 <= end } by {
+    tie.matches[0].is_sound(index, text, threshold)
+  }
+
+  candidates = spans_of(ties)
+  chosen = overlaps.choose(candidates)
+  prove every other: List<Span> {
+    if overlaps.are_apart(other)
+        and every span in other { is_candidate(span, index, text, threshold) } {
+      overlaps.total(other) <= overlaps.total(chosen)
+    }
+  } by {
+    prove every span in other {
+      score_of(ties, span) >= span.score and ties.has((span.start, span.end))
+    }
+
+    better = other.map(span => Span { ..span, score: score_of(ties, span) })
+    prove overlaps.is_choice(better, candidates)
+    prove overlaps.total(other) <= overlaps.total(better)
+  }
+
+  chosen.map(
+    span => annotate(index, passage, span, ties[(span.start, span.end)].matches, threshold)
+  )
 }
 
-fn annotate(index: Index, passage: Passage, span: Span, matches: [Match]) -> Mention {
-  claim result.start == span.start and result.end == span.end and result.ruled_out.is_empty()
-  claim result.readings.is_empty() == matches.is_empty()
+spec fn score_of(ties: TiesBySpan, span: Span) -> Int {
+  ties.get((span.start, span.end))?.score else 0
+}
 
-  readings = one_for_each_entry(index, matches).map(found => describe(index, passage, found))
+fn spans_of(ties: TiesBySpan) -> List<Span> {
+  proved require every span, _ in ties { 0 <= span.0 < span.1 <= Size.max_items() }
+  claim every span: Span {
+    result.has(span) == (ties.has((span.start, span.end)) and span.score == score_of(ties, span))
+  }
+
+  ties.map(((start, end), tie) => Span { start, end, score: tie.score })
+}
+
+// `tied` has the best matches for the span.
+fn annotate(
+  index: Index,
+  passage: Passage,
+  span: Span,
+  tied: [Match],
+  threshold: Threshold,
+) -> Mention {
+  spec text = passage.text
+
+  proved require passage.is_read_by(index) and matches.are_in_order(text)
+  proved require index.ids.all_distinct(id => id) and tied.size > 0
+  proved require every found in tied {
+    found.is_on(index, text, threshold, span.start, span.end)
+      and found.alignment.score == span.score
+  }
+
+  proved require every found: Match {
+    if found.is_on(index, text, threshold, span.start, span.end) {
+      found.alignment.score < span.score or tied.has(found)
+    }
+  }
+
+  claim result.start == span.start and result.end == span.end and result.score == span.score
+  claim is_best(result, index, text, threshold)
+
+  prove every found in tied {
+    found.name < index.names.size and found.alignment.similarity > 0
+  } by {
+    found.is_sound(index, text, threshold)
+  }
+
+  best = one_for_each_entry(index, tied)
+  readings = best.map(found => describe(index, passage, found, threshold))
   Mention { start: span.start, end: span.end, score: span.score, readings }
 }
 
 // An entry doesn't tie with itself. Its most similar name speaks for it, or the first of those.
-fn one_for_each_entry(index: Index, matches: [Match]) -> List<Match> {
-  claim result.is_empty() == matches.is_empty() and every found in result { matches.has(found) }
+fn one_for_each_entry(index: Index, tied: [Match]) -> List<Match> {
+  proved require every found in tied {
+    found.name < index.names.size and found.alignment.similarity > 0
+  }
 
-  var best = matches.sorted_by(found => {
+  claim every found in result { tied.has(found) }
+  claim every found in tied {
+    any kept in result { entry_of(index, kept) == entry_of(index, found) }
+  }
+
+  claim result.all_distinct(found => entry_of(index, found))
+
+  var best = tied.sorted_by(found => {
     (index.names[found.name].entry, -found.alignment.similarity, found.name)
   })
 
@@ -97,15 +274,17 @@ fn one_for_each_entry(index: Index, matches: [Match]) -> List<Match> {
   best
 }
 
-fn describe(index: Index, passage: Passage, found: Match) -> Reading {
-  claim result.similarity == found.alignment.similarity
-  claim every pair in found.alignment.pairs {
-    any word in result.matched_words {
-      word.token == passage.words[pair.position].token
-        and word.is_distinctive == index.names[found.name].terms[pair.term].is_distinctive
-    }
-  }
+spec fn entry_of(index: Index, found: Match) -> Int { index.names.get(found.name)?.entry else -1 }
 
+fn describe(index: Index, passage: Passage, found: Match, threshold: Threshold) -> Reading {
+  spec text = passage.text
+
+  proved require passage.is_read_by(index) and matches.are_in_order(text)
+  proved require found.is_in(index, text, threshold)
+  claim describes(result, index, text, found) and is_of(result, index, found)
+  claim result.qualifies(found.span(text).0, found.span(text).1, threshold)
+
+  proof found.is_sound(index, text, threshold)
   name = index.names[found.name]
   alignment = found.alignment
   matched_words = alignment.pairs.map(pair => MatchedWord {
@@ -117,6 +296,8 @@ fn describe(index: Index, passage: Passage, found: Match) -> Reading {
 
   var missing_words = List<Text>()
   for at, term in name.terms {
+    invariant missing_words == unpaired_words(index, name.terms[..at], alignment.pairs)
+
     if alignment.pairs.all(pair => pair.term != at) {
       missing_words.push(index.vocabulary[term.word])
     }

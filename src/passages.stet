@@ -1,0 +1,137 @@
+// Cuts a text at the caller's boundaries, and gathers the best mentions of each passage.
+
+import ./index { Index }
+import ./matches { TextWord, text_words }
+import ./overlaps { Span }
+import ./readings { Mention }
+import ./scoring { Threshold }
+import ./windows { LookUps }
+
+// The words of the passage that has this token.
+pub spec fn text_around(tokens: [Str], boundaries: [Int], token: Size) -> [TextWord] {
+  if tokens.size > Size.max_items() { return [] }
+  text_words(
+    tokens,
+    boundary_before(boundaries, token),
+    boundary_after(boundaries, token, tokens.size),
+  )
+}
+
+spec fn boundary_before(boundaries: [Int], token: Size) -> Int {
+  claim 0 <= result <= token and (result == 0 or boundaries.has(result))
+  claim not any at in boundaries { result < at <= token }
+
+  last = boundaries.last() else return 0
+  rest = boundary_before(boundaries[..boundaries.size - 1], token)
+  if rest < last <= token { last } else { rest }
+}
+
+spec fn boundary_after(boundaries: [Int], token: Size, size: Size) -> Int {
+  claim 0 <= result <= size and (result == size or (token < result and boundaries.has(result)))
+  claim not any at in boundaries { token < at < result }
+
+  last = boundaries.last() else return size
+  rest = boundary_after(boundaries[..boundaries.size - 1], token, size)
+  if token < last < rest { last } else { rest }
+}
+
+// The spans don't overlap, and some name matches each with its score, between two boundaries.
+pub spec fn is_choice(
+  spans: [Span],
+  index: Index,
+  tokens: [Str],
+  boundaries: [Int],
+  threshold: Threshold,
+) -> Bool {
+  overlaps.are_apart(spans) and every span in spans {
+    readings.is_candidate(span, index, text_around(tokens, boundaries, span.start), threshold)
+  }
+}
+
+// Returns the mentions of the whole text, with all their ties.
+pub fn best_mentions(
+  index: Index,
+  tokens: [Str],
+  boundaries: [Int],
+  threshold: Threshold,
+) -> List<Mention> {
+  proved require index.ids.all_distinct(id => id)
+    and every at in boundaries { 0 <= at <= tokens.size }
+  claim readings.are_apart(result)
+  claim every mention in result {
+    mention.start < mention.end <= tokens.size
+      and not boundaries.any(at => mention.start < at < mention.end)
+      and readings.is_best(
+        mention,
+        index,
+        text_around(tokens, boundaries, mention.start),
+        threshold,
+      )
+  }
+
+  claim every other: List<Span> {
+    if is_choice(other, index, tokens, boundaries, threshold) {
+      overlaps.total(other) <= readings.total(result)
+    }
+  }
+
+  var ends = boundaries.sorted()
+  ends.push(tokens.size)
+  var mentions = List<Mention>(), look_ups = LookUps(), start = 0
+  for at, end in ends {
+    invariant start == if at == 0 { 0 } else { ends[at - 1] }
+    invariant windows.are_from(look_ups, index) and readings.are_apart(mentions)
+    invariant every mention in mentions {
+      mention.start < mention.end <= start
+        and not boundaries.any(cut => mention.start < cut < mention.end)
+        and readings.is_best(
+          mention,
+          index,
+          text_around(tokens, boundaries, mention.start),
+          threshold,
+        )
+    }
+
+    invariant every other: List<Span> {
+      if is_choice(other, index, tokens, boundaries, threshold)
+          and every span in other { span.start < start } {
+        overlaps.total(other) <= readings.total(mentions)
+      }
+    }
+
+    prove 0 <= start <= end <= tokens.size and not any cut in boundaries { start < cut < end }
+    proof is_one_passage(tokens, boundaries, start, end)
+    found = readings.find_between(index, tokens, start, end, threshold, edit look_ups)
+    prove every other: List<Span> {
+      if is_choice(other, index, tokens, boundaries, threshold)
+          and every span in other { span.start < end } {
+        overlaps.total(other) <= readings.total(mentions) + readings.total(found)
+      }
+    } by {
+      cut = other.find_where(span => span.start >= start) else other.size
+      prove overlaps.total(other[..cut]) <= readings.total(mentions)
+      prove overlaps.total(other[cut..]) <= readings.total(found)
+    }
+
+    mentions.append(found)
+    start = end
+  }
+
+  prove every span: Span {
+    if readings.is_candidate(span, index, text_around(tokens, boundaries, span.start), threshold) {
+      span.start < tokens.size
+    }
+  }
+
+  mentions
+}
+
+proof fn is_one_passage(tokens: [Str], boundaries: [Int], start: Size, end: Size) {
+  require start <= end <= tokens.size <= Size.max_items()
+  require start == 0 or boundaries.has(start)
+  require end == tokens.size or boundaries.has(end)
+  require not any cut in boundaries { start < cut < end }
+  claim every token in start..end {
+    text_around(tokens, boundaries, token) == text_words(tokens, start, end)
+  }
+}
