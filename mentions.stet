@@ -123,6 +123,11 @@ pub fn Dictionary.find(
     }
   }
 
+  // An entry is ruled out exactly when a rival is mentioned unambiguously, and it isn't.
+  claim if succeeds {
+    every mention in result { context.is_settled(mention, result) }
+  }
+
   if boundaries.first_where(at => not 0 <= at <= tokens.size) is some(boundary) {
     fail BoundaryOutsideText { boundary, token_count: tokens.size }
   }

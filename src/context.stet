@@ -2,9 +2,23 @@
 
 import ./readings { Mention }
 
-// Some mention has this entry as its only reading.
+// Some mention matches this entry and no other. Winning a tie doesn't count.
 spec fn is_certain(mentions: [Mention], id: Str) -> Bool {
-  any mention in mentions { mention.readings.size == 1 and mention.readings[0].id == id }
+  any mention in mentions { is_only(mention, id) }
+}
+
+spec fn is_only(mention: Mention, id: Str) -> Bool {
+  mention.ruled_out.is_empty() and mention.readings.size == 1 and mention.readings[0].id == id
+}
+
+// If any of the tied entries is certain, just those stay. Otherwise they all do.
+pub spec fn is_settled(mention: Mention, mentions: [Mention]) -> Bool {
+  if any reading in mention.tied() { is_certain(mentions, reading.id) } {
+    (every reading in mention.readings { is_certain(mentions, reading.id) })
+      and every reading in mention.ruled_out { not is_certain(mentions, reading.id) }
+  } else {
+    mention.ruled_out.is_empty()
+  }
 }
 
 // Where some of a mention's readings are of entries that are mentioned unambiguously elsewhere,
@@ -16,18 +30,12 @@ pub fn break_ties(mentions: [Mention]) -> List<Mention> {
 
   claim result.size == mentions.size and readings.total(result) == readings.total(mentions)
   claim every at, before in mentions { is_narrowed_from(result[at], before) }
-
-  // A reading stays exactly when its entry is certain, or none of its rivals is.
-  claim every at, before in mentions {
-    every reading in before.readings {
-      result[at].readings.has(reading)
-        == (is_certain(mentions, reading.id)
-          or not any rival in before.readings { is_certain(mentions, rival.id) })
-    }
-  }
+  claim every mention in result { is_settled(mention, result) }
 
   certain = certain_ids(mentions)
-  mentions.map(mention => narrowed(mention, certain))
+  settled = mentions.map(mention => narrowed(mention, certain))
+  prove every id: Text { is_certain(settled, id) == certain.has(id) }
+  settled
 }
 
 // Only the readings have changed. None is lost or made up, and at least one stays.
@@ -42,6 +50,7 @@ pub spec fn is_narrowed_from(after: Mention, before: Mention) -> Bool {
 }
 
 fn certain_ids(mentions: [Mention]) -> Set<Text> {
+  proved require every mention in mentions { mention.ruled_out.is_empty() }
   claim every id: Text { result.has(id) == is_certain(mentions, id) }
 
   var ids = Set<Text>()
@@ -55,9 +64,12 @@ fn certain_ids(mentions: [Mention]) -> Set<Text> {
 fn narrowed(mention: Mention, certain: Set<Text>) -> Mention {
   proved require mention.ruled_out.is_empty() and mention.repeats_no_entry()
   claim is_narrowed_from(result, mention)
-  claim every reading in mention.readings {
-    result.readings.has(reading)
-      == (certain.has(reading.id) or not any rival in mention.readings { certain.has(rival.id) })
+  claim if result.ruled_out.is_empty() { result.readings == mention.readings }
+  claim if any reading in mention.readings { certain.has(reading.id) } {
+    (every reading in result.readings { certain.has(reading.id) })
+      and every reading in result.ruled_out { not certain.has(reading.id) }
+  } else {
+    result.ruled_out.is_empty()
   }
 
   supported = mention.readings.filter(reading => certain.has(reading.id))
