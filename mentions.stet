@@ -3,6 +3,10 @@
 
 pub module
 
+must not panic
+must terminate
+must be proved
+
 import ./src/context
 import ./src/index { Index }
 import ./src/overlaps { Span }

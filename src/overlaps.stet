@@ -57,12 +57,14 @@ pub fn choose(candidates: [Span]) -> List<Span> {
 }
 
 // Item n of the result is the highest total that the first n spans can make.
-fn best_totals(spans: [Span]) -> List<Int> {
+fn best_totals(spans: [Span]) -> List<i128> {
   proved require is_sorted_by_end(spans)
   claim result.size == spans.size + 1 and are_best_totals(spans, result)
 
-  var totals: List<Int> = [0]
+  var totals: List<i128> = [0]
   for at, span in spans {
+    invariant totals.size == at + 1 and every each in totals { 0 <= each <= at * Int.max_value() }
+
     totals.push(max(totals[at], totals[count_ended(spans, span.start)] + span.score))
   }
 
@@ -93,7 +95,7 @@ spec fn ended_by(spans: [Span], position: Int) -> Int {
 }
 
 // Each total is the better of leaving a span out and taking it.
-spec fn are_best_totals(spans: [Span], totals: [Int]) -> Bool {
+spec fn are_best_totals(spans: [Span], totals: [i128]) -> Bool {
   1 <= totals.size <= spans.size + 1 and totals[0] == 0 and every at in 0..totals.size - 1 {
     before = ended_by(spans, spans[at].start)
     before <= at and totals[at + 1] == max(totals[at], totals[before] + spans[at].score)
@@ -101,7 +103,7 @@ spec fn are_best_totals(spans: [Span], totals: [Int]) -> Bool {
 }
 
 // A choice among the first `count` spans either ends with the last of them or does without it.
-proof fn no_choice_is_better(spans: [Span], totals: [Int], other: [Span], count: Int) {
+proof fn no_choice_is_better(spans: [Span], totals: [i128], other: [Span], count: Int) {
   require is_sorted_by_end(spans), totals.size == spans.size + 1, are_best_totals(spans, totals)
   require 0 <= count <= spans.size, is_choice(other, spans)
   require other.size == 0 or any at in 0..count { spans[at] == other[other.size - 1] }

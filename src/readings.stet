@@ -198,9 +198,18 @@ pub fn find_between(
     prove overlaps.total(other) <= overlaps.total(better)
   }
 
-  chosen.map(
-    span => annotate(index, passage, span, ties[(span.start, span.end)].matches, threshold)
-  )
+  var mentions = List<Mention>()
+  for at, span in chosen {
+    invariant mentions.size == at and total(mentions) == overlaps.total(chosen[..at])
+    invariant every done, mention in mentions {
+      (mention.start, mention.end) == (chosen[done].start, chosen[done].end)
+        and is_best(mention, index, text, threshold)
+    }
+
+    mentions.push(annotate(index, passage, span, ties[(span.start, span.end)].matches, threshold))
+  }
+
+  mentions
 }
 
 spec fn score_of(ties: TiesBySpan, span: Span) -> Int {
@@ -249,7 +258,18 @@ fn annotate(
   }
 
   best = one_for_each_entry(index, tied)
-  readings = best.map(found => describe(index, passage, found, threshold))
+  var readings = List<Reading>()
+  for at, found in best {
+    invariant readings.size == at
+    invariant every done, reading in readings {
+      describes(reading, index, text, best[done])
+        and is_of(reading, index, best[done])
+        and reading.qualifies(span.start, span.end, threshold)
+    }
+
+    readings.push(describe(index, passage, found, threshold))
+  }
+
   Mention { start: span.start, end: span.end, score: span.score, readings }
 }
 
@@ -270,8 +290,30 @@ fn one_for_each_entry(index: Index, tied: [Match]) -> List<Match> {
     (index.names[found.name].entry, -found.alignment.similarity, found.name)
   })
 
+  proof keep_each_entry(index, best)
   best.dedup_by(found => index.names[found.name].entry)
   best
+}
+
+proof fn keep_each_entry(index: Index, sorted: [Match]) {
+  spec kept = sorted.deduped_by(found => entry_of(index, found))
+
+  require every later in 0..sorted.size {
+    every earlier in 0..later {
+      entry_of(index, sorted[earlier]) <= entry_of(index, sorted[later])
+    }
+  }
+
+  claim every found in kept { sorted.has(found) }
+  claim every found in sorted {
+    any each in kept { entry_of(index, each) == entry_of(index, found) }
+  }
+
+  claim kept.all_distinct(found => entry_of(index, found))
+
+  decreases sorted.size
+
+  if sorted.size > 0 { keep_each_entry(index, sorted[..sorted.size - 1]) }
 }
 
 spec fn entry_of(index: Index, found: Match) -> Int { index.names.get(found.name)?.entry else -1 }

@@ -125,6 +125,7 @@ pub fn align(terms: [Term], hits: [Hit], threshold: Threshold) -> Alignment? {
 
   // Each mention gives up a point, so a whole name beats its parts.
   points = pairs.sum(pair => if terms[pair.term].is_common { 1 } else { 2 }) - 1
+  prove 0 < similarity <= 100 and 0 <= points <= 2 * pairs.size
   Alignment { pairs, extra_words, swaps, similarity, score: similarity * points }
 }
 
@@ -214,10 +215,15 @@ fn coverage(terms: [Term], pairs: [Hit]) -> Int {
   claim result == pairs.sum(pair => share_of(terms, pair)) / weight_of(terms)
   claim 0 <= result <= 25_500 * pairs.size
 
-  found = pairs.sum(pair => {
+  var found = 0
+  for at, pair in pairs {
+    invariant found == pairs[..at].sum(each => share_of(terms, each)) and 0 <= found <= 25_500 * at
+
     letters = terms[pair.term].letters
-    Int(terms[pair.term].weight) * (100 * (letters - 2 * pair.typos) / letters)
-  })
+    share = Int(terms[pair.term].weight) * (100 * (letters - 2 * pair.typos) / letters)
+    prove 0 <= share <= 25_500
+    found += share
+  }
 
   found / total_weight(terms)
 }
