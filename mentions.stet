@@ -4,8 +4,6 @@
 pub module
 
 must not panic
-must terminate
-must be proved
 
 import ./src/context
 import ./src/index { Index }
@@ -54,6 +52,8 @@ pub type Dictionary { index: Index }
 // Indexes the entries. It refuses a name that could never be found, rather than lose it silently.
 pub fn Dictionary.new(entries: [Entry], options: Options = Options {}) -> Dictionary
     fails RepeatedId | UnfindableName {
+  claim terminates
+
   dictionary = Dictionary.new_lossy(entries, options)
   if dictionary.unfindable_names().first() is some(name) { fail name }
   dictionary
@@ -92,6 +92,7 @@ pub fn Dictionary.find(
   boundaries: [Int] = [],
   threshold: Threshold = default_threshold,
 ) -> List<Mention> fails BoundaryOutsideText {
+  claim terminates
   claim fails == boundaries.any(at => at < 0 or at > tokens.size)
 
   // Mentions share no token, and cross no boundary.

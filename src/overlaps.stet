@@ -43,7 +43,7 @@ pub fn choose(candidates: [Span]) -> List<Span> {
       left -= 1
     } else {
       chosen.push(spans[left - 1])
-      left = count_ended(spans, spans[left - 1].start)
+      left = count_ended(spans[..left - 1], spans[left - 1].start)
     }
   }
 
@@ -74,6 +74,7 @@ fn best_totals(spans: [Span]) -> List<i128> {
 // Counts the spans that end at or before `position`. They're sorted by their ends.
 fn count_ended(spans: [Span], position: Int) -> Size {
   proved require is_sorted_by_end(spans)
+  claim result <= spans.size
   claim result == ended_by(spans, position)
 
   spans.partition_point(span => span.end <= position)

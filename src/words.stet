@@ -24,7 +24,9 @@ pub fn split(text: Str) -> List<Text> {
 }
 
 // This is `split`, for claims. They take its word for what a text's words are.
-pub spec fn words_of(text: Str) -> [Text] { split_if_returns(text) else [] }
+pub spec fn words_of(text: Str) -> [Text] {
+  if text.size > Size.max_items() { [] } else { split_if_returns(text) else [] }
+}
 
 fn split_if_returns(text: Str) -> List<Text>? { split(text) }
 

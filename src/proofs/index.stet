@@ -132,6 +132,10 @@ spec fn are_posted(names: [Name], postings: [List<Posting>], entries_by_word: [S
     and every at, name in names { is_posted(at, name.terms, postings, entries_by_word) }
 }
 
+spec fn rarer_weight(term: Term, word: Int, entries_by_word: [Size]) -> Int {
+  if is_rarer(term, word, entries_by_word) { term.weight } else { 0 }
+}
+
 proof fn weigh_the_rarer(terms: [Term], rarest_first: [Term], at: Int, entries_by_word: [Size]) {
   require is_permutation(rarest_first, terms.filter(term => term.is_distinctive))
   require 0 <= at < rarest_first.size
@@ -143,10 +147,17 @@ proof fn weigh_the_rarer(terms: [Term], rarest_first: [Term], at: Int, entries_b
     <= weight_of(terms) - weight_of(rarest_first[..at])
 
   word = rarest_first[at].word
-  rarer = terms.sum(term => if is_rarer(term, word, entries_by_word) { term.weight } else { 0 })
-  prove rarer
-    == rarest_first.sum(term => if is_rarer(term, word, entries_by_word) { term.weight } else { 0 })
-  prove weight_of(rarest_first[..at]) <= rarer
+  rarer = terms.sum(term => rarer_weight(term, word, entries_by_word))
+  prove rarer == rarest_first.sum(term => rarer_weight(term, word, entries_by_word))
+
+  // Without these steps the search is long, and an importer's may give up.
+  prove weight_of(rarest_first[..at]) <= rarer by {
+    (before, rest) = (rarest_first[..at], rarest_first[at..])
+    sum_same(before, term => term.weight, term => rarer_weight(term, word, entries_by_word))
+    sum_join(before, rest, term => rarer_weight(term, word, entries_by_word))
+    prove before + rest == rarest_first
+    prove rest.sum(term => rarer_weight(term, word, entries_by_word)) >= 0
+  }
 }
 
 // The rarest distinctive word of a mention always leads to its name.
