@@ -11,6 +11,7 @@ import ./src/overlaps { Span }
 import ./src/passages { text_around }
 import ./src/readings
 import ./src/scoring
+import ./src/sources
 
 pub type Entry = index.Entry
 pub type Options = index.Options
@@ -46,16 +47,36 @@ RepeatedId is Shown {
   fn text(self) -> Text { "two entries have the id {@id}" }
 }
 
-pub type Dictionary { index: Index }
-  claim @index.ids.all_distinct(id => id)
+// The entries and options aren't stored. They're here so that claims can be about them.
+pub type Dictionary { index: Index, entries: ProofOnly<List<Entry>>, options: ProofOnly<Options> }
+  claim @index.is_made_from(@entries, @options) and @index.ids.all_distinct(id => id)
 
 // Indexes the entries. It refuses a name that could never be found, rather than lose it silently.
 pub fn Dictionary.new(entries: [Entry], options: Options = Options {}) -> Dictionary
     fails RepeatedId | UnfindableName {
   claim terminates
+  claim succeeds
+    == (entries.all_distinct(entry => entry.id) and every entry in entries {
+      every name in entry.names() { sources.is_findable(name, entries, options) }
+    })
+
+  claim if succeeds { result.entries == entries and result.options == options }
 
   dictionary = Dictionary.new_lossy(entries, options)
-  if dictionary.unfindable_names().first() is some(name) { fail name }
+  unfindable = dictionary.unfindable_names()
+  prove every entry in entries {
+    every name in entry.names() {
+      sources.is_findable(name, entries, options)
+        or unfindable.has(UnfindableName { id: entry.id, name })
+    }
+  }
+
+  if unfindable.first() is some(name) {
+    prove unfindable.has(name) and not sources.is_findable(name.name, entries, options)
+    prove any entry in entries { entry.names().has(name.name) }
+    fail name
+  }
+
   dictionary
 }
 
@@ -63,6 +84,9 @@ pub fn Dictionary.new(entries: [Entry], options: Options = Options {}) -> Dictio
 // `unfindable_names` lists them.
 pub fn Dictionary.new_lossy(entries: [Entry], options: Options = Options {}) -> Dictionary
     fails RepeatedId {
+  claim succeeds == entries.all_distinct(entry => entry.id)
+  claim if succeeds { result.entries == entries and result.options == options }
+
   // Context tells entries apart by their ids.
   var ids = Set<Text>()
   for at, entry in entries {
@@ -74,10 +98,21 @@ pub fn Dictionary.new_lossy(entries: [Entry], options: Options = Options {}) -> 
     if not ids.add(entry.id) { fail RepeatedId { id: entry.id } }
   }
 
-  Dictionary { index: Index(entries, options) }
+  Dictionary {
+    index: Index(entries, options),
+    entries: proof_only(entries),
+    options: proof_only(options),
+  }
 }
 
 pub fn Dictionary.unfindable_names(self) -> List<UnfindableName> {
+  claim every each: UnfindableName {
+    result.has(each)
+      == (not sources.is_findable(each.name, @entries, @options)
+        and any entry in @entries { entry.id == each.id and entry.names().has(each.name) })
+  }
+
+  proof sources.names_are_findable(@index, @entries, @options)
   @index.names
     .filter(name => not name.terms.any(term => term.is_distinctive))
     .map(name => UnfindableName { id: @index.ids[name.entry], name: name.text })
@@ -111,6 +146,15 @@ pub fn Dictionary.find(
     }
   }
 
+  // Its words are the entry's and the tokens', and are distinctive as the entries and options say.
+  claim if succeeds {
+    every mention in result {
+      every reading in mention.tied() {
+        sources.is_grounded(reading, mention.start, mention.end, @entries, @options, tokens)
+      }
+    }
+  }
+
   // No choice among all the matches of all the names has a higher total.
   claim if succeeds {
     every other: List<Span> {
@@ -137,5 +181,15 @@ pub fn Dictionary.find(
     fail BoundaryOutsideText { boundary, token_count: tokens.size }
   }
 
-  context.break_ties(passages.best_mentions(@index, tokens, boundaries, threshold))
+  mentions = passages.best_mentions(@index, tokens, boundaries, threshold)
+  prove every mention in mentions {
+    every reading in mention.tied() {
+      sources.is_grounded(reading, mention.start, mention.end, @entries, @options, tokens)
+    }
+  } by {
+    text = text_around(tokens, boundaries, mention.start)
+    sources.readings_are_grounded(mention, @index, @entries, @options, tokens, text, threshold)
+  }
+
+  context.break_ties(mentions)
 }

@@ -55,6 +55,8 @@ pub spec fn is_term_in(vocabulary: [Text], term: Term) -> Bool {
 // It has every name and alias of these entries and no others, and rates their words by these
 // options.
 pub spec fn Index.is_made_from(self, entries: [Entry], options: Options) -> Bool {
+  opaque
+
   @ids == entries.map(entry => entry.id)
     and (every word: Text { @common_words.has(word) == options.lists(word) })
     and (every at, entry in entries {
@@ -87,6 +89,8 @@ pub spec fn entries_with(entries: [Entry], word: Text) -> Int {
 }
 
 pub spec fn is_distinctive(word: Text, entries: [Entry], options: Options) -> Bool {
+  opaque
+
   sharing = entries_with(entries, word)
   not options.lists(word) and match options.max_entries_per_word {
     some(limit) => sharing <= limit

@@ -1,0 +1,171 @@
+// Ties the package's answers to what the caller gave it: the entries, the options and the tokens.
+
+import ./index { Entry, Index, Options, is_distinctive }
+import ./matches { Match, TextWord }
+import ./readings { MatchedWord, Mention, Reading }
+import ./scoring { Threshold }
+import ./typos
+import ./words { words_of }
+
+pub spec fn is_findable(name: Text, entries: [Entry], options: Options) -> Bool {
+  opaque
+
+  any word in words_of(name) { is_distinctive(word, entries, options) }
+}
+
+// The reading has one of its entry's names. Each matched word is in that name and in a token of the
+// span, and is rightly marked. At least one is distinctive.
+pub spec fn is_grounded(
+  reading: Reading,
+  start: Int,
+  end: Int,
+  entries: [Entry],
+  options: Options,
+  tokens: [Str],
+) -> Bool {
+  opaque
+
+  (any entry in entries { entry.id == reading.id and entry.names().has(reading.name) })
+    and (any matched in reading.matched_words { is_distinctive(matched.word, entries, options) })
+    and every matched in reading.matched_words {
+      is_of_name(matched, reading.name, entries, options)
+        and is_in_its_token(matched, options, tokens)
+        and start <= matched.token < end
+    }
+}
+
+spec fn is_of_name(matched: MatchedWord, name: Text, entries: [Entry], options: Options) -> Bool {
+  words_of(name).has(matched.word)
+    and matched.is_distinctive == is_distinctive(matched.word, entries, options)
+}
+
+// The token has the word with just that many typos. A common word is never taken for a misspelling.
+spec fn is_in_its_token(matched: MatchedWord, options: Options, tokens: [Str]) -> Bool {
+  opaque
+
+  matched.token < tokens.size and any typed in words_of(tokens[matched.token]) {
+    typos.is_spelling(typed.chars.remaining(), matched.word.chars.remaining(), matched.typos)
+      and (matched.typos == 0 or not options.lists(typed))
+  }
+}
+
+pub proof fn names_are_findable(index: Index, entries: [Entry], options: Options) {
+  require index.is_made_from(entries, options)
+  claim every name in index.names {
+    is_findable(name.text, entries, options) == any term in name.terms { term.is_distinctive }
+  }
+}
+
+pub proof fn readings_are_grounded(
+  mention: Mention,
+  index: Index,
+  entries: [Entry],
+  options: Options,
+  tokens: [Str],
+  text: [TextWord],
+  threshold: Threshold,
+) {
+  require index.is_made_from(entries, options) and readings.is_real(mention, index, text, threshold)
+  require are_from(text, tokens)
+  claim every reading in mention.tied() {
+    is_grounded(reading, mention.start, mention.end, entries, options, tokens)
+  }
+
+  prove every reading in mention.tied() {
+    every found: Match {
+      if found.is_on(index, text, threshold, mention.start, mention.end)
+          and readings.describes(reading, index, text, found) {
+        is_grounded(reading, mention.start, mention.end, entries, options, tokens)
+      }
+    }
+  } by {
+    reading_is_grounded(reading, found, index, entries, options, tokens, text, threshold)
+  }
+}
+
+proof fn reading_is_grounded(
+  reading: Reading,
+  found: Match,
+  index: Index,
+  entries: [Entry],
+  options: Options,
+  tokens: [Str],
+  text: [TextWord],
+  threshold: Threshold,
+) {
+  require index.is_made_from(entries, options) and are_from(text, tokens)
+  require found.is_in(index, text, threshold) and readings.describes(reading, index, text, found)
+  claim is_grounded(reading, found.span(text).0, found.span(text).1, entries, options, tokens)
+
+  found.is_sound(index, text, threshold)
+  name_is_grounded(index, entries, options, found.name)
+  (pairs, terms) = (found.alignment.pairs, index.names[found.name].terms)
+  prove reading.matched_words.size == pairs.size and reading.name == index.names[found.name].text
+  prove every at, matched in reading.matched_words {
+    matched.word == index.vocabulary[terms[pairs[at].term].word]
+      and matched.is_distinctive == terms[pairs[at].term].is_distinctive
+      and matched.token == text[pairs[at].position].token
+      and matched.typos == pairs[at].typos
+  }
+
+  prove every matched in reading.matched_words {
+    is_of_name(matched, reading.name, entries, options)
+  }
+
+  prove every matched in reading.matched_words {
+    found.span(text).0 <= matched.token < found.span(text).1
+  }
+
+  prove every at, matched in reading.matched_words {
+    is_in_its_token(matched, options, tokens)
+  } by {
+    prove matches.is_hit(index, text, found.name, pairs[at])
+    word_is_grounded(
+      matched,
+      text[pairs[at].position],
+      terms[pairs[at].term].word,
+      index,
+      entries,
+      options,
+      tokens,
+    )
+  }
+
+  prove any matched in reading.matched_words { matched.is_distinctive }
+}
+
+proof fn name_is_grounded(index: Index, entries: [Entry], options: Options, at: Size) {
+  require index.is_made_from(entries, options) and at < index.names.size
+
+  spec name = index.names[at]
+
+  claim any entry in entries {
+    entry.id == index.ids[name.entry] and entry.names().has(name.text)
+  }
+
+  claim every term in name.terms {
+    words_of(name.text).has(index.vocabulary[term.word])
+      and term.is_distinctive == is_distinctive(index.vocabulary[term.word], entries, options)
+  }
+}
+
+proof fn word_is_grounded(
+  matched: MatchedWord,
+  written: TextWord,
+  word: Int,
+  index: Index,
+  entries: [Entry],
+  options: Options,
+  tokens: [Str],
+) {
+  require index.is_made_from(entries, options) and index.reads(written.typed, word, matched.typos)
+  require matched.word == index.vocabulary[word] and matched.token == written.token
+  require written.token < tokens.size and words_of(tokens[written.token]).has(written.typed)
+  claim is_in_its_token(matched, options, tokens)
+}
+
+spec fn are_from(text: [TextWord], tokens: [Str]) -> Bool {
+  matches.are_in_order(text) and every word in text {
+    word.token < tokens.size and words_of(tokens[word.token]).has(word.typed)
+  }
+}
