@@ -161,3 +161,38 @@ test "a name that could never be found is refused, or listed if the caller carri
   expect lossy.find([name], threshold: 1).is_empty()
   expect lossy.mark("Acme Brass") == "[Acme Brass = a]"
 }
+
+test "a refusal says what's wrong, and where" {
+  expect "{RepeatedId { id: "a" }}" == "two entries have the id a"
+  expect "{BoundaryOutsideText { boundary: 3, token_count: 2 }}"
+    == "boundary 3 is outside a text of 2 tokens"
+  expect "{UnfindableName { id: "a", name: "The The" }}".starts_with(
+    `entry a has no distinctive word in "The The": `
+  )
+}
+
+test "a token's other words cost nothing, and two names in one token tie" {
+  cities = Dictionary(entries(["b|Berlin", "l|London", "p|Paris"]))
+  expect cities.mark("Berlin's - Paris/London", threshold: 100)
+    == "[Berlin's = b] - [Paris/London = l|p]"
+}
+
+test "words that are run together or split apart aren't rejoined" {
+  parts = Dictionary(entries(["p|fuel pump", "c|crankshaft"]))
+  expect parts.mark("fuelpump crank shaft", threshold: 1) == "fuelpump crank shaft"
+}
+
+test "a typo's cost counts letters, and not bytes" {
+  [mention] = Dictionary(entries(["m|Москва"])).find(["МАСКВА"]) else panic("one")
+  expect mention.readings[0].similarity == 66
+}
+
+test "the punctuation that a word keeps tells entries apart" {
+  parts = Dictionary(entries(["a|3/4 bolt", "b|4/3 bolt", "c|S9", "d|S9+"]))
+  expect parts.mark("4/3-bolt, (S9+), S9.") == "[4/3-bolt, = b] [(S9+), = d] [S9. = c]"
+}
+
+test "an entry that loses one tie still stays in another" {
+  parts = Dictionary(entries(["a|Anchor|pin", "b|Bracket|pin|clip", "c|Clamp|clip"]))
+  expect parts.mark("anchor pin clip") == "[anchor = a] [pin = a] [clip = b|c]"
+}
