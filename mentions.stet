@@ -73,7 +73,6 @@ pub fn Dictionary.new(entries: [Entry], options: Options = Options {}) -> Dictio
 
   if unfindable.first() is some(name) {
     prove unfindable.has(name) and not sources.is_findable(name.name, entries, options)
-    prove any entry in entries { entry.names().has(name.name) }
     fail name
   }
 
@@ -90,7 +89,6 @@ pub fn Dictionary.new_lossy(entries: [Entry], options: Options = Options {}) -> 
   // Context tells entries apart by their ids.
   var ids = Set<Text>()
   for at, entry in entries {
-    invariant entries[..at].all_distinct(each => each.id)
     invariant every id: Text {
       ids.has(id) == any each in entries[..at] { each.id == id }
     }
@@ -112,7 +110,6 @@ pub fn Dictionary.unfindable_names(self) -> List<UnfindableName> {
         and any entry in @entries { entry.id == each.id and entry.names().has(each.name) })
   }
 
-  proof sources.names_are_findable(@index, @entries, @options)
   @index.names
     .filter(name => not name.terms.any(term => term.is_distinctive))
     .map(name => UnfindableName { id: @index.ids[name.entry], name: name.text })

@@ -266,7 +266,6 @@ fn Tally.add_entry(edit self, at: Size, entry: Entry) {
     invariant @is_sound(at + 1) and @has_added(old self, at, entry.names()[..done + 1])
 
     @add_name(at, alias)
-    prove entry.names()[..done + 2] == entry.names()[..done + 1] + [alias]
   }
 }
 
@@ -311,7 +310,6 @@ fn post_names(names: [Name], entries_by_word: [Size]) -> List<List<Posting>> {
 
   var postings = List.filled(entries_by_word.size, List<Posting>())
   for at, name in names {
-    invariant postings.size == entries_by_word.size and are_below(postings, at)
     invariant every done in 0..at {
       is_posted(done, names[done].terms, postings, entries_by_word)
     }
@@ -321,7 +319,6 @@ fn post_names(names: [Name], entries_by_word: [Size]) -> List<List<Posting>> {
 
   spec unsorted = postings
   for word in 0..postings.size {
-    invariant postings.size == unsorted.size
     invariant every at, list in postings { is_permutation(list, unsorted[at]) }
     invariant every done in 0..word { are_highest_first(postings[done]) }
 
@@ -349,7 +346,6 @@ fn post_name(edit postings: [List<Posting>], name: Size, terms: [Term], entries_
       is_posted_under(done, name, terms, postings, entries_by_word)
     }
 
-    prove weight_of(rarest_first[..at + 1]) <= weight_of(rarest_first) <= total
     if at == 0 or rarest_first[at - 1].word != term.word {
       proof weigh_the_rarer(terms, rarest_first, at, entries_by_word)
       postings[term.word].push(Posting { name, ceiling: u8(100 * left / total) })

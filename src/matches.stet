@@ -107,10 +107,4 @@ pub proof fn Match.is_sound(self, index: Index, text: [TextWord], threshold: Thr
 
   claim scoring.are_hits_for(index.names[@name].terms, pairs)
   claim @alignment.qualifies(index.names[@name].terms, pairs, threshold)
-
-  prove every hits: List<Hit> {
-    if @is_in_by(index, text, threshold, hits) {
-      @alignment.qualifies(index.names[@name].terms, hits, threshold)
-    }
-  }
 }

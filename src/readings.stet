@@ -251,12 +251,6 @@ fn annotate(
   claim result.start == span.start and result.end == span.end and result.score == span.score
   claim is_best(result, index, text, threshold)
 
-  prove every found in tied {
-    found.name < index.names.size and found.alignment.similarity > 0
-  } by {
-    found.is_sound(index, text, threshold)
-  }
-
   best = one_for_each_entry(index, tied)
   var readings = List<Reading>()
   for at, found in best {

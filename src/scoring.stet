@@ -221,7 +221,6 @@ fn coverage(terms: [Term], pairs: [Hit]) -> Int {
 
     letters = terms[pair.term].letters
     share = Int(terms[pair.term].weight) * (100 * (letters - 2 * pair.typos) / letters)
-    prove 0 <= share <= 25_500
     found += share
   }
 

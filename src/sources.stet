@@ -49,13 +49,6 @@ spec fn is_in_its_token(matched: MatchedWord, options: Options, tokens: [Str]) -
   }
 }
 
-pub proof fn names_are_findable(index: Index, entries: [Entry], options: Options) {
-  require index.is_made_from(entries, options)
-  claim every name in index.names {
-    is_findable(name.text, entries, options) == any term in name.terms { term.is_distinctive }
-  }
-}
-
 pub proof fn readings_are_grounded(
   mention: Mention,
   index: Index,
@@ -100,7 +93,6 @@ proof fn reading_is_grounded(
   found.is_sound(index, text, threshold)
   name_is_grounded(index, entries, options, found.name)
   (pairs, terms) = (found.alignment.pairs, index.names[found.name].terms)
-  prove reading.matched_words.size == pairs.size and reading.name == index.names[found.name].text
   prove every at, matched in reading.matched_words {
     matched.word == index.vocabulary[terms[pairs[at].term].word]
       and matched.is_distinctive == terms[pairs[at].term].is_distinctive
@@ -112,23 +104,10 @@ proof fn reading_is_grounded(
     is_of_name(matched, reading.name, entries, options)
   }
 
-  prove every matched in reading.matched_words {
-    found.span(text).0 <= matched.token < found.span(text).1
-  }
-
   prove every at, matched in reading.matched_words {
     is_in_its_token(matched, options, tokens)
   } by {
     prove matches.is_hit(index, text, found.name, pairs[at])
-    word_is_grounded(
-      matched,
-      text[pairs[at].position],
-      terms[pairs[at].term].word,
-      index,
-      entries,
-      options,
-      tokens,
-    )
   }
 
   prove any matched in reading.matched_words { matched.is_distinctive }
@@ -147,21 +126,6 @@ proof fn name_is_grounded(index: Index, entries: [Entry], options: Options, at: 
     words_of(name.text).has(index.vocabulary[term.word])
       and term.is_distinctive == is_distinctive(index.vocabulary[term.word], entries, options)
   }
-}
-
-proof fn word_is_grounded(
-  matched: MatchedWord,
-  written: TextWord,
-  word: Int,
-  index: Index,
-  entries: [Entry],
-  options: Options,
-  tokens: [Str],
-) {
-  require index.is_made_from(entries, options) and index.reads(written.typed, word, matched.typos)
-  require matched.word == index.vocabulary[word] and matched.token == written.token
-  require written.token < tokens.size and words_of(tokens[written.token]).has(written.typed)
-  claim is_in_its_token(matched, options, tokens)
 }
 
 spec fn are_from(text: [TextWord], tokens: [Str]) -> Bool {

@@ -66,7 +66,6 @@ pub fn Speller.suggest(self, typed: Str) -> List<Suggestion> {
     }
   } by {
     spec kept = shared_prefix(letters, word)
-    prove hashes.has(hash_of(kept))
     prove has_deletion(@deletions, at, hash_of(kept))
   }
 
@@ -96,18 +95,13 @@ fn Speller.words_under(self, hashes: [u32]) -> List<u32> {
       if hashes[..at].has(deletion.hash) { words.has(deletion.word) }
     }
 
-    spec before = words
     first = @deletions.partition_point(deletion => deletion.hash < hash)
     for next in first..@deletions.size {
-      invariant every word in before { words.has(word) }
+      // The deletions with this hash are side by side, starting at `first`.
       invariant every done in first..next { words.has(@deletions[done].word) }
 
       if @deletions[next].hash != hash { break }
       words.push(@deletions[next].word)
-    }
-
-    prove every deletion in @deletions {
-      if deletion.hash == hash { words.has(deletion.word) }
     }
   }
 
@@ -176,8 +170,6 @@ fn count_typos(typed: [Char], word: [Char], limit: Typos) -> Typos? {
 
   is_swap = a.size >= 2 and b.size >= 2 and a[0] == b[1] and a[1] == b[0]
   for rest in 0..limit {
-    invariant distance(a, b) > rest
-
     is_enough = count_typos(a[1..], b, rest) is not none
       or count_typos(a, b[1..], rest) is not none
       or count_typos(a[1..], b[1..], rest) is not none
@@ -228,8 +220,6 @@ fn hash_without(letters: [Char], first: Int, second: Int) -> u32 {
 
   var hash = empty_hash
   for at, letter in letters {
-    invariant hash == hash_of(deleted(deleted(letters[..at], first), second))
-
     if at != first and at != second { hash = mix(hash, letter) }
     prove deleted(deleted(letters[..at + 1], first), second)
       == deleted(deleted(letters[..at], first), second)

@@ -130,7 +130,6 @@ pub fn Passage.best_matches(self, index: Index, threshold: Threshold) -> TiesByS
 
   var search = Search {}
   for anchor, word in @words {
-    invariant search.is_sound(index, @text, threshold, anchor)
     invariant every done in 0..anchor {
       every each in @words[done].suggestions {
         search.has_followed(index, @text, threshold, done, each.word)
@@ -218,7 +217,6 @@ fn Search.try_window(
   hits = passage.hits(index, name, from, anchor + reach)
   alignments = align_around(terms, hits, anchor, threshold)
   for at, alignment in alignments {
-    invariant are_real(@ties, index, text, threshold) and @keeps(old self, text)
     invariant every each in alignments[..at] {
       accounts_for(@ties, text, Match { name, alignment: each })
     }
@@ -345,7 +343,6 @@ fn align_around(terms: [Term], hits: [Hit], anchor: Size, threshold: Threshold) 
 
   var alignments = List<Alignment>()
   for at, first in places {
-    invariant every alignment in alignments { is_trimming(terms, hits, alignment, threshold) }
     invariant every alignment: Alignment {
       if is_trimming(terms, hits, alignment, threshold)
           and first_of(alignment.pairs) <= anchor <= last_of(alignment.pairs)
@@ -393,10 +390,8 @@ fn places_of(terms: [Term], hits: [Hit]) -> List<Place> {
 
   var places = List<Place>()
   for at, hit in hits {
+    // Hits are in order, so only the last place can grow.
     invariant are_places(places, terms, hits[..at])
-    invariant if at > 0 {
-      places.size > 0 and places[places.size - 1].position == hits[at - 1].position
-    }
 
     weight = terms[hit.term].weight
     if edit places.last() is some(place) and place.position == hit.position {

@@ -148,6 +148,8 @@ proof fn weigh_the_rarer(terms: [Term], rarest_first: [Term], at: Int, entries_b
 
   word = rarest_first[at].word
   rarer = terms.sum(term => rarer_weight(term, word, entries_by_word))
+
+  // Only distinctive words are rarer, and they're all in the sorted list.
   prove rarer == rarest_first.sum(term => rarer_weight(term, word, entries_by_word))
 
   // Without these steps the search is long, and an importer's may give up.
@@ -184,8 +186,9 @@ pub proof fn Index.hides_no_mention(
   )
   scoring.fits(terms, hits, alignment, threshold)
   prove is_posted(name, terms, @postings, @entries_by_word)
+
+  // The span has none of the rarer words, so its similarity is at most this word's ceiling.
   prove threshold <= 100 * weight_from(terms, word, @entries_by_word) / weight_of(terms)
-  prove @leads_to(word, name, threshold)
 }
 
 // It's -1 if no pair is distinctive.

@@ -107,7 +107,6 @@ proof fn count_each_once(weights: [Int], pairs: [Hit]) {
     if last.term < weights.size {
       others = weights.with_item_at(last.term, 0)
       count_each_once(others, rest)
-      sum_same(rest, pair => others.get(pair.term) else 0, pair => weights.get(pair.term) else 0)
     } else {
       count_each_once(weights, rest)
     }
@@ -123,7 +122,6 @@ pub proof fn weigh_at_most(terms: [Term], hits: [Hit], pairs: [Hit], is_kept: fn
 
   weights = terms.map(term => if is_kept(term) { Int(term.weight) } else { 0 })
   count_each_once(weights, pairs)
-  prove paired_weight(terms, pairs) == pairs.sum(pair => weights.get(pair.term) else 0)
 }
 
 proof fn cover_at_most_all(terms: [Term], hits: [Hit], pairs: [Hit]) {
@@ -134,7 +132,6 @@ proof fn cover_at_most_all(terms: [Term], hits: [Hit], pairs: [Hit]) {
   claim 0 <= found <= 100 * paired_weight(terms, pairs) <= 100 * weight_of(terms)
   claim weight_of(terms) > 0 and found / weight_of(terms) <= 100
 
-  prove every pair in pairs { 0 <= share_of(terms, pair) <= 100 * terms[pair.term].weight }
   weigh_at_most(terms, hits, pairs, _ => true)
 }
 

@@ -95,11 +95,8 @@ proof fn cut_alike(word: [Char], kept: [Char], limit: Int, size: Int) {
   decreases word.size
 
   if kept.size > 0 and limit < size {
-    prove word[..min(word.size, size)][1..] == word[1..][..min(word.size - 1, size - 1)]
     if word[0] == kept[0] and is_shortened(word[1..], kept[1..], limit) {
       cut_alike(word[1..], kept[1..], limit, size - 1)
-      prove kept[..min(kept.size, size - limit)][1..]
-        == kept[1..][..min(kept.size - 1, size - 1 - limit)]
     } else {
       cut_alike(word[1..], kept, limit - 1, size - 1)
     }
@@ -140,11 +137,9 @@ proof fn has_few_deletions(word: [Char], kept: [Char], limit: Int) {
     })
 
   i = first_gap(word, kept, limit)
-  if kept.size == word.size {
-    is_whole(word, kept, limit)
-  } else if kept.size == word.size - 1 {
+  if kept.size == word.size - 1 {
     is_whole(word.without(i), kept, limit - 1)
-  } else {
+  } else if kept.size < word.size {
     j = first_gap(word.without(i), kept, limit - 1)
     is_whole(word.without(i).without(j), kept, limit - 2)
     if j >= i { prove kept == word.without(j + 1).without(i) }

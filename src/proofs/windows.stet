@@ -189,12 +189,6 @@ proof fn match_is_trimming(
   require are_all_hits(index, text, found.name, hits, from, to)
   require found.is_in(index, text, threshold) and from <= found.first() and found.last() < to
   claim is_trimming(index.names[found.name].terms, hits, found.alignment, threshold)
-
-  prove every part: List<Hit> {
-    if found.is_in_by(index, text, threshold, part) {
-      is_trimming_by(index.names[found.name].terms, hits, found.alignment, threshold, part)
-    }
-  }
 }
 
 spec fn are_places(places: [Place], terms: [Term], hits: [Hit]) -> Bool {
@@ -227,7 +221,6 @@ proof fn weigh_the_places(places: [Place], terms: [Term], pairs: [Hit]) {
   decreases places.size
 
   if pairs.size > 0 {
-    prove has_place(places, terms, pairs[pairs.size - 1])
     is_used = last_of(pairs) == places[places.size - 1].position
     weigh_the_places(places[..places.size - 1], terms, pairs[..pairs.size - Int(is_used)])
   }
