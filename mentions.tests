@@ -196,3 +196,20 @@ test "an entry that loses one tie still stays in another" {
   parts = Dictionary(entries(["a|Anchor|pin", "b|Bracket|pin|clip", "c|Clamp|clip"]))
   expect parts.mark("anchor pin clip") == "[anchor = a] [pin = a] [clip = b|c]"
 }
+
+test "a name is found however Unicode encodes it" {
+  (name, typed) = each(
+    ("서울", "\u{1109}\u{1165}\u{110b}\u{116e}\u{11af}"),
+    ("ガス", "カ\u{3099}ス"),
+    ("чай", "чаи\u{306}"),
+    ("ᏣᎳᎩ", "\u{abb3}\u{ab83}\u{ab79}"),
+    ("Coca Cola", "Coca\u{96}Cola"),
+  )
+  expect Dictionary(entries(["a|{name}"])).mark(typed) == "[{typed} = a]"
+}
+
+test "a number has to be exact in any script" {
+  parts = Dictionary(entries(["a|bolt ௧௨௩௪"]))
+  expect parts.mark("bolt ௧௨௩௫") == "bolt ௧௨௩௫"
+  expect parts.mark("bolt 1234") == "[bolt 1234 = a]"
+}
