@@ -1,3 +1,5 @@
+import unicode
+
 test "case, accents and invisible characters don't count" {
   expect split("Café  MÜLLER") == ["cafe", "muller"]
   expect split("Cafe\u{301}\u{a0}Mül\u{ad}ler") == ["cafe", "muller"]
@@ -20,4 +22,37 @@ test "a number keeps its punctuation, and a word keeps a final + or #" {
 test "cutting at spaces first gives the same words" (left: Text, right: Text) {
   expect split("{left} {right}") == split(left) + split(right)
   expect split(left).all(word => not word.is_empty())
+}
+
+// Returns the first few characters that break a rule. No character above the fourth plane has a
+// case, a decomposition or a value.
+fn exceptions_to(rule: fn(Char) -> Bool) -> List<Text> {
+  var exceptions = List<Text>()
+  for code in 0..0x4_0000 {
+    c = Char.of(u32(code)) else continue
+    if exceptions.size < 5 and not rule(c) { exceptions.push(code.hex(4)) }
+  }
+
+  exceptions
+}
+
+fn reads_alike(c: Char, other: Str) -> Bool {
+  "{c}" == other or split("a{c}b") == split("a{other}b")
+}
+
+test "every character reads the same when it's decomposed" {
+  expect exceptions_to(c => reads_alike(c, unicode.nfd("{c}"))) == []
+}
+
+test "every letter reads the same in either case" {
+  expect exceptions_to(c => reads_alike(c, unicode.lower("{c}"))) == []
+  expect exceptions_to(c => reads_alike(c, unicode.upper("{c}"))) == []
+}
+
+test "every digit reads as its value" {
+  expect exceptions_to(c => reads_alike(c, "{unicode.digit_value(c) else return true}")) == []
+}
+
+test "every control character separates words" {
+  expect exceptions_to(c => unicode.category(c) is not :control or reads_alike(c, " ")) == []
 }
