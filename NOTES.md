@@ -26,6 +26,7 @@
   Exact spellings are paired first.
 - A span covers whole tokens. Words of its first or last token that are outside the match cost
   nothing, so "Berlin's" is an exact mention of Berlin. "Paris/London", as one token, is a tie.
+- Composed and decomposed letters are the same, and so are the digits of every script.
 - A number keeps the `.`, `,` or `/` between its digits, and a word keeps a final `+` or `#`.
 - Words that are run together or split apart aren't rejoined: "fuelpump" isn't "fuel pump".
 - A common word in the text is never taken for a misspelling. Any other word may be, even one that's

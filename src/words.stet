@@ -8,7 +8,7 @@ import unicode
 pub fn split(text: Str) -> List<Text> {
   claim every word in result { not word.is_empty() }
 
-  chars = text_search.fold(text).char_list().filter(c => not unicode.is_default_ignorable(c))
+  chars = plain_chars(text)
   var words = List<Text>(), word = ""
   for at, c in chars {
     if is_word_char(c)
@@ -30,8 +30,17 @@ pub spec fn words_of(text: Str) -> [Text] {
 
 fn split_if_returns(text: Str) -> List<Text>? { split(text) }
 
+// Writes each letter and digit one way. `fold` needs composed text, and only knows the cases and
+// digits of the commoner scripts.
+fn plain_chars(text: Str) -> List<Char> {
+  text_search.fold(unicode.name_key(text))
+    .char_list()
+    .filter(c => not unicode.is_default_ignorable(c))
+    .map(c => if unicode.digit_value(c) is some(value) { Char(u8(value) + '0') } else { c })
+}
+
 fn is_word_char(c: Char) -> Bool {
-  not (c.is_space() or unicode.is_punctuation_or_symbol(c) or c < ' ')
+  not (c.is_space() or unicode.is_punctuation_or_symbol(c) or unicode.category(c) is :control)
 }
 
 // Some punctuation is what tells two names apart, as in "3/4" and "4/3", or "S9" and "S9+".
