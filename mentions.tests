@@ -213,3 +213,7 @@ test "a number has to be exact in any script" {
   expect parts.mark("bolt ௧௨௩௫") == "bolt ௧௨௩௫"
   expect parts.mark("bolt 1234") == "[bolt 1234 = a]"
 }
+
+test "a version number doesn't turn C++ into C+" {
+  expect Dictionary(entries(["cpp|C++", "grade|C+"])).mark("C++11") == "[C++11 = cpp]"
+}
