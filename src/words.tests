@@ -56,3 +56,10 @@ test "every digit reads as its value" {
 test "every control character separates words" {
   expect exceptions_to(c => unicode.category(c) is not :control or reads_alike(c, " ")) == []
 }
+
+test "a word keeps all of its plus signs or none, whatever follows them" {
+  (stem, signs) = (each("c", "s9"), "+".repeat(each(1..5)))
+  rest = each("", "11", "x", "-x", " x", ".5")
+  expect split("{stem}{signs}{rest}") == [stem + signs] + split(rest)
+    or split("{stem}{signs}{rest}") == [stem] + split(rest)
+}
