@@ -28,6 +28,7 @@
   nothing, so "Berlin's" is an exact mention of Berlin. "Paris/London", as one token, is a tie.
 - Composed and decomposed letters are the same, and so are the digits of every script.
 - A number keeps the `.`, `,` or `/` between its digits, and a word keeps a final `+` or `#`.
+  A `++` always ends its word, so "C++11" is "C++" and "11".
 - Words that are run together or split apart aren't rejoined: "fuelpump" isn't "fuel pump".
 - A common word in the text is never taken for a misspelling. Any other word may be, even one that's
   in the dictionary.

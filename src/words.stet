@@ -11,6 +11,7 @@ pub fn split(text: Str) -> List<Text> {
   chars = plain_chars(text)
   var words = List<Text>(), word = ""
   for at, c in chars {
+    if is_word_char(c) and word.ends_with("+") { words.push(replace(edit word, "")) }
     if is_word_char(c)
         or (not word.is_empty() and continues_word(chars[at - 1], c, chars.get(at + 1))) {
       word.push_char(c)
@@ -47,6 +48,7 @@ fn is_word_char(c: Char) -> Bool {
 fn continues_word(before: Char, mark: Char, after: Char?) -> Bool {
   match mark {
     '.' | ',' | '/' => before.is_digit() and after is some(next) and next.is_digit()
+    '+' if before == '+' => true
     '+' | '#' => not (after is some(next) and is_word_char(next))
     else => false
   }
