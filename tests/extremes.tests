@@ -43,3 +43,9 @@ test "a tie between a thousand entries is returned whole" {
   [mention] = dictionary.find(["Mian", "Street"]) else panic("one mention")
   expect mention.readings.map(reading => reading.id) == entries.map(entry => entry.id)
 }
+
+test "barcodes that start alike are found in good time" {
+  codes = List.filled_by(100_000, n => "{4_006_381_000_000 + n}")
+  found = Dictionary(codes.map(code => Entry { id: code, name: code })).find(codes[..50_000])
+  expect found.map(mention => mention.readings[0].id) == codes[..50_000]
+}
