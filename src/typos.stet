@@ -58,6 +58,28 @@ pub fn Speller.suggest(self, typed: Str) -> List<Suggestion> {
   }
 
   letters = typed.char_list()
+  var suggestions = List<Suggestion>()
+  for word in @candidates(letters) {
+    typos = count_typos(letters, @words[word], allowed_typos(@words[word])) else continue
+    suggestions.push(Suggestion { word, typos })
+  }
+
+  suggestions
+}
+
+// Returns the words that are worth comparing with a typed one, once each and in order.
+fn Speller.candidates(self, letters: [Char]) -> List<u32> {
+  claim every word in result { word < @words.size }
+  claim every later in 0..result.size {
+    every earlier in 0..later { result[earlier] < result[later] }
+  }
+
+  claim every at, word in @words {
+    if distance(letters, word) <= tolerance(word) {
+      any each in result { each == at }
+    }
+  }
+
   hashes = deletion_hashes(letters, max_typos)
   candidates = @words_under(hashes)
   prove every at, word in @words {
@@ -69,13 +91,7 @@ pub fn Speller.suggest(self, typed: Str) -> List<Suggestion> {
     prove has_deletion(@deletions, at, hash_of(kept))
   }
 
-  var suggestions = List<Suggestion>()
-  for word in candidates {
-    typos = count_typos(letters, @words[word], allowed_typos(@words[word])) else continue
-    suggestions.push(Suggestion { word, typos })
-  }
-
-  suggestions
+  candidates
 }
 
 // Returns the words that have any of these hashes, once each and in order.

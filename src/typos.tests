@@ -51,3 +51,21 @@ test "the index finds what comparing every word finds" (seed: u32) {
     expect speller.suggest(typed) == expected
   }
 }
+
+// Returns words that all have the same first letters.
+fn family(edit rng: random.Rng, size: Int, stem_size: Int, alphabet: Str) -> List<Text> {
+  stem = "methylenedioxybenzene"[..stem_size]
+  List.filled_by(size, _ => {
+    var word = "{stem}"
+    for _ in 0..6 { word.push(alphabet[rng.below(alphabet.size)]) }
+    word
+  })
+}
+
+test "a word is compared with few others, however many start as it does" {
+  var rng = random.new(1)
+  alphabet = each("0123456789", "abcdefghijklmnopqrstuvwxyz")
+  words = family(edit rng, 2_000, each(0, 3, 4, 5, 7, 12, 18), alphabet)
+  speller = Speller(words)
+  for word in words[..20] { expect speller.candidates(word.char_list()).size <= 200 }
+}
