@@ -8,8 +8,12 @@ part proofs/typos
 
 pub const max_typos = 2
 
-// A longer prefix makes the index larger, and a shorter one leaves more words to compare.
-const prefix_size = 7
+// A longer prefix makes the index larger, and a shorter one leaves more words to compare. So a word
+// is filed by its long prefix only if it has a crowded stem, as one maker's part numbers do.
+const short_prefix = 7
+const long_prefix = 24
+const stem_size = 4
+const max_words_per_stem = 256
 
 pub type Typos = Int where 0 <= it <= max_typos
 
@@ -29,17 +33,34 @@ pub fn Speller.new(words: [Text]) -> Speller {
   claim every at, word in words { result.words[at] == word.chars.remaining() }
 
   spellings = words.map(word => word.char_list())
+  prefixes = prefix_sizes(spellings)
   var deletions = List<Deletion>()
   for word, letters in spellings {
     invariant every deletion in deletions { deletion.word < spellings.size }
     invariant every done in 0..word { is_filed(deletions, done, spellings[done]) }
 
-    hashes = deletion_hashes(letters, allowed_typos(letters))
+    hashes = deletion_hashes(letters, prefixes[word], allowed_typos(letters))
     deletions.append(hashes.map(hash => Deletion { hash, word: u32(word) }))
   }
 
   deletions.sort_by_int(deletion => deletion.hash)
   Speller { words: spellings, deletions }
+}
+
+// Says how many of each word's letters to file it by.
+fn prefix_sizes(words: [List<Char>]) -> List<Size> {
+  claim result.size == words.size
+  claim every size in result { size == short_prefix or size == long_prefix }
+
+  stems = words.map(word => hash_without(word.first_items(stem_size), -1, -1))
+  var counts = Map<u32, Int>()
+  for at, stem in stems {
+    invariant every _, count in counts { count <= at }
+
+    counts.increment(stem)
+  }
+
+  stems.map(stem => if counts[stem] > max_words_per_stem { long_prefix } else { short_prefix })
 }
 
 // Returns every word that `typed` is, or could be a misspelling of, in the order of the list.
@@ -80,15 +101,25 @@ fn Speller.candidates(self, letters: [Char]) -> List<u32> {
     }
   }
 
-  hashes = deletion_hashes(letters, max_typos)
+  var hashes = deletion_hashes(letters, short_prefix, max_typos)
+  if letters.size > short_prefix {
+    hashes.append(deletion_hashes(letters, long_prefix, max_typos))
+  }
+
   candidates = @words_under(hashes)
   prove every at, word in @words {
     if distance(letters, word) <= tolerance(word) {
       any each in candidates { each == at }
     }
   } by {
-    spec kept = shared_prefix(letters, word)
-    prove has_deletion(@deletions, at, hash_of(kept))
+    spec size = if is_filed_by(@deletions, at, word, short_prefix) {
+      short_prefix
+    } else {
+      long_prefix
+    }
+
+    spec kept = shared_prefix(letters, word, size)
+    prove has_deletion(@deletions, at, hash_of(kept)) and hashes.has(hash_of(kept))
   }
 
   candidates
@@ -197,9 +228,9 @@ fn count_typos(typed: [Char], word: [Char], limit: Typos) -> Typos? {
 }
 
 // Hashes the word's prefix once for each way to delete up to `limit` letters from it.
-fn deletion_hashes(word: [Char], limit: Typos) -> List<u32> {
+fn deletion_hashes(word: [Char], prefix_size: Size, limit: Typos) -> List<u32> {
   claim every kept: List<Char> {
-    if is_shortened(prefix_of(word), kept, limit) { result.has(hash_of(kept)) }
+    if is_shortened(prefix_of(word, prefix_size), kept, limit) { result.has(hash_of(kept)) }
   }
 
   prefix = word.first_items(prefix_size)
@@ -216,7 +247,13 @@ fn deletion_hashes(word: [Char], limit: Typos) -> List<u32> {
 
       hashes.push(hash_without(prefix, first, -1))
       if limit == 1 { continue }
-      for second in 0..first { hashes.push(hash_without(prefix, first, second)) }
+      spec before = hashes
+      for second in 0..first {
+        invariant every hash in before { hashes.has(hash) }
+        invariant every j in 0..second { hashes.has(hash_of(prefix.without(first).without(j))) }
+
+        hashes.push(hash_without(prefix, first, second))
+      }
     }
   }
 

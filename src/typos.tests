@@ -27,6 +27,17 @@ test "a very long word is no trouble" {
   expect typos("{word}xy", "{word}z") == 2
 }
 
+fn plain_suggestions(typed: Str, words: [Text]) -> List<Suggestion> {
+  var suggestions = List<Suggestion>()
+  for at, word in words {
+    if plain_typos.typos_in(typed, word) is some(count) {
+      suggestions.push(Suggestion { word: at, typos: count })
+    }
+  }
+
+  suggestions
+}
+
 test "the index finds what comparing every word finds" (seed: u32) {
   // With three letters, many words are near each other.
   var rng = random.new(seed), words = List<Text>()
@@ -41,14 +52,7 @@ test "the index finds what comparing every word finds" (seed: u32) {
     var typed = copy word
     for _ in 0..rng.below(4) { typed = plain_typos.misspell(edit rng, typed) }
 
-    var expected = List<Suggestion>()
-    for at, other in words {
-      if plain_typos.typos_in(typed, other) is some(count) {
-        expected.push(Suggestion { word: at, typos: count })
-      }
-    }
-
-    expect speller.suggest(typed) == expected
+    expect speller.suggest(typed) == plain_suggestions(typed, words)
   }
 }
 
@@ -60,6 +64,15 @@ fn family(edit rng: random.Rng, size: Int, stem_size: Int, alphabet: Str) -> Lis
     for _ in 0..6 { word.push(alphabet[rng.below(alphabet.size)]) }
     word
   })
+}
+
+test "the index finds the same when hundreds of words start alike" (seed: u32) {
+  var rng = random.new(seed)
+  words = family(edit rng, 300, rng.below(22), "abc")
+  speller = Speller(words)
+  var typed = copy words[0]
+  for _ in 0..rng.below(4) { typed = plain_typos.misspell(edit rng, typed) }
+  expect speller.suggest(typed) == plain_suggestions(typed, words)
 }
 
 test "a word is compared with few others, however many start as it does" {

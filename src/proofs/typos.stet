@@ -2,7 +2,7 @@
 
 part of typos
 
-spec fn prefix_of(word: [Char]) -> [Char] { word[..min(word.size, prefix_size)] }
+spec fn prefix_of(word: [Char], size: Size) -> [Char] { word[..min(word.size, size)] }
 
 spec fn deleted(letters: [Char], at: Int) -> [Char] {
   if 0 <= at < letters.size { letters.without(at) } else { letters }
@@ -34,8 +34,13 @@ spec fn has_deletion(deletions: [Deletion], word: Int, hash: u32) -> Bool {
 }
 
 spec fn is_filed(deletions: [Deletion], word: Int, letters: [Char]) -> Bool {
+  is_filed_by(deletions, word, letters, short_prefix)
+    or is_filed_by(deletions, word, letters, long_prefix)
+}
+
+spec fn is_filed_by(deletions: [Deletion], word: Int, letters: [Char], prefix_size: Size) -> Bool {
   every kept: List<Char> {
-    if is_shortened(prefix_of(letters), kept, tolerance(letters)) {
+    if is_shortened(prefix_of(letters, prefix_size), kept, tolerance(letters)) {
       has_deletion(deletions, word, hash_of(kept))
     }
   }
@@ -71,11 +76,12 @@ proof fn allows_more(word: [Char], kept: [Char], limit: Int, more: Int) {
 }
 
 // What's left of both words' prefixes. It stops short enough that neither prefix has cut it off.
-spec fn shared_prefix(typed: [Char], word: [Char]) -> [Char] {
+spec fn shared_prefix(typed: [Char], word: [Char], prefix_size: Size) -> [Char] {
+  require prefix_size >= max_typos
   claim result.size <= prefix_size
   claim if distance(typed, word) <= tolerance(word) {
-    is_shortened(prefix_of(typed), result, max_typos)
-      and is_shortened(prefix_of(word), result, tolerance(word))
+    is_shortened(prefix_of(typed, prefix_size), result, max_typos)
+      and is_shortened(prefix_of(word, prefix_size), result, tolerance(word))
   }
 
   typos = distance(typed, word)
@@ -84,8 +90,8 @@ spec fn shared_prefix(typed: [Char], word: [Char]) -> [Char] {
   kept = all[..min(all.size, prefix_size - typos)]
   proof cut_alike(typed, all, typos, prefix_size)
   proof cut_alike(word, all, typos, prefix_size)
-  proof allows_more(prefix_of(typed), kept, typos, max_typos)
-  proof allows_more(prefix_of(word), kept, typos, tolerance(word))
+  proof allows_more(prefix_of(typed, prefix_size), kept, typos, max_typos)
+  proof allows_more(prefix_of(word, prefix_size), kept, typos, tolerance(word))
   kept
 }
 
