@@ -217,3 +217,13 @@ test "a number has to be exact in any script" {
 test "a version number doesn't turn C++ into C+" {
   expect Dictionary(entries(["cpp|C++", "grade|C+"])).mark("C++11") == "[C++11 = cpp]"
 }
+
+test "a word that many entries have isn't a distinctive one, misspelled" {
+  parts = Dictionary(
+    entries(["air|Air filter", "oil|Oil filter", "gas|Gas filter", "f|Filler", "b|Body filler"]),
+    Options { max_entries_per_word: 2 },
+  )
+  expect parts.mark("a new filter") == "a new filter"
+  expect parts.mark("a new fillr") == "a new [fillr = f]"
+  expect parts.mark("body filter") == "[body filter = b]"
+}
