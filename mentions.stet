@@ -152,6 +152,13 @@ pub fn Dictionary.find(
     }
   }
 
+  // The text itself has a distinctive word in each mention, whatever that word was taken for.
+  claim if succeeds {
+    every mention in result {
+      sources.has_distinctive_word(tokens, mention.start, mention.end, @entries, @options)
+    }
+  }
+
   // No choice among all the matches of all the names has a higher total.
   claim if succeeds {
     every other: List<Span> {

@@ -13,6 +13,18 @@ pub spec fn is_findable(name: Text, entries: [Entry], options: Options) -> Bool 
   any word in words_of(name) { is_distinctive(word, entries, options) }
 }
 
+pub spec fn has_distinctive_word(
+  tokens: [Str],
+  start: Int,
+  end: Int,
+  entries: [Entry],
+  options: Options,
+) -> Bool {
+  any at, token in tokens {
+    start <= at < end and any typed in words_of(token) { is_distinctive(typed, entries, options) }
+  }
+}
+
 // The reading has one of its entry's names. Each matched word is in that name and in a token of the
 // span, and is rightly marked. At least one is distinctive.
 pub spec fn is_grounded(

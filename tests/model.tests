@@ -307,6 +307,11 @@ fn check(problem: Problem) {
   spans = best_spans(by_span, tokens.size)
   expect found.map(mention => (Int(mention.start), Int(mention.end))) == spans
 
+  for mention in found {
+    covered = problem.tokens[mention.start..mention.end]
+    expect covered.any(token => token.words.any(word => problem.is_distinctive(word)))
+  }
+
   bests = spans.map(span => by_span.get(span) else Best {})
   for at, mention in found {
     ids = bests[at].ids()
