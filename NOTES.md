@@ -5,8 +5,8 @@
   prefer "New York" and "Times" to "New York Times". So the threshold is on a similarity, and the
   total is of scores that also grow with the number of words matched.
 - **What is a distinctive word?** Here, one that few entries have, and that the caller hasn't listed
-  as common. A misspelling of it counts. A name without one could never be found, so it's refused
-  unless the caller asks to carry on.
+  as common. A misspelling of it counts, unless that's a word that many entries have. A name without
+  one could never be found, so it's refused unless the caller asks to carry on.
 - **What counts as context?** Here, only an unambiguous mention of one of the tied entries itself.
   The dictionary doesn't say which entries are related, so "Illinois" doesn't settle "Springfield".
   If two of the tied entries are mentioned, both stay, however often or near each one is.

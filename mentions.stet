@@ -187,9 +187,10 @@ pub fn Dictionary.find(
 
   mentions = passages.best_mentions(@index, tokens, boundaries, threshold)
   prove every mention in mentions {
-    every reading in mention.tied() {
-      sources.is_grounded(reading, mention.start, mention.end, @entries, @options, tokens)
-    }
+    sources.has_distinctive_word(tokens, mention.start, mention.end, @entries, @options)
+      and every reading in mention.tied() {
+        sources.is_grounded(reading, mention.start, mention.end, @entries, @options, tokens)
+      }
   } by {
     text = text_around(tokens, boundaries, mention.start)
     sources.readings_are_grounded(mention, @index, @entries, @options, tokens, text, threshold)

@@ -36,6 +36,7 @@ pub type Index {
   postings: List<List<Posting>>,
   speller: Speller,
   common_words: Set<Text>,
+  widespread_words: Set<Text>,  // These are the vocabulary's words that aren't distinctive.
   entries_by_word: ProofOnly<List<Size>>,
 }
   claim every name in @names {
@@ -59,6 +60,9 @@ pub spec fn Index.is_made_from(self, entries: [Entry], options: Options) -> Bool
 
   @ids == entries.map(entry => entry.id)
     and (every word: Text { @common_words.has(word) == options.lists(word) })
+    and (every word: Text {
+      @finds_distinctive(word) == is_distinctive(word, entries, options)
+    })
     and (every at, entry in entries {
       every text in entry.names() {
         any name in @names { name.entry == at and name.text == text }
@@ -126,11 +130,18 @@ pub fn Index.new(entries: [Entry], options: Options) -> Index {
     Name { entry: name.entry, text: name.text, terms: name.words.map(word => terms[word]) }
   })
 
+  widespread_words = widespread_words_of(vocabulary, terms)
+  prove every word: Text {
+    is_distinctive(word, entries, options)
+      == (not common_words.has(word) and not widespread_words.has(word))
+  }
+
   Index {
     ids: entries.map(entry => entry.id),
     postings: post_names(names, entries_by_word),
     names,
     speller: Speller(vocabulary),
+    widespread_words,
     vocabulary,
     common_words,
     entries_by_word: proof_only(entries_by_word),
@@ -186,11 +197,30 @@ fn rate_words(
   })
 }
 
+fn widespread_words_of(vocabulary: [Text], terms: [Term]) -> Set<Text> {
+  proved require terms.size == vocabulary.size
+  claim every word: Text {
+    result.has(word) == any at, term in terms { vocabulary[at] == word and not term.is_distinctive }
+  }
+
+  var widespread = Set<Text>()
+  for at, term in terms {
+    if not term.is_distinctive { widespread.add(vocabulary[at]) }
+  }
+
+  widespread
+}
+
 fn rarity_weight(sharing: Size, entries: Size) -> scoring.Weight {
   proved require 0 < sharing <= entries
   claim result >= 2 and (1 << (result - 2)) <= entries / sharing < (1 << (result - 1))
 
   u8(1 + (entries / sharing).bit_width())
+}
+
+// Says whether a word of the text is distinctive, as one that no entry has may be.
+pub fn Index.finds_distinctive(self, typed: Text) -> Bool {
+  not @common_words.has(typed) and not @widespread_words.has(typed)
 }
 
 // A word of the text is the vocabulary's word with this many typos.

@@ -33,6 +33,9 @@ pub spec fn is_hit(index: Index, text: [TextWord], name: Size, hit: Hit) -> Bool
     and hit.position < text.size
     and hit.term < index.names[name].terms.size
     and index.reads(text[hit.position].typed, index.names[name].terms[hit.term].word, hit.typos)
+    and hit.is_distinctive
+      == (index.names[name].terms[hit.term].is_distinctive
+        and index.finds_distinctive(text[hit.position].typed))
 }
 
 // These are all the ways that a word from `from` up to `to` could be a word of the name.

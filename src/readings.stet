@@ -32,7 +32,8 @@ pub data Reading {
   swaps: Int,
 }
 
-// A word of the name, in lower case and without accents, and the token that it was found in.
+// A word of the name, in lower case and without accents, and the token that it was found in. It's
+// distinctive if both the name's word and the text's are.
 pub data MatchedWord { word: Text, token: Size, typos: Int, is_distinctive: Bool }
 
 // There's a reading, and each meets the threshold and has a distinctive word inside the span.
@@ -72,7 +73,7 @@ pub spec fn describes(reading: Reading, index: Index, text: [TextWord], found: M
       pair.term < name.terms.size
         and pair.position < text.size
         and matched.word == index.vocabulary[name.terms[pair.term].word]
-        and matched.is_distinctive == name.terms[pair.term].is_distinctive
+        and matched.is_distinctive == pair.is_distinctive
         and matched.token == text[pair.position].token
         and matched.typos == pair.typos
     }
@@ -327,7 +328,7 @@ fn describe(index: Index, passage: Passage, found: Match, threshold: Threshold) 
     word: index.vocabulary[name.terms[pair.term].word],
     token: passage.words[pair.position].token,
     typos: pair.typos,
-    is_distinctive: name.terms[pair.term].is_distinctive,
+    is_distinctive: pair.is_distinctive,
   })
 
   var missing_words = List<Text>()

@@ -19,8 +19,9 @@ pub type Weight = u8 where it >= 1
 pub data Term { word: u32, letters: Size, weight: Weight, is_common: Bool, is_distinctive: Bool }
   where letters > 0
 
-// Says that the text's word at `position` could be the name's word at index `term`.
-pub data Hit { position: Size, term: Size, typos: Typos }
+// Says that the text's word at `position` could be the name's word at index `term`. It's
+// distinctive if both of those words are.
+pub data Hit { position: Size, term: Size, typos: Typos, is_distinctive: Bool }
 
 // The pairs are the hits that were used, in the order of the text.
 pub data Alignment { pairs: List<Hit>, extra_words: Int, swaps: Int, similarity: Int, score: Int }
@@ -36,7 +37,9 @@ pub spec fn last_of(hits: [Hit]) -> Int {
 // They're in order of position and then of term, and typos spoil no more than a whole word.
 pub spec fn are_hits_for(terms: [Term], hits: [Hit]) -> Bool {
   (every hit in hits {
-    hit.term < terms.size and 2 * hit.typos <= terms[hit.term].letters
+    hit.term < terms.size
+      and 2 * hit.typos <= terms[hit.term].letters
+      and (terms[hit.term].is_distinctive or not hit.is_distinctive)
   }) and hits.strictly_sorted(is_before)
 }
 
@@ -88,7 +91,7 @@ pub spec fn points_of(terms: [Term], pairs: [Hit]) -> Int {
 pub spec fn is_mention(terms: [Term], hits: [Hit], pairs: [Hit], threshold: Int) -> Bool {
   first_of(pairs) == first_of(hits)
     and last_of(pairs) == last_of(hits)
-    and (any pair in pairs { pair.term < terms.size and terms[pair.term].is_distinctive })
+    and (any pair in pairs { pair.is_distinctive })
     and similarity_of(terms, pairs) >= threshold
 }
 
@@ -114,7 +117,7 @@ pub fn align(terms: [Term], hits: [Hit], threshold: Threshold) -> Alignment? {
   pairs = pair_up(terms, hits)
   (first, last) = ((try pairs.first()).position, (try pairs.last()).position)
   is_trimmed = first == hits[0].position and last == hits[hits.size - 1].position
-  if not is_trimmed or not pairs.any(pair => terms[pair.term].is_distinctive) { return none }
+  if not is_trimmed or not pairs.any(pair => pair.is_distinctive) { return none }
 
   proof fit_their_span(pairs, hits)
   extra_words = last - first + 1 - pairs.size

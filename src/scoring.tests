@@ -14,7 +14,9 @@ fn aligned(name: Str, text: Str, threshold: Threshold = 1) -> Alignment? {
   var hits = List<Hit>()
   for position, c in text.bytes {
     for term, wanted in name.bytes {
-      if c.lower_ascii() == wanted { hits.push(Hit { position, term, typos: Int(c != wanted) }) }
+      if c.lower_ascii() == wanted {
+        hits.push(Hit { position, term, typos: Int(c != wanted), is_distinctive: wanted != 'o' })
+      }
     }
   }
 

@@ -20,6 +20,8 @@ pub spec fn has_distinctive_word(
   entries: [Entry],
   options: Options,
 ) -> Bool {
+  opaque
+
   any at, token in tokens {
     start <= at < end and any typed in words_of(token) { is_distinctive(typed, entries, options) }
   }
@@ -38,26 +40,29 @@ pub spec fn is_grounded(
   opaque
 
   (any entry in entries { entry.id == reading.id and entry.names().has(reading.name) })
-    and (any matched in reading.matched_words { is_distinctive(matched.word, entries, options) })
+    and (any matched in reading.matched_words { matched.is_distinctive })
     and every matched in reading.matched_words {
-      is_of_name(matched, reading.name, entries, options)
-        and is_in_its_token(matched, options, tokens)
+      words_of(reading.name).has(matched.word)
+        and is_in_its_token(matched, entries, options, tokens)
         and start <= matched.token < end
     }
 }
 
-spec fn is_of_name(matched: MatchedWord, name: Text, entries: [Entry], options: Options) -> Bool {
-  words_of(name).has(matched.word)
-    and matched.is_distinctive == is_distinctive(matched.word, entries, options)
-}
-
 // The token has the word with just that many typos. A common word is never taken for a misspelling.
-spec fn is_in_its_token(matched: MatchedWord, options: Options, tokens: [Str]) -> Bool {
+spec fn is_in_its_token(
+  matched: MatchedWord,
+  entries: [Entry],
+  options: Options,
+  tokens: [Str],
+) -> Bool {
   opaque
 
   matched.token < tokens.size and any typed in words_of(tokens[matched.token]) {
     typos.is_spelling(typed.chars.remaining(), matched.word.chars.remaining(), matched.typos)
       and (matched.typos == 0 or not options.lists(typed))
+      and matched.is_distinctive
+        == (is_distinctive(matched.word, entries, options)
+          and is_distinctive(typed, entries, options))
   }
 }
 
@@ -76,6 +81,10 @@ pub proof fn readings_are_grounded(
     is_grounded(reading, mention.start, mention.end, entries, options, tokens)
   }
 
+  claim if mention.readings.size > 0 {
+    has_distinctive_word(tokens, mention.start, mention.end, entries, options)
+  }
+
   prove every reading in mention.tied() {
     every found: Match {
       if found.is_on(index, text, threshold, mention.start, mention.end)
@@ -86,6 +95,23 @@ pub proof fn readings_are_grounded(
   } by {
     reading_is_grounded(reading, found, index, entries, options, tokens, text, threshold)
   }
+
+  if mention.readings.first() is some(first) {
+    prove mention.tied().has(first)
+    reading_has_distinctive_word(first, mention.start, mention.end, entries, options, tokens)
+  }
+}
+
+proof fn reading_has_distinctive_word(
+  reading: Reading,
+  start: Int,
+  end: Int,
+  entries: [Entry],
+  options: Options,
+  tokens: [Str],
+) {
+  require is_grounded(reading, start, end, entries, options, tokens)
+  claim has_distinctive_word(tokens, start, end, entries, options)
 }
 
 proof fn reading_is_grounded(
@@ -107,17 +133,15 @@ proof fn reading_is_grounded(
   (pairs, terms) = (found.alignment.pairs, index.names[found.name].terms)
   prove every at, matched in reading.matched_words {
     matched.word == index.vocabulary[terms[pairs[at].term].word]
-      and matched.is_distinctive == terms[pairs[at].term].is_distinctive
+      and matched.is_distinctive == pairs[at].is_distinctive
       and matched.token == text[pairs[at].position].token
       and matched.typos == pairs[at].typos
   }
 
-  prove every matched in reading.matched_words {
-    is_of_name(matched, reading.name, entries, options)
-  }
+  prove every matched in reading.matched_words { words_of(reading.name).has(matched.word) }
 
   prove every at, matched in reading.matched_words {
-    is_in_its_token(matched, options, tokens)
+    is_in_its_token(matched, entries, options, tokens)
   } by {
     prove matches.is_hit(index, text, found.name, pairs[at])
   }

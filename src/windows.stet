@@ -27,7 +27,7 @@ pub spec fn are_from(look_ups: LookUps, index: Index) -> Bool {
 }
 
 // A token may hold several words or none, so positions count words and not tokens.
-pub data Word { token: Size, suggestions: List<Suggestion> }
+pub data Word { token: Size, is_distinctive: Bool, suggestions: List<Suggestion> }
 
 data Occurrence { position: Size, typos: Typos }
 
@@ -43,7 +43,9 @@ pub type Passage {
 pub spec fn Passage.is_read_by(self, index: Index) -> Bool {
   @words.size == @text.size
     and (every at, word in @words {
-      word.token == @text[at].token < 1 << 48 and index.suggests(@text[at].typed, word.suggestions)
+      word.token == @text[at].token < 1 << 48
+        and word.is_distinctive == index.finds_distinctive(@text[at].typed)
+        and index.suggests(@text[at].typed, word.suggestions)
     })
     and are_listed(@occurrences, @words)
 }
@@ -95,7 +97,7 @@ pub fn Passage.new(
       invariant passage.is_read_by(index) and are_from(look_ups, index)
 
       suggestions = look_ups.get_or_insert_by(typed, () => index.look_up(typed))
-      passage.push(Word { token, suggestions })
+      passage.push(Word { token, is_distinctive: index.finds_distinctive(typed), suggestions })
       passage.text = proof_only(passage.text + [TextWord { token, typed }])
     }
   }
@@ -110,7 +112,7 @@ fn Passage.push(edit self, take word: Word) {
   for at, suggestion in word.suggestions {
     invariant are_listed(
       @occurrences,
-      @words + [Word { token: word.token, suggestions: word.suggestions[..at] }],
+      @words + [Word { ..word, suggestions: word.suggestions[..at] }],
     )
 
     occurrence = Occurrence { position: @words.size, typos: suggestion.typos }
@@ -282,19 +284,14 @@ fn Passage.hits(self, index: Index, name: Size, from: Int, to: Int) -> List<Hit>
     spec before = hits
     occurrences = @occurrences_of(term, from, to)
     for next, found in occurrences {
-      invariant hits
-        == before + occurrences[..next].map(each => Hit {
-          position: each.position,
-          term: at,
-          typos: each.typos,
-        })
+      invariant hits == before + occurrences[..next].map(each => @hit_at(each, at, term))
 
-      hits.push(Hit { position: found.position, term: at, typos: found.typos })
+      hits.push(@hit_at(found, at, term))
     }
 
     prove every hit: Hit {
       if hit.term == at {
-        occurrences.has(Occurrence { position: hit.position, typos: hit.typos })
+        (any each in occurrences { hit == @hit_at(each, at, term) })
           == (from <= hit.position < to and is_hit(index, @text, name, hit))
       }
     }
@@ -302,6 +299,13 @@ fn Passage.hits(self, index: Index, name: Size, from: Int, to: Int) -> List<Hit>
 
   hits.sort_by(hit => hit.position)
   hits
+}
+
+fn Passage.hit_at(self, found: Occurrence, at: Size, term: Term) -> Hit {
+  proved require found.position < @words.size
+
+  is_distinctive = term.is_distinctive and @words[found.position].is_distinctive
+  Hit { position: found.position, term: at, typos: found.typos, is_distinctive }
 }
 
 fn Passage.occurrences_of(self, term: Term, from: Int, to: Int) -> [Occurrence] {

@@ -20,7 +20,7 @@ data Problem {
   threshold: Int,
 }
 
-data TextWord { typed: Text, token: Size }
+data TextWord { typed: Text, token: Size, is_distinctive: Bool }
 
 // The best score for a span, and every reading that gets it, in the dictionary's order.
 data Best { score: Int = 0, readings: List<Reading> = [] }
@@ -66,7 +66,9 @@ fn Problem.typos(self, typed: Str, word: Str) -> Int? {
 fn Problem.text_words(self) -> List<TextWord> {
   var words = List<TextWord>()
   for token, phrase in @tokens {
-    for typed in phrase.words { words.push(TextWord { typed, token }) }
+    for typed in phrase.words {
+      words.push(TextWord { typed, token, is_distinctive: @is_distinctive(typed) })
+    }
   }
 
   words
@@ -75,8 +77,8 @@ fn Problem.text_words(self) -> List<TextWord> {
 // What the dictionary says of one word of a name, and its typos in each word of the text.
 data NameWord { word: Text, weight: Int, is_distinctive: Bool, typos: List<Int?> }
 
-fn Problem.name_word(self, word: Str) -> NameWord {
-  typos = @text_words().map(each => @typos(each.typed, word))
+fn Problem.name_word(self, word: Str, words: [TextWord]) -> NameWord {
+  typos = words.map(each => @typos(each.typed, word))
   NameWord { word, weight: @weight(word), is_distinctive: @is_distinctive(word), typos }
 }
 
@@ -111,10 +113,11 @@ fn read_as(
   var found = 0, matched_words = List<MatchedWord>(), missing_words = List<Text>()
   for i, partner in partners {
     j = partner else continue
-    NameWord { word, weight, is_distinctive, .. } = name[j]
+    NameWord { word, weight, .. } = name[j]
     count = try typos[i][j]
     found += weight * (100 * (word.char_count() - 2 * count) / word.char_count())
     token = words[from + i].token
+    is_distinctive = name[j].is_distinctive and words[from + i].is_distinctive
     matched_words.push(MatchedWord { word, token, typos: count, is_distinctive })
   }
 
@@ -135,7 +138,8 @@ fn Problem.best_by_span(self) -> Map<(Int, Int), Best> {
   var by_span = Map<(Int, Int), Best>(), known = Map<Text, NameWord>()
   for entry in @entries {
     for phrase in entry.names {
-      name = phrase.words.map(word => copy known.get_or_insert_by(word, () => @name_word(word)))
+      name =
+        phrase.words.map(word => copy known.get_or_insert_by(word, () => @name_word(word, words)))
       is_in_name = List.filled_by(words.size, i => name.any(each => each.typos[i] is not none))
       for last in 0..words.size {
         if not is_in_name[last] { continue }
