@@ -11,7 +11,10 @@ pub fn split(text: Str) -> List<Text> {
   chars = plain_chars(text)
   var words = List<Text>(), word = ""
   for at, c in chars {
-    if is_word_char(c) and word.ends_with("+") { words.push(replace(edit word, "")) }
+    if not word.is_empty() and chars[at - 1] == '+' and is_word_char(c) {
+      words.push(replace(edit word, ""))
+    }
+
     if is_word_char(c)
         or (not word.is_empty() and continues_word(chars[at - 1], c, chars.get(at + 1))) {
       word.push_char(c)
