@@ -227,3 +227,19 @@ test "a word that many entries have isn't a distinctive one, misspelled" {
   expect parts.mark("a new fillr") == "a new [fillr = f]"
   expect parts.mark("body filter") == "[body filter = b]"
 }
+
+test "a name's repeated word isn't taken for a swap, and costs it no tie" {
+  islands = Dictionary(entries(["a|Bora Bora", "b|Bara Bora", "c|Bara Point"]))
+  expect islands.mark("Bura Bora") == "[Bura Bora = a|b]"
+}
+
+test "an extra word that the name has later isn't taken for a swap" {
+  bodies = Dictionary(entries(["m|Ministry of Interior of the Republic"]))
+  expect bodies.mark("Ministry of the Interior of the Republic", threshold: 90)
+    == "[Ministry of the Interior of the Republic = m]"
+}
+
+test "a misspelling doesn't take the only word that another could be" {
+  people = Dictionary(entries(["m|Martin Marvin"]))
+  expect people.mark("Marlin Martyn", threshold: 60) == "[Marlin Martyn = m]"
+}
