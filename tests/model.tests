@@ -1,6 +1,6 @@
-// Compares the package with a plain model, which scores every name against every run of words and
-// has no index or windows. Names and tokens are written from known words, so the model doesn't
-// depend on how the package splits them.
+// Compares the package with a plain model, which scores every name against every run of words, in
+// every pairing, and has no index or windows. Names and tokens are written from known words, so the
+// model doesn't depend on how the package splits them.
 
 import mentions { Dictionary, Entry, MatchedWord, Options, Reading }
 import random
@@ -83,7 +83,7 @@ fn Problem.name_word(self, word: Str, words: [TextWord]) -> NameWord {
 }
 
 // `typos[i][j]` compares word i of the span with word j of the name. Returns the j for each i.
-fn pairing(typos: [List<Int?>]) -> List<Int?> {
+fn greedy_pairing(typos: [List<Int?>]) -> List<Int?> {
   var partners = List<Int?>.filled(typos.size, none)
   for count in 0..=2 {
     for i, row in typos {
@@ -97,24 +97,73 @@ fn pairing(typos: [List<Int?>]) -> List<Int?> {
   partners
 }
 
-// Reads the words from `from` up to `to` as a name, whatever the similarity comes to.
-fn read_as(
+// Counts the name's words that could go with two words of the span, or with one that could be
+// another of the name's.
+fn words_in_doubt(typos: [List<Int?>]) -> Int {
+  var count = 0
+  for j in 0..typos[0].size {
+    rows = typos.filter(row => row[j] is not none)
+    count += Int(rows.size > 1 or rows.any(row => row.count(each => each is not none) > 1))
+  }
+
+  count
+}
+
+// Returns every pairing that leaves out at most `spare` of the span's words, and not the first or
+// the last.
+fn pairings(typos: [List<Int?>], spare: Int) -> List<List<Int?>> {
+  var all: List<List<Int?>> = [[]]
+  for i, row in typos {
+    var longer = List<List<Int?>>()
+    for partners in all {
+      for j, count in row {
+        if count is not none and not partners.has(j) { longer.push(partners + [some(j)]) }
+      }
+
+      if 0 < i < typos.size - 1 and partners.count(j => j is none) < spare {
+        longer.push(partners + [none])
+      }
+    }
+
+    all = longer
+  }
+
+  all
+}
+
+// Returns the ways to read the words from `from` up to `to` as a name that may meet the threshold.
+fn Problem.read_as(
+  self,
   id: Str,
   text: Str,
   name: [NameWord],
   words: [TextWord],
   from: Int,
   to: Int,
-) -> Reading? {
+) -> List<Reading> {
+  spare = (100 - @threshold) / 10
+  if to - from > name.size + spare { return [] }
   typos = List.filled_by(to - from, i => name.map(each => each.typos[from + i]))
-  partners = pairing(typos)
+  tried = if words_in_doubt(typos) > 6 { [greedy_pairing(typos)] } else { pairings(typos, spare) }
+  tried.filter_map(partners => read_by(partners, id, text, name, words, from))
+}
+
+// Reads the words that start at `from` by one pairing, whatever the similarity comes to.
+fn read_by(
+  partners: [Int?],
+  id: Str,
+  text: Str,
+  name: [NameWord],
+  words: [TextWord],
+  from: Int,
+) -> Reading? {
   if partners[0] is none or partners[partners.size - 1] is none { return none }
 
   var found = 0, matched_words = List<MatchedWord>(), missing_words = List<Text>()
   for i, partner in partners {
     j = partner else continue
     NameWord { word, weight, .. } = name[j]
-    count = try typos[i][j]
+    count = try name[j].typos[from + i]
     found += weight * (100 * (word.char_count() - 2 * count) / word.char_count())
     token = words[from + i].token
     is_distinctive = name[j].is_distinctive and words[from + i].is_distinctive
@@ -146,14 +195,15 @@ fn Problem.best_by_span(self) -> Map<(Int, Int), Best> {
         for first in 0..=last {
           (start, end) = (words[first].token, words[last].token + 1)
           if not is_in_name[first] or @boundaries.any(at => start < at < end) { continue }
-          reading = read_as(entry.id, phrase.text, name, words, first, last + 1) else continue
-          if reading.similarity < @threshold { continue }
-          if not reading.matched_words.any(each => each.is_distinctive) { continue }
+          for reading in @read_as(entry.id, phrase.text, name, words, first, last + 1) {
+            if reading.similarity < @threshold { continue }
+            if not reading.matched_words.any(each => each.is_distinctive) { continue }
 
-          score = reading.similarity * @points(reading.matched_words)
-          edit best = by_span.get_or_insert((start, end), Best {})
-          if score > best.score { best = Best { score } }
-          if score == best.score { best.readings.push(reading) }
+            score = reading.similarity * @points(reading.matched_words)
+            edit best = by_span.get_or_insert((start, end), Best {})
+            if score > best.score { best = Best { score } }
+            if score == best.score { best.readings.push(reading) }
+          }
         }
       }
     }
