@@ -23,7 +23,8 @@
 
 ## Other rules
 - A mention starts and ends with a matched word, and each word of a name is matched at most once.
-  Exact spellings are paired first.
+  The pairing with the highest score is used. But if more than six of a name's words are in doubt,
+  because they repeat or are spelled alike, exact spellings are paired first, from left to right.
 - A span covers whole tokens. Words of its first or last token that are outside the match cost
   nothing, so "Berlin's" is an exact mention of Berlin. "Paris/London", as one token, is a tie.
 - Composed and decomposed letters are the same, and so are the digits of every script.

@@ -1,7 +1,7 @@
 // Says how well one span of the text matches one name. All the arithmetic is in integers, so
 // equally good entries tie exactly.
 
-part proofs/scoring
+part pairings, proofs/scoring
 
 import ./typos { Typos, max_typos }
 
@@ -105,16 +105,50 @@ pub spec fn Alignment.qualifies(self, terms: [Term], hits: [Hit], threshold: Int
     and @score == @similarity * points_of(terms, @pairs)
 }
 
-// Scores the span that runs from the first hit to the last. Returns none unless the span is a
-// mention of the name.
+// Scores the span that runs from the first hit to the last, by its best pairing. Returns none
+// unless the span is a mention of the name.
 pub fn align(terms: [Term], hits: [Hit], threshold: Threshold) -> Alignment? {
+  spec guess = pair_up(terms, hits)
+
   proved require are_hits_for(terms, hits)
-  claim (result is not none) == is_mention(terms, hits, pair_up(terms, hits), threshold)
-  claim if result is some(alignment) {
-    alignment.pairs == pair_up(terms, hits) and alignment.qualifies(terms, hits, threshold)
+  claim if result is some(alignment) { alignment.qualifies(terms, hits, threshold) }
+  claim if is_mention(terms, hits, guess, threshold) {
+    result is some(alignment)
+      and alignment.score >= similarity_of(terms, guess) * points_of(terms, guess)
   }
 
   pairs = pair_up(terms, hits)
+  var best = score_pairs(terms, hits, pairs, threshold)
+
+  // No other pairing has more pairs or fewer swaps. If this one leaves out an end of the span, a
+  // shorter span has the same pairs and a higher score.
+  is_flawless = hits.all(hit => hit.typos == 0) and count_swaps(pairs) == 0
+  if is_flawless or pairs.size == hits.size { return best }
+
+  for other_pairs in other_pairings(terms, hits) {
+    other = score_pairs(terms, hits, other_pairs, threshold) else continue
+    if best is some(kept) and (kept.score, kept.similarity) >= (other.score, other.similarity) {
+      continue
+    }
+
+    best = other
+  }
+
+  best
+}
+
+fn score_pairs(
+  terms: [Term],
+  hits: [Hit],
+  take pairs: List<Hit>,
+  threshold: Threshold,
+) -> Alignment? {
+  proved require are_hits_for(terms, hits) and is_pairing(pairs, hits)
+  claim (result is not none) == is_mention(terms, hits, pairs, threshold)
+  claim if result is some(alignment) {
+    alignment.pairs == pairs and alignment.qualifies(terms, hits, threshold)
+  }
+
   (first, last) = ((try pairs.first()).position, (try pairs.last()).position)
   is_trimmed = first == hits[0].position and last == hits[hits.size - 1].position
   if not is_trimmed or not pairs.any(pair => pair.is_distinctive) { return none }
@@ -123,7 +157,8 @@ pub fn align(terms: [Term], hits: [Hit], threshold: Threshold) -> Alignment? {
   extra_words = last - first + 1 - pairs.size
   swaps = count_swaps(pairs)
   proof cover_at_most_all(terms, hits, pairs)
-  similarity = coverage(terms, pairs) - extra_words * extra_word_cost - swaps * swap_cost
+  coverage = total_share(terms, pairs) / total_weight(terms)
+  similarity = coverage - extra_words * extra_word_cost - swaps * swap_cost
   if similarity < threshold { return none }
 
   // Each mention gives up a point, so a whole name beats its parts.
@@ -148,9 +183,9 @@ pub fn total_weight(terms: [Term]) -> Int {
   terms.sum(term => Int(term.weight))
 }
 
-// Pairs each word of the span with at most one of the name's, and uses none twice. Better
-// spellings go first. Given a choice, a word takes the next term after its left neighbor's, so that
-// a name with a repeated word doesn't look swapped.
+// Makes a first guess, which pairs each word of the span with at most one of the name's, and uses
+// none twice. Better spellings go first. Given a choice, a word takes the next term after its left
+// neighbor's.
 fn pair_up(terms: [Term], hits: [Hit]) -> List<Hit> {
   proved require are_hits_for(terms, hits)
   claim is_pairing(result, hits)
@@ -207,15 +242,14 @@ fn count_swaps(pairs: [Hit]) -> Int {
   swaps
 }
 
-// Returns the percentage of the name's weight that was found. Each typo spoils two letters' worth
-// of its word, so it matters less in a long one.
-fn coverage(terms: [Term], pairs: [Hit]) -> Int {
-  proved require terms.size > 0
+// Returns the weight that was found, in hundredths. Each typo spoils two letters' worth of its
+// word, so it matters less in a long one.
+fn total_share(terms: [Term], pairs: [Hit]) -> Int {
   proved require every pair in pairs {
     pair.term < terms.size and 2 * pair.typos <= terms[pair.term].letters
   }
 
-  claim result == pairs.sum(pair => share_of(terms, pair)) / weight_of(terms)
+  claim result == pairs.sum(pair => share_of(terms, pair))
   claim 0 <= result <= 25_500 * pairs.size
 
   var found = 0
@@ -227,5 +261,5 @@ fn coverage(terms: [Term], pairs: [Hit]) -> Int {
     found += share
   }
 
-  found / total_weight(terms)
+  found
 }

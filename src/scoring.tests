@@ -46,7 +46,14 @@ test "typos, swaps and extra words each cost something" {
 }
 
 test "a span has to start and end with a word that's used" {
-  expect aligned("ab", each("aba", "Aab", "")) is none
+  expect aligned("ab", each("aba", "Aba", "")) is none
+  expect similarity("ab", "Aab") == 77  // The exact "a" is an extra word here.
+}
+
+test "the best pairing is found with up to six of the name's words in doubt" {
+  expect aligned("aabbcc", "Aabbcc")?.swaps == 0
+  expect aligned("aabbccdefghijk", "Aabbccdefghijk")?.swaps == 0
+  expect aligned("aabbccc", "Aabbccc")?.swaps == 1
 }
 
 test "a span has to meet the threshold, and have a distinctive word" {

@@ -49,3 +49,11 @@ test "barcodes that start alike are found in good time" {
   found = Dictionary(codes.map(code => Entry { id: code, name: code })).find(codes[..50_000])
   expect found.map(mention => mention.readings[0].id) == codes[..50_000]
 }
+
+test "a long name is paired in good time when its repeated word is misspelled" {
+  var words = List.filled_by(100, n => if n % 25 == 0 { "bora" } else { "w{n}" })
+  dictionary = Dictionary([Entry { id: "long", name: words.join(" ") }])
+  words[25] = "bura"
+  [mention] = dictionary.find(words) else panic("one mention")
+  expect (mention.start, mention.end, mention.readings[0].swaps) == (0, 100, 0)
+}
