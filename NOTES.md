@@ -10,16 +10,25 @@
 - **What counts as context?** Here, only an unambiguous mention of one of the tied entries itself.
   The dictionary doesn't say which entries are related, so "Illinois" doesn't settle "Springfield".
   If two of the tied entries are mentioned, both stay, however often or near each one is.
-- **What if equally good entries have different spans that overlap?** Returning both would break
-  rule 1, so only the span that ends first is returned. Ties are between entries on one span.
+- **What if equally good entries have different spans that overlap?** The spec wants both returned,
+  and no overlap. Here, ties are only between entries on one span, so "fuel pump gasket" gives "Fuel
+  pump", which ends first, and no sign of "Pump gasket". Context isn't asked, and the winner counts
+  as unambiguous, so it can rule out an entry elsewhere. The alternative is for a `Mention` to list
+  rivals with spans of their own, and not to count as context while it has any.
+- **Should one token hold two mentions?** Here it can't, so "Paris/London" is a tie, and a "Paris"
+  elsewhere rules out London. The alternative is for spans to count words and not tokens.
+- **Which other punctuation tells names apart?** Here a leading `.` or `-` doesn't, so ".5 mm" is an
+  exact mention of "5 mm", and "½" isn't "1/2". Keeping them would also change "No.5" and "M8-20".
+- **Should words be rejoined?** Here they aren't, so "McDonalds" isn't "McDonald's", and a tokenizer
+  that cuts up "3/4" or "C++" hides those names. The alternative is to index joined forms too.
 
 ## Rules that must always hold
 1. No token is in two mentions.
 2. No mention crosses a boundary that I marked.
 3. Every reading of a mention meets my threshold, and matches a distinctive word inside the span.
 4. No other choice of spans has a higher total score, so the index never hides a match.
-5. If entries are equally good and the text doesn't separate them, I get all of them.
-6. An entry only loses a tie to one that the text mentions unambiguously elsewhere.
+5. If entries are equally good for one span and the text doesn't separate them, I get all of them.
+6. An entry only loses such a tie to one that's the only reading of another mention.
 
 ## Other rules
 - A mention starts and ends with a matched word, and each word of a name is matched at most once.
@@ -33,6 +42,7 @@
 - Words that are run together or split apart aren't rejoined: "fuelpump" isn't "fuel pump".
 - A common word in the text is never taken for a misspelling. Any other word may be, even one that's
   in the dictionary.
+- Similarity is rounded down, and so is each misspelled word's percentage before that.
 - Equally good means exactly the same score. An entry never ties with itself: its most similar name
   is reported, or the first of those.
 - Context reaches across boundaries, but not from one call to the next.

@@ -243,3 +243,10 @@ test "a misspelling doesn't take the only word that another could be" {
   people = Dictionary(entries(["m|Martin Marvin"]))
   expect people.mark("Marlin Martyn", threshold: 60) == "[Marlin Martyn = m]"
 }
+
+// NOTES.md asks the owner about this.
+test "of two equally good spans that overlap, the first is returned and counts as unambiguous" {
+  parts = Dictionary(entries(["f|Fuel pump|motor", "g|Pump gasket", "w|Water pump|motor"]))
+  expect parts.mark("pump gasket . fuel pump gasket . motor", [3, 7])
+    == "[pump gasket = g] . [fuel pump = f] gasket . [motor = f]"
+}
