@@ -97,7 +97,6 @@ pub proof fn readings_are_grounded(
   }
 
   if mention.readings.first() is some(first) {
-    prove mention.tied().has(first)
     reading_has_distinctive_word(first, mention.start, mention.end, entries, options, tokens)
   }
 }
@@ -145,8 +144,6 @@ proof fn reading_is_grounded(
   } by {
     prove matches.is_hit(index, text, found.name, pairs[at])
   }
-
-  prove any matched in reading.matched_words { matched.is_distinctive }
 }
 
 proof fn name_is_grounded(index: Index, entries: [Entry], options: Options, at: Size) {

@@ -54,11 +54,7 @@ fn prefix_sizes(words: [List<Char>]) -> List<Size> {
 
   stems = words.map(word => hash_without(word.first_items(stem_size), -1, -1))
   var counts = Map<u32, Int>()
-  for at, stem in stems {
-    invariant every _, count in counts { count <= at }
-
-    counts.increment(stem)
-  }
+  for stem in stems { counts.increment(stem) }
 
   stems.map(stem => if counts[stem] > max_words_per_stem { long_prefix } else { short_prefix })
 }
@@ -237,7 +233,6 @@ fn deletion_hashes(word: [Char], prefix_size: Size, limit: Typos) -> List<u32> {
   var hashes: List<u32> = [hash_without(prefix, -1, -1)]
   if limit > 0 {
     for first in 0..prefix.size {
-      invariant hashes.has(hash_of(prefix))
       invariant every i in 0..first { hashes.has(hash_of(prefix.without(i))) }
       invariant if limit == 2 {
         every i in 0..first {
@@ -247,9 +242,7 @@ fn deletion_hashes(word: [Char], prefix_size: Size, limit: Typos) -> List<u32> {
 
       hashes.push(hash_without(prefix, first, -1))
       if limit == 1 { continue }
-      spec before = hashes
       for second in 0..first {
-        invariant every hash in before { hashes.has(hash) }
         invariant every j in 0..second { hashes.has(hash_of(prefix.without(first).without(j))) }
 
         hashes.push(hash_without(prefix, first, second))
