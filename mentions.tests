@@ -250,3 +250,10 @@ test "of two equally good spans that overlap, the first is returned and counts a
   expect parts.mark("pump gasket . fuel pump gasket . motor", [3, 7])
     == "[pump gasket = g] . [fuel pump = f] gasket . [motor = f]"
 }
+
+test "a mention that another entry overlaps just as well rules nothing out" {
+  parts =
+    Dictionary(entries(["f|Fuel pump|lift unit", "g|Pump gasket", "j|Scissor jack|lift unit"]))
+  expect parts.mark("fuel pump gasket lift unit") == "[fuel pump = f] gasket [lift unit = f|j]"
+  expect parts.mark("fuel pump lift unit") == "[fuel pump = f] [lift unit = f]"
+}
