@@ -17,6 +17,7 @@ pub type Entry = index.Entry
 pub type Options = index.Options
 pub type Threshold = scoring.Threshold
 pub type Mention = readings.Mention
+pub type Rival = readings.Rival
 pub type Reading = readings.Reading
 pub type MatchedWord = readings.MatchedWord
 
@@ -176,7 +177,55 @@ pub fn Dictionary.find(
     }
   }
 
-  // An entry is ruled out exactly when a rival is mentioned unambiguously, and it isn't.
+  // An entry that's in any best choice is on every mention that its match overlaps.
+  claim if succeeds {
+    every mention in result {
+      every span: Span {
+        if passages.is_contender(span, @index, tokens, boundaries, threshold)
+            and readings.shares_a_token(mention, span) {
+          readings.has_entries_of(
+            mention,
+            span,
+            @index,
+            text_around(tokens, boundaries, span.start),
+            threshold,
+          )
+        }
+      }
+    }
+  }
+
+  // Each rival is another entry's real match, which overlaps the mention and is in a best choice.
+  claim if succeeds {
+    every mention in result {
+      mention.repeats_no_rival() and every rival in mention.rivals {
+        readings.is_real_rival(
+          rival,
+          @index,
+          text_around(tokens, boundaries, rival.start),
+          threshold,
+        )
+          and readings.shares_a_token(mention, readings.span_of(rival))
+          and passages.is_contender(readings.span_of(rival), @index, tokens, boundaries, threshold)
+      }
+    }
+  }
+
+  // A rival crosses no boundary, meets the threshold and has a distinctive word, like a reading.
+  claim if succeeds {
+    every mention in result {
+      every rival in mention.rivals {
+        rival.end <= tokens.size
+          and not boundaries.any(at => rival.start < at < rival.end)
+          and rival.reading.qualifies(rival.start, rival.end, threshold)
+          and sources.is_grounded(rival.reading, rival.start, rival.end, @entries, @options, tokens)
+          and sources.has_distinctive_word(tokens, rival.start, rival.end, @entries, @options)
+      }
+    }
+  }
+
+  // An entry is ruled out exactly when one that it ties with is mentioned unambiguously, and it
+  // isn't.
   claim if succeeds {
     every mention in result { context.is_settled(mention, result) }
   }

@@ -2,13 +2,16 @@
 
 import ./readings { Mention }
 
-// Some mention matches this entry and no other. Winning a tie doesn't count.
+// Some mention matches this entry and no other, and has no rival. Winning a tie doesn't count.
 spec fn is_certain(mentions: [Mention], id: Str) -> Bool {
   any mention in mentions { is_only(mention, id) }
 }
 
 spec fn is_only(mention: Mention, id: Str) -> Bool {
-  mention.ruled_out.is_empty() and mention.readings.size == 1 and mention.readings[0].id == id
+  mention.ruled_out.is_empty()
+    and mention.rivals.is_empty()
+    and mention.readings.size == 1
+    and mention.readings[0].id == id
 }
 
 // If any of the tied entries is certain, just those stay. Otherwise they all do.

@@ -48,6 +48,36 @@ pub spec fn is_choice(
   }
 }
 
+// It's a choice, and no other has a higher total.
+spec fn is_best_choice(
+  spans: [Span],
+  index: Index,
+  tokens: [Str],
+  boundaries: [Int],
+  threshold: Threshold,
+) -> Bool {
+  is_choice(spans, index, tokens, boundaries, threshold) and every other: List<Span> {
+    if is_choice(other, index, tokens, boundaries, threshold) {
+      overlaps.total(other) <= overlaps.total(spans)
+    }
+  }
+}
+
+// Some best choice has this span.
+pub spec fn is_contender(
+  span: Span,
+  index: Index,
+  tokens: [Str],
+  boundaries: [Int],
+  threshold: Threshold,
+) -> Bool {
+  opaque
+
+  any spans: List<Span> {
+    is_best_choice(spans, index, tokens, boundaries, threshold) and spans.has(span)
+  }
+}
+
 // Returns the mentions of the whole text, with all their ties.
 pub fn best_mentions(
   index: Index,

@@ -1,5 +1,7 @@
 // Turns a passage's best spans into the annotated mentions that the caller gets.
 
+part rivals
+
 import ./index { Index }
 import ./matches { Match, TextWord, text_words }
 import ./overlaps { Span }
@@ -19,7 +21,14 @@ pub data Mention {
 
   // These scored as well, but lost to entries that the text mentions unambiguously elsewhere.
   ruled_out: List<Reading> = [],
+
+  // There's one for each other entry that overlaps this mention in some choice of spans with the
+  // same total, in the dictionary's order. A mention that has any isn't unambiguous.
+  rivals: List<Rival> = [],
 }
+
+// A match of the tokens from `start` up to `end`, which could have been chosen with no loss.
+pub data Rival { start: Size, end: Size, score: Int, reading: Reading } where start < end
 
 // Says how a span matches one entry.
 pub data Reading {

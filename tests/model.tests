@@ -230,6 +230,43 @@ fn best_spans(by_span: Map<(Int, Int), Best>, size: Size) -> List<(Int, Int)> {
   choices[size]
 }
 
+// Returns the highest total that the tokens from `from` up to `to` can make by themselves.
+fn best_total(by_span: Map<(Int, Int), Best>, from: Int, to: Int) -> Int {
+  var totals = List.filled(to + 1, 0)
+  for end in from + 1..=to {
+    totals[end] = totals[end - 1]
+    for start in from..end {
+      totals[end] = max(totals[end], totals[start] + (by_span.get((start, end))?.score else 0))
+    }
+  }
+
+  totals[to]
+}
+
+// Returns the spans that some best choice has, by their starts and then their ends.
+fn contenders(by_span: Map<(Int, Int), Best>, size: Size) -> List<(Int, Int)> {
+  highest = best_total(by_span, 0, size)
+  by_span.keys().sorted().filter(((start, end)) => {
+    around = best_total(by_span, 0, start) + best_total(by_span, end, size)
+    around + by_span[(start, end)].score == highest
+  })
+}
+
+// Returns the id, start and end of each of a chosen span's rivals.
+fn Problem.rivals(
+  self,
+  chosen: (Int, Int),
+  contenders: [(Int, Int)],
+  by_span: Map<(Int, Int), Best>,
+) -> List<(Text, Int, Int)> {
+  overlapping = contenders.filter(span => max(span.0, chosen.0) < min(span.1, chosen.1))
+  @entries.filter_map(entry => {
+    if by_span[chosen].ids().has(entry.id) { return none }
+    (start, end) = try overlapping.first_where(span => by_span[span].ids().has(entry.id))
+    (entry.id, start, end)
+  })
+}
+
 // There are few words, and some are a typo or two apart, so names overlap and tie.
 const vocabulary: List<Text> = [
   "of", "that", "thai", "nut", "m8", "bolt", "boat", "belt", "washer", "fastener", "fastened",
@@ -367,20 +404,44 @@ fn check(problem: Problem) {
   }
 
   bests = spans.map(span => by_span.get(span) else Best {})
+  contending = contenders(by_span, tokens.size)
+  rivals = spans.map(span => problem.rivals(span, contending, by_span))
+  var certain = List<Text>()
+  for at, best in bests {
+    if best.ids().size == 1 and rivals[at].is_empty() { certain.append(best.ids()) }
+  }
+
   for at, mention in found {
     ids = bests[at].ids()
-    supported = ids.filter(id => bests.any(other => other.ids() == [id]))
+    supported = ids.filter(id => certain.has(id))
     kept = if supported.is_empty() { ids } else { supported }
     expect mention.score > 0 and mention.score == bests[at].score
     expect mention.readings.map(reading => reading.id) == kept
     expect mention.ruled_out.map(reading => reading.id) == ids.filter(id => not kept.has(id))
-    for reading in mention.readings + mention.ruled_out {
-      // One name may match a span's words in two ways that are equally good, and either will do.
-      own = bests[at].readings.filter(each => each.id == reading.id)
-      expect own.has(reading) and own.all(each => each.similarity <= reading.similarity)
-      expect own.first_where(each => each.similarity == reading.similarity)?.name == reading.name
+    for reading in mention.readings + mention.ruled_out { check_reading(reading, bests[at]) }
+
+    expect mention.rivals.map(each => (each.reading.id, Int(each.start), Int(each.end)))
+      == rivals[at]
+    for rival in mention.rivals {
+      best = by_span[(rival.start, rival.end)]
+      expect rival.score == best.score
+      check_reading(rival.reading, best)
     }
   }
+
+  // No entry that some best choice has is missing from the whole answer.
+  shown =
+    found.flat_map(each => each.readings + each.ruled_out + each.rivals.map(rival => rival.reading))
+  for span in contending {
+    expect by_span[span].ids().all(id => shown.any(reading => reading.id == id))
+  }
+}
+
+// One name may match a span's words in two ways that are equally good, and either will do.
+fn check_reading(reading: Reading, best: Best) {
+  own = best.readings.filter(each => each.id == reading.id)
+  expect own.has(reading) and own.all(each => each.similarity <= reading.similarity)
+  expect own.first_where(each => each.similarity == reading.similarity)?.name == reading.name
 }
 
 test "the mentions are the ones that the plain model finds" (seed: u64) {

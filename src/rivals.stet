@@ -1,0 +1,50 @@
+// Finds the entries that a mention hides, because their spans overlap it and are just as good a
+// choice.
+
+part of readings
+
+pub spec fn span_of(rival: Rival) -> Span {
+  Span { start: rival.start, end: rival.end, score: rival.score }
+}
+
+// Its reading describes a real match that has its span and score.
+pub spec fn is_real_rival(
+  rival: Rival,
+  index: Index,
+  text: [TextWord],
+  threshold: Threshold,
+) -> Bool {
+  any found: Match {
+    found.is_on(index, text, threshold, rival.start, rival.end)
+      and found.alignment.score == rival.score
+      and describes(rival.reading, index, text, found)
+  }
+}
+
+pub spec fn shares_a_token(mention: Mention, span: Span) -> Bool {
+  span.start < mention.end and mention.start < span.end
+}
+
+// No entry is a rival twice, or both a rival and one of the tied.
+pub spec fn Mention.repeats_no_rival(self) -> Bool {
+  @rivals.all_distinct(rival => rival.reading.id) and every rival in @rivals {
+    every reading in @tied() { reading.id != rival.reading.id }
+  }
+}
+
+// Each entry that matches the span with its score is a reading, ruled out or a rival.
+pub spec fn has_entries_of(
+  mention: Mention,
+  span: Span,
+  index: Index,
+  text: [TextWord],
+  threshold: Threshold,
+) -> Bool {
+  every found: Match {
+    if found.is_on(index, text, threshold, span.start, span.end)
+        and found.alignment.score == span.score {
+      (any reading in mention.tied() { is_of(reading, index, found) })
+        or any rival in mention.rivals { is_of(rival.reading, index, found) }
+    }
+  }
+}
