@@ -56,6 +56,28 @@ pub fn choose(candidates: [Span]) -> List<Span> {
   chosen.reversed()
 }
 
+// Returns the spans that are in any choice with the highest total, from the last to end to the
+// first. It goes back through the totals as `choose` does, but both ways where they tie.
+pub fn contenders(candidates: [Span]) -> List<Span> {
+  spans = candidates.sorted_by(span => (span.end, span.start))
+  totals = best_totals(spans)
+
+  // Item n says that the best of the first n spans can begin a best choice of them all.
+  var can_begin = List.filled(totals.size, false), found = List<Span>()
+  can_begin[spans.size] = true
+  for at, span in reverse spans {
+    if not can_begin[at + 1] { continue }
+    if totals[at + 1] == totals[at] { can_begin[at] = true }
+    before = count_ended(spans, span.start)
+    if totals[at + 1] == totals[before] + span.score {
+      can_begin[before] = true
+      found.push(span)
+    }
+  }
+
+  found
+}
+
 // Item n of the result is the highest total that the first n spans can make.
 fn best_totals(spans: [Span]) -> List<i128> {
   proved require is_sorted_by_end(spans)
