@@ -6,7 +6,7 @@ fn entries(lines: [Str]) -> List<Entry> {
   })
 }
 
-// Returns the text with each mention written as [its tokens = its entries].
+// Returns the text with each mention written as [its tokens = its entries, or each rival].
 fn Dictionary.mark(
   self,
   text: Str,
@@ -17,7 +17,9 @@ fn Dictionary.mark(
   var marked = tokens.map(token => "{token}")
   for mention in @find(tokens, boundaries, threshold) {
     marked[mention.start].insert(0, "[")
-    marked[mention.end - 1].add(" = {mention.readings.map(reading => reading.id).join("|")}]")
+    ids = mention.readings.map(reading => reading.id).join("|")
+    rivals = mention.rivals.map(rival => ", or {rival.reading.id} at {rival.start}..{rival.end}")
+    marked[mention.end - 1].add(" = {ids}{rivals.join("")}]")
   }
 
   marked.join(" ")
@@ -244,16 +246,82 @@ test "a misspelling doesn't take the only word that another could be" {
   expect people.mark("Marlin Martyn", threshold: 60) == "[Marlin Martyn = m]"
 }
 
-// NOTES.md asks the owner about this.
-test "of two equally good spans that overlap, the first is returned and counts as unambiguous" {
+test "context doesn't move a span or remove a rival" {
   parts = Dictionary(entries(["f|Fuel pump|motor", "g|Pump gasket", "w|Water pump|motor"]))
   expect parts.mark("pump gasket . fuel pump gasket . motor", [3, 7])
-    == "[pump gasket = g] . [fuel pump = f] gasket . [motor = f]"
+    == "[pump gasket = g] . [fuel pump = f, or g at 4..6] gasket . [motor = f|w]"
+  expect parts.mark("pump gasket fuel pump gasket", [2])
+    == "[pump gasket = g] [fuel pump = f, or g at 3..5] gasket"
+  expect parts.mark("fuel pump fuel pump gasket", [2])
+    == "[fuel pump = f] [fuel pump = f, or g at 3..5] gasket"
 }
 
 test "a mention that another entry overlaps just as well rules nothing out" {
   parts =
     Dictionary(entries(["f|Fuel pump|lift unit", "g|Pump gasket", "j|Scissor jack|lift unit"]))
-  expect parts.mark("fuel pump gasket lift unit") == "[fuel pump = f] gasket [lift unit = f|j]"
+  expect parts.mark("fuel pump gasket lift unit")
+    == "[fuel pump = f, or g at 1..3] gasket [lift unit = f|j]"
   expect parts.mark("fuel pump lift unit") == "[fuel pump = f] [lift unit = f]"
+}
+
+test "a rival has its own span and score, and all that a reading tells" {
+  parts = Dictionary(entries(["f|Fuel pump", "g|Pump gasket"]))
+  [mention] = parts.find(["fuel", "pump", "gasket"]) else panic("one")
+  expect (mention.start, mention.end, mention.readings.map(reading => reading.id)) == (0, 2, ["f"])
+
+  reading = Reading {
+    id: "g",
+    name: "Pump gasket",
+    similarity: 100,
+    matched_words: [
+      MatchedWord { word: "pump", token: 1, typos: 0, is_distinctive: true },
+      MatchedWord { word: "gasket", token: 2, typos: 0, is_distinctive: true },
+    ],
+    missing_words: [],
+    extra_words: 0,
+    swaps: 0,
+  }
+
+  expect mention.rivals == [Rival { start: 1, end: 3, score: 300, reading }]
+}
+
+test "a match that's worse, or would cross a boundary, is no rival" {
+  parts = Dictionary(entries(["f|Fuel pump", "g|Pump gasket"]))
+  expect parts.mark("fuel pump gasket", [2]) == "[fuel pump = f] gasket"
+  expect parts.mark("fuel pump gaskit") == "[fuel pump = f] gaskit"
+}
+
+test "a rival is in a best choice, and may overlap several mentions" {
+  parts = Dictionary(entries(["f|Fuel pump", "g|Pump gasket", "s|Gasket seal", "k|Seal kit"]))
+  expect parts.mark("fuel pump gasket seal") == "[fuel pump = f] [gasket seal = s]"
+  expect parts.mark("fuel pump gasket seal kit")
+    == "[fuel pump = f, or g at 1..3] [gasket seal = s, or g at 1..3, or k at 3..5] kit"
+}
+
+test "a mention's own entries aren't its rivals, even if they're ruled out" {
+  expect Dictionary(entries(["f|Fuel pump|pump assembly"])).mark("fuel pump assembly")
+    == "[fuel pump = f] assembly"
+
+  parts = Dictionary(entries(["a|Anchor|fuel pump", "b|fuel pump|pump gasket"]))
+  expect parts.mark("anchor fuel pump gasket") == "[anchor = a] [fuel pump = a] gasket"
+}
+
+test "context still settles the tie of a mention that has a rival" {
+  parts = Dictionary(entries(["a|Anchor|fuel pump", "b|Bracket|fuel pump", "g|Pump gasket"]))
+  expect parts.mark("anchor fuel pump gasket")
+    == "[anchor = a] [fuel pump = a, or g at 2..4] gasket"
+}
+
+test "rivals are in the dictionary's order, and each is there once" {
+  parts =
+    Dictionary(entries(["k|Seal kit", "f|Fuel pump", "s|Gasket seal", "g|Seal kit|Pump gasket"]))
+  expect parts.mark("fuel pump gasket seal kit")
+    == "[fuel pump = f, or g at 1..3] [gasket seal = s, or k at 3..5, or g at 1..3] kit"
+}
+
+test "a rival's match that starts first is given, even if another ends before it" {
+  // Each of "a|b c|d e f", "a|b c d e|f" and "a b|c d|e f" has a total of 900.
+  letters = Dictionary(entries(["x|a|f|a b|e f|b c|d e f", "y|c d|b c d e"]))
+  expect letters.mark("a b c d e f", threshold: 100)
+    == "[a = x] [b c = x, or y at 1..5] [d e f = x, or y at 1..5]"
 }

@@ -58,7 +58,7 @@ fn certain_ids(mentions: [Mention]) -> Set<Text> {
 
   var ids = Set<Text>()
   for mention in mentions {
-    if mention.readings.size == 1 { ids.add(mention.readings[0].id) }
+    if mention.readings.size == 1 and mention.rivals.is_empty() { ids.add(mention.readings[0].id) }
   }
 
   ids

@@ -78,6 +78,21 @@ pub fn contenders(candidates: [Span]) -> List<Span> {
   found
 }
 
+// Returns a list for each chosen span, of the others that share a token with it.
+pub fn overlapping(chosen: [Span], others: [Span]) -> List<List<Span>> {
+  proved require are_apart(chosen)
+
+  var lists = List.filled(chosen.size, List<Span>())
+  for other in others {
+    for at in count_ended(chosen, other.start)..chosen.size {
+      if chosen[at].start >= other.end { break }
+      if chosen[at] != other { lists[at].push(other) }
+    }
+  }
+
+  lists
+}
+
 // Item n of the result is the highest total that the first n spans can make.
 fn best_totals(spans: [Span]) -> List<i128> {
   proved require is_sorted_by_end(spans)

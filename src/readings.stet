@@ -208,6 +208,7 @@ pub fn find_between(
     prove overlaps.total(other) <= overlaps.total(better)
   }
 
+  contested = overlaps.overlapping(chosen, overlaps.contenders(candidates))
   var mentions = List<Mention>()
   for at, span in chosen {
     invariant mentions.size == at and total(mentions) == overlaps.total(chosen[..at])
@@ -216,7 +217,9 @@ pub fn find_between(
         and is_best(mention, index, text, threshold)
     }
 
-    mentions.push(annotate(index, passage, span, ties[(span.start, span.end)].matches, threshold))
+    var mention = annotate(index, passage, span, ties[(span.start, span.end)].matches, threshold)
+    mention.rivals = rivals_of(mention, contested[at], ties, index, passage, threshold)
+    mentions.push(mention)
   }
 
   mentions

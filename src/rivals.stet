@@ -48,3 +48,33 @@ pub spec fn has_entries_of(
     }
   }
 }
+
+// `spans` are the contenders that overlap the mention. An entry that several of them have gets the
+// one that starts first, and of those the one that ends first.
+fn rivals_of(
+  mention: Mention,
+  spans: [Span],
+  ties: TiesBySpan,
+  index: Index,
+  passage: Passage,
+  threshold: Threshold,
+) -> List<Rival> {
+  if spans.is_empty() { return [] }
+
+  var ids = Set.of(mention.readings.map(reading => reading.id)), rivals = List<EntryRival>()
+  for span in spans.sorted_by(each => (each.start, each.end)) {
+    for found in one_for_each_entry(index, ties[(span.start, span.end)].matches) {
+      entry = index.names[found.name].entry
+      if not ids.add(index.ids[entry]) { continue }
+      reading = describe(index, passage, found, threshold)
+      rival = Rival { start: span.start, end: span.end, score: span.score, reading }
+      rivals.push(EntryRival { entry, rival })
+    }
+  }
+
+  rivals.sort_by(each => each.entry)
+  rivals.map(each => each.rival)
+}
+
+// `entry` is the position in the dictionary of the rival's entry.
+data EntryRival { entry: Size, rival: Rival }

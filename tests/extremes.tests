@@ -57,3 +57,13 @@ test "a long name is paired in good time when its repeated word is misspelled" {
   [mention] = dictionary.find(words) else panic("one mention")
   expect (mention.start, mention.end, mention.readings[0].swaps) == (0, 100, 0)
 }
+
+test "a long text with no boundaries is searched in good time when every mention has a rival" {
+  entries = [Entry { id: "tick", name: "tick tock" }, Entry { id: "tock", name: "tock tick" }]
+  found = Dictionary(entries).find("{"tick tock ".repeat(50_000)}tick".words().list())
+  expect found.size == 50_000
+  for at, mention in found {
+    expect mention.rivals.map(rival => (rival.reading.id, rival.start))
+      == [("tock", max(2 * at - 1, 1))]
+  }
+}

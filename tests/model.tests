@@ -381,6 +381,25 @@ fn crowded_problem(edit rng: random.Rng, size: Int, limit: Int) -> Problem {
   problem
 }
 
+// The names are runs of the text's own words, so many choices of spans have the same total.
+fn contested_problem(edit rng: random.Rng) -> Problem {
+  words = List.filled_by(4 + rng.below(8), n => "w{n}")
+  var entries = List<ModelEntry>()
+  for id in 0..2 + rng.below(4) {
+    var names = List<Phrase>()
+    for _ in 0..1 + rng.below(4) {
+      name = words[rng.below(words.size)..].first_items(1 + rng.below(4))
+      names.push(written(edit rng, name))
+    }
+
+    entries.push(ModelEntry { id: "{id}", names })
+  }
+
+  tokens = random_tokens(edit rng, words)
+  boundaries: List<Int> = [rng.below(tokens.size + 1)]
+  Problem { entries, common: [], max_entries: none, tokens, boundaries, threshold: 65 }
+}
+
 fn Problem.dictionary(self) -> Dictionary {
   entries = @entries.map(entry => {
     texts = entry.names.map(name => name.text)
@@ -447,6 +466,11 @@ fn check_reading(reading: Reading, best: Best) {
 test "the mentions are the ones that the plain model finds" (seed: u64) {
   var rng = random.new(seed)
   for _ in 0..5 { check(random_problem(edit rng)) }
+}
+
+test "so are they when many choices are equally good" (seed: u64) {
+  var rng = random.new(seed)
+  for _ in 0..20 { check(contested_problem(edit rng)) }
 }
 
 test "so are they when words are at the default limit of 20 entries" (seed: u64) {
