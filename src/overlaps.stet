@@ -1,6 +1,8 @@
 // Chooses the spans that don't overlap and have the highest total score. This is weighted interval
 // scheduling.
 
+part proofs/overlaps
+
 // Covers the tokens from `start` up to, but not including, `end`.
 pub data Span { start: Size, end: Size, score: Int } where start < end
 
@@ -17,6 +19,20 @@ pub spec fn is_choice(spans: [Span], candidates: [Span]) -> Bool {
 }
 
 pub spec fn total(spans: [Span]) -> Int { spans.sum(span => span.score) }
+
+// It's a choice, and no other has a higher total.
+pub spec fn is_best(spans: [Span], candidates: [Span]) -> Bool {
+  is_choice(spans, candidates) and every other: List<Span> {
+    if is_choice(other, candidates) { total(other) <= total(spans) }
+  }
+}
+
+// Some best choice has this span.
+pub spec fn is_contender(span: Span, candidates: [Span]) -> Bool {
+  opaque
+
+  any spans: List<Span> { is_best(spans, candidates) and spans.has(span) }
+}
 
 // Returns the chosen spans in the order of the text. If two choices have the same total, it takes
 // the one whose last span ends first, and then the one whose last span is longer.
@@ -59,14 +75,26 @@ pub fn choose(candidates: [Span]) -> List<Span> {
 // Returns the spans that are in any choice with the highest total, from the last to end to the
 // first. It goes back through the totals as `choose` does, but both ways where they tie.
 pub fn contenders(candidates: [Span]) -> List<Span> {
+  claim every span: Span { result.has(span) == is_contender(span, candidates) }
+
   spans = candidates.sorted_by(span => (span.end, span.start))
   totals = best_totals(spans)
 
   // Item n says that the best of the first n spans can begin a best choice of them all.
   var can_begin = List.filled(totals.size, false), found = List<Span>()
   can_begin[spans.size] = true
+  proof finish_with([], spans, totals, spans.size)
   for at, span in reverse spans {
+    invariant can_begin.size == totals.size and can_begin[spans.size]
+    invariant every count in 0..totals.size {
+      if can_begin[count] { can_finish(spans, totals, count) }
+    }
+
+    invariant every each in found { is_contender(each, spans) }
+    invariant every done in at..spans.size { is_followed(spans, totals, can_begin, found, done) }
+
     if not can_begin[at + 1] { continue }
+    proof step_back(spans, totals, at)
     if totals[at + 1] == totals[at] { can_begin[at] = true }
     before = count_ended(spans, span.start)
     if totals[at + 1] == totals[before] + span.score {
@@ -75,16 +103,39 @@ pub fn contenders(candidates: [Span]) -> List<Span> {
     }
   }
 
+  proof contenders_are_found(spans, totals, can_begin, found)
+  proof order_is_ignored(candidates, spans)
   found
 }
+
+// They're different spans that share a token.
+pub spec fn clash(a: Span, b: Span) -> Bool { a != b and a.start < b.end and b.start < a.end }
 
 // Returns a list for each chosen span, of the others that share a token with it.
 pub fn overlapping(chosen: [Span], others: [Span]) -> List<List<Span>> {
   proved require are_apart(chosen)
+  claim result.size == chosen.size
+  claim every at, span in chosen {
+    every other: Span {
+      result[at].has(other) == (others.has(other) and clash(span, other))
+    }
+  }
 
   var lists = List.filled(chosen.size, List<Span>())
-  for other in others {
+  for next, other in others {
+    invariant lists.size == chosen.size and every at, span in chosen {
+      every each: Span {
+        lists[at].has(each) == (others[..next].has(each) and clash(span, each))
+      }
+    }
+
+    spec before = lists
     for at in count_ended(chosen, other.start)..chosen.size {
+      invariant lists.size == chosen.size and every done, span in chosen {
+        lists[done]
+          == if done < at and clash(span, other) { before[done] + [other] } else { before[done] }
+      }
+
       if chosen[at].start >= other.end { break }
       if chosen[at] != other { lists[at].push(other) }
     }
