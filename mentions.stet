@@ -180,47 +180,18 @@ pub fn Dictionary.find(
   // An entry that's in any best choice is on every mention that its match overlaps.
   claim if succeeds {
     every mention in result {
-      every span: Span {
-        if passages.is_contender(span, @index, tokens, boundaries, threshold)
-            and readings.shares_a_token(mention, span) {
-          readings.has_entries_of(
-            mention,
-            span,
-            @index,
-            text_around(tokens, boundaries, span.start),
-            threshold,
-          )
+      passages.has_every_rival(mention, @index, tokens, boundaries, threshold)
+    }
+  }
+
+  // Each rival is a real match in a best choice, and its words are the entry's and the tokens'.
+  claim if succeeds {
+    every mention in result {
+      passages.has_real_rivals(mention, @index, tokens, boundaries, threshold)
+        and every rival in mention.rivals {
+          sources.is_grounded(rival.reading, rival.start, rival.end, @entries, @options, tokens)
+            and sources.has_distinctive_word(tokens, rival.start, rival.end, @entries, @options)
         }
-      }
-    }
-  }
-
-  // Each rival is another entry's real match, which overlaps the mention and is in a best choice.
-  claim if succeeds {
-    every mention in result {
-      mention.repeats_no_rival() and every rival in mention.rivals {
-        readings.is_real_rival(
-          rival,
-          @index,
-          text_around(tokens, boundaries, rival.start),
-          threshold,
-        )
-          and readings.shares_a_token(mention, readings.span_of(rival))
-          and passages.is_contender(readings.span_of(rival), @index, tokens, boundaries, threshold)
-      }
-    }
-  }
-
-  // A rival crosses no boundary, meets the threshold and has a distinctive word, like a reading.
-  claim if succeeds {
-    every mention in result {
-      every rival in mention.rivals {
-        rival.end <= tokens.size
-          and not boundaries.any(at => rival.start < at < rival.end)
-          and rival.reading.qualifies(rival.start, rival.end, threshold)
-          and sources.is_grounded(rival.reading, rival.start, rival.end, @entries, @options, tokens)
-          and sources.has_distinctive_word(tokens, rival.start, rival.end, @entries, @options)
-      }
     }
   }
 
@@ -245,5 +216,22 @@ pub fn Dictionary.find(
     sources.readings_are_grounded(mention, @index, @entries, @options, tokens, text, threshold)
   }
 
-  context.break_ties(mentions)
+  prove every mention in mentions {
+    every rival in mention.rivals {
+      sources.is_grounded(rival.reading, rival.start, rival.end, @entries, @options, tokens)
+        and sources.has_distinctive_word(tokens, rival.start, rival.end, @entries, @options)
+    }
+  } by {
+    text = text_around(tokens, boundaries, rival.start)
+    sources.rival_is_grounded(rival, @index, @entries, @options, tokens, text, threshold)
+  }
+
+  settled = context.break_ties(mentions)
+  prove every at, mention in settled {
+    passages.has_every_rival(mention, @index, tokens, boundaries, threshold)
+  } by {
+    passages.keeps_every_rival(mention, mentions[at], @index, tokens, boundaries, threshold)
+  }
+
+  settled
 }

@@ -46,6 +46,7 @@ pub spec fn is_narrowed_from(after: Mention, before: Mention) -> Bool {
   after.start == before.start
     and after.end == before.end
     and after.score == before.score
+    and after.rivals == before.rivals
     and (if before.readings.size > 0 { after.readings.size > 0 })
     and (every reading in before.readings { after.tied().has(reading) })
     and (every reading in after.tied() { before.readings.has(reading) })

@@ -1,5 +1,8 @@
 // Cuts a text at the caller's boundaries, and gathers the best mentions of each passage.
 
+part proofs/passages
+
+import ./context
 import ./index { Index }
 import ./matches { TextWord, text_words }
 import ./overlaps { Span }
@@ -64,7 +67,7 @@ spec fn is_best_choice(
 }
 
 // Some best choice has this span.
-pub spec fn is_contender(
+spec fn is_contender(
   span: Span,
   index: Index,
   tokens: [Str],
@@ -78,7 +81,53 @@ pub spec fn is_contender(
   }
 }
 
-// Returns the mentions of the whole text, with all their ties.
+// Each entry of a contender that overlaps the mention is a reading, ruled out or a rival.
+pub spec fn has_every_rival(
+  mention: Mention,
+  index: Index,
+  tokens: [Str],
+  boundaries: [Int],
+  threshold: Threshold,
+) -> Bool {
+  opaque
+
+  every span: Span {
+    if is_contender(span, index, tokens, boundaries, threshold)
+        and readings.shares_a_token(mention, span) {
+      readings.has_entries_of(
+        mention,
+        span,
+        index,
+        text_around(tokens, boundaries, span.start),
+        threshold,
+      )
+    }
+  }
+}
+
+// Each rival is another entry's real match, which overlaps the mention and is in a best choice. So
+// it crosses no boundary, meets the threshold and has a distinctive word.
+pub spec fn has_real_rivals(
+  mention: Mention,
+  index: Index,
+  tokens: [Str],
+  boundaries: [Int],
+  threshold: Threshold,
+) -> Bool {
+  opaque
+
+  mention.repeats_no_rival() and every rival in mention.rivals {
+    span = readings.span_of(rival)
+    readings.is_real_rival(rival, index, text_around(tokens, boundaries, rival.start), threshold)
+      and readings.shares_a_token(mention, span)
+      and is_contender(span, index, tokens, boundaries, threshold)
+      and rival.end <= tokens.size
+      and not boundaries.any(at => rival.start < at < rival.end)
+      and rival.reading.qualifies(rival.start, rival.end, threshold)
+  }
+}
+
+// Returns the mentions of the whole text, with all their ties and rivals.
 pub fn best_mentions(
   index: Index,
   tokens: [Str],
@@ -105,6 +154,11 @@ pub fn best_mentions(
     }
   }
 
+  claim every mention in result {
+    has_every_rival(mention, index, tokens, boundaries, threshold)
+      and has_real_rivals(mention, index, tokens, boundaries, threshold)
+  }
+
   var ends = boundaries.sorted()
   ends.push(tokens.size)
   var mentions = List<Mention>(), look_ups = LookUps(), start = 0
@@ -120,6 +174,15 @@ pub fn best_mentions(
           text_around(tokens, boundaries, mention.start),
           threshold,
         )
+    }
+
+    invariant every mention in mentions {
+      readings.has_its_rivals(
+        mention,
+        index,
+        text_around(tokens, boundaries, mention.start),
+        threshold,
+      )
     }
 
     invariant every other: List<Span> {
@@ -153,15 +216,17 @@ pub fn best_mentions(
     }
   }
 
-  mentions
-}
-
-proof fn is_one_passage(tokens: [Str], boundaries: [Int], start: Size, end: Size) {
-  require start <= end <= tokens.size <= Size.max_items()
-  require start == 0 or boundaries.has(start)
-  require end == tokens.size or boundaries.has(end)
-  require not any cut in boundaries { start < cut < end }
-  claim every token in start..end {
-    text_around(tokens, boundaries, token) == text_words(tokens, start, end)
+  spec best =
+    mentions.map(mention => Span { start: mention.start, end: mention.end, score: mention.score })
+  prove is_choice(best, index, tokens, boundaries, threshold)
+  prove overlaps.total(best) == readings.total(mentions)
+  prove is_best_choice(best, index, tokens, boundaries, threshold)
+  prove every mention in mentions {
+    has_every_rival(mention, index, tokens, boundaries, threshold)
+      and has_real_rivals(mention, index, tokens, boundaries, threshold)
+  } by {
+    rivals_agree(mention, best, index, tokens, boundaries, threshold)
   }
+
+  mentions
 }

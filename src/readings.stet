@@ -1,6 +1,6 @@
 // Turns a passage's best spans into the annotated mentions that the caller gets.
 
-part rivals
+part rivals, proofs/rivals
 
 import ./index { Index }
 import ./matches { Match, TextWord, text_words }
@@ -175,14 +175,13 @@ pub fn find_between(
   proved require windows.are_from(look_ups, index)
   claim are_apart(result) and windows.are_from(look_ups, index)
   claim every mention in result {
-    start <= mention.start < mention.end <= end and is_best(mention, index, text, threshold)
+    start <= mention.start < mention.end <= end
+      and is_best(mention, index, text, threshold)
+      and has_its_rivals(mention, index, text, threshold)
   }
 
   claim every other: List<Span> {
-    if overlaps.are_apart(other)
-        and every span in other { is_candidate(span, index, text, threshold) } {
-      overlaps.total(other) <= total(result)
-    }
+    if is_choice(other, index, text, threshold) { overlaps.total(other) <= total(result) }
   }
 
   passage = Passage(index, tokens, start, end, edit look_ups)
@@ -193,21 +192,9 @@ pub fn find_between(
 
   candidates = spans_of(ties)
   chosen = overlaps.choose(candidates)
-  prove every other: List<Span> {
-    if overlaps.are_apart(other)
-        and every span in other { is_candidate(span, index, text, threshold) } {
-      overlaps.total(other) <= overlaps.total(chosen)
-    }
-  } by {
-    prove every span in other {
-      score_of(ties, span) >= span.score and ties.has((span.start, span.end))
-    }
-
-    better = other.map(span => Span { ..span, score: score_of(ties, span) })
-    prove overlaps.is_choice(better, candidates)
-    prove overlaps.total(other) <= overlaps.total(better)
-  }
-
+  prove are_best_spans(candidates, ties, index, text, threshold)
+  proof best_choices_agree(chosen, candidates, ties, index, text, threshold)
+  proof contenders_agree(candidates, ties, index, text, threshold)
   contested = overlaps.overlapping(chosen, overlaps.contenders(candidates))
   var mentions = List<Mention>()
   for at, span in chosen {
@@ -215,10 +202,13 @@ pub fn find_between(
     invariant every done, mention in mentions {
       (mention.start, mention.end) == (chosen[done].start, chosen[done].end)
         and is_best(mention, index, text, threshold)
+        and has_its_rivals(mention, index, text, threshold)
     }
 
     var mention = annotate(index, passage, span, ties[(span.start, span.end)].matches, threshold)
     mention.rivals = rivals_of(mention, contested[at], ties, index, passage, threshold)
+    prove is_best(mention, index, text, threshold)
+    prove has_its_rivals(mention, index, text, threshold)
     mentions.push(mention)
   }
 

@@ -3,6 +3,31 @@
 
 part of readings
 
+// The spans don't overlap, and some name matches each with its score.
+pub spec fn is_choice(spans: [Span], index: Index, text: [TextWord], threshold: Threshold) -> Bool {
+  overlaps.are_apart(spans) and every span in spans { is_candidate(span, index, text, threshold) }
+}
+
+pub spec fn is_best_choice(
+  spans: [Span],
+  index: Index,
+  text: [TextWord],
+  threshold: Threshold,
+) -> Bool {
+  is_choice(spans, index, text, threshold) and every other: List<Span> {
+    if is_choice(other, index, text, threshold) { overlaps.total(other) <= overlaps.total(spans) }
+  }
+}
+
+// Some best choice for the passage has this span.
+pub spec fn is_contender(span: Span, index: Index, text: [TextWord], threshold: Threshold) -> Bool {
+  opaque
+
+  any spans: List<Span> {
+    is_best_choice(spans, index, text, threshold) and spans.has(span)
+  }
+}
+
 pub spec fn span_of(rival: Rival) -> Span {
   Span { start: rival.start, end: rival.end, score: rival.score }
 }
@@ -49,6 +74,29 @@ pub spec fn has_entries_of(
   }
 }
 
+// Its rivals are the other entries of the passage's contenders that overlap it.
+pub spec fn has_its_rivals(
+  mention: Mention,
+  index: Index,
+  text: [TextWord],
+  threshold: Threshold,
+) -> Bool {
+  opaque
+
+  mention.repeats_no_rival()
+    and (every rival in mention.rivals {
+      is_real_rival(rival, index, text, threshold)
+        and rival.reading.qualifies(rival.start, rival.end, threshold)
+        and shares_a_token(mention, span_of(rival))
+        and is_contender(span_of(rival), index, text, threshold)
+    })
+    and every span: Span {
+      if is_contender(span, index, text, threshold) and shares_a_token(mention, span) {
+        has_entries_of(mention, span, index, text, threshold)
+      }
+    }
+}
+
 // `spans` are the contenders that overlap the mention. An entry that several of them have gets the
 // one that starts first, and of those the one that ends first.
 fn rivals_of(
@@ -59,22 +107,106 @@ fn rivals_of(
   passage: Passage,
   threshold: Threshold,
 ) -> List<Rival> {
+  spec text = passage.text
+
+  proved require passage.is_read_by(index) and matches.are_in_order(text)
+  proved require windows.are_real(ties, index, text, threshold) and mention.ruled_out.is_empty()
+  proved require every span in spans {
+    ties.has((span.start, span.end)) and span.score == score_of(ties, span)
+  }
+
+  claim Mention { ..mention, rivals: result }.repeats_no_rival()
+  claim every rival in result { is_drawn_from(rival, spans, index, text, threshold) }
+  claim every span in spans {
+    every found in ties[(span.start, span.end)].matches {
+      (any reading in mention.readings { is_of(reading, index, found) })
+        or any rival in result { is_of(rival.reading, index, found) }
+    }
+  }
+
   if spans.is_empty() { return [] }
 
   var ids = Set.of(mention.readings.map(reading => reading.id)), rivals = List<EntryRival>()
-  for span in spans.sorted_by(each => (each.start, each.end)) {
-    for found in one_for_each_entry(index, ties[(span.start, span.end)].matches) {
+  in_order = spans.sorted_by(span => (span.start, span.end))
+  for at, span in in_order {
+    invariant are_listed(ids, mention, rivals)
+    invariant every each in rivals { is_drawn_from(each.rival, spans, index, text, threshold) }
+    invariant every done in in_order[..at] {
+      every found in ties[(done.start, done.end)].matches { has_id_of(ids, index, found) }
+    }
+
+    spec before = ids
+    tied = ties[(span.start, span.end)].matches
+    prove every found in tied {
+      found.name < index.names.size and found.alignment.similarity > 0
+    } by {
+      found.is_sound(index, text, threshold)
+    }
+
+    best = one_for_each_entry(index, tied)
+    for next, found in best {
+      invariant are_listed(ids, mention, rivals) and every id: Text {
+        if before.has(id) { ids.has(id) }
+      }
+
+      invariant every each in rivals { is_drawn_from(each.rival, spans, index, text, threshold) }
+      invariant every done in best[..next] { has_id_of(ids, index, done) }
+
       entry = index.names[found.name].entry
       if not ids.add(index.ids[entry]) { continue }
       reading = describe(index, passage, found, threshold)
       rival = Rival { start: span.start, end: span.end, score: span.score, reading }
+      prove is_drawn_from(rival, spans, index, text, threshold)
       rivals.push(EntryRival { entry, rival })
     }
   }
 
   rivals.sort_by(each => each.entry)
-  rivals.map(each => each.rival)
+  prove are_listed(ids, mention, rivals)
+  listed = rivals.map(each => each.rival)
+  prove every each in rivals { listed.has(each.rival) }
+  prove every found: Match {
+    if has_id_of(ids, index, found) {
+      (any reading in mention.readings { is_of(reading, index, found) })
+        or any rival in listed { is_of(rival.reading, index, found) }
+    }
+  }
+
+  prove every span in spans {
+    every found in ties[(span.start, span.end)].matches { has_id_of(ids, index, found) }
+  }
+
+  listed
 }
 
 // `entry` is the position in the dictionary of the rival's entry.
 data EntryRival { entry: Size, rival: Rival }
+
+spec fn is_drawn_from(
+  rival: Rival,
+  spans: [Span],
+  index: Index,
+  text: [TextWord],
+  threshold: Threshold,
+) -> Bool {
+  spans.has(span_of(rival))
+    and is_real_rival(rival, index, text, threshold)
+    and rival.reading.qualifies(rival.start, rival.end, threshold)
+}
+
+// The ids are those of the mention's readings and the rivals, and no rival repeats one.
+spec fn are_listed(ids: Set<Text>, mention: Mention, rivals: [EntryRival]) -> Bool {
+  (every id: Text {
+    ids.has(id)
+      == ((any reading in mention.readings { reading.id == id })
+        or any each in rivals { each.rival.reading.id == id })
+  })
+    and rivals.all_distinct(each => each.rival.reading.id)
+    and every each in rivals {
+      every reading in mention.readings { reading.id != each.rival.reading.id }
+    }
+}
+
+spec fn has_id_of(ids: Set<Text>, index: Index, found: Match) -> Bool {
+  found.name < index.names.size and ids.has(index.ids[index.names[found.name].entry])
+}

@@ -2,7 +2,7 @@
 
 import ./index { Entry, Index, Options, is_distinctive }
 import ./matches { Match, TextWord }
-import ./readings { MatchedWord, Mention, Reading }
+import ./readings { MatchedWord, Mention, Reading, Rival }
 import ./scoring { Threshold }
 import ./typos
 import ./words { words_of }
@@ -99,6 +99,30 @@ pub proof fn readings_are_grounded(
   if mention.readings.first() is some(first) {
     reading_has_distinctive_word(first, mention.start, mention.end, entries, options, tokens)
   }
+}
+
+pub proof fn rival_is_grounded(
+  rival: Rival,
+  index: Index,
+  entries: [Entry],
+  options: Options,
+  tokens: [Str],
+  text: [TextWord],
+  threshold: Threshold,
+) {
+  require index.is_made_from(entries, options) and are_from(text, tokens)
+  require readings.is_real_rival(rival, index, text, threshold)
+  claim is_grounded(rival.reading, rival.start, rival.end, entries, options, tokens)
+  claim has_distinctive_word(tokens, rival.start, rival.end, entries, options)
+
+  alone = Mention {
+    start: rival.start,
+    end: rival.end,
+    score: rival.score,
+    readings: [rival.reading],
+  }
+
+  readings_are_grounded(alone, index, entries, options, tokens, text, threshold)
 }
 
 proof fn reading_has_distinctive_word(

@@ -187,3 +187,8 @@ proof fn order_is_ignored(candidates: [Span], spans: [Span]) {
   prove every other: List<Span> { is_choice(other, candidates) == is_choice(other, spans) }
   prove every other: List<Span> { is_best(other, candidates) == is_best(other, spans) }
 }
+
+pub proof fn choice_is_apart(spans: [Span], candidates: [Span]) {
+  require is_choice(spans, candidates)
+  claim are_apart(spans)
+}

@@ -1,0 +1,298 @@
+// Shows that a choice is best for the whole text just when it's best for each passage.
+
+part of passages
+
+// The tokens from `start` up to `end` have a boundary at each end, and none inside.
+spec fn is_passage(tokens: [Str], boundaries: [Int], start: Int, end: Int) -> Bool {
+  0 <= start <= end <= tokens.size <= Size.max_items()
+    and (start == 0 or boundaries.has(start))
+    and (end == tokens.size or boundaries.has(end))
+    and not any cut in boundaries { start < cut < end }
+}
+
+proof fn is_one_passage(tokens: [Str], boundaries: [Int], start: Size, end: Size) {
+  require is_passage(tokens, boundaries, start, end)
+  claim every token in start..end {
+    text_around(tokens, boundaries, token) == text_words(tokens, start, end)
+  }
+}
+
+proof fn stays_between(
+  span: Span,
+  index: Index,
+  tokens: [Str],
+  start: Size,
+  end: Size,
+  threshold: Threshold,
+) {
+  require readings.is_candidate(span, index, text_words(tokens, start, end), threshold)
+  claim start <= span.start and span.end <= end <= tokens.size
+}
+
+proof fn choice_crosses_nothing(
+  spans: [Span],
+  index: Index,
+  tokens: [Str],
+  boundaries: [Int],
+  threshold: Threshold,
+) {
+  require tokens.size <= Size.max_items(), is_choice(spans, index, tokens, boundaries, threshold)
+  claim every span in spans {
+    span.end <= tokens.size and not any cut in boundaries { span.start < cut < span.end }
+  } by {
+    start = boundary_before(boundaries, span.start)
+    stays_between(
+      span,
+      index,
+      tokens,
+      start,
+      boundary_after(boundaries, span.start, tokens.size),
+      threshold,
+    )
+  }
+}
+
+proof fn few_spans_fit(spans: [Span], size: Int) {
+  require size >= 0, overlaps.are_apart(spans), every span in spans { span.end <= size }
+  claim spans.size <= size
+  decreases spans.size
+
+  if spans.last() is some(last) { few_spans_fit(spans[..spans.size - 1], last.start) }
+}
+
+spec fn count_started(spans: [Span], token: Int) -> Int {
+  claim 0 <= result <= spans.size
+  claim if overlaps.are_apart(spans) {
+    every at in 0..spans.size { (at < result) == (spans[at].start < token) }
+  }
+
+  spans.find_where(span => span.start >= token) else spans.size
+}
+
+// The spans that start from `start` up to `end`.
+spec fn part_of(spans: [Span], start: Int, end: Int) -> [Span] {
+  from = count_started(spans, start)
+  spans[from..max(from, count_started(spans, end))]
+}
+
+// The spans, with `other` in place of that part.
+spec fn with_part(spans: [Span], start: Int, end: Int, other: [Span]) -> [Span] {
+  spans[..count_started(spans, start)] + other + spans[count_started(spans, end)..]
+}
+
+proof fn part_is_choice(
+  spans: [Span],
+  index: Index,
+  tokens: [Str],
+  boundaries: [Int],
+  start: Size,
+  end: Size,
+  threshold: Threshold,
+) {
+  spec own = part_of(spans, start, end)
+
+  require is_passage(tokens, boundaries, start, end)
+  require is_choice(spans, index, tokens, boundaries, threshold)
+
+  claim readings.is_choice(own, index, text_words(tokens, start, end), threshold)
+  claim own.size <= spans.size
+  claim every span in spans {
+    if start <= span.start < end { own.has(span) }
+  }
+
+  is_one_passage(tokens, boundaries, start, end)
+}
+
+// Any choice for a passage can take the place of that part of a choice for the whole text.
+proof fn replace_part(
+  spans: [Span],
+  other: [Span],
+  index: Index,
+  tokens: [Str],
+  boundaries: [Int],
+  start: Size,
+  end: Size,
+  threshold: Threshold,
+) {
+  spec changed = with_part(spans, start, end, other)
+
+  require is_passage(tokens, boundaries, start, end)
+  require is_choice(spans, index, tokens, boundaries, threshold)
+  require readings.is_choice(other, index, text_words(tokens, start, end), threshold)
+
+  claim is_choice(changed, index, tokens, boundaries, threshold) and changed.size <= tokens.size
+  claim overlaps.total(changed) - overlaps.total(other)
+    == overlaps.total(spans) - overlaps.total(part_of(spans, start, end))
+  claim every span in other { changed.has(span) }
+
+  is_one_passage(tokens, boundaries, start, end)
+  choice_crosses_nothing(spans, index, tokens, boundaries, threshold)
+  prove every span in other { start <= span.start and span.end <= end } by {
+    stays_between(span, index, tokens, start, end, threshold)
+  }
+
+  prove count_started(spans, start) <= count_started(spans, end)
+  prove every span in spans[..count_started(spans, start)] { span.end <= start }
+  prove overlaps.are_apart(changed)
+  few_spans_fit(changed, tokens.size)
+}
+
+proof fn best_has_best_parts(
+  spans: [Span],
+  index: Index,
+  tokens: [Str],
+  boundaries: [Int],
+  start: Size,
+  end: Size,
+  threshold: Threshold,
+) {
+  spec text = text_words(tokens, start, end)
+
+  require is_passage(tokens, boundaries, start, end)
+  require is_best_choice(spans, index, tokens, boundaries, threshold)
+
+  claim readings.is_best_choice(part_of(spans, start, end), index, text, threshold)
+
+  part_is_choice(spans, index, tokens, boundaries, start, end, threshold)
+  prove every other: List<Span> {
+    if readings.is_choice(other, index, text, threshold) {
+      overlaps.total(other) <= overlaps.total(part_of(spans, start, end))
+    }
+  } by {
+    replace_part(spans, other, index, tokens, boundaries, start, end, threshold)
+    prove overlaps.total(with_part(spans, start, end, other)) <= overlaps.total(spans)
+  }
+}
+
+// `best` shows that the other passages have best choices too.
+proof fn contenders_agree(
+  span: Span,
+  best: List<Span>,
+  index: Index,
+  tokens: [Str],
+  boundaries: [Int],
+  start: Size,
+  end: Size,
+  threshold: Threshold,
+) {
+  spec text = text_words(tokens, start, end)
+
+  require is_passage(tokens, boundaries, start, end)
+  require is_best_choice(best, index, tokens, boundaries, threshold)
+
+  claim readings.is_contender(span, index, text, threshold)
+    == (start <= span.start
+      and span.end <= end
+      and is_contender(span, index, tokens, boundaries, threshold))
+
+  prove every spans: List<Span> {
+    if is_best_choice(spans, index, tokens, boundaries, threshold)
+        and spans.has(span)
+        and start <= span.start < end {
+      readings.is_contender(span, index, text, threshold)
+    }
+  } by {
+    part_is_choice(spans, index, tokens, boundaries, start, end, threshold)
+    best_has_best_parts(spans, index, tokens, boundaries, start, end, threshold)
+  }
+
+  prove every other: List<Span> {
+    if readings.is_best_choice(other, index, text, threshold) and other.has(span) {
+      start <= span.start
+        and span.end <= end
+        and is_contender(span, index, tokens, boundaries, threshold)
+    }
+  } by {
+    stays_between(span, index, tokens, start, end, threshold)
+    part_is_choice(best, index, tokens, boundaries, start, end, threshold)
+    replace_part(best, other, index, tokens, boundaries, start, end, threshold)
+    prove overlaps.total(part_of(best, start, end)) <= overlaps.total(other)
+    prove is_best_choice(with_part(best, start, end, other), index, tokens, boundaries, threshold)
+  }
+}
+
+proof fn contender_crosses_nothing(
+  span: Span,
+  index: Index,
+  tokens: [Str],
+  boundaries: [Int],
+  threshold: Threshold,
+) {
+  require tokens.size <= Size.max_items(), is_contender(span, index, tokens, boundaries, threshold)
+  claim span.end <= tokens.size and not any cut in boundaries { span.start < cut < span.end }
+
+  prove every spans: List<Span> {
+    if is_choice(spans, index, tokens, boundaries, threshold) and spans.has(span) {
+      span.end <= tokens.size and not any cut in boundaries { span.start < cut < span.end }
+    }
+  } by {
+    choice_crosses_nothing(spans, index, tokens, boundaries, threshold)
+  }
+}
+
+// The rivals that a mention has in its passage are those that it has in the whole text.
+proof fn rivals_agree(
+  mention: Mention,
+  best: List<Span>,
+  index: Index,
+  tokens: [Str],
+  boundaries: [Int],
+  threshold: Threshold,
+) {
+  spec text = text_around(tokens, boundaries, mention.start)
+
+  require mention.start < mention.end <= tokens.size <= Size.max_items()
+  require not any cut in boundaries { mention.start < cut < mention.end }
+  require is_best_choice(best, index, tokens, boundaries, threshold)
+  require readings.has_its_rivals(mention, index, text, threshold)
+
+  claim has_every_rival(mention, index, tokens, boundaries, threshold)
+  claim has_real_rivals(mention, index, tokens, boundaries, threshold)
+
+  start = boundary_before(boundaries, mention.start)
+  end = boundary_after(boundaries, mention.start, tokens.size)
+  is_one_passage(tokens, boundaries, start, end)
+  prove every span: Span {
+    if is_contender(span, index, tokens, boundaries, threshold)
+        and readings.shares_a_token(mention, span) {
+      text_around(tokens, boundaries, span.start) == text
+        and readings.is_contender(span, index, text, threshold)
+    }
+  } by {
+    contender_crosses_nothing(span, index, tokens, boundaries, threshold)
+    contenders_agree(span, best, index, tokens, boundaries, start, end, threshold)
+  }
+
+  prove every rival in mention.rivals {
+    start <= rival.start
+      and rival.end <= end
+      and is_contender(readings.span_of(rival), index, tokens, boundaries, threshold)
+  } by {
+    contenders_agree(
+      readings.span_of(rival),
+      best,
+      index,
+      tokens,
+      boundaries,
+      start,
+      end,
+      threshold,
+    )
+  }
+}
+
+// Ruling a reading out leaves its entry on the mention.
+pub proof fn keeps_every_rival(
+  after: Mention,
+  before: Mention,
+  index: Index,
+  tokens: [Str],
+  boundaries: [Int],
+  threshold: Threshold,
+) {
+  require before.ruled_out.is_empty() and context.is_narrowed_from(after, before)
+  require has_every_rival(before, index, tokens, boundaries, threshold)
+  claim has_every_rival(after, index, tokens, boundaries, threshold)
+
+  prove every reading in before.tied() { after.tied().has(reading) }
+}

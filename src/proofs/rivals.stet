@@ -1,0 +1,96 @@
+// Shows that the best choices among each span's best matches are the best choices among them all.
+
+part of readings
+
+// The candidates are the spans that have a match, each with its best score.
+spec fn are_best_spans(
+  candidates: [Span],
+  ties: TiesBySpan,
+  index: Index,
+  text: [TextWord],
+  threshold: Threshold,
+) -> Bool {
+  (every span in candidates { is_candidate(span, index, text, threshold) }) and every span: Span {
+    if is_candidate(span, index, text, threshold) {
+      span.score <= score_of(ties, span) and candidates.has(raised(ties, span))
+    }
+  }
+}
+
+spec fn raised(ties: TiesBySpan, span: Span) -> Span {
+  ties.get((span.start, span.end)).map(tie => Span { ..span, score: tie.score }) else span
+}
+
+// Giving each span its best score adds to the total, unless they all have it already.
+proof fn raise_the_total(ties: TiesBySpan, spans: [Span]) {
+  spec better = spans.map(span => raised(ties, span))
+
+  require every span in spans { span.score <= raised(ties, span).score }
+
+  claim overlaps.total(spans) <= overlaps.total(better)
+  claim if overlaps.total(spans) == overlaps.total(better) {
+    every span in spans { span == raised(ties, span) }
+  }
+
+  decreases spans.size
+
+  if spans.size > 0 { raise_the_total(ties, spans[..spans.size - 1]) }
+}
+
+proof fn best_choices_agree(
+  spans: List<Span>,
+  candidates: [Span],
+  ties: TiesBySpan,
+  index: Index,
+  text: [TextWord],
+  threshold: Threshold,
+) {
+  require are_best_spans(candidates, ties, index, text, threshold)
+  claim overlaps.is_best(spans, candidates) == is_best_choice(spans, index, text, threshold)
+
+  prove every other: List<Span> {
+    if overlaps.is_choice(other, candidates) { is_choice(other, index, text, threshold) }
+  } by {
+    overlaps.choice_is_apart(other, candidates)
+  }
+
+  if overlaps.is_best(spans, candidates) {
+    prove every other: List<Span> {
+      if is_choice(other, index, text, threshold) { overlaps.total(other) <= overlaps.total(spans) }
+    } by {
+      raise_the_total(ties, other)
+      prove overlaps.is_choice(other.map(span => raised(ties, span)), candidates)
+    }
+  }
+
+  if is_best_choice(spans, index, text, threshold) {
+    raise_the_total(ties, spans)
+    better = spans.map(span => raised(ties, span))
+    prove overlaps.is_choice(better, candidates)
+    prove overlaps.total(better) <= overlaps.total(spans)
+    prove overlaps.is_choice(spans, candidates)
+  }
+}
+
+proof fn contenders_agree(
+  candidates: [Span],
+  ties: TiesBySpan,
+  index: Index,
+  text: [TextWord],
+  threshold: Threshold,
+) {
+  require are_best_spans(candidates, ties, index, text, threshold)
+  claim every span: Span {
+    overlaps.is_contender(span, candidates) == is_contender(span, index, text, threshold)
+  }
+
+  claim every span: Span {
+    if overlaps.is_contender(span, candidates) { candidates.has(span) }
+  }
+
+  prove every spans: List<Span> {
+    overlaps.is_best(spans, candidates) == is_best_choice(spans, index, text, threshold)
+  } by {
+    best_choices_agree(spans, candidates, ties, index, text, threshold)
+  }
+}
