@@ -184,6 +184,11 @@ pub fn Dictionary.find(
     }
   }
 
+  // Every match overlaps some mention, so no such entry is missing from the answer.
+  claim if succeeds {
+    passages.leave_no_room(result, @index, tokens, boundaries, threshold)
+  }
+
   // Each rival is a real match in a best choice, and its words are the entry's and the tokens'.
   claim if succeeds {
     every mention in result {

@@ -111,3 +111,14 @@ pub proof fn Match.is_sound(self, index: Index, text: [TextWord], threshold: Thr
   claim scoring.are_hits_for(index.names[@name].terms, pairs)
   claim @alignment.qualifies(index.names[@name].terms, pairs, threshold)
 }
+
+// A distinctive word isn't common, so it has a point left after the one that a mention gives up.
+pub proof fn Match.scores_something(self, index: Index, text: [TextWord], threshold: Threshold) {
+  require @is_in(index, text, threshold)
+  claim @alignment.score > 0
+
+  @is_sound(index, text, threshold)
+  terms = index.names[@name].terms
+  prove any pair in @alignment.pairs { not terms[pair.term].is_common }
+  prove scoring.points_of(terms, @alignment.pairs) >= 1
+}

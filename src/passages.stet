@@ -4,7 +4,7 @@ part proofs/passages
 
 import ./context
 import ./index { Index }
-import ./matches { TextWord, text_words }
+import ./matches { Match, TextWord, text_words }
 import ./overlaps { Span }
 import ./readings { Mention }
 import ./scoring { Threshold }
@@ -81,6 +81,21 @@ spec fn is_contender(
   }
 }
 
+// Any span that a name matches shares a token with one of the mentions.
+pub spec fn leave_no_room(
+  mentions: [Mention],
+  index: Index,
+  tokens: [Str],
+  boundaries: [Int],
+  threshold: Threshold,
+) -> Bool {
+  every span: Span {
+    if readings.is_candidate(span, index, text_around(tokens, boundaries, span.start), threshold) {
+      any mention in mentions { readings.shares_a_token(mention, span) }
+    }
+  }
+}
+
 // Each entry of a contender that overlaps the mention is a reading, ruled out or a rival.
 pub spec fn has_every_rival(
   mention: Mention,
@@ -154,6 +169,7 @@ pub fn best_mentions(
     }
   }
 
+  claim leave_no_room(result, index, tokens, boundaries, threshold)
   claim every mention in result {
     has_every_rival(mention, index, tokens, boundaries, threshold)
       and has_real_rivals(mention, index, tokens, boundaries, threshold)
@@ -226,6 +242,14 @@ pub fn best_mentions(
       and has_real_rivals(mention, index, tokens, boundaries, threshold)
   } by {
     rivals_agree(mention, best, index, tokens, boundaries, threshold)
+  }
+
+  prove every span: Span {
+    if readings.is_candidate(span, index, text_around(tokens, boundaries, span.start), threshold) {
+      any mention in mentions { readings.shares_a_token(mention, span) }
+    }
+  } by {
+    best_leaves_no_room(span, best, index, tokens, boundaries, threshold)
   }
 
   mentions

@@ -296,3 +296,36 @@ pub proof fn keeps_every_rival(
 
   prove every reading in before.tied() { after.tied().has(reading) }
 }
+
+// A match that overlapped no span of a best choice could be added to it, for a higher total.
+proof fn best_leaves_no_room(
+  span: Span,
+  best: [Span],
+  index: Index,
+  tokens: [Str],
+  boundaries: [Int],
+  threshold: Threshold,
+) {
+  spec text = text_around(tokens, boundaries, span.start)
+
+  require tokens.size <= Size.max_items(),
+    is_best_choice(best, index, tokens, boundaries, threshold)
+  require readings.is_candidate(span, index, text, threshold)
+
+  claim any each in best { each.start < span.end and span.start < each.end }
+
+  prove every found: Match {
+    if found.is_in(index, text, threshold) { found.alignment.score > 0 }
+  } by {
+    found.scores_something(index, text, threshold)
+  }
+
+  if every each in best { each.start >= span.end or span.start >= each.end } {
+    at = count_started(best, span.start)
+    more = best[..at] + [span] + best[at..]
+    prove is_choice(more, index, tokens, boundaries, threshold)
+    choice_crosses_nothing(more, index, tokens, boundaries, threshold)
+    few_spans_fit(more, tokens.size)
+    prove overlaps.total(more) <= overlaps.total(best)
+  }
+}
