@@ -10,11 +10,6 @@
 - **What counts as context?** Here, only an unambiguous mention of one of the tied entries itself.
   The dictionary doesn't say which entries are related, so "Illinois" doesn't settle "Springfield".
   If two of the tied entries are mentioned, both stay, however often or near each one is.
-- **What if equally good entries have different spans that overlap?** The spec wants both returned,
-  and no overlap. Here, ties are only between entries on one span, so "fuel pump gasket" gives "Fuel
-  pump", which ends first, and no sign of "Pump gasket". Context isn't asked, and the winner counts
-  as unambiguous, so it can rule out an entry elsewhere. The alternative is for a `Mention` to list
-  rivals with spans of their own, and not to count as context while it has any.
 - **Should one token hold two mentions?** Here it can't, so "Paris/London" is a tie, and a "Paris"
   elsewhere rules out London. The alternative is for spans to count words and not tokens.
 - **Which other punctuation tells names apart?** Here a leading `.` or `-` doesn't, so ".5 mm" is an
@@ -27,8 +22,12 @@
 2. No mention crosses a boundary that I marked.
 3. Every reading of a mention meets my threshold, and matches a distinctive word inside the span.
 4. No other choice of spans has a higher total score, so the index never hides a match.
-5. If entries are equally good for one span and the text doesn't separate them, I get all of them.
-6. An entry only loses such a tie to one that's the only reading of another mention.
+5. If entries are equally good and the text doesn't separate them, I get all of them. An entry that's
+   in any best choice is on every mention that its match overlaps: as a reading, as ruled out, or as
+   a rival.
+6. An entry only loses a tie to one that has a mention with no other tied entry and no rival.
+7. Every rival is a real match in a best choice, so it meets my threshold, has a distinctive word
+   and crosses no boundary.
 
 ## Other rules
 - A mention starts and ends with a matched word, and each word of a name is matched at most once.
@@ -43,7 +42,7 @@
 - A common word in the text is never taken for a misspelling. Any other word may be, even one that's
   in the dictionary.
 - Similarity is rounded down, and so is each misspelled word's percentage before that.
-- Equally good means exactly the same score. An entry never ties with itself: its most similar name
-  is reported, or the first of those.
+- Equally good means exactly the same score, or for a rival, the same total. An entry never ties with
+  itself: its most similar name for the span is reported, or the first of those.
 - Context reaches across boundaries, but not from one call to the next.
 - Boundaries may repeat, be in any order, or be at either end of the text.

@@ -5,7 +5,7 @@ import mentions { Dictionary, Entry, Mention, Options, Reading }
 
 const sample = "Replaced the fuel pump gaskit and the belt tensioner, timing. Brake pads are thin. "
   + "Customer wants the pump checked again. Stainless clamp is loose. "
-  + "Ordered front ceramic brake pads."
+  + "Ordered front ceramic brake pads. Lost the oil filter wrench."
 
 fn catalog() -> List<Entry> {
   [
@@ -17,6 +17,8 @@ fn catalog() -> List<Entry> {
     Entry { id: "BP-401", name: "Front ceramic brake pads", aliases: ["brake pads"] },
     Entry { id: "BP-402", name: "Rear ceramic brake pads", aliases: ["brake pads"] },
     Entry { id: "HC-550", name: "Stainless hose clamp" },
+    Entry { id: "OF-600", name: "Oil filter" },
+    Entry { id: "FW-710", name: "Filter wrench" },
   ]
 }
 
@@ -38,6 +40,10 @@ fn print_mention(tokens: [Str], mention: Mention) {
   }
 
   for reading in mention.ruled_out { Console.print("  not {reading.id}, going by the context") }
+  for rival in mention.rivals {
+    words = tokens[rival.start..rival.end].join(" ")
+    Console.print("  or \"{words}\" is {describe(rival.reading)}")
+  }
 }
 
 fn annotate(note: Str) {

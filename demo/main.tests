@@ -18,5 +18,8 @@ test "the sample note has a mention of each kind" {
     `  is HC-550 Stainless hose clamp, 66%, "hose" is missing`,
     "front ceramic brake pads.",
     "  is BP-401 Front ceramic brake pads, 100%",
+    "oil filter",
+    "  is OF-600 Oil filter, 100%",
+    `  or "filter wrench." is FW-710 Filter wrench, 100%`,
   ]
 }
