@@ -325,3 +325,15 @@ test "a rival's match that starts first is given, even if another ends before it
   expect letters.mark("a b c d e f", threshold: 100)
     == "[a = x] [b c = x, or y at 1..5] [d e f = x, or y at 1..5]"
 }
+
+test "a size that starts with a point isn't the one that's ten times as large" {
+  goods = Dictionary(entries(["five|5 mm drill bit", "half|0.5 mm drill bit", "c|Chanel No. 5"]))
+  (text, id) = each(
+    (".5 mm drill bit", "half"),
+    ("(.5 mm drill bit)", "half"),
+    ("wait...5 mm drill bit", "five"),
+    ("Chanel No.5", "c"),
+  )
+  expect goods.mark(text) == "[{text} = {id}]"
+  expect goods.find(text.words().list())[0].readings[0].similarity == 100
+}
