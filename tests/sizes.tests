@@ -1,0 +1,28 @@
+// However a size is written, in a name or in the text, it mentions the entry of that size alone.
+
+import mentions { Dictionary, Entry }
+
+// Each item has the ways to write one size, and no two items are the same size. The first has the
+// most ways.
+fn check(sizes: [List<Text>], before: Str, after: Str) {
+  for style in 0..sizes[0].size {
+    entries = sizes.map(spellings => {
+      Entry { id: spellings[0], name: "{spellings[style % spellings.size]} bolt" }
+    })
+
+    bolts = Dictionary(entries)
+    for spellings in sizes {
+      for spelling in spellings {
+        found = bolts.find("{before}{spelling}{after} bolt".words().list())
+        readings = found.flat_map(mention => mention.readings + mention.ruled_out)
+        expect readings.map(reading => (reading.id, reading.similarity)) == [(spellings[0], 100)]
+        expect found[0].rivals.is_empty()
+      }
+    }
+  }
+}
+
+test "a decimal is the same size with or without its zero" (n: u16) {
+  (before, after) = each(("", ""), ("(", ")"), ("a ", ","), ("x-", "\""), ("etc. ", "."))
+  check([["0.{n}", ".{n}"], ["{n}"], ["1.{n}"], ["0.0{n}", ".0{n}"]], before, after)
+}
