@@ -38,6 +38,8 @@
 - Composed and decomposed letters are the same, and so are the digits of every script.
 - A number keeps the `.`, `,` or `/` between its digits, and a word keeps a final `+` or `#`.
   A `++` always ends its word, so "C++11" is "C++" and "11".
+- A `.` directly before a digit is read as `0.`, unless it directly follows a letter, a digit or
+  another `.`. Whatever can be part of a word counts as a letter there, such as a vowel sign or "²".
 - Words that are run together or split apart aren't rejoined: "fuelpump" isn't "fuel pump".
 - A common word in the text is never taken for a misspelling. Any other word may be, even one that's
   in the dictionary.

@@ -8,7 +8,7 @@ import unicode
 pub fn split(text: Str) -> List<Text> {
   claim every word in result { not word.is_empty() }
 
-  chars = plain_chars(text)
+  chars = with_leading_zeros(plain_chars(text))
   var words = List<Text>(), word = ""
   for at, c in chars {
     if not word.is_empty() and chars[at - 1] == '+' and is_word_char(c) {
@@ -41,6 +41,21 @@ fn plain_chars(text: Str) -> List<Char> {
     .char_list()
     .filter(c => not unicode.is_default_ignorable(c))
     .map(c => if unicode.digit_value(c) is some(value) { Char(u8(value) + '0') } else { c })
+}
+
+// Writes ".5" as "0.5". The point in "No.5", "2.5" or "wait...5" doesn't start a number.
+fn with_leading_zeros(chars: [Char]) -> List<Char> {
+  var written = List<Char>()
+  for at, c in chars {
+    if c == '.' and chars.get(at + 1) is some(next) and next.is_digit() {
+      is_attached = at > 0 and (chars[at - 1] == '.' or is_word_char(chars[at - 1]))
+      if not is_attached { written.push('0') }
+    }
+
+    written.push(c)
+  }
+
+  written
 }
 
 fn is_word_char(c: Char) -> Bool {

@@ -66,15 +66,18 @@ test "a word keeps all of its plus signs or none, whatever follows them" {
 
 test "a point starts a number after any character that separates words, except another point" {
   expect exceptions_to(c => {
-    is_word_char(c) or plain_chars("{c}") == ['.'] or split(" {c}.5") == split(" {c}0.5")
+    last = plain_chars("{c}").last() else ' '  // A few symbols decompose, and end with a mark.
+    is_word_char(last) or last == '.' or split(" {c}.5") == split(" {c}0.5")
   }) == []
+
   expect split(each("..5", "...5", "\u{ff0e}.5", ". 5")) == ["5"]
 }
 
 test "a point after a letter or a digit gains no zero" {
   expect exceptions_to(c => {
     not unicode.is_letter(c) or split("a{c}.5") == split("a{c}") + ["5"]
-  }) == []
+  }) == ["02bb", "02bc"]  // These two are read as apostrophes everywhere.
+
   expect exceptions_to(c => split("{c}.5") == ["{unicode.digit_value(c) else return true}.5"]) == []
   expect split("नं.5") == ["नं", "5"]  // This letter ends with a combining mark.
 }
