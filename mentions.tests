@@ -337,3 +337,16 @@ test "a size that starts with a point isn't the one that's ten times as large" {
   expect goods.mark(text) == "[{text} = {id}]"
   expect goods.find(text.words().list())[0].readings[0].similarity == 100
 }
+
+test "a fraction isn't dropped, or read as one of its numbers" {
+  sockets = Dictionary(entries([
+    "half|1/2 inch socket",
+    "one|1 inch socket",
+    "two|2 inch socket",
+    "more|1 1/2 inch socket",
+  ]))
+  (size, id) = each(("1 ½", "more"), ("1½", "more"), ("½", "half"), ("1\u{2044}2", "half"))
+  text = "{size} inch socket"
+  expect sockets.mark(text) == "[{text} = {id}]"
+  expect sockets.find(text.words().list())[0].readings[0].similarity == 100
+}
