@@ -85,3 +85,57 @@ test "a point after a letter or a digit gains no zero" {
 test "a point starts a number before a digit of any script" {
   expect exceptions_to(c => split(".{c}") == ["0.{unicode.digit_value(c) else return true}"]) == []
 }
+
+const fractions: List<(Char, Text)> = [
+  ('¼', "1/4"),
+  ('½', "1/2"),
+  ('¾', "3/4"),
+  ('⅐', "1/7"),
+  ('⅑', "1/9"),
+  ('⅒', "1/10"),
+  ('⅓', "1/3"),
+  ('⅔', "2/3"),
+  ('⅕', "1/5"),
+  ('⅖', "2/5"),
+  ('⅗', "3/5"),
+  ('⅘', "4/5"),
+  ('⅙', "1/6"),
+  ('⅚', "5/6"),
+  ('⅛', "1/8"),
+  ('⅜', "3/8"),
+  ('⅝', "5/8"),
+  ('⅞', "7/8"),
+  ('⅟', "1/"),
+  ('↉', "0/3"),
+]
+
+test "a fraction reads as if it were written out, and apart from a digit before it" {
+  (sign, written) = fractions[each(0..fractions.size)]
+  after = each("", "in", "-in", ".", "6", "+")
+  for before in ["", "x", "(", "1 ", "1-", ".", "No.", "c++"] {
+    expect split("{before}{sign}{after}") == split("{before}{written}{after}")
+  }
+
+  for before in ["1", "m8", "2.5", "٣", "1\u{200b}", "¼"] {
+    expect split("{before}{sign}{after}") == split("{before} {written}{after}")
+  }
+}
+
+test "no other character is written out, apart from the fraction slash" {
+  expect exceptions_to(c => {
+    fractions.any(each => each.0 == c)
+      or plain_chars("{c}") == ['/']
+      or not split("1{c}2").any(word => word.has('/'))
+  }) == ["2044"]
+}
+
+test "a fraction slash joins digits, and nothing else" {
+  expect split("15\u{2044}16 ٣\u{2044}٤ a\u{2044}b 1\u{2044} \u{2044}2")
+    == ["15/16", "3/4", "a", "b", "1", "2"]
+}
+
+test "those are all the fractions that Unicode spells with that slash" {
+  expect exceptions_to(
+    c => unicode.nfkd("{c}").contains("\u{2044}") == fractions.any(each => each.0 == c)
+  ) == ["2044"]
+}

@@ -26,3 +26,22 @@ test "a decimal is the same size with or without its zero" (n: u16) {
   (before, after) = each(("", ""), ("(", ")"), ("a ", ","), ("x-", "\""), ("etc. ", "."))
   check([["0.{n}", ".{n}"], ["{n}"], ["1.{n}"], ["0.0{n}", ".0{n}"]], before, after)
 }
+
+test "a fraction is the same size as one character, or with either slash" (whole: u8) {
+  (before, after) = each(("", ""), ("(", ")"), ("x-", "\""))
+  (sign, top, bottom) = each(("½", 1, 2), ("¾", 3, 4), ("⅝", 5, 8), ("⅒", 1, 10))
+  (plain, slashed) = ("{top}/{bottom}", "{top}\u{2044}{bottom}")
+  n = Int(whole) + 11  // This is neither of the fraction's numbers.
+  check(
+    [
+      ["{n} {plain}", "{n} {slashed}", "{n} {sign}", "{n}{sign}", "{n}-{sign}"],
+      [plain, slashed, sign],
+      ["{n}{plain}"],
+      ["{n}"],
+      ["{top}"],
+      ["{bottom}"],
+    ],
+    before,
+    after,
+  )
+}
