@@ -40,6 +40,10 @@
   A `++` always ends its word, so "C++11" is "C++" and "11".
 - A `.` directly before a digit is read as `0.`, unless it directly follows a letter, a digit or
   another `.`. Whatever can be part of a word counts as a letter there, such as a vowel sign or "²".
+- A one-character fraction is read as if it were written out with `/`, after a space if it follows a
+  digit or another fraction. No space comes after it, so "½2" is "1/22". These are the ones that
+  Unicode spells with a fraction slash, from "¼" to "↉", and not those of scripts such as Malayalam.
+- A fraction slash (U+2044) between digits is `/`. Superscripts and subscripts aren't digits.
 - Words that are run together or split apart aren't rejoined: "fuelpump" isn't "fuel pump".
 - A common word in the text is never taken for a misspelling. Any other word may be, even one that's
   in the dictionary.

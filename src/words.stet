@@ -4,11 +4,13 @@
 import text_search
 import unicode
 
+const fraction_slash = '\u{2044}'
+
 // Returns the words of `text`, in lower case and without accents or punctuation.
 pub fn split(text: Str) -> List<Text> {
   claim every word in result { not word.is_empty() }
 
-  chars = with_leading_zeros(plain_chars(text))
+  chars = with_leading_zeros(with_plain_fractions(plain_chars(text)))
   var words = List<Text>(), word = ""
   for at, c in chars {
     if not word.is_empty() and chars[at - 1] == '+' and is_word_char(c) {
@@ -43,8 +45,30 @@ fn plain_chars(text: Str) -> List<Char> {
     .map(c => if unicode.digit_value(c) is some(value) { Char(u8(value) + '0') } else { c })
 }
 
+// Writes "½" as "1/2", and "1½" as "1 1/2". Either slash separates words unless it's between
+// digits.
+fn with_plain_fractions(take chars: List<Char>) -> List<Char> {
+  if not chars.any(c => is_fraction(c) or c == fraction_slash) { return chars }
+
+  var written = List<Char>()
+  for c in chars {
+    if is_fraction(c) {
+      if written.last() is some(before) and before.is_digit() { written.push(' ') }
+      written.append(unicode.nfkd("{c}").char_list())
+    } else {
+      written.push(c)
+    }
+  }
+
+  written.map(c => if c == fraction_slash { '/' } else { c })
+}
+
+fn is_fraction(c: Char) -> Bool { c is '¼'..='¾' | '⅐'..='⅟' | '↉' }
+
 // Writes ".5" as "0.5". The point in "No.5", "2.5" or "wait...5" doesn't start a number.
-fn with_leading_zeros(chars: [Char]) -> List<Char> {
+fn with_leading_zeros(take chars: List<Char>) -> List<Char> {
+  if not chars.has('.') { return chars }
+
   var written = List<Char>()
   for at, c in chars {
     if c == '.' and chars.get(at + 1) is some(next) and next.is_digit() {
