@@ -118,7 +118,7 @@ pub fn Dictionary.unfindable_names(self) -> List<UnfindableName> {
 
 // Returns the mentions that don't overlap and have the highest total score, in the order of the
 // text. A boundary of n is just before token n, and no mention crosses it. The boundaries can be in
-// any order.
+// any order. An entry that could have been chosen over a mention with no loss is one of its rivals.
 pub fn Dictionary.find(
   self,
   tokens: [Str],

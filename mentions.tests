@@ -184,6 +184,11 @@ test "words that are run together or split apart aren't rejoined" {
   expect parts.mark("fuelpump crank shaft", threshold: 1) == "fuelpump crank shaft"
 }
 
+test "a leading minus means nothing" {
+  expect Dictionary(entries(["a|5 mm shim"])).mark("-5 mm shim", threshold: 100)
+    == "[-5 mm shim = a]"
+}
+
 test "a typo's cost counts letters, and not bytes" {
   [mention] = Dictionary(entries(["m|Москва"])).find(["МАСКВА"]) else panic("one")
   expect mention.readings[0].similarity == 66
