@@ -118,7 +118,4 @@ pub proof fn Match.scores_something(self, index: Index, text: [TextWord], thresh
   claim @alignment.score > 0
 
   @is_sound(index, text, threshold)
-  terms = index.names[@name].terms
-  prove any pair in @alignment.pairs { not terms[pair.term].is_common }
-  prove scoring.points_of(terms, @alignment.pairs) >= 1
 }

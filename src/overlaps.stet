@@ -85,7 +85,6 @@ pub fn contenders(candidates: [Span]) -> List<Span> {
   can_begin[spans.size] = true
   proof finish_with([], spans, totals, spans.size)
   for at, span in reverse spans {
-    invariant can_begin.size == totals.size and can_begin[spans.size]
     invariant every count in 0..totals.size {
       if can_begin[count] { can_finish(spans, totals, count) }
     }
@@ -148,6 +147,7 @@ pub fn overlapping(chosen: [Span], others: [Span]) -> List<List<Span>> {
 fn best_totals(spans: [Span]) -> List<i128> {
   proved require is_sorted_by_end(spans)
   claim result.size == spans.size + 1 and are_best_totals(spans, result)
+  claim every each in result { 0 <= each <= spans.size * Int.max_value() }
 
   var totals: List<i128> = [0]
   for at, span in spans {

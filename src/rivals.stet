@@ -162,51 +162,9 @@ fn rivals_of(
   }
 
   rivals.sort_by(each => each.entry)
-  prove are_listed(ids, mention, rivals)
-  listed = rivals.map(each => each.rival)
-  prove every each in rivals { listed.has(each.rival) }
-  prove every found: Match {
-    if has_id_of(ids, index, found) {
-      (any reading in mention.readings { is_of(reading, index, found) })
-        or any rival in listed { is_of(rival.reading, index, found) }
-    }
-  }
-
-  prove every span in spans {
-    every found in ties[(span.start, span.end)].matches { has_id_of(ids, index, found) }
-  }
-
-  listed
+  proof ids_are_shown(ids, mention, rivals, index)
+  rivals.map(each => each.rival)
 }
 
 // `entry` is the position in the dictionary of the rival's entry.
 data EntryRival { entry: Size, rival: Rival }
-
-spec fn is_drawn_from(
-  rival: Rival,
-  spans: [Span],
-  index: Index,
-  text: [TextWord],
-  threshold: Threshold,
-) -> Bool {
-  spans.has(span_of(rival))
-    and is_real_rival(rival, index, text, threshold)
-    and rival.reading.qualifies(rival.start, rival.end, threshold)
-}
-
-// The ids are those of the mention's readings and the rivals, and no rival repeats one.
-spec fn are_listed(ids: Set<Text>, mention: Mention, rivals: [EntryRival]) -> Bool {
-  (every id: Text {
-    ids.has(id)
-      == ((any reading in mention.readings { reading.id == id })
-        or any each in rivals { each.rival.reading.id == id })
-  })
-    and rivals.all_distinct(each => each.rival.reading.id)
-    and every each in rivals {
-      every reading in mention.readings { reading.id != each.rival.reading.id }
-    }
-}
-
-spec fn has_id_of(ids: Set<Text>, index: Index, found: Match) -> Bool {
-  found.name < index.names.size and ids.has(index.ids[index.names[found.name].entry])
-}

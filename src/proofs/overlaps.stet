@@ -68,8 +68,6 @@ proof fn contend_in(best: [Span], span: Span, spans: [Span], totals: [i128]) {
   } by {
     no_choice_is_better(spans, totals, other, spans.size)
   }
-
-  prove is_best(best, spans)
 }
 
 // What can finish the spans up to one can finish those before it, by leaving it out or taking it.
@@ -86,20 +84,10 @@ proof fn step_back(spans: [Span], totals: [i128], at: Int) {
   }
 
   prove every rest: List<Span> {
-    if finishes(rest, spans, totals, at + 1) and totals[at + 1] == totals[at] {
-      can_finish(spans, totals, at)
-    }
-  } by {
-    finish_with(rest, spans, totals, at)
-  }
-
-  prove every rest: List<Span> {
     if finishes(rest, spans, totals, at + 1) and can_take {
       can_finish(spans, totals, before) and is_contender(span, spans)
     }
   } by {
-    join_choices([span], rest, spans)
-    finish_with([span] + rest, spans, totals, before)
     total_is_reached(spans, totals, before)
     join_choices(best_of_first(spans, totals, before), [span] + rest, spans)
     contend_in(best_of_first(spans, totals, before) + ([span] + rest), span, spans, totals)
@@ -150,7 +138,6 @@ proof fn best_is_found(
 
   if best.size > 0 {
     span = spans[count - 1]
-    prove is_followed(spans, totals, can_begin, found, count - 1)
     if best[best.size - 1] == span {
       (rest, before) = (best[..best.size - 1], ended_by(spans, span.start))
       no_choice_is_better(spans, totals, rest, before)
@@ -175,7 +162,6 @@ proof fn contenders_are_found(spans: [Span], totals: [i128], can_begin: [Bool], 
       every span in best { found.has(span) }
     }
   } by {
-    prove total(best_of_first(spans, totals, spans.size)) <= total(best)
     best_is_found(spans, totals, can_begin, found, best, spans.size)
   }
 }
@@ -183,9 +169,6 @@ proof fn contenders_are_found(spans: [Span], totals: [i128], can_begin: [Bool], 
 proof fn order_is_ignored(candidates: [Span], spans: [Span]) {
   require every span: Span { candidates.has(span) == spans.has(span) }
   claim every span: Span { is_contender(span, candidates) == is_contender(span, spans) }
-
-  prove every other: List<Span> { is_choice(other, candidates) == is_choice(other, spans) }
-  prove every other: List<Span> { is_best(other, candidates) == is_best(other, spans) }
 }
 
 pub proof fn choice_is_apart(spans: [Span], candidates: [Span]) {

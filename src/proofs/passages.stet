@@ -167,7 +167,7 @@ proof fn best_has_best_parts(
 // `best` shows that the other passages have best choices too.
 proof fn contenders_agree(
   span: Span,
-  best: List<Span>,
+  best: [Span],
   index: Index,
   tokens: [Str],
   boundaries: [Int],
@@ -178,7 +178,7 @@ proof fn contenders_agree(
   spec text = text_words(tokens, start, end)
 
   require is_passage(tokens, boundaries, start, end)
-  require is_best_choice(best, index, tokens, boundaries, threshold)
+  require best.size <= Size.max_items(), is_best_choice(best, index, tokens, boundaries, threshold)
 
   claim readings.is_contender(span, index, text, threshold)
     == (start <= span.start
@@ -233,7 +233,7 @@ proof fn contender_crosses_nothing(
 // The rivals that a mention has in its passage are those that it has in the whole text.
 proof fn rivals_agree(
   mention: Mention,
-  best: List<Span>,
+  best: [Span],
   index: Index,
   tokens: [Str],
   boundaries: [Int],
@@ -243,7 +243,7 @@ proof fn rivals_agree(
 
   require mention.start < mention.end <= tokens.size <= Size.max_items()
   require not any cut in boundaries { mention.start < cut < mention.end }
-  require is_best_choice(best, index, tokens, boundaries, threshold)
+  require best.size <= Size.max_items(), is_best_choice(best, index, tokens, boundaries, threshold)
   require readings.has_its_rivals(mention, index, text, threshold)
 
   claim has_every_rival(mention, index, tokens, boundaries, threshold)

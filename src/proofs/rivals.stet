@@ -1,4 +1,5 @@
-// Shows that the best choices among each span's best matches are the best choices among them all.
+// Shows that the best choices among each span's best matches are the best choices among them all,
+// and that no entry of theirs is left off the list of rivals.
 
 part of readings
 
@@ -38,7 +39,7 @@ proof fn raise_the_total(ties: TiesBySpan, spans: [Span]) {
 }
 
 proof fn best_choices_agree(
-  spans: List<Span>,
+  spans: [Span],
   candidates: [Span],
   ties: TiesBySpan,
   index: Index,
@@ -46,6 +47,7 @@ proof fn best_choices_agree(
   threshold: Threshold,
 ) {
   require are_best_spans(candidates, ties, index, text, threshold)
+  require spans.size <= Size.max_items()
   claim overlaps.is_best(spans, candidates) == is_best_choice(spans, index, text, threshold)
 
   prove every other: List<Span> {
@@ -93,4 +95,48 @@ proof fn contenders_agree(
   } by {
     best_choices_agree(spans, candidates, ties, index, text, threshold)
   }
+}
+
+spec fn is_drawn_from(
+  rival: Rival,
+  spans: [Span],
+  index: Index,
+  text: [TextWord],
+  threshold: Threshold,
+) -> Bool {
+  spans.has(span_of(rival))
+    and is_real_rival(rival, index, text, threshold)
+    and rival.reading.qualifies(rival.start, rival.end, threshold)
+}
+
+// The ids are those of the mention's readings and the rivals, and no rival repeats one.
+spec fn are_listed(ids: Set<Text>, mention: Mention, rivals: [EntryRival]) -> Bool {
+  (every id: Text {
+    ids.has(id)
+      == ((any reading in mention.readings { reading.id == id })
+        or any each in rivals { each.rival.reading.id == id })
+  })
+    and rivals.all_distinct(each => each.rival.reading.id)
+    and every each in rivals {
+      every reading in mention.readings { reading.id != each.rival.reading.id }
+    }
+}
+
+spec fn has_id_of(ids: Set<Text>, index: Index, found: Match) -> Bool {
+  found.name < index.names.size and ids.has(index.ids[index.names[found.name].entry])
+}
+
+proof fn ids_are_shown(ids: Set<Text>, mention: Mention, rivals: [EntryRival], index: Index) {
+  spec listed = rivals.map(each => each.rival)
+
+  require are_listed(ids, mention, rivals)
+
+  claim every found: Match {
+    if has_id_of(ids, index, found) {
+      (any reading in mention.readings { is_of(reading, index, found) })
+        or any rival in listed { is_of(rival.reading, index, found) }
+    }
+  }
+
+  prove every each in rivals { listed.has(each.rival) }
 }
