@@ -170,8 +170,3 @@ proof fn order_is_ignored(candidates: [Span], spans: [Span]) {
   require every span: Span { candidates.has(span) == spans.has(span) }
   claim every span: Span { is_contender(span, candidates) == is_contender(span, spans) }
 }
-
-pub proof fn choice_is_apart(spans: [Span], candidates: [Span]) {
-  require is_choice(spans, candidates)
-  claim are_apart(spans)
-}

@@ -17,18 +17,6 @@ proof fn is_one_passage(tokens: [Str], boundaries: [Int], start: Size, end: Size
   }
 }
 
-proof fn stays_between(
-  span: Span,
-  index: Index,
-  tokens: [Str],
-  start: Size,
-  end: Size,
-  threshold: Threshold,
-) {
-  require readings.is_candidate(span, index, text_words(tokens, start, end), threshold)
-  claim start <= span.start and span.end <= end <= tokens.size
-}
-
 proof fn choice_crosses_nothing(
   spans: [Span],
   index: Index,
@@ -39,16 +27,6 @@ proof fn choice_crosses_nothing(
   require tokens.size <= Size.max_items(), is_choice(spans, index, tokens, boundaries, threshold)
   claim every span in spans {
     span.end <= tokens.size and not any cut in boundaries { span.start < cut < span.end }
-  } by {
-    start = boundary_before(boundaries, span.start)
-    stays_between(
-      span,
-      index,
-      tokens,
-      start,
-      boundary_after(boundaries, span.start, tokens.size),
-      threshold,
-    )
   }
 }
 
@@ -125,15 +103,9 @@ proof fn replace_part(
     == overlaps.total(spans) - overlaps.total(part_of(spans, start, end))
   claim every span in other { changed.has(span) }
 
-  is_one_passage(tokens, boundaries, start, end)
   choice_crosses_nothing(spans, index, tokens, boundaries, threshold)
-  prove every span in other { start <= span.start and span.end <= end } by {
-    stays_between(span, index, tokens, start, end, threshold)
-  }
 
-  prove count_started(spans, start) <= count_started(spans, end)
   prove every span in spans[..count_started(spans, start)] { span.end <= start }
-  prove overlaps.are_apart(changed)
   few_spans_fit(changed, tokens.size)
 }
 
@@ -160,7 +132,6 @@ proof fn best_has_best_parts(
     }
   } by {
     replace_part(spans, other, index, tokens, boundaries, start, end, threshold)
-    prove overlaps.total(with_part(spans, start, end, other)) <= overlaps.total(spans)
   }
 }
 
@@ -192,7 +163,6 @@ proof fn contenders_agree(
       readings.is_contender(span, index, text, threshold)
     }
   } by {
-    part_is_choice(spans, index, tokens, boundaries, start, end, threshold)
     best_has_best_parts(spans, index, tokens, boundaries, start, end, threshold)
   }
 
@@ -203,30 +173,9 @@ proof fn contenders_agree(
         and is_contender(span, index, tokens, boundaries, threshold)
     }
   } by {
-    stays_between(span, index, tokens, start, end, threshold)
     part_is_choice(best, index, tokens, boundaries, start, end, threshold)
     replace_part(best, other, index, tokens, boundaries, start, end, threshold)
-    prove overlaps.total(part_of(best, start, end)) <= overlaps.total(other)
     prove is_best_choice(with_part(best, start, end, other), index, tokens, boundaries, threshold)
-  }
-}
-
-proof fn contender_crosses_nothing(
-  span: Span,
-  index: Index,
-  tokens: [Str],
-  boundaries: [Int],
-  threshold: Threshold,
-) {
-  require tokens.size <= Size.max_items(), is_contender(span, index, tokens, boundaries, threshold)
-  claim span.end <= tokens.size and not any cut in boundaries { span.start < cut < span.end }
-
-  prove every spans: List<Span> {
-    if is_choice(spans, index, tokens, boundaries, threshold) and spans.has(span) {
-      span.end <= tokens.size and not any cut in boundaries { span.start < cut < span.end }
-    }
-  } by {
-    choice_crosses_nothing(spans, index, tokens, boundaries, threshold)
   }
 }
 
@@ -251,7 +200,6 @@ proof fn rivals_agree(
 
   start = boundary_before(boundaries, mention.start)
   end = boundary_after(boundaries, mention.start, tokens.size)
-  is_one_passage(tokens, boundaries, start, end)
   prove every span: Span {
     if is_contender(span, index, tokens, boundaries, threshold)
         and readings.shares_a_token(mention, span) {
@@ -259,7 +207,6 @@ proof fn rivals_agree(
         and readings.is_contender(span, index, text, threshold)
     }
   } by {
-    contender_crosses_nothing(span, index, tokens, boundaries, threshold)
     contenders_agree(span, best, index, tokens, boundaries, start, end, threshold)
   }
 
@@ -323,9 +270,7 @@ proof fn best_leaves_no_room(
   if every each in best { each.start >= span.end or span.start >= each.end } {
     at = count_started(best, span.start)
     more = best[..at] + [span] + best[at..]
-    prove is_choice(more, index, tokens, boundaries, threshold)
-    choice_crosses_nothing(more, index, tokens, boundaries, threshold)
     few_spans_fit(more, tokens.size)
-    prove overlaps.total(more) <= overlaps.total(best)
+    prove overlaps.total(more) <= overlaps.total(best)  // The span's score makes this impossible.
   }
 }

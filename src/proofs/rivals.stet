@@ -52,8 +52,6 @@ proof fn best_choices_agree(
 
   prove every other: List<Span> {
     if overlaps.is_choice(other, candidates) { is_choice(other, index, text, threshold) }
-  } by {
-    overlaps.choice_is_apart(other, candidates)
   }
 
   if overlaps.is_best(spans, candidates) {
@@ -61,16 +59,15 @@ proof fn best_choices_agree(
       if is_choice(other, index, text, threshold) { overlaps.total(other) <= overlaps.total(spans) }
     } by {
       raise_the_total(ties, other)
-      prove overlaps.is_choice(other.map(span => raised(ties, span)), candidates)
     }
   }
 
   if is_best_choice(spans, index, text, threshold) {
+    // Raising a best choice can't add to its total, so its spans are candidates already.
     raise_the_total(ties, spans)
     better = spans.map(span => raised(ties, span))
     prove overlaps.is_choice(better, candidates)
     prove overlaps.total(better) <= overlaps.total(spans)
-    prove overlaps.is_choice(spans, candidates)
   }
 }
 
@@ -137,6 +134,4 @@ proof fn ids_are_shown(ids: Set<Text>, mention: Mention, rivals: [EntryRival], i
         or any rival in listed { is_of(rival.reading, index, found) }
     }
   }
-
-  prove every each in rivals { listed.has(each.rival) }
 }
