@@ -14,11 +14,17 @@ None.
 6. An entry only loses a tie to one that has a mention with no other tied entry and no rival.
 7. Every rival is a real match in a best choice, so it meets my threshold, has a distinctive word
    and crosses no boundary.
+8. Joins and splits never make one number out of two, or two out of one.
+9. Turning joins and splits on never loses a match or lowers a match's score, so the total never
+   falls. Rules 1 to 7 hold either way.
 
 ## Other rules
-- A mention starts and ends with a matched word, and each word of a name is matched at most once.
-  The pairing with the highest score is used. But if more than six of a name's words are in doubt,
-  because they repeat or are spelled alike, exact spellings are paired first, from left to right.
+- A mention starts and ends with a matched word, and no word of the name or the text is used twice.
+  Of two pairings with the same score, the more similar is used, and then one with no gap.
+- A lone letter is any word of one character that isn't a digit, in any script, so "東 京" isn't 東京.
+- A token with no word doesn't part two pieces, so "head - light" is Headlight.
+- A matched word of a join is marked distinctive only if it's distinctive itself, so the "of" in
+  "Isleof Man" isn't.
 - A span covers whole tokens. Words of its first or last token that are outside the match cost
   nothing, so "Berlin's" is an exact mention of Berlin.
 - Composed and decomposed letters are the same, and so are the digits of every script.
