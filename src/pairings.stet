@@ -1,7 +1,9 @@
-// Looks for better pairings than the first guess, where words repeat or are spelled alike.
+// Looks for better pairings than the first guess, where words repeat, are spelled alike or
+// could be joined or split.
 //
-// It reads the span a word at a time. Pairings that have used the same words of the name, and end
-// with the same one, have the same future, so only the best of them is carried on.
+// It reads the span a word at a time. Pairings that have used the same words of the name, end with
+// the same one and have the same points, have the same future, so only the best of them is carried
+// on.
 
 part of scoring
 
@@ -9,7 +11,13 @@ part of scoring
 const max_terms_in_doubt = 6
 
 // All that decides how a pairing can go on, and whether it can become a mention.
-data Progress { used: List<Bool>, last_term: Size?, is_distinctive: Bool }
+data Progress {
+  used: List<Bool>,
+  last_term: Size?,
+  is_distinctive: Bool,
+  points: Int,
+  next_position: Int,  // A split may already have the words before this.
+}
 
 // Returns the pairings that could be the span's best. There are none if no word is in doubt, or if
 // too many are.
@@ -32,10 +40,17 @@ fn other_pairings(terms: [Term], hits: [Hit]) -> List<List<Hit>> {
 
     if in_doubt.has(choices[0].term) {
       var longer = extended(pairings, choices)
-      if 0 < at < hits_by_word.size - 1 { longer.extend(pairings) }
-      pairings = best_of_each(terms, longer, in_doubt)
+      position = choices[0].position
+      if 0 < at < hits_by_word.size - 1 {
+        longer.extend(pairings)
+      } else {
+        longer.append(pairings.filter(pairs => end_of(pairs) > position))
+      }
+
+      pairings = best_of_each(terms, longer, in_doubt, position)
     } else {
-      // A pair adds more than its swap could cost, so a word with no rival is never left out.
+      // A pair adds more than its swap and gaps could cost, so a word with no rival is never left
+      // out.
       for edit pairs in pairings { pairs.push(choices[0]) }
     }
   }
@@ -43,25 +58,37 @@ fn other_pairings(terms: [Term], hits: [Hit]) -> List<List<Hit>> {
   pairings
 }
 
-// Returns the terms that two words could be, or whose word could be another term.
+fn end_of(pairs: [Hit]) -> Int { pairs.last()?.end() else 0 }
+
+// Returns the terms of each hit that shares a word of the name or the text with another. A join of
+// three may cost more than it adds, so its first term is in doubt in any case.
 fn terms_in_doubt(terms: [Term], hits: [Hit]) -> List<Size> {
   proved require are_hits_for(terms, hits)
   claim every later in 0..hits.size {
     every earlier in 0..later {
-      if hits[earlier].term == hits[later].term { result.has(hits[later].term) }
+      can_follow(hits[earlier], hits[later]) or result.has(hits[later].term)
     }
   }
 
-  var is_seen = List.filled(terms.size, false), in_doubt = Set<Size>()
-  for at, hit in hits {
-    invariant is_seen.size == terms.size and every done in hits[..at] { is_seen[done.term] }
+  var is_seen = List.filled(terms.size, false), is_shared = List.filled(terms.size, false)
+  for hit in hits {
+    for term in hit.term..hit.terms_end() {
+      is_shared[term] = is_seen[term]
+      is_seen[term] = true
+    }
+  }
 
-    if is_seen[hit.term] { in_doubt.add(hit.term) }
-    if at > 0 and hits[at - 1].position == hit.position {
-      in_doubt.extend([hits[at - 1].term, hit.term])
+  var in_doubt = Set<Size>(), reached = 0
+  for at, hit in hits {
+    overlaps =
+      hit.position < reached or (hits.get(at + 1) is some(next) and next.position < hit.end())
+    if overlaps or not is_free(hit, is_shared) {
+      for term in hit.term..hit.terms_end() { in_doubt.add(term) }
+    } else if hit.name_words == 3 {
+      in_doubt.add(hit.term)
     }
 
-    is_seen[hit.term] = true
+    reached = max(reached, hit.end())
   }
 
   in_doubt.keys()
@@ -72,7 +99,7 @@ fn extended(pairings: [List<Hit>], choices: [Hit]) -> List<List<Hit>> {
   claim every longer in result {
     any pairs in pairings {
       any hit in choices {
-        longer == pairs + [hit] and every pair in pairs { pair.term != hit.term }
+        longer == pairs + [hit] and every pair in pairs { can_follow(pair, hit) }
       }
     }
   }
@@ -80,7 +107,9 @@ fn extended(pairings: [List<Hit>], choices: [Hit]) -> List<List<Hit>> {
   var all = List<List<Hit>>()
   for pairs in pairings {
     for hit in choices {
-      if pairs.all(pair => pair.term != hit.term) { all.push(pairs + [hit]) }
+      if pairs.all(pair => pair.end() <= hit.position and not pair.shares_a_term(hit)) {
+        all.push(pairs + [hit])
+      }
     }
   }
 
@@ -88,11 +117,14 @@ fn extended(pairings: [List<Hit>], choices: [Hit]) -> List<List<Hit>> {
 }
 
 // Of the pairings that have made the same progress, keeps the one that's most similar so far.
-fn best_of_each(terms: [Term], pairings: [List<Hit>], in_doubt: [Size]) -> List<List<Hit>> {
+fn best_of_each(
+  terms: [Term],
+  pairings: [List<Hit>],
+  in_doubt: [Size],
+  position: Size,
+) -> List<List<Hit>> {
   proved require every pairs in pairings {
-    every pair in pairs {
-      pair.term < terms.size and 2 * pair.typos <= terms[pair.term].letters
-    }
+    every pair in pairs { is_hit_for(terms, pair) }
   }
 
   claim every pairs in result { pairings.has(pairs) }
@@ -102,9 +134,11 @@ fn best_of_each(terms: [Term], pairings: [List<Hit>], in_doubt: [Size]) -> List<
     invariant every _, kept in best { pairings.has(kept) }
 
     progress = Progress {
-      used: in_doubt.map(term => pairs.any(pair => pair.term == term)),
+      used: in_doubt.map(term => pairs.any(pair => pair.has_term(term))),
       last_term: pairs.last()?.term,
       is_distinctive: pairs.any(pair => pair.is_distinctive),
+      points: count_points(terms, pairs),
+      next_position: max(end_of(pairs), position + 1),
     }
 
     if best.get(progress) is some(kept) and merit(terms, kept) >= merit(terms, pairs) { continue }
@@ -114,11 +148,13 @@ fn best_of_each(terms: [Term], pairings: [List<Hit>], in_doubt: [Size]) -> List<
   best.values()
 }
 
-// This is the similarity before it's divided and rounded, without the extra words.
+// This is the similarity before it's divided and rounded, plus the cost of the whole span's words
+// if they were all extra.
 fn merit(terms: [Term], pairs: [Hit]) -> i128 {
-  proved require every pair in pairs {
-    pair.term < terms.size and 2 * pair.typos <= terms[pair.term].letters
-  }
+  proved require every pair in pairs { is_hit_for(terms, pair) }
 
-  i128(total_share(terms, pairs)) - i128(total_weight(terms)) * swap_cost * count_swaps(pairs)
+  costs = swap_cost * count_swaps(pairs)
+    + gap_cost * count_gaps(pairs)
+    - extra_word_cost * count_text_words(pairs)
+  i128(total_share(terms, pairs)) - i128(total_weight(terms)) * costs
 }

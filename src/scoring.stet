@@ -3,11 +3,13 @@
 
 part pairings, proofs/scoring
 
+import ./gaps { WordCount }
 import ./typos { Typos, max_typos }
 
 // These are in points of similarity.
 const extra_word_cost = 10
 const swap_cost = 5
+const gap_cost = 5
 
 // The least similarity that a mention may have.
 pub type Threshold = Int where 1 <= it <= 100
@@ -19,53 +21,95 @@ pub type Weight = u8 where it >= 1
 pub data Term { word: u32, letters: Size, weight: Weight, is_common: Bool, is_distinctive: Bool }
   where letters > 0
 
-// Says that the text's word at `position` could be the name's word at index `term`. It's
-// distinctive if both of those words are.
-pub data Hit { position: Size, term: Size, typos: Typos, is_distinctive: Bool }
+// Says that the text's word at `position` could be the name's word at index `term`. A split goes on
+// for more of the text's words, and a join for more of the name's. It's distinctive if it has a
+// distinctive word on each side.
+pub data Hit {
+  position: Size,
+  term: Size,
+  typos: Typos,
+  is_distinctive: Bool,
+  text_words: WordCount = 1,
+  name_words: WordCount = 1,
+} where (text_words == 1 or name_words == 1) and (typos == 0 or text_words == name_words)
+
+Hit is Ordered
+
+// The position after its last word of the text.
+pub fn Hit.end(self) -> Int { @position + @text_words }
+
+// The index after its last word of the name.
+pub fn Hit.terms_end(self) -> Int { @term + @name_words }
+
+pub fn Hit.has_term(self, at: Int) -> Bool { @term <= at < @terms_end() }
+
+pub fn Hit.gaps(self) -> Int { @text_words + @name_words - 2 }
+
+fn Hit.shares_a_term(self, other: Hit) -> Bool {
+  @term < other.terms_end() and other.term < @terms_end()
+}
 
 // The pairs are the hits that were used, in the order of the text.
-pub data Alignment { pairs: List<Hit>, extra_words: Int, swaps: Int, similarity: Int, score: Int }
+pub data Alignment {
+  pairs: List<Hit>,
+  extra_words: Int,
+  swaps: Int,
+  gaps: Int,
+  similarity: Int,
+  score: Int,
+}
 
 pub spec fn first_of(hits: [Hit]) -> Int {
   if hits.size > 0 { hits[0].position } else { 0 }
 }
 
-pub spec fn last_of(hits: [Hit]) -> Int {
-  if hits.size > 0 { hits[hits.size - 1].position } else { -1 }
+pub spec fn last_of(pairs: [Hit]) -> Int {
+  if pairs.size > 0 { pairs[pairs.size - 1].end() - 1 } else { -1 }
 }
 
 // They're in order of position and then of term, and typos spoil no more than a whole word.
 pub spec fn are_hits_for(terms: [Term], hits: [Hit]) -> Bool {
-  (every hit in hits {
-    hit.term < terms.size
-      and 2 * hit.typos <= terms[hit.term].letters
-      and (terms[hit.term].is_distinctive or not hit.is_distinctive)
-  }) and hits.strictly_sorted(is_before)
+  (every hit in hits { is_hit_for(terms, hit) }) and hits.strictly_sorted(is_before)
 }
 
-pub spec fn is_before(a: Hit, b: Hit) -> Bool {
-  a.position < b.position or (a.position == b.position and a.term < b.term)
+pub spec fn is_hit_for(terms: [Term], hit: Hit) -> Bool {
+  hit.terms_end() <= terms.size
+    and 2 * hit.typos <= terms[hit.term].letters
+    and (not hit.is_distinctive or any at in hit.term..hit.terms_end() { terms[at].is_distinctive })
 }
+
+pub spec fn is_before(a: Hit, b: Hit) -> Bool { a < b }
 
 // The pairs are hits in the order of the text, and use no word of the text or the name twice.
 pub spec fn is_pairing(pairs: [Hit], hits: [Hit]) -> Bool {
   (every pair in pairs { hits.has(pair) }) and every later in 0..pairs.size {
-    every earlier in 0..later {
-      pairs[earlier].position < pairs[later].position and pairs[earlier].term != pairs[later].term
-    }
+    every earlier in 0..later { can_follow(pairs[earlier], pairs[later]) }
   }
+}
+
+pub spec fn can_follow(earlier: Hit, later: Hit) -> Bool {
+  earlier.end() <= later.position and not earlier.shares_a_term(later)
 }
 
 pub spec fn weight_of(terms: [Term]) -> Int { terms.sum(term => term.weight) }
 
+// The hit's words of the name.
+pub spec fn terms_of(terms: [Term], hit: Hit) -> [Term] {
+  if hit.terms_end() <= terms.size { terms[hit.term..hit.terms_end()] } else { [] }
+}
+
 // A pair's weight, times the percentage of its letters that no typo has spoiled.
 pub spec fn share_of(terms: [Term], pair: Hit) -> Int {
   term = terms.get(pair.term) else return 0
-  term.weight * (100 * (term.letters - 2 * pair.typos) / term.letters)
+  weight_of(terms_of(terms, pair)) * (100 * (term.letters - 2 * pair.typos) / term.letters)
 }
 
 pub spec fn extra_words_in(pairs: [Hit]) -> Int {
-  last_of(pairs) - first_of(pairs) + 1 - pairs.size
+  last_of(pairs) - first_of(pairs) + 1 - pairs.sum(pair => pair.text_words)
+}
+
+pub spec fn gaps_in(pairs: [Hit]) -> Int {
+  pairs.sum(pair => pair.text_words + pair.name_words - 2)
 }
 
 pub spec fn swaps_in(pairs: [Hit]) -> Int {
@@ -81,16 +125,28 @@ pub spec fn similarity_of(terms: [Term], pairs: [Hit]) -> Int {
   pairs.sum(pair => share_of(terms, pair)) / weight_of(terms)
     - 10 * extra_words_in(pairs)
     - 5 * swaps_in(pairs)
+    - 5 * gaps_in(pairs)
 }
 
 pub spec fn points_of(terms: [Term], pairs: [Hit]) -> Int {
-  pairs.sum(pair => if pair.term < terms.size and terms[pair.term].is_common { 1 } else { 2 }) - 1
+  pairs.sum(pair => points_for(terms, pair)) - 1
+}
+
+spec fn points_for(terms: [Term], pair: Hit) -> Int {
+  is_common = every term in terms_of(terms, pair) { term.is_common }
+  if is_common { pair.text_words } else { 2 * pair.text_words }
+}
+
+// No hit is outside the pairs' span.
+pub spec fn reach_both_ends(pairs: [Hit], hits: [Hit]) -> Bool {
+  every hit in hits {
+    first_of(pairs) <= hit.position and hit.end() <= last_of(pairs) + 1
+  }
 }
 
 // The pairs run from the first hit to the last, have a distinctive word, and meet the threshold.
 pub spec fn is_mention(terms: [Term], hits: [Hit], pairs: [Hit], threshold: Int) -> Bool {
-  first_of(pairs) == first_of(hits)
-    and last_of(pairs) == last_of(hits)
+  reach_both_ends(pairs, hits)
     and (any pair in pairs { pair.is_distinctive })
     and similarity_of(terms, pairs) >= threshold
 }
@@ -101,6 +157,7 @@ pub spec fn Alignment.qualifies(self, terms: [Term], hits: [Hit], threshold: Int
     and is_mention(terms, hits, @pairs, threshold)
     and @extra_words == extra_words_in(@pairs)
     and @swaps == swaps_in(@pairs)
+    and @gaps == gaps_in(@pairs)
     and @similarity == similarity_of(terms, @pairs)
     and @score == @similarity * points_of(terms, @pairs)
 }
@@ -117,20 +174,45 @@ pub fn align(terms: [Term], hits: [Hit], threshold: Threshold) -> Alignment? {
       and alignment.score >= similarity_of(terms, guess) * points_of(terms, guess)
   }
 
+  best = best_pairing(terms, hits, threshold)
+  if not has_gaps(hits) { return best }
+
+  // Joins and splits may put too many words in doubt, and that mustn't cost the span a pairing.
+  plain = best_pairing(terms, hits.filter(hit => hit.gaps() == 0), threshold) else return best
+  if not is_trimmed(plain.pairs, hits) or (best is some(other) and is_better(other, plain)) {
+    return best
+  }
+
+  plain
+}
+
+fn has_gaps(hits: [Hit]) -> Bool { hits.any(hit => hit.gaps() > 0) }
+
+fn is_better(a: Alignment, b: Alignment) -> Bool {
+  (a.score, a.similarity) > (b.score, b.similarity)
+}
+
+fn best_pairing(terms: [Term], hits: [Hit], threshold: Threshold) -> Alignment? {
+  spec guess = pair_up(terms, hits)
+
+  proved require are_hits_for(terms, hits)
+  claim if result is some(alignment) { alignment.qualifies(terms, hits, threshold) }
+  claim if is_mention(terms, hits, guess, threshold) {
+    result is some(alignment)
+      and alignment.score >= similarity_of(terms, guess) * points_of(terms, guess)
+  }
+
   pairs = pair_up(terms, hits)
   var best = score_pairs(terms, hits, pairs, threshold)
 
   // No other pairing has more pairs or fewer swaps. If this one leaves out an end of the span, a
   // shorter span has the same pairs and a higher score.
   is_flawless = hits.all(hit => hit.typos == 0) and count_swaps(pairs) == 0
-  if is_flawless or pairs.size == hits.size { return best }
+  if (is_flawless or pairs.size == hits.size) and not has_gaps(hits) { return best }
 
   for other_pairs in other_pairings(terms, hits) {
     other = score_pairs(terms, hits, other_pairs, threshold) else continue
-    if best is some(kept) and (kept.score, kept.similarity) >= (other.score, other.similarity) {
-      continue
-    }
-
+    if best is some(kept) and not is_better(other, kept) { continue }
     best = other
   }
 
@@ -149,27 +231,35 @@ fn score_pairs(
     alignment.pairs == pairs and alignment.qualifies(terms, hits, threshold)
   }
 
-  (first, last) = ((try pairs.first()).position, (try pairs.last()).position)
-  is_trimmed = first == hits[0].position and last == hits[hits.size - 1].position
-  if not is_trimmed or not pairs.any(pair => pair.is_distinctive) { return none }
+  if not pairs.any(pair => pair.is_distinctive) or not is_trimmed(pairs, hits) { return none }
 
   proof fit_their_span(pairs, hits)
-  extra_words = last - first + 1 - pairs.size
+  extra_words = pairs[pairs.size - 1].end() - pairs[0].position - count_text_words(pairs)
   swaps = count_swaps(pairs)
+  gaps = count_gaps(pairs)
   proof cover_at_most_all(terms, hits, pairs)
   coverage = total_share(terms, pairs) / total_weight(terms)
-  similarity = coverage - extra_words * extra_word_cost - swaps * swap_cost
+  similarity = coverage - extra_words * extra_word_cost - swaps * swap_cost - gaps * gap_cost
   if similarity < threshold { return none }
 
   // Each mention gives up a point, so a whole name beats its parts.
-  points = pairs.sum(pair => if terms[pair.term].is_common { 1 } else { 2 }) - 1
-  prove 0 < similarity <= 100 and 0 <= points <= 2 * pairs.size
-  Alignment { pairs, extra_words, swaps, similarity, score: similarity * points }
+  points = count_points(terms, pairs) - 1
+  prove 0 < similarity <= 100 and 0 <= points <= 6 * pairs.size
+  Alignment { pairs, extra_words, swaps, gaps, similarity, score: similarity * points }
 }
 
-// Returns the most words that a mention of this name can span.
-pub fn longest_span(terms: [Term], threshold: Threshold) -> Int {
-  terms.size + (100 - threshold) / extra_word_cost
+fn is_trimmed(pairs: [Hit], hits: [Hit]) -> Bool {
+  proved require pairs.size > 0
+  claim result == reach_both_ends(pairs, hits)
+
+  (start, end) = (pairs[0].position, pairs[pairs.size - 1].end())
+  hits.all(hit => start <= hit.position and hit.end() <= end)
+}
+
+// Returns the most words that a mention of this name can span. A word beyond the name's own is an
+// extra one, or else a piece that opens a gap.
+pub fn longest_span(terms: [Term], threshold: Threshold, may_have_gaps: Bool = false) -> Int {
+  terms.size + (100 - threshold) / if may_have_gaps { gap_cost } else { extra_word_cost }
 }
 
 // Returns the least of this name's weight that a mention can have.
@@ -183,14 +273,14 @@ pub fn total_weight(terms: [Term]) -> Int {
   terms.sum(term => Int(term.weight))
 }
 
-// Makes a first guess, which pairs each word of the span with at most one of the name's, and uses
-// none twice. Better spellings go first. Given a choice, a word takes the next term after its left
+// Makes a first guess, which uses no word of the span or the name twice. Better spellings go first,
+// and a join or a split is an exact one. Given a choice, a word takes the next term after its left
 // neighbor's.
 fn pair_up(terms: [Term], hits: [Hit]) -> List<Hit> {
   proved require are_hits_for(terms, hits)
   claim is_pairing(result, hits)
 
-  // A hit is only left out for one that's spelled at least as well, and has one of its two words.
+  // A hit is only left out for one that's spelled at least as well, and has one of its words.
   claim every hit in hits {
     any pair in result { displaces(pair, hit) }
   }
@@ -202,21 +292,21 @@ fn pair_up(terms: [Term], hits: [Hit]) -> List<Hit> {
     invariant is_taken.size == terms.size and are_slots(pairs, hits_by_word, is_taken, typos)
     invariant every choices in hits_by_word { are_settled(choices, pairs, typos - 1) }
 
-    var previous = -1
+    var previous = -1, reached = 0
     for at, choices in hits_by_word {
       invariant is_taken.size == terms.size and are_slots(pairs, hits_by_word, is_taken, typos)
       invariant every word, each in hits_by_word {
         are_settled(each, pairs, if word < at { typos } else { typos - 1 })
       }
 
-      if pairs[at] is none {
-        free = choices.filter(hit => hit.typos == typos and not is_taken[hit.term])
+      if pairs[at] is none and choices[0].position >= reached {
+        free = choices.filter(hit => hit.typos == typos and is_free(hit, is_taken))
         pairs[at] = free.first_where(hit => hit.term > previous) else free.first()
       }
 
       pair = pairs[at] else continue
-      is_taken[pair.term] = true
-      previous = pair.term
+      for term in pair.term..pair.terms_end() { is_taken[term] = true }
+      (previous, reached) = (pair.term, pair.end())
     }
   }
 
@@ -225,7 +315,38 @@ fn pair_up(terms: [Term], hits: [Hit]) -> List<Hit> {
 }
 
 spec fn displaces(pair: Hit, hit: Hit) -> Bool {
-  (pair.position == hit.position or pair.term == hit.term) and pair.typos <= hit.typos
+  (pair.position <= hit.position < pair.end() or pair.shares_a_term(hit))
+    and pair.typos <= hit.typos
+}
+
+fn is_free(hit: Hit, is_taken: [Bool]) -> Bool {
+  proved require hit.terms_end() <= is_taken.size
+  claim result == every term in hit.term..hit.terms_end() { not is_taken[term] }
+
+  not is_taken[hit.term..hit.terms_end()].has(true)
+}
+
+fn count_text_words(pairs: [Hit]) -> Int {
+  claim result == pairs.sum(pair => pair.text_words) and pairs.size <= result <= 3 * pairs.size
+
+  pairs.sum(pair => pair.text_words)
+}
+
+fn count_gaps(pairs: [Hit]) -> Int {
+  claim result == gaps_in(pairs) and 0 <= result <= 2 * pairs.size
+
+  pairs.sum(pair => pair.gaps())
+}
+
+// Points go by the text's words.
+fn count_points(terms: [Term], pairs: [Hit]) -> Int {
+  proved require every pair in pairs { is_hit_for(terms, pair) }
+  claim result == points_of(terms, pairs) + 1 and pairs.size <= result <= 6 * pairs.size
+
+  pairs.sum(pair => {
+    is_common = terms[pair.term..pair.terms_end()].all(term => term.is_common)
+    if is_common { pair.text_words } else { 2 * pair.text_words }
+  })
 }
 
 // Counts the places where the text goes back to an earlier word of the name.
@@ -245,20 +366,17 @@ fn count_swaps(pairs: [Hit]) -> Int {
 // Returns the weight that was found, in hundredths. Each typo spoils two letters' worth of its
 // word, so it matters less in a long one.
 fn total_share(terms: [Term], pairs: [Hit]) -> Int {
-  proved require every pair in pairs {
-    pair.term < terms.size and 2 * pair.typos <= terms[pair.term].letters
-  }
-
+  proved require every pair in pairs { is_hit_for(terms, pair) }
   claim result == pairs.sum(pair => share_of(terms, pair))
-  claim 0 <= result <= 25_500 * pairs.size
+  claim 0 <= result <= 76_500 * pairs.size
 
   var found = 0
   for at, pair in pairs {
-    invariant found == pairs[..at].sum(each => share_of(terms, each)) and 0 <= found <= 25_500 * at
+    invariant found == pairs[..at].sum(each => share_of(terms, each)) and 0 <= found <= 76_500 * at
 
     letters = terms[pair.term].letters
-    share = Int(terms[pair.term].weight) * (100 * (letters - 2 * pair.typos) / letters)
-    found += share
+    weight = total_weight(terms[pair.term..pair.terms_end()])
+    found += weight * (100 * (letters - 2 * pair.typos) / letters)
   }
 
   found

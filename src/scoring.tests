@@ -1,6 +1,6 @@
 // In these tests a word is one character, which stands for eight letters. An "o" is a common word,
 // and in the text a capital is its letter with one typo.
-fn aligned(name: Str, text: Str, threshold: Threshold = 1) -> Alignment? {
+fn aligned(name: Str, text: Str, threshold: Threshold = 1, with_gaps: [Hit] = []) -> Alignment? {
   terms = name.bytes.map(c => {
     Term {
       word: c,
@@ -20,7 +20,21 @@ fn aligned(name: Str, text: Str, threshold: Threshold = 1) -> Alignment? {
     }
   }
 
-  align(terms, hits, threshold)
+  align(terms, (hits + with_gaps).sorted(), threshold)
+}
+
+fn join(position: Size, term: Size, name_words: WordCount) -> Hit {
+  Hit { position, term, typos: 0, is_distinctive: true, name_words }
+}
+
+fn split(position: Size, term: Size, text_words: WordCount) -> Hit {
+  Hit { position, term, typos: 0, is_distinctive: true, text_words }
+}
+
+// Returns the similarity and the score.
+fn rated(name: Str, text: Str, with_gaps: [Hit], threshold: Threshold = 1) -> (Int, Int)? {
+  alignment = try aligned(name, text, threshold, with_gaps)
+  (alignment.similarity, alignment.score)
 }
 
 fn similarity(name: Str, text: Str) -> Int? { aligned(name, text)?.similarity }
@@ -69,4 +83,48 @@ test "a whole name scores more than its parts" {
 
 test "a common word adds half as much as another" {
   expect (score("a"), score("ao"), score("ab")) == (100, 200, 300)
+}
+
+test "each gap costs 5, and points go by the text's words" {
+  expect rated("abc", "_c", [join(0, 0, 2)]) == (95, 285)
+  expect rated("abc", "_", [join(0, 0, 3)]) == (90, 90)
+  expect rated("ab", "__b", [split(0, 0, 2)]) == (95, 475)
+  expect rated("abc", "____", [split(0, 0, 3), join(3, 1, 2)]) == (85, 595)
+}
+
+test "a join or a piece has one point only if all its words of the name are common" {
+  expect rated("aoo", "a_", [Hit { ..join(1, 1, 2), is_distinctive: false }]) == (95, 190)
+  expect rated("aob", "a_", [join(1, 1, 2)]) == (95, 285)
+  expect rated("ao", "a__", [Hit { ..split(1, 1, 2), is_distinctive: false }]) == (95, 285)
+}
+
+test "no word is in two joins or splits" {
+  expect rated("abc", "__", [join(0, 0, 2), join(1, 1, 2)]) is none
+  expect rated("ab", "___", [split(0, 0, 2), split(1, 1, 2)]) is none
+  expect rated("ab", "_b", [split(0, 0, 2)]) == (45, 135)
+}
+
+test "the pairing with the highest score is used, if it meets the threshold" {
+  expect rated("abcd", "ab__cd", [split(2, 1, 2)]) == (85, 765)
+  expect rated("abc", "aB_c", [split(1, 1, 2)]) == (95, 665)
+  expect rated("abcdefgh", "abCdefg_", [join(2, 2, 2), join(7, 6, 2)]) == (81, 1053)
+  expect rated("aboc", "aboc", [split(1, 1, 2)], threshold: 87) == (87, 609)
+  expect rated("aboc", "aboc", [split(1, 1, 2)], threshold: 88) == (100, 600)
+}
+
+test "a join of three is left out if it costs the span its threshold" {
+  (name, text) = ("abcdefghijklmnpqrsooo", "a_bcdefghijklmnpqrs")
+  light = Hit { ..join(1, 18, 3), is_distinctive: false }
+  expect rated(name, text, [light], threshold: 85) == (85, 3060)
+  expect rated(name, text, [light], threshold: 86) == (86, 3010)
+}
+
+test "with too many words in doubt, joins and splits are paired as exact spellings" {
+  expect rated("aaaaaaabc", "aaaaaaa_", [join(7, 7, 2)]) == (95, 1425)
+}
+
+test "joins and splits that put too many words in doubt cost a span nothing" {
+  plain = aligned("aabbccde", "Aabbccde")
+  expect plain?.swaps == 0
+  expect aligned("aabbccde", "Aabbccde", with_gaps: [join(6, 5, 3)]) == plain
 }
