@@ -1,7 +1,8 @@
 // Weighs the dictionary's words by how rare they are, and files each name under its rarest ones.
 
-part proofs/index
+part joins, proofs/index
 
+import ./gaps
 import ./scoring { Alignment, Hit, Term, total_weight, weight_of }
 import ./typos { Speller, Suggestion }
 import ./words { words_of }
@@ -9,7 +10,7 @@ import ./words { words_of }
 // Something that the text may mention, by its name or by any of its aliases.
 pub data Entry { id: Text, name: Text, aliases: List<Text> = [] }
 
-// Says which words are distinctive.
+// Says which words are distinctive, and whether their spacing has to match.
 pub data Options {
   // Words such as "the" and "of". They're never distinctive, weigh the least, and aren't taken for
   // misspellings of other words.
@@ -18,6 +19,9 @@ pub data Options {
   // A word that more entries than this have isn't distinctive. If it's none, the limit is 1% of the
   // entries, and at least 20.
   max_entries_per_word: Size? = none,
+
+  // Lets "sparkplug" be Spark plug, and "head light" be Headlight.
+  joins_and_splits: Bool = true,
 }
 
 // A name or an alias, as it was written. `entry` is its entry's position in the dictionary.
@@ -38,6 +42,11 @@ pub type Index {
   common_words: Set<Text>,
   widespread_words: Set<Text>,  // These are the vocabulary's words that aren't distinctive.
   entries_by_word: ProofOnly<List<Size>>,
+
+  // The runs and the words' numbers are only filled in if joins and splits are allowed.
+  pub readonly joins_and_splits: Bool,
+  runs: List<Run>,
+  numbers: Map<Text, u32>,
 }
   claim every name in @names {
     name.entry < @ids.size and every term in name.terms { is_term_in(@vocabulary, term) }
@@ -59,6 +68,7 @@ pub spec fn Index.is_made_from(self, entries: [Entry], options: Options) -> Bool
   opaque
 
   @ids == entries.map(entry => entry.id)
+    and @joins_and_splits == options.joins_and_splits
     and (every word: Text { @common_words.has(word) == options.lists(word) })
     and (every word: Text {
       @finds_distinctive(word) == is_distinctive(word, entries, options)
@@ -139,6 +149,9 @@ pub fn Index.new(entries: [Entry], options: Options) -> Index {
   Index {
     ids: entries.map(entry => entry.id),
     postings: post_names(names, entries_by_word),
+    joins_and_splits: options.joins_and_splits,
+    runs: if options.joins_and_splits { runs_of(names, vocabulary) } else { [] },
+    numbers: if options.joins_and_splits { numbers_of(vocabulary) } else { Map() },
     names,
     speller: Speller(vocabulary),
     widespread_words,

@@ -48,3 +48,39 @@ test "a common word isn't taken for a misspelling" {
   expect index_of(["Thai tea"]).look_up("that").size == 1
   expect index_of(["Thai tea"], Options { common_words: ["that"] }).look_up("that").is_empty()
 }
+
+fn Index.joins_of(self, typed: Str) -> List<Text> {
+  @joined_in(typed).map(run => run.map(word => @vocabulary[word]).join(" ")).sorted()
+}
+
+fn Index.split_of(self, text: Str) -> Text? { @vocabulary[try @split_into(words.split(text))] }
+
+test "a word joins two or three neighbors of a name, in their order" {
+  index = index_of(parts)
+  expect index.joins_of("hexbolt") == ["hex bolt"]
+  expect index.joins_of("acmeofsprings") == ["acme of springs"]
+  expect index.joins_of(each("bolthex", "acmebolt", "hexbolts", "hexnut", "hex")).is_empty()
+  expect index_of(["a b c d"]).joins_of("abcd").is_empty()
+}
+
+test "a word may be several joins, and each is listed once" {
+  index = index_of(["a bc", "ab c", "a b c", "x a bc", "x ab c"])
+  expect index.joins_of("abc") == ["a b c", "a bc", "ab c"]
+}
+
+test "pieces spell a word of any name" {
+  index = index_of(parts)
+  expect index.split_of(each("spr ings", "sp ri ngs")) == "springs"
+  expect index.split_of(each("spr ing", "ings spr", "spring s")) is none
+}
+
+test "a common word of the text is no join and no piece, and nor is any with the option off" {
+  options = each(Options { common_words: ["into", "in"] }, Options { joins_and_splits: false })
+  index = index_of(["in to", "inlet"], options)
+  expect index.joins_of("into").is_empty() and index.split_of("in let") is none
+}
+
+test "two numbers aren't joined, and one isn't split" {
+  expect index_of(["3 4", "m8 40mm", "x 1 2"]).joins_of(each("34", "m840mm", "x12")).is_empty()
+  expect index_of(["12"]).split_of("1 2") is none
+}
