@@ -60,12 +60,13 @@ test "a mention says what matched and what didn't" {
       name: "Times Square Station",
       similarity: 47,  // This is (4 * 71 + 4 * 100) / 11, less 10 and 5.
       matched_words: [
-        MatchedWord { word: "station", token: 1, typos: 1, is_distinctive: true },
-        MatchedWord { word: "square", token: 3, typos: 0, is_distinctive: true },
+        MatchedWord { word: "station", token: 1, end: 2, typos: 1, is_distinctive: true },
+        MatchedWord { word: "square", token: 3, end: 4, typos: 0, is_distinctive: true },
       ],
       missing_words: ["times"],
       extra_words: 1,
       swaps: 1,
+      gaps: 0,
     },
   ]
 }
@@ -179,8 +180,8 @@ test "a token's other words cost nothing, and two names in one token tie" {
     == "[Berlin's = b] - [Paris/London = l|p]"
 }
 
-test "words that are run together or split apart aren't rejoined" {
-  parts = Dictionary(entries(["p|fuel pump", "c|crankshaft"]))
+test "words that are run together or split apart aren't rejoined with the option off" {
+  parts = Dictionary(entries(["p|fuel pump", "c|crankshaft"]), Options { joins_and_splits: false })
   expect parts.mark("fuelpump crank shaft", threshold: 1) == "fuelpump crank shaft"
 }
 
@@ -279,12 +280,13 @@ test "a rival has its own span and score, and all that a reading tells" {
     name: "Pump gasket",
     similarity: 100,
     matched_words: [
-      MatchedWord { word: "pump", token: 1, typos: 0, is_distinctive: true },
-      MatchedWord { word: "gasket", token: 2, typos: 0, is_distinctive: true },
+      MatchedWord { word: "pump", token: 1, end: 2, typos: 0, is_distinctive: true },
+      MatchedWord { word: "gasket", token: 2, end: 3, typos: 0, is_distinctive: true },
     ],
     missing_words: [],
     extra_words: 0,
     swaps: 0,
+    gaps: 0,
   }
 
   expect mention.rivals == [Rival { start: 1, end: 3, score: 300, reading }]

@@ -39,11 +39,13 @@ pub data Reading {
   missing_words: List<Text>,
   extra_words: Int,
   swaps: Int,
+  gaps: Int,  // These are the places between words that a join closes or a split opens.
 }
 
-// A word of the name, in lower case and without accents, and the token that it was found in. It's
-// distinctive if both the name's word and the text's are.
-pub data MatchedWord { word: Text, token: Size, typos: Int, is_distinctive: Bool }
+// A word of the name, in lower case and without accents, that was found in the tokens from `token`
+// up to `end`. A join's words share a token, and a split word covers its pieces' tokens. It's
+// distinctive if the name's word is, and so is the text's, or any of its pieces.
+pub data MatchedWord { word: Text, token: Size, end: Size, typos: Int, is_distinctive: Bool }
 
 // There's a reading, and each meets the threshold and has a distinctive word inside the span.
 pub spec fn Mention.qualifies(self, threshold: Int) -> Bool {
@@ -53,8 +55,9 @@ pub spec fn Mention.qualifies(self, threshold: Int) -> Bool {
 }
 
 pub spec fn Reading.qualifies(self, start: Int, end: Int, threshold: Int) -> Bool {
-  @similarity >= threshold
-    and any word in @matched_words { word.is_distinctive and start <= word.token < end }
+  @similarity >= threshold and any word in @matched_words {
+    word.is_distinctive and start <= word.token < word.end <= end
+  }
 }
 
 pub spec fn are_apart(mentions: [Mention]) -> Bool {
@@ -75,6 +78,7 @@ pub spec fn describes(reading: Reading, index: Index, text: [TextWord], found: M
     and reading.similarity == found.alignment.similarity
     and reading.extra_words == found.alignment.extra_words
     and reading.swaps == found.alignment.swaps
+    and reading.gaps == found.alignment.gaps
     and reading.missing_words == unpaired_words(index, name.terms, pairs)
     and reading.matched_words.size == pairs.size
     and every at, pair in pairs {
@@ -91,7 +95,7 @@ pub spec fn describes(reading: Reading, index: Index, text: [TextWord], found: M
 spec fn unpaired_words(index: Index, terms: [Term], pairs: [Hit]) -> [Text] {
   last = terms.last() else return []
   rest = unpaired_words(index, terms[..terms.size - 1], pairs)
-  if any pair in pairs { pair.term == terms.size - 1 } { return rest }
+  if any pair in pairs { pair.has_term(terms.size - 1) } { return rest }
   if last.word < index.vocabulary.size { rest + [index.vocabulary[last.word]] } else { rest }
 }
 
@@ -326,18 +330,19 @@ fn describe(index: Index, passage: Passage, found: Match, threshold: Threshold) 
   proof found.is_sound(index, text, threshold)
   name = index.names[found.name]
   alignment = found.alignment
-  matched_words = alignment.pairs.map(pair => MatchedWord {
-    word: index.vocabulary[name.terms[pair.term].word],
+  matched_words = word_by_word(alignment.pairs).map(((pair, at)) => MatchedWord {
+    word: index.vocabulary[name.terms[at].word],
     token: passage.words[pair.position].token,
+    end: passage.words[pair.end() - 1].token + 1,
     typos: pair.typos,
-    is_distinctive: pair.is_distinctive,
+    is_distinctive: pair.is_distinctive and name.terms[at].is_distinctive,
   })
 
   var missing_words = List<Text>()
   for at, term in name.terms {
     invariant missing_words == unpaired_words(index, name.terms[..at], alignment.pairs)
 
-    if alignment.pairs.all(pair => pair.term != at) {
+    if alignment.pairs.all(pair => not pair.has_term(at)) {
       missing_words.push(index.vocabulary[term.word])
     }
   }
@@ -350,5 +355,16 @@ fn describe(index: Index, passage: Passage, found: Match, threshold: Threshold) 
     missing_words,
     extra_words: alignment.extra_words,
     swaps: alignment.swaps,
+    gaps: alignment.gaps,
   }
+}
+
+// Lists each pair once for each of its words of the name, with that word's index.
+fn word_by_word(pairs: [Hit]) -> List<(Hit, Size)> {
+  var all = List<(Hit, Size)>()
+  for pair in pairs {
+    for at in pair.term..pair.terms_end() { all.push((pair, at)) }
+  }
+
+  all
 }

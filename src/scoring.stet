@@ -258,7 +258,7 @@ fn is_trimmed(pairs: [Hit], hits: [Hit]) -> Bool {
 
 // Returns the most words that a mention of this name can span. A word beyond the name's own is an
 // extra one, or else a piece that opens a gap.
-pub fn longest_span(terms: [Term], threshold: Threshold, may_have_gaps: Bool = false) -> Int {
+pub fn longest_span(terms: [Term], threshold: Threshold, may_have_gaps: Bool) -> Int {
   terms.size + (100 - threshold) / if may_have_gaps { gap_cost } else { extra_word_cost }
 }
 

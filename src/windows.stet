@@ -7,9 +7,11 @@
 
 part proofs/windows
 
+import ./gaps
 import ./index { Index }
 import ./matches { Match, TextWord, are_all_hits, is_hit, text_words }
-import ./scoring { Alignment, Hit, Term, Threshold, Weight, are_hits_for, first_of, last_of }
+import ./respacings { Respacing }
+import ./scoring { Alignment, Hit, Term, Threshold, are_hits_for, first_of, last_of }
 import ./typos { Suggestion, Typos }
 import ./words { words_of }
 
@@ -37,6 +39,7 @@ pub type Passage {
 
   // Says where each word of the vocabulary may be, in order of position.
   occurrences: Map<Size, List<Occurrence>>,
+  respacings: List<Respacing>,
 }
 
 // Its words and occurrences are what the index makes of its text.
@@ -85,7 +88,8 @@ pub fn Passage.new(
   claim result.text == text_words(tokens, start, end)
   claim result.is_read_by(index) and are_from(look_ups, index)
 
-  var passage = Passage { words: [], text: proof_only([]), occurrences: Map() }
+  var passage = Passage { words: [], text: proof_only([]), occurrences: Map(), respacings: [] }
+  var spellings = List<Text>()
   for token in start..end {
     invariant passage.text == text_words(tokens, start, token)
     invariant passage.is_read_by(index) and are_from(look_ups, index)
@@ -99,9 +103,11 @@ pub fn Passage.new(
       suggestions = look_ups.get_or_insert_by(typed, () => index.look_up(typed))
       passage.push(Word { token, is_distinctive: index.finds_distinctive(typed), suggestions })
       passage.text = proof_only(passage.text + [TextWord { token, typed }])
+      if index.joins_and_splits { spellings.push(typed) }
     }
   }
 
+  passage.respacings = respacings.find(index, spellings)
   passage
 }
 
@@ -131,23 +137,24 @@ pub fn Passage.best_matches(self, index: Index, threshold: Threshold) -> TiesByS
   }
 
   var search = Search {}
-  for anchor, word in @words {
+  for anchor in 0..@words.size {
     invariant every done in 0..anchor {
-      every each in @words[done].suggestions {
-        search.has_followed(index, @text, threshold, done, each.word)
+      every word in 0..index.vocabulary.size {
+        if @may_have(word, done) { search.has_followed(index, @text, threshold, done, word) }
       }
     }
 
     spec before_word = search
-    for at, suggestion in word.suggestions {
+    leads = @words_at(anchor)
+    for at, word in leads {
       invariant search.is_sound(index, @text, threshold, anchor + 1)
         and search.keeps(before_word, @text)
-      invariant every each in word.suggestions[..at] {
-        search.has_followed(index, @text, threshold, anchor, each.word)
+      invariant every each in leads[..at] {
+        search.has_followed(index, @text, threshold, anchor, each)
       }
 
       spec before_names = search
-      postings = index.names_under(suggestion.word, threshold)
+      postings = index.names_under(word, threshold)
       for next, posting in postings {
         invariant search.is_sound(index, @text, threshold, anchor + 1)
           and search.keeps(before_names, @text)
@@ -176,6 +183,16 @@ pub fn Passage.best_matches(self, index: Index, threshold: Threshold) -> TiesByS
   search.ties
 }
 
+// Returns the words of the vocabulary that may start at this position.
+fn Passage.words_at(self, position: Size) -> List<Size> {
+  var found = @words[position].suggestions.map(suggestion => suggestion.word)
+  for each in respacings.between(@respacings, position, position + 1) {
+    for word in each.words { found.push(word) }
+  }
+
+  found
+}
+
 type Search {
   ties: TiesBySpan = Map(),
 
@@ -202,8 +219,10 @@ fn Search.try_window(
   claim @has_tried(index, text, threshold, anchor, name)
 
   terms = index.names[name].terms
-  reach = scoring.longest_span(terms, threshold)
-  if not passage.has_enough_of(terms, anchor - reach + 1, anchor + reach, threshold) {
+  widest = scoring.longest_span(terms, threshold, may_have_gaps: true)
+  nearby = respacings.between(passage.respacings, anchor - widest + 1, anchor + widest)
+  reach = scoring.longest_span(terms, threshold, may_have_gaps: not nearby.is_empty())
+  if not passage.has_enough_of(terms, nearby, anchor - reach + 1, anchor + reach, threshold) {
     prove every found: Match {
       if found.is_in(index, text, threshold) and found.name == name {
         not found.first() <= anchor <= found.last()
@@ -217,7 +236,7 @@ fn Search.try_window(
 
   from = max(anchor - reach + 1, @next_start_by_name.get(name) else 0)
   hits = passage.hits(index, name, from, anchor + reach)
-  alignments = align_around(terms, hits, anchor, threshold)
+  alignments = align_around(terms, hits, anchor, reach, threshold)
   for at, alignment in alignments {
     invariant every each in alignments[..at] {
       accounts_for(@ties, text, Match { name, alignment: each })
@@ -247,7 +266,14 @@ fn Search.try_window(
 
 // Says whether the window has enough of the name's weight to meet the threshold, if it all paired
 // up perfectly.
-fn Passage.has_enough_of(self, terms: [Term], from: Int, to: Int, threshold: Threshold) -> Bool {
+fn Passage.has_enough_of(
+  self,
+  terms: [Term],
+  nearby: [Respacing],
+  from: Int,
+  to: Int,
+  threshold: Threshold,
+) -> Bool {
   proved require are_listed(@occurrences, @words)
   claim result or 100 * @weight_between(terms, from, to) < threshold * scoring.weight_of(terms)
 
@@ -256,7 +282,9 @@ fn Passage.has_enough_of(self, terms: [Term], from: Int, to: Int, threshold: Thr
   for at, term in terms {
     invariant possible == @weight_between(terms[..at], from, to) + scoring.weight_of(terms[at..])
 
-    if @occurrences_of(term, from, to).is_empty() { possible -= term.weight }
+    is_there = not @occurrences_of(term, from, to).is_empty()
+      or nearby.any(each => each.words.has(term.word))
+    if not is_there { possible -= term.weight }
     prove @weight_between(terms, from, to) <= possible by {
       prove @weight_between(terms[at + 1..], from, to) <= scoring.weight_of(terms[at + 1..])
     }
@@ -269,6 +297,22 @@ fn Passage.has_enough_of(self, terms: [Term], from: Int, to: Int, threshold: Thr
 
 // Returns the window's hits in order of position, and then of term.
 fn Passage.hits(self, index: Index, name: Size, from: Int, to: Int) -> List<Hit> {
+  proved require @is_read_by(index) and name < index.names.size
+  claim are_all_hits(index, @text, name, result, from, to)
+
+  var hits = @plain_hits(index, name, from, to)
+  nearby = respacings.between(@respacings, from, to)
+  with_gaps = respacings.hits_for(index.names[name].terms, nearby).filter(hit => hit.end() <= to)
+  if with_gaps.is_empty() { return hits }
+
+  hits.append(with_gaps)
+  hits.sort()
+  hits.dedup()
+  hits
+}
+
+// Returns those that have one word on each side.
+fn Passage.plain_hits(self, index: Index, name: Size, from: Int, to: Int) -> List<Hit> {
   proved require @is_read_by(index) and name < index.names.size
   claim are_all_hits(index, @text, name, result, from, to)
 
@@ -322,7 +366,13 @@ fn Passage.occurrences_of(self, term: Term, from: Int, to: Int) -> [Occurrence] 
 
 // Scores each way to trim the window that keeps the anchor. The best of them isn't enough, since a
 // shorter one may leave room for a neighbor.
-fn align_around(terms: [Term], hits: [Hit], anchor: Size, threshold: Threshold) -> List<Alignment> {
+fn align_around(
+  terms: [Term],
+  hits: [Hit],
+  anchor: Size,
+  reach: Int,
+  threshold: Threshold,
+) -> List<Alignment> {
   proved require are_hits_for(terms, hits)
   claim every alignment in result { is_trimming(terms, hits, alignment, threshold) }
   claim every alignment: Alignment {
@@ -332,7 +382,6 @@ fn align_around(terms: [Term], hits: [Hit], anchor: Size, threshold: Threshold) 
     }
   }
 
-  reach = scoring.longest_span(terms, threshold)
   needed = scoring.least_weight(terms, threshold)
   places = places_of(terms, hits)
   prove every alignment: Alignment {
@@ -375,18 +424,39 @@ fn align_around(terms: [Term], hits: [Hit], anchor: Size, threshold: Threshold) 
       proof trim_between(terms, hits, places, at, next, threshold)
       if last.position - first.position >= reach { break }
       weight += last.weight
-      if last.position < anchor or weight < needed { continue }
-      if scoring.align(terms, hits[first.from..last.to], threshold) is some(alignment) {
-        alignments.push(alignment)
-      }
+      if weight < needed { continue }
+
+      // A split's pieces may go on past the last place, as far as the next one.
+      furthest = last.position + gaps.max_words
+      limit = min(furthest, places.get(next + 1)?.position else furthest)
+      own = hits[first.from..last.to]
+      alignments.append(align_up_to(terms, own, max(last.position, anchor), limit, threshold))
     }
   }
 
   alignments
 }
 
-// One word of the text. It has `hits[from..to]`, and the heaviest of their terms has `weight`.
-data Place { position: Size, from: Size, to: Size, weight: Weight }
+// Scores each span whose last word ends one of the hits, and is from `from` up to `to`.
+fn align_up_to(
+  terms: [Term],
+  hits: [Hit],
+  from: Int,
+  to: Int,
+  threshold: Threshold,
+) -> List<Alignment> {
+  var alignments = List<Alignment>()
+  for last in from..to {
+    if not hits.any(hit => hit.end() == last + 1) { continue }
+    inside = hits.filter(hit => hit.end() <= last + 1)
+    if scoring.align(terms, inside, threshold) is some(alignment) { alignments.push(alignment) }
+  }
+
+  alignments
+}
+
+// One word of the text. `hits[from..to]` start there, and the heaviest of them has `weight`.
+data Place { position: Size, from: Size, to: Size, weight: Int }
 
 fn places_of(terms: [Term], hits: [Hit]) -> List<Place> {
   proved require are_hits_for(terms, hits)
@@ -397,7 +467,7 @@ fn places_of(terms: [Term], hits: [Hit]) -> List<Place> {
     // Hits are in order, so only the last place can grow.
     invariant are_places(places, terms, hits[..at])
 
-    weight = terms[hit.term].weight
+    weight = scoring.total_weight(terms[hit.term..hit.terms_end()])
     if edit places.last() is some(place) and place.position == hit.position {
       place = Place { ..place, to: at + 1, weight: max(place.weight, weight) }
     } else {
@@ -424,7 +494,7 @@ fn Passage.keep_if_best(
 
   proof found.is_sound(index, @text, threshold)
   pairs = found.alignment.pairs
-  span = (Int(@words[pairs[0].position].token), @words[pairs[pairs.size - 1].position].token + 1)
+  span = (Int(@words[pairs[0].position].token), @words[pairs[pairs.size - 1].end() - 1].token + 1)
   score = found.alignment.score
   edit tie = ties.get_or_insert(span, Tie { score, matches: [] })
   if score > tie.score { tie = Tie { score, matches: [] } }

@@ -167,7 +167,7 @@ fn read_by(
     found += weight * (100 * (word.char_count() - 2 * count) / word.char_count())
     token = words[from + i].token
     is_distinctive = name[j].is_distinctive and words[from + i].is_distinctive
-    matched_words.push(MatchedWord { word, token, typos: count, is_distinctive })
+    matched_words.push(MatchedWord { word, token, end: token + 1, typos: count, is_distinctive })
   }
 
   for j, each in name {
@@ -179,7 +179,7 @@ fn read_by(
   for k in 1..used.size { swaps += Int(used[k] < used[k - 1]) }
   extra_words = partners.size - used.size
   similarity = found / name.sum(each => each.weight) - 10 * extra_words - 5 * swaps
-  Reading { id, name: text, similarity, matched_words, missing_words, extra_words, swaps }
+  Reading { id, name: text, similarity, matched_words, missing_words, extra_words, swaps, gaps: 0 }
 }
 
 fn Problem.best_by_span(self) -> Map<(Int, Int), Best> {

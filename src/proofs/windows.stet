@@ -25,6 +25,15 @@ spec fn are_listed(occurrences: Map<Size, List<Occurrence>>, text: [Word]) -> Bo
     }
 }
 
+// The text has this word of the vocabulary at the position, or a join or a split with it starts
+// there.
+spec fn Passage.may_have(self, word: Int, position: Int) -> Bool {
+  (0 <= position < @words.size and any each in @words[position].suggestions { each.word == word })
+    or any each in @respacings {
+      each.position == position and any own in each.words { own == word }
+    }
+}
+
 spec fn is_before_by_term(a: Hit, b: Hit) -> Bool {
   a.term < b.term or (a.term == b.term and a.position < b.position)
 }
