@@ -18,6 +18,7 @@ data Problem {
   tokens: List<Phrase>,
   boundaries: List<Int>,
   threshold: Int,
+  joins_and_splits: Bool = true,
 }
 
 data TextWord { typed: Text, token: Size, is_distinctive: Bool }
@@ -54,10 +55,6 @@ fn Problem.weight(self, word: Str) -> Int {
   weight
 }
 
-fn Problem.points(self, matched: [MatchedWord]) -> Int {
-  2 * matched.size - matched.count(each => @is_common(each.word)) - 1
-}
-
 fn Problem.typos(self, typed: Str, word: Str) -> Int? {
   if typed == word { return 0 }
   if @is_common(typed) { none } else { plain_typos.typos_in(typed, word) }
@@ -74,132 +71,216 @@ fn Problem.text_words(self) -> List<TextWord> {
   words
 }
 
-// What the dictionary says of one word of a name, and its typos in each word of the text.
-data NameWord { word: Text, weight: Int, is_distinctive: Bool, typos: List<Int?> }
+// Says that the text's words from `from` up to `to` can be read as the name's from `first` up to
+// `end`.
+data Link { from: Int, to: Int, first: Int, end: Int, typos: Int = 0 }
 
-fn Problem.name_word(self, word: Str, words: [TextWord]) -> NameWord {
-  typos = words.map(each => @typos(each.typed, word))
-  NameWord { word, weight: @weight(word), is_distinctive: @is_distinctive(word), typos }
+fn Link.gaps(self) -> Int { (@to - @from - 1) + (@end - @first - 1) }
+
+fn Link.clashes_with(self, other: Link) -> Bool {
+  max(@from, other.from) < min(@to, other.to) or max(@first, other.first) < min(@end, other.end)
 }
 
-// `typos[i][j]` compares word i of the span with word j of the name. Returns the j for each i.
-fn greedy_pairing(typos: [List<Int?>]) -> List<Int?> {
-  var partners = List<Int?>.filled(typos.size, none)
-  for count in 0..=2 {
-    for i, row in typos {
-      if partners[i] is not none { continue }
-      after = (partners[..i].filter_map(j => j).last() else -1) + 1
-      order = List.filled_by(row.size, step => (after + step) % row.size)
-      partners[i] = order.first_where(j => row[j] == count and not partners.has(j))
+// Returns the characters on the two sides of each gap.
+fn sides_of_gaps(parts: [Text]) -> List<(Char, Char)> {
+  List.filled_by(parts.size - 1, i => {
+    (parts[i].char_list().reversed()[0], parts[i + 1].char_list()[0])
+  })
+}
+
+fn Problem.may_respace(self, typed: [Text], name: [Text]) -> Bool {
+  if not @joins_and_splits or typed.join("") != name.join("") { return false }
+  if typed.any(word => @is_common(word)) { return false }
+  if (sides_of_gaps(typed) + sides_of_gaps(name)).any(((a, b)) => a.is_digit() and b.is_digit()) {
+    return false
+  }
+
+  for i, (before, after) in sides_of_gaps(typed) {
+    if typed[i].char_count() == 1 and not before.is_digit() and not after.is_digit() {
+      return false
+    }
+
+    if typed[i + 1].char_count() == 1 and not after.is_digit() and not before.is_digit() {
+      return false
     }
   }
 
-  partners
+  true
 }
 
-// Counts the name's words that could go with two words of the span, or with one that could be
-// another of the name's.
-fn words_in_doubt(typos: [List<Int?>]) -> Int {
-  var count = 0
-  for j in 0..typos[0].size {
-    rows = typos.filter(row => row[j] is not none)
-    count += Int(rows.size > 1 or rows.any(row => row.count(each => each is not none) > 1))
-  }
+// What the dictionary says of one word of a name, and where the text has it, whole or split.
+data NameWord { word: Text, weight: Int, is_common: Bool, is_distinctive: Bool, links: List<Link> }
 
-  count
-}
-
-// Returns every pairing that leaves out at most `spare` of the span's words, and not the first or
-// the last.
-fn pairings(typos: [List<Int?>], spare: Int) -> List<List<Int?>> {
-  var all: List<List<Int?>> = [[]]
-  for i, row in typos {
-    var longer = List<List<Int?>>()
-    for partners in all {
-      for j, count in row {
-        if count is not none and not partners.has(j) { longer.push(partners + [some(j)]) }
-      }
-
-      if 0 < i < typos.size - 1 and partners.count(j => j is none) < spare {
-        longer.push(partners + [none])
-      }
+fn Problem.name_word(self, word: Text, typed: [Text]) -> NameWord {
+  var links = List<Link>()
+  for from, each in typed {
+    if @typos(each, word) is some(typos) {
+      links.push(Link { from, to: from + 1, first: 0, end: 1, typos })
     }
 
-    all = longer
+    for to in from + 2..=min(from + 3, typed.size) {
+      if @may_respace(typed[from..to], [word]) { links.push(Link { from, to, first: 0, end: 1 }) }
+    }
+  }
+
+  NameWord {
+    word,
+    weight: @weight(word),
+    is_common: @is_common(word),
+    is_distinctive: @is_distinctive(word),
+    links,
+  }
+}
+
+fn Problem.links(self, name: [NameWord], typed: [Text]) -> List<Link> {
+  var links = List<Link>()
+  for first, each in name {
+    links.append(each.links.map(link => Link { ..link, first, end: first + 1 }))
+    for end in first + 2..=min(first + 3, name.size) {
+      run = name[first..end].map(part => part.word)
+      whole = run.join("")
+      for from, word in typed {
+        if word == whole and @may_respace([word], run) {
+          links.push(Link { from, to: from + 1, first, end })
+        }
+      }
+    }
+  }
+
+  links.sorted_by(link => (link.from, link.first))
+}
+
+fn greedy_pairing(links: [Link], from: Int, to: Int) -> List<Link> {
+  var pairing = List<Link>()
+  for typos in 0..=2 {
+    for at in from..to {
+      after = pairing.last_where(link => link.from < at)?.first else -1
+      free = links.filter(link => {
+        link.from == at and link.typos == typos and not pairing.any(each => each.clashes_with(link))
+      })
+
+      pairing.push(free.min_by(link => (link.first <= after, link.first)) else continue)
+      pairing.sort_by(link => link.from)
+    }
+  }
+
+  pairing
+}
+
+// Counts the name's words that have a link which rules out another, or start a join of three.
+fn words_in_doubt(links: [Link]) -> Int {
+  var in_doubt = Set<Int>()
+  for link in links {
+    if link.end - link.first == 3 { in_doubt.add(link.first) }
+    if links.any(other => other != link and other.clashes_with(link)) {
+      for j in link.first..link.end { in_doubt.add(j) }
+    }
+  }
+
+  in_doubt.size
+}
+
+// Returns every pairing that starts at `from`, and skips at most `spare` of the span's words.
+fn pairings(links: [Link], from: Int, spare: Int) -> List<List<Link>> {
+  var all = List<List<Link>>()
+  for link in links {
+    for at in 0..all.size {
+      fits = not all[at].any(each => each.clashes_with(link))
+      skipped = link.from - from - all[at].sum(each => each.to - each.from)
+      if fits and skipped <= spare { all.push(all[at] + [link]) }
+    }
+
+    if link.from == from { all.push([link]) }
   }
 
   all
 }
 
-// Returns the ways to read the words from `from` up to `to` as a name that may meet the threshold.
-fn Problem.read_as(
-  self,
-  id: Str,
-  text: Str,
-  name: [NameWord],
-  words: [TextWord],
-  from: Int,
-  to: Int,
-) -> List<Reading> {
-  spare = (100 - @threshold) / 10
-  if to - from > name.size + spare { return [] }
-  typos = List.filled_by(to - from, i => name.map(each => each.typos[from + i]))
-  tried = if words_in_doubt(typos) > 6 { [greedy_pairing(typos)] } else { pairings(typos, spare) }
-  tried.filter_map(partners => read_by(partners, id, text, name, words, from))
+// Returns the pairings to try for the words from `from` up to `to`. With too many words in doubt,
+// that's a first guess, and whatever would be tried if there were no joins or splits.
+fn Problem.pairings_to_try(self, links: [Link], from: Int, to: Int) -> List<List<Link>> {
+  if words_in_doubt(links) <= 6 { return pairings(links, from, (100 - @threshold) / 10) }
+
+  plain = links.filter(link => link.gaps() == 0)
+  [greedy_pairing(links, from, to)]
+    + if plain == links { [] } else { @pairings_to_try(plain, from, to) }
 }
 
-// Reads the words that start at `from` by one pairing, whatever the similarity comes to.
+// Reads some words by one pairing, whatever the similarity comes to. Returns its score too.
 fn read_by(
-  partners: [Int?],
+  pairing: [Link],
   id: Str,
   text: Str,
   name: [NameWord],
   words: [TextWord],
-  from: Int,
-) -> Reading? {
-  if partners[0] is none or partners[partners.size - 1] is none { return none }
+) -> (Int, Reading) {
+  var found = 0, points = -1, swaps = 0, extra_words = 0, matched_words = List<MatchedWord>()
+  for k, link in pairing {
+    (own, typed) = (name[link.first..link.end], words[link.from..link.to])
+    for each in own {
+      letters = each.word.char_count()
+      found += each.weight * (100 * (letters - 2 * link.typos) / letters)
+      matched_words.push(MatchedWord {
+        word: each.word,
+        token: words[link.from].token,
+        end: words[link.to - 1].token + 1,
+        typos: link.typos,
+        is_distinctive: each.is_distinctive and typed.any(piece => piece.is_distinctive),
+      })
+    }
 
-  var found = 0, matched_words = List<MatchedWord>(), missing_words = List<Text>()
-  for i, partner in partners {
-    j = partner else continue
-    NameWord { word, weight, .. } = name[j]
-    count = try name[j].typos[from + i]
-    found += weight * (100 * (word.char_count() - 2 * count) / word.char_count())
-    token = words[from + i].token
-    is_distinctive = name[j].is_distinctive and words[from + i].is_distinctive
-    matched_words.push(MatchedWord { word, token, end: token + 1, typos: count, is_distinctive })
+    for _ in typed {
+      points += if own.all(each => each.is_common) { 1 } else { 2 }
+    }
+
+    if k > 0 {
+      swaps += Int(link.first < pairing[k - 1].first)
+      extra_words += link.from - pairing[k - 1].to
+    }
   }
 
+  var missing_words = List<Text>()
   for j, each in name {
-    if not partners.has(j) { missing_words.push(each.word) }
+    if not pairing.any(link => link.first <= j < link.end) { missing_words.push(each.word) }
   }
 
-  used = partners.filter_map(j => j)
-  var swaps = 0
-  for k in 1..used.size { swaps += Int(used[k] < used[k - 1]) }
-  extra_words = partners.size - used.size
-  similarity = found / name.sum(each => each.weight) - 10 * extra_words - 5 * swaps
-  Reading { id, name: text, similarity, matched_words, missing_words, extra_words, swaps, gaps: 0 }
+  gaps = pairing.sum(link => link.gaps())
+  similarity = found / name.sum(each => each.weight) - 10 * extra_words - 5 * swaps - 5 * gaps
+  reading = Reading {
+    id,
+    name: text,
+    similarity,
+    matched_words,
+    missing_words,
+    extra_words,
+    swaps,
+    gaps,
+  }
+
+  (similarity * points, reading)
 }
 
 fn Problem.best_by_span(self) -> Map<(Int, Int), Best> {
   words = @text_words()
+  typed = words.map(word => word.typed)
   var by_span = Map<(Int, Int), Best>(), known = Map<Text, NameWord>()
   for entry in @entries {
     for phrase in entry.names {
       name =
-        phrase.words.map(word => copy known.get_or_insert_by(word, () => @name_word(word, words)))
-      is_in_name = List.filled_by(words.size, i => name.any(each => each.typos[i] is not none))
-      for last in 0..words.size {
-        if not is_in_name[last] { continue }
-        for first in 0..=last {
-          (start, end) = (words[first].token, words[last].token + 1)
-          if not is_in_name[first] or @boundaries.any(at => start < at < end) { continue }
-          for reading in @read_as(entry.id, phrase.text, name, words, first, last + 1) {
+        phrase.words.map(word => copy known.get_or_insert_by(word, () => @name_word(word, typed)))
+      links = @links(name, typed)
+      for to in Set.of(links.map(link => link.to)) {
+        for from in Set.of(links.map(link => link.from)) {
+          if not 0 < to - from <= 3 * name.size + (100 - @threshold) / 10 { continue }
+          (start, end) = (words[from].token, words[to - 1].token + 1)
+          if @boundaries.any(at => start < at < end) { continue }
+          inside = links.filter(link => from <= link.from and link.to <= to)
+          for pairing in @pairings_to_try(inside, from, to) {
+            if pairing.first()?.from != from or pairing.last()?.to != to { continue }
+            (score, reading) = read_by(pairing, entry.id, phrase.text, name, words)
             if reading.similarity < @threshold { continue }
             if not reading.matched_words.any(each => each.is_distinctive) { continue }
 
-            score = reading.similarity * @points(reading.matched_words)
             edit best = by_span.get_or_insert((start, end), Best {})
             if score > best.score { best = Best { score } }
             if score == best.score { best.readings.push(reading) }
@@ -268,22 +349,32 @@ fn Problem.rivals(
 }
 
 // There are few words, and some are a typo or two apart, so names overlap and tie.
-const vocabulary: List<Text> = [
+const usual_words: List<Text> = [
   "of", "that", "thai", "nut", "m8", "bolt", "boat", "belt", "washer", "fastener", "fastened",
+]
+
+// Many of these spell each other, and not all of them may.
+const compound_words: List<Text> = [
+  "of", "that", "ofthat", "thatch", "ch", "head", "light", "headlight", "lights", "s", "headlights",
+  "m", "8", "m8", "88", "8m", "m88",
 ]
 
 // Writes the words with any case, accents and punctuation, none of which should matter.
 fn written(edit rng: random.Rng, words: [Text]) -> Phrase {
   separators = [" ", "-", "/", ", ", "’", " & "]
   var text = words.join(separators[rng.below(separators.size)])
-  text = text.replace("8/8", "8 / 8")  // A slash between two digits is part of a number.
+  for digit in "0123456789".chars {
+    // A slash between two digits is part of a number.
+    text = text.replace("/{digit}", " / {digit}")
+  }
+
   if rng.chance(0.2) { text = text.upper_ascii() }
   if rng.chance(0.2) { text = text.replace("e", "é") }
   if rng.chance(0.2) { text = "({text})." }
   Phrase { text, words }
 }
 
-fn random_words(edit rng: random.Rng) -> List<Text> {
+fn random_words(edit rng: random.Rng, vocabulary: [Text]) -> List<Text> {
   var words = List<Text>()
   for _ in 0..1 + rng.below(1 + rng.below(5)) { words.push(vocabulary[rng.below(vocabulary.size)]) }
 
@@ -318,16 +409,16 @@ fn random_tokens(edit rng: random.Rng, words: [Text]) -> List<Phrase> {
   tokens
 }
 
-fn random_problem(edit rng: random.Rng) -> Problem {
+fn random_problem(edit rng: random.Rng, vocabulary: [Text] = usual_words) -> Problem {
   var entries = List<ModelEntry>(), names = List<List<Text>>()
   for id in 0..1 + rng.below(8) {
-    var own: List<List<Text>> = [random_words(edit rng)]
+    var own: List<List<Text>> = [random_words(edit rng, vocabulary)]
     while own.size < 3 and rng.chance(0.5) {
       own.push(
         if rng.chance(0.7) and rng.choice(names) is some(other) {
           other
         } else {
-          random_words(edit rng)
+          random_words(edit rng, vocabulary)
         }
       )
     }
@@ -356,6 +447,40 @@ fn random_problem(edit rng: random.Rng) -> Problem {
   }
 }
 
+// Runs words together and cuts them apart anywhere, whether or not the rules allow it.
+fn respaced(edit rng: random.Rng, words: [Text]) -> List<Text> {
+  var text = ""
+  for word in words {
+    for at, c in word.char_list() {
+      if rng.chance(if at == 0 { 0.7 } else { 0.12 }) { text.add(" ") }
+      text.push_char(c)
+    }
+  }
+
+  text.words().map(word => "{word}")
+}
+
+fn respaced_problem(edit rng: random.Rng) -> Problem {
+  problem = random_problem(edit rng, if rng.chance(0.7) { compound_words } else { usual_words })
+  tokens = random_tokens(edit rng, respaced(edit rng, problem.tokens.flat_map(each => each.words)))
+  boundaries = problem.boundaries.map(_ => rng.below(tokens.size + 1))
+  Problem { ..problem, tokens, boundaries, joins_and_splits: rng.chance(0.9) }
+}
+
+// One long name has few words, so many of them are in doubt.
+fn doubtful_problem(edit rng: random.Rng) -> Problem {
+  vocabulary: List<Text> = ["tick", "tock", "ticktock", "to", "ck", "bell"]
+  name = List.filled_by(6 + rng.below(3), _ => vocabulary[rng.below(vocabulary.size)])
+  Problem {
+    entries: [ModelEntry { id: "clock", names: [written(edit rng, name)] }],
+    common: [],
+    max_entries: none,
+    tokens: random_tokens(edit rng, respaced(edit rng, name)),
+    boundaries: [],
+    threshold: 65 + rng.below(30),
+  }
+}
+
 // Grows the dictionary to `size` entries, with many of its words at the default limit or just over.
 fn crowded_problem(edit rng: random.Rng, size: Int, limit: Int) -> Problem {
   var problem = Problem { ..random_problem(edit rng), max_entries: none }
@@ -365,7 +490,7 @@ fn crowded_problem(edit rng: random.Rng, size: Int, limit: Int) -> Problem {
     words
   })
 
-  for word in vocabulary {
+  for word in usual_words {
     if rng.chance(0.3) { continue }
     first = rng.below(extra.size)
     for step in 0..limit + rng.below(2) - problem.entries_with(word) {
@@ -407,7 +532,11 @@ fn Problem.dictionary(self) -> Dictionary {
   })
 
   common_words = @common.map(phrase => phrase.text)
-  Dictionary.new_lossy(entries, Options { common_words, max_entries_per_word: @max_entries })
+  Dictionary.new_lossy(entries, Options {
+    common_words,
+    max_entries_per_word: @max_entries,
+    joins_and_splits: @joins_and_splits,
+  })
 }
 
 fn check(problem: Problem) {
@@ -468,6 +597,16 @@ test "the mentions are the ones that the plain model finds" (seed: u64) {
   for _ in 0..5 { check(random_problem(edit rng)) }
 }
 
+test "so are they when words are run together and cut apart" (seed: u64) {
+  var rng = random.new(seed)
+  for _ in 0..5 { check(respaced_problem(edit rng)) }
+}
+
+test "so are they when joins and splits put many words in doubt" (seed: u64) {
+  var rng = random.new(seed)
+  check(doubtful_problem(edit rng))
+}
+
 test "so are they when many choices are equally good" (seed: u64) {
   var rng = random.new(seed)
   for _ in 0..20 { check(contested_problem(edit rng)) }
@@ -482,4 +621,16 @@ test "so are they when words are at the default limit of 1% of the entries" {
   var rng = random.new(each(0..10))
   (size, limit) = each((2_099, 20), (2_100, 21), (3_050, 30))
   check(crowded_problem(edit rng, size, limit))
+}
+
+test "turning joins and splits on never lowers a total" (seed: u64) {
+  var rng = random.new(seed)
+  problem = if rng.chance(0.5) { respaced_problem(edit rng) } else { doubtful_problem(edit rng) }
+  on = Problem { ..problem, joins_and_splits: true }.dictionary()
+  off = Problem { ..problem, joins_and_splits: false }.dictionary()
+  for end in 1..=problem.tokens.size {
+    tokens = problem.tokens[..end].map(token => token.text)
+    expect on.find(tokens, [], problem.threshold).sum(mention => mention.score)
+      >= off.find(tokens, [], problem.threshold).sum(mention => mention.score)
+  }
 }
