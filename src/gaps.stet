@@ -4,7 +4,7 @@
 // The most words that a join or a split has on either side.
 pub const max_words = 3
 
-pub type WordCount = Int where 1 <= it <= max_words
+pub type WordCount = u8 where 1 <= it <= max_words
 
 // The two or three parts spell the whole, and no gap is between two digits.
 pub spec fn spell(parts: [Text], whole: Text) -> Bool {

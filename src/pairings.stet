@@ -10,6 +10,9 @@ part of scoring
 // The work doubles with each of a name's words that's in doubt.
 const max_terms_in_doubt = 6
 
+// Joins and splits make for longer spans, and for many more pairings of the same words.
+const max_hits_in_doubt = 36
+
 // All that decides how a pairing can go on, and whether it can become a mention.
 data Progress {
   used: List<Bool>,
@@ -19,6 +22,8 @@ data Progress {
   next_position: Int,  // A split may already have the words before this.
 }
 
+data Kept { pairs: List<Hit>, merit: i128 }
+
 // Returns the pairings that could be the span's best. There are none if no word is in doubt, or if
 // too many are.
 fn other_pairings(terms: [Term], hits: [Hit]) -> List<List<Hit>> {
@@ -27,6 +32,7 @@ fn other_pairings(terms: [Term], hits: [Hit]) -> List<List<Hit>> {
 
   in_doubt = terms_in_doubt(terms, hits)
   if not 0 < in_doubt.size <= max_terms_in_doubt { return [] }
+  if has_gaps(hits) and hits.count(hit => in_doubt.has(hit.term)) > max_hits_in_doubt { return [] }
 
   hits_by_word = hits.chunks_by(hit => hit.position)
   proof split_by_word(hits)
@@ -129,9 +135,9 @@ fn best_of_each(
 
   claim every pairs in result { pairings.has(pairs) }
 
-  var best = Map<Progress, List<Hit>>()
+  var best = Map<Progress, Kept>()
   for pairs in pairings {
-    invariant every _, kept in best { pairings.has(kept) }
+    invariant every _, kept in best { pairings.has(kept.pairs) }
 
     progress = Progress {
       used: in_doubt.map(term => pairs.any(pair => pair.has_term(term))),
@@ -141,16 +147,17 @@ fn best_of_each(
       next_position: max(end_of(pairs), position + 1),
     }
 
-    if best.get(progress) is some(kept) and merit(terms, kept) >= merit(terms, pairs) { continue }
-    best[progress] = pairs
+    merit = merit_of(terms, pairs)
+    if best.get(progress) is some(kept) and kept.merit >= merit { continue }
+    best[progress] = Kept { pairs, merit }
   }
 
-  best.values()
+  best.map((_, kept) => kept.pairs)
 }
 
 // This is the similarity before it's divided and rounded, plus the cost of the whole span's words
 // if they were all extra.
-fn merit(terms: [Term], pairs: [Hit]) -> i128 {
+fn merit_of(terms: [Term], pairs: [Hit]) -> i128 {
   proved require every pair in pairs { is_hit_for(terms, pair) }
 
   costs = swap_cost * count_swaps(pairs)

@@ -18,11 +18,11 @@ pub fn find(index: Index, typed: [Text]) -> List<Respacing> {
       found.push(Respacing { position, text_words: 1, words, is_distinctive })
     }
 
-    for text_words in 2..min(gaps.max_words, typed.size - position) + 1 {
-      pieces = typed[position..position + text_words]
+    for size in 2..min(gaps.max_words, typed.size - position) + 1 {
+      pieces = typed[position..position + size]
       whole = index.split_into(pieces) else continue
       is_distinctive = pieces.any(piece => index.finds_distinctive(piece))
-      found.push(Respacing { position, text_words, words: [whole], is_distinctive })
+      found.push(Respacing { position, text_words: u8(size), words: [whole], is_distinctive })
     }
   }
 
@@ -47,6 +47,10 @@ pub fn hits_for(terms: [Term], respacings: [Respacing]) -> List<Hit> {
   hits
 }
 
+pub fn Respacing.splits_one_of(self, terms: [Term]) -> Bool {
+  @text_words > 1 and terms.any(term => term.word == @words[0])
+}
+
 fn Respacing.hit_at(self, terms: [Term], at: Size) -> Hit? {
   if at + @words.size > terms.size { return none }
   own = terms[at..at + @words.size]
@@ -60,6 +64,6 @@ fn Respacing.hit_at(self, terms: [Term], at: Size) -> Hit? {
     typos: 0,
     is_distinctive: @is_distinctive and own.any(term => term.is_distinctive),
     text_words: @text_words,
-    name_words: @words.size,
+    name_words: u8(@words.size),
   }
 }

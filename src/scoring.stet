@@ -258,8 +258,8 @@ fn is_trimmed(pairs: [Hit], hits: [Hit]) -> Bool {
 
 // Returns the most words that a mention of this name can span. A word beyond the name's own is an
 // extra one, or else a piece that opens a gap.
-pub fn longest_span(terms: [Term], threshold: Threshold, may_have_gaps: Bool) -> Int {
-  terms.size + (100 - threshold) / if may_have_gaps { gap_cost } else { extra_word_cost }
+pub fn longest_span(terms: [Term], threshold: Threshold, has_splits: Bool) -> Int {
+  terms.size + (100 - threshold) / if has_splits { gap_cost } else { extra_word_cost }
 }
 
 // Returns the least of this name's weight that a mention can have.

@@ -219,9 +219,9 @@ fn Search.try_window(
   claim @has_tried(index, text, threshold, anchor, name)
 
   terms = index.names[name].terms
-  widest = scoring.longest_span(terms, threshold, may_have_gaps: true)
+  widest = scoring.longest_span(terms, threshold, has_splits: true)
   nearby = respacings.between(passage.respacings, anchor - widest + 1, anchor + widest)
-  reach = scoring.longest_span(terms, threshold, may_have_gaps: not nearby.is_empty())
+  reach = scoring.longest_span(terms, threshold, nearby.any(each => each.splits_one_of(terms)))
   if not passage.has_enough_of(terms, nearby, anchor - reach + 1, anchor + reach, threshold) {
     prove every found: Match {
       if found.is_in(index, text, threshold) and found.name == name {

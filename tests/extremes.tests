@@ -67,3 +67,26 @@ test "a long text with no boundaries is searched in good time when every mention
       == [("tock", max(2 * at - 1, 1))]
   }
 }
+
+test "a very long token is joined, and a very long word is split, in good time" {
+  (short, long) = ("a".repeat(100_000), "a".repeat(300_000))
+  names = ["a aa aaa", "{short} {short} {short}", "{long}1"]
+  dictionary = Dictionary(names.map(name => Entry { id: "{name.size}", name })[..])
+  found = dictionary.find([long, "x", short, "{short}{short}1", "{long}a"], threshold: 90)
+  expect found.map(mention => (mention.start, mention.end, mention.readings[0].gaps))
+    == [(0, 1, 2), (2, 4, 1)]
+}
+
+test "a long name is found with its words joined and split" {
+  words = List.filled_by(100, n => "w{n}")
+  dictionary = Dictionary([Entry { id: "long", name: words.join(" ") }])
+  text = words.join(" ").replace("w10 w11 w12", "w10w11w12").replace("w50", "w 50")
+  [mention] = dictionary.find(text.words().list()) else panic("one mention")
+  expect (mention.start, mention.end, mention.readings[0].similarity) == (0, 99, 85)
+}
+
+test "a text of one word is searched in good time when any two of them could be a split" {
+  dictionary = Dictionary([Entry { id: "laugh", name: "ha haha ha haha ha ha" }])
+  found = dictionary.find("ha ".repeat(160).words().list())
+  expect found.size == 20 and found.all(mention => mention.readings[0].gaps == 2)
+}

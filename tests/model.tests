@@ -167,8 +167,8 @@ fn greedy_pairing(links: [Link], from: Int, to: Int) -> List<Link> {
   pairing
 }
 
-// Counts the name's words that have a link which rules out another, or start a join of three.
-fn words_in_doubt(links: [Link]) -> Int {
+// A name's word is in doubt if it has a link that rules out another, or starts a join of three.
+fn is_too_doubtful(links: [Link]) -> Bool {
   var in_doubt = Set<Int>()
   for link in links {
     if link.end - link.first == 3 { in_doubt.add(link.first) }
@@ -177,7 +177,8 @@ fn words_in_doubt(links: [Link]) -> Int {
     }
   }
 
-  in_doubt.size
+  in_doubt.size > 6
+    or (links.any(link => link.gaps() > 0) and links.count(link => in_doubt.has(link.first)) > 36)
 }
 
 // Returns every pairing that starts at `from`, and skips at most `spare` of the span's words.
@@ -199,7 +200,7 @@ fn pairings(links: [Link], from: Int, spare: Int) -> List<List<Link>> {
 // Returns the pairings to try for the words from `from` up to `to`. With too many words in doubt,
 // that's a first guess, and whatever would be tried if there were no joins or splits.
 fn Problem.pairings_to_try(self, links: [Link], from: Int, to: Int) -> List<List<Link>> {
-  if words_in_doubt(links) <= 6 { return pairings(links, from, (100 - @threshold) / 10) }
+  if not is_too_doubtful(links) { return pairings(links, from, (100 - @threshold) / 10) }
 
   plain = links.filter(link => link.gaps() == 0)
   [greedy_pairing(links, from, to)]
@@ -469,8 +470,8 @@ fn respaced_problem(edit rng: random.Rng) -> Problem {
 
 // One long name has few words, so many of them are in doubt.
 fn doubtful_problem(edit rng: random.Rng) -> Problem {
-  vocabulary: List<Text> = ["tick", "tock", "ticktock", "to", "ck", "bell"]
-  name = List.filled_by(6 + rng.below(3), _ => vocabulary[rng.below(vocabulary.size)])
+  vocabulary = ["ha", "haha", "tick", "tock", "ticktock", "bell"].first_items(2 + rng.below(5))
+  name = List.filled_by(5 + rng.below(4), _ => "{vocabulary[rng.below(vocabulary.size)]}")
   Problem {
     entries: [ModelEntry { id: "clock", names: [written(edit rng, name)] }],
     common: [],
