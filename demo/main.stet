@@ -5,7 +5,7 @@ import mentions { Dictionary, Entry, Mention, Options, Reading }
 
 const sample = "Replaced the fuel pump gaskit and the belt tensioner, timing. Brake pads are thin. "
   + "Customer wants the pump checked again. Stainless clamp is loose. "
-  + "Ordered front ceramic brake pads. Lost the oil filter wrench."
+  + "Ordered front ceramic brake pads. Lost the oil filter wrench. Needs a timingbelt."
 
 fn catalog() -> List<Entry> {
   [
@@ -30,6 +30,7 @@ fn describe(reading: Reading) -> Text {
   }
 
   if reading.swaps > 0 { parts.push("out of order") }
+  if reading.gaps > 0 { parts.push("words are joined or split") }
   parts.join(", ")
 }
 

@@ -21,5 +21,7 @@ test "the sample note has a mention of each kind" {
     "oil filter",
     "  is OF-600 Oil filter, 100%",
     `  or "filter wrench." is FW-710 Filter wrench, 100%`,
+    "timingbelt.",
+    "  is TB-310 Timing belt, 95%, words are joined or split",
   ]
 }
