@@ -1,6 +1,6 @@
 // Weighs the dictionary's words by how rare they are, and files each name under its rarest ones.
 
-part joins, proofs/index
+part joins, proofs/index, proofs/joins
 
 import ./gaps
 import ./scoring { Alignment, Hit, Term, total_weight, weight_of }
@@ -55,6 +55,9 @@ pub type Index {
   claim @speller.words.size == @vocabulary.size and @postings.size == @vocabulary.size
   claim every at, word in @vocabulary { @speller.words[at] == word.chars.remaining() }
   claim are_posted(@names, @postings, @entries_by_word)
+  claim if @joins_and_splits {
+    are_runs_of(@runs, @names, @vocabulary) and are_numbers_of(@numbers, @vocabulary)
+  }
 
 pub spec fn is_term_in(vocabulary: [Text], term: Term) -> Bool {
   term.word < vocabulary.size

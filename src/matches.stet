@@ -1,7 +1,8 @@
 // Says what a match is, with no windows or postings. The claims on `find` are in these terms.
 
 import ./index { Index }
-import ./scoring { Alignment, Hit, Threshold, first_of, last_of }
+import ./respacings { Respacing }
+import ./scoring { Alignment, Hit, Term, Threshold, first_of, last_of }
 import ./words { words_of }
 
 // `name` is a position in the index's names.
@@ -28,17 +29,31 @@ pub spec fn are_in_order(text: [TextWord]) -> Bool {
   }
 }
 
+pub spec fn spellings_of(text: [TextWord]) -> [Text] { text.map(word => word.typed) }
+
 pub spec fn is_hit(index: Index, text: [TextWord], name: Size, hit: Hit) -> Bool {
   name < index.names.size
-    and hit.position < text.size
-    and hit.term < index.names[name].terms.size
-    and index.reads(text[hit.position].typed, index.names[name].terms[hit.term].word, hit.typos)
-    and hit.is_distinctive
-      == (index.names[name].terms[hit.term].is_distinctive
-        and index.finds_distinctive(text[hit.position].typed))
+    and hit.end() <= text.size
+    and hit.terms_end() <= index.names[name].terms.size
+    and if hit.gaps() == 0 {
+      index.reads(text[hit.position].typed, index.names[name].terms[hit.term].word, hit.typos)
+        and hit.is_distinctive
+          == (index.names[name].terms[hit.term].is_distinctive
+            and index.finds_distinctive(text[hit.position].typed))
+    } else {
+      is_join_or_split(index, text, index.names[name].terms, hit)
+    }
 }
 
-// These are all the ways that a word from `from` up to `to` could be a word of the name.
+pub spec fn is_join_or_split(index: Index, text: [TextWord], terms: [Term], hit: Hit) -> Bool {
+  opaque
+
+  any each: Respacing {
+    each.is_in(index, spellings_of(text)) and each.gives(terms, hit)
+  }
+}
+
+// These are all the ways that the words from `from` up to `to` could be words of the name.
 pub spec fn are_all_hits(
   index: Index,
   text: [TextWord],
@@ -50,7 +65,7 @@ pub spec fn are_all_hits(
   name < index.names.size
     and scoring.are_hits_for(index.names[name].terms, hits)
     and every hit: Hit {
-      hits.has(hit) == (from <= hit.position < to and is_hit(index, text, name, hit))
+      hits.has(hit) == (from <= hit.position and hit.end() <= to and is_hit(index, text, name, hit))
     }
 }
 
@@ -105,17 +120,17 @@ pub proof fn Match.is_sound(self, index: Index, text: [TextWord], threshold: Thr
 
   claim @name < index.names.size and 0 <= @first() <= @last() < text.size
   claim every pair in pairs {
-    is_hit(index, text, @name, pair) and @first() <= pair.position <= @last()
+    is_hit(index, text, @name, pair) and @first() <= pair.position and pair.end() <= @last() + 1
   }
 
   claim scoring.are_hits_for(index.names[@name].terms, pairs)
   claim @alignment.qualifies(index.names[@name].terms, pairs, threshold)
 }
 
-// A distinctive word isn't common, so it has a point left after the one that a mention gives up.
 pub proof fn Match.scores_something(self, index: Index, text: [TextWord], threshold: Threshold) {
   require @is_in(index, text, threshold)
   claim @alignment.score > 0
 
   @is_sound(index, text, threshold)
+  scoring.keeps_a_point(index.names[@name].terms, @alignment.pairs)
 }

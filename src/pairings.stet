@@ -76,16 +76,16 @@ fn terms_in_doubt(terms: [Term], hits: [Hit]) -> List<Size> {
     }
   }
 
-  var is_seen = List.filled(terms.size, false), is_shared = List.filled(terms.size, false)
-  for hit in hits {
-    for term in hit.term..hit.terms_end() {
-      is_shared[term] = is_seen[term]
-      is_seen[term] = true
-    }
-  }
-
+  is_shared = shared_terms(terms, hits)
   var in_doubt = Set<Size>(), reached = 0
   for at, hit in hits {
+    invariant every done in 0..at { hits[done].end() <= reached }
+    invariant every later in 0..at {
+      every earlier in 0..later {
+        can_follow(hits[earlier], hits[later]) or in_doubt.has(hits[later].term)
+      }
+    }
+
     overlaps =
       hit.position < reached or (hits.get(at + 1) is some(next) and next.position < hit.end())
     if overlaps or not is_free(hit, is_shared) {
@@ -98,6 +98,34 @@ fn terms_in_doubt(terms: [Term], hits: [Hit]) -> List<Size> {
   }
 
   in_doubt.keys()
+}
+
+// Says which terms are in more than one hit.
+fn shared_terms(terms: [Term], hits: [Hit]) -> List<Bool> {
+  proved require are_hits_for(terms, hits)
+  claim result.size == terms.size and are_marked(result, hits)
+
+  var is_seen = List.filled(terms.size, false), is_shared = List.filled(terms.size, false)
+  for at, hit in hits {
+    invariant is_seen.size == terms.size and is_shared.size == terms.size
+    invariant are_marked(is_shared, hits[..at])
+    invariant every term, seen in is_seen {
+      every done in 0..at { seen or not hits[done].has_term(term) }
+    }
+
+    spec before = is_shared
+    for term in hit.term..hit.terms_end() {
+      invariant is_shared.size == terms.size and every each, was_shared in before {
+        is_shared[each] == (was_shared or (hit.term <= each < term and is_seen[each]))
+      }
+
+      if is_seen[term] { is_shared[term] = true }
+    }
+
+    mark(edit is_seen, hit)
+  }
+
+  is_shared
 }
 
 // Returns each way to add one of the choices to one of the pairings.
@@ -129,10 +157,7 @@ fn best_of_each(
   in_doubt: [Size],
   position: Size,
 ) -> List<List<Hit>> {
-  proved require every pairs in pairings {
-    every pair in pairs { is_hit_for(terms, pair) }
-  }
-
+  proved require every pairs in pairings { is_pairing_for(terms, pairs) }
   claim every pairs in result { pairings.has(pairs) }
 
   var best = Map<Progress, Kept>()
@@ -158,7 +183,7 @@ fn best_of_each(
 // This is the similarity before it's divided and rounded, plus the cost of the whole span's words
 // if they were all extra.
 fn merit_of(terms: [Term], pairs: [Hit]) -> i128 {
-  proved require every pair in pairs { is_hit_for(terms, pair) }
+  proved require is_pairing_for(terms, pairs)
 
   costs = swap_cost * count_swaps(pairs)
     + gap_cost * count_gaps(pairs)

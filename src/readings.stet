@@ -80,16 +80,64 @@ pub spec fn describes(reading: Reading, index: Index, text: [TextWord], found: M
     and reading.swaps == found.alignment.swaps
     and reading.gaps == found.alignment.gaps
     and reading.missing_words == unpaired_words(index, name.terms, pairs)
-    and reading.matched_words.size == pairs.size
-    and every at, pair in pairs {
-      matched = reading.matched_words[at]
-      pair.term < name.terms.size
-        and pair.position < text.size
-        and matched.word == index.vocabulary[name.terms[pair.term].word]
-        and matched.is_distinctive == pair.is_distinctive
-        and matched.token == text[pair.position].token
-        and matched.typos == pair.typos
+    and reading.matched_words.size == paired_words(pairs).size
+    and every at, paired in paired_words(pairs) {
+      describes_word(reading.matched_words[at], index, text, name.terms, paired)
     }
+}
+
+// A pair, and the index of one of its words of the name.
+pub data PairedWord { pair: Hit, term: Int }
+
+pub spec fn paired_words(pairs: [Hit]) -> [PairedWord] {
+  claim every each: PairedWord {
+    result.has(each) == (pairs.has(each.pair) and each.pair.has_term(each.term))
+  }
+
+  pair = pairs.last() else return []
+  paired_words(pairs[..pairs.size - 1]) + words_in(pair)
+}
+
+pub proof fn has_a_distinctive_word(terms: [Term], pairs: [Hit]) {
+  require scoring.are_hits_for(terms, pairs) and any pair in pairs { pair.is_distinctive }
+  claim any each in paired_words(pairs) {
+    0 <= each.term < terms.size and each.pair.is_distinctive and terms[each.term].is_distinctive
+  }
+
+  prove every pair in pairs {
+    every term in pair.term..pair.terms_end() { paired_words(pairs).has(PairedWord { pair, term }) }
+  }
+}
+
+spec fn words_in(pair: Hit) -> [PairedWord] {
+  claim every each: PairedWord {
+    result.has(each) == (each.pair == pair and pair.has_term(each.term))
+  }
+
+  all = [
+    PairedWord { pair, term: pair.term },
+    PairedWord { pair, term: pair.term + 1 },
+    PairedWord { pair, term: pair.term + 2 },
+  ]
+  all[..pair.name_words]
+}
+
+pub spec fn describes_word(
+  matched: MatchedWord,
+  index: Index,
+  text: [TextWord],
+  terms: [Term],
+  paired: PairedWord,
+) -> Bool {
+  PairedWord { pair, term } = paired
+  0 <= term < terms.size
+    and terms[term].word < index.vocabulary.size
+    and pair.end() <= text.size
+    and matched.word == index.vocabulary[terms[term].word]
+    and matched.is_distinctive == (pair.is_distinctive and terms[term].is_distinctive)
+    and matched.token == text[pair.position].token
+    and matched.end == text[pair.end() - 1].token + 1
+    and matched.typos == pair.typos
 }
 
 spec fn unpaired_words(index: Index, terms: [Term], pairs: [Hit]) -> [Text] {
@@ -330,14 +378,15 @@ fn describe(index: Index, passage: Passage, found: Match, threshold: Threshold) 
   proof found.is_sound(index, text, threshold)
   name = index.names[found.name]
   alignment = found.alignment
-  matched_words = word_by_word(alignment.pairs).map(((pair, at)) => MatchedWord {
-    word: index.vocabulary[name.terms[at].word],
-    token: passage.words[pair.position].token,
-    end: passage.words[pair.end() - 1].token + 1,
-    typos: pair.typos,
-    is_distinctive: pair.is_distinctive and name.terms[at].is_distinctive,
+  matched_words = word_by_word(alignment.pairs).map(each => MatchedWord {
+    word: index.vocabulary[name.terms[each.term].word],
+    token: passage.words[each.pair.position].token,
+    end: passage.words[each.pair.end() - 1].token + 1,
+    typos: each.pair.typos,
+    is_distinctive: each.pair.is_distinctive and name.terms[each.term].is_distinctive,
   })
 
+  proof has_a_distinctive_word(name.terms, alignment.pairs)
   var missing_words = List<Text>()
   for at, term in name.terms {
     invariant missing_words == unpaired_words(index, name.terms[..at], alignment.pairs)
@@ -359,11 +408,19 @@ fn describe(index: Index, passage: Passage, found: Match, threshold: Threshold) 
   }
 }
 
-// Lists each pair once for each of its words of the name, with that word's index.
-fn word_by_word(pairs: [Hit]) -> List<(Hit, Size)> {
-  var all = List<(Hit, Size)>()
-  for pair in pairs {
-    for at in pair.term..pair.terms_end() { all.push((pair, at)) }
+// Lists each pair once for each of its words of the name.
+fn word_by_word(pairs: [Hit]) -> List<PairedWord> {
+  claim result == paired_words(pairs)
+
+  var all = List<PairedWord>()
+  for at, pair in pairs {
+    invariant all == paired_words(pairs[..at])
+
+    for next in 0..Int(pair.name_words) {
+      invariant all == paired_words(pairs[..at]) + words_in(pair)[..next]
+
+      all.push(PairedWord { pair, term: pair.term + next })
+    }
   }
 
   all

@@ -87,6 +87,10 @@ pub spec fn is_pairing(pairs: [Hit], hits: [Hit]) -> Bool {
   }
 }
 
+spec fn is_pairing_for(terms: [Term], pairs: [Hit]) -> Bool {
+  is_pairing(pairs, pairs) and every pair in pairs { is_hit_for(terms, pair) }
+}
+
 pub spec fn can_follow(earlier: Hit, later: Hit) -> Bool {
   earlier.end() <= later.position and not earlier.shares_a_term(later)
 }
@@ -237,7 +241,7 @@ fn score_pairs(
   extra_words = pairs[pairs.size - 1].end() - pairs[0].position - count_text_words(pairs)
   swaps = count_swaps(pairs)
   gaps = count_gaps(pairs)
-  proof cover_at_most_all(terms, hits, pairs)
+  proof cover_at_most_all(terms, pairs)
   coverage = total_share(terms, pairs) / total_weight(terms)
   similarity = coverage - extra_words * extra_word_cost - swaps * swap_cost - gaps * gap_cost
   if similarity < threshold { return none }
@@ -287,6 +291,7 @@ fn pair_up(terms: [Term], hits: [Hit]) -> List<Hit> {
 
   hits_by_word = hits.chunks_by(hit => hit.position)
   proof split_by_word(hits)
+  prove are_choices(hits_by_word, terms.size)
   var pairs = List<Hit?>.filled(hits_by_word.size, none), is_taken = List.filled(terms.size, false)
   for typos in 0..max_typos + 1 {
     invariant is_taken.size == terms.size and are_slots(pairs, hits_by_word, is_taken, typos)
@@ -295,23 +300,55 @@ fn pair_up(terms: [Term], hits: [Hit]) -> List<Hit> {
     var previous = -1, reached = 0
     for at, choices in hits_by_word {
       invariant is_taken.size == terms.size and are_slots(pairs, hits_by_word, is_taken, typos)
+      invariant has_reached(pairs, at, reached)
+      invariant if typos == 0 {
+        every word in at..pairs.size { pairs[word] is none }
+      }
+
       invariant every word, each in hits_by_word {
         are_settled(each, pairs, if word < at { typos } else { typos - 1 })
       }
 
       if pairs[at] is none and choices[0].position >= reached {
-        free = choices.filter(hit => hit.typos == typos and is_free(hit, is_taken))
-        pairs[at] = free.first_where(hit => hit.term > previous) else free.first()
+        fill_slot(edit pairs, edit is_taken, hits_by_word, at, typos, previous)
+      } else {
+        prove are_settled(choices, pairs, typos) by {
+          is_covered(pairs, hits_by_word, is_taken, at, reached, typos)
+        }
       }
 
       pair = pairs[at] else continue
-      for term in pair.term..pair.terms_end() { is_taken[term] = true }
       (previous, reached) = (pair.term, pair.end())
     }
   }
 
   proof keep_their_order(pairs)
   pairs.filter_map(pair => pair)
+}
+
+// Gives one word of the text a hit with this many typos, if it has one whose terms are free.
+fn fill_slot(
+  edit slots: [Hit?],
+  edit is_taken: [Bool],
+  hits_by_word: [[Hit]],
+  at: Size,
+  typos: Int,
+  previous: Int,
+) {
+  proved require are_choices(hits_by_word, is_taken.size)
+  proved require are_slots(slots, hits_by_word, is_taken, typos)
+  proved require at < slots.size and slots[at] is none and has_room(slots, hits_by_word, at, typos)
+  proved require are_settled(hits_by_word[at], slots, typos - 1)
+  claim is_taken.size == old is_taken.size and slots.size == old slots.size
+  claim every word, slot in old slots { word == at or slots[word] == slot }
+  claim are_slots(slots, hits_by_word, is_taken, typos)
+  claim are_settled(hits_by_word[at], slots, typos)
+
+  free = hits_by_word[at].filter(hit => hit.typos == typos and is_free(hit, is_taken))
+  pair = (free.first_where(hit => hit.term > previous) else free.first()) else return
+  proof finds_room(slots, hits_by_word, is_taken, at, pair)
+  slots[at] = pair
+  mark(edit is_taken, pair)
 }
 
 spec fn displaces(pair: Hit, hit: Hit) -> Bool {
@@ -324,6 +361,16 @@ fn is_free(hit: Hit, is_taken: [Bool]) -> Bool {
   claim result == every term in hit.term..hit.terms_end() { not is_taken[term] }
 
   not is_taken[hit.term..hit.terms_end()].has(true)
+}
+
+fn mark(edit is_taken: [Bool], hit: Hit) {
+  proved require hit.terms_end() <= is_taken.size
+  claim is_taken.size == old is_taken.size
+  claim every term, was_taken in old is_taken {
+    is_taken[term] == (was_taken or hit.has_term(term))
+  }
+
+  for term in hit.term..hit.terms_end() { is_taken[term] = true }
 }
 
 fn count_text_words(pairs: [Hit]) -> Int {
@@ -366,14 +413,17 @@ fn count_swaps(pairs: [Hit]) -> Int {
 // Returns the weight that was found, in hundredths. Each typo spoils two letters' worth of its
 // word, so it matters less in a long one.
 fn total_share(terms: [Term], pairs: [Hit]) -> Int {
-  proved require every pair in pairs { is_hit_for(terms, pair) }
+  proved require is_pairing_for(terms, pairs)
   claim result == pairs.sum(pair => share_of(terms, pair))
-  claim 0 <= result <= 76_500 * pairs.size
+  claim 0 <= result <= 25_500 * terms.size
 
   var found = 0
   for at, pair in pairs {
-    invariant found == pairs[..at].sum(each => share_of(terms, each)) and 0 <= found <= 76_500 * at
+    invariant found == pairs[..at].sum(each => share_of(terms, each))
+      and 0 <= found <= 25_500 * terms.size
 
+    proof cover_at_most_all(terms, pairs[..at + 1])
+    proof share_is_at_most_all(terms, pair)
     letters = terms[pair.term].letters
     weight = total_weight(terms[pair.term..pair.terms_end()])
     found += weight * (100 * (letters - 2 * pair.typos) / letters)

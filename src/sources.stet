@@ -1,8 +1,10 @@
 // Ties the package's answers to what the caller gave it: the entries, the options and the tokens.
 
+import ./gaps
 import ./index { Entry, Index, Options, is_distinctive }
-import ./matches { Match, TextWord }
-import ./readings { MatchedWord, Mention, Reading, Rival }
+import ./matches { Match, TextWord, spellings_of }
+import ./readings { MatchedWord, Mention, PairedWord, Reading, Rival }
+import ./respacings { Respacing }
 import ./scoring { Threshold }
 import ./typos
 import ./words { words_of }
@@ -27,7 +29,7 @@ pub spec fn has_distinctive_word(
   }
 }
 
-// The reading has one of its entry's names. Each matched word is in that name and in a token of the
+// The reading has one of its entry's names. Each matched word is in that name and in tokens of the
 // span, and is rightly marked. At least one is distinctive.
 pub spec fn is_grounded(
   reading: Reading,
@@ -43,9 +45,23 @@ pub spec fn is_grounded(
     and (any matched in reading.matched_words { matched.is_distinctive })
     and every matched in reading.matched_words {
       words_of(reading.name).has(matched.word)
-        and is_in_its_token(matched, entries, options, tokens)
-        and start <= matched.token < end
+        and is_in_its_tokens(matched, reading.name, entries, options, tokens)
+        and start <= matched.token < matched.end <= end
     }
+}
+
+spec fn is_in_its_tokens(
+  matched: MatchedWord,
+  name: Text,
+  entries: [Entry],
+  options: Options,
+  tokens: [Str],
+) -> Bool {
+  is_in_its_token(matched, entries, options, tokens)
+    or (options.joins_and_splits
+      and matched.typos == 0
+      and (is_joined(matched, name, entries, options, tokens)
+        or is_split(matched, entries, options, tokens)))
 }
 
 // The token has the word with just that many typos. A common word is never taken for a misspelling.
@@ -57,13 +73,68 @@ spec fn is_in_its_token(
 ) -> Bool {
   opaque
 
-  matched.token < tokens.size and any typed in words_of(tokens[matched.token]) {
+  matched.token + 1 == matched.end <= tokens.size and any typed in words_of(tokens[matched.token]) {
     typos.is_spelling(typed.chars.remaining(), matched.word.chars.remaining(), matched.typos)
       and (matched.typos == 0 or not options.lists(typed))
       and matched.is_distinctive
         == (is_distinctive(matched.word, entries, options)
           and is_distinctive(typed, entries, options))
   }
+}
+
+// A word of the token, which isn't common, spells it together with its neighbors in the name.
+spec fn is_joined(
+  matched: MatchedWord,
+  name: Text,
+  entries: [Entry],
+  options: Options,
+  tokens: [Str],
+) -> Bool {
+  opaque
+
+  matched.token + 1 == matched.end <= tokens.size and any typed in words_of(tokens[matched.token]) {
+    joins(typed, words_of(name), matched.word)
+      and not options.lists(typed)
+      and matched.is_distinctive
+        == (is_distinctive(matched.word, entries, options)
+          and is_distinctive(typed, entries, options))
+  }
+}
+
+spec fn joins(typed: Text, name: [Text], word: Text) -> Bool {
+  opaque
+
+  any end in 0..name.size + 1 {
+    any start in 0..end {
+      name[start..end].has(word) and gaps.spell(name[start..end], typed)
+    }
+  }
+}
+
+// Words of its tokens, from the first to the last, are its pieces, and none is common.
+spec fn is_split(matched: MatchedWord, entries: [Entry], options: Options, tokens: [Str]) -> Bool {
+  opaque
+
+  any pieces: List<TextWord> { is_split_into(pieces, matched, entries, options, tokens) }
+}
+
+spec fn is_split_into(
+  pieces: [TextWord],
+  matched: MatchedWord,
+  entries: [Entry],
+  options: Options,
+  tokens: [Str],
+) -> Bool {
+  typed = spellings_of(pieces)
+  gaps.spell(typed, matched.word)
+    and gaps.are_pieces(typed)
+    and are_from(pieces, tokens)
+    and matched.token == pieces[0].token
+    and matched.end == pieces[pieces.size - 1].token + 1
+    and (every piece in typed { not options.lists(piece) })
+    and matched.is_distinctive
+      == (is_distinctive(matched.word, entries, options)
+        and any piece in typed { is_distinctive(piece, entries, options) })
 }
 
 pub proof fn readings_are_grounded(
@@ -135,6 +206,12 @@ proof fn reading_has_distinctive_word(
 ) {
   require is_grounded(reading, start, end, entries, options, tokens)
   claim has_distinctive_word(tokens, start, end, entries, options)
+
+  prove every matched in reading.matched_words {
+    if matched.is_distinctive and is_split(matched, entries, options, tokens) {
+      has_distinctive_word(tokens, start, end, entries, options)
+    }
+  }
 }
 
 proof fn reading_is_grounded(
@@ -153,21 +230,115 @@ proof fn reading_is_grounded(
 
   found.is_sound(index, text, threshold)
   name_is_grounded(index, entries, options, found.name)
-  (pairs, terms) = (found.alignment.pairs, index.names[found.name].terms)
-  prove every at, matched in reading.matched_words {
-    matched.word == index.vocabulary[terms[pairs[at].term].word]
-      and matched.is_distinctive == pairs[at].is_distinctive
-      and matched.token == text[pairs[at].position].token
-      and matched.typos == pairs[at].typos
+  paired = readings.paired_words(found.alignment.pairs)
+  terms = index.names[found.name].terms
+  prove reading.matched_words.size == paired.size and every at, each in paired {
+    readings.describes_word(reading.matched_words[at], index, text, terms, each)
   }
 
-  prove every matched in reading.matched_words { words_of(reading.name).has(matched.word) }
-
   prove every at, matched in reading.matched_words {
-    is_in_its_token(matched, entries, options, tokens)
+    words_of(reading.name).has(matched.word)
+      and is_in_its_tokens(matched, reading.name, entries, options, tokens)
+      and found.span(text).0 <= matched.token < matched.end <= found.span(text).1
   } by {
-    prove matches.is_hit(index, text, found.name, pairs[at])
+    prove paired.has(paired[at])
+    word_is_grounded(matched, paired[at], found.name, index, entries, options, tokens, text)
   }
+
+  readings.has_a_distinctive_word(terms, found.alignment.pairs)
+}
+
+proof fn word_is_grounded(
+  matched: MatchedWord,
+  paired: PairedWord,
+  name: Size,
+  index: Index,
+  entries: [Entry],
+  options: Options,
+  tokens: [Str],
+  text: [TextWord],
+) {
+  require index.is_made_from(entries, options) and are_from(text, tokens)
+  require matches.is_hit(index, text, name, paired.pair) and paired.pair.has_term(paired.term)
+  require readings.describes_word(matched, index, text, index.names[name].terms, paired)
+  claim is_in_its_tokens(matched, index.names[name].text, entries, options, tokens)
+
+  name_is_grounded(index, entries, options, name)
+  (pair, terms) = (paired.pair, index.names[name].terms)
+  if pair.gaps() == 0 {
+    prove is_in_its_token(matched, entries, options, tokens)
+  } else {
+    prove every each: Respacing {
+      if each.is_in(index, spellings_of(text)) and each.gives(terms, pair) {
+        is_in_its_tokens(matched, index.names[name].text, entries, options, tokens)
+      }
+    } by {
+      prove options.joins_and_splits
+      if pair.text_words == 1 {
+        join_is_grounded(matched, paired, each, name, index, entries, options, tokens, text)
+      } else {
+        split_is_grounded(matched, paired, each, name, index, entries, options, tokens, text)
+      }
+    }
+  }
+}
+
+proof fn join_is_grounded(
+  matched: MatchedWord,
+  paired: PairedWord,
+  join: Respacing,
+  name: Size,
+  index: Index,
+  entries: [Entry],
+  options: Options,
+  tokens: [Str],
+  text: [TextWord],
+) {
+  require index.is_made_from(entries, options)
+    and are_from(text, tokens)
+    and name < index.names.size
+  require join.is_in(index, spellings_of(text)) and join.gives(index.names[name].terms, paired.pair)
+  require join.text_words == 1 and paired.pair.has_term(paired.term)
+  require readings.describes_word(matched, index, text, index.names[name].terms, paired)
+  claim is_joined(matched, index.names[name].text, entries, options, tokens)
+
+  name_is_grounded(index, entries, options, name)
+  (pair, spelled) = (paired.pair, words_of(index.names[name].text))
+  typed = text[pair.position].typed
+  prove index.is_join(typed, join.words) and join.is_distinctive == index.finds_distinctive(typed)
+  run = spelled[pair.term..pair.terms_end()]
+  prove run == join.words.map(word => index.vocabulary[word])
+  prove run[paired.term - pair.term] == matched.word
+  prove joins(typed, spelled, matched.word)
+}
+
+proof fn split_is_grounded(
+  matched: MatchedWord,
+  paired: PairedWord,
+  split: Respacing,
+  name: Size,
+  index: Index,
+  entries: [Entry],
+  options: Options,
+  tokens: [Str],
+  text: [TextWord],
+) {
+  require index.is_made_from(entries, options)
+    and are_from(text, tokens)
+    and name < index.names.size
+  require split.is_in(index, spellings_of(text))
+    and split.gives(index.names[name].terms, paired.pair)
+  require split.text_words > 1 and paired.pair.has_term(paired.term)
+  require readings.describes_word(matched, index, text, index.names[name].terms, paired)
+  claim is_split(matched, entries, options, tokens)
+
+  name_is_grounded(index, entries, options, name)
+  pieces = text[paired.pair.position..paired.pair.end()]
+  typed = spellings_of(pieces)
+  prove typed == spellings_of(text)[paired.pair.position..paired.pair.end()]
+  prove index.is_split(typed, split.words[0]) and index.vocabulary[split.words[0]] == matched.word
+  prove split.is_distinctive == any piece in typed { is_distinctive(piece, entries, options) }
+  prove is_split_into(pieces, matched, entries, options, tokens)
 }
 
 proof fn name_is_grounded(index: Index, entries: [Entry], options: Options, at: Size) {
@@ -179,6 +350,8 @@ proof fn name_is_grounded(index: Index, entries: [Entry], options: Options, at: 
     entry.id == index.ids[name.entry] and entry.names().has(name.text)
   }
 
+  claim name.terms.size == words_of(name.text).size
+  claim every next, term in name.terms { words_of(name.text)[next] == index.vocabulary[term.word] }
   claim every term in name.terms {
     words_of(name.text).has(index.vocabulary[term.word])
       and term.is_distinctive == is_distinctive(index.vocabulary[term.word], entries, options)

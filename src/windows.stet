@@ -9,7 +9,7 @@ part proofs/windows
 
 import ./gaps
 import ./index { Index }
-import ./matches { Match, TextWord, are_all_hits, is_hit, text_words }
+import ./matches { Match, TextWord, are_all_hits, is_hit, spellings_of, text_words }
 import ./respacings { Respacing }
 import ./scoring { Alignment, Hit, Term, Threshold, are_hits_for, first_of, last_of }
 import ./typos { Suggestion, Typos }
@@ -42,8 +42,12 @@ pub type Passage {
   respacings: List<Respacing>,
 }
 
-// Its words and occurrences are what the index makes of its text.
+// Its words, occurrences and respacings are what the index makes of its text.
 pub spec fn Passage.is_read_by(self, index: Index) -> Bool {
+  @has_words_from(index) and respacings.are_found(@respacings, index, spellings_of(@text))
+}
+
+spec fn Passage.has_words_from(self, index: Index) -> Bool {
   @words.size == @text.size
     and (every at, word in @words {
       word.token == @text[at].token < 1 << 48
@@ -92,13 +96,15 @@ pub fn Passage.new(
   var spellings = List<Text>()
   for token in start..end {
     invariant passage.text == text_words(tokens, start, token)
-    invariant passage.is_read_by(index) and are_from(look_ups, index)
+    invariant passage.has_words_from(index) and are_from(look_ups, index)
+    invariant spellings == if index.joins_and_splits { spellings_of(passage.text) } else { [] }
 
     for at, typed in words.split(tokens[token]) {
       invariant passage.text
         == text_words(tokens, start, token)
           + words_of(tokens[token])[..at].map(each => TextWord { token, typed: each })
-      invariant passage.is_read_by(index) and are_from(look_ups, index)
+      invariant passage.has_words_from(index) and are_from(look_ups, index)
+      invariant spellings == if index.joins_and_splits { spellings_of(passage.text) } else { [] }
 
       suggestions = look_ups.get_or_insert_by(typed, () => index.look_up(typed))
       passage.push(Word { token, is_distinctive: index.finds_distinctive(typed), suggestions })
@@ -173,10 +179,11 @@ pub fn Passage.best_matches(self, index: Index, threshold: Threshold) -> TiesByS
     found.is_sound(index, @text, threshold)
     index.hides_no_mention(found.name, found.alignment.pairs, found.alignment, threshold)
     prove every pair in found.alignment.pairs {
-      @words[pair.position].suggestions.has(Suggestion {
-        word: index.names[found.name].terms[pair.term].word,
-        typos: pair.typos,
-      })
+      every at in pair.term..pair.terms_end() {
+        @may_have(index.names[found.name].terms[at].word, pair.position)
+      }
+    } by {
+      @has_the_hit(index, found.name, pair)
     }
   }
 
@@ -185,12 +192,12 @@ pub fn Passage.best_matches(self, index: Index, threshold: Threshold) -> TiesByS
 
 // Returns the words of the vocabulary that may start at this position.
 fn Passage.words_at(self, position: Size) -> List<Size> {
-  var found = @words[position].suggestions.map(suggestion => suggestion.word)
-  for each in respacings.between(@respacings, position, position + 1) {
-    for word in each.words { found.push(word) }
-  }
+  proved require position < @words.size and respacings.are_in_order(@respacings)
+  claim every word: Size { result.has(word) == @may_have(word, position) }
 
-  found
+  joined_or_split =
+    respacings.between(@respacings, position, position + 1).flat_map(each => each.words)
+  @words[position].suggestions.map(each => each.word) + joined_or_split.map(word => Size(word))
 }
 
 type Search {
@@ -222,15 +229,19 @@ fn Search.try_window(
   widest = scoring.longest_span(terms, threshold, has_splits: true)
   nearby = respacings.between(passage.respacings, anchor - widest + 1, anchor + widest)
   reach = scoring.longest_span(terms, threshold, nearby.any(each => each.splits_one_of(terms)))
-  if not passage.has_enough_of(terms, nearby, anchor - reach + 1, anchor + reach, threshold) {
-    prove every found: Match {
-      if found.is_in(index, text, threshold) and found.name == name {
-        not found.first() <= anchor <= found.last()
-      }
-    } by {
-      passage.has_the_weight_of(index, found, anchor, threshold)
+  prove every found: Match {
+    if found.is_in(index, text, threshold)
+        and found.name == name
+        and found.first() <= anchor <= found.last() {
+      found.last() - found.first() < reach
+        and 100 * passage.weight_between(terms, nearby, anchor - reach + 1, anchor + reach)
+          >= threshold * scoring.weight_of(terms)
     }
+  } by {
+    passage.fits_its_window(index, found, nearby, anchor, reach, threshold)
+  }
 
+  if not passage.has_enough_of(terms, nearby, anchor - reach + 1, anchor + reach, threshold) {
     return
   }
 
@@ -255,7 +266,6 @@ fn Search.try_window(
     }
   } by {
     found.is_sound(index, text, threshold)
-    scoring.fits(terms, found.alignment.pairs, found.alignment, threshold)
     if found.first() >= from {
       match_is_trimming(index, text, found, hits, from, anchor + reach, threshold)
     }
@@ -275,18 +285,20 @@ fn Passage.has_enough_of(
   threshold: Threshold,
 ) -> Bool {
   proved require are_listed(@occurrences, @words)
-  claim result or 100 * @weight_between(terms, from, to) < threshold * scoring.weight_of(terms)
+  claim result
+    or 100 * @weight_between(terms, nearby, from, to) < threshold * scoring.weight_of(terms)
 
   needed = scoring.least_weight(terms, threshold)
   var possible = scoring.total_weight(terms)
   for at, term in terms {
-    invariant possible == @weight_between(terms[..at], from, to) + scoring.weight_of(terms[at..])
+    invariant possible
+      == @weight_between(terms[..at], nearby, from, to) + scoring.weight_of(terms[at..])
 
     is_there = not @occurrences_of(term, from, to).is_empty()
       or nearby.any(each => each.words.has(term.word))
     if not is_there { possible -= term.weight }
-    prove @weight_between(terms, from, to) <= possible by {
-      prove @weight_between(terms[at + 1..], from, to) <= scoring.weight_of(terms[at + 1..])
+    prove @weight_between(terms, nearby, from, to) <= possible by {
+      prove @weight_between(terms[at + 1..], nearby, from, to) <= scoring.weight_of(terms[at + 1..])
     }
 
     if possible < needed { return false }
@@ -301,8 +313,7 @@ fn Passage.hits(self, index: Index, name: Size, from: Int, to: Int) -> List<Hit>
   claim are_all_hits(index, @text, name, result, from, to)
 
   var hits = @plain_hits(index, name, from, to)
-  nearby = respacings.between(@respacings, from, to)
-  with_gaps = respacings.hits_for(index.names[name].terms, nearby).filter(hit => hit.end() <= to)
+  with_gaps = @hits_with_gaps(index, name, from, to)
   if with_gaps.is_empty() { return hits }
 
   hits.append(with_gaps)
@@ -311,16 +322,46 @@ fn Passage.hits(self, index: Index, name: Size, from: Int, to: Int) -> List<Hit>
   hits
 }
 
+fn Passage.hits_with_gaps(self, index: Index, name: Size, from: Int, to: Int) -> List<Hit> {
+  proved require @is_read_by(index) and name < index.names.size
+  claim every hit in result { scoring.is_hit_for(index.names[name].terms, hit) }
+  claim every hit: Hit {
+    result.has(hit)
+      == (hit.gaps() > 0
+        and from <= hit.position
+        and hit.end() <= to
+        and is_hit(index, @text, name, hit))
+  }
+
+  terms = index.names[name].terms
+  prove every hit: Hit {
+    (any each in @respacings { each.gives(terms, hit) })
+      == (hit.gaps() > 0 and is_hit(index, @text, name, hit))
+  } by {
+    @has_the_hit(index, name, hit)
+  }
+
+  nearby = respacings.between(@respacings, from, to)
+  respacings.hits_for(terms, nearby).filter(hit => hit.end() <= to)
+}
+
 // Returns those that have one word on each side.
 fn Passage.plain_hits(self, index: Index, name: Size, from: Int, to: Int) -> List<Hit> {
   proved require @is_read_by(index) and name < index.names.size
-  claim are_all_hits(index, @text, name, result, from, to)
+  claim are_hits_for(index.names[name].terms, result)
+  claim every hit: Hit {
+    result.has(hit)
+      == (hit.gaps() == 0 and from <= hit.position < to and is_hit(index, @text, name, hit))
+  }
 
   var hits = List<Hit>()
   for at, term in index.names[name].terms {
     invariant every hit: Hit {
       hits.has(hit)
-        == (hit.term < at and from <= hit.position < to and is_hit(index, @text, name, hit))
+        == (hit.term < at
+          and hit.gaps() == 0
+          and from <= hit.position < to
+          and is_hit(index, @text, name, hit))
     }
 
     invariant hits.strictly_sorted(is_before_by_term)
@@ -336,7 +377,7 @@ fn Passage.plain_hits(self, index: Index, name: Size, from: Int, to: Int) -> Lis
     prove every hit: Hit {
       if hit.term == at {
         (any each in occurrences { hit == @hit_at(each, at, term) })
-          == (from <= hit.position < to and is_hit(index, @text, name, hit))
+          == (hit.gaps() == 0 and from <= hit.position < to and is_hit(index, @text, name, hit))
       }
     }
   }
@@ -376,8 +417,7 @@ fn align_around(
   proved require are_hits_for(terms, hits)
   claim every alignment in result { is_trimming(terms, hits, alignment, threshold) }
   claim every alignment: Alignment {
-    if is_trimming(terms, hits, alignment, threshold)
-        and first_of(alignment.pairs) <= anchor <= last_of(alignment.pairs) {
+    if is_trimming(terms, hits, alignment, threshold) and is_around(alignment, anchor, reach) {
       result.has(alignment)
     }
   }
@@ -386,20 +426,19 @@ fn align_around(
   places = places_of(terms, hits)
   prove every alignment: Alignment {
     if is_trimming(terms, hits, alignment, threshold) {
-      0 <= last_of(alignment.pairs) - first_of(alignment.pairs) < reach
-        and (any place in places { place.position == first_of(alignment.pairs) })
-        and (any place in places { place.position == last_of(alignment.pairs) })
+      any place in places { place.position == first_of(alignment.pairs) }
     }
   } by {
-    trimming_has_places(terms, hits, places, alignment, threshold)
+    trimming_is_sound(terms, hits, alignment, threshold)
   }
 
   var alignments = List<Alignment>()
   for at, first in places {
+    invariant every alignment in alignments { is_trimming(terms, hits, alignment, threshold) }
     invariant every alignment: Alignment {
       if is_trimming(terms, hits, alignment, threshold)
-          and first_of(alignment.pairs) <= anchor <= last_of(alignment.pairs)
-          and any done in 0..at { places[done].position == first_of(alignment.pairs) } {
+          and is_around(alignment, anchor, reach)
+          and is_short_of(places, at, first_of(alignment.pairs)) {
         alignments.has(alignment)
       }
     }
@@ -408,14 +447,14 @@ fn align_around(
     spec before = alignments
     var weight = 0
     for next in at..places.size {
-      invariant weight == places[at..next].sum(place => place.weight) and 0 <= weight <= 255 * next
+      invariant weight == places[at..next].sum(place => place.weight) and 0 <= weight <= 765 * next
       invariant every alignment in alignments { is_trimming(terms, hits, alignment, threshold) }
       invariant every alignment in before { alignments.has(alignment) }
       invariant every alignment: Alignment {
         if is_trimming(terms, hits, alignment, threshold)
+            and is_around(alignment, anchor, reach)
             and first_of(alignment.pairs) == first.position
-            and anchor <= last_of(alignment.pairs)
-            and any done in at..next { places[done].position == last_of(alignment.pairs) } {
+            and is_short_of(places, next, last_of(alignment.pairs)) {
           alignments.has(alignment)
         }
       }
@@ -437,26 +476,77 @@ fn align_around(
   alignments
 }
 
-// Scores each span whose last word ends one of the hits, and is from `from` up to `to`.
+// Scores each span that starts with the first hit, and whose last word is from `from` up to `to`.
 fn align_up_to(
   terms: [Term],
   hits: [Hit],
-  from: Int,
+  from: Size,
   to: Int,
   threshold: Threshold,
 ) -> List<Alignment> {
+  proved require are_hits_for(terms, hits)
+  claim every alignment in result {
+    is_trimming(terms, hits, alignment, threshold) and last_of(alignment.pairs) < to
+  }
+
+  claim every alignment: Alignment {
+    if is_trimming(terms, hits, alignment, threshold)
+        and first_of(alignment.pairs) == first_of(hits)
+        and from <= last_of(alignment.pairs) < to {
+      result.has(alignment)
+    }
+  }
+
   var alignments = List<Alignment>()
   for last in from..to {
-    if not hits.any(hit => hit.end() == last + 1) { continue }
-    inside = hits.filter(hit => hit.end() <= last + 1)
-    if scoring.align(terms, inside, threshold) is some(alignment) { alignments.push(alignment) }
+    invariant every alignment in alignments {
+      is_trimming(terms, hits, alignment, threshold) and last_of(alignment.pairs) < to
+    }
+
+    invariant every alignment: Alignment {
+      if is_trimming(terms, hits, alignment, threshold)
+          and first_of(alignment.pairs) == first_of(hits)
+          and from <= last_of(alignment.pairs) < last {
+        alignments.has(alignment)
+      }
+    }
+
+    if align_ending(terms, hits, last, threshold) is some(alignment) { alignments.push(alignment) }
   }
 
   alignments
 }
 
+fn align_ending(terms: [Term], hits: [Hit], last: Int, threshold: Threshold) -> Alignment? {
+  proved require are_hits_for(terms, hits)
+  claim if result is some(alignment) {
+    is_trimming(terms, hits, alignment, threshold) and last_of(alignment.pairs) == last
+  }
+
+  claim every alignment: Alignment {
+    if is_trimming(terms, hits, alignment, threshold)
+        and first_of(alignment.pairs) == first_of(hits)
+        and last_of(alignment.pairs) == last {
+      result == some(alignment)
+    }
+  }
+
+  prove every alignment: Alignment {
+    if is_trimming(terms, hits, alignment, threshold) {
+      any hit in hits { hit.end() - 1 == last_of(alignment.pairs) }
+    }
+  } by {
+    trimming_is_sound(terms, hits, alignment, threshold)
+  }
+
+  if not hits.any(hit => hit.end() - 1 == last) { return none }
+  inside = hits.filter(hit => hit.end() - 1 <= last)
+  proof trim_to(terms, hits, inside, last, threshold)
+  scoring.align(terms, inside, threshold)
+}
+
 // One word of the text. `hits[from..to]` start there, and the heaviest of them has `weight`.
-data Place { position: Size, from: Size, to: Size, weight: Int }
+data Place { position: Size, from: Size, to: Size, weight: Int } where 0 <= weight <= 765
 
 fn places_of(terms: [Term], hits: [Hit]) -> List<Place> {
   proved require are_hits_for(terms, hits)

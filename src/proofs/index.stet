@@ -173,7 +173,9 @@ pub proof fn Index.hides_no_mention(
   require 0 <= name < @names.size and scoring.are_hits_for(@names[name].terms, hits)
   require alignment.qualifies(@names[name].terms, hits, threshold)
   claim any pair in alignment.pairs {
-    @leads_to(@names[name].terms[pair.term].word, name, threshold)
+    any at in pair.term..pair.terms_end() {
+      @leads_to(@names[name].terms[at].word, name, threshold)
+    }
   }
 
   terms = @names[name].terms
@@ -191,19 +193,24 @@ pub proof fn Index.hides_no_mention(
   prove threshold <= 100 * weight_from(terms, word, @entries_by_word) / weight_of(terms)
 }
 
-// It's -1 if no pair is distinctive.
+spec fn is_paired(pairs: [Hit], at: Int) -> Bool {
+  any pair in pairs { pair.has_term(at) }
+}
+
+// It's -1 if no paired term is distinctive.
 spec fn rarest_word(terms: [Term], pairs: [Hit], entries_by_word: [Size]) -> Int {
-  require every pair in pairs { pair.term < terms.size }
-  claim (result == -1) == not any pair in pairs { terms[pair.term].is_distinctive }
-  claim result == -1 or any pair in pairs {
-    terms[pair.term].is_distinctive and terms[pair.term].word == result
+  claim (result == -1) == not any at, term in terms { is_paired(pairs, at) and term.is_distinctive }
+  claim result == -1 or any at, term in terms {
+    is_paired(pairs, at) and term.is_distinctive and term.word == result
   }
 
-  claim every pair in pairs { not is_rarer(terms[pair.term], result, entries_by_word) }
+  claim every at, term in terms {
+    if is_paired(pairs, at) { not is_rarer(term, result, entries_by_word) }
+  }
 
-  last = pairs.last() else return -1
-  term = terms[last.term]
-  rest = rarest_word(terms, pairs[..pairs.size - 1], entries_by_word)
+  term = terms.last() else return -1
+  rest = rarest_word(terms[..terms.size - 1], pairs, entries_by_word)
+  if not is_paired(pairs, terms.size - 1) { return rest }
   if term.is_distinctive and (rest == -1 or is_rarer(term, rest, entries_by_word)) {
     term.word
   } else {

@@ -87,49 +87,92 @@ spec fn Search.keeps(self, before: Search, text: [TextWord]) -> Bool {
   }
 }
 
-spec fn Passage.has_between(self, term: Term, from: Int, to: Int) -> Bool {
-  any each: Occurrence {
+spec fn Passage.has_between(self, term: Term, nearby: [Respacing], from: Int, to: Int) -> Bool {
+  (any each: Occurrence {
     from <= each.position < to and occurs(@words, term.word, each)
+  }) or any each in nearby { each.words.has(term.word) }
+}
+
+spec fn Passage.weight_between(
+  self,
+  terms: [Term],
+  nearby: [Respacing],
+  from: Int,
+  to: Int,
+) -> Int {
+  terms.sum(term => if @has_between(term, nearby, from, to) { term.weight } else { 0 })
+}
+
+// A hit comes from one of the passage's occurrences, or else from one of its respacings.
+proof fn Passage.has_the_hit(self, index: Index, name: Size, hit: Hit) {
+  require @is_read_by(index) and name < index.names.size
+
+  spec terms = index.names[name].terms
+
+  claim if hit.gaps() == 0 and is_hit(index, @text, name, hit) {
+    occurs(@words, terms[hit.term].word, Occurrence { position: hit.position, typos: hit.typos })
+  }
+
+  claim (any each in @respacings { each.gives(terms, hit) })
+    == (hit.gaps() > 0 and is_hit(index, @text, name, hit))
+
+  prove every each: Respacing {
+    if each.is_in(index, spellings_of(@text)) and each.gives(terms, hit) { @respacings.has(each) }
+  } by {
+    prove index.has_run(each.words)
+    prove each.is_wanted(index, spellings_of(@text))
   }
 }
 
-spec fn Passage.weight_between(self, terms: [Term], from: Int, to: Int) -> Int {
-  terms.sum(term => if @has_between(term, from, to) { term.weight } else { 0 })
-}
-
-proof fn Passage.has_the_weight_of(
+// A match that has the anchor is within reach of it, so the window has the match's weight.
+proof fn Passage.fits_its_window(
   self,
   index: Index,
   found: Match,
+  nearby: [Respacing],
   anchor: Int,
+  reach: Int,
   threshold: Threshold,
 ) {
   require @is_read_by(index)
     and found.is_in(index, @text, threshold)
     and found.name < index.names.size
+    and found.first() <= anchor <= found.last()
 
   spec terms = index.names[found.name].terms
-  spec reach = terms.size + (100 - threshold) / 10
+  spec widest = terms.size + (100 - threshold) / 5
 
-  claim if found.first() <= anchor <= found.last() {
-    100 * @weight_between(terms, anchor - reach + 1, anchor + reach)
-      >= threshold * scoring.weight_of(terms)
+  require every each in @respacings {
+    if anchor - widest < each.position < anchor + widest { nearby.has(each) }
   }
+
+  require reach == widest
+    or (reach == terms.size + (100 - threshold) / 10
+      and not any each in nearby { each.splits_one_of(terms) })
+
+  claim found.last() - found.first() < reach
+  claim 100 * @weight_between(terms, nearby, anchor - reach + 1, anchor + reach)
+    >= threshold * scoring.weight_of(terms)
 
   pairs = found.alignment.pairs
   found.is_sound(index, @text, threshold)
   scoring.fits(terms, pairs, found.alignment, threshold)
-  if found.first() <= anchor <= found.last() {
-    prove every pair in pairs {
+  prove every pair in pairs {
+    if pair.gaps() == 0 {
       occurs(@words, terms[pair.term].word, Occurrence {
         position: pair.position,
         typos: pair.typos,
       })
+    } else {
+      any each in nearby { each.gives(terms, pair) }
     }
-
-    (from, to) = (anchor - reach + 1, anchor + reach)
-    scoring.weigh_at_most(terms, pairs, pairs, term => @has_between(term, from, to))
+  } by {
+    @has_the_hit(index, found.name, pair)
   }
+
+  prove reach == widest or every pair in pairs { pair.text_words == 1 }
+  (from, to) = (anchor - reach + 1, anchor + reach)
+  scoring.weigh_at_most(terms, pairs, pairs, term => @has_between(term, nearby, from, to))
 }
 
 // Scoring some of the window's words in a row gives this alignment.
@@ -160,7 +203,7 @@ spec fn is_trimming_by(
 
 spec fn is_part(part: [Hit], hits: [Hit], first: Int, last: Int) -> Bool {
   every hit: Hit {
-    part.has(hit) == (hits.has(hit) and first <= hit.position <= last)
+    part.has(hit) == (hits.has(hit) and first <= hit.position and hit.end() - 1 <= last)
   }
 }
 
@@ -212,8 +255,9 @@ spec fn are_places(places: [Place], terms: [Term], hits: [Hit]) -> Bool {
 }
 
 spec fn has_place(places: [Place], terms: [Term], hit: Hit) -> Bool {
-  hit.term < terms.size and any place in places {
-    place.position == hit.position and place.weight >= terms[hit.term].weight
+  any place in places {
+    place.position == hit.position
+      and place.weight >= scoring.weight_of(scoring.terms_of(terms, hit))
   }
 }
 
@@ -230,39 +274,100 @@ proof fn weigh_the_places(places: [Place], terms: [Term], pairs: [Hit]) {
   decreases places.size
 
   if pairs.size > 0 {
-    is_used = last_of(pairs) == places[places.size - 1].position
+    is_used = pairs[pairs.size - 1].position == places[places.size - 1].position
     weigh_the_places(places[..places.size - 1], terms, pairs[..pairs.size - Int(is_used)])
   }
 }
 
-// A trimming starts and ends at a place, within reach.
-proof fn trimming_has_places(
-  terms: [Term],
-  hits: [Hit],
-  places: [Place],
-  alignment: Alignment,
-  threshold: Threshold,
-) {
+spec fn is_around(alignment: Alignment, anchor: Int, reach: Int) -> Bool {
+  first_of(alignment.pairs) <= anchor <= last_of(alignment.pairs)
+    and last_of(alignment.pairs) - first_of(alignment.pairs) < reach
+}
+
+// The position is before that of the place at this index, if there is one.
+spec fn is_short_of(places: [Place], at: Int, position: Int) -> Bool {
+  if 0 <= at < places.size { position < places[at].position }
+}
+
+proof fn trimming_is_sound(terms: [Term], hits: [Hit], alignment: Alignment, threshold: Threshold) {
   spec pairs = alignment.pairs
 
-  require are_places(places, terms, hits), is_trimming(terms, hits, alignment, threshold)
+  require is_trimming(terms, hits, alignment, threshold)
 
-  claim 0 <= last_of(pairs) - first_of(pairs) < terms.size + (100 - threshold) / 10
-  claim any place in places { place.position == first_of(pairs) }
-  claim any place in places { place.position == last_of(pairs) }
+  claim pairs.size > 0 and hits.has(pairs[0]) and hits.has(pairs[pairs.size - 1])
+  claim scoring.is_pairing(pairs, hits)
+  claim threshold * scoring.weight_of(terms) <= 100 * scoring.paired_weight(terms, pairs)
 
   prove every part: List<Hit> {
     if is_trimming_by(terms, hits, alignment, threshold, part) {
-      0 <= last_of(pairs) - first_of(pairs) < terms.size + (100 - threshold) / 10
-        and hits.has(pairs[0])
-        and hits.has(pairs[pairs.size - 1])
+      pairs.size > 0
+        and scoring.is_pairing(pairs, hits)
+        and threshold * scoring.weight_of(terms) <= 100 * scoring.paired_weight(terms, pairs)
     }
   } by {
     scoring.fits(terms, part, alignment, threshold)
   }
 }
 
-// The trimming from one place to another is what their hits align to, and they have its weight.
+// The trimming from the first hit to one that ends at `last` is what the hits inside align to.
+proof fn trim_to(terms: [Term], hits: [Hit], inside: [Hit], last: Int, threshold: Threshold) {
+  require are_hits_for(terms, hits) and hits.size <= 1 << 48 and terms.size <= 1 << 48
+  require inside == hits.filter(hit => hit.end() - 1 <= last)
+  require any hit in hits { hit.end() - 1 == last }
+
+  claim are_hits_for(terms, inside)
+  claim if scoring.align(terms, inside, threshold) is some(alignment) {
+    is_trimming(terms, hits, alignment, threshold) and last_of(alignment.pairs) == last
+  }
+
+  claim every alignment: Alignment {
+    if is_trimming(terms, hits, alignment, threshold)
+        and first_of(alignment.pairs) == first_of(hits)
+        and last_of(alignment.pairs) == last {
+      scoring.align(terms, inside, threshold) == some(alignment)
+    }
+  }
+
+  prove are_hits_for(terms, inside) and is_part(inside, hits, first_of(hits), last)
+
+  if scoring.align(terms, inside, threshold) is some(alignment) {
+    prove last_of(alignment.pairs) == last
+    prove is_trimming_by(terms, hits, alignment, threshold, inside)
+  }
+
+  prove every part: List<Hit> {
+    if are_hits_for(terms, part) and is_part(part, hits, first_of(hits), last) { part == inside }
+  } by {
+    same_members_sorted(part, inside, scoring.is_before)
+  }
+}
+
+// Hits that are outside a trimming make no difference to it.
+proof fn trims_alike(
+  terms: [Term],
+  hits: [Hit],
+  others: [Hit],
+  alignment: Alignment,
+  threshold: Threshold,
+) {
+  require is_trimming(terms, hits, alignment, threshold)
+  require every hit: Hit {
+    if first_of(alignment.pairs) <= hit.position <= last_of(alignment.pairs) {
+      hits.has(hit) == others.has(hit)
+    }
+  }
+
+  claim is_trimming(terms, others, alignment, threshold)
+
+  prove every part: List<Hit> {
+    if is_trimming_by(terms, hits, alignment, threshold, part) {
+      is_trimming_by(terms, others, alignment, threshold, part)
+    }
+  }
+}
+
+// A trimming from one place to short of the place after another is one of their own hits, and they
+// have its weight.
 proof fn trim_between(
   terms: [Term],
   hits: [Hit],
@@ -274,40 +379,64 @@ proof fn trim_between(
   require are_hits_for(terms, hits),
     are_places(places, terms, hits),
     0 <= first <= last < places.size
-  require hits.size <= 1 << 48 and terms.size <= 1 << 48
   require places[first].from <= places[last].to
 
   spec own = hits[places[first].from..places[last].to]
 
-  claim are_hits_for(terms, own)
-  claim if scoring.align(terms, own, threshold) is some(alignment) {
-    is_trimming(terms, hits, alignment, threshold)
+  claim are_hits_for(terms, own) and first_of(own) == places[first].position
+  claim every alignment: Alignment {
+    if is_trimming(terms, own, alignment, threshold)
+        and is_short_of(places, last + 1, last_of(alignment.pairs)) {
+      is_trimming(terms, hits, alignment, threshold)
+    }
+  } by {
+    trimming_is_sound(terms, own, alignment, threshold)
+    own_hits(terms, hits, places, first, last)
+    trims_alike(terms, own, hits, alignment, threshold)
   }
 
   claim every alignment: Alignment {
     if is_trimming(terms, hits, alignment, threshold)
         and first_of(alignment.pairs) == places[first].position
-        and last_of(alignment.pairs) == places[last].position {
-      scoring.align(terms, own, threshold) == some(alignment)
+        and is_short_of(places, last + 1, last_of(alignment.pairs)) {
+      is_trimming(terms, own, alignment, threshold)
+        and last_of(alignment.pairs) < places[last].position + 3
         and threshold * scoring.weight_of(terms)
           <= 100 * places[first..last + 1].sum(place => place.weight)
     }
-  }
-
-  prove is_part(own, hits, places[first].position, places[last].position)
-  prove first_of(own) == places[first].position and last_of(own) == places[last].position
-  if scoring.align(terms, own, threshold) is some(alignment) {
-    prove is_trimming_by(terms, hits, alignment, threshold, own)
-    scoring.fits(terms, own, alignment, threshold)
+  } by {
+    own_hits(terms, hits, places, first, last)
+    trims_alike(terms, hits, own, alignment, threshold)
+    trimming_is_sound(terms, own, alignment, threshold)
     weigh_the_places(places[first..last + 1], terms, alignment.pairs)
   }
 
-  prove every part: List<Hit> {
-    if are_hits_for(terms, part)
-        and is_part(part, hits, places[first].position, places[last].position) {
-      part == own
-    }
-  } by {
-    same_members_sorted(part, own, scoring.is_before)
+  own_hits(terms, hits, places, first, last)
+}
+
+// Says which hits the places from one to another have.
+proof fn own_hits(terms: [Term], hits: [Hit], places: [Place], first: Int, last: Int) {
+  require are_hits_for(terms, hits),
+    are_places(places, terms, hits),
+    0 <= first <= last < places.size
+  require places[first].from <= places[last].to
+
+  spec own = hits[places[first].from..places[last].to]
+
+  claim are_hits_for(terms, own) and first_of(own) == places[first].position
+  claim every hit in own {
+    hit.position <= places[last].position and has_place(places[first..last + 1], terms, hit)
+  }
+
+  claim every hit: Hit {
+    own.has(hit)
+      == (hits.has(hit)
+        and places[first].position <= hit.position
+        and is_short_of(places, last + 1, hit.position))
+  }
+
+  prove every hit: Hit {
+    own.has(hit)
+      == (hits.has(hit) and places[first].position <= hit.position <= places[last].position)
   }
 }
