@@ -145,6 +145,7 @@ pub fn Dictionary.find(
   }
 
   // Its words are the entry's and the tokens', and are distinctive as the entries and options say.
+  // A join or a split has the same numbers in the text as in the name.
   claim if succeeds {
     every mention in result {
       every reading in mention.tied() {

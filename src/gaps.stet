@@ -24,6 +24,47 @@ pub spec fn are_pieces(parts: [Text]) -> Bool {
   }
 }
 
+// Each run of digits, in order.
+pub spec fn numbers_in(bytes: [u8]) -> [[u8]] {
+  decreases bytes.size
+  claim if bytes.last() is some('0'..='9') { result.size > 0 }
+
+  last = bytes.last() else return []
+  rest = bytes[..bytes.size - 1]
+  before = numbers_in(rest)
+  if last is not '0'..='9' { return before }
+  if rest.last() is not some('0'..='9') { return before + [[last]] }
+  before[..before.size - 1] + [before[before.size - 1] + [last]]
+}
+
+// No number is made of two, and none is cut in two.
+pub spec fn have_the_numbers_of(parts: [Text], whole: Text) -> Bool {
+  opaque
+
+  parts.flat_map(part => numbers_in(part.bytes)) == numbers_in(whole.bytes)
+}
+
+pub proof fn keeps_each_number(parts: [Text], whole: Text) {
+  require spell(parts, whole) and every part in parts { not part.is_empty() }
+  claim have_the_numbers_of(parts, whole)
+
+  keeps_numbers_apart(parts[0].bytes, parts[1].bytes)
+  if parts.size == 2 {
+    prove parts == [parts[0], parts[1]]
+  } else {
+    keeps_numbers_apart(parts[0].bytes + parts[1].bytes, parts[2].bytes)
+    prove parts == [parts[0], parts[1], parts[2]]
+  }
+}
+
+proof fn keeps_numbers_apart(a: [u8], b: [u8]) {
+  require not (a.last() is some('0'..='9') and b.first() is some('0'..='9'))
+  claim numbers_in(a + b) == numbers_in(a) + numbers_in(b)
+  decreases b.size
+
+  if b.size > 0 { keeps_numbers_apart(a, b[..b.size - 1]) }
+}
+
 // Returns the word that two or three parts spell, unless that would make one number of two.
 pub fn run_together(parts: [Text]) -> Text? {
   proved require 2 <= parts.size <= max_words

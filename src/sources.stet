@@ -106,7 +106,8 @@ spec fn joins(typed: Text, name: [Text], word: Text) -> Bool {
 
   any end in 0..name.size + 1 {
     any start in 0..end {
-      name[start..end].has(word) and gaps.spell(name[start..end], typed)
+      run = name[start..end]
+      run.has(word) and gaps.spell(run, typed) and gaps.have_the_numbers_of(run, typed)
     }
   }
 }
@@ -128,6 +129,7 @@ spec fn is_split_into(
   typed = spellings_of(pieces)
   gaps.spell(typed, matched.word)
     and gaps.are_pieces(typed)
+    and gaps.have_the_numbers_of(typed, matched.word)
     and are_from(pieces, tokens)
     and matched.token == pieces[0].token
     and matched.end == pieces[pieces.size - 1].token + 1
@@ -309,6 +311,8 @@ proof fn join_is_grounded(
   run = spelled[pair.term..pair.terms_end()]
   prove run == join.words.map(word => index.vocabulary[word])
   prove run[paired.term - pair.term] == matched.word
+  words.has_no_empty_word(index.names[name].text)
+  gaps.keeps_each_number(run, typed)
   prove joins(typed, spelled, matched.word)
 }
 
@@ -338,6 +342,11 @@ proof fn split_is_grounded(
   prove typed == spellings_of(text)[paired.pair.position..paired.pair.end()]
   prove index.is_split(typed, split.words[0]) and index.vocabulary[split.words[0]] == matched.word
   prove split.is_distinctive == any piece in typed { is_distinctive(piece, entries, options) }
+  prove every piece in pieces { not piece.typed.is_empty() } by {
+    words.has_no_empty_word(tokens[piece.token])
+  }
+
+  gaps.keeps_each_number(typed, matched.word)
   prove is_split_into(pieces, matched, entries, options, tokens)
 }
 

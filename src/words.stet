@@ -34,6 +34,10 @@ pub spec fn words_of(text: Str) -> [Text] {
   if text.size > Size.max_items() { [] } else { split_if_returns(text) else [] }
 }
 
+pub proof fn has_no_empty_word(text: Str) {
+  claim every word in words_of(text) { not word.is_empty() }
+}
+
 fn split_if_returns(text: Str) -> List<Text>? { split(text) }
 
 // Writes each letter and digit one way. `fold` needs composed text, and only knows the cases and
