@@ -170,6 +170,15 @@ pub fn Dictionary.find(
     }
   }
 
+  // Nor has any choice among the matches that there would be without joins and splits.
+  claim if succeeds {
+    every other: List<Span> {
+      if passages.is_plain_choice(other, @index, tokens, boundaries, threshold) {
+        overlaps.total(other) <= readings.total(result)
+      }
+    }
+  }
+
   // Every entry that's best for a mention's span is there, once.
   claim if succeeds {
     every mention in result {
@@ -230,6 +239,15 @@ pub fn Dictionary.find(
   } by {
     text = text_around(tokens, boundaries, rival.start)
     sources.rival_is_grounded(rival, @index, @entries, @options, tokens, text, threshold)
+  }
+
+  prove every other: List<Span> {
+    if passages.is_plain_choice(other, @index, tokens, boundaries, threshold) {
+      overlaps.total(other) <= readings.total(mentions)
+    }
+  } by {
+    most = readings.total(mentions)
+    passages.plain_choice_is_no_better(other, 0, most, @index, tokens, boundaries, threshold)
   }
 
   settled = context.break_ties(mentions)

@@ -87,6 +87,33 @@ pub spec fn Match.is_in_by(
     and scoring.align(index.names[@name].terms, hits, threshold) == some(@alignment)
 }
 
+// It's what the name would match there with joins and splits turned off. This supposes that there's
+// enough memory to score the span with them too.
+pub spec fn Match.is_plainly_in(
+  self,
+  index: Index,
+  text: [TextWord],
+  threshold: Threshold,
+) -> Bool {
+  opaque
+
+  any hits: List<Hit> { @is_plainly_in_by(index, text, threshold, hits) }
+}
+
+spec fn Match.is_plainly_in_by(
+  self,
+  index: Index,
+  text: [TextWord],
+  threshold: Threshold,
+  hits: List<Hit>,
+) -> Bool {
+  plain = scoring.without_gaps(hits)
+  are_all_hits(index, text, @name, hits, @first(), @last() + 1)
+    and scoring.are_hits_for(index.names[@name].terms, plain)
+    and scoring.align(index.names[@name].terms, plain, threshold) == some(@alignment)
+    and scoring.align(index.names[@name].terms, hits, threshold) returns _
+}
+
 pub spec fn Match.first(self) -> Int { first_of(@alignment.pairs) }
 
 pub spec fn Match.last(self) -> Int { last_of(@alignment.pairs) }
@@ -133,4 +160,34 @@ pub proof fn Match.scores_something(self, index: Index, text: [TextWord], thresh
 
   @is_sound(index, text, threshold)
   scoring.keeps_a_point(index.names[@name].terms, @alignment.pairs)
+}
+
+// With joins and splits, the same name matches the same words at least as well.
+pub spec fn Match.is_kept(self, index: Index, text: [TextWord], threshold: Threshold) -> Bool {
+  any kept: Match {
+    kept.is_in(index, text, threshold)
+      and kept.name == @name
+      and (kept.first(), kept.last()) == (@first(), @last())
+      and kept.alignment.score >= @alignment.score
+  }
+}
+
+pub proof fn Match.is_never_lost(self, index: Index, text: [TextWord], threshold: Threshold) {
+  require @is_plainly_in(index, text, threshold)
+  claim @is_kept(index, text, threshold)
+
+  prove every hits: List<Hit> {
+    if @is_plainly_in_by(index, text, threshold, hits) { @is_kept(index, text, threshold) }
+  } by {
+    terms = index.names[@name].terms
+    scoring.gaps_cost_nothing(terms, hits, @alignment, threshold)
+    if scoring.align(terms, hits, threshold) is some(alignment) {
+      kept = Match { name: @name, alignment }
+      prove hits.has(@alignment.pairs[0]) and hits.has(@alignment.pairs[@alignment.pairs.size - 1])
+      prove hits.has(alignment.pairs[0]) and hits.has(alignment.pairs[alignment.pairs.size - 1])
+      prove kept.first() == @first() and kept.last() == @last()
+      prove kept.is_in_by(index, text, threshold, hits)
+      prove kept.is_in(index, text, threshold)
+    }
+  }
 }

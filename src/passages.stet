@@ -51,6 +51,34 @@ pub spec fn is_choice(
   }
 }
 
+// It would be a choice with joins and splits turned off.
+pub spec fn is_plain_choice(
+  spans: [Span],
+  index: Index,
+  tokens: [Str],
+  boundaries: [Int],
+  threshold: Threshold,
+) -> Bool {
+  opaque
+
+  overlaps.are_apart(spans) and every span in spans {
+    is_plain_candidate(span, index, text_around(tokens, boundaries, span.start), threshold)
+  }
+}
+
+spec fn is_plain_candidate(
+  span: Span,
+  index: Index,
+  text: [TextWord],
+  threshold: Threshold,
+) -> Bool {
+  any found: Match {
+    found.is_plainly_in(index, text, threshold)
+      and found.span(text) == (span.start, span.end)
+      and found.alignment.score == span.score
+  }
+}
+
 // It's a choice, and no other has a higher total.
 spec fn is_best_choice(
   spans: [Span],

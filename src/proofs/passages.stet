@@ -274,3 +274,72 @@ proof fn best_leaves_no_room(
     prove overlaps.total(more) <= overlaps.total(best)  // The span's score makes this impossible.
   }
 }
+
+spec fn is_as_good(better: Span, span: Span) -> Bool {
+  better.start == span.start and better.end == span.end and better.score >= span.score
+}
+
+proof fn candidate_is_kept(span: Span, index: Index, text: [TextWord], threshold: Threshold) {
+  require is_plain_candidate(span, index, text, threshold)
+  claim any better: Span {
+    is_as_good(better, span) and readings.is_candidate(better, index, text, threshold)
+  }
+
+  prove every found: Match {
+    if found.is_plainly_in(index, text, threshold) { found.is_kept(index, text, threshold) }
+  } by {
+    found.is_never_lost(index, text, threshold)
+  }
+
+  prove every kept: Match {
+    if kept.is_on(index, text, threshold, span.start, span.end)
+        and kept.alignment.score >= span.score {
+      better = Span { ..span, score: kept.alignment.score }
+      is_as_good(better, span) and readings.is_candidate(better, index, text, threshold)
+    }
+  }
+}
+
+// Each span of a plain choice can be traded for a match that's as good. The first `done` of them
+// have been already.
+pub proof fn plain_choice_is_no_better(
+  spans: [Span],
+  done: Size,
+  most: Int,
+  index: Index,
+  tokens: [Str],
+  boundaries: [Int],
+  threshold: Threshold,
+) {
+  require spans.size <= Size.max_items() and done <= spans.size and overlaps.are_apart(spans)
+  require every at, span in spans {
+    text = text_around(tokens, boundaries, span.start)
+    if at < done {
+      readings.is_candidate(span, index, text, threshold)
+    } else {
+      is_plain_candidate(span, index, text, threshold)
+    }
+  }
+
+  require every other: List<Span> {
+    if is_choice(other, index, tokens, boundaries, threshold) { overlaps.total(other) <= most }
+  }
+
+  claim overlaps.total(spans) <= most
+  decreases spans.size - done
+
+  if spans.get(done) is some(span) {
+    text = text_around(tokens, boundaries, span.start)
+    candidate_is_kept(span, index, text, threshold)
+    prove every better: Span {
+      if is_as_good(better, span) and readings.is_candidate(better, index, text, threshold) {
+        overlaps.total(spans) <= most
+      }
+    } by {
+      traded = spans.with_item_at(done, better)
+      plain_choice_is_no_better(traded, done + 1, most, index, tokens, boundaries, threshold)
+    }
+  } else {
+    prove is_choice(spans, index, tokens, boundaries, threshold)
+  }
+}
