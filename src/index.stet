@@ -139,10 +139,7 @@ pub fn Index.new(entries: [Entry], options: Options) -> Index {
   entries_by_word = tally.usages.values().map(usage => usage.entries)
   prove every at, word in vocabulary { entries_by_word[at] == count_of(tally.usages, word) }
   terms = rate_words(vocabulary, entries_by_word, common_words, entries, options)
-  names = tally.names.map(name => {
-    Name { entry: name.entry, text: name.text, terms: name.words.map(word => terms[word]) }
-  })
-
+  names = tally.names.map(name => name.with_terms(terms))
   widespread_words = widespread_words_of(vocabulary, terms)
   prove every word: Text {
     is_distinctive(word, entries, options)
@@ -281,6 +278,12 @@ pub fn Index.names_under(self, word: Size, threshold: Int) -> [Posting] {
 
 data Usage { word: u32, entries: Size = 0, last_entry: Size? = none }
 data SplitName { entry: Size, text: Text, words: List<u32> }
+
+fn SplitName.with_terms(self, terms: [Term]) -> Name {
+  proved require every word in @words { word < terms.size }
+
+  Name { entry: @entry, text: @text, terms: @words.map(word => terms[word]) }
+}
 
 // Numbers the words as they're first seen, and counts the entries that have each.
 type Tally { usages: Map<Text, Usage> = Map(), names: List<SplitName> = [] }

@@ -143,7 +143,7 @@ pub spec fn describes_word(
 spec fn unpaired_words(index: Index, terms: [Term], pairs: [Hit]) -> [Text] {
   last = terms.last() else return []
   rest = unpaired_words(index, terms[..terms.size - 1], pairs)
-  if any pair in pairs { pair.has_term(terms.size - 1) } { return rest }
+  if any pair in pairs { pair.term < terms.size <= pair.terms_end() } { return rest }
   if last.word < index.vocabulary.size { rest + [index.vocabulary[last.word]] } else { rest }
 }
 

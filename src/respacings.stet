@@ -20,6 +20,7 @@ pub spec fn Respacing.is_in(self, index: Index, typed: [Text]) -> Bool {
 
   if @position + @text_words > typed.size { return false }
   own = typed[@position..@position + @text_words]
+  if any word in own { word.size > Size.max_items() } { return false }
   (if @text_words == 1 { index.is_join(own[0], @words) } else { index.is_split(own, @words[0]) })
     and @is_distinctive == any word in own { index.finds_distinctive(word) }
 }

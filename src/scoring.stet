@@ -197,7 +197,7 @@ pub proof fn gaps_cost_nothing(terms: [Term], hits: [Hit], plain: Alignment, thr
   require are_hits_for(terms, hits) and hits.size <= 1 << 48 and terms.size <= 1 << 48
   require are_hits_for(terms, without_gaps(hits))
   require align(terms, without_gaps(hits), threshold) == some(plain)
-  require reach_both_ends(plain.pairs, hits)
+  require reach_both_ends(plain.pairs, hits) and align(terms, hits, threshold) returns _
   claim align(terms, hits, threshold) is some(best) and best.score >= plain.score
 
   prove not has_gaps(without_gaps(hits))

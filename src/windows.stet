@@ -249,6 +249,7 @@ fn Search.try_window(
   hits = passage.hits(index, name, from, anchor + reach)
   alignments = align_around(terms, hits, anchor, reach, threshold)
   for at, alignment in alignments {
+    invariant are_real(@ties, index, text, threshold) and @keeps(old self, text)
     invariant every each in alignments[..at] {
       accounts_for(@ties, text, Match { name, alignment: each })
     }
@@ -268,6 +269,12 @@ fn Search.try_window(
     found.is_sound(index, text, threshold)
     if found.first() >= from {
       match_is_trimming(index, text, found, hits, from, anchor + reach, threshold)
+      prove is_around(found.alignment, anchor, reach) and alignments.has(found.alignment)
+      prove accounts_for(@ties, text, Match { name, alignment: found.alignment })
+    } else {
+      // It also has an earlier anchor, so it was scored then.
+      prove (old self).has_tried(index, text, threshold, from - 1, name)
+      prove accounts_for((old self).ties, text, found)
     }
   }
 

@@ -194,7 +194,7 @@ pub proof fn Index.hides_no_mention(
 }
 
 spec fn is_paired(pairs: [Hit], at: Int) -> Bool {
-  any pair in pairs { pair.has_term(at) }
+  any pair in pairs { pair.term <= at < pair.terms_end() }
 }
 
 // It's -1 if no paired term is distinctive.
