@@ -54,7 +54,6 @@ pub fn Index.joined_in(self, typed: Text) -> List<List<u32>> {
   var runs = List<List<u32>>()
   firsts = @first_words_of(typed)
   for at, first in firsts {
-    invariant every words in runs { @is_join(typed, words) }
     invariant every words: List<u32> {
       if @is_join(typed, words) and @is_filed(words) and firsts[..at].has(words[0]) {
         runs.has(words)
@@ -122,14 +121,6 @@ fn Index.last_word(self, spelling: Str, first: u32) -> u32? {
     if @has_spelling(spelling, [first, last]) { result == some(last) }
   }
 
-  prove every last: u32 {
-    if @has_spelling(spelling, [first, last]) {
-      spelling.strip_prefix(@vocabulary[first]) is some(rest) and @has_spelling(rest, [last])
-    }
-  } by {
-    @strips(spelling, [first, last])
-  }
-
   @numbers.get(try spelling.strip_prefix(@vocabulary[first]))
 }
 
@@ -192,8 +183,6 @@ fn add_runs(edit runs: List<Run>, terms: [Term], vocabulary: [Text]) {
   claim has_runs_of(runs, terms, vocabulary) and every run in old runs { runs.has(run) }
 
   for at in 0..terms.size - 1 {
-    invariant every run in old runs { runs.has(run) }
-    invariant every run in runs { run.first < vocabulary.size }
     invariant every done in 0..at { has_runs_from(runs, terms, done, vocabulary) }
 
     first = terms[at].word
@@ -210,12 +199,7 @@ fn numbers_of(vocabulary: [Text]) -> Map<Text, u32> {
   claim are_numbers_of(result, vocabulary)
 
   var numbers = Map<Text, u32>()
-  for at, word in vocabulary {
-    invariant are_numbers_of(numbers, vocabulary[..at])
-
-    numbers[word] = u32(at)
-  }
-
+  for at, word in vocabulary { numbers[word] = u32(at) }
   numbers
 }
 
@@ -226,12 +210,7 @@ fn hash_on(before: u32, word: Str) -> u32 {
   claim result == hash_of(before, word.bytes)
 
   var hash = before
-  for at, byte in word.bytes {
-    invariant hash == hash_of(before, word.bytes[..at])
-
-    hash = mix(hash, byte)
-  }
-
+  for byte in word.bytes { hash = mix(hash, byte) }
   hash
 }
 

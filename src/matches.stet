@@ -158,7 +158,6 @@ pub proof fn Match.scores_something(self, index: Index, text: [TextWord], thresh
   require @is_in(index, text, threshold)
   claim @alignment.score > 0
 
-  @is_sound(index, text, threshold)
   scoring.keeps_a_point(index.names[@name].terms, @alignment.pairs)
 }
 
@@ -184,9 +183,7 @@ pub proof fn Match.is_never_lost(self, index: Index, text: [TextWord], threshold
     if scoring.align(terms, hits, threshold) is some(alignment) {
       kept = Match { name: @name, alignment }
       prove hits.has(@alignment.pairs[0]) and hits.has(@alignment.pairs[@alignment.pairs.size - 1])
-      prove hits.has(alignment.pairs[0]) and hits.has(alignment.pairs[alignment.pairs.size - 1])
       prove kept.first() == @first() and kept.last() == @last()
-      prove kept.is_in_by(index, text, threshold, hits)
       prove kept.is_in(index, text, threshold)
     }
   }

@@ -107,18 +107,11 @@ fn shared_terms(terms: [Term], hits: [Hit]) -> List<Bool> {
 
   var is_seen = List.filled(terms.size, false), is_shared = List.filled(terms.size, false)
   for at, hit in hits {
-    invariant is_seen.size == terms.size and is_shared.size == terms.size
-    invariant are_marked(is_shared, hits[..at])
     invariant every term, seen in is_seen {
       every done in 0..at { seen or not hits[done].has_term(term) }
     }
 
-    spec before = is_shared
     for term in hit.term..hit.terms_end() {
-      invariant is_shared.size == terms.size and every each, was_shared in before {
-        is_shared[each] == (was_shared or (hit.term <= each < term and is_seen[each]))
-      }
-
       if is_seen[term] { is_shared[term] = true }
     }
 
@@ -162,8 +155,6 @@ fn best_of_each(
 
   var best = Map<Progress, Kept>()
   for pairs in pairings {
-    invariant every _, kept in best { pairings.has(kept.pairs) }
-
     progress = Progress {
       used: in_doubt.map(term => pairs.any(pair => pair.has_term(term))),
       last_term: pairs.last()?.term,

@@ -103,10 +103,6 @@ pub proof fn has_a_distinctive_word(terms: [Term], pairs: [Hit]) {
   claim any each in paired_words(pairs) {
     0 <= each.term < terms.size and each.pair.is_distinctive and terms[each.term].is_distinctive
   }
-
-  prove every pair in pairs {
-    every term in pair.term..pair.terms_end() { paired_words(pairs).has(PairedWord { pair, term }) }
-  }
 }
 
 spec fn words_in(pair: Hit) -> [PairedWord] {
@@ -414,8 +410,6 @@ fn word_by_word(pairs: [Hit]) -> List<PairedWord> {
 
   var all = List<PairedWord>()
   for at, pair in pairs {
-    invariant all == paired_words(pairs[..at])
-
     for next in 0..Int(pair.name_words) {
       invariant all == paired_words(pairs[..at]) + words_in(pair)[..next]
 

@@ -121,11 +121,7 @@ pub fn hits_for(terms: [Term], respacings: [Respacing]) -> List<Hit> {
   }
 
   var hits = List<Hit>()
-  for next, each in respacings {
-    invariant every hit: Hit {
-      hits.has(hit) == any done in 0..next { respacings[done].gives(terms, hit) }
-    }
-
+  for each in respacings {
     spec before = hits
     for at in 0..terms.size {
       invariant every hit: Hit {

@@ -265,17 +265,13 @@ proof fn word_is_grounded(
   require readings.describes_word(matched, index, text, index.names[name].terms, paired)
   claim is_in_its_tokens(matched, index.names[name].text, entries, options, tokens)
 
-  name_is_grounded(index, entries, options, name)
   (pair, terms) = (paired.pair, index.names[name].terms)
-  if pair.gaps() == 0 {
-    prove is_in_its_token(matched, entries, options, tokens)
-  } else {
+  if pair.gaps() > 0 {
     prove every each: Respacing {
       if each.is_in(index, spellings_of(text)) and each.gives(terms, pair) {
         is_in_its_tokens(matched, index.names[name].text, entries, options, tokens)
       }
     } by {
-      prove options.joins_and_splits
       if pair.text_words == 1 {
         join_is_grounded(matched, paired, each, name, index, entries, options, tokens, text)
       } else {
@@ -310,8 +306,6 @@ proof fn join_is_grounded(
   prove index.is_join(typed, join.words) and join.is_distinctive == index.finds_distinctive(typed)
   run = spelled[pair.term..pair.terms_end()]
   prove run == join.words.map(word => index.vocabulary[word])
-  prove run[paired.term - pair.term] == matched.word
-  words.has_no_empty_word(index.names[name].text)
   gaps.keeps_each_number(run, typed)
   prove joins(typed, spelled, matched.word)
 }

@@ -340,16 +340,8 @@ fn Passage.hits_with_gaps(self, index: Index, name: Size, from: Int, to: Int) ->
         and is_hit(index, @text, name, hit))
   }
 
-  terms = index.names[name].terms
-  prove every hit: Hit {
-    (any each in @respacings { each.gives(terms, hit) })
-      == (hit.gaps() > 0 and is_hit(index, @text, name, hit))
-  } by {
-    @has_the_hit(index, name, hit)
-  }
-
   nearby = respacings.between(@respacings, from, to)
-  respacings.hits_for(terms, nearby).filter(hit => hit.end() <= to)
+  respacings.hits_for(index.names[name].terms, nearby).filter(hit => hit.end() <= to)
 }
 
 // Returns those that have one word on each side.
@@ -435,13 +427,10 @@ fn align_around(
     if is_trimming(terms, hits, alignment, threshold) {
       any place in places { place.position == first_of(alignment.pairs) }
     }
-  } by {
-    trimming_is_sound(terms, hits, alignment, threshold)
   }
 
   var alignments = List<Alignment>()
   for at, first in places {
-    invariant every alignment in alignments { is_trimming(terms, hits, alignment, threshold) }
     invariant every alignment: Alignment {
       if is_trimming(terms, hits, alignment, threshold)
           and is_around(alignment, anchor, reach)
@@ -506,18 +495,6 @@ fn align_up_to(
 
   var alignments = List<Alignment>()
   for last in from..to {
-    invariant every alignment in alignments {
-      is_trimming(terms, hits, alignment, threshold) and last_of(alignment.pairs) < to
-    }
-
-    invariant every alignment: Alignment {
-      if is_trimming(terms, hits, alignment, threshold)
-          and first_of(alignment.pairs) == first_of(hits)
-          and from <= last_of(alignment.pairs) < last {
-        alignments.has(alignment)
-      }
-    }
-
     if align_ending(terms, hits, last, threshold) is some(alignment) { alignments.push(alignment) }
   }
 
@@ -542,8 +519,6 @@ fn align_ending(terms: [Term], hits: [Hit], last: Int, threshold: Threshold) -> 
     if is_trimming(terms, hits, alignment, threshold) {
       any hit in hits { hit.end() - 1 == last_of(alignment.pairs) }
     }
-  } by {
-    trimming_is_sound(terms, hits, alignment, threshold)
   }
 
   if not hits.any(hit => hit.end() - 1 == last) { return none }

@@ -339,7 +339,5 @@ pub proof fn plain_choice_is_no_better(
       traded = spans.with_item_at(done, better)
       plain_choice_is_no_better(traded, done + 1, most, index, tokens, boundaries, threshold)
     }
-  } else {
-    prove is_choice(spans, index, tokens, boundaries, threshold)
   }
 }

@@ -122,14 +122,6 @@ proof fn finds_room(slots: [Hit?], hits_by_word: [List<Hit>], is_taken: [Bool], 
   require every term in hit.term..hit.terms_end() { not is_taken[term] }
   require has_room(slots, hits_by_word, at, hit.typos)
   claim fits_in(slots, at, hit)
-
-  prove every slot in slots {
-    if slot is some(pair) and pair.shares_a_term(hit) { is_taken[max(pair.term, hit.term)] }
-  }
-
-  prove every word in at + 1..slots.size {
-    if slots[word] is some(pair) { hit.end() <= pair.position }
-  }
 }
 
 // Every hit with up to this many typos has been used, or has lost to another.
@@ -198,9 +190,7 @@ proof fn count_each_once(weights: [Int], pairs: [Hit]) {
     one = weights.with_item_at(last.term, 0)
     two = if last.name_words >= 2 { one.with_item_at(last.term + 1, 0) } else { one }
     others = if last.name_words == 3 { two.with_item_at(last.term + 2, 0) } else { two }
-    prove others.sum() == weights.sum() - picked(weights, last)
     count_each_once(others, rest)
-    sum_same(rest, pair => picked(others, pair), pair => picked(weights, pair))
   }
 }
 
@@ -210,13 +200,6 @@ proof fn weigh_one(terms: [Term], pair: Hit) {
     == terms[pair.term].weight
       + (if pair.name_words >= 2 { terms[pair.term + 1].weight } else { 0 })
       + (if pair.name_words == 3 { terms[pair.term + 2].weight } else { 0 })
-
-  own = terms_of(terms, pair)
-  prove if own.size == 1 { own == [terms[pair.term]] }
-  prove if own.size == 2 { own == [terms[pair.term], terms[pair.term + 1]] }
-  prove if own.size == 3 {
-    own == [terms[pair.term], terms[pair.term + 1], terms[pair.term + 2]]
-  }
 }
 
 // Leaving out terms that weren't paired leaves at least the paired weight.
@@ -240,10 +223,6 @@ pub proof fn weigh_at_most(terms: [Term], hits: [Hit], pairs: [Hit], is_kept: fn
 proof fn share_is_at_most_all(terms: [Term], pair: Hit) {
   require is_hit_for(terms, pair)
   claim 0 <= share_of(terms, pair) <= 100 * weight_of(terms_of(terms, pair))
-
-  letters = terms[pair.term].letters
-  prove 0 <= 100 * (letters - 2 * pair.typos) / letters <= 100
-  weigh_one(terms, pair)
 }
 
 proof fn cover_at_most_all(terms: [Term], pairs: [Hit]) {
@@ -255,11 +234,6 @@ proof fn cover_at_most_all(terms: [Term], pairs: [Hit]) {
   claim weight_of(terms) > 0 and found / weight_of(terms) <= 100
 
   weigh_at_most(terms, pairs, pairs, _ => true)
-  prove every pair in pairs {
-    0 <= share_of(terms, pair) <= 100 * weight_of(terms_of(terms, pair))
-  } by {
-    share_is_at_most_all(terms, pair)
-  }
 }
 
 // A distinctive word isn't common, so it has a point left after the one that a mention gives up.
@@ -268,13 +242,6 @@ pub proof fn keeps_a_point(terms: [Term], pairs: [Hit]) {
   require every pair in pairs { is_hit_for(terms, pair) }
   require any pair in pairs { pair.is_distinctive }
   claim points_of(terms, pairs) > 0
-
-  if pairs.find_where(pair => pair.is_distinctive) is some(at) {
-    prove any term in terms_of(terms, pairs[at]) { term.is_distinctive }
-    prove points_for(terms, pairs[at]) >= 2
-    sum_without(pairs, at, pair => points_for(terms, pair))
-    prove pairs.without(at).sum(pair => points_for(terms, pair)) >= 0
-  }
 }
 
 // A mention is no longer than its extra words and gaps allow, and has enough of its name's weight.

@@ -115,13 +115,6 @@ proof fn Passage.has_the_hit(self, index: Index, name: Size, hit: Hit) {
 
   claim (any each in @respacings { each.gives(terms, hit) })
     == (hit.gaps() > 0 and is_hit(index, @text, name, hit))
-
-  prove every each: Respacing {
-    if each.is_in(index, spellings_of(@text)) and each.gives(terms, hit) { @respacings.has(each) }
-  } by {
-    prove index.has_run(each.words)
-    prove each.is_wanted(index, spellings_of(@text))
-  }
 }
 
 // A match that has the anchor is within reach of it, so the window has the match's weight.
@@ -342,30 +335,6 @@ proof fn trim_to(terms: [Term], hits: [Hit], inside: [Hit], last: Int, threshold
   }
 }
 
-// Hits that are outside a trimming make no difference to it.
-proof fn trims_alike(
-  terms: [Term],
-  hits: [Hit],
-  others: [Hit],
-  alignment: Alignment,
-  threshold: Threshold,
-) {
-  require is_trimming(terms, hits, alignment, threshold)
-  require every hit: Hit {
-    if first_of(alignment.pairs) <= hit.position <= last_of(alignment.pairs) {
-      hits.has(hit) == others.has(hit)
-    }
-  }
-
-  claim is_trimming(terms, others, alignment, threshold)
-
-  prove every part: List<Hit> {
-    if is_trimming_by(terms, hits, alignment, threshold, part) {
-      is_trimming_by(terms, others, alignment, threshold, part)
-    }
-  }
-}
-
 // A trimming from one place to short of the place after another is one of their own hits, and they
 // have its weight.
 proof fn trim_between(
@@ -391,8 +360,6 @@ proof fn trim_between(
     }
   } by {
     trimming_is_sound(terms, own, alignment, threshold)
-    own_hits(terms, hits, places, first, last)
-    trims_alike(terms, own, hits, alignment, threshold)
   }
 
   claim every alignment: Alignment {
@@ -405,8 +372,6 @@ proof fn trim_between(
           <= 100 * places[first..last + 1].sum(place => place.weight)
     }
   } by {
-    own_hits(terms, hits, places, first, last)
-    trims_alike(terms, hits, own, alignment, threshold)
     trimming_is_sound(terms, own, alignment, threshold)
     weigh_the_places(places[first..last + 1], terms, alignment.pairs)
   }
@@ -433,10 +398,5 @@ proof fn own_hits(terms: [Term], hits: [Hit], places: [Place], first: Int, last:
       == (hits.has(hit)
         and places[first].position <= hit.position
         and is_short_of(places, last + 1, hit.position))
-  }
-
-  prove every hit: Hit {
-    own.has(hit)
-      == (hits.has(hit) and places[first].position <= hit.position <= places[last].position)
   }
 }
