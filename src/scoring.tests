@@ -1,3 +1,5 @@
+import random
+
 // In these tests a word is one character, which stands for eight letters. An "o" is a common word,
 // and in the text a capital is its letter with one typo.
 fn aligned(name: Str, text: Str, threshold: Threshold = 1, with_gaps: [Hit] = []) -> Alignment? {
@@ -108,6 +110,7 @@ test "the pairing with the highest score is used, if it meets the threshold" {
   expect rated("abcd", "ab__cd", [split(2, 1, 2)]) == (85, 765)
   expect rated("abc", "aB_c", [split(1, 1, 2)]) == (95, 665)
   expect rated("abcdefgh", "abCdefg_", [join(2, 2, 2), join(7, 6, 2)]) == (81, 1053)
+  expect rated("abcde", "Abc_", [join(0, 0, 2), split(1, 2, 2), join(3, 3, 2)]) == (90, 630)
   expect rated("aboc", "aboc", [split(1, 1, 2)], threshold: 87) == (87, 609)
   expect rated("aboc", "aboc", [split(1, 1, 2)], threshold: 88) == (100, 600)
 }
@@ -127,4 +130,73 @@ test "joins and splits that put too many words in doubt cost a span nothing" {
   plain = aligned("aabbccde", "Aabbccde")
   expect plain?.swaps == 0
   expect aligned("aabbccde", "Aabbccde", with_gaps: [join(6, 5, 3)]) == plain
+}
+
+test "the best pairing is found with up to 36 hits in doubt, if one of them has a gap" {
+  // The plain words make 30 hits. The first guess leaves the misspelled one for last.
+  splits = List.filled_by(6, term => split(5, term, 2))
+  expect aligned("aaaaaa", "Aaaaa", with_gaps: splits)?.swaps == 0
+  expect aligned("aaaaaa", "Aaaaa", with_gaps: splits + [split(4, 5, 2)])?.swaps == 1
+}
+
+// Tries every choice of the hits that uses no word twice.
+fn best_of_all(terms: [Term], hits: [Hit], threshold: Threshold) -> (Int, Int)? {
+  var all: List<List<Hit>> = [[]]
+  for hit in hits {
+    for at in 0..all.size {
+      is_apart = all[at].all(pair => {
+        pair.position + pair.text_words <= hit.position
+          and (pair.term + pair.name_words <= hit.term or hit.term + hit.name_words <= pair.term)
+      })
+
+      if is_apart { all.push(all[at] + [hit]) }
+    }
+  }
+
+  all
+    .filter_map(pairs => score_pairs(terms, hits, pairs, threshold))
+    .map(each => (each.score, each.similarity))
+    .max()
+}
+
+fn random_hit(edit rng: random.Rng, terms: [Term], has_gaps: Bool) -> Hit {
+  words = u8(if has_gaps { 2 + rng.below(2) } else { 1 })
+  (text_words, name_words) = if rng.chance(0.6) { (words, u8(1)) } else { (u8(1), words) }
+  term = rng.below(terms.size - name_words + 1)
+  Hit {
+    position: rng.below(7),
+    term,
+    typos: if has_gaps { 0 } else { rng.below(3) },
+    is_distinctive: terms[term].is_distinctive and rng.chance(0.8),
+    text_words,
+    name_words,
+  }
+}
+
+test "no pairing of a span's hits, joins and splits is better than the one that's found" (
+  seed: u64,
+) {
+  var rng = random.new(seed)
+  for _ in 0..20 {
+    var terms = List<Term>()
+    for word in 0..3 + rng.below(4) {
+      is_common = rng.chance(0.3)
+      weight = u8(if is_common { 1 } else { 2 + rng.below(8) })
+      terms.push(Term {
+        word: u32(word),
+        letters: 8,
+        weight,
+        is_common,
+        is_distinctive: not is_common,
+      })
+    }
+
+    var hits = List<Hit>()
+    for at in 0..1 + rng.below(20) { hits.push(random_hit(edit rng, terms, at % 3 == 0)) }
+    hits.sort()
+    hits.dedup()
+    threshold = 1 + rng.below(90)
+    expect align(terms, hits, threshold).map(each => (each.score, each.similarity))
+      == best_of_all(terms, hits, threshold)
+  }
 }
