@@ -53,7 +53,11 @@ fn Index.joins_of(self, typed: Str) -> List<Text> {
   @joined_in(typed).map(run => run.map(word => @vocabulary[word]).join(" ")).sorted()
 }
 
-fn Index.split_of(self, text: Str) -> Text? { @vocabulary[try @split_into(words.split(text))] }
+fn Index.split_of(self, text: Str) -> Text? {
+  require 2 <= words.split(text).size <= 3
+
+  @vocabulary[try @split_into(words.split(text))]
+}
 
 test "a word joins two or three neighbors of a name, in their order" {
   index = index_of(parts)

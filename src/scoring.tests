@@ -3,6 +3,8 @@ import random
 // In these tests a word is one character, which stands for eight letters. An "o" is a common word,
 // and in the text a capital is its letter with one typo.
 fn aligned(name: Str, text: Str, threshold: Threshold = 1, with_gaps: [Hit] = []) -> Alignment? {
+  require with_gaps.all(hit => hit.terms_end() <= name.size)
+
   terms = name.bytes.map(c => {
     Term {
       word: c,
@@ -35,6 +37,8 @@ fn split(position: Size, term: Size, text_words: WordCount) -> Hit {
 
 // Returns the similarity and the score.
 fn rated(name: Str, text: Str, with_gaps: [Hit], threshold: Threshold = 1) -> (Int, Int)? {
+  require with_gaps.all(hit => hit.terms_end() <= name.size)
+
   alignment = try aligned(name, text, threshold, with_gaps)
   (alignment.similarity, alignment.score)
 }
