@@ -20,7 +20,7 @@ None.
 
 ## Other rules
 - A mention starts and ends with a matched word, and no word of the name or the text is used twice.
-  Of two pairings with the same score, the more similar is used, and then one with no gap.
+  Of a span's pairings with the same score, the more similar is used, and then one with no gap.
 - A lone letter is any word of one character that isn't a digit, in any script, so "東 京" isn't 東京.
 - A token with no word doesn't part two pieces, so "head - light" is Headlight.
 - A matched word of a join is marked distinctive only if it's distinctive itself, so the "of" in

@@ -1,5 +1,5 @@
-// Finds mentions of a dictionary's entries in a tokenized text, even if words are missing, swapped
-// or misspelled. Make a Dictionary once, and call its `find` for each text.
+// Finds mentions of a dictionary's entries in a tokenized text, even if words are missing, swapped,
+// misspelled, run together or cut apart. Make a Dictionary once, and call its `find` for each text.
 
 pub module
 

@@ -1,7 +1,7 @@
 #!/bin/sh
 # Adds the package to a new program, which should be told of no panic or endless loop, and proves
 # that of the program. That's a second proof of the package, with fewer assumptions than our own.
-# Run it from the project's top. It takes a minute or two.
+# Run it from the project's top. It takes a few minutes.
 set -eu
 
 package=$PWD
