@@ -1,7 +1,9 @@
 # Notes
 
 ## Open questions
-None.
+- If a span's best pairing is contradicted and a worse one isn't, should the worse one be read? It
+  is now, since rules 4 and 9 need it. So "45 mm washer 2 mm thick" is still "40mm washer 2 mm thick",
+  with a similarity of 65: that reading uses the first "mm", so "45 mm" doesn't contradict it.
 
 ## Rules that must always hold
 1. No token is in two mentions.
@@ -17,6 +19,9 @@ None.
 8. Joins and splits never make one number out of two, or two out of one.
 9. Turning joins and splits on never loses a match or lowers a match's score, so the total never
    falls. Rules 1 to 7 hold either way.
+10. I never get a reading that the text contradicts, whether it's chosen, ruled out or a rival's.
+    Such a reading isn't a match, so rules 4 to 9 don't count it.
+11. If the text has no digit, or the dictionary has none, rule 10 changes no answer.
 
 ## Other rules
 - A mention starts and ends with a matched word, and no word of the name or the text is used twice.
@@ -34,6 +39,10 @@ None.
 - The one-character fractions are those that Unicode spells with a fraction slash, from "¼" to "↉",
   and not those of scripts such as Malayalam. Superscripts and subscripts aren't digits.
 - A fraction is written out before the other rules apply, so "¼½" is "1/4 1/2", and "½2" is "1/22".
+- A word that's written as two contradicts a reading even if joins and splits are off, or one of the
+  two is common, as in "45 in". At its cut, any character that isn't a digit counts as a letter.
+- Nearness to a reading counts words, not tokens. Common words count, in the text and among the
+  missing ones, and a word that's missing twice counts twice.
 - A common word in the text is never taken for a misspelling. Any other word may be, even one that's
   in the dictionary.
 - Similarity is rounded down, and so is each misspelled word's percentage before that.
