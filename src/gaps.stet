@@ -90,8 +90,8 @@ pub fn can_be_pieces(parts: [Text]) -> Bool {
 }
 
 // Words have their digits in ASCII, whatever script they were written in.
-fn starts_with_digit(word: Str) -> Bool { word.bytes.first() is some('0'..='9') }
+pub fn starts_with_digit(word: Str) -> Bool { word.bytes.first() is some('0'..='9') }
 
-fn ends_in_digit(word: Str) -> Bool { word.bytes.last() is some('0'..='9') }
+pub fn ends_in_digit(word: Str) -> Bool { word.bytes.last() is some('0'..='9') }
 
 fn is_lone_letter(word: Str) -> Bool { word.char_count() == 1 and not starts_with_digit(word) }

@@ -1,0 +1,50 @@
+fn clash(a: Str, b: Str) -> Bool { Shaped(a).clashes_with(Shaped(b)) }
+
+fn figures_in(text: Str) -> List<Figure> { find(text.words().map(word => "{word}")) }
+
+fn listed(figures: [Figure]) -> List<Text> {
+  figures.map(each => "{each.word.text} {each.position}..{each.end}")
+}
+
+test "words clash if they differ in their numbers alone" {
+  (a, b) = each(
+    ("m8", "m10"),
+    ("14", "15"),
+    ("0.5", "0.50"),
+    ("7", "007"),
+    ("5", "3/4"),
+    ("1,000.5w", "2w"),
+    ("10x20", "10x30"),
+    ("s9+", "s10+"),
+    ("м8", "м10"),
+  )
+  expect clash(a, b) and clash(b, a)
+}
+
+test "words don't clash if they're the same, or differ in anything else" {
+  (a, b) = each(
+    ("m8", "m8"),
+    ("m8", "2"),
+    ("m8", "m"),
+    ("m8", "8m"),
+    ("40mm", "45cm"),
+    ("10x20", "10x"),
+    ("s9", "s10+"),
+    ("m²", "m³"),
+    ("bolt", "belt"),
+  )
+  expect not clash(a, b) and not clash(b, a)
+}
+
+test "a figure is a word with a number, or two that are cut between a letter and a digit" {
+  expect listed(figures_in("hex bolt")).is_empty()
+  expect listed(figures_in("m 10 45 mm x a1b"))
+    == ["m10 0..2", "10 1..2", "45 2..3", "45mm 2..4", "a1b 5..6"]
+}
+
+test "a figure touches some words if it has either of them" {
+  figures = figures_in("1 2 mm x m 3 4")
+  expect listed(touching(figures, 2, 5)) == ["2mm 1..3", "m3 4..6"]
+  expect listed(touching(figures, 3, 4)).is_empty()
+  expect touching(figures, -5, 50) == figures
+}
