@@ -40,6 +40,8 @@ fn is_in_a_number(bytes: [u8], at: Size) -> Bool {
 
 pub fn has_a_number(word: Str) -> Bool { word.bytes.any(byte => byte.is_digit()) }
 
+pub spec fn are_found(all: [Figure], typed: [Text]) -> Bool { all == find(typed) }
+
 // Returns the figures of a passage's words, in order of position and then of end.
 pub fn find(typed: [Text]) -> List<Figure> {
   var found = List<Figure>()

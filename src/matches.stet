@@ -1,8 +1,9 @@
 // Says what a match is, with no windows or postings. The claims on `find` are in these terms.
 
+import ./figures { Figure }
 import ./index { Index }
 import ./respacings { Respacing }
-import ./scoring { Alignment, Hit, Term, Threshold, first_of, last_of }
+import ./scoring { Alignment, Evidence, Hit, Term, Threshold, first_of, last_of }
 import ./words { words_of }
 
 // `name` is a position in the index's names.
@@ -73,7 +74,9 @@ pub spec fn are_all_hits(
 pub spec fn Match.is_in(self, index: Index, text: [TextWord], threshold: Threshold) -> Bool {
   opaque
 
-  any hits: List<Hit> { @is_in_by(index, text, threshold, hits) }
+  any hits: List<Hit> {
+    any all: List<Figure> { @is_in_by(index, text, threshold, hits, all) }
+  }
 }
 
 pub spec fn Match.is_in_by(
@@ -82,9 +85,12 @@ pub spec fn Match.is_in_by(
   text: [TextWord],
   threshold: Threshold,
   hits: List<Hit>,
+  all: List<Figure>,
 ) -> Bool {
+  evidence = Evidence { figures: all, vocabulary: index.vocabulary }
   are_all_hits(index, text, @name, hits, @first(), @last() + 1)
-    and scoring.align(index.names[@name].terms, hits, threshold) == some(@alignment)
+    and figures.are_found(all, spellings_of(text))
+    and scoring.align(index.names[@name].terms, hits, evidence, threshold) == some(@alignment)
 }
 
 // It's what the name would match there with joins and splits turned off. This supposes that there's
@@ -97,7 +103,9 @@ pub spec fn Match.is_plainly_in(
 ) -> Bool {
   opaque
 
-  any hits: List<Hit> { @is_plainly_in_by(index, text, threshold, hits) }
+  any hits: List<Hit> {
+    any all: List<Figure> { @is_plainly_in_by(index, text, threshold, hits, all) }
+  }
 }
 
 spec fn Match.is_plainly_in_by(
@@ -106,12 +114,15 @@ spec fn Match.is_plainly_in_by(
   text: [TextWord],
   threshold: Threshold,
   hits: List<Hit>,
+  all: List<Figure>,
 ) -> Bool {
+  evidence = Evidence { figures: all, vocabulary: index.vocabulary }
   plain = scoring.without_gaps(hits)
   are_all_hits(index, text, @name, hits, @first(), @last() + 1)
+    and figures.are_found(all, spellings_of(text))
     and scoring.are_hits_for(index.names[@name].terms, plain)
-    and scoring.align(index.names[@name].terms, plain, threshold) == some(@alignment)
-    and scoring.align(index.names[@name].terms, hits, threshold) returns _
+    and scoring.align(index.names[@name].terms, plain, evidence, threshold) == some(@alignment)
+    and scoring.align(index.names[@name].terms, hits, evidence, threshold) returns _
 }
 
 pub spec fn Match.first(self) -> Int { first_of(@alignment.pairs) }
@@ -176,11 +187,14 @@ pub proof fn Match.is_never_lost(self, index: Index, text: [TextWord], threshold
   claim @is_kept(index, text, threshold)
 
   prove every hits: List<Hit> {
-    if @is_plainly_in_by(index, text, threshold, hits) { @is_kept(index, text, threshold) }
+    every all: List<Figure> {
+      if @is_plainly_in_by(index, text, threshold, hits, all) { @is_kept(index, text, threshold) }
+    }
   } by {
     terms = index.names[@name].terms
-    scoring.gaps_cost_nothing(terms, hits, @alignment, threshold)
-    if scoring.align(terms, hits, threshold) is some(alignment) {
+    evidence = Evidence { figures: all, vocabulary: index.vocabulary }
+    scoring.gaps_cost_nothing(terms, hits, evidence, @alignment, threshold)
+    if scoring.align(terms, hits, evidence, threshold) is some(alignment) {
       kept = Match { name: @name, alignment }
       prove hits.has(@alignment.pairs[0]) and hits.has(@alignment.pairs[@alignment.pairs.size - 1])
       prove kept.first() == @first() and kept.last() == @last()

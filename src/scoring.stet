@@ -1,8 +1,9 @@
 // Says how well one span of the text matches one name. All the arithmetic is in integers, so
 // equally good entries tie exactly.
 
-part pairings, proofs/scoring
+part contradictions, pairings, proofs/scoring
 
+import ./figures { Figure, Shaped }
 import ./gaps { WordCount }
 import ./typos { Typos, max_typos }
 
@@ -166,23 +167,24 @@ pub spec fn Alignment.qualifies(self, terms: [Term], hits: [Hit], threshold: Int
     and @score == @similarity * points_of(terms, @pairs)
 }
 
-// Scores the span that runs from the first hit to the last, by its best pairing. Returns none
-// unless the span is a mention of the name.
-pub fn align(terms: [Term], hits: [Hit], threshold: Threshold) -> Alignment? {
+// Scores the span that runs from the first hit to the last, by its best pairing that the text
+// doesn't contradict. Returns none unless the span is a mention of the name.
+pub fn align(terms: [Term], hits: [Hit], evidence: Evidence, threshold: Threshold) -> Alignment? {
   spec guess = pair_up(terms, hits)
 
-  proved require are_hits_for(terms, hits)
+  proved require are_hits_for(terms, hits) and evidence.is_for(terms)
   claim if result is some(alignment) { alignment.qualifies(terms, hits, threshold) }
-  claim if is_mention(terms, hits, guess, threshold) {
+  claim if is_mention(terms, hits, guess, threshold) and not evidence.contradicts(terms, guess) {
     result is some(alignment)
       and alignment.score >= similarity_of(terms, guess) * points_of(terms, guess)
   }
 
-  best = best_pairing(terms, hits, threshold)
+  best = best_pairing(terms, hits, evidence, threshold)
   if not has_gaps(hits) { return best }
 
   // Joins and splits may put too many words in doubt, and that mustn't cost the span a pairing.
-  plain = best_pairing(terms, hits.filter(hit => hit.gaps() == 0), threshold) else return best
+  plain =
+    best_pairing(terms, hits.filter(hit => hit.gaps() == 0), evidence, threshold) else return best
   if not is_trimmed(plain.pairs, hits) or (best is some(other) and is_better(other, plain)) {
     return best
   }
@@ -193,12 +195,18 @@ pub fn align(terms: [Term], hits: [Hit], threshold: Threshold) -> Alignment? {
 pub spec fn without_gaps(hits: [Hit]) -> [Hit] { hits.filter(hit => hit.gaps() == 0) }
 
 // Allowing joins and splits never loses a span its alignment, or lowers its score.
-pub proof fn gaps_cost_nothing(terms: [Term], hits: [Hit], plain: Alignment, threshold: Threshold) {
+pub proof fn gaps_cost_nothing(
+  terms: [Term],
+  hits: [Hit],
+  evidence: Evidence,
+  plain: Alignment,
+  threshold: Threshold,
+) {
   require are_hits_for(terms, hits) and hits.size <= 1 << 48 and terms.size <= 1 << 48
-  require are_hits_for(terms, without_gaps(hits))
-  require align(terms, without_gaps(hits), threshold) == some(plain)
-  require reach_both_ends(plain.pairs, hits) and align(terms, hits, threshold) returns _
-  claim align(terms, hits, threshold) is some(best) and best.score >= plain.score
+  require are_hits_for(terms, without_gaps(hits)) and evidence.is_for(terms)
+  require align(terms, without_gaps(hits), evidence, threshold) == some(plain)
+  require reach_both_ends(plain.pairs, hits) and align(terms, hits, evidence, threshold) returns _
+  claim align(terms, hits, evidence, threshold) is some(best) and best.score >= plain.score
 
   prove not has_gaps(without_gaps(hits))
   prove has_gaps(hits) or without_gaps(hits) == hits
@@ -210,18 +218,24 @@ fn is_better(a: Alignment, b: Alignment) -> Bool {
   (a.score, a.similarity) > (b.score, b.similarity)
 }
 
-fn best_pairing(terms: [Term], hits: [Hit], threshold: Threshold) -> Alignment? {
+fn best_pairing(
+  terms: [Term],
+  hits: [Hit],
+  evidence: Evidence,
+  threshold: Threshold,
+) -> Alignment? {
   spec guess = pair_up(terms, hits)
 
-  proved require are_hits_for(terms, hits)
+  proved require are_hits_for(terms, hits) and evidence.is_for(terms)
   claim if result is some(alignment) { alignment.qualifies(terms, hits, threshold) }
-  claim if is_mention(terms, hits, guess, threshold) {
+  claim if is_mention(terms, hits, guess, threshold) and not evidence.contradicts(terms, guess) {
     result is some(alignment)
       and alignment.score >= similarity_of(terms, guess) * points_of(terms, guess)
   }
 
   pairs = pair_up(terms, hits)
-  var best = score_pairs(terms, hits, pairs, threshold)
+  is_contradicted = evidence.contradicts(terms, pairs)
+  var best = if is_contradicted { none } else { score_pairs(terms, hits, pairs, threshold) }
 
   // No other pairing has more pairs or fewer swaps. If this one leaves out an end of the span, a
   // shorter span has the same pairs and a higher score.
@@ -231,7 +245,7 @@ fn best_pairing(terms: [Term], hits: [Hit], threshold: Threshold) -> Alignment? 
   for other_pairs in other_pairings(terms, hits) {
     other = score_pairs(terms, hits, other_pairs, threshold) else continue
     if best is some(kept) and not is_better(other, kept) { continue }
-    best = other
+    if not evidence.contradicts(terms, other.pairs) { best = other }
   }
 
   best

@@ -1,5 +1,11 @@
 import random
 
+// No word of these tests has a number.
+const no_figures = List<Figure>()
+const blank_words = List<Text>.filled(256, "")
+
+fn no_evidence() -> Evidence { Evidence { figures: no_figures, vocabulary: blank_words } }
+
 // In these tests a word is one character, which stands for eight letters. An "o" is a common word,
 // and in the text a capital is its letter with one typo.
 fn aligned(name: Str, text: Str, threshold: Threshold = 1, with_gaps: [Hit] = []) -> Alignment? {
@@ -24,7 +30,7 @@ fn aligned(name: Str, text: Str, threshold: Threshold = 1, with_gaps: [Hit] = []
     }
   }
 
-  align(terms, (hits + with_gaps).sorted(), threshold)
+  align(terms, (hits + with_gaps).sorted(), no_evidence(), threshold)
 }
 
 fn join(position: Size, term: Size, name_words: WordCount) -> Hit {
@@ -200,7 +206,7 @@ test "no pairing of a span's hits, joins and splits is better than the one that'
     hits.sort()
     hits.dedup()
     threshold = 1 + rng.below(90)
-    expect align(terms, hits, threshold).map(each => (each.score, each.similarity))
+    expect align(terms, hits, no_evidence(), threshold).map(each => (each.score, each.similarity))
       == best_of_all(terms, hits, threshold)
   }
 }

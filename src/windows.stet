@@ -7,11 +7,12 @@
 
 part proofs/windows
 
+import ./figures { Figure }
 import ./gaps
 import ./index { Index }
 import ./matches { Match, TextWord, are_all_hits, is_hit, spellings_of, text_words }
 import ./respacings { Respacing }
-import ./scoring { Alignment, Hit, Term, Threshold, are_hits_for, first_of, last_of }
+import ./scoring { Alignment, Evidence, Hit, Term, Threshold, are_hits_for, first_of, last_of }
 import ./typos { Suggestion, Typos }
 import ./words { words_of }
 
@@ -40,11 +41,14 @@ pub type Passage {
   // Says where each word of the vocabulary may be, in order of position.
   occurrences: Map<Size, List<Occurrence>>,
   respacings: List<Respacing>,
+  figures: List<Figure>,
 }
 
-// Its words, occurrences and respacings are what the index makes of its text.
+// Its words, occurrences, respacings and figures are what the index makes of its text.
 pub spec fn Passage.is_read_by(self, index: Index) -> Bool {
-  @has_words_from(index) and respacings.are_found(@respacings, index, spellings_of(@text))
+  @has_words_from(index)
+    and respacings.are_found(@respacings, index, spellings_of(@text))
+    and figures.are_found(@figures, spellings_of(@text))
 }
 
 spec fn Passage.has_words_from(self, index: Index) -> Bool {
@@ -92,28 +96,36 @@ pub fn Passage.new(
   claim result.text == text_words(tokens, start, end)
   claim result.is_read_by(index) and are_from(look_ups, index)
 
-  var passage = Passage { words: [], text: proof_only([]), occurrences: Map(), respacings: [] }
+  var passage = Passage {
+    words: [],
+    text: proof_only([]),
+    occurrences: Map(),
+    respacings: [],
+    figures: [],
+  }
+
   var spellings = List<Text>()
   for token in start..end {
     invariant passage.text == text_words(tokens, start, token)
     invariant passage.has_words_from(index) and are_from(look_ups, index)
-    invariant spellings == if index.joins_and_splits { spellings_of(passage.text) } else { [] }
+    invariant spellings == spellings_of(passage.text)
 
     for at, typed in words.split(tokens[token]) {
       invariant passage.text
         == text_words(tokens, start, token)
           + words_of(tokens[token])[..at].map(each => TextWord { token, typed: each })
       invariant passage.has_words_from(index) and are_from(look_ups, index)
-      invariant spellings == if index.joins_and_splits { spellings_of(passage.text) } else { [] }
+      invariant spellings == spellings_of(passage.text)
 
       suggestions = look_ups.get_or_insert_by(typed, () => index.look_up(typed))
       passage.push(Word { token, is_distinctive: index.finds_distinctive(typed), suggestions })
       passage.text = proof_only(passage.text + [TextWord { token, typed }])
-      if index.joins_and_splits { spellings.push(typed) }
+      spellings.push(typed)
     }
   }
 
   passage.respacings = respacings.find(index, spellings)
+  passage.figures = figures.find(spellings)
   passage
 }
 
@@ -247,7 +259,8 @@ fn Search.try_window(
 
   from = max(anchor - reach + 1, @next_start_by_name.get(name) else 0)
   hits = passage.hits(index, name, from, anchor + reach)
-  alignments = align_around(terms, hits, anchor, reach, threshold)
+  evidence = Evidence { figures: passage.figures, vocabulary: index.vocabulary }
+  alignments = align_around(terms, hits, evidence, anchor, reach, threshold)
   for at, alignment in alignments {
     invariant are_real(@ties, index, text, threshold) and @keeps(old self, text)
     invariant every each in alignments[..at] {
@@ -255,7 +268,16 @@ fn Search.try_window(
     }
 
     found = Match { name, alignment }
-    proof trimming_is_match(index, text, found, hits, from, anchor + reach, threshold)
+    proof trimming_is_match(
+      index,
+      text,
+      found,
+      hits,
+      passage.figures,
+      from,
+      anchor + reach,
+      threshold,
+    )
     passage.keep_if_best(edit @ties, index, found, threshold)
   }
 
@@ -268,7 +290,7 @@ fn Search.try_window(
   } by {
     found.is_sound(index, text, threshold)
     if found.first() >= from {
-      match_is_trimming(index, text, found, hits, from, anchor + reach, threshold)
+      match_is_trimming(index, text, found, hits, passage.figures, from, anchor + reach, threshold)
       prove is_around(found.alignment, anchor, reach) and alignments.has(found.alignment)
       prove accounts_for(@ties, text, Match { name, alignment: found.alignment })
     } else {
@@ -409,14 +431,16 @@ fn Passage.occurrences_of(self, term: Term, from: Int, to: Int) -> [Occurrence] 
 fn align_around(
   terms: [Term],
   hits: [Hit],
+  evidence: Evidence,
   anchor: Size,
   reach: Int,
   threshold: Threshold,
 ) -> List<Alignment> {
-  proved require are_hits_for(terms, hits)
-  claim every alignment in result { is_trimming(terms, hits, alignment, threshold) }
+  proved require are_hits_for(terms, hits) and evidence.is_for(terms)
+  claim every alignment in result { is_trimming(terms, hits, evidence, alignment, threshold) }
   claim every alignment: Alignment {
-    if is_trimming(terms, hits, alignment, threshold) and is_around(alignment, anchor, reach) {
+    if is_trimming(terms, hits, evidence, alignment, threshold)
+        and is_around(alignment, anchor, reach) {
       result.has(alignment)
     }
   }
@@ -424,7 +448,7 @@ fn align_around(
   needed = scoring.least_weight(terms, threshold)
   places = places_of(terms, hits)
   prove every alignment: Alignment {
-    if is_trimming(terms, hits, alignment, threshold) {
+    if is_trimming(terms, hits, evidence, alignment, threshold) {
       any place in places { place.position == first_of(alignment.pairs) }
     }
   }
@@ -432,7 +456,7 @@ fn align_around(
   var alignments = List<Alignment>()
   for at, first in places {
     invariant every alignment: Alignment {
-      if is_trimming(terms, hits, alignment, threshold)
+      if is_trimming(terms, hits, evidence, alignment, threshold)
           and is_around(alignment, anchor, reach)
           and is_short_of(places, at, first_of(alignment.pairs)) {
         alignments.has(alignment)
@@ -444,10 +468,13 @@ fn align_around(
     var weight = 0
     for next in at..places.size {
       invariant weight == places[at..next].sum(place => place.weight) and 0 <= weight <= 765 * next
-      invariant every alignment in alignments { is_trimming(terms, hits, alignment, threshold) }
+      invariant every alignment in alignments {
+        is_trimming(terms, hits, evidence, alignment, threshold)
+      }
+
       invariant every alignment in before { alignments.has(alignment) }
       invariant every alignment: Alignment {
-        if is_trimming(terms, hits, alignment, threshold)
+        if is_trimming(terms, hits, evidence, alignment, threshold)
             and is_around(alignment, anchor, reach)
             and first_of(alignment.pairs) == first.position
             and is_short_of(places, next, last_of(alignment.pairs)) {
@@ -456,7 +483,7 @@ fn align_around(
       }
 
       last = places[next]
-      proof trim_between(terms, hits, places, at, next, threshold)
+      proof trim_between(terms, hits, evidence, places, at, next, threshold)
       if last.position - first.position >= reach { break }
       weight += last.weight
       if weight < needed { continue }
@@ -465,7 +492,9 @@ fn align_around(
       furthest = last.position + gaps.max_words
       limit = min(furthest, places.get(next + 1)?.position else furthest)
       own = hits[first.from..last.to]
-      alignments.append(align_up_to(terms, own, max(last.position, anchor), limit, threshold))
+      alignments.append(
+        align_up_to(terms, own, evidence, max(last.position, anchor), limit, threshold)
+      )
     }
   }
 
@@ -476,17 +505,18 @@ fn align_around(
 fn align_up_to(
   terms: [Term],
   hits: [Hit],
+  evidence: Evidence,
   from: Size,
   to: Int,
   threshold: Threshold,
 ) -> List<Alignment> {
-  proved require are_hits_for(terms, hits)
+  proved require are_hits_for(terms, hits) and evidence.is_for(terms)
   claim every alignment in result {
-    is_trimming(terms, hits, alignment, threshold) and last_of(alignment.pairs) < to
+    is_trimming(terms, hits, evidence, alignment, threshold) and last_of(alignment.pairs) < to
   }
 
   claim every alignment: Alignment {
-    if is_trimming(terms, hits, alignment, threshold)
+    if is_trimming(terms, hits, evidence, alignment, threshold)
         and first_of(alignment.pairs) == first_of(hits)
         and from <= last_of(alignment.pairs) < to {
       result.has(alignment)
@@ -495,20 +525,28 @@ fn align_up_to(
 
   var alignments = List<Alignment>()
   for last in from..to {
-    if align_ending(terms, hits, last, threshold) is some(alignment) { alignments.push(alignment) }
+    if align_ending(terms, hits, evidence, last, threshold) is some(alignment) {
+      alignments.push(alignment)
+    }
   }
 
   alignments
 }
 
-fn align_ending(terms: [Term], hits: [Hit], last: Int, threshold: Threshold) -> Alignment? {
-  proved require are_hits_for(terms, hits)
+fn align_ending(
+  terms: [Term],
+  hits: [Hit],
+  evidence: Evidence,
+  last: Int,
+  threshold: Threshold,
+) -> Alignment? {
+  proved require are_hits_for(terms, hits) and evidence.is_for(terms)
   claim if result is some(alignment) {
-    is_trimming(terms, hits, alignment, threshold) and last_of(alignment.pairs) == last
+    is_trimming(terms, hits, evidence, alignment, threshold) and last_of(alignment.pairs) == last
   }
 
   claim every alignment: Alignment {
-    if is_trimming(terms, hits, alignment, threshold)
+    if is_trimming(terms, hits, evidence, alignment, threshold)
         and first_of(alignment.pairs) == first_of(hits)
         and last_of(alignment.pairs) == last {
       result == some(alignment)
@@ -516,15 +554,15 @@ fn align_ending(terms: [Term], hits: [Hit], last: Int, threshold: Threshold) -> 
   }
 
   prove every alignment: Alignment {
-    if is_trimming(terms, hits, alignment, threshold) {
+    if is_trimming(terms, hits, evidence, alignment, threshold) {
       any hit in hits { hit.end() - 1 == last_of(alignment.pairs) }
     }
   }
 
   if not hits.any(hit => hit.end() - 1 == last) { return none }
   inside = hits.filter(hit => hit.end() - 1 <= last)
-  proof trim_to(terms, hits, inside, last, threshold)
-  scoring.align(terms, inside, threshold)
+  proof trim_to(terms, hits, evidence, inside, last, threshold)
+  scoring.align(terms, inside, evidence, threshold)
 }
 
 // One word of the text. `hits[from..to]` start there, and the heaviest of them has `weight`.

@@ -261,6 +261,42 @@ fn read_by(
   (similarity * points, reading)
 }
 
+// Returns what a word has before, between and after its numbers.
+fn around_numbers(word: Str) -> List<Text> {
+  var parts: List<Text> = [""], is_in_number = false
+  for c in word.chars {
+    was_in_number = is_in_number
+    is_in_number = c is '0'..='9' | '.' | ',' | '/'
+    if not is_in_number { parts[parts.size - 1].push_char(c) }
+    if is_in_number and not was_in_number { parts.push("") }
+  }
+
+  parts
+}
+
+// Says whether any word of the text, written as one or as two, contradicts a pairing.
+fn Problem.contradicts(self, pairing: [Link], missing: [Text], words: [TextWord]) -> Bool {
+  (first, last) = (pairing[0].from, pairing[pairing.size - 1].to - 1)
+  for from in 0..words.size {
+    for to in from + 1..=min(from + 2, words.size) {
+      places = List.filled_by(to - from, n => from + n)
+      parts = places.map(at => words[at].typed)
+      if sides_of_gaps(parts).any(((a, b)) => a.is_digit() == b.is_digit()) { continue }
+      if places.any(at => pairing.any(link => link.from <= at < link.to)) { continue }
+      if not places.any(at => first - missing.size <= at <= last + missing.size) { continue }
+      (low, high) = (words[min(from, first)].token, words[max(to - 1, last)].token)
+      if @boundaries.any(at => low < at <= high) { continue }
+
+      word = parts.join("")
+      if missing.any(each => each != word and around_numbers(each) == around_numbers(word)) {
+        return true
+      }
+    }
+  }
+
+  false
+}
+
 fn Problem.best_by_span(self) -> Map<(Int, Int), Best> {
   words = @text_words()
   typed = words.map(word => word.typed)
@@ -281,6 +317,7 @@ fn Problem.best_by_span(self) -> Map<(Int, Int), Best> {
             (score, reading) = read_by(pairing, entry.id, phrase.text, name, words)
             if reading.similarity < @threshold { continue }
             if not reading.matched_words.any(each => each.is_distinctive) { continue }
+            if @contradicts(pairing, reading.missing_words, words) { continue }
 
             edit best = by_span.get_or_insert((start, end), Best {})
             if score > best.score { best = Best { score } }

@@ -172,17 +172,21 @@ proof fn Passage.fits_its_window(
 spec fn is_trimming(
   terms: [Term],
   hits: [Hit],
+  evidence: Evidence,
   alignment: Alignment,
   threshold: Threshold,
 ) -> Bool {
   opaque
 
-  any part: List<Hit> { is_trimming_by(terms, hits, alignment, threshold, part) }
+  any part: List<Hit> {
+    is_trimming_by(terms, hits, evidence, alignment, threshold, part)
+  }
 }
 
 spec fn is_trimming_by(
   terms: [Term],
   hits: [Hit],
+  evidence: Evidence,
   alignment: Alignment,
   threshold: Threshold,
   part: [Hit],
@@ -191,7 +195,8 @@ spec fn is_trimming_by(
     and terms.size <= 1 << 48
     and is_part(part, hits, first_of(alignment.pairs), last_of(alignment.pairs))
     and are_hits_for(terms, part)
-    and scoring.align(terms, part, threshold) == some(alignment)
+    and evidence.is_for(terms)
+    and scoring.align(terms, part, evidence, threshold) == some(alignment)
 }
 
 spec fn is_part(part: [Hit], hits: [Hit], first: Int, last: Int) -> Bool {
@@ -205,17 +210,29 @@ proof fn trimming_is_match(
   text: [TextWord],
   found: Match,
   hits: [Hit],
+  all: List<Figure>,
   from: Int,
   to: Int,
   threshold: Threshold,
 ) {
+  spec evidence = Evidence { figures: all, vocabulary: index.vocabulary }
+
+  require figures.are_found(all, spellings_of(text))
   require are_all_hits(index, text, found.name, hits, from, to)
-  require is_trimming(index.names[found.name].terms, hits, found.alignment, threshold)
+  require is_trimming(index.names[found.name].terms, hits, evidence, found.alignment, threshold)
+
   claim found.is_in(index, text, threshold)
 
   prove every part: List<Hit> {
-    if is_trimming_by(index.names[found.name].terms, hits, found.alignment, threshold, part) {
-      found.is_in_by(index, text, threshold, part)
+    if is_trimming_by(
+      index.names[found.name].terms,
+      hits,
+      evidence,
+      found.alignment,
+      threshold,
+      part,
+    ) {
+      found.is_in_by(index, text, threshold, part, all)
     }
   } by {
     prove from <= found.first() and found.last() < to
@@ -227,13 +244,18 @@ proof fn match_is_trimming(
   text: [TextWord],
   found: Match,
   hits: [Hit],
+  all: List<Figure>,
   from: Int,
   to: Int,
   threshold: Threshold,
 ) {
+  spec evidence = Evidence { figures: all, vocabulary: index.vocabulary }
+
+  require figures.are_found(all, spellings_of(text))
   require are_all_hits(index, text, found.name, hits, from, to)
   require found.is_in(index, text, threshold) and from <= found.first() and found.last() < to
-  claim is_trimming(index.names[found.name].terms, hits, found.alignment, threshold)
+
+  claim is_trimming(index.names[found.name].terms, hits, evidence, found.alignment, threshold)
 }
 
 spec fn are_places(places: [Place], terms: [Term], hits: [Hit]) -> Bool {
@@ -282,17 +304,23 @@ spec fn is_short_of(places: [Place], at: Int, position: Int) -> Bool {
   if 0 <= at < places.size { position < places[at].position }
 }
 
-proof fn trimming_is_sound(terms: [Term], hits: [Hit], alignment: Alignment, threshold: Threshold) {
+proof fn trimming_is_sound(
+  terms: [Term],
+  hits: [Hit],
+  evidence: Evidence,
+  alignment: Alignment,
+  threshold: Threshold,
+) {
   spec pairs = alignment.pairs
 
-  require is_trimming(terms, hits, alignment, threshold)
+  require is_trimming(terms, hits, evidence, alignment, threshold)
 
   claim pairs.size > 0 and hits.has(pairs[0]) and hits.has(pairs[pairs.size - 1])
   claim scoring.is_pairing(pairs, hits)
   claim threshold * scoring.weight_of(terms) <= 100 * scoring.paired_weight(terms, pairs)
 
   prove every part: List<Hit> {
-    if is_trimming_by(terms, hits, alignment, threshold, part) {
+    if is_trimming_by(terms, hits, evidence, alignment, threshold, part) {
       pairs.size > 0
         and scoring.is_pairing(pairs, hits)
         and threshold * scoring.weight_of(terms) <= 100 * scoring.paired_weight(terms, pairs)
@@ -303,29 +331,36 @@ proof fn trimming_is_sound(terms: [Term], hits: [Hit], alignment: Alignment, thr
 }
 
 // The trimming from the first hit to one that ends at `last` is what the hits inside align to.
-proof fn trim_to(terms: [Term], hits: [Hit], inside: [Hit], last: Int, threshold: Threshold) {
+proof fn trim_to(
+  terms: [Term],
+  hits: [Hit],
+  evidence: Evidence,
+  inside: [Hit],
+  last: Int,
+  threshold: Threshold,
+) {
   require are_hits_for(terms, hits) and hits.size <= 1 << 48 and terms.size <= 1 << 48
-  require inside == hits.filter(hit => hit.end() - 1 <= last)
+  require evidence.is_for(terms) and inside == hits.filter(hit => hit.end() - 1 <= last)
   require any hit in hits { hit.end() - 1 == last }
 
   claim are_hits_for(terms, inside)
-  claim if scoring.align(terms, inside, threshold) is some(alignment) {
-    is_trimming(terms, hits, alignment, threshold) and last_of(alignment.pairs) == last
+  claim if scoring.align(terms, inside, evidence, threshold) is some(alignment) {
+    is_trimming(terms, hits, evidence, alignment, threshold) and last_of(alignment.pairs) == last
   }
 
   claim every alignment: Alignment {
-    if is_trimming(terms, hits, alignment, threshold)
+    if is_trimming(terms, hits, evidence, alignment, threshold)
         and first_of(alignment.pairs) == first_of(hits)
         and last_of(alignment.pairs) == last {
-      scoring.align(terms, inside, threshold) == some(alignment)
+      scoring.align(terms, inside, evidence, threshold) == some(alignment)
     }
   }
 
   prove are_hits_for(terms, inside) and is_part(inside, hits, first_of(hits), last)
 
-  if scoring.align(terms, inside, threshold) is some(alignment) {
+  if scoring.align(terms, inside, evidence, threshold) is some(alignment) {
     prove last_of(alignment.pairs) == last
-    prove is_trimming_by(terms, hits, alignment, threshold, inside)
+    prove is_trimming_by(terms, hits, evidence, alignment, threshold, inside)
   }
 
   prove every part: List<Hit> {
@@ -340,6 +375,7 @@ proof fn trim_to(terms: [Term], hits: [Hit], inside: [Hit], last: Int, threshold
 proof fn trim_between(
   terms: [Term],
   hits: [Hit],
+  evidence: Evidence,
   places: [Place],
   first: Int,
   last: Int,
@@ -354,25 +390,25 @@ proof fn trim_between(
 
   claim are_hits_for(terms, own) and first_of(own) == places[first].position
   claim every alignment: Alignment {
-    if is_trimming(terms, own, alignment, threshold)
+    if is_trimming(terms, own, evidence, alignment, threshold)
         and is_short_of(places, last + 1, last_of(alignment.pairs)) {
-      is_trimming(terms, hits, alignment, threshold)
+      is_trimming(terms, hits, evidence, alignment, threshold)
     }
   } by {
-    trimming_is_sound(terms, own, alignment, threshold)
+    trimming_is_sound(terms, own, evidence, alignment, threshold)
   }
 
   claim every alignment: Alignment {
-    if is_trimming(terms, hits, alignment, threshold)
+    if is_trimming(terms, hits, evidence, alignment, threshold)
         and first_of(alignment.pairs) == places[first].position
         and is_short_of(places, last + 1, last_of(alignment.pairs)) {
-      is_trimming(terms, own, alignment, threshold)
+      is_trimming(terms, own, evidence, alignment, threshold)
         and last_of(alignment.pairs) < places[last].position + 3
         and threshold * scoring.weight_of(terms)
           <= 100 * places[first..last + 1].sum(place => place.weight)
     }
   } by {
-    trimming_is_sound(terms, own, alignment, threshold)
+    trimming_is_sound(terms, own, evidence, alignment, threshold)
     weigh_the_places(places[first..last + 1], terms, alignment.pairs)
   }
 

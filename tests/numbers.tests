@@ -1,0 +1,120 @@
+// Readings whose number the text contradicts.
+
+import mentions { Dictionary, Entry, Options, Threshold, default_threshold }
+
+// Each name is its entry's id.
+fn named(names: [Str], options: Options = Options {}) -> Dictionary {
+  Dictionary(names.map(name => Entry { id: name, name }), options)
+}
+
+// Describes each mention as "its ids, start..end, similarity, score".
+fn Dictionary.read(
+  self,
+  text: Str,
+  boundaries: [Int] = [],
+  threshold: Threshold = default_threshold,
+) -> List<Text> {
+  @find(text.words().list(), boundaries, threshold).map(mention => {
+    ids = mention.readings.map(each => each.id).join(" or ")
+    "{ids}, {mention.start}..{mention.end}, {mention.readings[0].similarity}, {mention.score}"
+  })
+}
+
+const phone = "Apple iPhone 14 Pro Max"
+const bolts = ["M6 stainless hex bolt", "M8 stainless hex bolt"]
+const either_bolt = "M6 stainless hex bolt or M8 stainless hex bolt"
+
+test "a reading is left out at any threshold if the text gives another number" {
+  expect named([phone]).read("Apple iPhone 15 Pro Max", threshold: each(1, 65)).is_empty()
+}
+
+test "a number that's simply left out, or is one too many, costs what it did" {
+  expect named([phone]).read("Apple iPhone Pro Max") == ["{phone}, 0..4, 80, 560"]
+  expect named([phone]).read("Apple iPhone 14 Pro Max 15") == ["{phone}, 0..5, 100, 900"]
+}
+
+test "a count contradicts a reading too" {
+  expect named([phone]).read("2 Apple iPhone Pro Max").is_empty()
+}
+
+test "the other number may be before or after, in a matched token, or written as two words" {
+  text = each(
+    "M10 stainless hex bolt",
+    "stainless hex bolt M10",
+    "M10-stainless hex bolt",
+    "M 10 stainless hex bolt",
+    "M - 10 stainless hex bolt",
+  )
+  expect named(bolts).read(text).is_empty()
+}
+
+test "a word that's matched isn't contradicted" {
+  expect named(bolts).read("M10 M8 stainless hex bolt") == ["{bolts[1]}, 1..5, 100, 700"]
+}
+
+test "a word that differs in more than numbers, is past a boundary or is too far does nothing" {
+  expect named(bolts).read("2 stainless hex bolt") == ["{either_bolt}, 1..4, 66, 330"]
+  expect named(bolts).read("M10 stainless hex bolt", [1]) == ["{either_bolt}, 1..4, 66, 330"]
+  expect named(bolts).read("M10 nut stainless hex bolt") == ["{either_bolt}, 2..5, 66, 330"]
+}
+
+test "near is as many words as the reading is missing" {
+  name = "M8 stainless steel hex head bolt"
+  expect named([name]).read("M10 stainless steel hex head bolt").is_empty()
+  expect named([name]).read("M10 zinc steel hex head bolt").is_empty()
+  expect named([name]).read("M10 zinc plated steel hex head bolt") == ["{name}, 3..7, 66, 462"]
+  expect named([name]).read("steel hex head bolt zinc M10").is_empty()
+  expect named([name]).read("steel hex head bolt zinc-plated M10") == ["{name}, 0..4, 66, 462"]
+}
+
+test "a size and its unit contradict a reading together, if the unit is the same" {
+  name = "40mm brass flat washer"
+  other = each("45mm brass flat washer", "45 mm brass flat washer", "brass flat washer 45 mm")
+  expect named([name]).read(other).is_empty()
+  expect named([name]).read("40 mm brass flat washer") == ["{name}, 0..5, 95, 855"]
+  expect named([name]).read("{each("45", "45cm")} brass flat washer") == ["{name}, 1..4, 75, 375"]
+}
+
+test "a word that the reading uses doesn't contradict it" {
+  name = "10 x 20 steel bracket"
+  expect named([name]).read("10 x 30 steel bracket").is_empty()
+  expect named([name]).read("10 x steel bracket") == ["{name}, 0..4, 80, 560"]
+  expect named([name]).read("20 x 10 steel bracket") == ["{name}, 0..5, 90, 810"]
+}
+
+test "numbers are compared as they're read" {
+  name = "0.5 mm drill bit"
+  expect named([name]).read("{each("5", "3/4", "0.50")} mm drill bit").is_empty()
+  expect named([name]).read(".5 mm drill bit") == ["{name}, 0..4, 100, 700"]
+}
+
+test "two words do nothing if a boundary parts them, or the reading uses one" {
+  expect named(bolts).read("M 10 stainless hex bolt", [1]) == ["{either_bolt}, 2..5, 66, 330"]
+  expect named(bolts).read("stainless hex bolt M 10", [4]) == ["{either_bolt}, 0..3, 66, 330"]
+  expect named(["M8 10 hex bolt"]).read("M 10 hex bolt") == ["M8 10 hex bolt, 1..4, 75, 375"]
+}
+
+test "two words contradict a reading even if they couldn't be a split" {
+  options = each(Options { joins_and_splits: false }, Options { common_words: ["in"] })
+  rules = named(["12in steel folding rule"], options)
+  expect rules.read("18 in steel folding rule").is_empty()
+  expect rules.read("12 in steel folding rule") == ["12in steel folding rule, 2..5, 75, 375"]
+}
+
+test "a reading that's left out hides no other entry, and is no rival" {
+  parts = named(["M8 stainless hex bolt", "hex bolt", "bolt cutter set XL"])
+  expect parts.read("M10 stainless hex bolt") == ["hex bolt, 2..4, 100, 300"]
+
+  sets = named(["M8 stainless hex bolt", "bolt cutter set XL"])
+  [mention] = sets.find("M10 stainless hex bolt cutter set".words().list()) else panic("one")
+  expect (mention.start, mention.end) == (3, 6) and mention.rivals.is_empty()
+}
+
+test "a reading that's left out settles no tie, and an alias may still be read" {
+  parts = Dictionary([
+    Entry { id: "m8", name: "M8 stainless hex bolt", aliases: ["fixing", "long bolt"] },
+    Entry { id: "nail", name: "Nail", aliases: ["fixing"] },
+  ])
+  expect parts.read("M10 stainless hex bolt and fixing") == ["m8 or nail, 5..6, 100, 100"]
+  expect parts.read("M10 long bolt") == ["m8, 1..3, 100, 300"]
+}
