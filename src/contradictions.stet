@@ -20,12 +20,44 @@ fn Evidence.contradicts(self, terms: [Term], pairs: [Hit]) -> Bool {
   if nearby.is_empty() { return false }
 
   missing = missing_terms(terms, pairs)
-  numbered = missing
-    .filter(term => figures.has_a_number(@vocabulary[term.word]))
-    .map(term => Shaped(@vocabulary[term.word]))
+  numbered = @numbered_words(missing)
   figures.touching(nearby, start - missing.size, end + missing.size).any(figure => {
     not is_used(figure, pairs) and numbered.any(word => word.clashes_with(figure.word))
   })
+}
+
+// A figure from `position` up to `end` clashes with this word of the name's numbered ones.
+data Clash { position: Size, end: Size, word: Size }
+
+// Returns the clashes of each figure that one of the hits could use.
+fn Evidence.clashes(self, terms: [Term], hits: [Hit]) -> List<Clash> {
+  proved require @is_for(terms)
+
+  if hits.is_empty() { return [] }
+  end = hits[hits.size - 1].position + gaps.max_words
+  nearby = figures.touching(@figures, hits[0].position, end)
+  if nearby.is_empty() { return [] }
+
+  numbered = @numbered_words(terms)
+  var clashes = List<Clash>()
+  for figure in nearby {
+    if not hits.any(hit => hit.overlaps(figure.position, figure.end)) { continue }
+    for word, each in numbered {
+      if each.clashes_with(figure.word) {
+        clashes.push(Clash { position: figure.position, end: figure.end, word })
+      }
+    }
+  }
+
+  clashes
+}
+
+fn Evidence.numbered_words(self, terms: [Term]) -> List<Shaped> {
+  proved require @is_for(terms)
+
+  terms
+    .filter(term => figures.has_a_number(@vocabulary[term.word]))
+    .map(term => Shaped(@vocabulary[term.word]))
 }
 
 fn missing_terms(terms: [Term], pairs: [Hit]) -> List<Term> {

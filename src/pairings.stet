@@ -2,8 +2,8 @@
 // could be joined or split.
 //
 // It reads the span a word at a time. Pairings that have used the same words of the name, end with
-// the same one and have the same points, have the same future, so only the best of them is carried
-// on.
+// the same one, have the same points and have passed over the same clashes, have the same future,
+// so only the best of them is carried on.
 
 part of scoring
 
@@ -20,20 +20,28 @@ data Progress {
   is_distinctive: Bool,
   points: Int,
   next_position: Int,  // A split may already have the words before this.
+  disputes: List<Dispute>,
 }
+
+// A figure that wasn't used clashes with this word. If it's open, its second word may yet be used.
+data Dispute { word: Size, is_open: Bool }
+
+Dispute is Ordered
 
 data Kept { pairs: List<Hit>, merit: i128 }
 
 // Returns the pairings that could be the span's best. There are none if no word is in doubt, or if
 // too many are.
-fn other_pairings(terms: [Term], hits: [Hit]) -> List<List<Hit>> {
-  proved require are_hits_for(terms, hits)
+fn other_pairings(terms: [Term], hits: [Hit], evidence: Evidence) -> List<List<Hit>> {
+  proved require are_hits_for(terms, hits) and evidence.is_for(terms)
   claim every pairs in result { is_pairing(pairs, hits) }
 
   in_doubt = terms_in_doubt(terms, hits)
   if not 0 < in_doubt.size <= max_terms_in_doubt { return [] }
   if has_gaps(hits) and hits.count(hit => in_doubt.has(hit.term)) > max_hits_in_doubt { return [] }
 
+  // Any other figure is used by all of the pairings, or by none.
+  clashes = evidence.clashes(terms, hits.filter(hit => in_doubt.has(hit.term)))
   hits_by_word = hits.chunks_by(hit => hit.position)
   proof split_by_word(hits)
   var pairings: List<List<Hit>> = [[]]
@@ -53,7 +61,7 @@ fn other_pairings(terms: [Term], hits: [Hit]) -> List<List<Hit>> {
         longer.append(pairings.filter(pairs => end_of(pairs) > position))
       }
 
-      pairings = best_of_each(terms, longer, in_doubt, position)
+      pairings = best_of_each(terms, longer, in_doubt, clashes, position)
     } else {
       // A pair adds more than its swap and gaps could cost, so a word with no rival is never left
       // out.
@@ -148,6 +156,7 @@ fn best_of_each(
   terms: [Term],
   pairings: [List<Hit>],
   in_doubt: [Size],
+  clashes: [Clash],
   position: Size,
 ) -> List<List<Hit>> {
   proved require every pairs in pairings { is_pairing_for(terms, pairs) }
@@ -161,6 +170,7 @@ fn best_of_each(
       is_distinctive: pairs.any(pair => pair.is_distinctive),
       points: count_points(terms, pairs),
       next_position: max(end_of(pairs), position + 1),
+      disputes: disputes_of(pairs, clashes, position),
     }
 
     merit = merit_of(terms, pairs)
@@ -169,6 +179,20 @@ fn best_of_each(
   }
 
   best.map((_, kept) => kept.pairs)
+}
+
+// Returns those of the words up to and including `position`, in order and once each.
+fn disputes_of(pairs: [Hit], clashes: [Clash], position: Size) -> List<Dispute> {
+  var disputes = List<Dispute>()
+  for clash in clashes {
+    if clash.position > position { break }
+    if pairs.any(pair => pair.overlaps(clash.position, clash.end)) { continue }
+    disputes.push(Dispute { word: clash.word, is_open: clash.end > position + 1 })
+  }
+
+  disputes.sort()
+  disputes.dedup()
+  disputes
 }
 
 // This is the similarity before it's divided and rounded, plus the cost of the whole span's words

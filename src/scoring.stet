@@ -46,6 +46,9 @@ pub fn Hit.has_term(self, at: Int) -> Bool { @term <= at < @terms_end() }
 
 pub fn Hit.gaps(self) -> Int { @text_words + @name_words - 2 }
 
+// It has one of the text's words from `from` up to `to`.
+fn Hit.overlaps(self, from: Int, to: Int) -> Bool { @position < to and from < @end() }
+
 fn Hit.shares_a_term(self, other: Hit) -> Bool {
   @term < other.terms_end() and other.term < @terms_end()
 }
@@ -240,9 +243,15 @@ fn best_pairing(
   // No other pairing has more pairs or fewer swaps. If this one leaves out an end of the span, a
   // shorter span has the same pairs and a higher score.
   is_flawless = hits.all(hit => hit.typos == 0) and count_swaps(pairs) == 0
-  if (is_flawless or pairs.size == hits.size) and not has_gaps(hits) { return best }
+  if (is_flawless or pairs.size == hits.size) and not has_gaps(hits) {
+    if not is_contradicted or pairs.size == hits.size { return best }
 
-  for other_pairs in other_pairings(terms, hits) {
+    // Another pairing can only use other copies of the same words. That's no help, unless a figure
+    // is written as two words and one of those is such a copy.
+    if evidence.clashes(terms, hits).all(clash => clash.end == clash.position + 1) { return none }
+  }
+
+  for other_pairs in other_pairings(terms, hits, evidence) {
     other = score_pairs(terms, hits, other_pairs, threshold) else continue
     if best is some(kept) and not is_better(other, kept) { continue }
     if not evidence.contradicts(terms, other.pairs) { best = other }

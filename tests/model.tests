@@ -519,6 +519,36 @@ fn doubtful_problem(edit rng: random.Rng) -> Problem {
   }
 }
 
+// Many of these differ only in their numbers, and some are the pieces of others.
+const numbered_words: List<Text> = [
+  "m", "8", "10", "m8", "m10", "mm", "8mm", "10mm", "bolt", "x", "8x10", "10x8", "of", "0.5", "1,5",
+]
+
+// The text has a name's words, or any others, and often cuts one between a letter and a digit.
+fn numbered_problem(edit rng: random.Rng) -> Problem {
+  vocabulary = numbered_words.first_items(4 + rng.below(12))
+  name = List.filled_by(2 + rng.below(4), _ => "{vocabulary[rng.below(vocabulary.size)]}")
+  var words = List<Text>()
+  for own in name + name.first_items(rng.below(3)) {
+    for _ in 0..1 + rng.below(2) {
+      word = if rng.chance(0.6) { own } else { vocabulary[rng.below(vocabulary.size)] }
+      cut = if rng.chance(0.5) { word.replace("m8", "m 8").replace("0m", "0 m") } else { word }
+      words.append(cut.words().map(piece => "{piece}"))
+    }
+  }
+
+  tokens = random_tokens(edit rng, words)
+  Problem {
+    entries: [ModelEntry { id: "part", names: [written(edit rng, name)] }],
+    common: random_tokens(edit rng, if rng.chance(0.2) { ["of", "mm"] } else { [] }),
+    max_entries: none,
+    tokens,
+    boundaries: List.filled_by(rng.below(2), _ => rng.below(tokens.size + 1)),
+    threshold: 1 + rng.below(70),
+    joins_and_splits: rng.chance(0.7),
+  }
+}
+
 // Grows the dictionary to `size` entries, with many of its words at the default limit or just over.
 fn crowded_problem(edit rng: random.Rng, size: Int, limit: Int) -> Problem {
   var problem = Problem { ..random_problem(edit rng), max_entries: none }
@@ -645,6 +675,19 @@ test "so are they when joins and splits put many words in doubt" (seed: u64) {
   check(doubtful_problem(edit rng))
 }
 
+test "so are they when the text has other numbers than the name" (seed: u64) {
+  var rng = random.new(seed)
+  for _ in 0..10 { check(numbered_problem(edit rng)) }
+}
+
+test "so are they when many entries differ in their numbers" (seed: u64) {
+  var rng = random.new(seed)
+
+  // A misspelling could move a "." or a "," from between its digits, and so make other words.
+  vocabulary = numbered_words.filter(word => not word.has('.') and not word.has(','))
+  for _ in 0..5 { check(random_problem(edit rng, vocabulary)) }
+}
+
 test "so are they when many choices are equally good" (seed: u64) {
   var rng = random.new(seed)
   for _ in 0..20 { check(contested_problem(edit rng)) }
@@ -661,9 +704,7 @@ test "so are they when words are at the default limit of 1% of the entries" {
   check(crowded_problem(edit rng, size, limit))
 }
 
-test "turning joins and splits on never lowers a total" (seed: u64) {
-  var rng = random.new(seed)
-  problem = if rng.chance(0.5) { respaced_problem(edit rng) } else { doubtful_problem(edit rng) }
+fn check_totals(problem: Problem) {
   on = Problem { ..problem, joins_and_splits: true }.dictionary()
   off = Problem { ..problem, joins_and_splits: false }.dictionary()
   for end in 1..=problem.tokens.size {
@@ -671,4 +712,12 @@ test "turning joins and splits on never lowers a total" (seed: u64) {
     expect on.find(tokens, [], problem.threshold).sum(mention => mention.score)
       >= off.find(tokens, [], problem.threshold).sum(mention => mention.score)
   }
+}
+
+test "turning joins and splits on never lowers a total" (seed: u64) {
+  var rng = random.new(seed)
+  check_totals(
+    if rng.chance(0.5) { respaced_problem(edit rng) } else { doubtful_problem(edit rng) }
+  )
+  check_totals(numbered_problem(edit rng))
 }

@@ -118,3 +118,21 @@ test "a reading that's left out settles no tie, and an alias may still be read" 
   expect parts.read("M10 stainless hex bolt and fixing") == ["m8 or nail, 5..6, 100, 100"]
   expect parts.read("M10 long bolt") == ["m8, 1..3, 100, 300"]
 }
+
+test "a contradicted join or split doesn't cost a span the match that it has without them" {
+  name = "AB 12 AB12 relay fuse"
+  parts = named([name], Options { joins_and_splits: each(true, false) })
+  expect parts.read("AB12 AB13 relay fuse", threshold: 50) == ["{name}, 0..4, 50, 250"]
+}
+
+test "of two pairings that are as good, the one that isn't contradicted is read" {
+  name = "M8 bolt 10 washer"
+  expect named([name]).read("bolt M 10 10 washer", threshold: 50) == ["{name}, 0..5, 55, 275"]
+  expect named([name]).read("bolt 10 M 10 washer", threshold: 50) == ["{name}, 0..5, 55, 275"]
+}
+
+test "a longer span is read if it uses one of the two words that contradict a shorter" {
+  name = "40mm washer 2 mm thick"
+  expect named([name]).read("45 mm washer 2 mm thick") == ["{name}, 1..6, 65, 455"]
+  expect named([name]).read("45mm washer 2 mm thick").is_empty()
+}
