@@ -2,62 +2,31 @@
 
 part of scoring
 
-// What a pairing is checked against: all the figures of its passage, and the spellings of its
-// terms.
-pub data Evidence { figures: [Figure], vocabulary: [Text] }
+// What a pairing is checked against: its passage's figures, and the vocabulary with its shapes.
+pub data Evidence { figures: [Figure], vocabulary: [Text], shapes: [u32?] }
 
 pub spec fn Evidence.is_for(self, terms: [Term]) -> Bool {
-  every term in terms { term.word < @vocabulary.size }
+  every term in terms { term.word < @vocabulary.size == @shapes.size }
 }
 
 // Some figure that the pairs don't use is near them, and clashes with one of their missing words.
 fn Evidence.contradicts(self, terms: [Term], pairs: [Hit]) -> Bool {
   proved require @is_for(terms) and is_pairing_for(terms, pairs)
 
-  if pairs.is_empty() { return false }
-  (start, end) = (pairs[0].position, pairs[pairs.size - 1].end())
-  nearby = figures.touching(@figures, start - terms.size, end + terms.size)
-  if nearby.is_empty() { return false }
+  if pairs.is_empty() or @figures.is_empty() { return false }
 
   missing = missing_terms(terms, pairs)
-  numbered = @numbered_words(missing)
-  figures.touching(nearby, start - missing.size, end + missing.size).any(figure => {
-    not is_used(figure, pairs) and numbered.any(word => word.clashes_with(figure.word))
+  (from, to) = (pairs[0].position - missing.size, pairs[pairs.size - 1].end() + missing.size)
+  figures.touching(@figures, from, to).any(figure => {
+    not is_used(figure, pairs) and missing.any(term => @is_clash(figure, term))
   })
 }
 
-// A figure from `position` up to `end` clashes with this word of the name's numbered ones.
-data Clash { position: Size, end: Size, word: Size }
+// They differ in their numbers, and in nothing else.
+fn Evidence.is_clash(self, figure: Figure, term: Term) -> Bool {
+  proved require term.word < @vocabulary.size == @shapes.size
 
-// Returns the clashes of each figure that one of the hits could use.
-fn Evidence.clashes(self, terms: [Term], hits: [Hit]) -> List<Clash> {
-  proved require @is_for(terms)
-
-  if hits.is_empty() { return [] }
-  end = hits[hits.size - 1].position + gaps.max_words
-  nearby = figures.touching(@figures, hits[0].position, end)
-  if nearby.is_empty() { return [] }
-
-  numbered = @numbered_words(terms)
-  var clashes = List<Clash>()
-  for figure in nearby {
-    if not hits.any(hit => hit.overlaps(figure.position, figure.end)) { continue }
-    for word, each in numbered {
-      if each.clashes_with(figure.word) {
-        clashes.push(Clash { position: figure.position, end: figure.end, word })
-      }
-    }
-  }
-
-  clashes
-}
-
-fn Evidence.numbered_words(self, terms: [Term]) -> List<Shaped> {
-  proved require @is_for(terms)
-
-  terms
-    .filter(term => figures.has_a_number(@vocabulary[term.word]))
-    .map(term => Shaped(@vocabulary[term.word]))
+  @shapes[term.word] == figure.shape and @vocabulary[term.word] != figure.text
 }
 
 fn missing_terms(terms: [Term], pairs: [Hit]) -> List<Term> {
@@ -78,4 +47,31 @@ fn is_used(figure: Figure, pairs: [Hit]) -> Bool {
 
   next = pairs.partition_point(pair => pair.end() <= figure.position)
   next < pairs.size and pairs[next].position < figure.end
+}
+
+// A figure from `position` up to `end` clashes with the name's word at index `term`.
+data Clash { position: Size, end: Size, term: Size }
+
+// Returns the clashes that a pairing could avoid by its choice among these hits, while it uses the
+// same words of the name.
+fn Evidence.avoidable_clashes(self, terms: [Term], hits: [Hit]) -> List<Clash> {
+  proved require @is_for(terms)
+
+  if hits.is_empty() or @figures.is_empty() { return [] }
+
+  // Exact hits only offer other copies of a word, and the copy that's left would clash as much.
+  are_exact = hits.all(hit => hit.typos == 0 and hit.gaps() == 0)
+  end = hits[hits.size - 1].position + gaps.max_words
+  var clashes = List<Clash>()
+  for figure in figures.touching(@figures, hits[0].position, end) {
+    if are_exact and figure.end == figure.position + 1 { continue }
+    if not hits.any(hit => hit.overlaps(figure.position, figure.end)) { continue }
+    for at, term in terms {
+      if @is_clash(figure, term) {
+        clashes.push(Clash { position: figure.position, end: figure.end, term: at })
+      }
+    }
+  }
+
+  clashes
 }

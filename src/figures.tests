@@ -1,9 +1,15 @@
-fn clash(a: Str, b: Str) -> Bool { Shaped(a).clashes_with(Shaped(b)) }
+fn clash(a: Text, b: Text) -> Bool {
+  shapes = Shapes(["x1", a])
+  a != b and find(shapes, [b]).any(figure => shapes.by_word[1] == figure.shape)
+}
 
-fn figures_in(text: Str) -> List<Figure> { find(text.words().map(word => "{word}")) }
+fn figures_in(text: Str) -> List<Figure> {
+  shapes = Shapes(["bolt", "1", "m1", "1mm", "a2b", "mmx"])
+  find(shapes, text.words().map(word => "{word}"))
+}
 
 fn listed(figures: [Figure]) -> List<Text> {
-  figures.map(each => "{each.word.text} {each.position}..{each.end}")
+  figures.map(each => "{each.text} {each.position}..{each.end}")
 }
 
 test "words clash if they differ in their numbers alone" {
@@ -40,6 +46,10 @@ test "a figure is a word with a number, or two that are cut between a letter and
   expect listed(figures_in("hex bolt")).is_empty()
   expect listed(figures_in("m 10 45 mm x a1b"))
     == ["m10 0..2", "10 1..2", "45 2..3", "45mm 2..4", "a1b 5..6"]
+}
+
+test "a word is no figure if the vocabulary has none of its shape" {
+  expect figures_in("x1 x2 cm").is_empty()
 }
 
 test "a figure touches some words if it has either of them" {

@@ -2,8 +2,9 @@
 
 part joins, proofs/index, proofs/joins
 
+import ./figures { Figure, Shapes }
 import ./gaps
-import ./scoring { Alignment, Hit, Term, total_weight, weight_of }
+import ./scoring { Alignment, Evidence, Hit, Term, total_weight, weight_of }
 import ./typos { Speller, Suggestion }
 import ./words { words_of }
 
@@ -35,6 +36,7 @@ pub type Index {
   pub readonly ids: List<Text>,
   pub readonly names: List<Name>,
   pub readonly vocabulary: List<Text>,
+  pub readonly shapes: Shapes,
 
   // There's a list for each word of the vocabulary, with the highest ceiling first.
   postings: List<List<Posting>>,
@@ -154,6 +156,7 @@ pub fn Index.new(entries: [Entry], options: Options) -> Index {
     numbers: if options.joins_and_splits { numbers_of(vocabulary) } else { Map() },
     names,
     speller: Speller(vocabulary),
+    shapes: Shapes(vocabulary),
     widespread_words,
     vocabulary,
     common_words,
@@ -234,6 +237,10 @@ fn rarity_weight(sharing: Size, entries: Size) -> scoring.Weight {
 // Says whether a word of the text is distinctive, as one that no entry has may be.
 pub fn Index.finds_distinctive(self, typed: Text) -> Bool {
   not @common_words.has(typed) and not @widespread_words.has(typed)
+}
+
+pub fn Index.evidence(self, all: [Figure]) -> Evidence {
+  Evidence { figures: all, vocabulary: @vocabulary, shapes: @shapes.by_word }
 }
 
 // A word of the text is the vocabulary's word with this many typos.

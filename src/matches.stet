@@ -3,7 +3,7 @@
 import ./figures { Figure }
 import ./index { Index }
 import ./respacings { Respacing }
-import ./scoring { Alignment, Evidence, Hit, Term, Threshold, first_of, last_of }
+import ./scoring { Alignment, Hit, Term, Threshold, first_of, last_of }
 import ./words { words_of }
 
 // `name` is a position in the index's names.
@@ -87,9 +87,9 @@ pub spec fn Match.is_in_by(
   hits: List<Hit>,
   all: List<Figure>,
 ) -> Bool {
-  evidence = Evidence { figures: all, vocabulary: index.vocabulary }
+  evidence = index.evidence(all)
   are_all_hits(index, text, @name, hits, @first(), @last() + 1)
-    and figures.are_found(all, spellings_of(text))
+    and figures.are_found(all, index.shapes, spellings_of(text))
     and scoring.align(index.names[@name].terms, hits, evidence, threshold) == some(@alignment)
 }
 
@@ -116,10 +116,10 @@ spec fn Match.is_plainly_in_by(
   hits: List<Hit>,
   all: List<Figure>,
 ) -> Bool {
-  evidence = Evidence { figures: all, vocabulary: index.vocabulary }
+  evidence = index.evidence(all)
   plain = scoring.without_gaps(hits)
   are_all_hits(index, text, @name, hits, @first(), @last() + 1)
-    and figures.are_found(all, spellings_of(text))
+    and figures.are_found(all, index.shapes, spellings_of(text))
     and scoring.are_hits_for(index.names[@name].terms, plain)
     and scoring.align(index.names[@name].terms, plain, evidence, threshold) == some(@alignment)
     and scoring.align(index.names[@name].terms, hits, evidence, threshold) returns _
@@ -192,7 +192,7 @@ pub proof fn Match.is_never_lost(self, index: Index, text: [TextWord], threshold
     }
   } by {
     terms = index.names[@name].terms
-    evidence = Evidence { figures: all, vocabulary: index.vocabulary }
+    evidence = index.evidence(all)
     scoring.gaps_cost_nothing(terms, hits, evidence, @alignment, threshold)
     if scoring.align(terms, hits, evidence, threshold) is some(alignment) {
       kept = Match { name: @name, alignment }

@@ -23,8 +23,8 @@ data Progress {
   disputes: List<Dispute>,
 }
 
-// A figure that wasn't used clashes with this word. If it's open, its second word may yet be used.
-data Dispute { word: Size, is_open: Bool }
+// A figure that wasn't used clashes with this term. If it's open, its second word may yet be used.
+data Dispute { term: Size, is_open: Bool }
 
 Dispute is Ordered
 
@@ -41,7 +41,7 @@ fn other_pairings(terms: [Term], hits: [Hit], evidence: Evidence) -> List<List<H
   if has_gaps(hits) and hits.count(hit => in_doubt.has(hit.term)) > max_hits_in_doubt { return [] }
 
   // Any other figure is used by all of the pairings, or by none.
-  clashes = evidence.clashes(terms, hits.filter(hit => in_doubt.has(hit.term)))
+  clashes = evidence.avoidable_clashes(terms, hits.filter(hit => in_doubt.has(hit.term)))
   hits_by_word = hits.chunks_by(hit => hit.position)
   proof split_by_word(hits)
   var pairings: List<List<Hit>> = [[]]
@@ -187,7 +187,7 @@ fn disputes_of(pairs: [Hit], clashes: [Clash], position: Size) -> List<Dispute> 
   for clash in clashes {
     if clash.position > position { break }
     if pairs.any(pair => pair.overlaps(clash.position, clash.end)) { continue }
-    disputes.push(Dispute { word: clash.word, is_open: clash.end > position + 1 })
+    disputes.push(Dispute { term: clash.term, is_open: clash.end > position + 1 })
   }
 
   disputes.sort()

@@ -3,7 +3,7 @@
 
 part contradictions, pairings, proofs/scoring
 
-import ./figures { Figure, Shaped }
+import ./figures { Figure }
 import ./gaps { WordCount }
 import ./typos { Typos, max_typos }
 
@@ -241,14 +241,14 @@ fn best_pairing(
   var best = if is_contradicted { none } else { score_pairs(terms, hits, pairs, threshold) }
 
   // No other pairing has more pairs or fewer swaps. If this one leaves out an end of the span, a
-  // shorter span has the same pairs and a higher score.
+  // shorter span has the same pairs and a higher score. So another only matters if this one is
+  // contradicted.
   is_flawless = hits.all(hit => hit.typos == 0) and count_swaps(pairs) == 0
   if (is_flawless or pairs.size == hits.size) and not has_gaps(hits) {
-    if not is_contradicted or pairs.size == hits.size { return best }
-
-    // Another pairing can only use other copies of the same words. That's no help, unless a figure
-    // is written as two words and one of those is such a copy.
-    if evidence.clashes(terms, hits).all(clash => clash.end == clash.position + 1) { return none }
+    has_a_way_out = is_contradicted
+      and pairs.size < hits.size
+      and not evidence.avoidable_clashes(terms, hits).is_empty()
+    if not has_a_way_out { return best }
   }
 
   for other_pairs in other_pairings(terms, hits, evidence) {

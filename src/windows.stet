@@ -48,7 +48,7 @@ pub type Passage {
 pub spec fn Passage.is_read_by(self, index: Index) -> Bool {
   @has_words_from(index)
     and respacings.are_found(@respacings, index, spellings_of(@text))
-    and figures.are_found(@figures, spellings_of(@text))
+    and figures.are_found(@figures, index.shapes, spellings_of(@text))
 }
 
 spec fn Passage.has_words_from(self, index: Index) -> Bool {
@@ -125,7 +125,7 @@ pub fn Passage.new(
   }
 
   passage.respacings = respacings.find(index, spellings)
-  passage.figures = figures.find(spellings)
+  passage.figures = figures.find(index.shapes, spellings)
   passage
 }
 
@@ -259,7 +259,7 @@ fn Search.try_window(
 
   from = max(anchor - reach + 1, @next_start_by_name.get(name) else 0)
   hits = passage.hits(index, name, from, anchor + reach)
-  evidence = Evidence { figures: passage.figures, vocabulary: index.vocabulary }
+  evidence = index.evidence(passage.figures)
   alignments = align_around(terms, hits, evidence, anchor, reach, threshold)
   for at, alignment in alignments {
     invariant are_real(@ties, index, text, threshold) and @keeps(old self, text)

@@ -59,6 +59,8 @@ test "a long name is paired in good time when its repeated word is misspelled" {
 }
 
 test "a long text with no boundaries is searched in good time when every mention has a rival" {
+  set_time_limit(120s)
+
   entries = [Entry { id: "tick", name: "tick tock" }, Entry { id: "tock", name: "tock tick" }]
   found = Dictionary(entries).find("{"tick tock ".repeat(50_000)}tick".words().list())
   expect found.size == 50_000

@@ -131,6 +131,11 @@ test "of two pairings that are as good, the one that isn't contradicted is read"
   expect named([name]).read("bolt 10 M 10 washer", threshold: 50) == ["{name}, 0..5, 55, 275"]
 }
 
+test "a pairing that passes over the first of two words may still use the second" {
+  name = "M8 bolt m 10 washer"
+  expect named([name]).read("bolt m 10 m 10 washer", threshold: 60) == ["{name}, 0..6, 60, 420"]
+}
+
 test "a longer span is read if it uses one of the two words that contradict a shorter" {
   name = "40mm washer 2 mm thick"
   expect named([name]).read("45 mm washer 2 mm thick") == ["{name}, 1..6, 65, 455"]

@@ -215,9 +215,9 @@ proof fn trimming_is_match(
   to: Int,
   threshold: Threshold,
 ) {
-  spec evidence = Evidence { figures: all, vocabulary: index.vocabulary }
+  spec evidence = index.evidence(all)
 
-  require figures.are_found(all, spellings_of(text))
+  require figures.are_found(all, index.shapes, spellings_of(text))
   require are_all_hits(index, text, found.name, hits, from, to)
   require is_trimming(index.names[found.name].terms, hits, evidence, found.alignment, threshold)
 
@@ -249,9 +249,9 @@ proof fn match_is_trimming(
   to: Int,
   threshold: Threshold,
 ) {
-  spec evidence = Evidence { figures: all, vocabulary: index.vocabulary }
+  spec evidence = index.evidence(all)
 
-  require figures.are_found(all, spellings_of(text))
+  require figures.are_found(all, index.shapes, spellings_of(text))
   require are_all_hits(index, text, found.name, hits, from, to)
   require found.is_in(index, text, threshold) and from <= found.first() and found.last() < to
 
