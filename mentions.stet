@@ -161,6 +161,25 @@ pub fn Dictionary.find(
     }
   }
 
+  // The text contradicts no reading, even one that's ruled out or a rival's.
+  claim if succeeds {
+    every mention in result {
+      text = text_around(tokens, boundaries, mention.start)
+      every reading in mention.tied() {
+        readings.stands(reading, mention.start, mention.end, @index, text, threshold)
+      }
+    }
+  }
+
+  claim if succeeds {
+    every mention in result {
+      every rival in mention.rivals {
+        text = text_around(tokens, boundaries, rival.start)
+        readings.stands(rival.reading, rival.start, rival.end, @index, text, threshold)
+      }
+    }
+  }
+
   // No choice among all the matches of all the names has a higher total.
   claim if succeeds {
     every other: List<Span> {
@@ -239,6 +258,26 @@ pub fn Dictionary.find(
   } by {
     text = text_around(tokens, boundaries, rival.start)
     sources.rival_is_grounded(rival, @index, @entries, @options, tokens, text, threshold)
+  }
+
+  prove every mention in mentions {
+    every reading in mention.tied() {
+      text = text_around(tokens, boundaries, mention.start)
+      readings.stands(reading, mention.start, mention.end, @index, text, threshold)
+    }
+  } by {
+    text = text_around(tokens, boundaries, mention.start)
+    readings.real_readings_stand(mention.start, mention.end, @index, text, threshold)
+  }
+
+  prove every mention in mentions {
+    every rival in mention.rivals {
+      text = text_around(tokens, boundaries, rival.start)
+      readings.stands(rival.reading, rival.start, rival.end, @index, text, threshold)
+    }
+  } by {
+    text = text_around(tokens, boundaries, rival.start)
+    readings.real_readings_stand(rival.start, rival.end, @index, text, threshold)
   }
 
   prove every other: List<Span> {

@@ -57,6 +57,7 @@ pub type Index {
   claim @speller.words.size == @vocabulary.size and @postings.size == @vocabulary.size
   claim every at, word in @vocabulary { @speller.words[at] == word.chars.remaining() }
   claim are_posted(@names, @postings, @entries_by_word)
+  claim @shapes.are_of(@vocabulary)
   claim if @joins_and_splits {
     are_runs_of(@runs, @names, @vocabulary) and are_numbers_of(@numbers, @vocabulary)
   }

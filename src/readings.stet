@@ -1,9 +1,10 @@
 // Turns a passage's best spans into the annotated mentions that the caller gets.
 
-part rivals, proofs/rivals
+part rivals, proofs/contradictions, proofs/rivals
 
+import ./figures { Figure }
 import ./index { Index }
-import ./matches { Match, TextWord, text_words }
+import ./matches { Match, TextWord, spellings_of, text_words }
 import ./overlaps { Span }
 import ./scoring { Hit, Term, Threshold }
 import ./windows { LookUps, Passage, TiesBySpan }
@@ -141,6 +142,40 @@ spec fn unpaired_words(index: Index, terms: [Term], pairs: [Hit]) -> [Text] {
   rest = unpaired_words(index, terms[..terms.size - 1], pairs)
   if any pair in pairs { pair.term < terms.size <= pair.terms_end() } { return rest }
   if last.word < index.vocabulary.size { rest + [index.vocabulary[last.word]] } else { rest }
+}
+
+// The text's words from `from` up to `to` are one word, which is near the pairs and in none of
+// them, and differs from a missing word in its numbers alone. The text has no boundary in it.
+spec fn contradicts(typed: [Text], from: Int, to: Int, pairs: [Hit], missing: [Text]) -> Bool {
+  figures.is_one_word(typed, from, to)
+    and scoring.is_beside(pairs, missing.size, from, to)
+    and any word in missing {
+      figures.differ_in_numbers(figures.spelling(typed, from, to), word.bytes)
+    }
+}
+
+pub spec fn is_contradicted(typed: [Text], pairs: [Hit], missing: [Text]) -> Bool {
+  any from in 0..typed.size {
+    any to in from + 1..from + 3 { contradicts(typed, from, to, pairs, missing) }
+  }
+}
+
+// The reading describes a real match of these tokens, which no word of the text contradicts.
+pub spec fn stands(
+  reading: Reading,
+  start: Int,
+  end: Int,
+  index: Index,
+  text: [TextWord],
+  threshold: Threshold,
+) -> Bool {
+  opaque
+
+  any found: Match {
+    found.is_on(index, text, threshold, start, end)
+      and describes(reading, index, text, found)
+      and not is_contradicted(spellings_of(text), found.alignment.pairs, reading.missing_words)
+  }
 }
 
 // The readings that were equally good, before the context was asked.

@@ -176,8 +176,11 @@ pub fn align(terms: [Term], hits: [Hit], evidence: Evidence, threshold: Threshol
   spec guess = pair_up(terms, hits)
 
   proved require are_hits_for(terms, hits) and evidence.is_for(terms)
-  claim if result is some(alignment) { alignment.qualifies(terms, hits, threshold) }
-  claim if is_mention(terms, hits, guess, threshold) and not evidence.contradicts(terms, guess) {
+  claim if result is some(alignment) {
+    alignment.qualifies(terms, hits, threshold) and not evidence.is_against(terms, alignment.pairs)
+  }
+
+  claim if is_mention(terms, hits, guess, threshold) and not evidence.is_against(terms, guess) {
     result is some(alignment)
       and alignment.score >= similarity_of(terms, guess) * points_of(terms, guess)
   }
@@ -230,8 +233,11 @@ fn best_pairing(
   spec guess = pair_up(terms, hits)
 
   proved require are_hits_for(terms, hits) and evidence.is_for(terms)
-  claim if result is some(alignment) { alignment.qualifies(terms, hits, threshold) }
-  claim if is_mention(terms, hits, guess, threshold) and not evidence.contradicts(terms, guess) {
+  claim if result is some(alignment) {
+    alignment.qualifies(terms, hits, threshold) and not evidence.is_against(terms, alignment.pairs)
+  }
+
+  claim if is_mention(terms, hits, guess, threshold) and not evidence.is_against(terms, guess) {
     result is some(alignment)
       and alignment.score >= similarity_of(terms, guess) * points_of(terms, guess)
   }

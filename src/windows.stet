@@ -396,6 +396,18 @@ fn Passage.plain_hits(self, index: Index, name: Size, from: Int, to: Int) -> Lis
     }
 
     prove every hit: Hit {
+      if hit.term == at
+          and hit.gaps() == 0
+          and from <= hit.position < to
+          and is_hit(index, @text, name, hit) {
+        own = Occurrence { position: hit.position, typos: hit.typos }
+        occurrences.has(own) and hit == @hit_at(own, at, term)
+      }
+    } by {
+      @has_the_hit(index, name, hit)
+    }
+
+    prove every hit: Hit {
       if hit.term == at {
         (any each in occurrences { hit == @hit_at(each, at, term) })
           == (hit.gaps() == 0 and from <= hit.position < to and is_hit(index, @text, name, hit))

@@ -256,6 +256,12 @@ proof fn match_is_trimming(
   require found.is_in(index, text, threshold) and from <= found.first() and found.last() < to
 
   claim is_trimming(index.names[found.name].terms, hits, evidence, found.alignment, threshold)
+
+  prove every other: List<Figure> {
+    if figures.are_found(other, index.shapes, spellings_of(text)) { other == all }
+  } by {
+    figures.are_found_one_way(other, all, index.shapes, spellings_of(text))
+  }
 }
 
 spec fn are_places(places: [Place], terms: [Term], hits: [Hit]) -> Bool {
