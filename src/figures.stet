@@ -9,7 +9,8 @@ import ./gaps
 pub data Figure { position: Size, end: Size, text: Text, shape: u32 }
   where position < end <= position + 2
 
-// Gives an id to the shape of each word of the vocabulary that has a number.
+// Gives an id to the shape of each word of the vocabulary that has a number. It's the position of
+// the first word with that shape.
 pub data Shapes { ids: Map<List<u8>, u32>, by_word: List<u32?> }
 
 // The two words differ in their numbers, and in nothing else.
@@ -59,13 +60,18 @@ pub spec fn spelling(typed: [Text], from: Int, to: Int) -> [u8] {
 }
 
 pub spec fn Shapes.are_of(self, vocabulary: [Text]) -> Bool {
-  @by_word.size == vocabulary.size
-    and (every key, id in @ids { id < vocabulary.size and shape(vocabulary[id].bytes) == key })
+  are_ids_of(@ids, @by_word, vocabulary)
+}
+
+// This is written out on the fields, or an importer can't prove that making a dictionary returns.
+spec fn are_ids_of(ids: Map<List<u8>, u32>, by_word: [u32?], vocabulary: [Text]) -> Bool {
+  by_word.size == vocabulary.size
+    and (every key, id in ids { id < vocabulary.size and shape(vocabulary[id].bytes) == key })
     and every at, word in vocabulary {
       if has_a_digit(word.bytes) {
-        @by_word[at] is some(id) and @gives(word.bytes, id)
+        by_word[at] is some(id) and any key, own in ids { key == shape(word.bytes) and own == id }
       } else {
-        @by_word[at] is none
+        by_word[at] is none
       }
     }
 }
@@ -116,7 +122,7 @@ pub fn Shapes.new(vocabulary: [Text]) -> Shapes {
 
   var ids = Map<List<u8>, u32>(), by_word = List<u32?>()
   for at, word in vocabulary {
-    invariant Shapes { ids, by_word }.are_of(vocabulary[..at])
+    invariant are_ids_of(ids, by_word, vocabulary[..at])
 
     by_word.push(if has_a_number(word) { ids.get_or_insert(shape_of(word), u32(at)) } else { none })
   }
