@@ -97,8 +97,6 @@ fn missing_terms(terms: [Term], pairs: [Hit]) -> List<Term> {
   }
 
   for at, term in terms {
-    invariant missing == unpaired(terms[..at], pairs)
-
     if not is_paired[at] { missing.push(term) }
   }
 

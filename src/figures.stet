@@ -122,6 +122,7 @@ pub fn Shapes.new(vocabulary: [Text]) -> Shapes {
 
   var ids = Map<List<u8>, u32>(), by_word = List<u32?>()
   for at, word in vocabulary {
+    // The words so far have their ids.
     invariant are_ids_of(ids, by_word, vocabulary[..at])
 
     by_word.push(if has_a_number(word) { ids.get_or_insert(shape_of(word), u32(at)) } else { none })
@@ -135,6 +136,7 @@ fn shape_of(word: Str) -> List<u8> {
 
   var kept = List<u8>()
   for at, byte in word.bytes {
+    // The loop follows the definition, a byte at a time.
     invariant kept == shape_up_to(word.bytes, at)
 
     if not is_in_a_number(word.bytes, at) {

@@ -403,8 +403,6 @@ fn Passage.plain_hits(self, index: Index, name: Size, from: Int, to: Int) -> Lis
         own = Occurrence { position: hit.position, typos: hit.typos }
         occurrences.has(own) and hit == @hit_at(own, at, term)
       }
-    } by {
-      @has_the_hit(index, name, hit)
     }
 
     prove every hit: Hit {

@@ -35,19 +35,6 @@ pub proof fn evidence_agrees(
   claim evidence.is_against(terms, pairs) == is_contradicted(typed, pairs, missing)
 
   spell_the_unpaired(index, terms, pairs)
-  prove every figure in all {
-    every term in scoring.unpaired(terms, pairs) {
-      if scoring.is_beside(pairs, missing.size, figure.position, figure.end)
-          and index.shapes.by_word[term.word] == figure.shape
-          and index.vocabulary[term.word] != figure.text {
-        is_contradicted(typed, pairs, missing)
-      }
-    }
-  } by {
-    prove figure.is_in(index.shapes, typed) and missing.has(index.vocabulary[term.word])
-    index.shapes.tell_the_difference(index.vocabulary, term.word, figure, typed)
-    prove contradicts(typed, figure.position, figure.end, pairs, missing)
-  }
 
   prove every from in 0..typed.size {
     every to in from + 1..from + 3 {

@@ -8,21 +8,6 @@ pub proof fn are_found_one_way(a: [Figure], b: [Figure], shapes: Shapes, typed: 
 
   prove every each in a { b.has(each) }
   prove every each in b { a.has(each) }
-
-  same_members_sorted(a, b, is_before)
-}
-
-// A figure that has a word's id, and isn't that word, differs from it in numbers alone.
-pub proof fn Shapes.tell_the_difference(
-  self,
-  vocabulary: [Text],
-  word: Int,
-  figure: Figure,
-  typed: [Text],
-) {
-  require @are_of(vocabulary) and 0 <= word < vocabulary.size and figure.is_in(self, typed)
-  require @by_word[word] == figure.shape and vocabulary[word] != figure.text
-  claim differ_in_numbers(spelling(typed, figure.position, figure.end), vocabulary[word].bytes)
 }
 
 // Whatever differs from a word in numbers alone is a figure with its id.
@@ -45,7 +30,6 @@ pub proof fn Shapes.hide_no_difference(
   }
 
   needs_digits(spelling(typed, from, to), vocabulary[word].bytes)
-  prove has_any_at(all, self, typed, from, to)
   prove @by_word[word] is some(id) and @gives(spelling(typed, from, to), id)
 }
 
@@ -55,7 +39,6 @@ pub proof fn needs_digits(a: [u8], b: [u8]) {
   claim has_a_digit(a) and has_a_digit(b)
 
   keeps_digits(a, a.size)
-  keeps_digits(b, b.size)
 }
 
 proof fn keeps_digits(word: [u8], end: Int) {
