@@ -141,3 +141,31 @@ test "a longer span is read if it uses one of the two words that contradict a sh
   expect named([name]).read("45 mm washer 2 mm thick") == ["{name}, 1..6, 65, 455"]
   expect named([name]).read("45mm washer 2 mm thick").is_empty()
 }
+
+test "a name that's written with another size in place of its own is never read" (
+  own: u16,
+  other: u16,
+  threshold: Threshold,
+) {
+  if own == other { return }
+
+  (size, spaced) = each(("#", "#"), ("M#", "M#"), ("M#", "M #"), ("#mm", "# mm"), ("0.#", ".#"))
+  layout = each("_ zinc hex head bolt", "zinc hex _ head bolt", "zinc hex head bolt _")
+  parts = named([layout.replace("_", size.replace("#", "{own}"))])
+  text = layout.replace("_", spaced.replace("#", "{other}"))
+  expect parts.read(text, threshold: threshold).is_empty()
+}
+
+test "a name that's written in full is read, whatever numbers are around it" (
+  n: u16,
+  threshold: Threshold,
+) {
+  name = "M8 hex bolt 40mm"
+  text = "M{n}.5 {name} {n}.5 mm"
+  expect named([name]).read(text, threshold: threshold) == ["{name}, 1..5, 100, 700"]
+}
+
+test "digits in just the text, or just the dictionary, leave nothing out" {
+  expect named(["O ring seal kit"]).read("0 ring seal kit") == ["O ring seal kit, 1..4, 75, 375"]
+  expect named(["0 ring seal kit"]).read("O ring seal kit") == ["0 ring seal kit, 1..4, 75, 375"]
+}
