@@ -168,6 +168,8 @@ fn has_a_number(word: Str) -> Bool { word.bytes.any(byte => byte.is_digit()) }
 pub fn find(shapes: Shapes, typed: [Text]) -> List<Figure> {
   claim are_found(result, shapes, typed)
 
+  if shapes.ids.is_empty() { return [] }
+
   var found = List<Figure>()
   for position, word in typed {
     invariant are_in_order(found)

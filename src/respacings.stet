@@ -58,6 +58,8 @@ pub spec fn are_found(all: [Respacing], index: Index, typed: [Text]) -> Bool {
 pub fn find(index: Index, typed: [Text]) -> List<Respacing> {
   claim are_found(result, index, typed)
 
+  if not index.joins_and_splits { return [] }
+
   var found = List<Respacing>()
   for position in 0..typed.size {
     invariant are_in_order(found)
