@@ -88,6 +88,13 @@ test "numbers are compared as they're read" {
   expect named([name]).read(".5 mm drill bit") == ["{name}, 0..4, 100, 700"]
 }
 
+test "a size in three words, or a code that the name has as two, contradicts nothing" {
+  expect named(["10x20 steel wall bracket"]).read("10 x 30 steel wall bracket")
+    == ["10x20 steel wall bracket, 3..6, 75, 375"]
+  expect named(["AB-1234 sealed power relay kit"]).read("AB1235 sealed power relay kit")
+    == ["AB-1234 sealed power relay kit, 1..5, 66, 462"]
+}
+
 test "two words do nothing if a boundary parts them, or the reading uses one" {
   expect named(bolts).read("M 10 stainless hex bolt", [1]) == ["{either_bolt}, 2..5, 66, 330"]
   expect named(bolts).read("stainless hex bolt M 10", [4]) == ["{either_bolt}, 0..3, 66, 330"]
