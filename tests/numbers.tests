@@ -176,3 +176,28 @@ test "digits in just the text, or just the dictionary, leave nothing out" {
   expect named(["O ring seal kit"]).read("0 ring seal kit") == ["O ring seal kit, 1..4, 75, 375"]
   expect named(["0 ring seal kit"]).read("O ring seal kit") == ["0 ring seal kit, 1..4, 75, 375"]
 }
+
+test "a size in one word contradicts one that the name has as two" {
+  name = "Samsung Galaxy Tab Ultra 128 GB"
+  expect named([name]).read("Samsung Galaxy Tab Ultra 256GB", threshold: each(65, 1)).is_empty()
+  expect named([name]).read("Samsung Galaxy Tab Ultra 256GB", [4]) == ["{name}, 0..4, 66, 462"]
+  expect named([name]).read("Samsung Galaxy Tab Ultra 128GB") == ["{name}, 0..5, 95, 855"]
+}
+
+test "a size in three words contradicts one that the name has as one" {
+  (name, joins_and_splits) = ("10x20 steel shelf bracket", each(true, false))
+  brackets = named([name], Options { joins_and_splits })
+  expect brackets.read("10 x 30 steel shelf bracket").is_empty()
+  expect brackets.read("steel shelf bracket 10 x 30").is_empty()
+  expect brackets.read("10 x 30 steel shelf bracket", [2]) == ["{name}, 3..6, 75, 375"]
+  expect brackets.read("10 x 20 steel shelf bracket")
+    == [if joins_and_splits { "{name}, 0..6, 90, 990" } else { "{name}, 3..6, 75, 375" }]
+}
+
+test "a word that starts or ends with a digit is no misspelling" {
+  name = "3 inch copper pipe elbow"
+  expect named([name]).read("2inch copper pipe elbow").is_empty()
+  expect named([name]).read("3inch copper pipe elbow") == ["{name}, 0..4, 95, 665"]
+  expect named([name]).read("3 inch c0pper pipe elbow") == ["{name}, 0..5, 93, 837"]
+  expect named(["Sony PlayStation 5 Pro console"]).read("Sony PlayStation4 Pro console").is_empty()
+}
