@@ -57,6 +57,8 @@ fn Problem.weight(self, word: Str) -> Int {
 
 fn Problem.typos(self, typed: Str, word: Str) -> Int? {
   if typed == word { return 0 }
+  letters = typed.char_list()
+  if letters[0].is_digit() or letters[letters.size - 1].is_digit() { return none }
   if @is_common(typed) { none } else { plain_typos.typos_in(typed, word) }
 }
 
@@ -274,27 +276,53 @@ fn around_numbers(word: Str) -> List<Text> {
   parts
 }
 
-// Says whether any word of the text, written as one or as two, contradicts a pairing.
-fn Problem.contradicts(self, pairing: [Link], missing: [Text], words: [TextWord]) -> Bool {
-  (first, last) = (pairing[0].from, pairing[pairing.size - 1].to - 1)
+// Returns the positions of each run of up to three words that's only cut between a letter and a
+// digit, and those words run together.
+fn sizes_in(words: [Text]) -> List<(List<Int>, Text)> {
+  var sizes = List<(List<Int>, Text)>()
   for from in 0..words.size {
-    for to in from + 1..=min(from + 2, words.size) {
-      places = List.filled_by(to - from, n => from + n)
-      parts = places.map(at => words[at].typed)
-      if sides_of_gaps(parts).any(((a, b)) => a.is_digit() == b.is_digit()) { continue }
-      if places.any(at => pairing.any(link => link.from <= at < link.to)) { continue }
-      if not places.any(at => first - missing.size <= at <= last + missing.size) { continue }
-      (low, high) = (words[min(from, first)].token, words[max(to - 1, last)].token)
-      if @boundaries.any(at => low < at <= high) { continue }
+    for to in from + 1..=min(from + 3, words.size) {
+      if sides_of_gaps(words[from..to]).any(((a, b)) => a.is_digit() == b.is_digit()) { continue }
+      sizes.push((List.filled_by(to - from, n => from + n), words[from..to].join("")))
+    }
+  }
 
-      word = parts.join("")
-      if missing.any(each => each != word and around_numbers(each) == around_numbers(word)) {
-        return true
+  sizes
+}
+
+// The positions of a size of the text and one of the name, which differ in their numbers alone.
+data Mismatch { in_text: List<Int>, in_name: List<Int> }
+
+fn mismatches_of(name: [Text], typed: [Text]) -> List<Mismatch> {
+  var mismatches = List<Mismatch>()
+  for (in_name, own) in sizes_in(name) {
+    if around_numbers(own).size == 1 { continue }
+    for (in_text, other) in sizes_in(typed) {
+      if own != other and around_numbers(own) == around_numbers(other) {
+        mismatches.push(Mismatch { in_text, in_name })
       }
     }
   }
 
-  false
+  mismatches
+}
+
+// `missing` is how many of the name's words the pairing lacks.
+fn Problem.contradicts(
+  self,
+  mismatch: Mismatch,
+  pairing: [Link],
+  missing: Int,
+  words: [TextWord],
+) -> Bool {
+  Mismatch { in_text, in_name } = mismatch
+  (first, last) = (pairing[0].from, pairing[pairing.size - 1].to - 1)
+  low = words[min(in_text[0], first)].token
+  high = words[max(in_text[in_text.size - 1], last)].token
+  not in_name.any(at => pairing.any(link => link.first <= at < link.end))
+    and not in_text.any(at => pairing.any(link => link.from <= at < link.to))
+    and in_text.any(at => first - missing <= at <= last + missing)
+    and not @boundaries.any(at => low < at <= high)
 }
 
 fn Problem.best_by_span(self) -> Map<(Int, Int), Best> {
@@ -306,6 +334,8 @@ fn Problem.best_by_span(self) -> Map<(Int, Int), Best> {
       name =
         phrase.words.map(word => copy known.get_or_insert_by(word, () => @name_word(word, typed)))
       links = @links(name, typed)
+      if links.is_empty() { continue }
+      mismatches = mismatches_of(phrase.words, typed)
       for to in Set.of(links.map(link => link.to)) {
         for from in Set.of(links.map(link => link.from)) {
           if not 0 < to - from <= 3 * name.size + (100 - @threshold) / 10 { continue }
@@ -317,7 +347,8 @@ fn Problem.best_by_span(self) -> Map<(Int, Int), Best> {
             (score, reading) = read_by(pairing, entry.id, phrase.text, name, words)
             if reading.similarity < @threshold { continue }
             if not reading.matched_words.any(each => each.is_distinctive) { continue }
-            if @contradicts(pairing, reading.missing_words, words) { continue }
+            missing = reading.missing_words.size
+            if mismatches.any(each => @contradicts(each, pairing, missing, words)) { continue }
 
             edit best = by_span.get_or_insert((start, end), Best {})
             if score > best.score { best = Best { score } }
@@ -549,6 +580,35 @@ fn numbered_problem(edit rng: random.Rng) -> Problem {
   }
 }
 
+// Returns a few sizes, each cut or not wherever a letter meets a digit.
+fn random_sizes(edit rng: random.Rng) -> List<Text> {
+  patterns = ["# mm", "# mm", "# x #", "x", "box", "m #", "# inch"]
+  var text = ""
+  for _ in 0..2 + rng.below(3) {
+    for part in patterns[rng.below(patterns.size)].words() {
+      text.add(part.replace("#", "{1 + rng.below(3)}"))
+      if rng.chance(0.6) { text.add(" ") }
+    }
+
+    text.add(" ")
+  }
+
+  text.words().map(word => "{word}")
+}
+
+// The name repeats its units and numbers, so it matters which copy of a word is the missing one.
+fn sized_problem(edit rng: random.Rng) -> Problem {
+  Problem {
+    entries: [ModelEntry { id: "box", names: [written(edit rng, random_sizes(edit rng))] }],
+    common: [],
+    max_entries: none,
+    tokens: random_tokens(edit rng, random_sizes(edit rng)),
+    boundaries: [],
+    threshold: 1 + rng.below(50),
+    joins_and_splits: rng.chance(0.5),
+  }
+}
+
 // Grows the dictionary to `size` entries, with many of its words at the default limit or just over.
 fn crowded_problem(edit rng: random.Rng, size: Int, limit: Int) -> Problem {
   var problem = Problem { ..random_problem(edit rng), max_entries: none }
@@ -678,6 +738,13 @@ test "so are they when joins and splits put many words in doubt" (seed: u64) {
 test "so are they when the text has other numbers than the name" (seed: u64) {
   var rng = random.new(seed)
   for _ in 0..10 { check(numbered_problem(edit rng)) }
+}
+
+test "so are they when the name and the text each have several sizes, spaced at random" (
+  seed: u64,
+) {
+  var rng = random.new(seed)
+  for _ in 0..20 { check(sized_problem(edit rng)) }
 }
 
 test "so are they when many entries differ in their numbers" (seed: u64) {

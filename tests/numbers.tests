@@ -201,3 +201,30 @@ test "a word that starts or ends with a digit is no misspelling" {
   expect named([name]).read("3 inch c0pper pipe elbow") == ["{name}, 0..5, 93, 837"]
   expect named(["Sony PlayStation 5 Pro console"]).read("Sony PlayStation4 Pro console").is_empty()
 }
+
+// Writes a size with this number for its "#", in each of the ways to space its parts.
+fn spaced_any_way(parts: Str, number: Int) -> Text {
+  var size = ""
+  for part in parts.words() {
+    if not size.is_empty() { size.add(each("", " ")) }
+    size.add(part.replace("#", "{number}"))
+  }
+
+  size
+}
+
+test "another size is never read, however the name and the text space theirs" (
+  own: u16,
+  other: u16,
+  threshold: Threshold,
+  joins_and_splits: Bool,
+) {
+  if own == other { return }
+
+  parts = each("# GB", "# inch", "PlayStation #", "2.5 x #", "# x 2.5", "type # plus")
+  (in_name, in_text) = (spaced_any_way(parts, own), spaced_any_way(parts, other))
+  for layout in ["_ zinc hex head bolt", "zinc hex _ head bolt", "zinc hex head bolt _"] {
+    bolt = named([layout.replace("_", in_name)], Options { joins_and_splits })
+    expect bolt.read(layout.replace("_", in_text), threshold: threshold).is_empty()
+  }
+}
