@@ -1,9 +1,7 @@
 # Notes
 
 ## Open questions
-- If a span's best pairing is contradicted and a worse one isn't, should the worse one be read? It
-  is now, since rules 4 and 9 need it. So "45 mm washer 2 mm thick" is still "40mm washer 2 mm thick",
-  with a similarity of 65: that reading uses the first "mm", so "45 mm" doesn't contradict it.
+None.
 
 ## Rules that must always hold
 1. No token is in two mentions.
@@ -39,12 +37,12 @@
 - The one-character fractions are those that Unicode spells with a fraction slash, from "¼" to "↉",
   and not those of scripts such as Malayalam. Superscripts and subscripts aren't digits.
 - A fraction is written out before the other rules apply, so "¼½" is "1/4 1/2", and "½2" is "1/22".
-- A word that's written as two contradicts a reading even if joins and splits are off, or one of the
-  two is common, as in "45 in". At its cut, any character that isn't a digit counts as a letter.
+- A size of several words contradicts a reading even if joins and splits are off, or one of them is
+  common, as in "45 in". At a cut, any character that isn't a digit counts as a letter.
 - Nearness to a reading counts words, not tokens. Common words count, in the text and among the
   missing ones, and a word that's missing twice counts twice.
-- A common word in the text is never taken for a misspelling. Any other word may be, even one that's
-  in the dictionary.
+- A word of the text is never taken for a misspelling if it's common, or starts or ends with a digit.
+  Any other word may be, even one that's in the dictionary.
 - Similarity is rounded down, and so is each misspelled word's percentage before that.
 - Equally good means exactly the same score, or for a rival, the same total. An entry never ties with
   itself: its most similar name for the span is reported, or the first of those.

@@ -2,12 +2,11 @@
 
 part of scoring
 
-// What a pairing is checked against: its passage's figures, and the vocabulary with its shapes.
-pub data Evidence { figures: [Figure], vocabulary: [Text], shapes: [u32?] }
+// What a pairing is checked against: the figures of its passage, and those of its name.
+pub data Evidence { in_text: [Figure], in_name: [Figure] }
 
 pub spec fn Evidence.is_for(self, terms: [Term]) -> Bool {
-  figures.are_in_order(@figures)
-    and every term in terms { term.word < @vocabulary.size == @shapes.size }
+  figures.are_in_order(@in_text) and every own in @in_name { own.end <= terms.size }
 }
 
 // The words from `from` up to `to` aren't in any pair, and one is at most `reach` from the pairs'
@@ -19,33 +18,30 @@ pub spec fn is_beside(pairs: [Hit], reach: Int, from: Int, to: Int) -> Bool {
     and every pair in pairs { to <= pair.position or pair.end() <= from }
 }
 
-pub spec fn unpaired(terms: [Term], pairs: [Hit]) -> [Term] {
-  claim every term in result { terms.has(term) }
-
-  last = terms.last() else return []
-  rest = unpaired(terms[..terms.size - 1], pairs)
-  if any pair in pairs { pair.term < terms.size <= pair.terms_end() } {
-    rest
-  } else {
-    rest + [last]
-  }
+// No pair has any of the name's words from `from` up to `to`.
+pub spec fn are_missing(pairs: [Hit], from: Int, to: Int) -> Bool {
+  every pair in pairs { to <= pair.term or pair.terms_end() <= from }
 }
 
-// Some figure that the pairs don't use is near them, and clashes with one of their missing words.
+// How many of the name's first `words` words are in no pair.
+pub spec fn missing_among(pairs: [Hit], words: Int) -> Int {
+  decreases words
+  claim 0 <= result <= max(words, 0)
+
+  if words <= 0 { return 0 }
+  missing_among(pairs, words - 1) + Int(are_missing(pairs, words - 1, words))
+}
+
+// Some figure that the pairs don't use is near them, and clashes with one of the name's that's all
+// missing.
 pub spec fn Evidence.is_against(self, terms: [Term], pairs: [Hit]) -> Bool {
   opaque
 
-  missing = unpaired(terms, pairs)
-  any figure in @figures {
-    is_beside(pairs, missing.size, figure.position, figure.end) and @clashes_in(figure, missing)
-  }
-}
-
-spec fn Evidence.clashes_in(self, figure: Figure, terms: [Term]) -> Bool {
-  any term in terms {
-    term.word < @vocabulary.size == @shapes.size
-      and @shapes[term.word] == figure.shape
-      and @vocabulary[term.word] != figure.text
+  any figure in @in_text {
+    is_beside(pairs, missing_among(pairs, terms.size), figure.position, figure.end)
+      and any own in @in_name {
+        figure.clashes_with(own) and are_missing(pairs, own.position, own.end)
+      }
   }
 }
 
@@ -53,41 +49,30 @@ fn Evidence.contradicts(self, terms: [Term], pairs: [Hit]) -> Bool {
   proved require @is_for(terms) and is_pairing_for(terms, pairs)
   claim result == @is_against(terms, pairs)
 
-  if pairs.is_empty() or @figures.is_empty() { return false }
+  if pairs.is_empty() or @in_text.is_empty() or @in_name.is_empty() { return false }
 
-  missing = missing_terms(terms, pairs)
-  (from, to) = (pairs[0].position - missing.size, pairs[pairs.size - 1].end() + missing.size)
-  near = figures.touching(@figures, from, to)
-  for at, figure in near {
-    invariant every done in near[..at] {
-      not is_beside(pairs, missing.size, done.position, done.end) or not @clashes_in(done, missing)
-    }
+  is_paired = paired_terms(terms, pairs)
+  missing = is_paired.count(each => not each)
+  if missing == 0 { return false }
 
-    if not is_used(figure, pairs) and @has_a_clash(figure, missing) { return true }
+  (from, to) = (pairs[0].position - missing, pairs[pairs.size - 1].end() + missing)
+  for figure in figures.between(@in_text, from - 2, to) {
+    if figure.end <= from or is_used(figure, pairs) { continue }
+    if @in_name.any(own => figure.clashes_with(own) and is_missing(own, is_paired)) { return true }
   }
 
   false
 }
 
-fn Evidence.has_a_clash(self, figure: Figure, terms: [Term]) -> Bool {
-  proved require @is_for(terms)
-  claim result == @clashes_in(figure, terms)
-
-  terms.any(term => @is_clash(figure, term))
-}
-
-// They differ in their numbers, and in nothing else.
-fn Evidence.is_clash(self, figure: Figure, term: Term) -> Bool {
-  proved require term.word < @vocabulary.size == @shapes.size
-
-  @shapes[term.word] == figure.shape and @vocabulary[term.word] != figure.text
-}
-
-fn missing_terms(terms: [Term], pairs: [Hit]) -> List<Term> {
+// Says which terms are in a pair.
+fn paired_terms(terms: [Term], pairs: [Hit]) -> List<Bool> {
   proved require is_pairing_for(terms, pairs)
-  claim result == unpaired(terms, pairs)
+  claim result.size == terms.size
+  claim every at, is_paired in result {
+    is_paired == any pair in pairs { pair.has_term(at) }
+  }
 
-  var is_paired = List.filled(terms.size, false), missing = List<Term>()
+  var is_paired = List.filled(terms.size, false)
   for done, pair in pairs {
     invariant is_paired.size == terms.size and every at, is_marked in is_paired {
       is_marked == any each in pairs[..done] { each.has_term(at) }
@@ -96,11 +81,13 @@ fn missing_terms(terms: [Term], pairs: [Hit]) -> List<Term> {
     mark(edit is_paired, pair)
   }
 
-  for at, term in terms {
-    if not is_paired[at] { missing.push(term) }
-  }
+  is_paired
+}
 
-  missing
+fn is_missing(own: Figure, is_paired: [Bool]) -> Bool {
+  proved require own.end <= is_paired.size
+
+  not is_paired[own.position..own.end].has(true)
 }
 
 // One of the pairs has a word of the figure.
@@ -112,29 +99,42 @@ fn is_used(figure: Figure, pairs: [Hit]) -> Bool {
   next < pairs.size and pairs[next].position < figure.end
 }
 
-// A figure from `position` up to `end` clashes with the name's word at index `term`.
-data Clash { position: Size, end: Size, term: Size }
+// The text's figure from `position` up to `end` clashes with the name's from `term` up to
+// `terms_end`.
+data Clash { position: Size, end: Size, term: Size, terms_end: Size }
 
 // Returns the clashes that a pairing could avoid by its choice among these hits, while it uses the
 // same words of the name.
-fn Evidence.avoidable_clashes(self, terms: [Term], hits: [Hit]) -> List<Clash> {
-  proved require @is_for(terms)
+fn Evidence.avoidable_clashes(self, hits: [Hit]) -> List<Clash> {
+  proved require figures.are_in_order(@in_text)
 
-  if hits.is_empty() or @figures.is_empty() { return [] }
+  if hits.is_empty() or @in_name.is_empty() { return [] }
 
-  // Exact hits only offer other copies of a word, and the copy that's left would clash as much.
-  are_exact = hits.all(hit => hit.typos == 0 and hit.gaps() == 0)
-  end = hits[hits.size - 1].position + gaps.max_words
+  are_copies = are_exact(hits)
+  (from, to) = (hits[0].position, hits[hits.size - 1].position + gaps.max_words)
   var clashes = List<Clash>()
-  for figure in figures.touching(@figures, hits[0].position, end) {
-    if are_exact and figure.end == figure.position + 1 { continue }
-    if not hits.any(hit => hit.overlaps(figure.position, figure.end)) { continue }
-    for at, term in terms {
-      if @is_clash(figure, term) {
-        clashes.push(Clash { position: figure.position, end: figure.end, term: at })
+  for figure in figures.between(@in_text, from - 2, to) {
+    Figure { position, end, .. } = figure
+    if are_copies and end == position + 1 { continue }
+    if not hits.any(hit => hit.overlaps(position, end)) { continue }
+    for own in @in_name {
+      if figure.clashes_with(own) {
+        clashes.push(Clash { position, end, term: own.position, terms_end: own.end })
       }
     }
   }
 
   clashes
 }
+
+// Says whether a choice among these exact hits could decide if one of the name's figures is all
+// missing.
+fn Evidence.has_a_figure_in_doubt(self, hits: [Hit]) -> Bool {
+  @in_name.any(own => {
+    own.end > own.position + 1 and hits.any(hit => hit.has_a_term_in(own.position, own.end))
+  })
+}
+
+// Exact hits only offer other copies of a word. If that's a whole figure, the copy that's left
+// clashes as much.
+fn are_exact(hits: [Hit]) -> Bool { hits.all(hit => hit.typos == 0 and hit.gaps() == 0) }

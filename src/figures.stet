@@ -1,17 +1,17 @@
-// Finds the words of a passage that could differ from one of the dictionary's in numbers alone.
+// Finds the sizes of a name or a passage, and says which differ in their numbers alone. The code
+// calls them figures, since Size is a type of Stet's.
 
 part proofs/figures
 
 import ./gaps
 
-// A word of the text that has a number, from `position` up to `end`. It may be written as two
-// words, and `text` has them run together.
-pub data Figure { position: Size, end: Size, text: Text, shape: u32 }
-  where position < end <= position + 2
+// One to three words that have a number, from `position` up to `end`. `text` has them run together.
+pub data Figure { position: Size, end: Size, text: Text, shape: Size }
+  where position < end <= position + 3
 
-// Gives an id to the shape of each word of the vocabulary that has a number. It's the position of
-// the first word with that shape.
-pub data Shapes { ids: Map<List<u8>, u32>, by_word: List<u32?> }
+// Numbers the shapes of the names' figures, as they're first seen.
+pub type Shapes { ids: Map<List<u8>, Size> }
+  claim every at, each in @ids.entry_list() { each.value == at }
 
 // The two words differ in their numbers, and in nothing else.
 pub spec fn differ_in_numbers(a: [u8], b: [u8]) -> Bool { a != b and shape(a) == shape(b) }
@@ -44,36 +44,21 @@ pub spec fn has_a_digit(word: [u8]) -> Bool {
   any byte in word { byte is '0'..='9' }
 }
 
-// The text's words from `from` up to `to` are one word, or are cut between a letter and a digit.
+// The words from `from` up to `to` are at most three, with each cut between a letter and a digit.
 pub spec fn is_one_word(typed: [Text], from: Int, to: Int) -> Bool {
-  0 <= from < to <= typed.size
-    and (to == from + 1
-      or (to == from + 2
-        and (typed[from].bytes.last() is some('0'..='9'))
-          != (typed[from + 1].bytes.first() is some('0'..='9'))))
+  0 <= from < to <= min(from + 3, typed.size) and every at in from + 1..to {
+    (typed[at - 1].bytes.last() is some('0'..='9')) != (typed[at].bytes.first() is some('0'..='9'))
+  }
 }
 
 // Those words, run together.
 pub spec fn spelling(typed: [Text], from: Int, to: Int) -> [u8] {
+  opaque
+
   if not 0 <= from < to <= typed.size { return [] }
-  if to == from + 1 { typed[from].bytes } else { typed[from].bytes + typed[from + 1].bytes }
-}
-
-pub spec fn Shapes.are_of(self, vocabulary: [Text]) -> Bool {
-  are_ids_of(@ids, @by_word, vocabulary)
-}
-
-// This is written out on the fields, or an importer can't prove that making a dictionary returns.
-spec fn are_ids_of(ids: Map<List<u8>, u32>, by_word: [u32?], vocabulary: [Text]) -> Bool {
-  by_word.size == vocabulary.size
-    and (every key, id in ids { id < vocabulary.size and shape(vocabulary[id].bytes) == key })
-    and every at, word in vocabulary {
-      if has_a_digit(word.bytes) {
-        by_word[at] is some(id) and any key, own in ids { key == shape(word.bytes) and own == id }
-      } else {
-        by_word[at] is none
-      }
-    }
+  if to == from + 1 { return typed[from].bytes }
+  two = typed[from].bytes + typed[from + 1].bytes
+  if to == from + 2 { two } else { two + typed[from + 2].bytes }
 }
 
 // The word has a number, and its shape has this id.
@@ -102,33 +87,83 @@ pub spec fn are_found(all: [Figure], shapes: Shapes, typed: [Text]) -> Bool {
   are_in_order(all)
     and (every each in all { each.is_in(shapes, typed) })
     and every from in 0..typed.size {
-      has_any_at(all, shapes, typed, from, from + 1)
-        and has_any_at(all, shapes, typed, from, from + 2)
+      every to in from + 1..from + 4 { has_any_at(all, shapes, typed, from, to) }
     }
 }
 
 // If the words from `from` up to `to` are a figure, it's listed.
 pub spec fn has_any_at(all: [Figure], shapes: Shapes, typed: [Text], from: Int, to: Int) -> Bool {
-  every id: u32 {
+  every id: Size {
     if is_one_word(typed, from, to) and shapes.gives(spelling(typed, from, to), id) {
       any each in all { each.position == from and each.end == to }
     }
   }
 }
 
-pub fn Shapes.new(vocabulary: [Text]) -> Shapes {
-  proved require vocabulary.size <= 1 << 32
-  claim result.are_of(vocabulary)
+// They're all of a name's figures, and each has its shape's id.
+pub spec fn are_all_of(all: [Figure], shapes: Shapes, name: [Text]) -> Bool {
+  opaque
 
-  var ids = Map<List<u8>, u32>(), by_word = List<u32?>()
-  for at, word in vocabulary {
-    // The words so far have their ids.
-    invariant are_ids_of(ids, by_word, vocabulary[..at])
+  (every each in all { each.is_in(shapes, name) }) and every from in 0..name.size {
+    every to in from + 1..from + 4 { is_listed(all, name, from, to) }
+  }
+}
 
-    by_word.push(if has_a_number(word) { ids.get_or_insert(shape_of(word), u32(at)) } else { none })
+spec fn is_listed(all: [Figure], name: [Text], from: Int, to: Int) -> Bool {
+  if is_one_word(name, from, to) and has_a_digit(spelling(name, from, to)) {
+    any each in all { each.position == from and each.end == to }
+  }
+}
+
+pub spec fn Shapes.keeps(self, before: Shapes) -> Bool {
+  every key, id in before.ids { @ids.get(key) == some(id) }
+}
+
+// They differ in their numbers, and in nothing else.
+pub fn Figure.clashes_with(self, other: Figure) -> Bool {
+  @shape == other.shape and @text != other.text
+}
+
+pub fn Shapes.new() -> Shapes { Shapes { ids: Map() } }
+
+// Returns the figures of a name's words, and adds their shapes.
+pub fn Shapes.add(edit self, name: [Text]) -> List<Figure> {
+  claim are_all_of(result, self, name) and @keeps(old self)
+
+  var found = List<Figure>()
+  for position in 0..name.size {
+    invariant @keeps(old self) and every each in found { each.is_in(self, name) }
+    invariant every from in 0..position {
+      every to in from + 1..from + 4 { is_listed(found, name, from, to) }
+    }
+
+    for end in position + 1..position + 4 {
+      text = text_of(name, position, end) else continue
+      unused = @ids.size
+      found.push(Figure { position, end, shape: @ids.get_or_insert(shape_of(text), unused), text })
+    }
   }
 
-  Shapes { ids, by_word }
+  found
+}
+
+// Runs the words from `from` up to `to` together, if they're a figure.
+fn text_of(typed: [Text], from: Size, to: Int) -> Text? {
+  proved require from < to <= from + 3
+  claim (result is not none)
+    == (is_one_word(typed, from, to) and has_a_digit(spelling(typed, from, to)))
+  claim if result is some(text) { text.bytes == spelling(typed, from, to) }
+
+  if to > typed.size { return none }
+  for at in from + 1..to {
+    if gaps.ends_in_digit(typed[at - 1]) == gaps.starts_with_digit(typed[at]) { return none }
+  }
+
+  match to - from {
+    1 => if has_a_number(typed[from]) { typed[from] } else { none }
+    2 => typed[from] + typed[from + 1]
+    else => typed[from] + typed[from + 1] + typed[from + 2]
+  }
 }
 
 fn shape_of(word: Str) -> List<u8> {
@@ -171,42 +206,30 @@ pub fn find(shapes: Shapes, typed: [Text]) -> List<Figure> {
   if shapes.ids.is_empty() { return [] }
 
   var found = List<Figure>()
-  for position, word in typed {
+  for position in 0..typed.size {
     invariant are_in_order(found)
     invariant every each in found { each.position < position and each.is_in(shapes, typed) }
     invariant every from in 0..position {
-      has_any_at(found, shapes, typed, from, from + 1)
-        and has_any_at(found, shapes, typed, from, from + 2)
+      every to in from + 1..from + 4 { has_any_at(found, shapes, typed, from, to) }
     }
 
-    if shapes.id_of(word) is some(id) {
-      found.push(Figure { position, end: position + 1, text: word, shape: id })
-    }
-
-    next = typed.get(position + 1) else continue
-    if gaps.ends_in_digit(word) == gaps.starts_with_digit(next) { continue }
-    text = word + next
-    if shapes.id_of(text) is some(id) {
-      found.push(Figure { position, end: position + 2, text, shape: id })
+    for end in position + 1..position + 4 {
+      text = text_of(typed, position, end) else continue
+      id = shapes.ids.get(shape_of(text)) else continue
+      found.push(Figure { position, end, text, shape: id })
     }
   }
 
   found
 }
 
-fn Shapes.id_of(self, word: Str) -> u32? {
-  claim every id: u32 { (result == some(id)) == @gives(word.bytes, id) }
-
-  if has_a_number(word) { @ids.get(shape_of(word)) } else { none }
-}
-
-// Returns those that have a word from `from` up to `to`.
-pub fn touching(all: [Figure], from: Int, to: Int) -> [Figure] {
+// Returns those that start from `from` up to `to`.
+pub fn between(all: [Figure], from: Int, to: Int) -> [Figure] {
   proved require are_in_order(all)
   claim every each: Figure {
-    result.has(each) == (from < each.end and each.position < to and all.has(each))
+    result.has(each) == (from <= each.position < to and all.has(each))
   }
 
-  rest = all[all.partition_point(each => each.end <= from)..]
+  rest = all[all.partition_point(each => each.position < from)..]
   rest.first_items(rest.find_where(each => each.position >= to) else rest.size)
 }

@@ -37,6 +37,7 @@ pub type Index {
   pub readonly names: List<Name>,
   pub readonly vocabulary: List<Text>,
   pub readonly shapes: Shapes,
+  pub readonly figures_by_name: List<List<Figure>>,
 
   // There's a list for each word of the vocabulary, with the highest ceiling first.
   postings: List<List<Posting>>,
@@ -57,7 +58,7 @@ pub type Index {
   claim @speller.words.size == @vocabulary.size and @postings.size == @vocabulary.size
   claim every at, word in @vocabulary { @speller.words[at] == word.chars.remaining() }
   claim are_posted(@names, @postings, @entries_by_word)
-  claim @shapes.are_of(@vocabulary)
+  claim are_figures_of(@figures_by_name, @shapes, @names, @vocabulary)
   claim if @joins_and_splits {
     are_runs_of(@runs, @names, @vocabulary) and are_numbers_of(@numbers, @vocabulary)
   }
@@ -66,6 +67,21 @@ pub spec fn is_term_in(vocabulary: [Text], term: Term) -> Bool {
   term.word < vocabulary.size
     and term.letters == vocabulary[term.word].chars.remaining().size
     and not (term.is_common and term.is_distinctive)
+}
+
+pub spec fn spelled(terms: [Term], vocabulary: [Text]) -> [Text] {
+  terms.map(term => vocabulary.get(term.word) else "")
+}
+
+pub spec fn are_figures_of(
+  by_name: [List<Figure>],
+  shapes: Shapes,
+  names: [Name],
+  vocabulary: [Text],
+) -> Bool {
+  by_name.size == names.size and every at, name in names {
+    figures.are_all_of(by_name[at], shapes, spelled(name.terms, vocabulary))
+  }
 }
 
 // It has every name and alias of these entries and no others, and rates their words by these
@@ -149,6 +165,7 @@ pub fn Index.new(entries: [Entry], options: Options) -> Index {
       == (not common_words.has(word) and not widespread_words.has(word))
   }
 
+  (shapes, figures_by_name) = figures_of(names, vocabulary)
   Index {
     ids: entries.map(entry => entry.id),
     postings: post_names(names, entries_by_word),
@@ -157,7 +174,8 @@ pub fn Index.new(entries: [Entry], options: Options) -> Index {
     numbers: if options.joins_and_splits { numbers_of(vocabulary) } else { Map() },
     names,
     speller: Speller(vocabulary),
-    shapes: Shapes(vocabulary),
+    shapes,
+    figures_by_name,
     widespread_words,
     vocabulary,
     common_words,
@@ -228,6 +246,23 @@ fn widespread_words_of(vocabulary: [Text], terms: [Term]) -> Set<Text> {
   widespread
 }
 
+fn figures_of(names: [Name], vocabulary: [Text]) -> (Shapes, List<List<Figure>>) {
+  proved require every name in names {
+    every term in name.terms { term.word < vocabulary.size }
+  }
+
+  claim are_figures_of(result.1, result.0, names, vocabulary)
+
+  var shapes = Shapes(), by_name = List<List<Figure>>()
+  for at, name in names {
+    invariant are_figures_of(by_name, shapes, names[..at], vocabulary)
+
+    by_name.push(shapes.add(name.terms.map(term => vocabulary[term.word])))
+  }
+
+  (shapes, by_name)
+}
+
 fn rarity_weight(sharing: Size, entries: Size) -> scoring.Weight {
   proved require 0 < sharing <= entries
   claim result >= 2 and (1 << (result - 2)) <= entries / sharing < (1 << (result - 1))
@@ -240,15 +275,22 @@ pub fn Index.finds_distinctive(self, typed: Text) -> Bool {
   not @common_words.has(typed) and not @widespread_words.has(typed)
 }
 
-pub fn Index.evidence(self, all: [Figure]) -> Evidence {
-  Evidence { figures: all, vocabulary: @vocabulary, shapes: @shapes.by_word }
+// A digit at either end is a size, so "2inch" isn't "inch".
+fn Index.may_be_misspelled(self, typed: Text) -> Bool {
+  not (@common_words.has(typed) or gaps.starts_with_digit(typed) or gaps.ends_in_digit(typed))
+}
+
+pub fn Index.evidence(self, name: Size, in_text: [Figure]) -> Evidence {
+  proved require name < @names.size
+
+  Evidence { in_text, in_name: @figures_by_name[name] }
 }
 
 // A word of the text is the vocabulary's word with this many typos.
 pub spec fn Index.reads(self, typed: Text, word: Int, count: Int) -> Bool {
   0 <= word < @vocabulary.size
     and typos.is_spelling(typed.chars.remaining(), @vocabulary[word].chars.remaining(), count)
-    and (count == 0 or not @common_words.has(typed))
+    and (count == 0 or @may_be_misspelled(typed))
 }
 
 // These are all the words that `typed` could be, once each.
@@ -262,8 +304,8 @@ pub spec fn Index.suggests(self, typed: Text, suggestions: [Suggestion]) -> Bool
 pub fn Index.look_up(self, typed: Text) -> List<Suggestion> {
   claim @suggests(typed, result)
 
-  is_common = @common_words.has(typed)
-  @speller.suggest(typed).filter(suggestion => suggestion.typos == 0 or not is_common)
+  allows_typos = @may_be_misspelled(typed)
+  @speller.suggest(typed).filter(suggestion => suggestion.typos == 0 or allows_typos)
 }
 
 pub spec fn Index.leads_to(self, word: Int, name: Int, threshold: Int) -> Bool {

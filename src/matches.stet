@@ -87,7 +87,8 @@ pub spec fn Match.is_in_by(
   hits: List<Hit>,
   all: List<Figure>,
 ) -> Bool {
-  evidence = index.evidence(all)
+  if @name >= index.names.size { return false }
+  evidence = index.evidence(@name, all)
   are_all_hits(index, text, @name, hits, @first(), @last() + 1)
     and figures.are_found(all, index.shapes, spellings_of(text))
     and scoring.align(index.names[@name].terms, hits, evidence, threshold) == some(@alignment)
@@ -116,7 +117,8 @@ spec fn Match.is_plainly_in_by(
   hits: List<Hit>,
   all: List<Figure>,
 ) -> Bool {
-  evidence = index.evidence(all)
+  if @name >= index.names.size { return false }
+  evidence = index.evidence(@name, all)
   plain = scoring.without_gaps(hits)
   are_all_hits(index, text, @name, hits, @first(), @last() + 1)
     and figures.are_found(all, index.shapes, spellings_of(text))
@@ -192,7 +194,7 @@ pub proof fn Match.is_never_lost(self, index: Index, text: [TextWord], threshold
     }
   } by {
     terms = index.names[@name].terms
-    evidence = index.evidence(all)
+    evidence = index.evidence(@name, all)
     scoring.gaps_cost_nothing(terms, hits, evidence, @alignment, threshold)
     if scoring.align(terms, hits, evidence, threshold) is some(alignment) {
       kept = Match { name: @name, alignment }

@@ -23,8 +23,9 @@ data Progress {
   disputes: List<Dispute>,
 }
 
-// A figure that wasn't used clashes with this term. If it's open, its second word may yet be used.
-data Dispute { term: Size, is_open: Bool }
+// A figure that wasn't used clashes with the name's from `term` up to `terms_end`, which is missing
+// so far. A pair that starts before `open_until` would still use it.
+data Dispute { term: Size, terms_end: Size, open_until: Int }
 
 Dispute is Ordered
 
@@ -41,7 +42,7 @@ fn other_pairings(terms: [Term], hits: [Hit], evidence: Evidence) -> List<List<H
   if has_gaps(hits) and hits.count(hit => in_doubt.has(hit.term)) > max_hits_in_doubt { return [] }
 
   // Any other figure is used by all of the pairings, or by none.
-  clashes = evidence.avoidable_clashes(terms, hits.filter(hit => in_doubt.has(hit.term)))
+  clashes = evidence.avoidable_clashes(hits.filter(hit => in_doubt.has(hit.term)))
   hits_by_word = hits.chunks_by(hit => hit.position)
   proof split_by_word(hits)
   var pairings: List<List<Hit>> = [[]]
@@ -186,8 +187,13 @@ fn disputes_of(pairs: [Hit], clashes: [Clash], position: Size) -> List<Dispute> 
   var disputes = List<Dispute>()
   for clash in clashes {
     if clash.position > position { break }
-    if pairs.any(pair => pair.overlaps(clash.position, clash.end)) { continue }
-    disputes.push(Dispute { term: clash.term, is_open: clash.end > position + 1 })
+    Clash { term, terms_end, .. } = clash
+    is_avoided = pairs.any(pair => {
+      pair.overlaps(clash.position, clash.end) or pair.has_a_term_in(term, terms_end)
+    })
+
+    if is_avoided { continue }
+    disputes.push(Dispute { term, terms_end, open_until: max(clash.end, position + 1) })
   }
 
   disputes.sort()

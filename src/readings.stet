@@ -3,7 +3,7 @@
 part rivals, proofs/contradictions, proofs/rivals
 
 import ./figures { Figure }
-import ./index { Index }
+import ./index { Index, spelled }
 import ./matches { Match, TextWord, spellings_of, text_words }
 import ./overlaps { Span }
 import ./scoring { Hit, Term, Threshold }
@@ -144,23 +144,30 @@ spec fn unpaired_words(index: Index, terms: [Term], pairs: [Hit]) -> [Text] {
   if last.word < index.vocabulary.size { rest + [index.vocabulary[last.word]] } else { rest }
 }
 
-// The text's words from `from` up to `to` are one word, which is near the pairs and in none of
-// them, and differs from a missing word in its numbers alone. The text has no boundary in it.
-spec fn contradicts(typed: [Text], from: Int, to: Int, pairs: [Hit], missing: [Text]) -> Bool {
-  figures.is_one_word(typed, from, to)
-    and scoring.is_beside(pairs, missing.size, from, to)
-    and any word in missing {
-      figures.differ_in_numbers(figures.spelling(typed, from, to), word.bytes)
+// `other` differs in its numbers alone from a size of the name that's all missing.
+spec fn replaces_a_size(other: [u8], name: [Text], pairs: [Hit]) -> Bool {
+  any first in 0..name.size {
+    any end in first + 1..first + 4 {
+      figures.is_one_word(name, first, end)
+        and scoring.are_missing(pairs, first, end)
+        and figures.differ_in_numbers(other, figures.spelling(name, first, end))
     }
-}
-
-pub spec fn is_contradicted(typed: [Text], pairs: [Hit], missing: [Text]) -> Bool {
-  any from in 0..typed.size {
-    any to in from + 1..from + 3 { contradicts(typed, from, to, pairs, missing) }
   }
 }
 
-// The reading describes a real match of these tokens, which no word of the text contradicts.
+// The text has such a size near the pairs, and in none of them. `missing` is how many of the name's
+// words they lack. The text has no boundary in it.
+pub spec fn is_contradicted(typed: [Text], name: [Text], pairs: [Hit], missing: Int) -> Bool {
+  any from in 0..typed.size {
+    any to in from + 1..from + 4 {
+      figures.is_one_word(typed, from, to)
+        and scoring.is_beside(pairs, missing, from, to)
+        and replaces_a_size(figures.spelling(typed, from, to), name, pairs)
+    }
+  }
+}
+
+// The reading describes a real match of these tokens, which no size of the text contradicts.
 pub spec fn stands(
   reading: Reading,
   start: Int,
@@ -174,7 +181,12 @@ pub spec fn stands(
   any found: Match {
     found.is_on(index, text, threshold, start, end)
       and describes(reading, index, text, found)
-      and not is_contradicted(spellings_of(text), found.alignment.pairs, reading.missing_words)
+      and not is_contradicted(
+        spellings_of(text),
+        spelled(index.names[found.name].terms, index.vocabulary),
+        found.alignment.pairs,
+        reading.missing_words.size,
+      )
   }
 }
 

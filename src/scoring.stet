@@ -49,6 +49,9 @@ pub fn Hit.gaps(self) -> Int { @text_words + @name_words - 2 }
 // It has one of the text's words from `from` up to `to`.
 fn Hit.overlaps(self, from: Int, to: Int) -> Bool { @position < to and from < @end() }
 
+// It has one of the name's words from `from` up to `to`.
+fn Hit.has_a_term_in(self, from: Int, to: Int) -> Bool { @term < to and from < @terms_end() }
+
 fn Hit.shares_a_term(self, other: Hit) -> Bool {
   @term < other.terms_end() and other.term < @terms_end()
 }
@@ -253,7 +256,7 @@ fn best_pairing(
   if (is_flawless or pairs.size == hits.size) and not has_gaps(hits) {
     has_a_way_out = is_contradicted
       and pairs.size < hits.size
-      and not evidence.avoidable_clashes(terms, hits).is_empty()
+      and (evidence.has_a_figure_in_doubt(hits) or not evidence.avoidable_clashes(hits).is_empty())
     if not has_a_way_out { return best }
   }
 

@@ -2,12 +2,8 @@ import random
 
 // No word of these tests has a number.
 const no_figures = List<Figure>()
-const blank_words = List<Text>.filled(256, "")
-const no_shapes = List<u32?>.filled(256, none)
 
-fn no_evidence() -> Evidence {
-  Evidence { figures: no_figures, vocabulary: blank_words, shapes: no_shapes }
-}
+fn no_evidence() -> Evidence { Evidence { in_text: no_figures, in_name: no_figures } }
 
 // In these tests a word is one character, which stands for eight letters. An "o" is a common word,
 // and in the text a capital is its letter with one typo.

@@ -64,7 +64,8 @@ spec fn is_in_its_tokens(
         or is_split(matched, entries, options, tokens)))
 }
 
-// The token has the word with just that many typos. A common word is never taken for a misspelling.
+// The token has the word with just that many typos. A word that's common, or starts or ends with a
+// digit, is never taken for a misspelling.
 spec fn is_in_its_token(
   matched: MatchedWord,
   entries: [Entry],
@@ -75,7 +76,8 @@ spec fn is_in_its_token(
 
   matched.token + 1 == matched.end <= tokens.size and any typed in words_of(tokens[matched.token]) {
     typos.is_spelling(typed.chars.remaining(), matched.word.chars.remaining(), matched.typos)
-      and (matched.typos == 0 or not options.lists(typed))
+      and (matched.typos == 0
+        or not (options.lists(typed) or gaps.starts_with_digit(typed) or gaps.ends_in_digit(typed)))
       and matched.is_distinctive
         == (is_distinctive(matched.word, entries, options)
           and is_distinctive(typed, entries, options))

@@ -259,7 +259,7 @@ fn Search.try_window(
 
   from = max(anchor - reach + 1, @next_start_by_name.get(name) else 0)
   hits = passage.hits(index, name, from, anchor + reach)
-  evidence = index.evidence(passage.figures)
+  evidence = index.evidence(name, passage.figures)
   alignments = align_around(terms, hits, evidence, anchor, reach, threshold)
   for at, alignment in alignments {
     invariant are_real(@ties, index, text, threshold) and @keeps(old self, text)

@@ -88,11 +88,9 @@ test "numbers are compared as they're read" {
   expect named([name]).read(".5 mm drill bit") == ["{name}, 0..4, 100, 700"]
 }
 
-test "a size in three words, or a code that the name has as two, contradicts nothing" {
-  expect named(["10x20 steel wall bracket"]).read("10 x 30 steel wall bracket")
-    == ["10x20 steel wall bracket, 3..6, 75, 375"]
-  expect named(["AB-1234 sealed power relay kit"]).read("AB1235 sealed power relay kit")
-    == ["AB-1234 sealed power relay kit, 1..5, 66, 462"]
+test "a size in three words contradicts a reading, and so does a code that the name has as two" {
+  expect named(["10x20 steel wall bracket"]).read("10 x 30 steel wall bracket").is_empty()
+  expect named(["AB-1234 sealed power relay kit"]).read("AB1235 sealed power relay kit").is_empty()
 }
 
 test "two words do nothing if a boundary parts them, or the reading uses one" {
@@ -127,9 +125,22 @@ test "a reading that's left out settles no tie, and an alias may still be read" 
 }
 
 test "a contradicted join or split doesn't cost a span the match that it has without them" {
-  name = "AB 12 AB12 relay fuse"
+  name = "AB C12 ABC12 relay fuse"
   parts = named([name], Options { joins_and_splits: each(true, false) })
-  expect parts.read("AB12 AB13 relay fuse", threshold: 50) == ["{name}, 0..4, 50, 250"]
+  expect parts.read("ABC12 ABC13 relay fuse", threshold: 50) == ["{name}, 0..4, 50, 250"]
+}
+
+test "a code that the name has twice is contradicted, whichever of them is missing" {
+  parts = named(["AB 12 AB12 relay fuse"], Options { joins_and_splits: each(true, false) })
+  expect parts.read("AB12 AB13 relay fuse", threshold: 50).is_empty()
+}
+
+test "a size isn't contradicted if the reading has any of it" {
+  name = "steel plate 10 mm by 20 mm"
+  expect named([name]).read("steel plate 10 by 30mm", threshold: 50).is_empty()
+
+  // The best pairing lacks "20 mm". A worse one takes the text's "mm" for the name's second.
+  expect named([name]).read("steel plate 10 mm by 30mm") == ["{name}, 0..5, 66, 594"]
 }
 
 test "of two pairings that are as good, the one that isn't contradicted is read" {

@@ -2,20 +2,12 @@
 
 part of readings
 
-// Those of the terms that aren't paired are the reading's missing words.
-proof fn spell_the_unpaired(index: Index, terms: [Term], pairs: [Hit]) {
-  spec missing = scoring.unpaired(terms, pairs)
-
+proof fn count_the_unpaired(index: Index, terms: [Term], pairs: [Hit]) {
   require every term in terms { term.word < index.vocabulary.size }
-
-  claim unpaired_words(index, terms, pairs).size == missing.size
-  claim every at, term in missing {
-    unpaired_words(index, terms, pairs)[at] == index.vocabulary[term.word]
-  }
-
+  claim unpaired_words(index, terms, pairs).size == scoring.missing_among(pairs, terms.size)
   decreases terms.size
 
-  if terms.size > 0 { spell_the_unpaired(index, terms[..terms.size - 1], pairs) }
+  if terms.size > 0 { count_the_unpaired(index, terms[..terms.size - 1], pairs) }
 }
 
 // A pairing is left out exactly when the text contradicts it.
@@ -23,34 +15,50 @@ pub proof fn evidence_agrees(
   index: Index,
   typed: [Text],
   all: List<Figure>,
-  terms: [Term],
+  name: Size,
   pairs: [Hit],
 ) {
-  spec missing = unpaired_words(index, terms, pairs)
-  spec evidence = index.evidence(all)
+  require figures.are_found(all, index.shapes, typed) and name < index.names.size
 
-  require figures.are_found(all, index.shapes, typed)
-  require every term in terms { term.word < index.vocabulary.size }
+  spec terms = index.names[name].terms
+  spec words = spelled(terms, index.vocabulary)
+  spec missing = unpaired_words(index, terms, pairs).size
+  spec evidence = index.evidence(name, all)
 
-  claim evidence.is_against(terms, pairs) == is_contradicted(typed, pairs, missing)
+  claim evidence.is_against(terms, pairs) == is_contradicted(typed, words, pairs, missing)
 
-  spell_the_unpaired(index, terms, pairs)
+  count_the_unpaired(index, terms, pairs)
+  prove figures.are_all_of(evidence.in_name, index.shapes, words)
 
   prove every from in 0..typed.size {
-    every to in from + 1..from + 3 {
-      every term in scoring.unpaired(terms, pairs) {
-        if figures.is_one_word(typed, from, to)
-            and scoring.is_beside(pairs, missing.size, from, to)
-            and figures.differ_in_numbers(
-              figures.spelling(typed, from, to),
-              index.vocabulary[term.word].bytes,
-            ) {
-          evidence.is_against(terms, pairs)
+    every to in from + 1..from + 4 {
+      every first in 0..words.size {
+        every end in first + 1..first + 4 {
+          if figures.is_one_word(typed, from, to)
+              and scoring.is_beside(pairs, missing, from, to)
+              and figures.is_one_word(words, first, end)
+              and scoring.are_missing(pairs, first, end)
+              and figures.differ_in_numbers(
+                figures.spelling(typed, from, to),
+                figures.spelling(words, first, end),
+              ) {
+            evidence.is_against(terms, pairs)
+          }
         }
       }
     }
   } by {
-    index.shapes.hide_no_difference(index.vocabulary, term.word, all, typed, from, to)
+    index.shapes.hide_no_difference(all, typed, from, to, evidence.in_name, words, first, end)
+  }
+
+  prove every figure in all {
+    every own in evidence.in_name {
+      if figure.clashes_with(own) and scoring.are_missing(pairs, own.position, own.end) {
+        replaces_a_size(figures.spelling(typed, figure.position, figure.end), words, pairs)
+      }
+    }
+  } by {
+    index.shapes.compare_by_id(figure, typed, own, words)
   }
 }
 
@@ -58,18 +66,20 @@ proof fn match_stands(found: Match, index: Index, text: [TextWord], threshold: T
   require found.is_in(index, text, threshold) and found.name < index.names.size
 
   spec terms = index.names[found.name].terms
+  spec words = spelled(terms, index.vocabulary)
   spec pairs = found.alignment.pairs
+  spec missing = unpaired_words(index, terms, pairs).size
 
-  claim not is_contradicted(spellings_of(text), pairs, unpaired_words(index, terms, pairs))
+  claim not is_contradicted(spellings_of(text), words, pairs, missing)
 
   prove every hits: List<Hit> {
     every all: List<Figure> {
       if found.is_in_by(index, text, threshold, hits, all) {
-        not is_contradicted(spellings_of(text), pairs, unpaired_words(index, terms, pairs))
+        not is_contradicted(spellings_of(text), words, pairs, missing)
       }
     }
   } by {
-    evidence_agrees(index, spellings_of(text), all, terms, pairs)
+    evidence_agrees(index, spellings_of(text), all, found.name, pairs)
   }
 }
 
@@ -93,20 +103,33 @@ pub proof fn real_readings_stand(
 }
 
 // Nothing is contradicted unless the text has a digit, and so has one of the missing words.
-pub proof fn only_digits_contradict(typed: [Text], pairs: [Hit], missing: [Text]) {
-  require is_contradicted(typed, pairs, missing)
-  claim any word in typed { figures.has_a_digit(word.bytes) }
-  claim any word in missing { figures.has_a_digit(word.bytes) }
+pub proof fn only_digits_contradict(typed: [Text], name: [Text], pairs: [Hit], missing: Int) {
+  spec has_digits = (any word in typed { figures.has_a_digit(word.bytes) })
+    and any at, word in name {
+      figures.has_a_digit(word.bytes) and scoring.are_missing(pairs, at, at + 1)
+    }
+
+  require is_contradicted(typed, name, pairs, missing)
+
+  claim has_digits
 
   prove every from in 0..typed.size {
-    every to in from + 1..from + 3 {
-      every word in missing {
-        if figures.differ_in_numbers(figures.spelling(typed, from, to), word.bytes) {
-          figures.has_a_digit(figures.spelling(typed, from, to)) and figures.has_a_digit(word.bytes)
+    every to in from + 1..from + 4 {
+      every first in 0..name.size {
+        every end in first + 1..first + 4 {
+          if scoring.are_missing(pairs, first, end)
+              and figures.differ_in_numbers(
+                figures.spelling(typed, from, to),
+                figures.spelling(name, first, end),
+              ) {
+            has_digits
+          }
         }
       }
     }
   } by {
-    figures.needs_digits(figures.spelling(typed, from, to), word.bytes)
+    figures.needs_digits(figures.spelling(typed, from, to), figures.spelling(name, first, end))
+    figures.digit_is_in_a_word(typed, from, to)
+    figures.digit_is_in_a_word(name, first, end)
   }
 }

@@ -10,27 +10,46 @@ pub proof fn are_found_one_way(a: [Figure], b: [Figure], shapes: Shapes, typed: 
   prove every each in b { a.has(each) }
 }
 
-// Whatever differs from a word in numbers alone is a figure with its id.
+pub proof fn Shapes.compare_by_id(self, figure: Figure, typed: [Text], own: Figure, name: [Text]) {
+  require figure.is_in(self, typed) and own.is_in(self, name)
+  claim figure.clashes_with(own) == differ_in_numbers(figure.text.bytes, own.text.bytes)
+}
+
+// Words of the text and of a name that differ in numbers alone are two figures that clash.
 pub proof fn Shapes.hide_no_difference(
   self,
-  vocabulary: [Text],
-  word: Int,
-  all: [Figure],
+  in_text: [Figure],
   typed: [Text],
   from: Int,
   to: Int,
+  in_name: [Figure],
+  name: [Text],
+  first: Int,
+  end: Int,
 ) {
-  require @are_of(vocabulary) and 0 <= word < vocabulary.size and are_found(all, self, typed)
-  require is_one_word(typed, from, to)
-  require differ_in_numbers(spelling(typed, from, to), vocabulary[word].bytes)
-  claim any figure in all {
-    (figure.position, figure.end) == (from, to)
-      and @by_word[word] == figure.shape
-      and vocabulary[word] != figure.text
+  require are_found(in_text, self, typed) and is_one_word(typed, from, to)
+  require are_all_of(in_name, self, name) and is_one_word(name, first, end)
+  require differ_in_numbers(spelling(typed, from, to), spelling(name, first, end))
+  claim any figure in in_text {
+    (figure.position, figure.end) == (from, to) and any own in in_name {
+      (own.position, own.end) == (first, end) and figure.clashes_with(own)
+    }
   }
 
-  needs_digits(spelling(typed, from, to), vocabulary[word].bytes)
-  prove @by_word[word] is some(id) and @gives(spelling(typed, from, to), id)
+  needs_digits(spelling(typed, from, to), spelling(name, first, end))
+  prove is_listed(in_name, name, first, end) and has_any_at(in_text, self, typed, from, to)
+  if in_name.first_where(each => each.position == first and each.end == end) is some(own) {
+    prove own.is_in(self, name)
+    prove @gives(spelling(typed, from, to), own.shape)
+    if in_text.first_where(each => each.position == from and each.end == to) is some(figure) {
+      @compare_by_id(figure, typed, own, name)
+    }
+  }
+}
+
+pub proof fn digit_is_in_a_word(typed: [Text], from: Int, to: Int) {
+  require has_a_digit(spelling(typed, from, to))
+  claim any at, word in typed { from <= at < to and has_a_digit(word.bytes) }
 }
 
 // Words differ in their numbers only if both have a digit.

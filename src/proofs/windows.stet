@@ -215,7 +215,9 @@ proof fn trimming_is_match(
   to: Int,
   threshold: Threshold,
 ) {
-  spec evidence = index.evidence(all)
+  require found.name < index.names.size
+
+  spec evidence = index.evidence(found.name, all)
 
   require figures.are_found(all, index.shapes, spellings_of(text))
   require are_all_hits(index, text, found.name, hits, from, to)
@@ -249,7 +251,9 @@ proof fn match_is_trimming(
   to: Int,
   threshold: Threshold,
 ) {
-  spec evidence = index.evidence(all)
+  require found.name < index.names.size
+
+  spec evidence = index.evidence(found.name, all)
 
   require figures.are_found(all, index.shapes, spellings_of(text))
   require are_all_hits(index, text, found.name, hits, from, to)
