@@ -52,11 +52,29 @@ fn Evidence.contradicts(self, terms: [Term], pairs: [Hit]) -> Bool {
   if pairs.is_empty() or @in_text.is_empty() or @in_name.is_empty() { return false }
 
   is_paired = paired_terms(terms, pairs)
-  missing = is_paired.count(each => not each)
+  var missing = 0
+  for at, each in is_paired {
+    invariant missing == missing_among(pairs, at)
+      and (missing > 0 or not is_paired[..at].has(false))
+
+    missing += Int(not each)
+  }
+
   if missing == 0 { return false }
 
+  prove every own in @in_name {
+    is_missing(own, is_paired) == are_missing(pairs, own.position, own.end)
+  }
+
   (from, to) = (pairs[0].position - missing, pairs[pairs.size - 1].end() + missing)
-  for figure in figures.between(@in_text, from - 2, to) {
+  near = figures.between(@in_text, from - 2, to)
+  for at, figure in near {
+    invariant every done in near[..at] {
+      not is_beside(pairs, missing, done.position, done.end) or every own in @in_name {
+        not (done.clashes_with(own) and are_missing(pairs, own.position, own.end))
+      }
+    }
+
     if figure.end <= from or is_used(figure, pairs) { continue }
     if @in_name.any(own => figure.clashes_with(own) and is_missing(own, is_paired)) { return true }
   }
