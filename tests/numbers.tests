@@ -239,3 +239,18 @@ test "another size is never read, however the name and the text space theirs" (
     expect bolt.read(layout.replace("_", in_text), threshold: threshold).is_empty()
   }
 }
+
+test "a decimal point or a slash of another kind is part of its number" {
+  bits = named(["5 mm drill bit", "2.5 mm drill bit"])
+  expect bits.read("{each("٢٫٥", "2·5")} mm drill bit") == ["2.5 mm drill bit, 0..4, 100, 700"]
+  expect bits.read("·5 mm drill bit") == ["5 mm drill bit, 0..4, 100, 700"]
+  expect named(["2 inch pipe", "1/2 inch pipe"]).read("1\u{2215}2 inch pipe")
+    == ["1/2 inch pipe, 0..3, 100, 500"]
+}
+
+test "so is a thousands mark of another kind" {
+  (small, large) = ("500 ml glass bottle", "1,500 ml glass bottle")
+  text = "{each("1'500", "1’500", "١٬٥٠٠")} ml glass bottle"
+  expect named([small, large]).read(text) == ["{large}, 0..4, 100, 700"]
+  expect named([small]).read(text).is_empty()
+}
