@@ -139,3 +139,26 @@ test "those are all the fractions that Unicode spells with that slash" {
     c => unicode.nfkd("{c}").contains("\u{2044}") == fractions.any(each => each.0 == c)
   ) == ["2044"]
 }
+
+const neighbors = ["", " ", "a", "1", "٣", "12", "123", "1234", "123a", ".", "'"]
+
+test "the Arabic separators are a point and a comma wherever they are" {
+  (mark, plain) = each(("\u{66b}", "."), ("\u{66c}", ","))
+  (before, after) = (each(neighbors), each(neighbors))
+  expect split("{before}{mark}{after}") == split("{before}{plain}{after}")
+}
+
+test "a raised point, a division slash or an apostrophe is only kept inside a number" {
+  (before, after) = (each(neighbors), each(neighbors))
+  is_inside =
+    before is "1" | "٣" | "12" | "123" | "1234" and (after.starts_with("1") or after == "٣")
+  (mark, plain) =
+    each(("·", "."), ("\u{2215}", "/"), ("’", if after is "123" | "123a" { "," } else { " " }))
+  expect split("{before}{mark}{after}")
+    == split("{before}{if is_inside { plain } else { " " }}{after}")
+}
+
+test "any space, and any other symbol, still ends a number" {
+  expect split("1{each(" ", "\u{a0}", "\u{2009}", "\u{202f}", "×", "\u{2032}", "_")}500")
+    == ["1", "500"]
+}

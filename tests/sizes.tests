@@ -45,3 +45,30 @@ test "a fraction is the same size as one character, or with either slash" (whole
     after,
   )
 }
+
+fn in_arabic(number: Str) -> Text {
+  var written = number.replace(".", "\u{66b}").replace(",", "\u{66c}")
+  for value, digit in "٠١٢٣٤٥٦٧٨٩".char_list() { written = written.replace("{value}", "{digit}") }
+  written
+}
+
+test "a number is the same size with any of its marks, and never that of its parts" (
+  first: u8,
+  last: u8,
+) {
+  (before, after) = each(("", ""), ("(", ")"), ("'", "'"), ("·", "·"))
+  (a, b) = (Int(first) + 1, Int(last) + 300)
+  check(
+    [
+      ["{a},{b}", "{a}'{b}", "{a}’{b}", "{a}‘{b}", "{a}\u{66c}{b}", in_arabic("{a},{b}")],
+      ["{a}.{b}", "{a}·{b}", "{a}\u{66b}{b}", in_arabic("{a}.{b}")],
+      ["{a}/{b}", "{a}\u{2215}{b}", in_arabic("{a}\u{2215}{b}")],
+      ["{a},000,{b}.5", "{a}'000'{b}·5", in_arabic("{a},000,{b}.5")],
+      ["0.{b}", in_arabic(".{b}")],
+      ["{a}"],
+      ["{b}"],
+    ],
+    before,
+    after,
+  )
+}
