@@ -36,6 +36,7 @@ None.
 - Before a `.`, whatever can be part of a word counts as a letter, such as a vowel sign or "²".
 - The one-character fractions are those that Unicode spells with a fraction slash, from "¼" to "↉",
   and not those of scripts such as Malayalam. Superscripts and subscripts aren't digits.
+- The apostrophes are "'", "‘", "’", "ʻ", "ʼ" and the full-width one. A prime ("′") isn't one.
 - A fraction is written out before the other rules apply, so "¼½" is "1/4 1/2", and "½2" is "1/22".
 - A size of several words contradicts a reading even if joins and splits are off, or one of them is
   common, as in "45 in". At a cut, any character that isn't a digit counts as a letter.

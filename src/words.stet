@@ -5,12 +5,16 @@ import text_search
 import unicode
 
 const fraction_slash = '\u{2044}'
+const division_slash = '\u{2215}'
+const arabic_point = '\u{66b}'
+const arabic_thousands_mark = '\u{66c}'
+const prime = '\u{2032}'
 
 // Returns the words of `text`, in lower case and without accents or punctuation.
 pub fn split(text: Str) -> List<Text> {
   claim every word in result { not word.is_empty() }
 
-  chars = with_leading_zeros(with_plain_fractions(plain_chars(text)))
+  chars = with_leading_zeros(with_plain_marks(with_plain_fractions(plain_chars(text))))
   var words = List<Text>(), word = ""
   for at, c in chars {
     if not word.is_empty() and chars[at - 1] == '+' and is_word_char(c) {
@@ -43,7 +47,8 @@ fn split_if_returns(text: Str) -> List<Text>? { split(text) }
 // Writes each letter and digit one way. `fold` needs composed text, and only knows the cases and
 // digits of the commoner scripts.
 fn plain_chars(text: Str) -> List<Char> {
-  text_search.fold(unicode.name_key(text))
+  // `fold` would make a prime an apostrophe, which may be part of a number.
+  text_search.fold(unicode.name_key(text.replace("{prime}", " ")))
     .char_list()
     .filter(c => not unicode.is_default_ignorable(c))
     .map(c => if unicode.digit_value(c) is some(value) { Char(u8(value) + '0') } else { c })
@@ -68,6 +73,27 @@ fn with_plain_fractions(take chars: List<Char>) -> List<Char> {
 }
 
 fn is_fraction(c: Char) -> Bool { c is '¼'..='¾' | '⅐'..='⅟' | '↉' }
+
+// Writes a number's marks as ".", "," or "/", so that "2·5" is "2.5", and "1'500" is "1,500".
+fn with_plain_marks(take chars: List<Char>) -> List<Char> {
+  for at in 0..chars.size {
+    chars[at] = plain_mark(chars[..at], chars[at], chars[at + 1..])
+  }
+
+  chars
+}
+
+fn plain_mark(before: [Char], mark: Char, after: [Char]) -> Char {
+  if mark == arabic_point { return '.' }
+  if mark == arabic_thousands_mark { return ',' }
+  if before.last() is not some('0'..='9') { return mark }
+
+  if mark == '·' and leading_digits(after) > 0 { return '.' }
+  if mark == division_slash and leading_digits(after) > 0 { return '/' }
+  if mark == '\'' and leading_digits(after) == 3 { ',' } else { mark }
+}
+
+fn leading_digits(chars: [Char]) -> Size { chars.find_where(c => not c.is_digit()) else chars.size }
 
 // Writes ".5" as "0.5". The point in "No.5", "2.5" or "wait...5" doesn't start a number.
 fn with_leading_zeros(take chars: List<Char>) -> List<Char> {

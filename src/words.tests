@@ -68,7 +68,7 @@ test "a point starts a number after any character that separates words, except a
   expect exceptions_to(c => {
     last = plain_chars("{c}").last() else ' '  // A few symbols decompose, and end with a mark.
     is_word_char(last) or last == '.' or split(" {c}.5") == split(" {c}0.5")
-  }) == []
+  }) == ["066b"]  // This is the Arabic point.
 
   expect split(each("..5", "...5", "\u{ff0e}.5", ". 5")) == ["5"]
 }
@@ -121,12 +121,12 @@ test "a fraction reads as if it were written out, and apart from a digit before 
   }
 }
 
-test "no other character is written out, apart from the fraction slash" {
+test "no other character is written out, apart from the fraction and division slashes" {
   expect exceptions_to(c => {
     fractions.any(each => each.0 == c)
       or plain_chars("{c}") == ['/']
       or not split("1{c}2").any(word => word.has('/'))
-  }) == ["2044"]
+  }) == ["2044", "2215"]
 }
 
 test "a fraction slash joins digits, and nothing else" {

@@ -433,8 +433,8 @@ fn written(edit rng: random.Rng, words: [Text]) -> Phrase {
   separators = [" ", "-", "/", ", ", "’", " & "]
   var text = words.join(separators[rng.below(separators.size)])
   for digit in "0123456789".chars {
-    // A slash between two digits is part of a number.
-    text = text.replace("/{digit}", " / {digit}")
+    // A slash or an apostrophe between two digits may be part of a number.
+    text = text.replace("/{digit}", " / {digit}").replace("’{digit}", " ’{digit}")
   }
 
   if rng.chance(0.2) { text = text.upper_ascii() }
