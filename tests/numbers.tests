@@ -254,3 +254,16 @@ test "so is a thousands mark of another kind" {
   expect named([small, large]).read(text) == ["{large}, 0..4, 100, 700"]
   expect named([small]).read(text).is_empty()
 }
+
+test "a unit that's written as one character is read as its letters" {
+  (milli, micro) = ("Folic acid 500㎎", "Folic acid 500㎍")
+  doses = named([milli, micro])
+  expect doses.read(each(micro, "Folic acid 500μg")) == ["{micro}, 0..3, 100, 500"]
+  expect doses.read("Folic acid 500mg") == ["{milli}, 0..3, 100, 500"]
+  expect named([milli]).read(micro) == ["{milli}, 0..2, 66, 198"]
+  expect named([milli]).find(micro.words().list())[0].readings[0].missing_words == ["500mg"]
+}
+
+test "other symbols are still dropped" {
+  expect named(["Nike Air"]).read("Nike Air{each("™", "×", "♭")}") == ["Nike Air, 0..2, 100, 300"]
+}
