@@ -162,3 +162,47 @@ test "any space, and any other symbol, still ends a number" {
   expect split("1{each(" ", "\u{a0}", "\u{2009}", "\u{202f}", "×", "\u{2032}", "_")}500")
     == ["1", "500"]
 }
+
+fn is_a_unit(c: Char) -> Bool { 0x3300 <= Int(c) <= 0x33ff or c is '℃' | '℉' }
+
+// These are the units whose spelling in Unicode's data has a character that NFKC takes further.
+const spellings: List<(Char, Text)> = [
+  ('㍸', "dm²"),
+  ('㍹', "dm³"),
+  ('㎕', "μℓ"),
+  ('㎖', "mℓ"),
+  ('㎗', "dℓ"),
+  ('㎘', "kℓ"),
+  ('㎟', "mm²"),
+  ('㎠', "cm²"),
+  ('㎡', "m²"),
+  ('㎢', "km²"),
+  ('㎣', "mm³"),
+  ('㎤', "cm³"),
+  ('㎥', "m³"),
+  ('㎦', "km³"),
+  ('㎨', "m\u{2215}s²"),
+  ('㎯', "rad\u{2215}s²"),
+]
+
+test "every unit of one character reads as Unicode spells it, and so is never dropped" {
+  (before, after) = (each("", "500", "a", "."), each("", "2", "x", ".5"))
+  expect exceptions_to(c => {
+    if not is_a_unit(c) { return true }
+    spelling = spellings.first_where(each => each.0 == c)?.1 else unicode.nfkc("{c}")
+    found = split("{before}{c}{after}")
+    found == split("{before}{spelling}{after}") and found != split("{before} {after}")
+  }) == []
+}
+
+test "a power isn't a digit, and a liter's letter is a plain one" {
+  expect split("5㎡ 500㎖ 500mℓ 20℃") == ["5m²", "500ml", "500ml", "20", "c"]
+}
+
+test "no other symbol is read as the letters that it stands for" {
+  expect exceptions_to(c => {
+    is_a_unit(c)
+      or not unicode.is_punctuation_or_symbol(c)
+      or not plain_chars("{c}").any(each => unicode.is_letter(each))
+  }) == []
+}
