@@ -1,7 +1,8 @@
 # Notes
 
 ## Open questions
-None.
+- Should "ℓ" be "l" everywhere? Unicode spells "㎖" as "mℓ", and that as "ml", so all three are read
+  alike, as are those of "㎕", "㎗" and "㎘". Any other "ℓ" stays, so "2ℓ" isn't "2l".
 
 ## Rules that must always hold
 1. No token is in two mentions.
@@ -37,7 +38,9 @@ None.
 - The one-character fractions are those that Unicode spells with a fraction slash, from "¼" to "↉",
   and not those of scripts such as Malayalam. Superscripts and subscripts aren't digits.
 - The apostrophes are "'", "‘", "’", "ʻ", "ʼ" and the full-width one. A prime ("′") isn't one.
-- A fraction is written out before the other rules apply, so "¼½" is "1/4 1/2", and "½2" is "1/22".
+- A unit of one character is spelled out before any other rule applies, and with no space. So "20℃"
+  is "20°C", which is "20 C", and "3㏠" is "31日".
+- A fraction is written out next, so "¼½" is "1/4 1/2", and "½2" is "1/22".
 - A size of several words contradicts a reading even if joins and splits are off, or one of them is
   common, as in "45 in". At a cut, any character that isn't a digit counts as a letter.
 - Nearness to a reading counts words, not tokens. Common words count, in the text and among the

@@ -47,11 +47,40 @@ fn split_if_returns(text: Str) -> List<Text>? { split(text) }
 // Writes each letter and digit one way. `fold` needs composed text, and only knows the cases and
 // digits of the commoner scripts.
 fn plain_chars(text: Str) -> List<Char> {
-  // `fold` would make a prime an apostrophe, which may be part of a number.
-  text_search.fold(unicode.name_key(text.replace("{prime}", " ")))
+  with_plain_liters(text_search.fold(unicode.name_key(with_plain_symbols(text))))
     .char_list()
     .filter(c => not unicode.is_default_ignorable(c))
     .map(c => if unicode.digit_value(c) is some(value) { Char(u8(value) + '0') } else { c })
+}
+
+// Writes "㎎" as "mg". A prime is dropped, or `fold` would make it an apostrophe, which may be part
+// of a number.
+fn with_plain_symbols(text: Str) -> Text {
+  if text.is_ascii() { return text }
+
+  var written = ""
+  for c in text.chars {
+    if c is '℃' | '℉' | '\u{3300}'..='\u{33ff}' {
+      written.add(spelling_of(c))
+    } else {
+      written.push_char(if c == prime { ' ' } else { c })
+    }
+  }
+
+  written
+}
+
+// NFKC goes a step past Unicode's spelling of "㎡", and makes its power a digit.
+fn spelling_of(unit: Char) -> Text {
+  spelling = unicode.nfkc("{unit}")
+  if spelling.strip_suffix("2") is some(base) { return "{base}²" }
+  if spelling.strip_suffix("3") is some(base) { "{base}³" } else { spelling }
+}
+
+// Unicode spells "㎖" as "mℓ", and that as "ml", so all three are the same.
+fn with_plain_liters(take text: Text) -> Text {
+  if text.is_ascii() or not text.contains("ℓ") { return text }
+  text.replace("μℓ", "μl").replace("mℓ", "ml").replace("dℓ", "dl").replace("kℓ", "kl")
 }
 
 // Writes "½" as "1/2", and "1½" as "1 1/2". Either slash separates words unless it's between
