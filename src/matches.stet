@@ -2,6 +2,7 @@
 
 import ./figures { Figure }
 import ./index { Index }
+import ./overlaps { Span }
 import ./respacings { Respacing }
 import ./scoring { Alignment, Hit, Term, Threshold, first_of, last_of }
 import ./words { words_of }
@@ -137,6 +138,17 @@ pub spec fn Match.span(self, text: [TextWord]) -> (Int, Int) {
     (text[@first()].token, text[@last()].token + 1)
   } else {
     (0, 0)
+  }
+}
+
+// Those tokens, with its score.
+pub spec fn Match.scored_span(self, text: [TextWord]) -> Span {
+  (start, end) = @span(text)
+  score = @alignment.score
+  if 0 <= start < end <= Size.max_items() {
+    Span { start, end, score }
+  } else {
+    Span { start: 0, end: 1, score }
   }
 }
 

@@ -7,7 +7,8 @@ import ./index { Index, spelled }
 import ./matches { Match, TextWord, spellings_of, text_words }
 import ./overlaps { Span }
 import ./scoring { Hit, Term, Threshold }
-import ./windows { LookUps, Passage, TiesBySpan }
+import ./shortlist { Shortlist }
+import ./windows { LookUps, Passage }
 
 // Covers the tokens from `start` up to, but not including, `end`.
 pub data Mention {
@@ -280,16 +281,12 @@ pub fn find_between(
   }
 
   passage = Passage(index, tokens, start, end, edit look_ups)
-  ties = passage.best_matches(index, threshold)
-  prove every span, tie in ties { start <= span.0 < span.1 <= end } by {
-    tie.matches[0].is_sound(index, text, threshold)
-  }
-
-  candidates = spans_of(ties)
+  kept = passage.shortlist(index, start, threshold)
+  candidates = kept.spans()
   chosen = overlaps.choose(candidates)
-  prove are_best_spans(candidates, ties, index, text, threshold)
-  proof best_choices_agree(chosen, candidates, ties, index, text, threshold)
-  proof contenders_agree(candidates, ties, index, text, threshold)
+  proof shortlist_has_the_best(candidates, kept, index, text, threshold)
+  proof best_choices_agree(chosen, candidates, index, text, threshold)
+  proof contenders_agree(candidates, index, text, threshold)
   contested = overlaps.overlapping(chosen, overlaps.contenders(candidates))
   var mentions = List<Mention>()
   for at, span in chosen {
@@ -300,27 +297,16 @@ pub fn find_between(
         and has_its_rivals(mention, index, text, threshold)
     }
 
-    var mention = annotate(index, passage, span, ties[(span.start, span.end)].matches, threshold)
-    mention.rivals = rivals_of(mention, contested[at], ties, index, passage, threshold)
+    proof no_match_is_better(span, kept, index, text, threshold)
+    tied = passage.matches_on(index, kept, span, threshold)
+    var mention = annotate(index, passage, span, tied, threshold)
+    mention.rivals = rivals_of(mention, contested[at], kept, index, passage, threshold)
     prove is_best(mention, index, text, threshold)
     prove has_its_rivals(mention, index, text, threshold)
     mentions.push(mention)
   }
 
   mentions
-}
-
-spec fn score_of(ties: TiesBySpan, span: Span) -> Int {
-  ties.get((span.start, span.end))?.score else 0
-}
-
-fn spans_of(ties: TiesBySpan) -> List<Span> {
-  proved require every span, _ in ties { 0 <= span.0 < span.1 <= Size.max_items() }
-  claim every span: Span {
-    result.has(span) == (ties.has((span.start, span.end)) and span.score == score_of(ties, span))
-  }
-
-  ties.map(((start, end), tie) => Span { start, end, score: tie.score })
 }
 
 // `tied` has the best matches for the span.
@@ -333,7 +319,7 @@ fn annotate(
 ) -> Mention {
   spec text = passage.text
 
-  proved require passage.is_read_by(index) and matches.are_in_order(text)
+  proved require passage.is_read_by(index)
   proved require index.ids.all_distinct(id => id) and tied.size > 0
   proved require every found in tied {
     found.is_on(index, text, threshold, span.start, span.end)
@@ -413,7 +399,7 @@ spec fn entry_of(index: Index, found: Match) -> Int { index.names.get(found.name
 fn describe(index: Index, passage: Passage, found: Match, threshold: Threshold) -> Reading {
   spec text = passage.text
 
-  proved require passage.is_read_by(index) and matches.are_in_order(text)
+  proved require passage.is_read_by(index)
   proved require found.is_in(index, text, threshold)
   claim describes(result, index, text, found) and is_of(result, index, found)
   claim result.qualifies(found.span(text).0, found.span(text).1, threshold)

@@ -102,26 +102,20 @@ pub spec fn has_its_rivals(
 fn rivals_of(
   mention: Mention,
   spans: [Span],
-  ties: TiesBySpan,
+  kept: Shortlist,
   index: Index,
   passage: Passage,
   threshold: Threshold,
 ) -> List<Rival> {
   spec text = passage.text
 
-  proved require passage.is_read_by(index) and matches.are_in_order(text)
-  proved require windows.are_real(ties, index, text, threshold) and mention.ruled_out.is_empty()
-  proved require every span in spans {
-    ties.has((span.start, span.end)) and span.score == score_of(ties, span)
-  }
-
+  proved require passage.is_read_by(index)
+  proved require windows.is_complete(kept, index, text, threshold) and mention.ruled_out.is_empty()
+  proved require every span in spans { kept.has(span) }
   claim Mention { ..mention, rivals: result }.repeats_no_rival()
   claim every rival in result { is_drawn_from(rival, spans, index, text, threshold) }
   claim every span in spans {
-    every found in ties[(span.start, span.end)].matches {
-      (any reading in mention.readings { is_of(reading, index, found) })
-        or any rival in result { is_of(rival.reading, index, found) }
-    }
+    has_entries_of(Mention { ..mention, rivals: result }, span, index, text, threshold)
   }
 
   if spans.is_empty() { return [] }
@@ -132,11 +126,16 @@ fn rivals_of(
     invariant are_listed(ids, mention, rivals)
     invariant every each in rivals { is_drawn_from(each.rival, spans, index, text, threshold) }
     invariant every done in in_order[..at] {
-      every found in ties[(done.start, done.end)].matches { has_id_of(ids, index, found) }
+      every found: Match {
+        if found.is_on(index, text, threshold, done.start, done.end)
+            and found.alignment.score == done.score {
+          has_id_of(ids, index, found)
+        }
+      }
     }
 
     spec before = ids
-    tied = ties[(span.start, span.end)].matches
+    tied = passage.matches_on(index, kept, span, threshold)
     prove every found in tied {
       found.name < index.names.size and found.alignment.similarity > 0
     } by {

@@ -45,6 +45,13 @@ pub spec fn Shortlist.accounts_for(self, span: Span, found: Match) -> Bool {
   @outdoes(span) or (@has(span) and is_not_left_out(@ties[at], span, found))
 }
 
+// Some choice among the candidates has a higher total.
+pub spec fn is_beaten(spans: [Span], candidates: [Span]) -> Bool {
+  any better: List<Span> {
+    overlaps.is_choice(better, candidates) and overlaps.total(better) > overlaps.total(spans)
+  }
+}
+
 // `start` is the passage's first token.
 pub fn Shortlist.new(start: Size) -> Shortlist {
   claim result.start == start and every span: Span { not result.has(span) }

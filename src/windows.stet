@@ -11,16 +11,12 @@ import ./figures { Figure }
 import ./gaps
 import ./index { Index }
 import ./matches { Match, TextWord, are_all_hits, is_hit, spellings_of, text_words }
+import ./overlaps { Span }
 import ./respacings { Respacing }
 import ./scoring { Alignment, Evidence, Hit, Term, Threshold, are_hits_for, first_of, last_of }
+import ./shortlist { Shortlist }
 import ./typos { Suggestion, Typos }
 import ./words { words_of }
-
-// The matches that have the best score for one span.
-pub data Tie { score: Int, matches: List<Match> }
-
-// The key is the span's first token, and the one after its last.
-pub type TiesBySpan = Map<(Int, Int), Tie>
 
 // Remembers what each word of a text could be, since a text repeats its words.
 pub type LookUps = Map<Text, List<Suggestion>>
@@ -47,6 +43,7 @@ pub type Passage {
 // Its words, occurrences, respacings and figures are what the index makes of its text.
 pub spec fn Passage.is_read_by(self, index: Index) -> Bool {
   @has_words_from(index)
+    and matches.are_in_order(@text)
     and respacings.are_found(@respacings, index, spellings_of(@text))
     and figures.are_found(@figures, index.shapes, spellings_of(@text))
 }
@@ -61,27 +58,16 @@ spec fn Passage.has_words_from(self, index: Index) -> Bool {
     and are_listed(@occurrences, @words)
 }
 
-// Each tie has only real matches, with its span and its score.
-pub spec fn are_real(
-  ties: TiesBySpan,
+// It has only real matches, and accounts for every one.
+pub spec fn is_complete(
+  kept: Shortlist,
   index: Index,
   text: [TextWord],
   threshold: Threshold,
 ) -> Bool {
-  every span, tie in ties {
-    tie.matches.size > 0 and every found in tie.matches {
-      found.is_in(index, text, threshold)
-        and found.span(text) == span
-        and found.alignment.score == tie.score
-    }
+  is_real(kept, index, text, threshold, text.size) and every found: Match {
+    if found.is_in(index, text, threshold) { kept.accounts_for(found.scored_span(text), found) }
   }
-}
-
-// The match is in its span's tie, or that has a higher score.
-pub spec fn accounts_for(ties: TiesBySpan, text: [TextWord], found: Match) -> Bool {
-  ties.get(found.span(text)) is some(tie)
-    and (tie.score > found.alignment.score
-      or (tie.score == found.alignment.score and tie.matches.has(found)))
 }
 
 // Reads the tokens from `start` up to `end`.
@@ -146,17 +132,61 @@ fn Passage.push(edit self, take word: Word) {
   @words.push(word)
 }
 
-// Returns the best matches for every span that has any.
-pub fn Passage.best_matches(self, index: Index, threshold: Threshold) -> TiesBySpan {
+// Returns the spans that a best choice could have. `start` is the passage's first token.
+pub fn Passage.shortlist(self, index: Index, start: Size, threshold: Threshold) -> Shortlist {
+  proved require @is_read_by(index) and every word in @text { start <= word.token }
+  claim is_complete(result, index, @text, threshold)
+
+  @search(index, start, none, 0, @words.size, threshold).kept
+}
+
+// Returns all the matches that have the tokens and the score of one of the shortlist's spans.
+pub fn Passage.matches_on(
+  self,
+  index: Index,
+  kept: Shortlist,
+  span: Span,
+  threshold: Threshold,
+) -> List<Match> {
   proved require @is_read_by(index)
-  claim are_real(result, index, @text, threshold)
-  claim every found: Match {
-    if found.is_in(index, @text, threshold) { accounts_for(result, @text, found) }
+    and is_complete(kept, index, @text, threshold)
+    and kept.has(span)
+  claim result.size > 0 and every found: Match {
+    result.has(found)
+      == (found.is_on(index, @text, threshold, span.start, span.end)
+        and found.alignment.score == span.score)
   }
 
-  var search = Search {}
-  for anchor in 0..@words.size {
-    invariant every done in 0..anchor {
+  if kept.matches_on(span) is some(tied) { return tied }
+
+  from = @words.partition_point(word => word.token < span.start)
+  to = @words.partition_point(word => word.token < span.end)
+  @search(index, 0, span, from, to, threshold).tied
+}
+
+// Opens the windows of the words from `from` up to `to`.
+fn Passage.search(
+  self,
+  index: Index,
+  start: Size,
+  only: Span?,
+  from: Size,
+  to: Size,
+  threshold: Threshold,
+) -> Search {
+  proved require @is_read_by(index) and to <= @words.size
+  proved require every word in @text { start <= word.token }
+  claim result.only == only and result.is_sound(index, @text, threshold, to)
+  claim every found: Match {
+    if found.is_in(index, @text, threshold) and from <= found.first() and found.last() < to {
+      result.accounts_for(@text, found)
+    }
+  }
+
+  var search = Search { kept: Shortlist(start), only }
+  for anchor in from..to {
+    invariant search.only == only and search.is_sound(index, @text, threshold, min(anchor, to))
+    invariant every done in from..anchor {
       every word in 0..index.vocabulary.size {
         if @may_have(word, done) { search.has_followed(index, @text, threshold, done, word) }
       }
@@ -166,7 +196,7 @@ pub fn Passage.best_matches(self, index: Index, threshold: Threshold) -> TiesByS
     leads = @words_at(anchor)
     for at, word in leads {
       invariant search.is_sound(index, @text, threshold, anchor + 1)
-        and search.keeps(before_word, @text)
+        and search.keeps(before_word, index, @text, threshold, anchor)
       invariant every each in leads[..at] {
         search.has_followed(index, @text, threshold, anchor, each)
       }
@@ -175,7 +205,7 @@ pub fn Passage.best_matches(self, index: Index, threshold: Threshold) -> TiesByS
       postings = index.names_under(word, threshold)
       for next, posting in postings {
         invariant search.is_sound(index, @text, threshold, anchor + 1)
-          and search.keeps(before_names, @text)
+          and search.keeps(before_names, index, @text, threshold, anchor)
         invariant every each in postings[..next] {
           search.has_tried(index, @text, threshold, anchor, each.name)
         }
@@ -186,7 +216,9 @@ pub fn Passage.best_matches(self, index: Index, threshold: Threshold) -> TiesByS
   }
 
   prove every found: Match {
-    if found.is_in(index, @text, threshold) { accounts_for(search.ties, @text, found) }
+    if found.is_in(index, @text, threshold) and from <= found.first() and found.last() < to {
+      search.accounts_for(@text, found)
+    }
   } by {
     found.is_sound(index, @text, threshold)
     index.hides_no_mention(found.name, found.alignment.pairs, found.alignment, threshold)
@@ -199,7 +231,7 @@ pub fn Passage.best_matches(self, index: Index, threshold: Threshold) -> TiesByS
     }
   }
 
-  search.ties
+  search
 }
 
 // Returns the words of the vocabulary that may start at this position.
@@ -213,7 +245,11 @@ fn Passage.words_at(self, position: Size) -> List<Size> {
 }
 
 type Search {
-  ties: TiesBySpan = Map(),
+  kept: Shortlist,
+
+  // If just one span is wanted, its matches go in `tied` instead, however many there are.
+  only: Span?,
+  tied: List<Match> = [],
 
   // A span may have several of a name's rare words. It's only scored for the first.
   next_start_by_name: Map<Size, Size> = Map(),
@@ -234,7 +270,8 @@ fn Search.try_window(
     and name < index.names.size
     and anchor < passage.words.size
   proved require @is_sound(index, text, threshold, anchor + 1)
-  claim @is_sound(index, text, threshold, anchor + 1) and @keeps(old self, text)
+  claim @is_sound(index, text, threshold, anchor + 1)
+    and @keeps(old self, index, text, threshold, anchor)
   claim @has_tried(index, text, threshold, anchor, name)
 
   terms = index.names[name].terms
@@ -262,9 +299,10 @@ fn Search.try_window(
   evidence = index.evidence(name, passage.figures)
   alignments = align_around(terms, hits, evidence, anchor, reach, threshold)
   for at, alignment in alignments {
-    invariant are_real(@ties, index, text, threshold) and @keeps(old self, text)
+    invariant @is_sound(index, text, threshold, anchor + 1)
+      and @keeps(old self, index, text, threshold, anchor)
     invariant every each in alignments[..at] {
-      accounts_for(@ties, text, Match { name, alignment: each })
+      @accounts_for(text, Match { name, alignment: each })
     }
 
     found = Match { name, alignment }
@@ -278,25 +316,25 @@ fn Search.try_window(
       anchor + reach,
       threshold,
     )
-    passage.keep_if_best(edit @ties, index, found, threshold)
+    @keep(passage, index, found, anchor, threshold)
   }
 
   prove every found: Match {
     if found.is_in(index, text, threshold)
         and found.name == name
         and found.first() <= anchor <= found.last() {
-      accounts_for(@ties, text, found)
+      @accounts_for(text, found)
     }
   } by {
     found.is_sound(index, text, threshold)
     if found.first() >= from {
       match_is_trimming(index, text, found, hits, passage.figures, from, anchor + reach, threshold)
       prove is_around(found.alignment, anchor, reach) and alignments.has(found.alignment)
-      prove accounts_for(@ties, text, Match { name, alignment: found.alignment })
+      prove @accounts_for(text, Match { name, alignment: found.alignment })
     } else {
       // It also has an earlier anchor, so it was scored then.
       prove (old self).has_tried(index, text, threshold, from - 1, name)
-      prove accounts_for((old self).ties, text, found)
+      prove (old self).accounts_for(text, found)
     }
   }
 
@@ -447,7 +485,11 @@ fn align_around(
   threshold: Threshold,
 ) -> List<Alignment> {
   proved require are_hits_for(terms, hits) and evidence.is_for(terms)
-  claim every alignment in result { is_trimming(terms, hits, evidence, alignment, threshold) }
+  claim every alignment in result {
+    is_trimming(terms, hits, evidence, alignment, threshold)
+      and first_of(alignment.pairs) <= anchor <= last_of(alignment.pairs)
+  }
+
   claim every alignment: Alignment {
     if is_trimming(terms, hits, evidence, alignment, threshold)
         and is_around(alignment, anchor, reach) {
@@ -480,6 +522,7 @@ fn align_around(
       invariant weight == places[at..next].sum(place => place.weight) and 0 <= weight <= 765 * next
       invariant every alignment in alignments {
         is_trimming(terms, hits, evidence, alignment, threshold)
+          and first_of(alignment.pairs) <= anchor <= last_of(alignment.pairs)
       }
 
       invariant every alignment in before { alignments.has(alignment) }
@@ -522,7 +565,9 @@ fn align_up_to(
 ) -> List<Alignment> {
   proved require are_hits_for(terms, hits) and evidence.is_for(terms)
   claim every alignment in result {
-    is_trimming(terms, hits, evidence, alignment, threshold) and last_of(alignment.pairs) < to
+    is_trimming(terms, hits, evidence, alignment, threshold)
+      and first_of(alignment.pairs) == first_of(hits)
+      and from <= last_of(alignment.pairs) < to
   }
 
   claim every alignment: Alignment {
@@ -552,7 +597,9 @@ fn align_ending(
 ) -> Alignment? {
   proved require are_hits_for(terms, hits) and evidence.is_for(terms)
   claim if result is some(alignment) {
-    is_trimming(terms, hits, evidence, alignment, threshold) and last_of(alignment.pairs) == last
+    is_trimming(terms, hits, evidence, alignment, threshold)
+      and first_of(alignment.pairs) == first_of(hits)
+      and last_of(alignment.pairs) == last
   }
 
   claim every alignment: Alignment {
@@ -598,25 +645,30 @@ fn places_of(terms: [Term], hits: [Hit]) -> List<Place> {
   places
 }
 
-fn Passage.keep_if_best(
-  self,
-  edit ties: TiesBySpan,
+fn Search.keep(
+  edit self,
+  passage: Passage,
   index: Index,
   take found: Match,
+  anchor: Size,
   threshold: Threshold,
 ) {
-  proved require @is_read_by(index) and found.is_in(index, @text, threshold)
-  proved require are_real(ties, index, @text, threshold)
-  claim are_real(ties, index, @text, threshold) and accounts_for(ties, @text, found)
-  claim every other: Match {
-    if accounts_for(old ties, @text, other) { accounts_for(ties, @text, other) }
-  }
+  spec text = passage.text
 
-  proof found.is_sound(index, @text, threshold)
-  pairs = found.alignment.pairs
-  span = (Int(@words[pairs[0].position].token), @words[pairs[pairs.size - 1].end() - 1].token + 1)
-  score = found.alignment.score
-  edit tie = ties.get_or_insert(span, Tie { score, matches: [] })
-  if score > tie.score { tie = Tie { score, matches: [] } }
-  if score == tie.score { tie.matches.push(found) }
+  proved require passage.is_read_by(index) and @is_sound(index, text, threshold, anchor + 1)
+  proved require found.is_in(index, text, threshold) and found.first() <= anchor <= found.last()
+  claim @is_sound(index, text, threshold, anchor + 1) and @accounts_for(text, found)
+  claim @keeps(old self, index, text, threshold, anchor)
+
+  proof found.is_sound(index, text, threshold)
+  Alignment { pairs, score, .. } = found.alignment
+  span = span_of(passage.words, pairs[0].position, pairs[pairs.size - 1].end() - 1, score)
+  if @only is none { @kept.add(span, found) } else if @only == span { @tied.push(found) }
+}
+
+// Returns the tokens of the words from `first` to `last`.
+fn span_of(text: [Word], first: Size, last: Size, score: Int) -> Span {
+  proved require have_tokens_in_order(text) and first <= last < text.size
+
+  Span { start: text[first].token, end: text[last].token + 1, score }
 }

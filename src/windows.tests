@@ -1,22 +1,27 @@
 import ./index { Entry, Options }
 
-// Describes each span that has a match, as "start..end name".
+// Describes each match of the shortlist's spans, as "start..end name".
 fn spans(names: [Str], text: Str, threshold: Threshold) -> List<Text> {
   dictionary = Index(names.map(name => Entry { id: name, name }), Options {})
   var look_ups = LookUps(), found = List<Text>()
   tokens = text.words().list()
   passage = Passage(dictionary, tokens, 0, tokens.size, edit look_ups)
-  for (start, end), tie in passage.best_matches(dictionary, threshold) {
-    for each in tie.matches { found.push("{start}..{end} {names[each.name]}") }
+  kept = passage.shortlist(dictionary, 0, threshold)
+  for span in kept.spans() {
+    for each in passage.matches_on(dictionary, kept, span, threshold) {
+      found.push("{span.start}..{span.end} {names[each.name]}")
+    }
   }
 
   found.sorted()
 }
 
-test "each trimming that meets the threshold is found once" {
+test "each trimming that meets the threshold is found once, unless it's outdone" {
   expect spans(["red hex bolt"], "a red hex bolt here", 100) == ["1..4 red hex bolt"]
   expect spans(["red hex bolt"], "a red hex bolt here", 60)
-    == ["1..3 red hex bolt", "1..4 red hex bolt", "2..4 red hex bolt"]
+    == ["1..3 red hex bolt", "1..4 red hex bolt"]
+  expect spans(["red hex bolt", "very dark red"], "very dark red hex bolt", 60)
+    == ["0..2 very dark red", "0..3 very dark red", "2..5 red hex bolt", "3..5 red hex bolt"]
 }
 
 test "a window has room for as many extra words as the threshold allows" {
@@ -37,4 +42,10 @@ test "only a span's best matches are kept" {
 test "spans count tokens, which may hold several words or none" {
   expect spans(["coca cola"], "( Coca-Cola )", 100) == ["1..2 coca cola"]
   expect spans(["coca cola"], "( Coca - Cola )", 100) == ["1..4 coca cola"]
+}
+
+test "a span's matches are all found once, even if they're too many to keep" {
+  names = List.filled_by(each(7..12), n => "hex bolt{".".repeat(n)}")
+  expect spans(names, "bolt hex bolt", 90)
+    == names.map(name => "0..2 {name}") + names.map(name => "1..3 {name}")
 }

@@ -653,6 +653,31 @@ fn contested_problem(edit rng: random.Rng) -> Problem {
   Problem { entries, common: [], max_entries: none, tokens, boundaries, threshold: 65 }
 }
 
+// The names are variants of one, and the text lists some, so a span may have many matches.
+fn variants_problem(edit rng: random.Rng) -> Problem {
+  vocabulary = if rng.chance(0.5) { compound_words } else { usual_words }
+  stem = random_words(edit rng, vocabulary)
+  var entries = List<ModelEntry>(), words = List<Text>()
+  for id in 0..8 + rng.below(12) {
+    var name = copy stem
+    name.insert(rng.below(stem.size + 1), vocabulary[rng.below(vocabulary.size)])
+    entries.push(ModelEntry { id: "{id}", names: [written(edit rng, name)] })
+    if words.size < 8 {
+      words.append(garbled(edit rng, if rng.chance(0.5) { name } else { stem }))
+    }
+  }
+
+  tokens = random_tokens(edit rng, if rng.chance(0.3) { respaced(edit rng, words) } else { words })
+  Problem {
+    entries,
+    common: [],
+    max_entries: none,
+    tokens,
+    boundaries: [],
+    threshold: 1 + rng.below(70),
+  }
+}
+
 fn Problem.dictionary(self) -> Dictionary {
   entries = @entries.map(entry => {
     texts = entry.names.map(name => name.text)
@@ -758,6 +783,11 @@ test "so are they when many entries differ in their numbers" (seed: u64) {
 test "so are they when many choices are equally good" (seed: u64) {
   var rng = random.new(seed)
   for _ in 0..20 { check(contested_problem(edit rng)) }
+}
+
+test "so are they when the text is a list of one name's variants" (seed: u64) {
+  var rng = random.new(seed)
+  for _ in 0..2 { check(variants_problem(edit rng)) }
 }
 
 test "so are they when words are at the default limit of 20 entries" (seed: u64) {

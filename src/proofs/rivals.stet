@@ -1,84 +1,83 @@
-// Shows that the best choices among each span's best matches are the best choices among them all,
+// Shows that the best choices among the shortlist's spans are the best choices among all matches,
 // and that no entry of theirs is left off the list of rivals.
 
 part of readings
 
-// The candidates are the spans that have a match, each with its best score.
+// The candidates are all matched, and any choice that has another span loses to a choice of theirs.
 spec fn are_best_spans(
   candidates: [Span],
-  ties: TiesBySpan,
   index: Index,
   text: [TextWord],
   threshold: Threshold,
 ) -> Bool {
-  (every span in candidates { is_candidate(span, index, text, threshold) }) and every span: Span {
-    if is_candidate(span, index, text, threshold) {
-      span.score <= score_of(ties, span) and candidates.has(raised(ties, span))
+  (every span in candidates { is_candidate(span, index, text, threshold) })
+    and every spans: List<Span> {
+      if is_choice(spans, index, text, threshold) {
+        overlaps.is_choice(spans, candidates) or shortlist.is_beaten(spans, candidates)
+      }
+    }
+}
+
+proof fn shortlist_has_the_best(
+  candidates: [Span],
+  kept: Shortlist,
+  index: Index,
+  text: [TextWord],
+  threshold: Threshold,
+) {
+  require windows.is_complete(kept, index, text, threshold)
+  require matches.are_in_order(text) and every word in text { word.token < 1 << 48 }
+  require every span: Span { candidates.has(span) == kept.has(span) }
+  claim are_best_spans(candidates, index, text, threshold)
+
+  prove every spans: List<Span> {
+    if is_choice(spans, index, text, threshold) {
+      overlaps.is_choice(spans, candidates) or shortlist.is_beaten(spans, candidates)
+    }
+  } by {
+    kept.loses_no_best_choice(spans, candidates)
+  }
+}
+
+proof fn no_match_is_better(
+  span: Span,
+  kept: Shortlist,
+  index: Index,
+  text: [TextWord],
+  threshold: Threshold,
+) {
+  require windows.is_complete(kept, index, text, threshold) and kept.has(span)
+  require matches.are_in_order(text) and every word in text { word.token < 1 << 48 }
+  claim every found: Match {
+    if found.is_on(index, text, threshold, span.start, span.end) {
+      found.alignment.score <= span.score
     }
   }
-}
-
-spec fn raised(ties: TiesBySpan, span: Span) -> Span {
-  ties.get((span.start, span.end)).map(tie => Span { ..span, score: tie.score }) else span
-}
-
-// Giving each span its best score adds to the total, unless they all have it already.
-proof fn raise_the_total(ties: TiesBySpan, spans: [Span]) {
-  spec better = spans.map(span => raised(ties, span))
-
-  require every span in spans { span.score <= raised(ties, span).score }
-
-  claim overlaps.total(spans) <= overlaps.total(better)
-  claim if overlaps.total(spans) == overlaps.total(better) {
-    every span in spans { span == raised(ties, span) }
-  }
-
-  decreases spans.size
-
-  if spans.size > 0 { raise_the_total(ties, spans[..spans.size - 1]) }
 }
 
 proof fn best_choices_agree(
   spans: [Span],
   candidates: [Span],
-  ties: TiesBySpan,
   index: Index,
   text: [TextWord],
   threshold: Threshold,
 ) {
-  require are_best_spans(candidates, ties, index, text, threshold)
+  require are_best_spans(candidates, index, text, threshold)
   require spans.size <= Size.max_items()
   claim overlaps.is_best(spans, candidates) == is_best_choice(spans, index, text, threshold)
 
   prove every other: List<Span> {
     if overlaps.is_choice(other, candidates) { is_choice(other, index, text, threshold) }
   }
-
-  if overlaps.is_best(spans, candidates) {
-    prove every other: List<Span> {
-      if is_choice(other, index, text, threshold) { overlaps.total(other) <= overlaps.total(spans) }
-    } by {
-      raise_the_total(ties, other)
-    }
-  }
-
-  if is_best_choice(spans, index, text, threshold) {
-    // Raising a best choice can't add to its total, so its spans are candidates already.
-    raise_the_total(ties, spans)
-    better = spans.map(span => raised(ties, span))
-    prove overlaps.is_choice(better, candidates)
-    prove overlaps.total(better) <= overlaps.total(spans)
-  }
 }
 
 proof fn contenders_agree(
   candidates: [Span],
-  ties: TiesBySpan,
   index: Index,
   text: [TextWord],
   threshold: Threshold,
 ) {
-  require are_best_spans(candidates, ties, index, text, threshold)
+  require are_best_spans(candidates, index, text, threshold)
   claim every span: Span {
     overlaps.is_contender(span, candidates) == is_contender(span, index, text, threshold)
   }
@@ -90,7 +89,7 @@ proof fn contenders_agree(
   prove every spans: List<Span> {
     overlaps.is_best(spans, candidates) == is_best_choice(spans, index, text, threshold)
   } by {
-    best_choices_agree(spans, candidates, ties, index, text, threshold)
+    best_choices_agree(spans, candidates, index, text, threshold)
   }
 }
 

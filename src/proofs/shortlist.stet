@@ -35,3 +35,53 @@ spec fn is_not_left_out(ties: [Tie], span: Span, found: Match) -> Bool {
     if tie.span == span and tie.matches is some(tied) { tied.has(found) }
   }
 }
+
+// A choice makes at most the total where it ends, and less if it has a span that's outdone.
+proof fn Shortlist.bounds(self, spans: [Span], end: Int) {
+  spec most = total_at(@totals, end - @start)
+
+  require overlaps.are_apart(spans)
+  require every span in spans { span.end <= end and (@outdoes(span) or @has(span)) }
+
+  claim overlaps.total(spans) <= most
+  claim overlaps.total(spans) < most or every span in spans { @has(span) }
+
+  decreases spans.size
+
+  if spans.last() is some(last) { @bounds(spans[..spans.size - 1], last.start) }
+}
+
+// A choice of its spans that makes item `at` of the totals.
+spec fn Shortlist.best_by(self, at: Int) -> [Span] {
+  decreases at
+
+  if not 0 < at < @ties.size { return [] }
+  tie = @ties[at].first() else return @best_by(at - 1)
+  @best_by(max(0, min(tie.span.start - @start, at - 1))) + [tie.span]
+}
+
+proof fn Shortlist.reaches(self, at: Int, candidates: [Span]) {
+  spec best = @best_by(at)
+
+  require 0 <= at < @totals.size and every span: Span { candidates.has(span) == @has(span) }
+
+  claim overlaps.is_choice(best, candidates) and overlaps.total(best) == @totals[at]
+  claim best.size <= at and every span in best { span.end <= @start + at }
+
+  decreases at
+
+  if at > 0 {
+    @reaches(at - 1, candidates)
+    if @ties[at].first() is some(tie) { @reaches(max(0, tie.span.start - @start), candidates) }
+  }
+}
+
+// A choice that has an outdone span isn't a best one.
+pub proof fn Shortlist.loses_no_best_choice(self, spans: [Span], candidates: [Span]) {
+  require every span: Span { candidates.has(span) == @has(span) }
+  require overlaps.are_apart(spans) and every span in spans { @outdoes(span) or @has(span) }
+  claim overlaps.is_choice(spans, candidates) or is_beaten(spans, candidates)
+
+  @bounds(spans, spans.last()?.end else 0)
+  @reaches(@totals.size - 1, candidates)
+}

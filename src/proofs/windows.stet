@@ -51,7 +51,7 @@ spec fn Search.has_tried(
     if found.is_in(index, text, threshold)
         and found.name == name
         and found.first() <= anchor <= found.last() {
-      accounts_for(@ties, text, found)
+      @accounts_for(text, found)
     }
   }
 }
@@ -76,14 +76,66 @@ spec fn Search.is_sound(
   threshold: Threshold,
   anchors: Int,
 ) -> Bool {
-  are_real(@ties, index, text, threshold) and every name, next in @next_start_by_name {
-    next <= anchors and @has_tried(index, text, threshold, next - 1, name)
+  is_real(@kept, index, text, threshold, anchors)
+    and (every word in text { @kept.start <= word.token })
+    and (every found in @tied {
+      found.is_in(index, text, threshold) and @only == found.scored_span(text)
+    })
+    and every name, next in @next_start_by_name {
+      next <= anchors and @has_tried(index, text, threshold, next - 1, name)
+    }
+}
+
+// Each span has a real match that starts before word `anchors`, and only real matches.
+spec fn is_real(
+  kept: Shortlist,
+  index: Index,
+  text: [TextWord],
+  threshold: Threshold,
+  anchors: Int,
+) -> Bool {
+  every span: Span {
+    (not kept.has(span) or any found: Match {
+      found.is_in(index, text, threshold)
+        and found.scored_span(text) == span
+        and found.first() < anchors
+    })
+      and every found: Match {
+        if kept.lists(span, found) {
+          found.is_in(index, text, threshold) and found.scored_span(text) == span
+        }
+      }
   }
 }
 
-spec fn Search.keeps(self, before: Search, text: [TextWord]) -> Bool {
-  every found: Match {
-    if accounts_for(before.ties, text, found) { accounts_for(@ties, text, found) }
+spec fn Search.accounts_for(self, text: [TextWord], found: Match) -> Bool {
+  match @only {
+    some(span) => found.scored_span(text) != span or @tied.has(found)
+    none => @kept.accounts_for(found.scored_span(text), found)
+  }
+}
+
+// It still accounts for the matches that start by the anchor.
+spec fn Search.keeps(
+  self,
+  before: Search,
+  index: Index,
+  text: [TextWord],
+  threshold: Threshold,
+  anchor: Int,
+) -> Bool {
+  @only == before.only and every found: Match {
+    if found.is_in(index, text, threshold)
+        and found.first() <= anchor
+        and before.accounts_for(text, found) {
+      @accounts_for(text, found)
+    }
+  }
+}
+
+spec fn have_tokens_in_order(text: [Word]) -> Bool {
+  every later, word in text {
+    word.token < 1 << 48 and every earlier in 0..later { text[earlier].token <= word.token }
   }
 }
 
