@@ -1,7 +1,7 @@
 // Says how well one span of the text matches one name. All the arithmetic is in integers, so
 // equally good entries tie exactly.
 
-part contradictions, pairings, proofs/scoring
+part ceilings, contradictions, pairings, proofs/scoring
 
 import ./figures { Figure }
 import ./gaps { WordCount }

@@ -148,6 +148,21 @@ test "the best pairing is found with up to 36 hits in doubt, if one of them has 
   expect aligned("aaaaaa", "Aaaaa", with_gaps: splits + [split(4, 5, 2)])?.swaps == 1
 }
 
+test "a ceiling is what the supply would get with no typo, swap or gap" {
+  supply = Supply { pairs: 3, weight: 12, pieces: 0 }
+  expect supply.ceiling(16, 3) == Ceiling { similarity: 75, score: 375 }
+  expect supply.ceiling(16, 5) == Ceiling { similarity: 55, score: 275 }
+  expect Supply { ..supply, pieces: 2 }.ceiling(8, 5) == Ceiling { similarity: 100, score: 900 }
+}
+
+test "a word that the span repeats is only supplied once" {
+  term = Term { word: 0, letters: 8, weight: 4, is_common: false, is_distinctive: true }
+  hit = Hit { position: 0, term: 0, typos: 0, is_distinctive: true }
+  hits = [hit, Hit { ..hit, position: 1 }, join(2, 1, 2)]
+  expect Supply { pairs: 3, weight: 16, pieces: 0 }.narrowed_to([term; 4], hits)
+    == Supply { pairs: 2, weight: 12, pieces: 0 }
+}
+
 // Tries every choice of the hits that uses no word twice.
 fn best_of_all(terms: [Term], hits: [Hit], threshold: Threshold) -> (Int, Int)? {
   var all: List<List<Hit>> = [[]]

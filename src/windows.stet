@@ -13,7 +13,9 @@ import ./index { Index }
 import ./matches { Match, TextWord, are_all_hits, is_hit, spellings_of, text_words }
 import ./overlaps { Span }
 import ./respacings { Respacing }
-import ./scoring { Alignment, Evidence, Hit, Term, Threshold, are_hits_for, first_of, last_of }
+import ./scoring {
+  Alignment, Evidence, Hit, Supply, Term, Threshold, are_hits_for, first_of, last_of,
+}
 import ./shortlist { Shortlist }
 import ./typos { Suggestion, Typos }
 import ./words { words_of }
@@ -297,7 +299,7 @@ fn Search.try_window(
   from = max(anchor - reach + 1, @next_start_by_name.get(name) else 0)
   hits = passage.hits(index, name, from, anchor + reach)
   evidence = index.evidence(name, passage.figures)
-  alignments = align_around(terms, hits, evidence, anchor, reach, threshold)
+  alignments = @align_around(passage.words, terms, hits, evidence, anchor, reach, threshold)
   for at, alignment in alignments {
     invariant @is_sound(index, text, threshold, anchor + 1)
       and @keeps(old self, index, text, threshold, anchor)
@@ -474,9 +476,11 @@ fn Passage.occurrences_of(self, term: Term, from: Int, to: Int) -> [Occurrence] 
   rest.first_items(rest.find_where(each => each.position >= to) else rest.size)
 }
 
-// Scores each way to trim the window that keeps the anchor. The best of them isn't enough, since a
-// shorter one may leave room for a neighbor.
-fn align_around(
+// Scores each way to trim the window that keeps the anchor, unless it could only be outdone. The
+// best of them isn't enough, since a shorter one may leave room for a neighbor.
+fn Search.align_around(
+  self,
+  text: [Word],
   terms: [Term],
   hits: [Hit],
   evidence: Evidence,
@@ -497,7 +501,7 @@ fn align_around(
     }
   }
 
-  needed = scoring.least_weight(terms, threshold)
+  (needed, whole) = (scoring.least_weight(terms, threshold), scoring.total_weight(terms))
   places = places_of(terms, hits)
   prove every alignment: Alignment {
     if is_trimming(terms, hits, evidence, alignment, threshold) {
@@ -517,7 +521,7 @@ fn align_around(
 
     if first.position > anchor { break }
     spec before = alignments
-    var weight = 0
+    var weight = 0, pieces = 0
     for next in at..places.size {
       invariant weight == places[at..next].sum(place => place.weight) and 0 <= weight <= 765 * next
       invariant every alignment in alignments {
@@ -539,12 +543,19 @@ fn align_around(
       proof trim_between(terms, hits, evidence, places, at, next, threshold)
       if last.position - first.position >= reach { break }
       weight += last.weight
+      pieces += last.pieces
       if weight < needed { continue }
+
+      // Most spans can be skipped by their places alone, which takes no pass over their hits.
+      (from, to) = (first.position, last.position)
+      supply = Supply { pairs: min(next - at + 1, terms.size), weight, pieces }
+      if @can_skip(text, from, to, supply, whole, threshold) { continue }
+      own = hits[first.from..last.to]
+      if @can_skip(text, from, to, supply.narrowed_to(terms, own), whole, threshold) { continue }
 
       // A split's pieces may go on past the last place, as far as the next one.
       furthest = last.position + gaps.max_words
       limit = min(furthest, places.get(next + 1)?.position else furthest)
-      own = hits[first.from..last.to]
       alignments.append(
         align_up_to(terms, own, evidence, max(last.position, anchor), limit, threshold)
       )
@@ -552,6 +563,32 @@ fn align_around(
   }
 
   alignments
+}
+
+// Says that no pairing within the supply is wanted, if it starts at word `first` and reaches
+// `last`.
+fn Search.can_skip(
+  self,
+  text: [Word],
+  first: Size,
+  last: Size,
+  supply: Supply,
+  whole: Int,
+  threshold: Threshold,
+) -> Bool {
+  proved require have_tokens_in_order(text) and first <= last < text.size
+  proved require 0 < whole <= 255 << 48
+
+  most = supply.ceiling(whole, last - first + 1)
+  most.similarity < threshold or @rules_out(span_of(text, first, last, most.score))
+}
+
+// Says that the span isn't wanted, and nor is one from its start that's longer or scores less.
+fn Search.rules_out(self, span: Span) -> Bool {
+  match @only {
+    some(wanted) => span.start != wanted.start or span.end > wanted.end or span.score < wanted.score
+    none => @kept.outdoes(span)
+  }
 }
 
 // Scores each span that starts with the first hit, and whose last word is from `from` up to `to`.
@@ -623,7 +660,9 @@ fn align_ending(
 }
 
 // One word of the text. `hits[from..to]` start there, and the heaviest of them has `weight`.
-data Place { position: Size, from: Size, to: Size, weight: Int } where 0 <= weight <= 765
+// The longest goes on for `pieces` more words.
+data Place { position: Size, from: Size, to: Size, weight: Int, pieces: Int }
+  where 0 <= weight <= 765 and 0 <= pieces < gaps.max_words
 
 fn places_of(terms: [Term], hits: [Hit]) -> List<Place> {
   proved require are_hits_for(terms, hits)
@@ -635,10 +674,16 @@ fn places_of(terms: [Term], hits: [Hit]) -> List<Place> {
     invariant are_places(places, terms, hits[..at])
 
     weight = scoring.total_weight(terms[hit.term..hit.terms_end()])
+    pieces = Int(hit.text_words) - 1
     if edit places.last() is some(place) and place.position == hit.position {
-      place = Place { ..place, to: at + 1, weight: max(place.weight, weight) }
+      place = Place {
+        ..place,
+        to: at + 1,
+        weight: max(place.weight, weight),
+        pieces: max(place.pieces, pieces),
+      }
     } else {
-      places.push(Place { position: hit.position, from: at, to: at + 1, weight })
+      places.push(Place { position: hit.position, from: at, to: at + 1, weight, pieces })
     }
   }
 

@@ -1,0 +1,33 @@
+// Says how well a span could match at best, which is much quicker than pairing its words.
+
+part of scoring
+
+// Limits a pairing to this many pairs, with this much of the name's weight. Its splits may have
+// `pieces` more words of the text.
+pub data Supply { pairs: Int, weight: Int, pieces: Int }
+  where 0 <= pairs <= 1 << 48 and 0 <= weight and 0 <= pieces <= 2 << 48
+
+pub data Ceiling { similarity: Int, score: Int }
+
+// Returns the most that a span of at least `length` words can get. `whole` is the name's weight.
+pub fn Supply.ceiling(self, whole: Int, length: Size) -> Ceiling {
+  proved require 0 < whole <= 255 << 48
+
+  text_words = @pairs + @pieces
+  extra_words = max(length - text_words, 0)
+  similarity = max(100 * min(@weight, whole) / whole - extra_words * extra_word_cost, 0)
+  Ceiling { similarity, score: similarity * (2 * text_words - 1) }
+}
+
+// No two pairs start with the same term, so a word that the hits repeat only counts once.
+pub fn Supply.narrowed_to(self, terms: [Term], hits: [Hit]) -> Supply {
+  proved require are_hits_for(terms, hits)
+
+  var heaviest = List<Int>.filled(terms.size, 0)
+  for hit in hits {
+    heaviest[hit.term] = max(heaviest[hit.term], total_weight(terms[hit.term..hit.terms_end()]))
+  }
+
+  pairs = min(@pairs, heaviest.count(weight => weight > 0))
+  Supply { ..self, pairs, weight: min(@weight, heaviest.sum()) }
+}
