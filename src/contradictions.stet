@@ -145,12 +145,23 @@ fn Evidence.avoidable_clashes(self, hits: [Hit]) -> List<Clash> {
   clashes
 }
 
-// Says whether a choice among these exact hits could decide if one of the name's figures is all
-// missing.
-fn Evidence.has_a_figure_in_doubt(self, hits: [Hit]) -> Bool {
-  @in_name.any(own => {
-    own.end > own.position + 1 and hits.any(hit => hit.has_a_term_in(own.position, own.end))
+// Says whether the first guess is contradicted in a way that no choice among the hits in doubt
+// could avoid. If they're exact, it has paired as many copies of each word as it can.
+fn Evidence.contradicts_all(self, terms: [Term], guess: [Hit], doubtful: [Hit]) -> Bool {
+  proved require @is_for(terms) and is_pairing_for(terms, guess)
+
+  if guess.is_empty() or @in_name.is_empty() or not are_exact(doubtful) { return false }
+
+  near = figures.between(@in_text, guess[0].position - terms.size - 2, end_of(guess) + terms.size)
+  in_text = near.filter(each => {
+    each.end == each.position + 1 or not doubtful.any(hit => hit.overlaps(each.position, each.end))
   })
+
+  in_name = @in_name.filter(own => {
+    own.end == own.position + 1 or not doubtful.any(hit => hit.has_a_term_in(own.position, own.end))
+  })
+
+  Evidence { in_text, in_name }.contradicts(terms, guess)
 }
 
 // Exact hits only offer other copies of a word. If that's a whole figure, the copy that's left

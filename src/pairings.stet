@@ -31,18 +31,20 @@ Dispute is Ordered
 
 data Kept { pairs: List<Hit>, merit: i128 }
 
-// Returns the pairings that could be the span's best. There are none if no word is in doubt, or if
-// too many are.
-fn other_pairings(terms: [Term], hits: [Hit], evidence: Evidence) -> List<List<Hit>> {
-  proved require are_hits_for(terms, hits) and evidence.is_for(terms)
+// Returns the pairings that could be the span's best. There are none if no word is in doubt, if
+// too many are, or if they'd all be contradicted as the first guess is.
+fn other_pairings(terms: [Term], hits: [Hit], guess: [Hit], evidence: Evidence) -> List<List<Hit>> {
+  proved require are_hits_for(terms, hits) and is_pairing(guess, hits) and evidence.is_for(terms)
   claim every pairs in result { is_pairing(pairs, hits) }
 
   in_doubt = terms_in_doubt(terms, hits)
   if not 0 < in_doubt.size <= max_terms_in_doubt { return [] }
-  if has_gaps(hits) and hits.count(hit => in_doubt.has(hit.term)) > max_hits_in_doubt { return [] }
+  doubtful = hits.filter(hit => in_doubt.has(hit.term))
+  if has_gaps(hits) and doubtful.size > max_hits_in_doubt { return [] }
+  if evidence.contradicts_all(terms, guess, doubtful) { return [] }
 
   // Any other figure is used by all of the pairings, or by none.
-  clashes = evidence.avoidable_clashes(hits.filter(hit => in_doubt.has(hit.term)))
+  clashes = evidence.avoidable_clashes(doubtful)
   hits_by_word = hits.chunks_by(hit => hit.position)
   proof split_by_word(hits)
   var pairings: List<List<Hit>> = [[]]

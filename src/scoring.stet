@@ -252,15 +252,10 @@ fn best_pairing(
   // No other pairing has more pairs or fewer swaps. If this one leaves out an end of the span, a
   // shorter span has the same pairs and a higher score. So another only matters if this one is
   // contradicted.
-  is_flawless = hits.all(hit => hit.typos == 0) and count_swaps(pairs) == 0
-  if (is_flawless or pairs.size == hits.size) and not has_gaps(hits) {
-    has_a_way_out = is_contradicted
-      and pairs.size < hits.size
-      and (evidence.has_a_figure_in_doubt(hits) or not evidence.avoidable_clashes(hits).is_empty())
-    if not has_a_way_out { return best }
-  }
+  is_flawless = are_exact(hits) and count_swaps(pairs) == 0 and not is_contradicted
+  if is_flawless or (pairs.size == hits.size and not has_gaps(hits)) { return best }
 
-  for other_pairs in other_pairings(terms, hits, evidence) {
+  for other_pairs in other_pairings(terms, hits, pairs, evidence) {
     other = score_pairs(terms, hits, other_pairs, threshold) else continue
     if best is some(kept) and not is_better(other, kept) { continue }
     if not evidence.contradicts(terms, other.pairs) { best = other }

@@ -143,6 +143,12 @@ test "a size isn't contradicted if the reading has any of it" {
   expect named([name]).read("steel plate 10 mm by 30mm") == ["{name}, 0..5, 66, 594"]
 }
 
+test "a wrong number contradicts a name however its repeated units are paired" {
+  name = "box 100 mm x 200 mm x 300 mm"
+  expect named([name]).read("box 100 mm x 250 mm x 300 mm").is_empty()
+  expect named([name]).read("box 200 mm x 100 mm x 300 mm") == ["{name}, 0..9, 95, 1615"]
+}
+
 test "of two pairings that are as good, the one that isn't contradicted is read" {
   name = "M8 bolt 10 washer"
   expect named([name]).read("bolt M 10 10 washer", threshold: 50) == ["{name}, 0..5, 55, 275"]
