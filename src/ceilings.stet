@@ -9,6 +9,12 @@ pub data Supply { pairs: Int, weight: Int, pieces: Int }
 
 pub data Ceiling { similarity: Int, score: Int }
 
+pub spec fn Supply.allows(self, terms: [Term], pairs: [Hit]) -> Bool {
+  pairs.size <= @pairs
+    and paired_weight(terms, pairs) <= @weight
+    and pairs.sum(pair => pair.text_words) <= pairs.size + @pieces
+}
+
 // Returns the most that a span of at least `length` words can get. `whole` is the name's weight.
 pub fn Supply.ceiling(self, whole: Int, length: Size) -> Ceiling {
   proved require 0 < whole <= 255 << 48
@@ -22,10 +28,22 @@ pub fn Supply.ceiling(self, whole: Int, length: Size) -> Ceiling {
 // No two pairs start with the same term, so a word that the hits repeat only counts once.
 pub fn Supply.narrowed_to(self, terms: [Term], hits: [Hit]) -> Supply {
   proved require are_hits_for(terms, hits)
+  claim every pairs: List<Hit> {
+    if is_pairing(pairs, hits) and @allows(terms, pairs) { result.allows(terms, pairs) }
+  }
 
   var heaviest = List<Int>.filled(terms.size, 0)
-  for hit in hits {
+  for at, hit in hits {
+    invariant heaviest.size == terms.size and every weight in heaviest { 0 <= weight <= 765 }
+    invariant every done in hits[..at] { weight_of(terms_of(terms, done)) <= heaviest[done.term] }
+
     heaviest[hit.term] = max(heaviest[hit.term], total_weight(terms[hit.term..hit.terms_end()]))
+  }
+
+  prove every pairs: List<Hit> {
+    if is_pairing(pairs, hits) { are_within(heaviest, terms, pairs) }
+  } by {
+    start_apart(heaviest, terms, pairs)
   }
 
   pairs = min(@pairs, heaviest.count(weight => weight > 0))

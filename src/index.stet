@@ -275,11 +275,6 @@ pub fn Index.finds_distinctive(self, typed: Text) -> Bool {
   not @common_words.has(typed) and not @widespread_words.has(typed)
 }
 
-// A digit at either end is a size, so "2inch" isn't "inch".
-fn Index.may_be_misspelled(self, typed: Text) -> Bool {
-  not (@common_words.has(typed) or gaps.starts_with_digit(typed) or gaps.ends_in_digit(typed))
-}
-
 pub fn Index.evidence(self, name: Size, in_text: [Figure]) -> Evidence {
   proved require name < @names.size
 
@@ -290,7 +285,10 @@ pub fn Index.evidence(self, name: Size, in_text: [Figure]) -> Evidence {
 pub spec fn Index.reads(self, typed: Text, word: Int, count: Int) -> Bool {
   0 <= word < @vocabulary.size
     and typos.is_spelling(typed.chars.remaining(), @vocabulary[word].chars.remaining(), count)
-    and (count == 0 or @may_be_misspelled(typed))
+    and (count == 0
+      or not (@common_words.has(typed)
+        or gaps.starts_with_digit(typed)
+        or gaps.ends_in_digit(typed)))
 }
 
 // These are all the words that `typed` could be, once each.
@@ -304,7 +302,9 @@ pub spec fn Index.suggests(self, typed: Text, suggestions: [Suggestion]) -> Bool
 pub fn Index.look_up(self, typed: Text) -> List<Suggestion> {
   claim @suggests(typed, result)
 
-  allows_typos = @may_be_misspelled(typed)
+  // A digit at either end is a size, so "2inch" isn't "inch".
+  has_a_size = gaps.starts_with_digit(typed) or gaps.ends_in_digit(typed)
+  allows_typos = not has_a_size and not @common_words.has(typed)
   @speller.suggest(typed).filter(suggestion => suggestion.typos == 0 or allows_typos)
 }
 

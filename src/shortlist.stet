@@ -104,7 +104,17 @@ pub fn Shortlist.add(edit self, span: Span, take found: Match) {
   (end, total) = (span.end - @start, @total_by(span.start) + span.score)
   @totals.grow_to(end + 1, @totals[@totals.size - 1])
   @ties.grow_to(end + 1, [])
+  spec totals = @totals
+  spec ties = @ties
   for at in end..@totals.size {
+    invariant @totals.size == @ties.size == totals.size and every done, before in totals {
+      if end <= done < at {
+        before < total and @totals[done] == total and @ties[done].is_empty()
+      } else {
+        @totals[done] == before and @ties[done] == ties[done]
+      }
+    }
+
     if @totals[at] >= total { break }
     @totals[at] = total
     @ties[at] = []
@@ -114,6 +124,25 @@ pub fn Shortlist.add(edit self, span: Span, take found: Match) {
 }
 
 fn add_to_tie(edit ties: List<Tie>, span: Span, take found: Match) {
+  proved require ties.all_distinct(tie => tie.span)
+  claim ties.all_distinct(tie => tie.span) and is_not_left_out(ties, span, found)
+  claim every other: Span {
+    (any tie in ties { tie.span == other })
+      == (other == span or any tie in old ties { tie.span == other })
+  }
+
+  claim every other: Span {
+    every each: Match {
+      (not is_listed(ties, other, each)
+          or (other == span and each == found)
+          or is_listed(old ties, other, each))
+        and if (any tie in old ties { tie.span == other })
+            and is_not_left_out(old ties, other, each) {
+              is_not_left_out(ties, other, each)
+            }
+    }
+  }
+
   at = ties.find_where(tie => tie.span == span) else {
     ties.push(Tie { span, matches: [found] })
     return

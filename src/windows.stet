@@ -304,7 +304,8 @@ fn Search.try_window(
     invariant @is_sound(index, text, threshold, anchor + 1)
       and @keeps(old self, index, text, threshold, anchor)
     invariant every each in alignments[..at] {
-      @accounts_for(text, Match { name, alignment: each })
+      done = Match { name, alignment: each }
+      done.is_in(index, text, threshold) and @accounts_for(text, done)
     }
 
     found = Match { name, alignment }
@@ -331,7 +332,11 @@ fn Search.try_window(
     found.is_sound(index, text, threshold)
     if found.first() >= from {
       match_is_trimming(index, text, found, hits, passage.figures, from, anchor + reach, threshold)
-      prove is_around(found.alignment, anchor, reach) and alignments.has(found.alignment)
+      prove is_around(found.alignment, anchor, reach)
+      span = span_of(passage.words, found.first(), found.last(), found.alignment.score)
+      prove span == found.scored_span(text)
+      prove (old self).rules_out(span) or alignments.has(found.alignment)
+      prove if (old self).rules_out(span) { (old self).accounts_for(text, found) }
       prove @accounts_for(text, Match { name, alignment: found.alignment })
     } else {
       // It also has an earlier anchor, so it was scored then.
@@ -489,6 +494,7 @@ fn Search.align_around(
   threshold: Threshold,
 ) -> List<Alignment> {
   proved require are_hits_for(terms, hits) and evidence.is_for(terms)
+  proved require have_tokens_in_order(text) and every hit in hits { hit.end() <= text.size }
   claim every alignment in result {
     is_trimming(terms, hits, evidence, alignment, threshold)
       and first_of(alignment.pairs) <= anchor <= last_of(alignment.pairs)
@@ -496,7 +502,7 @@ fn Search.align_around(
 
   claim every alignment: Alignment {
     if is_trimming(terms, hits, evidence, alignment, threshold)
-        and is_around(alignment, anchor, reach) {
+        and @wants(text, alignment, anchor, reach) {
       result.has(alignment)
     }
   }
@@ -513,7 +519,7 @@ fn Search.align_around(
   for at, first in places {
     invariant every alignment: Alignment {
       if is_trimming(terms, hits, evidence, alignment, threshold)
-          and is_around(alignment, anchor, reach)
+          and @wants(text, alignment, anchor, reach)
           and is_short_of(places, at, first_of(alignment.pairs)) {
         alignments.has(alignment)
       }
@@ -524,6 +530,7 @@ fn Search.align_around(
     var weight = 0, pieces = 0
     for next in at..places.size {
       invariant weight == places[at..next].sum(place => place.weight) and 0 <= weight <= 765 * next
+      invariant pieces == places[at..next].sum(place => place.pieces) and 0 <= pieces <= 2 * next
       invariant every alignment in alignments {
         is_trimming(terms, hits, evidence, alignment, threshold)
           and first_of(alignment.pairs) <= anchor <= last_of(alignment.pairs)
@@ -532,7 +539,7 @@ fn Search.align_around(
       invariant every alignment in before { alignments.has(alignment) }
       invariant every alignment: Alignment {
         if is_trimming(terms, hits, evidence, alignment, threshold)
-            and is_around(alignment, anchor, reach)
+            and @wants(text, alignment, anchor, reach)
             and first_of(alignment.pairs) == first.position
             and is_short_of(places, next, last_of(alignment.pairs)) {
           alignments.has(alignment)
@@ -549,9 +556,12 @@ fn Search.align_around(
       // Most spans can be skipped by their places alone, which takes no pass over their hits.
       (from, to) = (first.position, last.position)
       supply = Supply { pairs: min(next - at + 1, terms.size), weight, pieces }
+      proof @skips_nothing_wanted(text, terms, hits, evidence, from, to, supply, threshold)
       if @can_skip(text, from, to, supply, whole, threshold) { continue }
       own = hits[first.from..last.to]
-      if @can_skip(text, from, to, supply.narrowed_to(terms, own), whole, threshold) { continue }
+      narrowed = supply.narrowed_to(terms, own)
+      proof @skips_nothing_wanted(text, terms, hits, evidence, from, to, narrowed, threshold)
+      if @can_skip(text, from, to, narrowed, whole, threshold) { continue }
 
       // A split's pieces may go on past the last place, as far as the next one.
       furthest = last.position + gaps.max_words
@@ -656,6 +666,7 @@ fn align_ending(
   if not hits.any(hit => hit.end() - 1 == last) { return none }
   inside = hits.filter(hit => hit.end() - 1 <= last)
   proof trim_to(terms, hits, evidence, inside, last, threshold)
+  if inside[0].position > hits[0].position { return none }
   scoring.align(terms, inside, evidence, threshold)
 }
 

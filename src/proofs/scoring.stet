@@ -262,3 +262,47 @@ pub proof fn fits(terms: [Term], hits: [Hit], alignment: Alignment, threshold: I
   pigeonhole_in_range(pairs, pair => pair.term, 0, terms.size)
   prove gaps_in(pairs) >= 0 and pairs.sum(pair => pair.text_words) <= pairs.size + gaps_in(pairs)
 }
+
+spec fn are_within(heaviest: [Int], terms: [Term], pairs: [Hit]) -> Bool {
+  pairs.size <= heaviest.count(weight => weight > 0)
+    and paired_weight(terms, pairs) <= heaviest.sum()
+}
+
+proof fn start_apart(heaviest: [Int], terms: [Term], pairs: [Hit]) {
+  require heaviest.size == terms.size and every weight in heaviest { weight >= 0 }
+  require is_pairing_for(terms, pairs)
+  require every pair in pairs { weight_of(terms_of(terms, pair)) <= heaviest[pair.term] }
+  claim are_within(heaviest, terms, pairs)
+  decreases pairs.size
+
+  if pairs.last() is some(last) {
+    weigh_one(terms, last)
+    start_apart(heaviest.with_item_at(last.term, 0), terms, pairs[..pairs.size - 1])
+  }
+}
+
+// No mention that a supply allows is above its ceiling.
+pub proof fn Supply.limits(
+  self,
+  terms: [Term],
+  alignment: Alignment,
+  length: Size,
+  threshold: Threshold,
+) {
+  spec pairs = alignment.pairs
+
+  require terms.size <= 1 << 48 and 0 < weight_of(terms) <= 255 << 48
+  require are_hits_for(terms, pairs) and alignment.qualifies(terms, pairs, threshold)
+  require @allows(terms, pairs) and length <= last_of(pairs) - first_of(pairs) + 1
+
+  spec most = @ceiling(weight_of(terms), length)
+
+  claim alignment.similarity <= most.similarity and alignment.score <= most.score
+
+  cover_at_most_all(terms, pairs)
+  fit_their_span(pairs, pairs)
+  (found, whole) = (pairs.sum(pair => share_of(terms, pair)), weight_of(terms))
+  prove found / whole <= 100 * min(@weight, whole) / whole
+  prove 0 < alignment.similarity <= most.similarity
+  prove 0 <= points_of(terms, pairs) <= 2 * pairs.sum(pair => pair.text_words) - 1
+}

@@ -335,6 +335,7 @@ spec fn has_place(places: [Place], terms: [Term], hit: Hit) -> Bool {
   any place in places {
     place.position == hit.position
       and place.weight >= scoring.weight_of(scoring.terms_of(terms, hit))
+      and place.pieces >= hit.text_words - 1
   }
 }
 
@@ -344,10 +345,16 @@ spec fn are_in_order(places: [Place]) -> Bool {
   }
 }
 
+spec fn can_supply(places: [Place], terms: [Term], pairs: [Hit]) -> Bool {
+  pairs.size <= places.size
+    and scoring.paired_weight(terms, pairs) <= places.sum(place => place.weight)
+    and pairs.sum(pair => pair.text_words) <= pairs.size + places.sum(place => place.pieces)
+}
+
 proof fn weigh_the_places(places: [Place], terms: [Term], pairs: [Hit]) {
   require are_in_order(places), scoring.is_pairing(pairs, pairs)
   require every pair in pairs { has_place(places, terms, pair) }
-  claim scoring.paired_weight(terms, pairs) <= places.sum(place => place.weight)
+  claim can_supply(places, terms, pairs)
   decreases places.size
 
   if pairs.size > 0 {
@@ -359,6 +366,46 @@ proof fn weigh_the_places(places: [Place], terms: [Term], pairs: [Hit]) {
 spec fn is_around(alignment: Alignment, anchor: Int, reach: Int) -> Bool {
   first_of(alignment.pairs) <= anchor <= last_of(alignment.pairs)
     and last_of(alignment.pairs) - first_of(alignment.pairs) < reach
+}
+
+spec fn Search.has_no_use_for(self, text: [Word], alignment: Alignment) -> Bool {
+  opaque
+
+  (first, last) = (first_of(alignment.pairs), last_of(alignment.pairs))
+  have_tokens_in_order(text)
+    and 0 <= first <= last < text.size <= 1 << 48
+    and @rules_out(span_of(text, first, last, alignment.score))
+}
+
+spec fn Search.wants(self, text: [Word], alignment: Alignment, anchor: Int, reach: Int) -> Bool {
+  is_around(alignment, anchor, reach) and not @has_no_use_for(text, alignment)
+}
+
+proof fn Search.skips_nothing_wanted(
+  self,
+  text: [Word],
+  terms: [Term],
+  hits: [Hit],
+  evidence: Evidence,
+  first: Size,
+  last: Size,
+  supply: Supply,
+  threshold: Threshold,
+) {
+  require have_tokens_in_order(text) and first <= last < text.size <= 1 << 48
+  require 0 < scoring.weight_of(terms) <= 255 << 48 and every hit in hits { hit.end() <= text.size }
+  claim every alignment: Alignment {
+    if @can_skip(text, first, last, supply, scoring.weight_of(terms), threshold)
+        and is_trimming(terms, hits, evidence, alignment, threshold)
+        and first_of(alignment.pairs) == first
+        and last_of(alignment.pairs) >= last
+        and supply.allows(terms, alignment.pairs) {
+      @has_no_use_for(text, alignment)
+    }
+  } by {
+    trimming_is_sound(terms, hits, evidence, alignment, threshold)
+    supply.limits(terms, alignment, last - first + 1, threshold)
+  }
 }
 
 // The position is before that of the place at this index, if there is one.
@@ -378,17 +425,21 @@ proof fn trimming_is_sound(
   require is_trimming(terms, hits, evidence, alignment, threshold)
 
   claim pairs.size > 0 and hits.has(pairs[0]) and hits.has(pairs[pairs.size - 1])
-  claim scoring.is_pairing(pairs, hits)
+  claim scoring.is_pairing(pairs, hits) and pairs.size <= terms.size <= 1 << 48
+  claim are_hits_for(terms, pairs) and alignment.qualifies(terms, pairs, threshold)
   claim threshold * scoring.weight_of(terms) <= 100 * scoring.paired_weight(terms, pairs)
 
   prove every part: List<Hit> {
     if is_trimming_by(terms, hits, evidence, alignment, threshold, part) {
-      pairs.size > 0
+      0 < pairs.size <= terms.size
         and scoring.is_pairing(pairs, hits)
+        and are_hits_for(terms, pairs)
+        and alignment.qualifies(terms, pairs, threshold)
         and threshold * scoring.weight_of(terms) <= 100 * scoring.paired_weight(terms, pairs)
     }
   } by {
     scoring.fits(terms, part, alignment, threshold)
+    pigeonhole_in_range(pairs, pair => pair.term, 0, terms.size)
   }
 }
 
@@ -407,7 +458,9 @@ proof fn trim_to(
 
   claim are_hits_for(terms, inside)
   claim if scoring.align(terms, inside, evidence, threshold) is some(alignment) {
-    is_trimming(terms, hits, evidence, alignment, threshold) and last_of(alignment.pairs) == last
+    is_trimming(terms, hits, evidence, alignment, threshold)
+      and first_of(alignment.pairs) == first_of(inside)
+      and last_of(alignment.pairs) == last
   }
 
   claim every alignment: Alignment {
@@ -466,6 +519,9 @@ proof fn trim_between(
         and is_short_of(places, last + 1, last_of(alignment.pairs)) {
       is_trimming(terms, own, evidence, alignment, threshold)
         and last_of(alignment.pairs) < places[last].position + 3
+        and scoring.is_pairing(alignment.pairs, own)
+        and alignment.pairs.size <= terms.size
+        and can_supply(places[first..last + 1], terms, alignment.pairs)
         and threshold * scoring.weight_of(terms)
           <= 100 * places[first..last + 1].sum(place => place.weight)
     }
