@@ -33,10 +33,7 @@ pub fn Supply.narrowed_to(self, terms: [Term], hits: [Hit]) -> Supply {
   }
 
   var heaviest = List<Int>.filled(terms.size, 0)
-  for at, hit in hits {
-    invariant heaviest.size == terms.size and every weight in heaviest { 0 <= weight <= 765 }
-    invariant every done in hits[..at] { weight_of(terms_of(terms, done)) <= heaviest[done.term] }
-
+  for hit in hits {
     heaviest[hit.term] = max(heaviest[hit.term], total_weight(terms[hit.term..hit.terms_end()]))
   }
 

@@ -91,14 +91,7 @@ fn paired_terms(terms: [Term], pairs: [Hit]) -> List<Bool> {
   }
 
   var is_paired = List.filled(terms.size, false)
-  for done, pair in pairs {
-    invariant is_paired.size == terms.size and every at, is_marked in is_paired {
-      is_marked == any each in pairs[..done] { each.has_term(at) }
-    }
-
-    mark(edit is_paired, pair)
-  }
-
+  for pair in pairs { mark(edit is_paired, pair) }
   is_paired
 }
 

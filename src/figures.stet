@@ -207,7 +207,6 @@ pub fn find(shapes: Shapes, typed: [Text]) -> List<Figure> {
 
   var found = List<Figure>()
   for position in 0..typed.size {
-    invariant are_in_order(found)
     invariant every each in found { each.position < position and each.is_in(shapes, typed) }
     invariant every from in 0..position {
       every to in from + 1..from + 4 { has_any_at(found, shapes, typed, from, to) }

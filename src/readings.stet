@@ -291,6 +291,8 @@ pub fn find_between(
   var mentions = List<Mention>()
   for at, span in chosen {
     invariant mentions.size == at and total(mentions) == overlaps.total(chosen[..at])
+
+    // Each mention so far has its span, with all its ties and rivals.
     invariant every done, mention in mentions {
       (mention.start, mention.end) == (chosen[done].start, chosen[done].end)
         and is_best(mention, index, text, threshold)

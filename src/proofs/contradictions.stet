@@ -28,7 +28,6 @@ pub proof fn evidence_agrees(
   claim evidence.is_against(terms, pairs) == is_contradicted(typed, words, pairs, missing)
 
   count_the_unpaired(index, terms, pairs)
-  prove figures.are_all_of(evidence.in_name, index.shapes, words)
 
   prove every from in 0..typed.size {
     every to in from + 1..from + 4 {
@@ -49,16 +48,6 @@ pub proof fn evidence_agrees(
     }
   } by {
     index.shapes.hide_no_difference(all, typed, from, to, evidence.in_name, words, first, end)
-  }
-
-  prove every figure in all {
-    every own in evidence.in_name {
-      if figure.clashes_with(own) and scoring.are_missing(pairs, own.position, own.end) {
-        replaces_a_size(figures.spelling(typed, figure.position, figure.end), words, pairs)
-      }
-    }
-  } by {
-    index.shapes.compare_by_id(figure, typed, own, words)
   }
 }
 
@@ -129,7 +118,5 @@ pub proof fn only_digits_contradict(typed: [Text], name: [Text], pairs: [Hit], m
     }
   } by {
     figures.needs_digits(figures.spelling(typed, from, to), figures.spelling(name, first, end))
-    figures.digit_is_in_a_word(typed, from, to)
-    figures.digit_is_in_a_word(name, first, end)
   }
 }

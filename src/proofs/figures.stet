@@ -5,14 +5,6 @@ part of figures
 pub proof fn are_found_one_way(a: [Figure], b: [Figure], shapes: Shapes, typed: [Text]) {
   require are_found(a, shapes, typed) and are_found(b, shapes, typed)
   claim a == b
-
-  prove every each in a { b.has(each) }
-  prove every each in b { a.has(each) }
-}
-
-pub proof fn Shapes.compare_by_id(self, figure: Figure, typed: [Text], own: Figure, name: [Text]) {
-  require figure.is_in(self, typed) and own.is_in(self, name)
-  claim figure.clashes_with(own) == differ_in_numbers(figure.text.bytes, own.text.bytes)
 }
 
 // Words of the text and of a name that differ in numbers alone are two figures that clash.
@@ -37,19 +29,9 @@ pub proof fn Shapes.hide_no_difference(
   }
 
   needs_digits(spelling(typed, from, to), spelling(name, first, end))
-  prove is_listed(in_name, name, first, end) and has_any_at(in_text, self, typed, from, to)
   if in_name.first_where(each => each.position == first and each.end == end) is some(own) {
-    prove own.is_in(self, name)
     prove @gives(spelling(typed, from, to), own.shape)
-    if in_text.first_where(each => each.position == from and each.end == to) is some(figure) {
-      @compare_by_id(figure, typed, own, name)
-    }
   }
-}
-
-pub proof fn digit_is_in_a_word(typed: [Text], from: Int, to: Int) {
-  require has_a_digit(spelling(typed, from, to))
-  claim any at, word in typed { from <= at < to and has_a_digit(word.bytes) }
 }
 
 // Words differ in their numbers only if both have a digit.

@@ -55,6 +55,7 @@ proof fn no_match_is_better(
   }
 }
 
+// A choice with any other span is beaten, so leaving those out changes no best choice.
 proof fn best_choices_agree(
   spans: [Span],
   candidates: [Span],

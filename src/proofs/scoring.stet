@@ -276,7 +276,6 @@ proof fn start_apart(heaviest: [Int], terms: [Term], pairs: [Hit]) {
   decreases pairs.size
 
   if pairs.last() is some(last) {
-    weigh_one(terms, last)
     start_apart(heaviest.with_item_at(last.term, 0), terms, pairs[..pairs.size - 1])
   }
 }
