@@ -18,7 +18,8 @@ pub proof fn evidence_agrees(
   name: Size,
   pairs: [Hit],
 ) {
-  require figures.are_found(all, index.shapes, typed) and name < index.names.size
+  require figures.are_found(all, index.shapes, typed) and all.size <= Size.max_items()
+  require name < index.names.size
 
   spec terms = index.names[name].terms
   spec words = spelled(terms, index.vocabulary)

@@ -303,5 +303,11 @@ pub proof fn Supply.limits(
   (found, whole) = (pairs.sum(pair => share_of(terms, pair)), weight_of(terms))
   prove found / whole <= 100 * min(@weight, whole) / whole
   prove 0 < alignment.similarity <= most.similarity
-  prove 0 <= points_of(terms, pairs) <= 2 * pairs.sum(pair => pair.text_words) - 1
+
+  // Without these steps an importer's search gives up on the product.
+  (points, most_points) = (points_of(terms, pairs), 2 * (@pairs + @pieces) - 1)
+  prove 0 <= points <= 2 * pairs.sum(pair => pair.text_words) - 1 <= most_points
+  prove alignment.score == alignment.similarity * points
+    and most.score == most.similarity * most_points
+  product_grows(alignment.similarity, most.similarity, points, most_points)
 }
