@@ -67,7 +67,7 @@ fn Evidence.contradicts(self, terms: [Term], pairs: [Hit]) -> Bool {
   }
 
   (from, to) = (pairs[0].position - missing, pairs[pairs.size - 1].end() + missing)
-  near = figures.between(@in_text, from - 2, to)
+  near = figures.between(@in_text, from - figures.max_words, to)
   for at, figure in near {
     invariant every done in near[..at] {
       not is_beside(pairs, missing, done.position, done.end) or every own in @in_name {
@@ -124,7 +124,7 @@ fn Evidence.avoidable_clashes(self, hits: [Hit]) -> List<Clash> {
   are_copies = are_exact(hits)
   (from, to) = (hits[0].position, hits[hits.size - 1].position + gaps.max_words)
   var clashes = List<Clash>()
-  for figure in figures.between(@in_text, from - 2, to) {
+  for figure in figures.between(@in_text, from - figures.max_words, to) {
     Figure { position, end, .. } = figure
     if are_copies and end == position + 1 { continue }
     if not hits.any(hit => hit.overlaps(position, end)) { continue }
@@ -145,7 +145,8 @@ fn Evidence.contradicts_all(self, terms: [Term], guess: [Hit], doubtful: [Hit]) 
 
   if guess.is_empty() or @in_name.is_empty() or not are_exact(doubtful) { return false }
 
-  near = figures.between(@in_text, guess[0].position - terms.size - 2, end_of(guess) + terms.size)
+  (from, to) = (guess[0].position - terms.size, end_of(guess) + terms.size)
+  near = figures.between(@in_text, from - figures.max_words, to)
   in_text = near.filter(each => {
     each.end == each.position + 1 or not doubtful.any(hit => hit.overlaps(each.position, each.end))
   })

@@ -5,9 +5,11 @@ part proofs/figures
 
 import ./gaps
 
+pub const max_words = 3
+
 // One to three words that have a number, from `position` up to `end`. `text` has them run together.
 pub data Figure { position: Size, end: Size, text: Text, shape: Size }
-  where position < end <= position + 3
+  where position < end <= position + max_words
 
 // Numbers the shapes of the names' figures, as they're first seen.
 pub type Shapes { ids: Map<List<u8>, Size> }
@@ -137,7 +139,7 @@ pub fn Shapes.add(edit self, name: [Text]) -> List<Figure> {
       every to in from + 1..from + 4 { is_listed(found, name, from, to) }
     }
 
-    for end in position + 1..position + 4 {
+    for end in position + 1..position + max_words + 1 {
       text = text_of(name, position, end) else continue
       unused = @ids.size
       found.push(Figure { position, end, shape: @ids.get_or_insert(shape_of(text), unused), text })
@@ -149,7 +151,7 @@ pub fn Shapes.add(edit self, name: [Text]) -> List<Figure> {
 
 // Runs the words from `from` up to `to` together, if they're a figure.
 fn text_of(typed: [Text], from: Size, to: Int) -> Text? {
-  proved require from < to <= from + 3
+  proved require from < to <= from + max_words
   claim (result is not none)
     == (is_one_word(typed, from, to) and has_a_digit(spelling(typed, from, to)))
   claim if result is some(text) { text.bytes == spelling(typed, from, to) }
@@ -212,7 +214,7 @@ pub fn find(shapes: Shapes, typed: [Text]) -> List<Figure> {
       every to in from + 1..from + 4 { has_any_at(found, shapes, typed, from, to) }
     }
 
-    for end in position + 1..position + 4 {
+    for end in position + 1..position + max_words + 1 {
       text = text_of(typed, position, end) else continue
       id = shapes.ids.get(shape_of(text)) else continue
       found.push(Figure { position, end, text, shape: id })

@@ -3,7 +3,8 @@
 //
 // Wherever one of a name's rarest words appears, there's a window around it that holds every span
 // that could match. Most windows have too little of the name to be worth scoring. In the rest, each
-// span that starts and ends with one of the name's words is scored.
+// span that starts and ends with one of the name's words is scored, unless the best that it could
+// get is too little for the threshold or the shortlist.
 
 part proofs/windows
 
@@ -666,6 +667,8 @@ fn align_ending(
   if not hits.any(hit => hit.end() - 1 == last) { return none }
   inside = hits.filter(hit => hit.end() - 1 <= last)
   proof trim_to(terms, hits, evidence, inside, last, threshold)
+
+  // The first word's hits may all be splits that go on too far.
   if inside[0].position > hits[0].position { return none }
   scoring.align(terms, inside, evidence, threshold)
 }
