@@ -19,8 +19,10 @@
 9. Turning joins and splits on never loses a match or lowers a match's score, so the total never
    falls. Rules 1 to 7 hold either way.
 10. I never get a reading that the text contradicts, whether it's chosen, ruled out or a rival's.
-    Such a reading isn't a match, so rules 4 to 9 don't count it.
+    That's however the name and the text space their sizes. Such a reading isn't a match, so
+    rules 4 to 9 don't count it.
 11. If the text has no digit, or the dictionary has none, rule 10 changes no answer.
+12. Making it faster changes no answer: no mention, tie or rival is lost to save time or memory.
 
 ## Other rules
 - A mention starts and ends with a matched word, and no word of the name or the text is used twice.
