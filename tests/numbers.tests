@@ -1,24 +1,7 @@
 // Readings whose number the text contradicts.
 
-import mentions { Dictionary, Entry, Options, Threshold, default_threshold }
-
-// Each name is its entry's id.
-fn named(names: [Str], options: Options = Options {}) -> Dictionary {
-  Dictionary(names.map(name => Entry { id: name, name }), options)
-}
-
-// Describes each mention as "its ids, start..end, similarity, score".
-fn Dictionary.read(
-  self,
-  text: Str,
-  boundaries: [Int] = [],
-  threshold: Threshold = default_threshold,
-) -> List<Text> {
-  @find(text.words().list(), boundaries, threshold).map(mention => {
-    ids = mention.readings.map(each => each.id).join(" or ")
-    "{ids}, {mention.start}..{mention.end}, {mention.readings[0].similarity}, {mention.score}"
-  })
-}
+import mentions { Entry, Options, Threshold }
+import ./helpers { catalog, named }
 
 const phone = "Apple iPhone 14 Pro Max"
 const bolts = ["M6 stainless hex bolt", "M8 stainless hex bolt"]
@@ -71,7 +54,7 @@ test "a size and its unit contradict a reading together, if the unit is the same
   name = "40mm brass flat washer"
   other = each("45mm brass flat washer", "45 mm brass flat washer", "brass flat washer 45 mm")
   expect named([name]).read(other).is_empty()
-  expect named([name]).read("40 mm brass flat washer") == ["{name}, 0..5, 95, 855"]
+  expect named([name]).read("40 mm brass flat washer") == ["{name}, 0..5, 95, 855, 1 gap"]
   expect named([name]).read("{each("45", "45cm")} brass flat washer") == ["{name}, 1..4, 75, 375"]
 }
 
@@ -111,12 +94,12 @@ test "a reading that's left out hides no other entry, and is no rival" {
   expect parts.read("M10 stainless hex bolt") == ["hex bolt, 2..4, 100, 300"]
 
   sets = named(["M8 stainless hex bolt", "bolt cutter set XL"])
-  [mention] = sets.find("M10 stainless hex bolt cutter set".words().list()) else panic("one")
+  [mention] = sets.find("M10 stainless hex bolt cutter set") else panic("one")
   expect (mention.start, mention.end) == (3, 6) and mention.rivals.is_empty()
 }
 
 test "a reading that's left out settles no tie, and an alias may still be read" {
-  parts = Dictionary([
+  parts = catalog([
     Entry { id: "m8", name: "M8 stainless hex bolt", aliases: ["fixing", "long bolt"] },
     Entry { id: "nail", name: "Nail", aliases: ["fixing"] },
   ])
@@ -198,7 +181,7 @@ test "a size in one word contradicts one that the name has as two" {
   name = "Samsung Galaxy Tab Ultra 128 GB"
   expect named([name]).read("Samsung Galaxy Tab Ultra 256GB", threshold: each(65, 1)).is_empty()
   expect named([name]).read("Samsung Galaxy Tab Ultra 256GB", [4]) == ["{name}, 0..4, 66, 462"]
-  expect named([name]).read("Samsung Galaxy Tab Ultra 128GB") == ["{name}, 0..5, 95, 855"]
+  expect named([name]).read("Samsung Galaxy Tab Ultra 128GB") == ["{name}, 0..5, 95, 855, 1 gap"]
 }
 
 test "a size in three words contradicts one that the name has as one" {
@@ -208,13 +191,13 @@ test "a size in three words contradicts one that the name has as one" {
   expect brackets.read("steel shelf bracket 10 x 30").is_empty()
   expect brackets.read("10 x 30 steel shelf bracket", [2]) == ["{name}, 3..6, 75, 375"]
   expect brackets.read("10 x 20 steel shelf bracket")
-    == [if joins_and_splits { "{name}, 0..6, 90, 990" } else { "{name}, 3..6, 75, 375" }]
+    == [if joins_and_splits { "{name}, 0..6, 90, 990, 2 gaps" } else { "{name}, 3..6, 75, 375" }]
 }
 
 test "a word that starts or ends with a digit is no misspelling" {
   name = "3 inch copper pipe elbow"
   expect named([name]).read("2inch copper pipe elbow").is_empty()
-  expect named([name]).read("3inch copper pipe elbow") == ["{name}, 0..4, 95, 665"]
+  expect named([name]).read("3inch copper pipe elbow") == ["{name}, 0..4, 95, 665, 1 gap"]
   expect named([name]).read("3 inch c0pper pipe elbow") == ["{name}, 0..5, 93, 837"]
   expect named(["Sony PlayStation 5 Pro console"]).read("Sony PlayStation4 Pro console").is_empty()
 }
@@ -267,7 +250,7 @@ test "a unit that's written as one character is read as its letters" {
   expect doses.read(each(micro, "Folic acid 500μg")) == ["{micro}, 0..3, 100, 500"]
   expect doses.read("Folic acid 500mg") == ["{milli}, 0..3, 100, 500"]
   expect named([milli]).read(micro) == ["{milli}, 0..2, 66, 198"]
-  expect named([milli]).find(micro.words().list())[0].readings[0].missing_words == ["500mg"]
+  expect named([milli]).reading(micro).missing_words == ["500mg"]
 }
 
 test "other symbols are still dropped" {
