@@ -36,10 +36,85 @@ fn places() -> Dictionary {
   ]))
 }
 
+// Making a dictionary.
+
+test "two entries can't share an id" {
+  twins = entries(["a|Anchor", "b|Bracket", "a|Axle"])
+  expect Dictionary(twins) fails RepeatedId { id: "a" }
+  expect Dictionary.new_lossy(twins) fails RepeatedId { id: "a" }
+}
+
+test "a name that could never be found is refused, or listed if the caller carries on" {
+  name = each("The The", "Acme", "!!!", "")
+  bands = entries(["a|Acme Brass|{name}", "b|Acme Strings"])
+  options = Options { common_words: ["the"], max_entries_per_word: 1 }
+  expect Dictionary(bands, options) fails UnfindableName { id: "a", .. }
+
+  lossy = Dictionary.new_lossy(bands, options)
+  expect lossy.unfindable_names() == [UnfindableName { id: "a", name }]
+  expect lossy.find([name], threshold: 1).is_empty()
+  expect lossy.mark("Acme Brass") == "[Acme Brass = a]"
+}
+
+test "a refusal says what's wrong, and where" {
+  expect "{RepeatedId { id: "a" }}" == "two entries have the id a"
+  expect "{BoundaryOutsideText { boundary: 3, token_count: 2 }}"
+    == "boundary 3 is outside a text of 2 tokens"
+  expect "{UnfindableName { id: "a", name: "The The" }}".starts_with(
+    `entry a has no distinctive word in "The The": `
+  )
+}
+
+// Reading names and tokens.
+
 test "names and aliases are found, whatever their case and punctuation" {
   expect places().mark("From the BIG apple, to (New-York).")
     == "From the [BIG apple, = nyc] to [(New-York). = nyc]"
 }
+
+test "a name is found however Unicode encodes it" {
+  (name, typed) = each(
+    ("서울", "\u{1109}\u{1165}\u{110b}\u{116e}\u{11af}"),
+    ("ガス", "カ\u{3099}ス"),
+    ("чай", "чаи\u{306}"),
+    ("ᏣᎳᎩ", "\u{abb3}\u{ab83}\u{ab79}"),
+    ("Coca Cola", "Coca\u{96}Cola"),
+  )
+  expect Dictionary(entries(["a|{name}"])).mark(typed) == "[{typed} = a]"
+}
+
+test "the punctuation that a word keeps tells entries apart" {
+  parts = Dictionary(entries(["a|3/4 bolt", "b|4/3 bolt", "c|S9", "d|S9+"]))
+  expect parts.mark("4/3-bolt, (S9+), S9.") == "[4/3-bolt, = b] [(S9+), = d] [S9. = c]"
+}
+
+test "a version number doesn't turn C++ into C+" {
+  expect Dictionary(entries(["cpp|C++", "grade|C+"])).mark("C++11") == "[C++11 = cpp]"
+}
+
+test "a leading minus means nothing" {
+  expect Dictionary(entries(["a|5 mm shim"])).mark("-5 mm shim", threshold: 100)
+    == "[-5 mm shim = a]"
+}
+
+test "a number has to be exact in any script" {
+  parts = Dictionary(entries(["a|bolt ௧௨௩௪"]))
+  expect parts.mark("bolt ௧௨௩௫") == "bolt ௧௨௩௫"
+  expect parts.mark("bolt 1234") == "[bolt 1234 = a]"
+}
+
+test "a token's other words cost nothing, and two names in one token tie" {
+  cities = Dictionary(entries(["b|Berlin", "l|London", "p|Paris"]))
+  expect cities.mark("Berlin's - Paris/London", threshold: 100)
+    == "[Berlin's = b] - [Paris/London = l|p]"
+}
+
+test "an empty text or dictionary has no mentions" {
+  expect places().find([]).is_empty() and places().find(["", "..."], [0, 2]).is_empty()
+  expect Dictionary([]).find(["New", "York"]).is_empty()
+}
+
+// Scoring a span.
 
 test "words may be missing, swapped, misspelled or added" {
   phrase = each(
@@ -76,12 +151,9 @@ test "the threshold decides how inexact a mention may be" {
   expect places().mark("Square Station", threshold: 73) == "Square Station"
 }
 
-test "a longer name wins, unless giving up a word makes a better total" {
-  expect places().mark("New York Times") == "[New York Times = nyt]"
-  expect places().mark("Big Apple New York New York")
-    == "[Big Apple = nyc] [New York = nyc] [New York = nyc]"
-  expect places().mark("New York Times Square Station")
-    == "[New York = nyc] [Times Square Station = square]"
+test "a typo's cost counts letters, and not bytes" {
+  [mention] = Dictionary(entries(["m|Москва"])).find(["МАСКВА"]) else panic("one")
+  expect mention.readings[0].similarity == 66
 }
 
 test "a common word doesn't outweigh a misspelled one" {
@@ -90,140 +162,11 @@ test "a common word doesn't outweigh a misspelled one" {
   expect parts.mark("the watter pump") == "the [watter pump = water]"
 }
 
-test "no mention crosses a boundary" {
-  expect places().mark("New York Times", [2]) == "[New York = nyc] Times"
-  expect places().mark("Big Apple Big Apple", [3, 0, 4, 3, 2]) == "[Big Apple = nyc] Big Apple"
-}
-
-test "a boundary outside the text is refused" {
-  boundary = each(-1, 3, Int.max_value())
-  expect places().find(["Big", "Apple"], [1, boundary]) fails BoundaryOutsideText {
-    token_count: 2,
-    ..,
-  }
-}
-
 test "words that aren't distinctive make no mention, however low the threshold" {
   options = Options { common_words: ["the"], max_entries_per_word: 1 }
   parts = Dictionary(entries(["bolt|The Acme Bolt", "nut|The Acme Nut"]), options)
   expect parts.mark("the acme", threshold: 1) == "the acme"
   expect parts.mark("the acme blot", threshold: 1) == "[the acme blot = bolt]"
-}
-
-test "equally good entries are all returned" {
-  expect places().mark("in Springfeild") == "in [Springfeild = il|ma|mo]"
-}
-
-test "an unambiguous mention breaks ties before and after it, across boundaries" {
-  expect places().mark("Springfield . Springfield Missouri . Springfield", [2, 5])
-    == "[Springfield = mo] . [Springfield Missouri = mo] . [Springfield = mo]"
-}
-
-test "entries that the text mentions all stay, and the others are still visible" {
-  tokens =
-    "Springfield Missouri Springfield Illinois Springfield Illinois Springfield".words().list()
-  last = places().find(tokens, [2, 4, 6])[3]
-  expect last.readings.map(reading => reading.id) == ["il", "mo"]
-  expect last.ruled_out.map(reading => reading.id) == ["ma"]
-}
-
-test "an unrelated or ambiguous mention breaks no tie" {
-  parts = Dictionary(entries(["a|Anchor|pin", "b|Bracket|pin|clip", "c|Clamp|clip", "d|Dowel"]))
-  expect parts.mark("pin clip dowel") == "[pin = a|b] [clip = b|c] [dowel = d]"
-}
-
-test "context never prefers a worse match" {
-  parts = Dictionary(entries(["a|Anchor|hex bolt", "b|Bracket|bolt hex"]))
-  expect parts.mark("anchor bolt hex") == "[anchor = a] [bolt hex = b]"
-}
-
-test "an entry whose names tie is read once, by the first of them" {
-  [mention] = Dictionary(entries(["a|Cap nut|cap-nut"])).find(["cap", "nut"]) else panic("one")
-  expect mention.readings.map(reading => reading.name) == ["Cap nut"]
-}
-
-test "an empty text or dictionary has no mentions" {
-  expect places().find([]).is_empty() and places().find(["", "..."], [0, 2]).is_empty()
-  expect Dictionary([]).find(["New", "York"]).is_empty()
-}
-
-test "two entries can't share an id" {
-  twins = entries(["a|Anchor", "b|Bracket", "a|Axle"])
-  expect Dictionary(twins) fails RepeatedId { id: "a" }
-  expect Dictionary.new_lossy(twins) fails RepeatedId { id: "a" }
-}
-
-test "a name that could never be found is refused, or listed if the caller carries on" {
-  name = each("The The", "Acme", "!!!", "")
-  bands = entries(["a|Acme Brass|{name}", "b|Acme Strings"])
-  options = Options { common_words: ["the"], max_entries_per_word: 1 }
-  expect Dictionary(bands, options) fails UnfindableName { id: "a", .. }
-
-  lossy = Dictionary.new_lossy(bands, options)
-  expect lossy.unfindable_names() == [UnfindableName { id: "a", name }]
-  expect lossy.find([name], threshold: 1).is_empty()
-  expect lossy.mark("Acme Brass") == "[Acme Brass = a]"
-}
-
-test "a refusal says what's wrong, and where" {
-  expect "{RepeatedId { id: "a" }}" == "two entries have the id a"
-  expect "{BoundaryOutsideText { boundary: 3, token_count: 2 }}"
-    == "boundary 3 is outside a text of 2 tokens"
-  expect "{UnfindableName { id: "a", name: "The The" }}".starts_with(
-    `entry a has no distinctive word in "The The": `
-  )
-}
-
-test "a token's other words cost nothing, and two names in one token tie" {
-  cities = Dictionary(entries(["b|Berlin", "l|London", "p|Paris"]))
-  expect cities.mark("Berlin's - Paris/London", threshold: 100)
-    == "[Berlin's = b] - [Paris/London = l|p]"
-}
-
-test "words that are run together or split apart aren't rejoined with the option off" {
-  parts = Dictionary(entries(["p|fuel pump", "c|crankshaft"]), Options { joins_and_splits: false })
-  expect parts.mark("fuelpump crank shaft", threshold: 1) == "fuelpump crank shaft"
-}
-
-test "a leading minus means nothing" {
-  expect Dictionary(entries(["a|5 mm shim"])).mark("-5 mm shim", threshold: 100)
-    == "[-5 mm shim = a]"
-}
-
-test "a typo's cost counts letters, and not bytes" {
-  [mention] = Dictionary(entries(["m|Москва"])).find(["МАСКВА"]) else panic("one")
-  expect mention.readings[0].similarity == 66
-}
-
-test "the punctuation that a word keeps tells entries apart" {
-  parts = Dictionary(entries(["a|3/4 bolt", "b|4/3 bolt", "c|S9", "d|S9+"]))
-  expect parts.mark("4/3-bolt, (S9+), S9.") == "[4/3-bolt, = b] [(S9+), = d] [S9. = c]"
-}
-
-test "an entry that loses one tie still stays in another" {
-  parts = Dictionary(entries(["a|Anchor|pin", "b|Bracket|pin|clip", "c|Clamp|clip"]))
-  expect parts.mark("anchor pin clip") == "[anchor = a] [pin = a] [clip = b|c]"
-}
-
-test "a name is found however Unicode encodes it" {
-  (name, typed) = each(
-    ("서울", "\u{1109}\u{1165}\u{110b}\u{116e}\u{11af}"),
-    ("ガス", "カ\u{3099}ス"),
-    ("чай", "чаи\u{306}"),
-    ("ᏣᎳᎩ", "\u{abb3}\u{ab83}\u{ab79}"),
-    ("Coca Cola", "Coca\u{96}Cola"),
-  )
-  expect Dictionary(entries(["a|{name}"])).mark(typed) == "[{typed} = a]"
-}
-
-test "a number has to be exact in any script" {
-  parts = Dictionary(entries(["a|bolt ௧௨௩௪"]))
-  expect parts.mark("bolt ௧௨௩௫") == "bolt ௧௨௩௫"
-  expect parts.mark("bolt 1234") == "[bolt 1234 = a]"
-}
-
-test "a version number doesn't turn C++ into C+" {
-  expect Dictionary(entries(["cpp|C++", "grade|C+"])).mark("C++11") == "[C++11 = cpp]"
 }
 
 test "a word that many entries have isn't a distinctive one, misspelled" {
@@ -252,23 +195,74 @@ test "a misspelling doesn't take the only word that another could be" {
   expect people.mark("Marlin Martyn", threshold: 60) == "[Marlin Martyn = m]"
 }
 
-test "context doesn't move a span or remove a rival" {
-  parts = Dictionary(entries(["f|Fuel pump|motor", "g|Pump gasket", "w|Water pump|motor"]))
-  expect parts.mark("pump gasket . fuel pump gasket . motor", [3, 7])
-    == "[pump gasket = g] . [fuel pump = f, or g at 4..6] gasket . [motor = f|w]"
-  expect parts.mark("pump gasket fuel pump gasket", [2])
-    == "[pump gasket = g] [fuel pump = f, or g at 3..5] gasket"
-  expect parts.mark("fuel pump fuel pump gasket", [2])
-    == "[fuel pump = f] [fuel pump = f, or g at 3..5] gasket"
+test "words that are run together or split apart aren't rejoined with the option off" {
+  parts = Dictionary(entries(["p|fuel pump", "c|crankshaft"]), Options { joins_and_splits: false })
+  expect parts.mark("fuelpump crank shaft", threshold: 1) == "fuelpump crank shaft"
 }
 
-test "a mention that another entry overlaps just as well rules nothing out" {
-  parts =
-    Dictionary(entries(["f|Fuel pump|lift unit", "g|Pump gasket", "j|Scissor jack|lift unit"]))
-  expect parts.mark("fuel pump gasket lift unit")
-    == "[fuel pump = f, or g at 1..3] gasket [lift unit = f|j]"
-  expect parts.mark("fuel pump lift unit") == "[fuel pump = f] [lift unit = f]"
+// Choosing spans.
+
+test "a longer name wins, unless giving up a word makes a better total" {
+  expect places().mark("New York Times") == "[New York Times = nyt]"
+  expect places().mark("Big Apple New York New York")
+    == "[Big Apple = nyc] [New York = nyc] [New York = nyc]"
+  expect places().mark("New York Times Square Station")
+    == "[New York = nyc] [Times Square Station = square]"
 }
+
+test "no mention crosses a boundary" {
+  expect places().mark("New York Times", [2]) == "[New York = nyc] Times"
+  expect places().mark("Big Apple Big Apple", [3, 0, 4, 3, 2]) == "[Big Apple = nyc] Big Apple"
+}
+
+test "a boundary outside the text is refused" {
+  boundary = each(-1, 3, Int.max_value())
+  expect places().find(["Big", "Apple"], [1, boundary]) fails BoundaryOutsideText {
+    token_count: 2,
+    ..,
+  }
+}
+
+// Ties, and the context that breaks them.
+
+test "equally good entries are all returned" {
+  expect places().mark("in Springfeild") == "in [Springfeild = il|ma|mo]"
+}
+
+test "an entry whose names tie is read once, by the first of them" {
+  [mention] = Dictionary(entries(["a|Cap nut|cap-nut"])).find(["cap", "nut"]) else panic("one")
+  expect mention.readings.map(reading => reading.name) == ["Cap nut"]
+}
+
+test "an unambiguous mention breaks ties before and after it, across boundaries" {
+  expect places().mark("Springfield . Springfield Missouri . Springfield", [2, 5])
+    == "[Springfield = mo] . [Springfield Missouri = mo] . [Springfield = mo]"
+}
+
+test "entries that the text mentions all stay, and the others are still visible" {
+  tokens =
+    "Springfield Missouri Springfield Illinois Springfield Illinois Springfield".words().list()
+  last = places().find(tokens, [2, 4, 6])[3]
+  expect last.readings.map(reading => reading.id) == ["il", "mo"]
+  expect last.ruled_out.map(reading => reading.id) == ["ma"]
+}
+
+test "an unrelated or ambiguous mention breaks no tie" {
+  parts = Dictionary(entries(["a|Anchor|pin", "b|Bracket|pin|clip", "c|Clamp|clip", "d|Dowel"]))
+  expect parts.mark("pin clip dowel") == "[pin = a|b] [clip = b|c] [dowel = d]"
+}
+
+test "an entry that loses one tie still stays in another" {
+  parts = Dictionary(entries(["a|Anchor|pin", "b|Bracket|pin|clip", "c|Clamp|clip"]))
+  expect parts.mark("anchor pin clip") == "[anchor = a] [pin = a] [clip = b|c]"
+}
+
+test "context never prefers a worse match" {
+  parts = Dictionary(entries(["a|Anchor|hex bolt", "b|Bracket|bolt hex"]))
+  expect parts.mark("anchor bolt hex") == "[anchor = a] [bolt hex = b]"
+}
+
+// Rivals.
 
 test "a rival has its own span and score, and all that a reading tells" {
   parts = Dictionary(entries(["f|Fuel pump", "g|Pump gasket"]))
@@ -313,12 +307,6 @@ test "a mention's own entries aren't its rivals, even if they're ruled out" {
   expect parts.mark("anchor fuel pump gasket") == "[anchor = a] [fuel pump = a] gasket"
 }
 
-test "context still settles the tie of a mention that has a rival" {
-  parts = Dictionary(entries(["a|Anchor|fuel pump", "b|Bracket|fuel pump", "g|Pump gasket"]))
-  expect parts.mark("anchor fuel pump gasket")
-    == "[anchor = a] [fuel pump = a, or g at 2..4] gasket"
-}
-
 test "rivals are in the dictionary's order, and each is there once" {
   parts =
     Dictionary(entries(["k|Seal kit", "f|Fuel pump", "s|Gasket seal", "g|Seal kit|Pump gasket"]))
@@ -333,27 +321,26 @@ test "a rival's match that starts first is given, even if another ends before it
     == "[a = x] [b c = x, or y at 1..5] [d e f = x, or y at 1..5]"
 }
 
-test "a size that starts with a point isn't the one that's ten times as large" {
-  goods = Dictionary(entries(["five|5 mm drill bit", "half|0.5 mm drill bit", "c|Chanel No. 5"]))
-  (text, id) = each(
-    (".5 mm drill bit", "half"),
-    ("(.5 mm drill bit)", "half"),
-    ("wait...5 mm drill bit", "five"),
-    ("Chanel No.5", "c"),
-  )
-  expect goods.mark(text) == "[{text} = {id}]"
-  expect goods.find(text.words().list())[0].readings[0].similarity == 100
+test "a mention that another entry overlaps just as well rules nothing out" {
+  parts =
+    Dictionary(entries(["f|Fuel pump|lift unit", "g|Pump gasket", "j|Scissor jack|lift unit"]))
+  expect parts.mark("fuel pump gasket lift unit")
+    == "[fuel pump = f, or g at 1..3] gasket [lift unit = f|j]"
+  expect parts.mark("fuel pump lift unit") == "[fuel pump = f] [lift unit = f]"
 }
 
-test "a fraction isn't dropped, or read as one of its numbers" {
-  sockets = Dictionary(entries([
-    "half|1/2 inch socket",
-    "one|1 inch socket",
-    "two|2 inch socket",
-    "more|1 1/2 inch socket",
-  ]))
-  (size, id) = each(("1 ½", "more"), ("1½", "more"), ("½", "half"), ("1\u{2044}2", "half"))
-  text = "{size} inch socket"
-  expect sockets.mark(text) == "[{text} = {id}]"
-  expect sockets.find(text.words().list())[0].readings[0].similarity == 100
+test "context still settles the tie of a mention that has a rival" {
+  parts = Dictionary(entries(["a|Anchor|fuel pump", "b|Bracket|fuel pump", "g|Pump gasket"]))
+  expect parts.mark("anchor fuel pump gasket")
+    == "[anchor = a] [fuel pump = a, or g at 2..4] gasket"
+}
+
+test "context doesn't move a span or remove a rival" {
+  parts = Dictionary(entries(["f|Fuel pump|motor", "g|Pump gasket", "w|Water pump|motor"]))
+  expect parts.mark("pump gasket . fuel pump gasket . motor", [3, 7])
+    == "[pump gasket = g] . [fuel pump = f, or g at 4..6] gasket . [motor = f|w]"
+  expect parts.mark("pump gasket fuel pump gasket", [2])
+    == "[pump gasket = g] [fuel pump = f, or g at 3..5] gasket"
+  expect parts.mark("fuel pump fuel pump gasket", [2])
+    == "[fuel pump = f] [fuel pump = f, or g at 3..5] gasket"
 }

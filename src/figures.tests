@@ -53,7 +53,7 @@ test "a figure is a word with a number, or up to three that are cut between a le
     == ["a1b 0..3", "1 1..2", "m1 4..6", "1 5..6", "2 6..7"]
 }
 
-test "so is a name's, whatever its shape" {
+test "a name's figures are all listed, whatever their shapes" {
   var shapes = Shapes()
   expect listed(shapes.add(["steel", "plate", "10", "x", "20"]))
     == ["plate10 1..3", "plate10x 1..4", "10 2..3", "10x 2..4", "10x20 2..5", "x20 3..5", "20 4..5"]

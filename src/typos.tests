@@ -66,7 +66,7 @@ fn family(edit rng: random.Rng, size: Int, stem_size: Int, alphabet: Str) -> Lis
   })
 }
 
-test "the index finds the same when hundreds of words start alike" (seed: u32) {
+test "the index misses no word when hundreds of words start alike" (seed: u32) {
   var rng = random.new(seed)
   words = family(edit rng, 300, rng.below(22), "abc")
   speller = Speller(words)

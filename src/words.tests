@@ -121,7 +121,7 @@ test "a fraction reads as if it were written out, and apart from a digit before 
   }
 }
 
-test "no other character is written out, apart from the fraction and division slashes" {
+test "only a fraction or one of the three slashes puts a slash in a number" {
   expect exceptions_to(c => {
     fractions.any(each => each.0 == c)
       or plain_chars("{c}") == ['/']
@@ -134,7 +134,7 @@ test "a fraction slash joins digits, and nothing else" {
     == ["15/16", "3/4", "a", "b", "1", "2"]
 }
 
-test "those are all the fractions that Unicode spells with that slash" {
+test "the fractions are all the characters that Unicode spells with a fraction slash" {
   expect exceptions_to(
     c => unicode.nfkd("{c}").contains("\u{2044}") == fractions.any(each => each.0 == c)
   ) == ["2044"]
@@ -158,7 +158,7 @@ test "a raised point, a division slash or an apostrophe is only kept inside a nu
     == split("{before}{if is_inside { plain } else { " " }}{after}")
 }
 
-test "any space, and any other symbol, still ends a number" {
+test "any space, and any symbol that isn't one of a number's marks, ends a number" {
   expect split("1{each(" ", "\u{a0}", "\u{2009}", "\u{202f}", "×", "\u{2032}", "_")}500")
     == ["1", "500"]
 }
@@ -199,7 +199,7 @@ test "a power isn't a digit, and a liter's letter is a plain one" {
   expect split("5㎡ 500㎖ 500mℓ 20℃") == ["5m²", "500ml", "500ml", "20", "c"]
 }
 
-test "no other symbol is read as the letters that it stands for" {
+test "no symbol but a unit is read as the letters that it stands for" {
   expect exceptions_to(c => {
     is_a_unit(c)
       or not unicode.is_punctuation_or_symbol(c)

@@ -7,62 +7,14 @@ const phone = "Apple iPhone 14 Pro Max"
 const bolts = ["M6 stainless hex bolt", "M8 stainless hex bolt"]
 const either_bolt = "M6 stainless hex bolt or M8 stainless hex bolt"
 
+// What contradicts a reading.
+
 test "a reading is left out at any threshold if the text gives another number" {
   expect named([phone]).read("Apple iPhone 15 Pro Max", threshold: each(1, 65)).is_empty()
 }
 
-test "a number that's simply left out, or is one too many, costs what it did" {
-  expect named([phone]).read("Apple iPhone Pro Max") == ["{phone}, 0..4, 80, 560"]
-  expect named([phone]).read("Apple iPhone 14 Pro Max 15") == ["{phone}, 0..5, 100, 900"]
-}
-
 test "a count contradicts a reading too" {
   expect named([phone]).read("2 Apple iPhone Pro Max").is_empty()
-}
-
-test "the other number may be before or after, in a matched token, or written as two words" {
-  text = each(
-    "M10 stainless hex bolt",
-    "stainless hex bolt M10",
-    "M10-stainless hex bolt",
-    "M 10 stainless hex bolt",
-    "M - 10 stainless hex bolt",
-  )
-  expect named(bolts).read(text).is_empty()
-}
-
-test "a word that's matched isn't contradicted" {
-  expect named(bolts).read("M10 M8 stainless hex bolt") == ["{bolts[1]}, 1..5, 100, 700"]
-}
-
-test "a word that differs in more than numbers, is past a boundary or is too far does nothing" {
-  expect named(bolts).read("2 stainless hex bolt") == ["{either_bolt}, 1..4, 66, 330"]
-  expect named(bolts).read("M10 stainless hex bolt", [1]) == ["{either_bolt}, 1..4, 66, 330"]
-  expect named(bolts).read("M10 nut stainless hex bolt") == ["{either_bolt}, 2..5, 66, 330"]
-}
-
-test "near is as many words as the reading is missing" {
-  name = "M8 stainless steel hex head bolt"
-  expect named([name]).read("M10 stainless steel hex head bolt").is_empty()
-  expect named([name]).read("M10 zinc steel hex head bolt").is_empty()
-  expect named([name]).read("M10 zinc plated steel hex head bolt") == ["{name}, 3..7, 66, 462"]
-  expect named([name]).read("steel hex head bolt zinc M10").is_empty()
-  expect named([name]).read("steel hex head bolt zinc-plated M10") == ["{name}, 0..4, 66, 462"]
-}
-
-test "a size and its unit contradict a reading together, if the unit is the same" {
-  name = "40mm brass flat washer"
-  other = each("45mm brass flat washer", "45 mm brass flat washer", "brass flat washer 45 mm")
-  expect named([name]).read(other).is_empty()
-  expect named([name]).read("40 mm brass flat washer") == ["{name}, 0..5, 95, 855, 1 gap"]
-  expect named([name]).read("{each("45", "45cm")} brass flat washer") == ["{name}, 1..4, 75, 375"]
-}
-
-test "a word that the reading uses doesn't contradict it" {
-  name = "10 x 20 steel bracket"
-  expect named([name]).read("10 x 30 steel bracket").is_empty()
-  expect named([name]).read("10 x steel bracket") == ["{name}, 0..4, 80, 560"]
-  expect named([name]).read("20 x 10 steel bracket") == ["{name}, 0..5, 90, 810"]
 }
 
 test "numbers are compared as they're read" {
@@ -71,82 +23,12 @@ test "numbers are compared as they're read" {
   expect named([name]).read(".5 mm drill bit") == ["{name}, 0..4, 100, 700"]
 }
 
-test "a size in three words contradicts a reading, and so does a code that the name has as two" {
-  expect named(["10x20 steel wall bracket"]).read("10 x 30 steel wall bracket").is_empty()
-  expect named(["AB-1234 sealed power relay kit"]).read("AB1235 sealed power relay kit").is_empty()
-}
-
-test "two words do nothing if a boundary parts them, or the reading uses one" {
-  expect named(bolts).read("M 10 stainless hex bolt", [1]) == ["{either_bolt}, 2..5, 66, 330"]
-  expect named(bolts).read("stainless hex bolt M 10", [4]) == ["{either_bolt}, 0..3, 66, 330"]
-  expect named(["M8 10 hex bolt"]).read("M 10 hex bolt") == ["M8 10 hex bolt, 1..4, 75, 375"]
-}
-
-test "two words contradict a reading even if they couldn't be a split" {
-  options = each(Options { joins_and_splits: false }, Options { common_words: ["in"] })
-  rules = named(["12in steel folding rule"], options)
-  expect rules.read("18 in steel folding rule").is_empty()
-  expect rules.read("12 in steel folding rule") == ["12in steel folding rule, 2..5, 75, 375"]
-}
-
-test "a reading that's left out hides no other entry, and is no rival" {
-  parts = named(["M8 stainless hex bolt", "hex bolt", "bolt cutter set XL"])
-  expect parts.read("M10 stainless hex bolt") == ["hex bolt, 2..4, 100, 300"]
-
-  sets = named(["M8 stainless hex bolt", "bolt cutter set XL"])
-  [mention] = sets.find("M10 stainless hex bolt cutter set") else panic("one")
-  expect (mention.start, mention.end) == (3, 6) and mention.rivals.is_empty()
-}
-
-test "a reading that's left out settles no tie, and an alias may still be read" {
-  parts = catalog([
-    Entry { id: "m8", name: "M8 stainless hex bolt", aliases: ["fixing", "long bolt"] },
-    Entry { id: "nail", name: "Nail", aliases: ["fixing"] },
-  ])
-  expect parts.read("M10 stainless hex bolt and fixing") == ["m8 or nail, 5..6, 100, 100"]
-  expect parts.read("M10 long bolt") == ["m8, 1..3, 100, 300"]
-}
-
-test "a contradicted join or split doesn't cost a span the match that it has without them" {
-  name = "AB C12 ABC12 relay fuse"
-  parts = named([name], Options { joins_and_splits: each(true, false) })
-  expect parts.read("ABC12 ABC13 relay fuse", threshold: 50) == ["{name}, 0..4, 50, 250"]
-}
-
-test "a code that the name has twice is contradicted, whichever of them is missing" {
-  parts = named(["AB 12 AB12 relay fuse"], Options { joins_and_splits: each(true, false) })
-  expect parts.read("AB12 AB13 relay fuse", threshold: 50).is_empty()
-}
-
-test "a size isn't contradicted if the reading has any of it" {
-  name = "steel plate 10 mm by 20 mm"
-  expect named([name]).read("steel plate 10 by 30mm", threshold: 50).is_empty()
-
-  // The best pairing lacks "20 mm". A worse one takes the text's "mm" for the name's second.
-  expect named([name]).read("steel plate 10 mm by 30mm") == ["{name}, 0..5, 66, 594"]
-}
-
-test "a wrong number contradicts a name however its repeated units are paired" {
-  name = "box 100 mm x 200 mm x 300 mm"
-  expect named([name]).read("box 100 mm x 250 mm x 300 mm").is_empty()
-  expect named([name]).read("box 200 mm x 100 mm x 300 mm") == ["{name}, 0..9, 95, 1615"]
-}
-
-test "of two pairings that are as good, the one that isn't contradicted is read" {
-  name = "M8 bolt 10 washer"
-  expect named([name]).read("bolt M 10 10 washer", threshold: 50) == ["{name}, 0..5, 55, 275"]
-  expect named([name]).read("bolt 10 M 10 washer", threshold: 50) == ["{name}, 0..5, 55, 275"]
-}
-
-test "a pairing that passes over the first of two words may still use the second" {
-  name = "M8 bolt m 10 washer"
-  expect named([name]).read("bolt m 10 m 10 washer", threshold: 60) == ["{name}, 0..6, 60, 420"]
-}
-
-test "a longer span is read if it uses one of the two words that contradict a shorter" {
-  name = "40mm washer 2 mm thick"
-  expect named([name]).read("45 mm washer 2 mm thick") == ["{name}, 1..6, 65, 455"]
-  expect named([name]).read("45mm washer 2 mm thick").is_empty()
+test "a size and its unit contradict a reading together, if the unit is the same" {
+  name = "40mm brass flat washer"
+  other = each("45mm brass flat washer", "45 mm brass flat washer", "brass flat washer 45 mm")
+  expect named([name]).read(other).is_empty()
+  expect named([name]).read("40 mm brass flat washer") == ["{name}, 0..5, 95, 855, 1 gap"]
+  expect named([name]).read("{each("45", "45cm")} brass flat washer") == ["{name}, 1..4, 75, 375"]
 }
 
 test "a name that's written with another size in place of its own is never read" (
@@ -163,6 +45,30 @@ test "a name that's written with another size in place of its own is never read"
   expect parts.read(text, threshold: threshold).is_empty()
 }
 
+// What doesn't.
+
+test "a number that's left out is just a missing word, and one too many costs nothing" {
+  expect named([phone]).read("Apple iPhone Pro Max") == ["{phone}, 0..4, 80, 560"]
+  expect named([phone]).read("Apple iPhone 14 Pro Max 15") == ["{phone}, 0..5, 100, 900"]
+}
+
+test "a word that's matched isn't contradicted" {
+  expect named(bolts).read("M10 M8 stainless hex bolt") == ["{bolts[1]}, 1..5, 100, 700"]
+}
+
+test "a word that the reading uses doesn't contradict it" {
+  name = "10 x 20 steel bracket"
+  expect named([name]).read("10 x 30 steel bracket").is_empty()
+  expect named([name]).read("10 x steel bracket") == ["{name}, 0..4, 80, 560"]
+  expect named([name]).read("20 x 10 steel bracket") == ["{name}, 0..5, 90, 810"]
+}
+
+test "a word that differs in more than numbers, is past a boundary or is too far does nothing" {
+  expect named(bolts).read("2 stainless hex bolt") == ["{either_bolt}, 1..4, 66, 330"]
+  expect named(bolts).read("M10 stainless hex bolt", [1]) == ["{either_bolt}, 1..4, 66, 330"]
+  expect named(bolts).read("M10 nut stainless hex bolt") == ["{either_bolt}, 2..5, 66, 330"]
+}
+
 test "a name that's written in full is read, whatever numbers are around it" (
   n: u16,
   threshold: Threshold,
@@ -177,11 +83,45 @@ test "digits in just the text, or just the dictionary, leave nothing out" {
   expect named(["0 ring seal kit"]).read("O ring seal kit") == ["0 ring seal kit, 1..4, 75, 375"]
 }
 
+// Where the other number has to be.
+
+test "the other number may be before or after, in a matched token, or written as two words" {
+  text = each(
+    "M10 stainless hex bolt",
+    "stainless hex bolt M10",
+    "M10-stainless hex bolt",
+    "M 10 stainless hex bolt",
+    "M - 10 stainless hex bolt",
+  )
+  expect named(bolts).read(text).is_empty()
+}
+
+test "near is as many words as the reading is missing" {
+  name = "M8 stainless steel hex head bolt"
+  expect named([name]).read("M10 stainless steel hex head bolt").is_empty()
+  expect named([name]).read("M10 zinc steel hex head bolt").is_empty()
+  expect named([name]).read("M10 zinc plated steel hex head bolt") == ["{name}, 3..7, 66, 462"]
+  expect named([name]).read("steel hex head bolt zinc M10").is_empty()
+  expect named([name]).read("steel hex head bolt zinc-plated M10") == ["{name}, 0..4, 66, 462"]
+}
+
+test "two words do nothing if a boundary parts them, or the reading uses one" {
+  expect named(bolts).read("M 10 stainless hex bolt", [1]) == ["{either_bolt}, 2..5, 66, 330"]
+  expect named(bolts).read("stainless hex bolt M 10", [4]) == ["{either_bolt}, 0..3, 66, 330"]
+  expect named(["M8 10 hex bolt"]).read("M 10 hex bolt") == ["M8 10 hex bolt, 1..4, 75, 375"]
+}
+
+// Sizes that the name and the text space differently.
+
 test "a size in one word contradicts one that the name has as two" {
   name = "Samsung Galaxy Tab Ultra 128 GB"
   expect named([name]).read("Samsung Galaxy Tab Ultra 256GB", threshold: each(65, 1)).is_empty()
   expect named([name]).read("Samsung Galaxy Tab Ultra 256GB", [4]) == ["{name}, 0..4, 66, 462"]
   expect named([name]).read("Samsung Galaxy Tab Ultra 128GB") == ["{name}, 0..5, 95, 855, 1 gap"]
+}
+
+test "a code in one word contradicts one that the name has as two" {
+  expect named(["AB-1234 sealed power relay kit"]).read("AB1235 sealed power relay kit").is_empty()
 }
 
 test "a size in three words contradicts one that the name has as one" {
@@ -192,6 +132,13 @@ test "a size in three words contradicts one that the name has as one" {
   expect brackets.read("10 x 30 steel shelf bracket", [2]) == ["{name}, 3..6, 75, 375"]
   expect brackets.read("10 x 20 steel shelf bracket")
     == [if joins_and_splits { "{name}, 0..6, 90, 990, 2 gaps" } else { "{name}, 3..6, 75, 375" }]
+}
+
+test "two words contradict a reading even if they couldn't be a split" {
+  options = each(Options { joins_and_splits: false }, Options { common_words: ["in"] })
+  rules = named(["12in steel folding rule"], options)
+  expect rules.read("18 in steel folding rule").is_empty()
+  expect rules.read("12 in steel folding rule") == ["12in steel folding rule, 2..5, 75, 375"]
 }
 
 test "a word that starts or ends with a digit is no misspelling" {
@@ -229,30 +176,66 @@ test "another size is never read, however the name and the text space theirs" (
   }
 }
 
-test "a decimal point or a slash of another kind is part of its number" {
-  bits = named(["5 mm drill bit", "2.5 mm drill bit"])
-  expect bits.read("{each("٢٫٥", "2·5")} mm drill bit") == ["2.5 mm drill bit, 0..4, 100, 700"]
-  expect bits.read("·5 mm drill bit") == ["5 mm drill bit, 0..4, 100, 700"]
-  expect named(["2 inch pipe", "1/2 inch pipe"]).read("1\u{2215}2 inch pipe")
-    == ["1/2 inch pipe, 0..3, 100, 500"]
+// Spans that can be paired in several ways.
+
+test "a code that the name has twice is contradicted, whichever of them is missing" {
+  parts = named(["AB 12 AB12 relay fuse"], Options { joins_and_splits: each(true, false) })
+  expect parts.read("AB12 AB13 relay fuse", threshold: 50).is_empty()
 }
 
-test "so is a thousands mark of another kind" {
-  (small, large) = ("500 ml glass bottle", "1,500 ml glass bottle")
-  text = "{each("1'500", "1’500", "١٬٥٠٠")} ml glass bottle"
-  expect named([small, large]).read(text) == ["{large}, 0..4, 100, 700"]
-  expect named([small]).read(text).is_empty()
+test "a size isn't contradicted if the reading has any of it" {
+  name = "steel plate 10 mm by 20 mm"
+  expect named([name]).read("steel plate 10 by 30mm", threshold: 50).is_empty()
+
+  // The best pairing lacks "20 mm". A worse one takes the text's "mm" for the name's second.
+  expect named([name]).read("steel plate 10 mm by 30mm") == ["{name}, 0..5, 66, 594"]
 }
 
-test "a unit that's written as one character is read as its letters" {
-  (milli, micro) = ("Folic acid 500㎎", "Folic acid 500㎍")
-  doses = named([milli, micro])
-  expect doses.read(each(micro, "Folic acid 500μg")) == ["{micro}, 0..3, 100, 500"]
-  expect doses.read("Folic acid 500mg") == ["{milli}, 0..3, 100, 500"]
-  expect named([milli]).read(micro) == ["{milli}, 0..2, 66, 198"]
-  expect named([milli]).reading(micro).missing_words == ["500mg"]
+test "a wrong number contradicts a name however its repeated units are paired" {
+  name = "box 100 mm x 200 mm x 300 mm"
+  expect named([name]).read("box 100 mm x 250 mm x 300 mm").is_empty()
+  expect named([name]).read("box 200 mm x 100 mm x 300 mm") == ["{name}, 0..9, 95, 1615"]
 }
 
-test "other symbols are still dropped" {
-  expect named(["Nike Air"]).read("Nike Air{each("™", "×", "♭")}") == ["Nike Air, 0..2, 100, 300"]
+test "of two pairings that are as good, the one that isn't contradicted is read" {
+  name = "M8 bolt 10 washer"
+  expect named([name]).read("bolt M 10 10 washer", threshold: 50) == ["{name}, 0..5, 55, 275"]
+  expect named([name]).read("bolt 10 M 10 washer", threshold: 50) == ["{name}, 0..5, 55, 275"]
+}
+
+test "a pairing that passes over the first of two words may still use the second" {
+  name = "M8 bolt m 10 washer"
+  expect named([name]).read("bolt m 10 m 10 washer", threshold: 60) == ["{name}, 0..6, 60, 420"]
+}
+
+test "a longer span is read if it uses one of the two words that contradict a shorter" {
+  name = "40mm washer 2 mm thick"
+  expect named([name]).read("45 mm washer 2 mm thick") == ["{name}, 1..6, 65, 455"]
+  expect named([name]).read("45mm washer 2 mm thick").is_empty()
+}
+
+test "a contradicted join or split doesn't cost a span the match that it has without them" {
+  name = "AB C12 ABC12 relay fuse"
+  parts = named([name], Options { joins_and_splits: each(true, false) })
+  expect parts.read("ABC12 ABC13 relay fuse", threshold: 50) == ["{name}, 0..4, 50, 250"]
+}
+
+// What leaving a reading out means for the others.
+
+test "a reading that's left out hides no other entry, and is no rival" {
+  parts = named(["M8 stainless hex bolt", "hex bolt", "bolt cutter set XL"])
+  expect parts.read("M10 stainless hex bolt") == ["hex bolt, 2..4, 100, 300"]
+
+  sets = named(["M8 stainless hex bolt", "bolt cutter set XL"])
+  [mention] = sets.find("M10 stainless hex bolt cutter set") else panic("one")
+  expect (mention.start, mention.end) == (3, 6) and mention.rivals.is_empty()
+}
+
+test "a reading that's left out settles no tie, and an alias may still be read" {
+  parts = catalog([
+    Entry { id: "m8", name: "M8 stainless hex bolt", aliases: ["fixing", "long bolt"] },
+    Entry { id: "nail", name: "Nail", aliases: ["fixing"] },
+  ])
+  expect parts.read("M10 stainless hex bolt and fixing") == ["m8 or nail, 5..6, 100, 100"]
+  expect parts.read("M10 long bolt") == ["m8, 1..3, 100, 300"]
 }
