@@ -56,6 +56,13 @@ test "a name that could never be found is refused, or listed if the caller carri
   expect lossy.mark("Acme Brass") == "[Acme Brass = a]"
 }
 
+test "a common word is split like any other, so its parts can hide a name" {
+  options = Options { common_words: ["new", "haven't"] }
+  cities = Dictionary.new_lossy(entries(["n|New Haven", "b|Boston"]), options)
+  expect cities.unfindable_names() == [UnfindableName { id: "n", name: "New Haven" }]
+  expect cities.find(["New", "Haven"]).is_empty()
+}
+
 test "a refusal says what's wrong, and where" {
   expect "{RepeatedId { id: "a" }}" == "two entries have the id a"
   expect "{BoundaryOutsideText { boundary: 3, token_count: 2 }}"
@@ -107,6 +114,14 @@ test "a token's other words cost nothing, and two names in one token tie" {
   cities = Dictionary(entries(["b|Berlin", "l|London", "p|Paris"]))
   expect cities.mark("Berlin's - Paris/London", threshold: 100)
     == "[Berlin's = b] - [Paris/London = l|p]"
+}
+
+test "a token's other words cost nothing, even if they negate the name" {
+  goods = Dictionary(entries(["e|1/2 inch copper pipe elbow", "g|Toxic glue"]))
+  expect goods.mark("non-toxic glue") == "[non-toxic glue = g]"
+
+  [mention] = goods.find(["non-toxic", "glue"]) else panic("one")
+  expect (mention.readings[0].similarity, mention.score) == (100, 300)
 }
 
 test "an empty text or dictionary has no mentions" {
@@ -239,6 +254,14 @@ test "an unambiguous mention breaks ties before and after it, across boundaries"
     == "[Springfield = mo] . [Springfield Missouri = mo] . [Springfield = mo]"
 }
 
+test "context doesn't reach from one call to the next" {
+  cities = Dictionary(entries(["p|Paris", "l|London"]))
+  expect cities.mark("Paris/London then Paris") == "[Paris/London = p] then [Paris = p]"
+  expect cities.find(["Paris/London", "then", "Paris"])[0].ruled_out.map(each => each.id) == ["l"]
+  expect cities.mark("Paris/London") == "[Paris/London = p|l]"
+  expect cities.find(["Paris/London"])[0].ruled_out.is_empty()
+}
+
 test "entries that the text mentions all stay, and the others are still visible" {
   tokens =
     "Springfield Missouri Springfield Illinois Springfield Illinois Springfield".words().list()
@@ -312,6 +335,16 @@ test "rivals are in the dictionary's order, and each is there once" {
     Dictionary(entries(["k|Seal kit", "f|Fuel pump", "s|Gasket seal", "g|Seal kit|Pump gasket"]))
   expect parts.mark("fuel pump gasket seal kit")
     == "[fuel pump = f, or g at 1..3] [gasket seal = s, or k at 3..5, or g at 1..3] kit"
+}
+
+test "a dozen rivals with the same span are all given, in order" {
+  ids = List.filled_by(12, n => "g{n + 1}")
+  parts = Dictionary(entries(["f|Fuel pump"]) + ids.map(id => Entry { id, name: "Pump gasket" }))
+  [mention] = parts.find(["fuel", "pump", "gasket"], threshold: 100) else panic("one")
+  expect (mention.start, mention.end, mention.score) == (0, 2, 300)
+  expect mention.readings.map(reading => reading.id) == ["f"]
+  expect mention.rivals.map(each => "{each.reading.id}, {each.start}..{each.end}, {each.score}")
+    == ids.map(id => "{id}, 1..3, 300")
 }
 
 test "a rival's match that starts first is given, even if another ends before it" {

@@ -134,6 +134,11 @@ test "a fraction slash joins digits, and nothing else" {
     == ["15/16", "3/4", "a", "b", "1", "2"]
 }
 
+test "a fraction slash joins a number that starts with a point, and a division slash doesn't" {
+  expect split("1{each("/", "\u{2044}")}.5") == ["1/0.5"]
+  expect split("1\u{2215}.5") == ["1", "0.5"]
+}
+
 test "the fractions are all the characters that Unicode spells with a fraction slash" {
   expect exceptions_to(
     c => unicode.nfkd("{c}").contains("\u{2044}") == fractions.any(each => each.0 == c)
@@ -197,6 +202,11 @@ test "every unit of one character reads as Unicode spells it, and so is never dr
 
 test "a power isn't a digit, and a liter's letter is a plain one" {
   expect split("5㎡ 500㎖ 500mℓ 20℃") == ["5m²", "500ml", "500ml", "20", "c"]
+}
+
+test "a liter's letter is only a plain one directly after a prefix, in any case" {
+  expect split("µℓ Mℓ dℓ Kℓ") == ["μl", "ml", "dl", "kl"]
+  expect split("ℓ 2ℓ cℓ mℓℓ") == ["ℓ", "2ℓ", "cℓ", "mlℓ"]
 }
 
 test "no symbol but a unit is read as the letters that it stands for" {

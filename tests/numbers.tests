@@ -111,6 +111,14 @@ test "two words do nothing if a boundary parts them, or the reading uses one" {
   expect named(["M8 10 hex bolt"]).read("M 10 hex bolt") == ["M8 10 hex bolt, 1..4, 75, 375"]
 }
 
+test "a reading can borrow its neighbor's number, unless a boundary parts them" {
+  text = "M10 stainless hex bolt, M8 washer"
+  expect named(bolts).read(text) == ["{bolts[1]}, 1..5, 95, 665"]
+  expect named(bolts).reading(text).swaps == 1
+  expect named(bolts).find(text).all(each => each.ruled_out.is_empty() and each.rivals.is_empty())
+  expect named(bolts).read(text, [4]).is_empty()
+}
+
 // Sizes that the name and the text space differently.
 
 test "a size in one word contradicts one that the name has as two" {
@@ -132,6 +140,12 @@ test "a size in three words contradicts one that the name has as one" {
   expect brackets.read("10 x 30 steel shelf bracket", [2]) == ["{name}, 3..6, 75, 375"]
   expect brackets.read("10 x 20 steel shelf bracket")
     == [if joins_and_splits { "{name}, 0..6, 90, 990, 2 gaps" } else { "{name}, 3..6, 75, 375" }]
+}
+
+test "a size in five words contradicts nothing" {
+  name = "10x20x30 steel storage crate"
+  expect named([name]).read("{each("10x20x40", "10x20 x 40")} steel storage crate").is_empty()
+  expect named([name]).read("10 x 20 x 40 steel storage crate") == ["{name}, 5..8, 75, 375"]
 }
 
 test "two words contradict a reading even if they couldn't be a split" {

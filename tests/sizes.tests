@@ -52,6 +52,11 @@ test "a fraction isn't dropped, or read as one of its numbers" {
   expect sockets.read(text) == [found] and sockets.find(text)[0].rivals.is_empty()
 }
 
+test "a mixed number is two words, so it can be read as its fraction" {
+  name = "1/2 inch copper pipe elbow"
+  expect named([name, "Toxic glue"]).read("2½ inch copper pipe elbow") == ["{name}, 0..5, 100, 900"]
+}
+
 test "a fraction is the same size as one character, or with either slash" (whole: u8) {
   (before, after) = each(("", ""), ("(", ")"), ("x-", "\""))
   (sign, top, bottom) = each(("½", 1, 2), ("¾", 3, 4), ("⅝", 5, 8), ("⅒", 1, 10))
@@ -124,6 +129,13 @@ test "a unit that's written as one character is read as its letters" {
   expect doses.read("Folic acid 500mg") == ["{milli}, 0..3, 100, 500"]
   expect named([milli]).read(micro) == ["{milli}, 0..2, 66, 198"]
   expect named([milli]).reading(micro).missing_words == ["500mg"]
+}
+
+test "a liter's ℓ isn't an l unless it has a prefix" {
+  name = "2l glass water bottle"
+  expect named([name]).read("2L glass water bottle") == ["{name}, 0..4, 100, 700"]
+  expect named([name]).read("2ℓ glass water bottle") == ["{name}, 1..4, 75, 375"]
+  expect named([name]).reading("2ℓ glass water bottle").missing_words == ["2l"]
 }
 
 test "a symbol that isn't a unit is dropped" {

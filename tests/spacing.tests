@@ -61,6 +61,14 @@ test "the name that's spaced as the text is wins alone" {
   expect birds.find(each("blackbird", "black bird"))[0].rivals.is_empty()
 }
 
+test "a split outscores exact matches of its pieces" {
+  names = ["Head", "Light", "Headlight"]
+  expect named(names).read("head light") == ["Headlight, 0..2, 95, 285, 1 gap"]
+  expect named(names).find("head light")[0].rivals.is_empty()
+  expect named(names, Options { joins_and_splits: false }).read("head light")
+    == ["Head, 0..1, 100, 100", "Light, 1..2, 100, 100"]
+}
+
 test "a lone letter or a common word is no piece, but a join may have a name's common words" {
   places = named(["Spain", "Along", "Isle of Man"], Options { common_words: ["a", "of"] })
   expect places.read(each("John's pain", "a long")).is_empty()
