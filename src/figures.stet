@@ -4,6 +4,7 @@
 part proofs/figures
 
 import ./gaps
+import ./slices
 
 pub const max_words = 3
 
@@ -231,6 +232,5 @@ pub fn between(all: [Figure], from: Int, to: Int) -> [Figure] {
     result.has(each) == (from <= each.position < to and all.has(each))
   }
 
-  rest = all[all.partition_point(each => each.position < from)..]
-  rest.first_items(rest.find_where(each => each.position >= to) else rest.size)
+  slices.between(all, from, to, each => each.position)
 }

@@ -150,9 +150,8 @@ fn Index.first_words_of(self, spelling: Str) -> List<u32> {
     if run.hash == hash_of(empty_hash, spelling.bytes) { result.has(run.first) }
   }
 
-  hash = hash_on(empty_hash, spelling)
-  rest = @runs[@runs.partition_point(run => run.hash < hash)..]
-  rest.first_items(rest.find_where(run => run.hash > hash) else rest.size).map(run => run.first)
+  hash = Int(hash_on(empty_hash, spelling))
+  slices.between(@runs, hash, hash + 1, run => run.hash).map(run => run.first)
 }
 
 // Returns the runs of all the names, in order and once each.

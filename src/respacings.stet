@@ -3,6 +3,7 @@
 import ./gaps { WordCount }
 import ./index { Index, has_run_at }
 import ./scoring { Hit, Term }
+import ./slices
 
 // A join or a split. The text's words from `position` on are the vocabulary's `words`, spaced
 // another way. It's distinctive if any of the text's words is.
@@ -112,8 +113,7 @@ pub fn between(all: [Respacing], from: Int, to: Int) -> [Respacing] {
     result.has(each) == (from <= each.position < to and all.has(each))
   }
 
-  rest = all[all.partition_point(each => each.position < from)..]
-  rest.first_items(rest.find_where(each => each.position >= to) else rest.size)
+  slices.between(all, from, to, each => each.position)
 }
 
 // Returns a hit for each place where the name has the words of one of the respacings.

@@ -18,6 +18,7 @@ import ./scoring {
   Alignment, Evidence, Hit, Supply, Term, Threshold, are_hits_for, first_of, last_of,
 }
 import ./shortlist { Shortlist }
+import ./slices
 import ./typos { Suggestion, Typos }
 import ./words { words_of }
 
@@ -478,8 +479,7 @@ fn Passage.occurrences_of(self, term: Term, from: Int, to: Int) -> [Occurrence] 
   }
 
   all = @occurrences.get(term.word) else return []
-  rest = all[all.partition_point(each => each.position < from)..]
-  rest.first_items(rest.find_where(each => each.position >= to) else rest.size)
+  slices.between(all, from, to, each => each.position)
 }
 
 // Scores each way to trim the window that keeps the anchor, unless it could only be outdone. The
