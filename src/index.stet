@@ -4,6 +4,7 @@ part joins, proofs/index, proofs/joins
 
 import ./figures { Figure, Shapes }
 import ./gaps
+import ./hashing
 import ./scoring { Alignment, Evidence, Hit, Term, total_weight, weight_of }
 import ./slices
 import ./typos { Speller, Suggestion }

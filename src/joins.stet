@@ -147,10 +147,10 @@ fn Index.first_words_of(self, spelling: Str) -> List<u32> {
   proved require @joins_and_splits
   claim every first in result { first < @vocabulary.size }
   claim every run in @runs {
-    if run.hash == hash_of(empty_hash, spelling.bytes) { result.has(run.first) }
+    if run.hash == hash_of(hashing.empty, spelling.bytes) { result.has(run.first) }
   }
 
-  hash = Int(hash_on(empty_hash, spelling))
+  hash = Int(hash_on(hashing.empty, spelling))
   slices.between(@runs, hash, hash + 1, run => run.hash).map(run => run.first)
 }
 
@@ -185,7 +185,7 @@ fn add_runs(edit runs: List<Run>, terms: [Term], vocabulary: [Text]) {
     invariant every done in 0..at { has_runs_from(runs, terms, done, vocabulary) }
 
     first = terms[at].word
-    hash = hash_on(hash_on(empty_hash, vocabulary[first]), vocabulary[terms[at + 1].word])
+    hash = hash_on(hash_on(hashing.empty, vocabulary[first]), vocabulary[terms[at + 1].word])
     runs.push(Run { hash, first })
     if terms.get(at + 2) is some(third) {
       runs.push(Run { hash: hash_on(hash, vocabulary[third.word]), first })
@@ -202,15 +202,11 @@ fn numbers_of(vocabulary: [Text]) -> Map<Text, u32> {
   numbers
 }
 
-// This is FNV-1a, which can go on from the hash of the words before.
-const empty_hash: u32 = 0x811c_9dc5
-
+// Goes on from the hash of the words before.
 fn hash_on(before: u32, word: Str) -> u32 {
   claim result == hash_of(before, word.bytes)
 
   var hash = before
-  for byte in word.bytes { hash = mix(hash, byte) }
+  for byte in word.bytes { hash = hashing.mix(hash, byte) }
   hash
 }
-
-fn mix(hash: u32, byte: u8) -> u32 { (hash ^ byte) *% 0x0100_0193 }

@@ -6,6 +6,8 @@
 
 part proofs/typos
 
+import ./hashing
+
 pub const max_typos = 2
 
 // A longer prefix makes the index larger, and a shorter one leaves more words to compare. So a word
@@ -264,9 +266,9 @@ fn hash_without(letters: [Char], first: Int, second: Int) -> u32 {
   proved require -1 <= first < letters.size and (second == -1 or 0 <= second < first)
   claim result == hash_of(deleted(deleted(letters, first), second))
 
-  var hash = empty_hash
+  var hash = hashing.empty
   for at, letter in letters {
-    if at != first and at != second { hash = mix(hash, letter) }
+    if at != first and at != second { hash = hashing.mix(hash, u32(Int(letter))) }
     prove deleted(deleted(letters[..at + 1], first), second)
       == deleted(deleted(letters[..at], first), second)
         + if at != first and at != second { [letter] } else { [] }
@@ -274,8 +276,3 @@ fn hash_without(letters: [Char], first: Int, second: Int) -> u32 {
 
   hash
 }
-
-// This is FNV-1a. A collision only costs one more comparison.
-const empty_hash: u32 = 0x811c_9dc5
-
-fn mix(hash: u32, letter: Char) -> u32 { (hash ^ u32(Int(letter))) *% 0x0100_0193 }

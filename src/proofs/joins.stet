@@ -4,7 +4,7 @@ part of index
 
 spec fn hash_of(before: u32, bytes: [u8]) -> u32 {
   last = bytes.last() else return before
-  mix(hash_of(before, bytes[..bytes.size - 1]), last)
+  hashing.mix(hash_of(before, bytes[..bytes.size - 1]), last)
 }
 
 proof fn hash_goes_on(before: u32, a: [u8], b: [u8]) {
@@ -26,7 +26,7 @@ spec fn bytes_of(vocabulary: [Text], word: u32) -> [u8] {
 }
 
 spec fn hash_of_two(vocabulary: [Text], first: u32, second: u32) -> u32 {
-  hash_of(hash_of(empty_hash, bytes_of(vocabulary, first)), bytes_of(vocabulary, second))
+  hash_of(hash_of(hashing.empty, bytes_of(vocabulary, first)), bytes_of(vocabulary, second))
 }
 
 spec fn has_two(runs: [Run], vocabulary: [Text], first: u32, second: u32) -> Bool {
@@ -81,16 +81,16 @@ proof fn Index.strips(self, spelling: Str, words: [u32]) {
 spec fn Index.is_filed(self, words: [u32]) -> Bool {
   if words.size != 3 { return true }
   rest = bytes_of(@vocabulary, words[1]) + bytes_of(@vocabulary, words[2])
-  @runs.has(Run { hash: hash_of(empty_hash, rest), first: words[1] })
+  @runs.has(Run { hash: hash_of(hashing.empty, rest), first: words[1] })
 }
 
 proof fn Index.files_the_join(self, typed: Text, words: [u32]) {
   require @is_join(typed, words) and @has_run(words)
   claim @is_filed(words) and words.size >= 2
-  claim @runs.has(Run { hash: hash_of(empty_hash, typed.bytes), first: words[0] })
+  claim @runs.has(Run { hash: hash_of(hashing.empty, typed.bytes), first: words[0] })
 
   (first, second) = (bytes_of(@vocabulary, words[0]), bytes_of(@vocabulary, words[1]))
-  hash_goes_on(empty_hash, first, second)
+  hash_goes_on(hashing.empty, first, second)
   prove every name in @names {
     every at in 0..name.terms.size {
       if has_run_at(name.terms, at, words) {
@@ -110,7 +110,7 @@ proof fn Index.files_the_join(self, typed: Text, words: [u32]) {
 
   if words.size == 3 {
     third = bytes_of(@vocabulary, words[2])
-    hash_goes_on(empty_hash, second, third)
-    hash_goes_on(empty_hash, first + second, third)
+    hash_goes_on(hashing.empty, second, third)
+    hash_goes_on(hashing.empty, first + second, third)
   }
 }

@@ -9,8 +9,8 @@ spec fn deleted(letters: [Char], at: Int) -> [Char] {
 }
 
 spec fn hash_of(letters: [Char]) -> u32 {
-  last = letters.last() else return empty_hash
-  mix(hash_of(letters[..letters.size - 1]), last)
+  last = letters.last() else return hashing.empty
+  hashing.mix(hash_of(letters[..letters.size - 1]), u32(Int(last)))
 }
 
 // Deleting at most `limit` letters from `word` can leave `kept`.
