@@ -94,11 +94,15 @@ pub spec fn are_found(all: [Figure], shapes: Shapes, typed: [Text]) -> Bool {
     }
 }
 
+spec fn has_figure_at(all: [Figure], from: Int, to: Int) -> Bool {
+  any each in all { each.position == from and each.end == to }
+}
+
 // If the words from `from` up to `to` are a figure, it's listed.
 pub spec fn has_any_at(all: [Figure], shapes: Shapes, typed: [Text], from: Int, to: Int) -> Bool {
   every id: Size {
     if is_one_word(typed, from, to) and shapes.gives(spelling(typed, from, to), id) {
-      any each in all { each.position == from and each.end == to }
+      has_figure_at(all, from, to)
     }
   }
 }
@@ -114,7 +118,7 @@ pub spec fn are_all_of(all: [Figure], shapes: Shapes, name: [Text]) -> Bool {
 
 spec fn is_listed(all: [Figure], name: [Text], from: Int, to: Int) -> Bool {
   if is_one_word(name, from, to) and has_a_digit(spelling(name, from, to)) {
-    any each in all { each.position == from and each.end == to }
+    has_figure_at(all, from, to)
   }
 }
 
@@ -133,17 +137,63 @@ pub fn Shapes.new() -> Shapes { Shapes { ids: Map() } }
 pub fn Shapes.add(edit self, name: [Text]) -> List<Figure> {
   claim are_all_of(result, self, name) and @keeps(old self)
 
+  spec all = candidates_in(name)
   var found = List<Figure>()
-  for position in 0..name.size {
-    invariant @keeps(old self) and every each in found { each.is_in(self, name) }
-    invariant every from in 0..position {
-      every to in from + 1..from + 4 { is_listed(found, name, from, to) }
+  for at, each in take candidates_in(name) {
+    invariant @keeps(old self) and every figure in found { figure.is_in(self, name) }
+    invariant every done in all[..at] { has_figure_at(found, done.position, done.end) }
+
+    unused = @ids.size
+    id = @ids.get_or_insert(shape_of(each.text), unused)
+    found.push(each.with_shape(id))
+  }
+
+  found
+}
+
+// Returns the figures of a passage's words that have one of the shapes, in order of position and
+// then of end.
+pub fn find(shapes: Shapes, typed: [Text]) -> List<Figure> {
+  claim are_found(result, shapes, typed)
+
+  if shapes.ids.is_empty() { return [] }
+
+  spec all = candidates_in(typed)
+  var found = List<Figure>()
+  for at, each in take candidates_in(typed) {
+    invariant are_in_order(found) and every figure in found {
+      figure.is_in(shapes, typed)
+        and any done in all[..at] { (done.position, done.end) == (figure.position, figure.end) }
     }
 
+    invariant every done in all[..at] { has_any_at(found, shapes, typed, done.position, done.end) }
+
+    id = shapes.ids.get(shape_of(each.text)) else continue
+    found.push(each.with_shape(id))
+  }
+
+  found
+}
+
+// A figure whose shape hasn't been looked up yet.
+data Candidate { position: Size, end: Size, text: Text }
+  where position < end <= position + max_words
+
+fn Candidate.with_shape(take self, id: Size) -> Figure {
+  Figure { position: @position, end: @end, text: take @text, shape: id }
+}
+
+// Returns every run of the words that could be a figure, in order of position and then of end.
+fn candidates_in(typed: [Text]) -> List<Candidate> {
+  claim are_candidates(result, typed, typed.size)
+
+  var found = List<Candidate>()
+  for position in 0..typed.size {
+    invariant are_candidates(found, typed, position)
+
     for end in position + 1..position + max_words + 1 {
-      text = text_of(name, position, end) else continue
-      unused = @ids.size
-      found.push(Figure { position, end, shape: @ids.get_or_insert(shape_of(text), unused), text })
+      text = text_of(typed, position, end) else continue
+      found.push(Candidate { position, end, text })
     }
   }
 
@@ -200,30 +250,6 @@ fn is_in_a_number(bytes: [u8], at: Size) -> Bool {
 }
 
 fn has_a_number(word: Str) -> Bool { word.bytes.any(byte => byte.is_digit()) }
-
-// Returns the figures of a passage's words that have one of the shapes, in order of position and
-// then of end.
-pub fn find(shapes: Shapes, typed: [Text]) -> List<Figure> {
-  claim are_found(result, shapes, typed)
-
-  if shapes.ids.is_empty() { return [] }
-
-  var found = List<Figure>()
-  for position in 0..typed.size {
-    invariant every each in found { each.position < position and each.is_in(shapes, typed) }
-    invariant every from in 0..position {
-      every to in from + 1..from + 4 { has_any_at(found, shapes, typed, from, to) }
-    }
-
-    for end in position + 1..position + max_words + 1 {
-      text = text_of(typed, position, end) else continue
-      id = shapes.ids.get(shape_of(text)) else continue
-      found.push(Figure { position, end, text, shape: id })
-    }
-  }
-
-  found
-}
 
 // Returns those that start from `from` up to `to`.
 pub fn between(all: [Figure], from: Int, to: Int) -> [Figure] {

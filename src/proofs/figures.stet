@@ -2,6 +2,26 @@
 
 part of figures
 
+// They're in order, and are all the candidates that start in the first `words` words.
+spec fn are_candidates(all: [Candidate], typed: [Text], words: Int) -> Bool {
+  all.strictly_sorted(
+    (a, b) => a.position < b.position or (a.position == b.position and a.end < b.end)
+  )
+    and (every each in all {
+      each.position < words
+        and is_one_word(typed, each.position, each.end)
+        and each.text.bytes == spelling(typed, each.position, each.end)
+        and has_a_digit(each.text.bytes)
+    })
+    and every from in 0..words {
+      every to in from + 1..from + 4 {
+        if is_one_word(typed, from, to) and has_a_digit(spelling(typed, from, to)) {
+          any each in all { each.position == from and each.end == to }
+        }
+      }
+    }
+}
+
 pub proof fn are_found_one_way(a: [Figure], b: [Figure], shapes: Shapes, typed: [Text]) {
   require are_found(a, shapes, typed) and are_found(b, shapes, typed)
   claim a == b
