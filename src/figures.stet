@@ -48,7 +48,7 @@ pub spec fn has_a_digit(word: [u8]) -> Bool {
 }
 
 // The words from `from` up to `to` are at most three, with each cut between a letter and a digit.
-pub spec fn is_one_word(typed: [Text], from: Int, to: Int) -> Bool {
+pub spec fn is_cut_like_a_size(typed: [Text], from: Int, to: Int) -> Bool {
   0 <= from < to <= min(from + 3, typed.size) and every at in from + 1..to {
     (typed[at - 1].bytes.last() is some('0'..='9')) != (typed[at].bytes.first() is some('0'..='9'))
   }
@@ -70,7 +70,7 @@ pub spec fn Shapes.gives(self, word: [u8], id: Int) -> Bool {
 }
 
 pub spec fn Figure.is_in(self, shapes: Shapes, typed: [Text]) -> Bool {
-  is_one_word(typed, @position, @end)
+  is_cut_like_a_size(typed, @position, @end)
     and @text.bytes == spelling(typed, @position, @end)
     and shapes.gives(@text.bytes, @shape)
 }
@@ -101,7 +101,7 @@ spec fn has_figure_at(all: [Figure], from: Int, to: Int) -> Bool {
 // If the words from `from` up to `to` are a figure, it's listed.
 pub spec fn has_any_at(all: [Figure], shapes: Shapes, typed: [Text], from: Int, to: Int) -> Bool {
   every id: Size {
-    if is_one_word(typed, from, to) and shapes.gives(spelling(typed, from, to), id) {
+    if is_cut_like_a_size(typed, from, to) and shapes.gives(spelling(typed, from, to), id) {
       has_figure_at(all, from, to)
     }
   }
@@ -112,12 +112,12 @@ pub spec fn are_all_of(all: [Figure], shapes: Shapes, name: [Text]) -> Bool {
   opaque
 
   (every each in all { each.is_in(shapes, name) }) and every from in 0..name.size {
-    every to in from + 1..from + 4 { is_listed(all, name, from, to) }
+    every to in from + 1..from + 4 { has_any_candidate_at(all, name, from, to) }
   }
 }
 
-spec fn is_listed(all: [Figure], name: [Text], from: Int, to: Int) -> Bool {
-  if is_one_word(name, from, to) and has_a_digit(spelling(name, from, to)) {
+spec fn has_any_candidate_at(all: [Figure], name: [Text], from: Int, to: Int) -> Bool {
+  if is_cut_like_a_size(name, from, to) and has_a_digit(spelling(name, from, to)) {
     has_figure_at(all, from, to)
   }
 }
@@ -204,7 +204,7 @@ fn candidates_in(typed: [Text]) -> List<Candidate> {
 fn text_of(typed: [Text], from: Size, to: Int) -> Text? {
   proved require from < to <= from + max_words
   claim (result is not none)
-    == (is_one_word(typed, from, to) and has_a_digit(spelling(typed, from, to)))
+    == (is_cut_like_a_size(typed, from, to) and has_a_digit(spelling(typed, from, to)))
   claim if result is some(text) { text.bytes == spelling(typed, from, to) }
 
   if to > typed.size { return none }

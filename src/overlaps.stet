@@ -108,7 +108,7 @@ pub fn contenders(candidates: [Span]) -> List<Span> {
 }
 
 // They're different spans that share a token.
-pub spec fn clash(a: Span, b: Span) -> Bool { a != b and a.start < b.end and b.start < a.end }
+pub spec fn compete(a: Span, b: Span) -> Bool { a != b and a.start < b.end and b.start < a.end }
 
 // Returns a list for each chosen span, of the others that share a token with it.
 pub fn overlapping(chosen: [Span], others: [Span]) -> List<List<Span>> {
@@ -116,7 +116,7 @@ pub fn overlapping(chosen: [Span], others: [Span]) -> List<List<Span>> {
   claim result.size == chosen.size
   claim every at, span in chosen {
     every other: Span {
-      result[at].has(other) == (others.has(other) and clash(span, other))
+      result[at].has(other) == (others.has(other) and compete(span, other))
     }
   }
 
@@ -124,7 +124,7 @@ pub fn overlapping(chosen: [Span], others: [Span]) -> List<List<Span>> {
   for next, other in others {
     invariant lists.size == chosen.size and every at, span in chosen {
       every each: Span {
-        lists[at].has(each) == (others[..next].has(each) and clash(span, each))
+        lists[at].has(each) == (others[..next].has(each) and compete(span, each))
       }
     }
 
@@ -132,7 +132,7 @@ pub fn overlapping(chosen: [Span], others: [Span]) -> List<List<Span>> {
     for at in count_ended(chosen, other.start)..chosen.size {
       invariant lists.size == chosen.size and every done, span in chosen {
         lists[done]
-          == if done < at and clash(span, other) { before[done] + [other] } else { before[done] }
+          == if done < at and compete(span, other) { before[done] + [other] } else { before[done] }
       }
 
       if chosen[at].start >= other.end { break }

@@ -149,7 +149,7 @@ spec fn unpaired_words(index: Index, terms: [Term], pairs: [Hit]) -> [Text] {
 spec fn replaces_a_size(other: [u8], name: [Text], pairs: [Hit]) -> Bool {
   any first in 0..name.size {
     any end in first + 1..first + 4 {
-      figures.is_one_word(name, first, end)
+      figures.is_cut_like_a_size(name, first, end)
         and scoring.are_missing(pairs, first, end)
         and figures.differ_in_numbers(other, figures.spelling(name, first, end))
     }
@@ -161,7 +161,7 @@ spec fn replaces_a_size(other: [u8], name: [Text], pairs: [Hit]) -> Bool {
 pub spec fn is_contradicted(typed: [Text], name: [Text], pairs: [Hit], missing: Int) -> Bool {
   any from in 0..typed.size {
     any to in from + 1..from + 4 {
-      figures.is_one_word(typed, from, to)
+      figures.is_cut_like_a_size(typed, from, to)
         and scoring.is_beside(pairs, missing, from, to)
         and replaces_a_size(figures.spelling(typed, from, to), name, pairs)
     }
@@ -268,8 +268,8 @@ pub fn find_between(
   spec text = text_words(tokens, start, end)
 
   proved require start <= end <= tokens.size and index.ids.all_distinct(id => id)
-  proved require windows.are_from(look_ups, index)
-  claim are_apart(result) and windows.are_from(look_ups, index)
+  proved require windows.are_looked_up_in(look_ups, index)
+  claim are_apart(result) and windows.are_looked_up_in(look_ups, index)
   claim every mention in result {
     start <= mention.start < mention.end <= end
       and is_best(mention, index, text, threshold)

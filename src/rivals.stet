@@ -123,7 +123,7 @@ fn rivals_of(
   var ids = Set.of(mention.readings.map(reading => reading.id)), rivals = List<EntryRival>()
   in_order = spans.sorted_by(span => (span.start, span.end))
   for at, span in in_order {
-    invariant are_listed(ids, mention, rivals)
+    invariant are_ids_of(ids, mention, rivals)
     invariant every each in rivals { is_drawn_from(each.rival, spans, index, text, threshold) }
     invariant every done in in_order[..at] {
       every found: Match {
@@ -144,7 +144,7 @@ fn rivals_of(
 
     best = one_for_each_entry(index, tied)
     for next, found in best {
-      invariant are_listed(ids, mention, rivals) and every id: Text {
+      invariant are_ids_of(ids, mention, rivals) and every id: Text {
         if before.has(id) { ids.has(id) }
       }
 

@@ -132,7 +132,7 @@ spec fn is_split_into(
   gaps.spell(typed, matched.word)
     and gaps.are_pieces(typed)
     and gaps.have_the_numbers_of(typed, matched.word)
-    and are_from(pieces, tokens)
+    and are_words_of(pieces, tokens)
     and matched.token == pieces[0].token
     and matched.end == pieces[pieces.size - 1].token + 1
     and (every piece in typed { not options.lists(piece) })
@@ -151,7 +151,7 @@ pub proof fn readings_are_grounded(
   threshold: Threshold,
 ) {
   require index.is_made_from(entries, options) and readings.is_real(mention, index, text, threshold)
-  require are_from(text, tokens)
+  require are_words_of(text, tokens)
   claim every reading in mention.tied() {
     is_grounded(reading, mention.start, mention.end, entries, options, tokens)
   }
@@ -185,7 +185,7 @@ pub proof fn rival_is_grounded(
   text: [TextWord],
   threshold: Threshold,
 ) {
-  require index.is_made_from(entries, options) and are_from(text, tokens)
+  require index.is_made_from(entries, options) and are_words_of(text, tokens)
   require readings.is_real_rival(rival, index, text, threshold)
   claim is_grounded(rival.reading, rival.start, rival.end, entries, options, tokens)
   claim has_distinctive_word(tokens, rival.start, rival.end, entries, options)
@@ -228,7 +228,7 @@ proof fn reading_is_grounded(
   text: [TextWord],
   threshold: Threshold,
 ) {
-  require index.is_made_from(entries, options) and are_from(text, tokens)
+  require index.is_made_from(entries, options) and are_words_of(text, tokens)
   require found.is_in(index, text, threshold) and readings.describes(reading, index, text, found)
   claim is_grounded(reading, found.span(text).0, found.span(text).1, entries, options, tokens)
 
@@ -262,7 +262,7 @@ proof fn word_is_grounded(
   tokens: [Str],
   text: [TextWord],
 ) {
-  require index.is_made_from(entries, options) and are_from(text, tokens)
+  require index.is_made_from(entries, options) and are_words_of(text, tokens)
   require matches.is_hit(index, text, name, paired.pair) and paired.pair.has_term(paired.term)
   require readings.describes_word(matched, index, text, index.names[name].terms, paired)
   claim is_in_its_tokens(matched, index.names[name].text, entries, options, tokens)
@@ -295,7 +295,7 @@ proof fn join_is_grounded(
   text: [TextWord],
 ) {
   require index.is_made_from(entries, options)
-    and are_from(text, tokens)
+    and are_words_of(text, tokens)
     and name < index.names.size
   require join.is_in(index, spellings_of(text)) and join.gives(index.names[name].terms, paired.pair)
   require join.text_words == 1 and paired.pair.has_term(paired.term)
@@ -324,7 +324,7 @@ proof fn split_is_grounded(
   text: [TextWord],
 ) {
   require index.is_made_from(entries, options)
-    and are_from(text, tokens)
+    and are_words_of(text, tokens)
     and name < index.names.size
   require split.is_in(index, spellings_of(text))
     and split.gives(index.names[name].terms, paired.pair)
@@ -363,7 +363,7 @@ proof fn name_is_grounded(index: Index, entries: [Entry], options: Options, at: 
   }
 }
 
-spec fn are_from(text: [TextWord], tokens: [Str]) -> Bool {
+spec fn are_words_of(text: [TextWord], tokens: [Str]) -> Bool {
   matches.are_in_order(text) and every word in text {
     word.token < tokens.size and words_of(tokens[word.token]).has(word.typed)
   }

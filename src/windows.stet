@@ -25,7 +25,7 @@ import ./words { words_of }
 // Remembers what each word of a text could be, since a text repeats its words.
 pub type LookUps = Map<Text, List<Suggestion>>
 
-pub spec fn are_from(look_ups: LookUps, index: Index) -> Bool {
+pub spec fn are_looked_up_in(look_ups: LookUps, index: Index) -> Bool {
   every typed, suggestions in look_ups { index.suggests(typed, suggestions) }
 }
 
@@ -59,7 +59,7 @@ spec fn Passage.has_words_from(self, index: Index) -> Bool {
         and word.is_distinctive == index.finds_distinctive(@text[at].typed)
         and index.suggests(@text[at].typed, word.suggestions)
     })
-    and are_listed(@occurrences, @words)
+    and are_occurrences_in(@occurrences, @words)
 }
 
 // It has only real matches, and accounts for every one.
@@ -69,7 +69,7 @@ pub spec fn is_complete(
   text: [TextWord],
   threshold: Threshold,
 ) -> Bool {
-  is_real(kept, index, text, threshold, text.size) and every found: Match {
+  has_only_real_matches(kept, index, text, threshold, text.size) and every found: Match {
     if found.is_in(index, text, threshold) { kept.accounts_for(found.scored_span(text), found) }
   }
 }
@@ -82,9 +82,9 @@ pub fn Passage.new(
   end: Size,
   edit look_ups: LookUps,
 ) -> Passage {
-  proved require start <= end <= tokens.size and are_from(look_ups, index)
+  proved require start <= end <= tokens.size and are_looked_up_in(look_ups, index)
   claim result.text == text_words(tokens, start, end)
-  claim result.is_read_by(index) and are_from(look_ups, index)
+  claim result.is_read_by(index) and are_looked_up_in(look_ups, index)
 
   var passage = Passage {
     words: [],
@@ -97,14 +97,14 @@ pub fn Passage.new(
   var spellings = List<Text>()
   for token in start..end {
     invariant passage.text == text_words(tokens, start, token)
-    invariant passage.has_words_from(index) and are_from(look_ups, index)
+    invariant passage.has_words_from(index) and are_looked_up_in(look_ups, index)
     invariant spellings == spellings_of(passage.text)
 
     for at, typed in words.split(tokens[token]) {
       invariant passage.text
         == text_words(tokens, start, token)
           + words_of(tokens[token])[..at].map(each => TextWord { token, typed: each })
-      invariant passage.has_words_from(index) and are_from(look_ups, index)
+      invariant passage.has_words_from(index) and are_looked_up_in(look_ups, index)
       invariant spellings == spellings_of(passage.text)
 
       suggestions = look_ups.get_or_insert_by(typed, () => index.look_up(typed))
@@ -120,11 +120,13 @@ pub fn Passage.new(
 }
 
 fn Passage.push(edit self, take word: Word) {
-  proved require typos.are_in_order(word.suggestions) and are_listed(@occurrences, @words)
-  claim @words == old @words + [word] and @text == old @text and are_listed(@occurrences, @words)
+  proved require typos.are_in_order(word.suggestions) and are_occurrences_in(@occurrences, @words)
+  claim @words == old @words + [word]
+    and @text == old @text
+    and are_occurrences_in(@occurrences, @words)
 
   for at, suggestion in word.suggestions {
-    invariant are_listed(
+    invariant are_occurrences_in(
       @occurrences,
       @words + [Word { ..word, suggestions: word.suggestions[..at] }],
     )
@@ -335,7 +337,7 @@ fn Search.try_window(
     if found.first() >= from {
       match_is_trimming(index, text, found, hits, passage.figures, from, anchor + reach, threshold)
       prove is_around(found.alignment, anchor, reach)
-      span = span_of(passage.words, found.first(), found.last(), found.alignment.score)
+      span = span_of_words(passage.words, found.first(), found.last(), found.alignment.score)
       prove span == found.scored_span(text)
       prove (old self).rules_out(span) or alignments.has(found.alignment)
       prove if (old self).rules_out(span) { (old self).accounts_for(text, found) }
@@ -360,7 +362,7 @@ fn Passage.has_enough_of(
   to: Int,
   threshold: Threshold,
 ) -> Bool {
-  proved require are_listed(@occurrences, @words)
+  proved require are_occurrences_in(@occurrences, @words)
   claim result
     or 100 * @weight_between(terms, nearby, from, to) < threshold * scoring.weight_of(terms)
 
@@ -472,7 +474,7 @@ fn Passage.hit_at(self, found: Occurrence, at: Size, term: Term) -> Hit {
 }
 
 fn Passage.occurrences_of(self, term: Term, from: Int, to: Int) -> [Occurrence] {
-  proved require are_listed(@occurrences, @words)
+  proved require are_occurrences_in(@occurrences, @words)
   claim are_rising(result)
   claim every each: Occurrence {
     result.has(each) == (from <= each.position < to and occurs(@words, term.word, each))
@@ -591,7 +593,7 @@ fn Search.can_skip(
   proved require 0 < whole <= 255 << 48
 
   most = supply.ceiling(whole, last - first + 1)
-  most.similarity < threshold or @rules_out(span_of(text, first, last, most.score))
+  most.similarity < threshold or @rules_out(span_of_words(text, first, last, most.score))
 }
 
 // Says that the span isn't wanted, and nor is one from its start that's longer or scores less.
@@ -721,12 +723,12 @@ fn Search.keep(
 
   proof found.is_sound(index, text, threshold)
   Alignment { pairs, score, .. } = found.alignment
-  span = span_of(passage.words, pairs[0].position, pairs[pairs.size - 1].end() - 1, score)
+  span = span_of_words(passage.words, pairs[0].position, pairs[pairs.size - 1].end() - 1, score)
   if @only is none { @kept.add(span, found) } else if @only == span { @tied.push(found) }
 }
 
 // Returns the tokens of the words from `first` to `last`.
-fn span_of(text: [Word], first: Size, last: Size, score: Int) -> Span {
+fn span_of_words(text: [Word], first: Size, last: Size, score: Int) -> Span {
   proved require have_tokens_in_order(text) and first <= last < text.size
 
   Span { start: text[first].token, end: text[last].token + 1, score }

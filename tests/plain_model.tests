@@ -78,7 +78,7 @@ data Link { from: Int, to: Int, first: Int, end: Int, typos: Int = 0 }
 
 fn Link.gaps(self) -> Int { (@to - @from - 1) + (@end - @first - 1) }
 
-fn Link.clashes_with(self, other: Link) -> Bool {
+fn Link.shares_a_word_with(self, other: Link) -> Bool {
   max(@from, other.from) < min(@to, other.to) or max(@first, other.first) < min(@end, other.end)
 }
 
@@ -157,7 +157,9 @@ fn greedy_pairing(links: [Link], from: Int, to: Int) -> List<Link> {
     for at in from..to {
       after = pairing.last_where(link => link.from < at)?.first else -1
       free = links.filter(link => {
-        link.from == at and link.typos == typos and not pairing.any(each => each.clashes_with(link))
+        link.from == at
+          and link.typos == typos
+          and not pairing.any(each => each.shares_a_word_with(link))
       })
 
       pairing.push(free.min_by(link => (link.first <= after, link.first)) else continue)
@@ -173,7 +175,7 @@ fn is_too_doubtful(links: [Link]) -> Bool {
   var in_doubt = Set<Int>()
   for link in links {
     if link.end - link.first == 3 { in_doubt.add(link.first) }
-    if links.any(other => other != link and other.clashes_with(link)) {
+    if links.any(other => other != link and other.shares_a_word_with(link)) {
       for j in link.first..link.end { in_doubt.add(j) }
     }
   }
@@ -187,7 +189,7 @@ fn pairings(links: [Link], from: Int, spare: Int) -> List<List<Link>> {
   var all = List<List<Link>>()
   for link in links {
     for at in 0..all.size {
-      fits = not all[at].any(each => each.clashes_with(link))
+      fits = not all[at].any(each => each.shares_a_word_with(link))
       skipped = link.from - from - all[at].sum(each => each.to - each.from)
       if fits and skipped <= spare { all.push(all[at] + [link]) }
     }

@@ -34,9 +34,9 @@ pub proof fn evidence_agrees(
     every to in from + 1..from + 4 {
       every first in 0..words.size {
         every end in first + 1..first + 4 {
-          if figures.is_one_word(typed, from, to)
+          if figures.is_cut_like_a_size(typed, from, to)
               and scoring.is_beside(pairs, missing, from, to)
-              and figures.is_one_word(words, first, end)
+              and figures.is_cut_like_a_size(words, first, end)
               and scoring.are_missing(pairs, first, end)
               and figures.differ_in_numbers(
                 figures.spelling(typed, from, to),

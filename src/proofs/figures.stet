@@ -9,13 +9,13 @@ spec fn are_candidates(all: [Candidate], typed: [Text], words: Int) -> Bool {
   )
     and (every each in all {
       each.position < words
-        and is_one_word(typed, each.position, each.end)
+        and is_cut_like_a_size(typed, each.position, each.end)
         and each.text.bytes == spelling(typed, each.position, each.end)
         and has_a_digit(each.text.bytes)
     })
     and every from in 0..words {
       every to in from + 1..from + 4 {
-        if is_one_word(typed, from, to) and has_a_digit(spelling(typed, from, to)) {
+        if is_cut_like_a_size(typed, from, to) and has_a_digit(spelling(typed, from, to)) {
           any each in all { each.position == from and each.end == to }
         }
       }
@@ -39,8 +39,8 @@ pub proof fn Shapes.hide_no_difference(
   first: Int,
   end: Int,
 ) {
-  require are_found(in_text, self, typed) and is_one_word(typed, from, to)
-  require are_all_of(in_name, self, name) and is_one_word(name, first, end)
+  require are_found(in_text, self, typed) and is_cut_like_a_size(typed, from, to)
+  require are_all_of(in_name, self, name) and is_cut_like_a_size(name, first, end)
   require differ_in_numbers(spelling(typed, from, to), spelling(name, first, end))
   claim any figure in in_text {
     (figure.position, figure.end) == (from, to) and any own in in_name {

@@ -107,7 +107,7 @@ spec fn is_drawn_from(
 }
 
 // The ids are those of the mention's readings and the rivals, and no rival repeats one.
-spec fn are_listed(ids: Set<Text>, mention: Mention, rivals: [EntryRival]) -> Bool {
+spec fn are_ids_of(ids: Set<Text>, mention: Mention, rivals: [EntryRival]) -> Bool {
   (every id: Text {
     ids.has(id)
       == ((any reading in mention.readings { reading.id == id })
@@ -126,7 +126,7 @@ spec fn has_id_of(ids: Set<Text>, index: Index, found: Match) -> Bool {
 proof fn ids_are_shown(ids: Set<Text>, mention: Mention, rivals: [EntryRival], index: Index) {
   spec listed = rivals.map(each => each.rival)
 
-  require are_listed(ids, mention, rivals)
+  require are_ids_of(ids, mention, rivals)
 
   claim every found: Match {
     if has_id_of(ids, index, found) {

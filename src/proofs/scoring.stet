@@ -79,7 +79,7 @@ spec fn has_reached(slots: [Hit?], words: Int, reached: Int) -> Bool {
     and (reached == 0 or any at in 0..words { slots[at] is some(pair) and pair.end() == reached })
 }
 
-// The hit would clash with no pair if it had this slot.
+// The hit would share no word with any pair if it had this slot.
 spec fn fits_in(slots: [Hit?], at: Int, hit: Hit) -> Bool {
   every word, slot in slots {
     if slot is some(pair) {

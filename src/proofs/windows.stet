@@ -13,7 +13,7 @@ spec fn are_rising(occurrences: [Occurrence]) -> Bool {
   }
 }
 
-spec fn are_listed(occurrences: Map<Size, List<Occurrence>>, text: [Word]) -> Bool {
+spec fn are_occurrences_in(occurrences: Map<Size, List<Occurrence>>, text: [Word]) -> Bool {
   (every word, list in occurrences {
     are_rising(list) and every each in list { occurs(text, word, each) }
   })
@@ -76,7 +76,7 @@ spec fn Search.is_sound(
   threshold: Threshold,
   anchors: Int,
 ) -> Bool {
-  is_real(@kept, index, text, threshold, anchors)
+  has_only_real_matches(@kept, index, text, threshold, anchors)
     and (every word in text { @kept.start <= word.token })
     and (every found in @tied {
       found.is_in(index, text, threshold) and @only == found.scored_span(text)
@@ -87,7 +87,7 @@ spec fn Search.is_sound(
 }
 
 // Each span has a real match that starts before word `anchors`, and only real matches.
-spec fn is_real(
+spec fn has_only_real_matches(
   kept: Shortlist,
   index: Index,
   text: [TextWord],
@@ -374,7 +374,7 @@ spec fn Search.has_no_use_for(self, text: [Word], alignment: Alignment) -> Bool 
   (first, last) = (first_of(alignment.pairs), last_of(alignment.pairs))
   have_tokens_in_order(text)
     and 0 <= first <= last < text.size <= 1 << 48
-    and @rules_out(span_of(text, first, last, alignment.score))
+    and @rules_out(span_of_words(text, first, last, alignment.score))
 }
 
 spec fn Search.wants(self, text: [Word], alignment: Alignment, anchor: Int, reach: Int) -> Bool {
