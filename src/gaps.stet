@@ -1,6 +1,8 @@
 // Says when one word may stand for two or three, in a name or in the text. A gap is a place between
 // those words, which a join closes or a split opens.
 
+part proofs/gaps
+
 // The most words that a join or a split has on either side.
 pub const max_words = 3
 
@@ -42,27 +44,6 @@ pub spec fn have_the_numbers_of(parts: [Text], whole: Text) -> Bool {
   opaque
 
   parts.flat_map(part => numbers_in(part.bytes)) == numbers_in(whole.bytes)
-}
-
-pub proof fn keeps_each_number(parts: [Text], whole: Text) {
-  require spell(parts, whole) and every part in parts { not part.is_empty() }
-  claim have_the_numbers_of(parts, whole)
-
-  keeps_numbers_apart(parts[0].bytes, parts[1].bytes)
-  if parts.size == 2 {
-    prove parts == [parts[0], parts[1]]
-  } else {
-    keeps_numbers_apart(parts[0].bytes + parts[1].bytes, parts[2].bytes)
-    prove parts == [parts[0], parts[1], parts[2]]
-  }
-}
-
-proof fn keeps_numbers_apart(a: [u8], b: [u8]) {
-  require not (a.last() is some('0'..='9') and b.first() is some('0'..='9'))
-  claim numbers_in(a + b) == numbers_in(a) + numbers_in(b)
-  decreases b.size
-
-  if b.size > 0 { keeps_numbers_apart(a, b[..b.size - 1]) }
 }
 
 // Returns the word that two or three parts spell, unless that would make one number of two.

@@ -1,6 +1,6 @@
 // Turns a passage's best spans into the annotated mentions that the caller gets.
 
-part rivals, proofs/contradictions, proofs/rivals
+part rivals, proofs/contradictions, proofs/readings, proofs/rivals
 
 import ./figures { Figure }
 import ./index { Index, spelled }
@@ -98,13 +98,6 @@ pub spec fn paired_words(pairs: [Hit]) -> [PairedWord] {
 
   pair = pairs.last() else return []
   paired_words(pairs[..pairs.size - 1]) + words_in(pair)
-}
-
-pub proof fn has_a_distinctive_word(terms: [Term], pairs: [Hit]) {
-  require scoring.are_hits_for(terms, pairs) and any pair in pairs { pair.is_distinctive }
-  claim any each in paired_words(pairs) {
-    0 <= each.term < terms.size and each.pair.is_distinctive and terms[each.term].is_distinctive
-  }
 }
 
 spec fn words_in(pair: Hit) -> [PairedWord] {
@@ -373,27 +366,6 @@ fn one_for_each_entry(index: Index, tied: [Match]) -> List<Match> {
   proof keep_each_entry(index, best)
   best.dedup_by(found => index.names[found.name].entry)
   best
-}
-
-proof fn keep_each_entry(index: Index, sorted: [Match]) {
-  spec kept = sorted.deduped_by(found => entry_of(index, found))
-
-  require every later in 0..sorted.size {
-    every earlier in 0..later {
-      entry_of(index, sorted[earlier]) <= entry_of(index, sorted[later])
-    }
-  }
-
-  claim every found in kept { sorted.has(found) }
-  claim every found in sorted {
-    any each in kept { entry_of(index, each) == entry_of(index, found) }
-  }
-
-  claim kept.all_distinct(found => entry_of(index, found))
-
-  decreases sorted.size
-
-  if sorted.size > 0 { keep_each_entry(index, sorted[..sorted.size - 1]) }
 }
 
 spec fn entry_of(index: Index, found: Match) -> Int { index.names.get(found.name)?.entry else -1 }

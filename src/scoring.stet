@@ -203,24 +203,6 @@ pub fn align(terms: [Term], hits: [Hit], evidence: Evidence, threshold: Threshol
 
 pub spec fn without_gaps(hits: [Hit]) -> [Hit] { hits.filter(hit => hit.gaps() == 0) }
 
-// Allowing joins and splits never loses a span its alignment, or lowers its score.
-pub proof fn gaps_cost_nothing(
-  terms: [Term],
-  hits: [Hit],
-  evidence: Evidence,
-  plain: Alignment,
-  threshold: Threshold,
-) {
-  require are_hits_for(terms, hits) and hits.size <= 1 << 48 and terms.size <= 1 << 48
-  require are_hits_for(terms, without_gaps(hits)) and evidence.is_for(terms)
-  require align(terms, without_gaps(hits), evidence, threshold) == some(plain)
-  require reach_both_ends(plain.pairs, hits) and align(terms, hits, evidence, threshold) returns _
-  claim align(terms, hits, evidence, threshold) is some(best) and best.score >= plain.score
-
-  prove not has_gaps(without_gaps(hits))
-  prove has_gaps(hits) or without_gaps(hits) == hits
-}
-
 fn has_gaps(hits: [Hit]) -> Bool { hits.any(hit => hit.gaps() > 0) }
 
 fn is_better(a: Alignment, b: Alignment) -> Bool {

@@ -7,6 +7,8 @@
 //    once the digits around them are plain.
 // 3. `cut` drops the punctuation, except for the plain marks that are part of a word.
 
+part proofs/words
+
 import text_search
 import unicode
 
@@ -26,10 +28,6 @@ pub fn split(text: Str) -> List<Text> {
 // This is `split`, for claims. They take its word for what a text's words are.
 pub spec fn words_of(text: Str) -> [Text] {
   if text.size > Size.max_items() { [] } else { split_if_returns(text) else [] }
-}
-
-pub proof fn has_no_empty_word(text: Str) {
-  claim every word in words_of(text) { not word.is_empty() }
 }
 
 fn split_if_returns(text: Str) -> List<Text>? { split(text) }

@@ -92,7 +92,8 @@ pub proof fn real_readings_stand(
   }
 }
 
-// Nothing is contradicted unless the text has a digit, and so has one of the missing words.
+// Nothing is contradicted unless the text has a digit, and so has one of the missing words. No
+// other proof needs this. It's here because README.md says that it's proved, so keep it.
 pub proof fn only_digits_contradict(typed: [Text], name: [Text], pairs: [Hit], missing: Int) {
   spec has_digits = (any word in typed { figures.has_a_digit(word.bytes) })
     and any at, word in name {

@@ -1,4 +1,5 @@
-// Shows that going back through the totals reaches just the spans of the best choices.
+// Shows that no choice beats the totals, and that going back through them reaches just the spans of
+// the best choices.
 
 part of overlaps
 
@@ -169,4 +170,22 @@ proof fn contenders_are_found(spans: [Span], totals: [i128], can_begin: [Bool], 
 proof fn order_is_ignored(candidates: [Span], spans: [Span]) {
   require every span: Span { candidates.has(span) == spans.has(span) }
   claim every span: Span { is_contender(span, candidates) == is_contender(span, spans) }
+}
+
+// A choice among the first `count` spans either ends with the last of them or does without it.
+proof fn no_choice_is_better(spans: [Span], totals: [i128], other: [Span], count: Int) {
+  require is_sorted_by_end(spans), totals.size == spans.size + 1, are_best_totals(spans, totals)
+  require 0 <= count <= spans.size, is_choice(other, spans)
+  require other.size == 0 or any at in 0..count { spans[at] == other[other.size - 1] }
+  claim total(other) <= totals[count]
+  decreases count
+
+  if count > 0 {
+    span = spans[count - 1]
+    if other.size > 0 and other[other.size - 1] == span {
+      no_choice_is_better(spans, totals, other[..other.size - 1], ended_by(spans, span.start))
+    } else {
+      no_choice_is_better(spans, totals, other, count - 1)
+    }
+  }
 }

@@ -1,4 +1,5 @@
-// Shows that pairing uses no word twice, and what that means for a mention's length and weight.
+// Shows that pairing uses no word twice, what that means for a mention's length and weight, and
+// that joins and splits lower no score.
 
 part of scoring
 
@@ -310,4 +311,22 @@ pub proof fn Supply.limits(
   prove alignment.score == alignment.similarity * points
     and most.score == most.similarity * most_points
   product_grows(alignment.similarity, most.similarity, points, most_points)
+}
+
+// Allowing joins and splits never loses a span its alignment, or lowers its score.
+pub proof fn gaps_cost_nothing(
+  terms: [Term],
+  hits: [Hit],
+  evidence: Evidence,
+  plain: Alignment,
+  threshold: Threshold,
+) {
+  require are_hits_for(terms, hits) and hits.size <= 1 << 48 and terms.size <= 1 << 48
+  require are_hits_for(terms, without_gaps(hits)) and evidence.is_for(terms)
+  require align(terms, without_gaps(hits), evidence, threshold) == some(plain)
+  require reach_both_ends(plain.pairs, hits) and align(terms, hits, evidence, threshold) returns _
+  claim align(terms, hits, evidence, threshold) is some(best) and best.score >= plain.score
+
+  prove not has_gaps(without_gaps(hits))
+  prove has_gaps(hits) or without_gaps(hits) == hits
 }
