@@ -5,6 +5,8 @@ pub module
 
 must not panic
 
+part src/proofs/mentions
+
 import ./src/context
 import ./src/index { Index }
 import ./src/overlaps { Span }
@@ -239,62 +241,17 @@ pub fn Dictionary.find(
     fail BoundaryOutsideText { boundary, token_count: tokens.size }
   }
 
-  mentions = passages.best_mentions(@index, tokens, boundaries, threshold)
-  prove every mention in mentions {
-    sources.has_distinctive_word(tokens, mention.start, mention.end, @entries, @options)
-      and every reading in mention.tied() {
-        sources.is_grounded(reading, mention.start, mention.end, @entries, @options, tokens)
-      }
-  } by {
-    text = text_around(tokens, boundaries, mention.start)
-    sources.readings_are_grounded(mention, @index, @entries, @options, tokens, text, threshold)
-  }
+  best = passages.best_mentions(@index, tokens, boundaries, threshold)
+  settled = context.break_ties(best)
 
-  prove every mention in mentions {
-    every rival in mention.rivals {
-      sources.is_grounded(rival.reading, rival.start, rival.end, @entries, @options, tokens)
-        and sources.has_distinctive_word(tokens, rival.start, rival.end, @entries, @options)
-    }
-  } by {
-    text = text_around(tokens, boundaries, rival.start)
-    sources.rival_is_grounded(rival, @index, @entries, @options, tokens, text, threshold)
-  }
-
-  prove every mention in mentions {
-    every reading in mention.tied() {
-      text = text_around(tokens, boundaries, mention.start)
-      readings.stands(reading, mention.start, mention.end, @index, text, threshold)
-    }
-  } by {
-    text = text_around(tokens, boundaries, mention.start)
-    readings.real_readings_stand(mention.start, mention.end, @index, text, threshold)
-  }
-
-  prove every mention in mentions {
-    every rival in mention.rivals {
-      text = text_around(tokens, boundaries, rival.start)
-      readings.stands(rival.reading, rival.start, rival.end, @index, text, threshold)
-    }
-  } by {
-    text = text_around(tokens, boundaries, rival.start)
-    readings.real_readings_stand(rival.start, rival.end, @index, text, threshold)
-  }
-
-  prove every other: List<Span> {
-    if passages.is_plain_choice(other, @index, tokens, boundaries, threshold) {
-      overlaps.total(other) <= readings.total(mentions)
-    }
-  } by {
-    most = readings.total(mentions)
-    passages.plain_choice_is_no_better(other, 0, most, @index, tokens, boundaries, threshold)
-  }
-
-  settled = context.break_ties(mentions)
-  prove every at, mention in settled {
-    passages.has_every_rival(mention, @index, tokens, boundaries, threshold)
-  } by {
-    passages.keeps_every_rival(mention, mentions[at], @index, tokens, boundaries, threshold)
-  }
-
+  proof @readings_hold(best, tokens, boundaries, threshold)
+  proof passages.no_plain_choice_is_better(
+    readings.total(best),
+    @index,
+    tokens,
+    boundaries,
+    threshold,
+  )
+  proof passages.keep_every_rival(settled, best, @index, tokens, boundaries, threshold)
   settled
 }

@@ -187,6 +187,23 @@ pub spec fn stands(
 // The readings that were equally good, before the context was asked.
 pub spec fn Mention.tied(self) -> [Reading] { @readings + @ruled_out }
 
+// The reading describes a real match of the tokens from `start` up to `end`, which has this score.
+pub spec fn describes_a_match(
+  reading: Reading,
+  start: Int,
+  end: Int,
+  score: Int,
+  index: Index,
+  text: [TextWord],
+  threshold: Threshold,
+) -> Bool {
+  any found: Match {
+    found.is_on(index, text, threshold, start, end)
+      and found.alignment.score == score
+      and describes(reading, index, text, found)
+  }
+}
+
 // Each reading describes a real match that has the mention's span and score.
 pub spec fn is_real(
   mention: Mention,
@@ -195,11 +212,7 @@ pub spec fn is_real(
   threshold: Threshold,
 ) -> Bool {
   every reading in mention.tied() {
-    any found: Match {
-      found.is_on(index, text, threshold, mention.start, mention.end)
-        and found.alignment.score == mention.score
-        and describes(reading, index, text, found)
-    }
+    describes_a_match(reading, mention.start, mention.end, mention.score, index, text, threshold)
   }
 }
 

@@ -39,11 +39,7 @@ pub spec fn is_real_rival(
   text: [TextWord],
   threshold: Threshold,
 ) -> Bool {
-  any found: Match {
-    found.is_on(index, text, threshold, rival.start, rival.end)
-      and found.alignment.score == rival.score
-      and describes(rival.reading, index, text, found)
-  }
+  describes_a_match(rival.reading, rival.start, rival.end, rival.score, index, text, threshold)
 }
 
 pub spec fn shares_a_token(mention: Mention, span: Span) -> Bool {

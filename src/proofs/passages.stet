@@ -229,19 +229,25 @@ proof fn rivals_agree(
 }
 
 // Ruling a reading out leaves its entry on the mention.
-pub proof fn keeps_every_rival(
-  after: Mention,
-  before: Mention,
+pub proof fn keep_every_rival(
+  settled: [Mention],
+  best: [Mention],
   index: Index,
   tokens: [Str],
   boundaries: [Int],
   threshold: Threshold,
 ) {
-  require before.ruled_out.is_empty() and context.is_narrowed_from(after, before)
-  require has_every_rival(before, index, tokens, boundaries, threshold)
-  claim has_every_rival(after, index, tokens, boundaries, threshold)
+  require settled.size == best.size and every at, before in best {
+    before.ruled_out.is_empty()
+      and context.is_narrowed_from(settled[at], before)
+      and has_every_rival(before, index, tokens, boundaries, threshold)
+  }
 
-  prove every reading in before.tied() { after.tied().has(reading) }
+  claim every at, after in settled {
+    has_every_rival(after, index, tokens, boundaries, threshold)
+  } by {
+    prove every reading in best[at].tied() { after.tied().has(reading) }
+  }
 }
 
 // A match that overlapped no span of a best choice could be added to it, for a higher total.
@@ -300,9 +306,30 @@ proof fn candidate_is_kept(span: Span, index: Index, text: [TextWord], threshold
   }
 }
 
+// A total that no choice beats isn't beaten without joins and splits either.
+pub proof fn no_plain_choice_is_better(
+  most: Int,
+  index: Index,
+  tokens: [Str],
+  boundaries: [Int],
+  threshold: Threshold,
+) {
+  require every other: List<Span> {
+    if is_choice(other, index, tokens, boundaries, threshold) { overlaps.total(other) <= most }
+  }
+
+  claim every other: List<Span> {
+    if is_plain_choice(other, index, tokens, boundaries, threshold) {
+      overlaps.total(other) <= most
+    }
+  } by {
+    trade_each_span(other, 0, most, index, tokens, boundaries, threshold)
+  }
+}
+
 // Each span of a plain choice can be traded for a match that's as good. The first `done` of them
 // have been already.
-pub proof fn plain_choice_is_no_better(
+proof fn trade_each_span(
   spans: [Span],
   done: Size,
   most: Int,
@@ -337,7 +364,7 @@ pub proof fn plain_choice_is_no_better(
       }
     } by {
       traded = spans.with_item_at(done, better)
-      plain_choice_is_no_better(traded, done + 1, most, index, tokens, boundaries, threshold)
+      trade_each_span(traded, done + 1, most, index, tokens, boundaries, threshold)
     }
   }
 }

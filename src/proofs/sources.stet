@@ -2,43 +2,11 @@
 
 part of sources
 
-pub proof fn readings_are_grounded(
-  mention: Mention,
-  index: Index,
-  entries: [Entry],
-  options: Options,
-  tokens: [Str],
-  text: [TextWord],
-  threshold: Threshold,
-) {
-  require index.is_made_from(entries, options) and readings.is_real(mention, index, text, threshold)
-  require are_words_of(text, tokens)
-  claim every reading in mention.tied() {
-    is_grounded(reading, mention.start, mention.end, entries, options, tokens)
-  }
-
-  claim if mention.readings.size > 0 {
-    has_distinctive_word(tokens, mention.start, mention.end, entries, options)
-  }
-
-  prove every reading in mention.tied() {
-    every found: Match {
-      if found.is_on(index, text, threshold, mention.start, mention.end)
-          and readings.describes(reading, index, text, found) {
-        is_grounded(reading, mention.start, mention.end, entries, options, tokens)
-      }
-    }
-  } by {
-    reading_is_grounded(reading, found, index, entries, options, tokens, text, threshold)
-  }
-
-  if mention.readings.first() is some(first) {
-    reading_has_distinctive_word(first, mention.start, mention.end, entries, options, tokens)
-  }
-}
-
-pub proof fn rival_is_grounded(
-  rival: Rival,
+pub proof fn reading_is_grounded(
+  reading: Reading,
+  start: Int,
+  end: Int,
+  score: Int,
   index: Index,
   entries: [Entry],
   options: Options,
@@ -47,18 +15,20 @@ pub proof fn rival_is_grounded(
   threshold: Threshold,
 ) {
   require index.is_made_from(entries, options) and are_words_of(text, tokens)
-  require readings.is_real_rival(rival, index, text, threshold)
-  claim is_grounded(rival.reading, rival.start, rival.end, entries, options, tokens)
-  claim has_distinctive_word(tokens, rival.start, rival.end, entries, options)
+  require readings.describes_a_match(reading, start, end, score, index, text, threshold)
+  claim is_grounded(reading, start, end, entries, options, tokens)
+  claim has_distinctive_word(tokens, start, end, entries, options)
 
-  alone = Mention {
-    start: rival.start,
-    end: rival.end,
-    score: rival.score,
-    readings: [rival.reading],
+  prove every found: Match {
+    if found.is_on(index, text, threshold, start, end)
+        and readings.describes(reading, index, text, found) {
+      is_grounded(reading, start, end, entries, options, tokens)
+    }
+  } by {
+    match_is_grounded(reading, found, index, entries, options, tokens, text, threshold)
   }
 
-  readings_are_grounded(alone, index, entries, options, tokens, text, threshold)
+  reading_has_distinctive_word(reading, start, end, entries, options, tokens)
 }
 
 proof fn reading_has_distinctive_word(
@@ -79,7 +49,7 @@ proof fn reading_has_distinctive_word(
   }
 }
 
-proof fn reading_is_grounded(
+proof fn match_is_grounded(
   reading: Reading,
   found: Match,
   index: Index,
