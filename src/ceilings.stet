@@ -3,9 +3,10 @@
 part of scoring
 
 // Limits a pairing to this many pairs, with this much of the name's weight. Its splits may have
-// `pieces` more words of the text.
+// `pieces` more words of the text. The pairs have to fit in a list, and each adds at most two
+// pieces.
 pub data Supply { pairs: Int, weight: Int, pieces: Int }
-  where 0 <= pairs <= 1 << 48 and 0 <= weight and 0 <= pieces <= 2 << 48
+  where 0 <= pairs <= Size.max_items() and 0 <= weight and 0 <= pieces <= 2 * Size.max_items()
 
 pub data Ceiling { similarity: Int, score: Int }
 
@@ -17,7 +18,7 @@ pub spec fn Supply.allows(self, terms: [Term], pairs: [Hit]) -> Bool {
 
 // Returns the most that a span of at least `length` words can get. `whole` is the name's weight.
 pub fn Supply.ceiling(self, whole: Int, length: Size) -> Ceiling {
-  proved require 0 < whole <= 255 << 48
+  proved require 0 < whole <= max_name_weight
 
   text_words = @pairs + @pieces
   extra_words = max(length - text_words, 0)

@@ -359,7 +359,7 @@ fn Tally.new(entries: [Entry]) -> Tally {
 
 // An entry's names are added together, so that it's counted once for each word.
 fn Tally.add_entry(edit self, at: Size, entry: Entry) {
-  proved require at < 1 << 48 and @is_sound(at)
+  proved require at < Size.max_items() and @is_sound(at)
   claim @is_sound(at + 1) and @has_added(old self, at, entry.names())
 
   @add_name(at, entry.name)
@@ -371,7 +371,7 @@ fn Tally.add_entry(edit self, at: Size, entry: Entry) {
 }
 
 fn Tally.add_name(edit self, entry: Size, text: Text) {
-  proved require entry < 1 << 48 and @is_sound(entry + 1)
+  proved require entry < Size.max_items() and @is_sound(entry + 1)
   claim @is_sound(entry + 1) and @has_added(old self, entry, [text])
 
   var name = SplitName { entry, text, words: [] }
@@ -390,7 +390,9 @@ fn Tally.add_name(edit self, entry: Size, text: Text) {
 
 // Returns the word's number.
 fn count_word(edit usages: Map<Text, Usage>, word: Text, entry: Size) -> u32 {
-  proved require entry < 1 << 48 and not word.is_empty() and are_numbered(usages, entry + 1)
+  proved require entry < Size.max_items()
+    and not word.is_empty()
+    and are_numbered(usages, entry + 1)
   claim are_numbered(usages, entry + 1) and (old usages).keys().is_prefix_of(usages.keys())
   claim result < usages.size and usages.keys()[result] == word
   claim every each: Text { is_counted(each, usages, old usages, entry, each == word) }

@@ -18,6 +18,12 @@ pub type Threshold = Int where 1 <= it <= 100
 // A rarer word weighs more.
 pub type Weight = u8 where it >= 1
 
+// These aren't limits of ours. They follow from the types, and show that no sum overflows. A weight
+// is a u8, a hit has at most a join's words of the name, and a name's words have to fit in a list.
+const max_weight = 255
+pub const max_hit_weight = gaps.max_words * max_weight
+pub const max_name_weight = Size.max_items() * max_weight
+
 // One word of a name. `word` is its position in the dictionary's vocabulary.
 pub data Term { word: u32, letters: Size, weight: Weight, is_common: Bool, is_distinctive: Bool }
   where letters > 0
@@ -295,7 +301,7 @@ pub fn least_weight(terms: [Term], threshold: Threshold) -> Int {
 }
 
 pub fn total_weight(terms: [Term]) -> Int {
-  claim result == weight_of(terms) and terms.size <= result <= 255 * terms.size
+  claim result == weight_of(terms) and terms.size <= result <= max_weight * terms.size
 
   terms.sum(term => Int(term.weight))
 }
@@ -438,12 +444,12 @@ fn count_swaps(pairs: [Hit]) -> Int {
 fn total_share(terms: [Term], pairs: [Hit]) -> Int {
   proved require is_pairing_for(terms, pairs)
   claim result == pairs.sum(pair => share_of(terms, pair))
-  claim 0 <= result <= 25_500 * terms.size
+  claim 0 <= result <= 100 * max_weight * terms.size
 
   var found = 0
   for at, pair in pairs {
     invariant found == pairs[..at].sum(each => share_of(terms, each))
-      and 0 <= found <= 25_500 * terms.size
+      and 0 <= found <= 100 * max_weight * terms.size
 
     proof cover_at_most_all(terms, pairs[..at + 1])
     proof share_is_at_most_all(terms, pair)

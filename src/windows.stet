@@ -55,7 +55,7 @@ pub spec fn Passage.is_read_by(self, index: Index) -> Bool {
 spec fn Passage.has_words_from(self, index: Index) -> Bool {
   @words.size == @text.size
     and (every at, word in @words {
-      word.token == @text[at].token < 1 << 48
+      word.token == @text[at].token < Size.max_items()
         and word.is_distinctive == index.finds_distinctive(@text[at].typed)
         and index.suggests(@text[at].typed, word.suggestions)
     })
@@ -532,7 +532,8 @@ fn Search.align_around(
     spec before = alignments
     var weight = 0, pieces = 0
     for next in at..places.size {
-      invariant weight == places[at..next].sum(place => place.weight) and 0 <= weight <= 765 * next
+      invariant weight == places[at..next].sum(place => place.weight)
+        and 0 <= weight <= scoring.max_hit_weight * next
       invariant pieces == places[at..next].sum(place => place.pieces) and 0 <= pieces <= 2 * next
       invariant every alignment in alignments {
         is_trimming(terms, hits, evidence, alignment, threshold)
@@ -590,7 +591,7 @@ fn Search.can_skip(
   threshold: Threshold,
 ) -> Bool {
   proved require have_tokens_in_order(text) and first <= last < text.size
-  proved require 0 < whole <= 255 << 48
+  proved require 0 < whole <= scoring.max_name_weight
 
   most = supply.ceiling(whole, last - first + 1)
   most.similarity < threshold or @rules_out(span_of_words(text, first, last, most.score))
@@ -678,7 +679,7 @@ fn align_ending(
 // One word of the text. `hits[from..to]` start there, and the heaviest of them has `weight`.
 // The longest goes on for `pieces` more words.
 data Place { position: Size, from: Size, to: Size, weight: Int, pieces: Int }
-  where 0 <= weight <= 765 and 0 <= pieces < gaps.max_words
+  where 0 <= weight <= scoring.max_hit_weight and 0 <= pieces < gaps.max_words
 
 fn places_of(terms: [Term], hits: [Hit]) -> List<Place> {
   proved require are_hits_for(terms, hits)

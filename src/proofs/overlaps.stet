@@ -6,7 +6,7 @@ part of overlaps
 spec fn is_tabulated(spans: [Span], totals: [i128]) -> Bool {
   is_sorted_by_end(spans)
     and totals.size == spans.size + 1
-    and spans.size <= 1 << 48
+    and spans.size <= Size.max_items()
     and are_best_totals(spans, totals)
 }
 
@@ -55,7 +55,7 @@ spec fn finishes(rest: [Span], spans: [Span], totals: [i128], count: Int) -> Boo
 }
 
 proof fn finish_with(rest: [Span], spans: [Span], totals: [i128], count: Int) {
-  require spans.size <= 1 << 48, finishes(rest, spans, totals, count)
+  require spans.size <= Size.max_items(), finishes(rest, spans, totals, count)
   claim can_finish(spans, totals, count)
 }
 

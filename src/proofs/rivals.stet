@@ -26,7 +26,7 @@ proof fn shortlist_has_the_best(
   threshold: Threshold,
 ) {
   require windows.is_complete(kept, index, text, threshold)
-  require matches.are_in_order(text) and every word in text { word.token < 1 << 48 }
+  require matches.are_in_order(text) and every word in text { word.token < Size.max_items() }
   require every span: Span { candidates.has(span) == kept.has(span) }
   claim are_best_spans(candidates, index, text, threshold)
 
@@ -47,7 +47,7 @@ proof fn no_match_is_better(
   threshold: Threshold,
 ) {
   require windows.is_complete(kept, index, text, threshold) and kept.has(span)
-  require matches.are_in_order(text) and every word in text { word.token < 1 << 48 }
+  require matches.are_in_order(text) and every word in text { word.token < Size.max_items() }
   claim every found: Match {
     if found.is_on(index, text, threshold, span.start, span.end) {
       found.alignment.score <= span.score

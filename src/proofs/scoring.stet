@@ -291,7 +291,7 @@ pub proof fn Supply.limits(
 ) {
   spec pairs = alignment.pairs
 
-  require terms.size <= 1 << 48 and 0 < weight_of(terms) <= 255 << 48
+  require terms.size <= Size.max_items() and 0 < weight_of(terms) <= max_name_weight
   require are_hits_for(terms, pairs) and alignment.qualifies(terms, pairs, threshold)
   require @allows(terms, pairs) and length <= last_of(pairs) - first_of(pairs) + 1
 
@@ -321,7 +321,9 @@ pub proof fn gaps_cost_nothing(
   plain: Alignment,
   threshold: Threshold,
 ) {
-  require are_hits_for(terms, hits) and hits.size <= 1 << 48 and terms.size <= 1 << 48
+  require are_hits_for(terms, hits)
+    and hits.size <= Size.max_items()
+    and terms.size <= Size.max_items()
   require are_hits_for(terms, without_gaps(hits)) and evidence.is_for(terms)
   require align(terms, without_gaps(hits), evidence, threshold) == some(plain)
   require reach_both_ends(plain.pairs, hits) and align(terms, hits, evidence, threshold) returns _

@@ -135,7 +135,8 @@ spec fn Search.keeps(
 
 spec fn have_tokens_in_order(text: [Word]) -> Bool {
   every later, word in text {
-    word.token < 1 << 48 and every earlier in 0..later { text[earlier].token <= word.token }
+    word.token < Size.max_items()
+      and every earlier in 0..later { text[earlier].token <= word.token }
   }
 }
 
@@ -243,8 +244,8 @@ spec fn is_trimming_by(
   threshold: Threshold,
   part: [Hit],
 ) -> Bool {
-  part.size <= 1 << 48
-    and terms.size <= 1 << 48
+  part.size <= Size.max_items()
+    and terms.size <= Size.max_items()
     and is_part(part, hits, first_of(alignment.pairs), last_of(alignment.pairs))
     and are_hits_for(terms, part)
     and evidence.is_for(terms)
@@ -373,7 +374,7 @@ spec fn Search.has_no_use_for(self, text: [Word], alignment: Alignment) -> Bool 
 
   (first, last) = (first_of(alignment.pairs), last_of(alignment.pairs))
   have_tokens_in_order(text)
-    and 0 <= first <= last < text.size <= 1 << 48
+    and 0 <= first <= last < text.size <= Size.max_items()
     and @rules_out(span_of_words(text, first, last, alignment.score))
 }
 
@@ -392,8 +393,9 @@ proof fn Search.skips_nothing_wanted(
   supply: Supply,
   threshold: Threshold,
 ) {
-  require have_tokens_in_order(text) and first <= last < text.size <= 1 << 48
-  require 0 < scoring.weight_of(terms) <= 255 << 48 and every hit in hits { hit.end() <= text.size }
+  require have_tokens_in_order(text) and first <= last < text.size <= Size.max_items()
+  require 0 < scoring.weight_of(terms) <= scoring.max_name_weight
+    and every hit in hits { hit.end() <= text.size }
   claim every alignment: Alignment {
     if @can_skip(text, first, last, supply, scoring.weight_of(terms), threshold)
         and is_trimming(terms, hits, evidence, alignment, threshold)
@@ -425,7 +427,7 @@ proof fn trimming_is_sound(
   require is_trimming(terms, hits, evidence, alignment, threshold)
 
   claim pairs.size > 0 and hits.has(pairs[0]) and hits.has(pairs[pairs.size - 1])
-  claim scoring.is_pairing(pairs, hits) and pairs.size <= terms.size <= 1 << 48
+  claim scoring.is_pairing(pairs, hits) and pairs.size <= terms.size <= Size.max_items()
   claim are_hits_for(terms, pairs) and alignment.qualifies(terms, pairs, threshold)
   claim threshold * scoring.weight_of(terms) <= 100 * scoring.paired_weight(terms, pairs)
 
@@ -452,7 +454,9 @@ proof fn trim_to(
   last: Int,
   threshold: Threshold,
 ) {
-  require are_hits_for(terms, hits) and hits.size <= 1 << 48 and terms.size <= 1 << 48
+  require are_hits_for(terms, hits)
+    and hits.size <= Size.max_items()
+    and terms.size <= Size.max_items()
   require evidence.is_for(terms) and inside == hits.filter(hit => hit.end() - 1 <= last)
   require any hit in hits { hit.end() - 1 == last }
 
