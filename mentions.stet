@@ -10,10 +10,10 @@ part src/proofs/mentions
 import ./src/context
 import ./src/index { Index }
 import ./src/overlaps { Span }
-import ./src/passages { text_around }
 import ./src/readings
 import ./src/scoring
 import ./src/sources
+import ./src/whole_text { text_around }
 
 pub type Entry = index.Entry
 pub type Options = index.Options
@@ -185,7 +185,7 @@ pub fn Dictionary.find(
   // No choice among all the matches of all the names has a higher total.
   claim if succeeds {
     every other: List<Span> {
-      if passages.is_choice(other, @index, tokens, boundaries, threshold) {
+      if whole_text.is_choice(other, @index, tokens, boundaries, threshold) {
         overlaps.total(other) <= readings.total(result)
       }
     }
@@ -194,7 +194,7 @@ pub fn Dictionary.find(
   // Nor has any choice among the matches that there would be without joins and splits.
   claim if succeeds {
     every other: List<Span> {
-      if passages.is_plain_choice(other, @index, tokens, boundaries, threshold) {
+      if whole_text.is_plain_choice(other, @index, tokens, boundaries, threshold) {
         overlaps.total(other) <= readings.total(result)
       }
     }
@@ -211,19 +211,19 @@ pub fn Dictionary.find(
   // An entry that's in any best choice is on every mention that its match overlaps.
   claim if succeeds {
     every mention in result {
-      passages.has_every_rival(mention, @index, tokens, boundaries, threshold)
+      whole_text.has_every_rival(mention, @index, tokens, boundaries, threshold)
     }
   }
 
   // Every match overlaps some mention, so no such entry is missing from the answer.
   claim if succeeds {
-    passages.leave_no_room(result, @index, tokens, boundaries, threshold)
+    whole_text.leave_no_room(result, @index, tokens, boundaries, threshold)
   }
 
   // Each rival is a real match in a best choice, and its words are the entry's and the tokens'.
   claim if succeeds {
     every mention in result {
-      passages.has_real_rivals(mention, @index, tokens, boundaries, threshold)
+      whole_text.has_real_rivals(mention, @index, tokens, boundaries, threshold)
         and every rival in mention.rivals {
           sources.is_grounded(rival.reading, rival.start, rival.end, @entries, @options, tokens)
             and sources.has_distinctive_word(tokens, rival.start, rival.end, @entries, @options)
@@ -241,17 +241,17 @@ pub fn Dictionary.find(
     fail BoundaryOutsideText { boundary, token_count: tokens.size }
   }
 
-  best = passages.best_mentions(@index, tokens, boundaries, threshold)
+  best = whole_text.best_mentions(@index, tokens, boundaries, threshold)
   settled = context.break_ties(best)
 
   proof @readings_hold(best, tokens, boundaries, threshold)
-  proof passages.no_plain_choice_is_better(
+  proof whole_text.no_plain_choice_is_better(
     readings.total(best),
     @index,
     tokens,
     boundaries,
     threshold,
   )
-  proof passages.keep_every_rival(settled, best, @index, tokens, boundaries, threshold)
+  proof whole_text.keep_every_rival(settled, best, @index, tokens, boundaries, threshold)
   settled
 }

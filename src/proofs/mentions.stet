@@ -57,7 +57,7 @@ proof fn Dictionary.readings_hold(
 ) {
   require every mention in best {
     readings.is_real(mention, @index, text_around(tokens, boundaries, mention.start), threshold)
-      and passages.has_real_rivals(mention, @index, tokens, boundaries, threshold)
+      and whole_text.has_real_rivals(mention, @index, tokens, boundaries, threshold)
   }
 
   claim every mention in best {

@@ -1,6 +1,6 @@
 // Cuts a text at the caller's boundaries, and gathers the best mentions of each passage.
 
-part proofs/passages
+part proofs/whole_text
 
 import ./context
 import ./index { Index }

@@ -1,6 +1,6 @@
 // Shows that a choice is best for the whole text just when it's best for each passage.
 
-part of passages
+part of whole_text
 
 // The tokens from `start` up to `end` have a boundary at each end, and none inside.
 spec fn is_passage(tokens: [Str], boundaries: [Int], start: Int, end: Int) -> Bool {
