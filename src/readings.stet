@@ -6,9 +6,10 @@ import ./figures { Figure }
 import ./index { Index, spelled }
 import ./matches { Match, TextWord, spellings_of, text_words }
 import ./overlaps { Span }
+import ./passages { LookUps, Passage }
 import ./scoring { Hit, Term, Threshold }
 import ./shortlist { Shortlist }
-import ./windows { LookUps, Passage }
+import ./windows
 
 // Covers the tokens from `start` up to, but not including, `end`.
 pub data Mention {
@@ -274,8 +275,8 @@ pub fn find_between(
   spec text = text_words(tokens, start, end)
 
   proved require start <= end <= tokens.size and index.ids.all_distinct(id => id)
-  proved require windows.are_looked_up_in(look_ups, index)
-  claim are_apart(result) and windows.are_looked_up_in(look_ups, index)
+  proved require passages.are_looked_up_in(look_ups, index)
+  claim are_apart(result) and passages.are_looked_up_in(look_ups, index)
   claim every mention in result {
     start <= mention.start < mention.end <= end
       and is_best(mention, index, text, threshold)
@@ -287,7 +288,7 @@ pub fn find_between(
   }
 
   passage = Passage(index, tokens, start, end, edit look_ups)
-  kept = passage.shortlist(index, start, threshold)
+  kept = windows.shortlist_of(passage, index, start, threshold)
   candidates = kept.spans()
   chosen = overlaps.choose(candidates)
   proof shortlist_has_the_best(candidates, kept, index, text, threshold)
@@ -306,7 +307,7 @@ pub fn find_between(
     }
 
     proof no_match_is_better(span, kept, index, text, threshold)
-    tied = passage.matches_on(index, kept, span, threshold)
+    tied = windows.matches_on(passage, index, kept, span, threshold)
     var mention = annotate(index, passage, span, tied, threshold)
     mention.rivals = rivals_of(mention, contested[at], kept, index, passage, threshold)
     prove is_best(mention, index, text, threshold)

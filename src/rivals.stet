@@ -131,7 +131,7 @@ fn rivals_of(
     }
 
     spec before = ids
-    tied = passage.matches_on(index, kept, span, threshold)
+    tied = windows.matches_on(passage, index, kept, span, threshold)
     prove every found in tied {
       found.name < index.names.size and found.alignment.similarity > 0
     } by {

@@ -6,9 +6,9 @@ import ./context
 import ./index { Index }
 import ./matches { Match, TextWord, text_words }
 import ./overlaps { Span }
+import ./passages { LookUps }
 import ./readings { Mention }
 import ./scoring { Threshold }
-import ./windows { LookUps }
 
 // The words of the passage that has this token.
 pub spec fn text_around(tokens: [Str], boundaries: [Int], token: Size) -> [TextWord] {
@@ -208,7 +208,7 @@ pub fn best_mentions(
   var mentions = List<Mention>(), look_ups = LookUps(), start = 0
   for at, end in ends {
     invariant start == if at == 0 { 0 } else { ends[at - 1] }
-    invariant windows.are_looked_up_in(look_ups, index) and readings.are_apart(mentions)
+    invariant passages.are_looked_up_in(look_ups, index) and readings.are_apart(mentions)
     invariant every mention in mentions {
       mention.start < mention.end <= start
         and not boundaries.any(cut => mention.start < cut < mention.end)

@@ -1,5 +1,4 @@
-// Finds the names that each span of a passage could mention. A passage is the tokens between two
-// boundaries.
+// Finds the names that each span of a passage could mention.
 //
 // Wherever one of a name's rarest words appears, there's a window around it that holds every span
 // that could match. Most windows have too little of the name to be worth scoring. In the rest, each
@@ -11,56 +10,14 @@ part proofs/windows
 import ./figures { Figure }
 import ./gaps
 import ./index { Index }
-import ./matches { Match, TextWord, are_all_hits, is_hit, spellings_of, text_words }
+import ./matches { Match, TextWord, are_all_hits, spellings_of }
 import ./overlaps { Span }
-import ./respacings { Respacing }
+import ./passages { Passage, Word, have_tokens_in_order, span_of_words }
+import ./respacings
 import ./scoring {
   Alignment, Evidence, Hit, Supply, Term, Threshold, are_hits_for, first_of, last_of,
 }
 import ./shortlist { Shortlist }
-import ./slices
-import ./typos { Suggestion, Typos }
-import ./words { words_of }
-
-// Remembers what each word of a text could be, since a text repeats its words.
-pub type LookUps = Map<Text, List<Suggestion>>
-
-pub spec fn are_looked_up_in(look_ups: LookUps, index: Index) -> Bool {
-  every typed, suggestions in look_ups { index.suggests(typed, suggestions) }
-}
-
-// A token may hold several words or none, so positions count words and not tokens.
-pub data Word { token: Size, is_distinctive: Bool, suggestions: List<Suggestion> }
-
-data Occurrence { position: Size, typos: Typos }
-
-pub type Passage {
-  pub readonly words: List<Word>,
-  pub readonly text: ProofOnly<List<TextWord>>,
-
-  // Says where each word of the vocabulary may be, in order of position.
-  occurrences: Map<Size, List<Occurrence>>,
-  respacings: List<Respacing>,
-  figures: List<Figure>,
-}
-
-// Its words, occurrences, respacings and figures are what the index makes of its text.
-pub spec fn Passage.is_read_by(self, index: Index) -> Bool {
-  @has_words_from(index)
-    and matches.are_in_order(@text)
-    and respacings.are_found(@respacings, index, spellings_of(@text))
-    and figures.are_found(@figures, index.shapes, spellings_of(@text))
-}
-
-spec fn Passage.has_words_from(self, index: Index) -> Bool {
-  @words.size == @text.size
-    and (every at, word in @words {
-      word.token == @text[at].token < Size.max_items()
-        and word.is_distinctive == index.finds_distinctive(@text[at].typed)
-        and index.suggests(@text[at].typed, word.suggestions)
-    })
-    and are_occurrences_in(@occurrences, @words)
-}
 
 // It has only real matches, and accounts for every one.
 pub spec fn is_complete(
@@ -74,105 +31,46 @@ pub spec fn is_complete(
   }
 }
 
-// Reads the tokens from `start` up to `end`.
-pub fn Passage.new(
-  index: Index,
-  tokens: [Str],
-  start: Size,
-  end: Size,
-  edit look_ups: LookUps,
-) -> Passage {
-  proved require start <= end <= tokens.size and are_looked_up_in(look_ups, index)
-  claim result.text == text_words(tokens, start, end)
-  claim result.is_read_by(index) and are_looked_up_in(look_ups, index)
-
-  var passage = Passage {
-    words: [],
-    text: proof_only([]),
-    occurrences: Map(),
-    respacings: [],
-    figures: [],
-  }
-
-  var spellings = List<Text>()
-  for token in start..end {
-    invariant passage.text == text_words(tokens, start, token)
-    invariant passage.has_words_from(index) and are_looked_up_in(look_ups, index)
-    invariant spellings == spellings_of(passage.text)
-
-    for at, typed in words.split(tokens[token]) {
-      invariant passage.text
-        == text_words(tokens, start, token)
-          + words_of(tokens[token])[..at].map(each => TextWord { token, typed: each })
-      invariant passage.has_words_from(index) and are_looked_up_in(look_ups, index)
-      invariant spellings == spellings_of(passage.text)
-
-      suggestions = look_ups.get_or_insert_by(typed, () => index.look_up(typed))
-      passage.push(Word { token, is_distinctive: index.finds_distinctive(typed), suggestions })
-      passage.text = proof_only(passage.text + [TextWord { token, typed }])
-      spellings.push(typed)
-    }
-  }
-
-  passage.respacings = respacings.find(index, spellings)
-  passage.figures = figures.find(index.shapes, spellings)
-  passage
-}
-
-fn Passage.push(edit self, take word: Word) {
-  proved require typos.are_in_order(word.suggestions) and are_occurrences_in(@occurrences, @words)
-  claim @words == old @words + [word]
-    and @text == old @text
-    and are_occurrences_in(@occurrences, @words)
-
-  for at, suggestion in word.suggestions {
-    invariant are_occurrences_in(
-      @occurrences,
-      @words + [Word { ..word, suggestions: word.suggestions[..at] }],
-    )
-
-    occurrence = Occurrence { position: @words.size, typos: suggestion.typos }
-    @occurrences.get_or_insert(suggestion.word, []).push(occurrence)
-  }
-
-  @words.push(word)
-}
-
 // Returns the spans that a best choice could have. `start` is the passage's first token.
-pub fn Passage.shortlist(self, index: Index, start: Size, threshold: Threshold) -> Shortlist {
-  proved require @is_read_by(index) and every word in @text { start <= word.token }
-  claim is_complete(result, index, @text, threshold)
+pub fn shortlist_of(
+  passage: Passage,
+  index: Index,
+  start: Size,
+  threshold: Threshold,
+) -> Shortlist {
+  proved require passage.is_read_by(index) and every word in passage.text { start <= word.token }
+  claim is_complete(result, index, passage.text, threshold)
 
-  @search(index, start, none, 0, @words.size, threshold).kept
+  search_words(passage, index, start, none, 0, passage.words.size, threshold).kept
 }
 
 // Returns all the matches that have the tokens and the score of one of the shortlist's spans.
-pub fn Passage.matches_on(
-  self,
+pub fn matches_on(
+  passage: Passage,
   index: Index,
   kept: Shortlist,
   span: Span,
   threshold: Threshold,
 ) -> List<Match> {
-  proved require @is_read_by(index)
-    and is_complete(kept, index, @text, threshold)
+  proved require passage.is_read_by(index)
+    and is_complete(kept, index, passage.text, threshold)
     and kept.has(span)
   claim result.size > 0 and every found: Match {
     result.has(found)
-      == (found.is_on(index, @text, threshold, span.start, span.end)
+      == (found.is_on(index, passage.text, threshold, span.start, span.end)
         and found.alignment.score == span.score)
   }
 
   if kept.matches_on(span) is some(tied) { return tied }
 
-  from = @words.partition_point(word => word.token < span.start)
-  to = @words.partition_point(word => word.token < span.end)
-  @search(index, 0, span, from, to, threshold).tied
+  from = passage.words.partition_point(word => word.token < span.start)
+  to = passage.words.partition_point(word => word.token < span.end)
+  search_words(passage, index, 0, span, from, to, threshold).tied
 }
 
 // Opens the windows of the words from `from` up to `to`.
-fn Passage.search(
-  self,
+fn search_words(
+  passage: Passage,
   index: Index,
   start: Size,
   only: Span?,
@@ -180,74 +78,67 @@ fn Passage.search(
   to: Size,
   threshold: Threshold,
 ) -> Search {
-  proved require @is_read_by(index) and to <= @words.size
-  proved require every word in @text { start <= word.token }
-  claim result.only == only and result.is_sound(index, @text, threshold, to)
+  proved require passage.is_read_by(index) and to <= passage.words.size
+  proved require every word in passage.text { start <= word.token }
+  claim result.only == only and result.is_sound(index, passage.text, threshold, to)
   claim every found: Match {
-    if found.is_in(index, @text, threshold) and from <= found.first() and found.last() < to {
-      result.accounts_for(@text, found)
+    if found.is_in(index, passage.text, threshold) and from <= found.first() and found.last() < to {
+      result.accounts_for(passage.text, found)
     }
   }
 
   var search = Search { kept: Shortlist(start), only }
   for anchor in from..to {
-    invariant search.only == only and search.is_sound(index, @text, threshold, min(anchor, to))
+    invariant search.only == only
+      and search.is_sound(index, passage.text, threshold, min(anchor, to))
     invariant every done in from..anchor {
       every word in 0..index.vocabulary.size {
-        if @may_have(word, done) { search.has_followed(index, @text, threshold, done, word) }
+        if passage.may_have(word, done) {
+          search.has_followed(index, passage.text, threshold, done, word)
+        }
       }
     }
 
     spec before_word = search
-    leads = @words_at(anchor)
+    leads = passage.words_at(anchor)
     for at, word in leads {
-      invariant search.is_sound(index, @text, threshold, anchor + 1)
-        and search.keeps(before_word, index, @text, threshold, anchor)
+      invariant search.is_sound(index, passage.text, threshold, anchor + 1)
+        and search.keeps(before_word, index, passage.text, threshold, anchor)
       invariant every each in leads[..at] {
-        search.has_followed(index, @text, threshold, anchor, each)
+        search.has_followed(index, passage.text, threshold, anchor, each)
       }
 
       spec before_names = search
       postings = index.names_under(word, threshold)
       for next, posting in postings {
-        invariant search.is_sound(index, @text, threshold, anchor + 1)
-          and search.keeps(before_names, index, @text, threshold, anchor)
+        invariant search.is_sound(index, passage.text, threshold, anchor + 1)
+          and search.keeps(before_names, index, passage.text, threshold, anchor)
         invariant every each in postings[..next] {
-          search.has_tried(index, @text, threshold, anchor, each.name)
+          search.has_tried(index, passage.text, threshold, anchor, each.name)
         }
 
-        search.try_window(self, index, posting.name, anchor, threshold)
+        search.try_window(passage, index, posting.name, anchor, threshold)
       }
     }
   }
 
   prove every found: Match {
-    if found.is_in(index, @text, threshold) and from <= found.first() and found.last() < to {
-      search.accounts_for(@text, found)
+    if found.is_in(index, passage.text, threshold) and from <= found.first() and found.last() < to {
+      search.accounts_for(passage.text, found)
     }
   } by {
-    found.is_sound(index, @text, threshold)
+    found.is_sound(index, passage.text, threshold)
     index.hides_no_mention(found.name, found.alignment.pairs, found.alignment, threshold)
     prove every pair in found.alignment.pairs {
       every at in pair.term..pair.terms_end() {
-        @may_have(index.names[found.name].terms[at].word, pair.position)
+        passage.may_have(index.names[found.name].terms[at].word, pair.position)
       }
     } by {
-      @has_the_hit(index, found.name, pair)
+      passage.has_the_hit(index, found.name, pair)
     }
   }
 
   search
-}
-
-// Returns the words of the vocabulary that may start at this position.
-fn Passage.words_at(self, position: Size) -> List<Size> {
-  proved require position < @words.size and respacings.are_in_order(@respacings)
-  claim every word: Size { result.has(word) == @may_have(word, position) }
-
-  joined_or_split =
-    respacings.between(@respacings, position, position + 1).flat_map(each => each.words)
-  @words[position].suggestions.map(each => each.word) + joined_or_split.map(word => Size(word))
 }
 
 type Search {
@@ -352,143 +243,11 @@ fn Search.try_window(
   @next_start_by_name[name] = anchor + 1
 }
 
-// Says whether the window has enough of the name's weight to meet the threshold, if it all paired
-// up perfectly.
-fn Passage.has_enough_of(
-  self,
-  terms: [Term],
-  nearby: [Respacing],
-  from: Int,
-  to: Int,
-  threshold: Threshold,
-) -> Bool {
-  proved require are_occurrences_in(@occurrences, @words)
-  claim result
-    or 100 * @weight_between(terms, nearby, from, to) < threshold * scoring.weight_of(terms)
-
-  needed = scoring.least_weight(terms, threshold)
-  var possible = scoring.total_weight(terms)
-  for at, term in terms {
-    invariant possible
-      == @weight_between(terms[..at], nearby, from, to) + scoring.weight_of(terms[at..])
-
-    is_there = not @occurrences_of(term, from, to).is_empty()
-      or nearby.any(each => each.words.has(term.word))
-    if not is_there { possible -= term.weight }
-    prove @weight_between(terms, nearby, from, to) <= possible by {
-      prove @weight_between(terms[at + 1..], nearby, from, to) <= scoring.weight_of(terms[at + 1..])
-    }
-
-    if possible < needed { return false }
-  }
-
-  true
-}
-
-// Returns the window's hits in order of position, and then of term.
-fn Passage.hits(self, index: Index, name: Size, from: Int, to: Int) -> List<Hit> {
-  proved require @is_read_by(index) and name < index.names.size
-  claim are_all_hits(index, @text, name, result, from, to)
-
-  var hits = @plain_hits(index, name, from, to)
-  with_gaps = @hits_with_gaps(index, name, from, to)
-  if with_gaps.is_empty() { return hits }
-
-  hits.append(with_gaps)
-  hits.sort()
-  hits.dedup()
-  hits
-}
-
-fn Passage.hits_with_gaps(self, index: Index, name: Size, from: Int, to: Int) -> List<Hit> {
-  proved require @is_read_by(index) and name < index.names.size
-  claim every hit in result { scoring.is_hit_for(index.names[name].terms, hit) }
-  claim every hit: Hit {
-    result.has(hit)
-      == (hit.gaps() > 0
-        and from <= hit.position
-        and hit.end() <= to
-        and is_hit(index, @text, name, hit))
-  }
-
-  nearby = respacings.between(@respacings, from, to)
-  respacings.hits_for(index.names[name].terms, nearby).filter(hit => hit.end() <= to)
-}
-
-// Returns those that have one word on each side.
-fn Passage.plain_hits(self, index: Index, name: Size, from: Int, to: Int) -> List<Hit> {
-  proved require @is_read_by(index) and name < index.names.size
-  claim are_hits_for(index.names[name].terms, result)
-  claim every hit: Hit {
-    result.has(hit)
-      == (hit.gaps() == 0 and from <= hit.position < to and is_hit(index, @text, name, hit))
-  }
-
-  var hits = List<Hit>()
-  for at, term in index.names[name].terms {
-    invariant every hit: Hit {
-      hits.has(hit)
-        == (hit.term < at
-          and hit.gaps() == 0
-          and from <= hit.position < to
-          and is_hit(index, @text, name, hit))
-    }
-
-    invariant hits.strictly_sorted(is_before_by_term)
-
-    spec before = hits
-    occurrences = @occurrences_of(term, from, to)
-    for next, found in occurrences {
-      invariant hits == before + occurrences[..next].map(each => @hit_at(each, at, term))
-
-      hits.push(@hit_at(found, at, term))
-    }
-
-    prove every hit: Hit {
-      if hit.term == at
-          and hit.gaps() == 0
-          and from <= hit.position < to
-          and is_hit(index, @text, name, hit) {
-        own = Occurrence { position: hit.position, typos: hit.typos }
-        occurrences.has(own) and hit == @hit_at(own, at, term)
-      }
-    }
-
-    prove every hit: Hit {
-      if hit.term == at {
-        (any each in occurrences { hit == @hit_at(each, at, term) })
-          == (hit.gaps() == 0 and from <= hit.position < to and is_hit(index, @text, name, hit))
-      }
-    }
-  }
-
-  hits.sort_by(hit => hit.position)
-  hits
-}
-
-fn Passage.hit_at(self, found: Occurrence, at: Size, term: Term) -> Hit {
-  proved require found.position < @words.size
-
-  is_distinctive = term.is_distinctive and @words[found.position].is_distinctive
-  Hit { position: found.position, term: at, typos: found.typos, is_distinctive }
-}
-
-fn Passage.occurrences_of(self, term: Term, from: Int, to: Int) -> [Occurrence] {
-  proved require are_occurrences_in(@occurrences, @words)
-  claim are_rising(result)
-  claim every each: Occurrence {
-    result.has(each) == (from <= each.position < to and occurs(@words, term.word, each))
-  }
-
-  all = @occurrences.get(term.word) else return []
-  slices.between(all, from, to, each => each.position)
-}
-
 // Scores each way to trim the window that keeps the anchor, unless it could only be outdone. The
 // best of them isn't enough, since a shorter one may leave room for a neighbor.
 fn Search.align_around(
   self,
-  text: [Word],
+  words: [Word],
   terms: [Term],
   hits: [Hit],
   evidence: Evidence,
@@ -497,7 +256,7 @@ fn Search.align_around(
   threshold: Threshold,
 ) -> List<Alignment> {
   proved require are_hits_for(terms, hits) and evidence.is_for(terms)
-  proved require have_tokens_in_order(text) and every hit in hits { hit.end() <= text.size }
+  proved require have_tokens_in_order(words) and every hit in hits { hit.end() <= words.size }
   claim every alignment in result {
     is_trimming(terms, hits, evidence, alignment, threshold)
       and first_of(alignment.pairs) <= anchor <= last_of(alignment.pairs)
@@ -505,7 +264,7 @@ fn Search.align_around(
 
   claim every alignment: Alignment {
     if is_trimming(terms, hits, evidence, alignment, threshold)
-        and @wants(text, alignment, anchor, reach) {
+        and @wants(words, alignment, anchor, reach) {
       result.has(alignment)
     }
   }
@@ -522,7 +281,7 @@ fn Search.align_around(
   for at, first in places {
     invariant every alignment: Alignment {
       if is_trimming(terms, hits, evidence, alignment, threshold)
-          and @wants(text, alignment, anchor, reach)
+          and @wants(words, alignment, anchor, reach)
           and is_short_of(places, at, first_of(alignment.pairs)) {
         alignments.has(alignment)
       }
@@ -543,7 +302,7 @@ fn Search.align_around(
       invariant every alignment in before { alignments.has(alignment) }
       invariant every alignment: Alignment {
         if is_trimming(terms, hits, evidence, alignment, threshold)
-            and @wants(text, alignment, anchor, reach)
+            and @wants(words, alignment, anchor, reach)
             and first_of(alignment.pairs) == first.position
             and is_short_of(places, next, last_of(alignment.pairs)) {
           alignments.has(alignment)
@@ -560,12 +319,12 @@ fn Search.align_around(
       // Most spans can be skipped by their places alone, which takes no pass over their hits.
       (from, to) = (first.position, last.position)
       supply = Supply { pairs: min(next - at + 1, terms.size), weight, pieces }
-      proof @skips_nothing_wanted(text, terms, hits, evidence, from, to, supply, threshold)
-      if @can_skip(text, from, to, supply, whole, threshold) { continue }
+      proof @skips_nothing_wanted(words, terms, hits, evidence, from, to, supply, threshold)
+      if @can_skip(words, from, to, supply, whole, threshold) { continue }
       own = hits[first.from..last.to]
       narrowed = supply.narrowed_to(terms, own)
-      proof @skips_nothing_wanted(text, terms, hits, evidence, from, to, narrowed, threshold)
-      if @can_skip(text, from, to, narrowed, whole, threshold) { continue }
+      proof @skips_nothing_wanted(words, terms, hits, evidence, from, to, narrowed, threshold)
+      if @can_skip(words, from, to, narrowed, whole, threshold) { continue }
 
       // A split's pieces may go on past the last place, as far as the next one.
       furthest = last.position + gaps.max_words
@@ -583,18 +342,18 @@ fn Search.align_around(
 // `last`.
 fn Search.can_skip(
   self,
-  text: [Word],
+  words: [Word],
   first: Size,
   last: Size,
   supply: Supply,
   whole: Int,
   threshold: Threshold,
 ) -> Bool {
-  proved require have_tokens_in_order(text) and first <= last < text.size
+  proved require have_tokens_in_order(words) and first <= last < words.size
   proved require 0 < whole <= scoring.max_name_weight
 
   most = supply.ceiling(whole, last - first + 1)
-  most.similarity < threshold or @rules_out(span_of_words(text, first, last, most.score))
+  most.similarity < threshold or @rules_out(span_of_words(words, first, last, most.score))
 }
 
 // Says that the span isn't wanted, and nor is one from its start that's longer or scores less.
@@ -726,11 +485,4 @@ fn Search.keep(
   Alignment { pairs, score, .. } = found.alignment
   span = span_of_words(passage.words, pairs[0].position, pairs[pairs.size - 1].end() - 1, score)
   if @only is none { @kept.add(span, found) } else if @only == span { @tied.push(found) }
-}
-
-// Returns the tokens of the words from `first` to `last`.
-fn span_of_words(text: [Word], first: Size, last: Size, score: Int) -> Span {
-  proved require have_tokens_in_order(text) and first <= last < text.size
-
-  Span { start: text[first].token, end: text[last].token + 1, score }
 }

@@ -1,4 +1,5 @@
 import ./index { Entry, Options }
+import ./passages { LookUps }
 
 // Describes each match of the shortlist's spans, as "start..end name".
 fn spans(names: [Str], text: Str, threshold: Threshold) -> List<Text> {
@@ -6,9 +7,9 @@ fn spans(names: [Str], text: Str, threshold: Threshold) -> List<Text> {
   var look_ups = LookUps(), found = List<Text>()
   tokens = text.words().list()
   passage = Passage(dictionary, tokens, 0, tokens.size, edit look_ups)
-  kept = passage.shortlist(dictionary, 0, threshold)
+  kept = shortlist_of(passage, dictionary, 0, threshold)
   for span in kept.spans() {
-    for each in passage.matches_on(dictionary, kept, span, threshold) {
+    for each in matches_on(passage, dictionary, kept, span, threshold) {
       found.push("{span.start}..{span.end} {names[each.name]}")
     }
   }
