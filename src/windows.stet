@@ -9,6 +9,7 @@ part proofs/windows
 
 import ./figures { Figure }
 import ./gaps
+import ./goals { Goal, WholeTie }
 import ./index { Index }
 import ./matches { Match, TextWord, are_all_hits, spellings_of }
 import ./overlaps { Span }
@@ -41,7 +42,7 @@ pub fn shortlist_of(
   proved require passage.is_read_by(index) and every word in passage.text { start <= word.token }
   claim is_complete(result, index, passage.text, threshold)
 
-  search_words(passage, index, start, none, 0, passage.words.size, threshold).kept
+  pursue(Shortlist(start), passage, index, 0, passage.words.size, threshold)
 }
 
 // Returns all the matches that have the tokens and the score of one of the shortlist's spans.
@@ -65,56 +66,57 @@ pub fn matches_on(
 
   from = passage.words.partition_point(word => word.token < span.start)
   to = passage.words.partition_point(word => word.token < span.end)
-  search_words(passage, index, 0, span, from, to, threshold).tied
+  pursue(WholeTie { span }, passage, index, from, to, threshold).matches
 }
 
-// Opens the windows of the words from `from` up to `to`.
-fn search_words(
+// Opens the windows of the words from `from` up to `to`, and returns the goal with their matches.
+fn pursue<G: Goal>(
+  take goal: G,
   passage: Passage,
   index: Index,
-  start: Size,
-  only: Span?,
   from: Size,
   to: Size,
   threshold: Threshold,
-) -> Search {
+) -> G {
+  spec text = passage.text
+
   proved require passage.is_read_by(index) and to <= passage.words.size
-  proved require every word in passage.text { start <= word.token }
-  claim result.only == only and result.is_sound(index, passage.text, threshold, to)
+  proved require every word in text[min(from, to)..] { goal.first_token() <= word.token }
+  proved require has_only_real_matches(goal, index, text, threshold, 0)
+  claim has_only_real_matches(result, index, text, threshold, to) and wants_the_same(result, goal)
   claim every found: Match {
-    if found.is_in(index, passage.text, threshold) and from <= found.first() and found.last() < to {
-      result.accounts_for(passage.text, found)
+    if found.is_in(index, text, threshold) and from <= found.first() and found.last() < to {
+      result.accounts_for(found.scored_span(text), found)
     }
   }
 
-  var search = Search { kept: Shortlist(start), only }
+  spec at_first = goal
+  var search = Search { goal }
   for anchor in from..to {
-    invariant search.only == only
-      and search.is_sound(index, passage.text, threshold, min(anchor, to))
+    invariant wants_the_same(search.goal, at_first)
+      and search.is_sound(index, text, threshold, min(anchor, to))
     invariant every done in from..anchor {
       every word in 0..index.vocabulary.size {
-        if passage.may_have(word, done) {
-          search.has_followed(index, passage.text, threshold, done, word)
-        }
+        if passage.may_have(word, done) { search.has_followed(index, text, threshold, done, word) }
       }
     }
 
     spec before_word = search
     leads = passage.words_at(anchor)
     for at, word in leads {
-      invariant search.is_sound(index, passage.text, threshold, anchor + 1)
-        and search.keeps(before_word, index, passage.text, threshold, anchor)
+      invariant search.is_sound(index, text, threshold, anchor + 1)
+        and search.keeps(before_word, index, text, threshold, anchor)
       invariant every each in leads[..at] {
-        search.has_followed(index, passage.text, threshold, anchor, each)
+        search.has_followed(index, text, threshold, anchor, each)
       }
 
       spec before_names = search
       postings = index.names_under(word, threshold)
       for next, posting in postings {
-        invariant search.is_sound(index, passage.text, threshold, anchor + 1)
-          and search.keeps(before_names, index, passage.text, threshold, anchor)
+        invariant search.is_sound(index, text, threshold, anchor + 1)
+          and search.keeps(before_names, index, text, threshold, anchor)
         invariant every each in postings[..next] {
-          search.has_tried(index, passage.text, threshold, anchor, each.name)
+          search.has_tried(index, text, threshold, anchor, each.name)
         }
 
         search.try_window(passage, index, posting.name, anchor, threshold)
@@ -123,11 +125,11 @@ fn search_words(
   }
 
   prove every found: Match {
-    if found.is_in(index, passage.text, threshold) and from <= found.first() and found.last() < to {
-      search.accounts_for(passage.text, found)
+    if found.is_in(index, text, threshold) and from <= found.first() and found.last() < to {
+      search.accounts_for(text, found)
     }
   } by {
-    found.is_sound(index, passage.text, threshold)
+    found.is_sound(index, text, threshold)
     index.hides_no_mention(found.name, found.alignment.pairs, found.alignment, threshold)
     prove every pair in found.alignment.pairs {
       every at in pair.term..pair.terms_end() {
@@ -138,15 +140,11 @@ fn search_words(
     }
   }
 
-  search
+  search.goal
 }
 
-type Search {
-  kept: Shortlist,
-
-  // If just one span is wanted, its matches go in `tied` instead, however many there are.
-  only: Span?,
-  tied: List<Match> = [],
+type Search<G: Goal> {
+  goal: G,
 
   // A span may have several of a name's rare words. It's only scored for the first.
   next_start_by_name: Map<Size, Size> = Map(),
@@ -167,6 +165,7 @@ fn Search.try_window(
     and name < index.names.size
     and anchor < passage.words.size
   proved require @is_sound(index, text, threshold, anchor + 1)
+    and @goal.first_token() <= text[anchor].token
   claim @is_sound(index, text, threshold, anchor + 1)
     and @keeps(old self, index, text, threshold, anchor)
   claim @has_tried(index, text, threshold, anchor, name)
@@ -230,8 +229,7 @@ fn Search.try_window(
       prove is_around(found.alignment, anchor, reach)
       span = span_of_words(passage.words, found.first(), found.last(), found.alignment.score)
       prove span == found.scored_span(text)
-      prove (old self).rules_out(span) or alignments.has(found.alignment)
-      prove if (old self).rules_out(span) { (old self).accounts_for(text, found) }
+      prove (old self).accounts_for(text, found) or alignments.has(found.alignment)
       prove @accounts_for(text, Match { name, alignment: found.alignment })
     } else {
       // It also has an earlier anchor, so it was scored then.
@@ -353,15 +351,7 @@ fn Search.can_skip(
   proved require 0 < whole <= scoring.max_name_weight
 
   most = supply.ceiling(whole, last - first + 1)
-  most.similarity < threshold or @rules_out(span_of_words(words, first, last, most.score))
-}
-
-// Says that the span isn't wanted, and nor is one from its start that's longer or scores less.
-fn Search.rules_out(self, span: Span) -> Bool {
-  match @only {
-    some(wanted) => span.start != wanted.start or span.end > wanted.end or span.score < wanted.score
-    none => @kept.outdoes(span)
-  }
+  most.similarity < threshold or @goal.rules_out(span_of_words(words, first, last, most.score))
 }
 
 // Scores each span that starts with the first hit, and whose last word is from `from` up to `to`.
@@ -478,11 +468,12 @@ fn Search.keep(
 
   proved require passage.is_read_by(index) and @is_sound(index, text, threshold, anchor + 1)
   proved require found.is_in(index, text, threshold) and found.first() <= anchor <= found.last()
+  proved require anchor < text.size and @goal.first_token() <= text[anchor].token
   claim @is_sound(index, text, threshold, anchor + 1) and @accounts_for(text, found)
   claim @keeps(old self, index, text, threshold, anchor)
 
   proof found.is_sound(index, text, threshold)
   Alignment { pairs, score, .. } = found.alignment
   span = span_of_words(passage.words, pairs[0].position, pairs[pairs.size - 1].end() - 1, score)
-  if @only is none { @kept.add(span, found) } else if @only == span { @tied.push(found) }
+  @goal.add(span, found)
 }

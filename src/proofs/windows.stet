@@ -40,11 +40,7 @@ spec fn Search.is_sound(
   threshold: Threshold,
   anchors: Int,
 ) -> Bool {
-  has_only_real_matches(@kept, index, text, threshold, anchors)
-    and (every word in text { @kept.start <= word.token })
-    and (every found in @tied {
-      found.is_in(index, text, threshold) and @only == found.scored_span(text)
-    })
+  has_only_real_matches(@goal, index, text, threshold, anchors)
     and every name, next in @next_start_by_name {
       next <= anchors and @has_tried(index, text, threshold, next - 1, name)
     }
@@ -52,7 +48,7 @@ spec fn Search.is_sound(
 
 // Each span has a real match that starts before word `anchors`, and only real matches.
 spec fn has_only_real_matches(
-  kept: Shortlist,
+  kept: any Goal,
   index: Index,
   text: [TextWord],
   threshold: Threshold,
@@ -73,22 +69,24 @@ spec fn has_only_real_matches(
 }
 
 spec fn Search.accounts_for(self, text: [TextWord], found: Match) -> Bool {
-  match @only {
-    some(span) => found.scored_span(text) != span or @tied.has(found)
-    none => @kept.accounts_for(found.scored_span(text), found)
-  }
+  @goal.accounts_for(found.scored_span(text), found)
+}
+
+spec fn wants_the_same<G: Goal>(goal: G, before: G) -> Bool {
+  goal.first_token() == before.first_token()
+    and every span: Span { goal.wants(span) == before.wants(span) }
 }
 
 // It still accounts for the matches that start by the anchor.
 spec fn Search.keeps(
   self,
-  before: Search,
+  before: Search<G>,
   index: Index,
   text: [TextWord],
   threshold: Threshold,
   anchor: Int,
 ) -> Bool {
-  @only == before.only and every found: Match {
+  wants_the_same(@goal, before.goal) and every found: Match {
     if found.is_in(index, text, threshold)
         and found.first() <= anchor
         and before.accounts_for(text, found) {
@@ -251,7 +249,9 @@ spec fn Search.has_no_use_for(self, words: [Word], alignment: Alignment) -> Bool
   (first, last) = (first_of(alignment.pairs), last_of(alignment.pairs))
   have_tokens_in_order(words)
     and 0 <= first <= last < words.size <= Size.max_items()
-    and @rules_out(span_of_words(words, first, last, alignment.score))
+    and every found: Match {
+      @goal.accounts_for(span_of_words(words, first, last, alignment.score), found)
+    }
 }
 
 spec fn Search.wants(self, words: [Word], alignment: Alignment, anchor: Int, reach: Int) -> Bool {
