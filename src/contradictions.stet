@@ -109,55 +109,3 @@ fn is_used(figure: Figure, pairs: [Hit]) -> Bool {
   next = pairs.partition_point(pair => pair.end() <= figure.position)
   next < pairs.size and pairs[next].position < figure.end
 }
-
-// The text's figure from `position` up to `end` clashes with the name's from `term` up to
-// `terms_end`.
-data Clash { position: Size, end: Size, term: Size, terms_end: Size }
-
-// Returns the clashes that a pairing could avoid by its choice among these hits, while it uses the
-// same words of the name.
-fn Evidence.avoidable_clashes(self, hits: [Hit]) -> List<Clash> {
-  proved require figures.are_in_order(@in_text)
-
-  if hits.is_empty() or @in_name.is_empty() { return [] }
-
-  are_copies = are_exact(hits)
-  (from, to) = (hits[0].position, hits[hits.size - 1].position + gaps.max_words)
-  var clashes = List<Clash>()
-  for figure in figures.between(@in_text, from - figures.max_words, to) {
-    Figure { position, end, .. } = figure
-    if are_copies and end == position + 1 { continue }
-    if not hits.any(hit => hit.overlaps(position, end)) { continue }
-    for own in @in_name {
-      if figure.clashes_with(own) {
-        clashes.push(Clash { position, end, term: own.position, terms_end: own.end })
-      }
-    }
-  }
-
-  clashes
-}
-
-// Says whether the first guess is contradicted in a way that no choice among the hits in doubt
-// could avoid. If they're exact, it has paired as many copies of each word as it can.
-fn Evidence.contradicts_all(self, terms: [Term], guess: [Hit], doubtful: [Hit]) -> Bool {
-  proved require @is_for(terms) and is_pairing_for(terms, guess)
-
-  if guess.is_empty() or @in_name.is_empty() or not are_exact(doubtful) { return false }
-
-  (from, to) = (guess[0].position - terms.size, end_of(guess) + terms.size)
-  near = figures.between(@in_text, from - figures.max_words, to)
-  in_text = near.filter(each => {
-    each.end == each.position + 1 or not doubtful.any(hit => hit.overlaps(each.position, each.end))
-  })
-
-  in_name = @in_name.filter(own => {
-    own.end == own.position + 1 or not doubtful.any(hit => hit.has_a_term_in(own.position, own.end))
-  })
-
-  Evidence { in_text, in_name }.contradicts(terms, guess)
-}
-
-// Exact hits only offer other copies of a word. If that's a whole figure, the copy that's left
-// clashes as much.
-fn are_exact(hits: [Hit]) -> Bool { hits.all(hit => hit.typos == 0 and hit.gaps() == 0) }

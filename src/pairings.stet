@@ -7,12 +7,6 @@
 
 part of scoring
 
-// The work doubles with each of a name's words that's in doubt.
-const max_terms_in_doubt = 6
-
-// Joins and splits make for longer spans, and for many more pairings of the same words.
-const max_hits_in_doubt = 36
-
 // All that decides how a pairing can go on, and whether it can become a mention.
 data Progress {
   used: List<Bool>,
@@ -23,6 +17,10 @@ data Progress {
   disputes: List<Dispute>,
 }
 
+// The text's figure from `position` up to `end` clashes with the name's from `term` up to
+// `terms_end`.
+data Clash { position: Size, end: Size, term: Size, terms_end: Size }
+
 // A figure that wasn't used clashes with the name's from `term` up to `terms_end`, which is missing
 // so far. A pair that starts before `open_until` would still use it.
 data Dispute { term: Size, terms_end: Size, open_until: Int }
@@ -31,20 +29,11 @@ Dispute is Ordered
 
 data Kept { pairs: List<Hit>, merit: i128 }
 
-// Returns the pairings that could be the span's best. There are none if no word is in doubt, if
-// too many are, or if they'd all be contradicted as the first guess is.
-fn other_pairings(terms: [Term], hits: [Hit], guess: [Hit], evidence: Evidence) -> List<List<Hit>> {
-  proved require are_hits_for(terms, hits) and is_pairing(guess, hits) and evidence.is_for(terms)
+// Returns the pairings that could be the span's best.
+fn other_pairings(terms: [Term], hits: [Hit], doubt: Doubt) -> List<List<Hit>> {
+  proved require are_hits_for(terms, hits) and has_every_overlap(doubt.terms, hits)
   claim every pairs in result { is_pairing(pairs, hits) }
 
-  in_doubt = terms_in_doubt(terms, hits)
-  if not 0 < in_doubt.size <= max_terms_in_doubt { return [] }
-  doubtful = hits.filter(hit => in_doubt.has(hit.term))
-  if has_gaps(hits) and doubtful.size > max_hits_in_doubt { return [] }
-  if evidence.contradicts_all(terms, guess, doubtful) { return [] }
-
-  // Any other figure is used by all of the pairings, or by none.
-  clashes = evidence.avoidable_clashes(doubtful)
   hits_by_word = hits.chunks_by(hit => hit.position)
   proof split_by_word(hits)
   var pairings: List<List<Hit>> = [[]]
@@ -55,7 +44,7 @@ fn other_pairings(terms: [Term], hits: [Hit], guess: [Hit], evidence: Evidence) 
       }
     }
 
-    if in_doubt.has(choices[0].term) {
+    if doubt.terms.has(choices[0].term) {
       var longer = extended(pairings, choices)
       position = choices[0].position
       if 0 < at < hits_by_word.size - 1 {
@@ -64,7 +53,7 @@ fn other_pairings(terms: [Term], hits: [Hit], guess: [Hit], evidence: Evidence) 
         longer.append(pairings.filter(pairs => end_of(pairs) > position))
       }
 
-      pairings = best_of_each(terms, longer, in_doubt, clashes, position)
+      pairings = best_of_each(terms, longer, doubt, position)
     } else {
       // A pair adds more than its swap and gaps could cost, so a word with no rival is never left
       // out.
@@ -76,61 +65,6 @@ fn other_pairings(terms: [Term], hits: [Hit], guess: [Hit], evidence: Evidence) 
 }
 
 fn end_of(pairs: [Hit]) -> Int { pairs.last()?.end() else 0 }
-
-// Returns the terms of each hit that shares a word of the name or the text with another. A join of
-// three may cost more than it adds, so its first term is in doubt in any case.
-fn terms_in_doubt(terms: [Term], hits: [Hit]) -> List<Size> {
-  proved require are_hits_for(terms, hits)
-  claim every later in 0..hits.size {
-    every earlier in 0..later {
-      can_follow(hits[earlier], hits[later]) or result.has(hits[later].term)
-    }
-  }
-
-  is_shared = shared_terms(terms, hits)
-  var in_doubt = Set<Size>(), reached = 0
-  for at, hit in hits {
-    invariant every done in 0..at { hits[done].end() <= reached }
-    invariant every later in 0..at {
-      every earlier in 0..later {
-        can_follow(hits[earlier], hits[later]) or in_doubt.has(hits[later].term)
-      }
-    }
-
-    overlaps =
-      hit.position < reached or (hits.get(at + 1) is some(next) and next.position < hit.end())
-    if overlaps or not is_free(hit, is_shared) {
-      for term in hit.term..hit.terms_end() { in_doubt.add(term) }
-    } else if hit.name_words == 3 {
-      in_doubt.add(hit.term)
-    }
-
-    reached = max(reached, hit.end())
-  }
-
-  in_doubt.keys()
-}
-
-// Says which terms are in more than one hit.
-fn shared_terms(terms: [Term], hits: [Hit]) -> List<Bool> {
-  proved require are_hits_for(terms, hits)
-  claim result.size == terms.size and are_marked(result, hits)
-
-  var is_seen = List.filled(terms.size, false), is_shared = List.filled(terms.size, false)
-  for at, hit in hits {
-    invariant every term, seen in is_seen {
-      every done in 0..at { seen or not hits[done].has_term(term) }
-    }
-
-    for term in hit.term..hit.terms_end() {
-      if is_seen[term] { is_shared[term] = true }
-    }
-
-    mark(edit is_seen, hit)
-  }
-
-  is_shared
-}
 
 // Returns each way to add one of the choices to one of the pairings.
 fn extended(pairings: [List<Hit>], choices: [Hit]) -> List<List<Hit>> {
@@ -158,8 +92,7 @@ fn extended(pairings: [List<Hit>], choices: [Hit]) -> List<List<Hit>> {
 fn best_of_each(
   terms: [Term],
   pairings: [List<Hit>],
-  in_doubt: [Size],
-  clashes: [Clash],
+  doubt: Doubt,
   position: Size,
 ) -> List<List<Hit>> {
   proved require every pairs in pairings { is_pairing_for(terms, pairs) }
@@ -168,12 +101,12 @@ fn best_of_each(
   var best = Map<Progress, Kept>()
   for pairs in pairings {
     progress = Progress {
-      used: in_doubt.map(term => pairs.any(pair => pair.has_term(term))),
+      used: doubt.terms.map(term => pairs.any(pair => pair.has_term(term))),
       last_term: pairs.last()?.term,
       is_distinctive: pairs.any(pair => pair.is_distinctive),
       points: count_points(terms, pairs),
       next_position: max(end_of(pairs), position + 1),
-      disputes: disputes_of(pairs, clashes, position),
+      disputes: disputes_of(pairs, doubt.clashes, position),
     }
 
     merit = merit_of(terms, pairs)

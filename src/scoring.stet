@@ -1,7 +1,7 @@
 // Says how well one span of the text matches one name. All the arithmetic is in integers, so
 // equally good entries tie exactly.
 
-part ceilings, contradictions, pairings, proofs/scoring
+part ceilings, contradictions, doubts, pairings, proofs/scoring
 
 import ./figures { Figure }
 import ./gaps { WordCount }
@@ -236,14 +236,8 @@ fn best_pairing(
   pairs = pair_up(terms, hits)
   is_contradicted = evidence.contradicts(terms, pairs)
   var best = if is_contradicted { none } else { score_pairs(terms, hits, pairs, threshold) }
-
-  // No other pairing has more pairs or fewer swaps. If this one leaves out an end of the span, a
-  // shorter span has the same pairs and a higher score. So another only matters if this one is
-  // contradicted.
-  is_flawless = are_exact(hits) and count_swaps(pairs) == 0 and not is_contradicted
-  if is_flawless or (pairs.size == hits.size and not has_gaps(hits)) { return best }
-
-  for other_pairs in other_pairings(terms, hits, pairs, evidence) {
+  doubt = doubt_about(pairs, is_contradicted, terms, hits, evidence) else return best
+  for other_pairs in other_pairings(terms, hits, doubt) {
     other = score_pairs(terms, hits, other_pairs, threshold) else continue
     if best is some(kept) and not is_better(other, kept) { continue }
     if not evidence.contradicts(terms, other.pairs) { best = other }
