@@ -24,7 +24,7 @@ fn doubt_about(
   hits: [Hit],
   evidence: Evidence,
 ) -> Doubt? {
-  proved require are_hits_for(terms, hits) and is_pairing(guess, hits) and evidence.is_for(terms)
+  proved require are_hits_for(terms, hits) and is_a_guess(guess, hits) and evidence.is_for(terms)
   claim if result is some(doubt) { has_every_overlap(doubt.terms, hits) }
 
   if guess.size == hits.size and not has_gaps(hits) { return none }
@@ -34,13 +34,14 @@ fn doubt_about(
   if not 0 < in_doubt.size <= max_terms_in_doubt { return none }
   doubtful = hits.filter(hit => in_doubt.has(hit.term))
   if has_gaps(hits) and doubtful.size > max_hits_in_doubt { return none }
-  if is_contradicted and evidence.contradicts_all(terms, guess, doubtful) { return none }
+  proof sets_apart(terms, hits, in_doubt)
+  if is_contradicted and evidence.contradicts_all(terms, hits, guess, doubtful) { return none }
 
   Doubt { terms: in_doubt, clashes: evidence.avoidable_clashes(doubtful) }
 }
 
 // It has no typo, and isn't a join or a split.
-fn Hit.is_exact(self) -> Bool { @typos == 0 and @gaps() == 0 }
+pub fn Hit.is_exact(self) -> Bool { @typos == 0 and @gaps() == 0 }
 
 fn are_exact(hits: [Hit]) -> Bool { hits.all(hit => hit.is_exact()) }
 
@@ -51,8 +52,25 @@ fn is_flawless(guess: [Hit], hits: [Hit]) -> Bool { are_exact(hits) and count_sw
 
 // Says that the text contradicts every pairing of the span, because it contradicts the guess by two
 // figures that no choice among the doubtful hits gets rid of.
-fn Evidence.contradicts_all(self, terms: [Term], guess: [Hit], doubtful: [Hit]) -> Bool {
-  proved require @is_for(terms) and is_pairing_for(terms, guess)
+fn Evidence.contradicts_all(
+  self,
+  terms: [Term],
+  hits: [Hit],
+  guess: [Hit],
+  doubtful: [Hit],
+) -> Bool {
+  proved require @is_for(terms) and are_hits_for(terms, hits) and is_a_guess(guess, hits)
+  proved require are_the_doubtful(doubtful, hits)
+
+  // `copies_are_alike` shows that the first condition holds of every span's hits.
+  claim every pairs: List<Hit> {
+    if result
+        and @treats_copies_alike(hits)
+        and is_pairing(pairs, hits)
+        and reach_both_ends(pairs, hits) {
+      @is_against(terms, pairs)
+    }
+  }
 
   if guess.is_empty() or not are_exact(doubtful) { return false }
 
@@ -61,7 +79,9 @@ fn Evidence.contradicts_all(self, terms: [Term], guess: [Hit], doubtful: [Hit]) 
   near = figures.between(@in_text, from - figures.max_words, to)
   in_text = near.filter(figure => not is_avoidable_in_text(figure, doubtful))
   in_name = @in_name.filter(own => not is_avoidable_in_name(own, doubtful))
-  Evidence { in_text, in_name }.contradicts(terms, guess)
+  lasting = Evidence { in_text, in_name }
+  proof lasts(lasting, self, terms, hits, guess, doubtful)
+  lasting.contradicts(terms, guess)
 }
 
 // Says whether a choice among exact hits might use a figure that the guess doesn't, and leave no
@@ -106,11 +126,12 @@ fn Evidence.avoidable_clashes(self, doubtful: [Hit]) -> List<Clash> {
   clashes
 }
 
-// Wherever two hits share a word of the name or the text, the later one's term is in doubt.
+// Wherever two hits share a word of the name or the text, both their terms are in doubt.
 spec fn has_every_overlap(in_doubt: [Size], hits: [Hit]) -> Bool {
   every later in 0..hits.size {
     every earlier in 0..later {
-      can_follow(hits[earlier], hits[later]) or in_doubt.has(hits[later].term)
+      can_follow(hits[earlier], hits[later])
+        or (in_doubt.has(hits[earlier].term) and in_doubt.has(hits[later].term))
     }
   }
 }
@@ -128,6 +149,12 @@ fn terms_in_doubt(terms: [Term], hits: [Hit]) -> List<Size> {
     invariant every later in 0..at {
       every earlier in 0..later {
         can_follow(hits[earlier], hits[later]) or in_doubt.has(hits[later].term)
+      }
+    }
+
+    invariant every earlier in 0..at {
+      every later in earlier + 1..hits.size {
+        can_follow(hits[earlier], hits[later]) or in_doubt.has(hits[earlier].term)
       }
     }
 

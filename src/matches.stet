@@ -3,7 +3,7 @@
 part proofs/matches
 
 import ./figures { Figure }
-import ./index { Index }
+import ./index { Index, spelled }
 import ./overlaps { Span }
 import ./respacings { Respacing }
 import ./scoring { Alignment, Hit, Term, Threshold, first_of, last_of }

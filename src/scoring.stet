@@ -1,7 +1,7 @@
 // Says how well one span of the text matches one name. All the arithmetic is in integers, so
 // equally good entries tie exactly.
 
-part ceilings, contradictions, doubts, pairings, proofs/scoring
+part ceilings, contradictions, doubts, pairings, proofs/doubts, proofs/scoring
 
 import ./figures { Figure }
 import ./gaps { WordCount }

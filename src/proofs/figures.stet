@@ -74,3 +74,35 @@ proof fn keeps_digits(word: [u8], end: Int) {
 
   if end > 0 { keeps_digits(word, end - 1) }
 }
+
+// The figure is the one word at `from`, and the word at `to` has a figure just like it.
+pub spec fn is_copied(all: [Figure], from: Int, to: Int) -> Bool {
+  every figure in all {
+    if figure.position == from and figure.end == from + 1 {
+      any other in all {
+        other.position == to
+          and other.end == to + 1
+          and other.text == figure.text
+          and other.shape == figure.shape
+      }
+    }
+  }
+}
+
+pub proof fn Shapes.are_alike_in_text(self, all: [Figure], typed: [Text], from: Size, to: Size) {
+  require are_found(all, self, typed) and from < typed.size and to < typed.size
+  claim if typed[from] == typed[to] { is_copied(all, from, to) }
+
+  prove spelling(typed, from, from + 1) == typed[from].bytes
+  prove spelling(typed, to, to + 1) == typed[to].bytes
+  prove has_any_at(all, self, typed, to, to + 1)
+}
+
+pub proof fn Shapes.are_alike_in_name(self, all: [Figure], name: [Text], from: Size, to: Size) {
+  require are_all_of(all, self, name) and from < name.size and to < name.size
+  claim if name[from] == name[to] { is_copied(all, from, to) }
+
+  prove spelling(name, from, from + 1) == name[from].bytes
+  prove spelling(name, to, to + 1) == name[to].bytes
+  prove has_any_candidate_at(all, name, to, to + 1)
+}

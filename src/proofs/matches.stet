@@ -44,3 +44,82 @@ pub proof fn Match.is_never_lost(self, index: Index, text: [TextWord], threshold
     }
   }
 }
+
+// A span's hits are what `contradicts_all` takes them to be, with joins and splits or without. No
+// other proof needs this. It's here because README.md says that the shortcut is proved, so keep it.
+pub proof fn copies_are_alike(
+  index: Index,
+  text: [TextWord],
+  name: Size,
+  hits: [Hit],
+  all: List<Figure>,
+  from: Int,
+  to: Int,
+) {
+  require are_all_hits(index, text, name, hits, from, to) and all.size <= Size.max_items()
+  require figures.are_found(all, index.shapes, spellings_of(text))
+
+  spec evidence = index.evidence(name, all)
+
+  claim evidence.treats_copies_alike(hits)
+  claim evidence.treats_copies_alike(scoring.without_gaps(hits))
+
+  typed = spellings_of(text)
+  own = spelled(index.names[name].terms, index.vocabulary)
+  exact = hits.filter(hit => hit.is_exact())
+  prove every hit in exact { typed[hit.position] == own[hit.term] } by {
+    are_spelled_alike(typed[hit.position], own[hit.term])
+  }
+
+  prove every a in exact {
+    every c in exact {
+      if typed[a.position] == own[c.term] {
+        any d in exact { d.position == a.position and d.term == c.term }
+      }
+    }
+  } by {
+    is_distinctive =
+      index.names[name].terms[c.term].is_distinctive and index.finds_distinctive(typed[a.position])
+    prove exact.has(Hit { position: a.position, term: c.term, typos: 0, is_distinctive })
+  }
+
+  prove every a in exact {
+    every b in exact {
+      (if a.term == b.term { figures.is_copied(all, a.position, b.position) })
+        and if a.position == b.position { figures.is_copied(evidence.in_name, a.term, b.term) }
+    }
+  } by {
+    index.shapes.are_alike_in_text(all, typed, a.position, b.position)
+    index.shapes.are_alike_in_name(evidence.in_name, own, a.term, b.term)
+  }
+
+  have_no_gaps(hits)
+}
+
+proof fn have_no_gaps(hits: [Hit]) {
+  claim scoring.without_gaps(hits).filter(hit => hit.is_exact())
+    == hits.filter(hit => hit.is_exact())
+  decreases hits.size
+
+  if hits.size > 0 { have_no_gaps(hits[..hits.size - 1]) }
+}
+
+proof fn are_spelled_alike(a: Text, b: Text) {
+  require a.chars.remaining() == b.chars.remaining()
+  claim a == b
+
+  has_its_code_points(a)
+  has_its_code_points(b)
+  utf8_back(a.bytes, b.bytes)
+}
+
+proof fn has_its_code_points(word: Str) {
+  claim word.chars.remaining().map(c => Int(c)) == utf8_chars(word.bytes)
+  decreases word.size
+
+  if word.size > 0 {
+    width = utf8_width(word[0])
+    prove width <= word.size and word.is_boundary(width)
+    has_its_code_points(word[width..])
+  }
+}
