@@ -34,7 +34,6 @@ fn doubt_about(
   if not 0 < in_doubt.size <= max_terms_in_doubt { return none }
   doubtful = hits.filter(hit => in_doubt.has(hit.term))
   if has_gaps(hits) and doubtful.size > max_hits_in_doubt { return none }
-  proof sets_apart(terms, hits, in_doubt)
   if is_contradicted and evidence.contradicts_all(terms, hits, guess, doubtful) { return none }
 
   Doubt { terms: in_doubt, clashes: evidence.avoidable_clashes(doubtful) }

@@ -86,6 +86,7 @@ fn pursue<G: Goal>(
     }
   }
 
+  // Each window leaves the goal with only real matches, and with all that it had accounted for.
   spec at_first = goal
   var search = Search { goal }
   for anchor in from..to {
@@ -214,9 +215,6 @@ fn Search.try_window(
         anchor + reach,
         threshold,
       )
-      prove trimmings.is_around(found.alignment, anchor, reach)
-      span = span_of_words(passage.words, found.first(), found.last(), found.alignment.score)
-      prove span == found.scored_span(text)
       prove (old self).accounts_for(text, found) or alignments.has(found.alignment)
       prove @accounts_for(text, Match { name, alignment: found.alignment })
     } else {

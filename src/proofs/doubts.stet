@@ -1,4 +1,8 @@
 // Shows that no pairing escapes a contradiction by its choice among exact hits.
+//
+// The guess pairs as many copies of each word as there can be. So another pairing lacks at least as
+// many of the name's words, and whatever is near the guess is near it. Where the guess leaves a
+// word unused, in the text or the name, so does that pairing, or else a copy with the same figure.
 
 part of scoring
 
@@ -16,11 +20,6 @@ spec fn are_the_doubtful(doubtful: [Hit], hits: [Hit]) -> Bool {
       a == b or can_follow(a, b) or can_follow(b, a) or (doubtful.has(a) and doubtful.has(b))
     }
   }
-}
-
-proof fn sets_apart(terms: [Term], hits: [Hit], in_doubt: [Size]) {
-  require are_hits_for(terms, hits) and has_every_overlap(in_doubt, hits)
-  claim are_the_doubtful(hits.filter(hit => in_doubt.has(hit.term)), hits)
 }
 
 // Two words of the text that are the same word of the name have the same hits and the same figure,
@@ -155,6 +154,7 @@ proof fn picks_no_more(guess: [Hit], picks: [Hit], cells: [Hit]) {
     }
   }
 
+  // No two picks have the same stand-in, since it's crowded just when the pick is.
   prove every pick in picks {
     is_crowded(stand_in(pick, guess, cells), guess, cells) == is_crowded(pick.term, guess, cells)
   }
@@ -169,19 +169,7 @@ proof fn count_the_copies(picks: [Hit], words: Int) {
   claim missing_among(picks, words) == words - picks.count(pick => pick.term < words)
   decreases words
 
-  if words > 0 {
-    count_the_copies(picks, words - 1)
-    count_one_more(picks, words - 1)
-  }
-}
-
-proof fn count_one_more(picks: [Hit], at: Int) {
-  require picks.all_distinct(pick => pick.term)
-  claim picks.count(pick => pick.term < at + 1)
-    == picks.count(pick => pick.term < at) + Int(any pick in picks { pick.term == at })
-  decreases picks.size
-
-  if picks.size > 0 { count_one_more(picks[..picks.size - 1], at) }
+  if words > 0 { count_the_copies(picks, words - 1) }
 }
 
 spec fn among(pairs: [Hit], doubtful: [Hit]) -> [Hit] { pairs.filter(pair => doubtful.has(pair)) }
@@ -287,8 +275,6 @@ proof fn text_keeps_a_copy(
 
   if doubtful.first_where(hit => hit.overlaps(figure.position, figure.end)) is some(spare) {
     leaves_a_word_of_the_text(spare, pairs, guess, doubtful)
-  } else {
-    prove is_beside(pairs, reach, figure.position, figure.end)
   }
 }
 
@@ -315,8 +301,6 @@ proof fn name_keeps_a_copy(
 
   if doubtful.first_where(hit => hit.has_a_term_in(own.position, own.end)) is some(spare) {
     leaves_a_word_of_the_name(spare, pairs, guess, doubtful)
-  } else {
-    prove are_missing(pairs, own.position, own.end)
   }
 }
 
@@ -340,7 +324,6 @@ proof fn stays_full(part: [Hit], cells: [Hit]) {
       }
     }
   } by {
-    prove cells.has(a) and cells.has(b) and cells.has(c)
     prove any d in cells { d.position == a.position and d.term == c.term }
   }
 }
@@ -365,7 +348,6 @@ proof fn chooses_among_copies(
   prove every hit in hits { doubtful.has(hit) or guess.has(hit) }
 
   exact = hits.filter(hit => hit.is_exact())
-  prove every hit in doubtful { exact.has(hit) }
   prove every hit in doubtful {
     every other in exact {
       if other.term == hit.term { doubtful.has(other) }
@@ -373,7 +355,6 @@ proof fn chooses_among_copies(
   }
 
   stays_full(doubtful, exact)
-  prove block_all(among(guess, doubtful), doubtful, hit => hit.position, hit => hit.term)
 }
 
 // `lasting` has only figures that no choice among the doubtful hits gets rid of.

@@ -95,14 +95,11 @@ pub proof fn Shapes.are_alike_in_text(self, all: [Figure], typed: [Text], from: 
 
   prove spelling(typed, from, from + 1) == typed[from].bytes
   prove spelling(typed, to, to + 1) == typed[to].bytes
-  prove has_any_at(all, self, typed, to, to + 1)
 }
 
 pub proof fn Shapes.are_alike_in_name(self, all: [Figure], name: [Text], from: Size, to: Size) {
   require are_all_of(all, self, name) and from < name.size and to < name.size
   claim if name[from] == name[to] { is_copied(all, from, to) }
 
-  prove spelling(name, from, from + 1) == name[from].bytes
   prove spelling(name, to, to + 1) == name[to].bytes
-  prove has_any_candidate_at(all, name, to, to + 1)
 }

@@ -117,9 +117,5 @@ proof fn has_its_code_points(word: Str) {
   claim word.chars.remaining().map(c => Int(c)) == utf8_chars(word.bytes)
   decreases word.size
 
-  if word.size > 0 {
-    width = utf8_width(word[0])
-    prove width <= word.size and word.is_boundary(width)
-    has_its_code_points(word[width..])
-  }
+  if word.size > 0 { has_its_code_points(word[utf8_width(word[0])..]) }
 }
