@@ -26,4 +26,7 @@ END
 
 stet add "$package" local/mentions >add.log 2>&1
 if grep -E 'could panic|of `panic`|may not terminate' add.log; then exit 1; fi
+
+# A user's first proof is a plain one, which gives up sooner.
+stet prove
 stet prove --thorough

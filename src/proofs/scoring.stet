@@ -251,6 +251,7 @@ pub proof fn fits(terms: [Term], hits: [Hit], alignment: Alignment, threshold: I
 
   require are_hits_for(terms, hits), alignment.qualifies(terms, hits, threshold)
 
+  claim pairs.size <= terms.size
   claim 0 <= last_of(pairs) - first_of(pairs) < terms.size + (100 - threshold) / 5
   claim if every pair in pairs { pair.text_words == 1 } {
     last_of(pairs) - first_of(pairs) < terms.size + (100 - threshold) / 10

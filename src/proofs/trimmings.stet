@@ -221,7 +221,6 @@ proof fn trimming_is_sound(
     }
   } by {
     scoring.fits(terms, part, alignment, threshold)
-    pigeonhole_in_range(pairs, pair => pair.term, 0, terms.size)
   }
 }
 
