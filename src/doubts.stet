@@ -61,7 +61,7 @@ fn Evidence.contradicts_all(
   proved require @is_for(terms) and are_hits_for(terms, hits) and is_a_guess(guess, hits)
   proved require are_the_doubtful(doubtful, hits)
 
-  // `copies_are_alike` shows that the first condition holds of every span's hits.
+  // The lemma `copies_are_alike` shows that every span's evidence treats copies alike.
   claim every pairs: List<Hit> {
     if result
         and @treats_copies_alike(hits)
